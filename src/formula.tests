@@ -1,0 +1,51 @@
+fn calculate(text: Str) -> Text {
+  formula = parse(text) catch e { return "column {e.column}: {e.message}" }
+  formula.evaluate([]).text()
+}
+
+test calculate {
+  "1 + 2 * 3"                 => "7"
+  "(1 + 2) * 3"               => "9"
+  "10 - 3 - 2"                => "5"
+  "100 / 10 / 5"              => "2"
+  "7 / 2"                     => "3"
+  "-7 / 2"                    => "-3"
+  "5-3"                       => "2"
+  "2 * -(3 + 4) - -1"         => "-13"
+  "-9223372036854775808"      => "-9223372036854775808"
+  "1 / 0"                     => "#DIV/0"
+  "0 * (1 / 0)"               => "#DIV/0"
+  "9223372036854775807 + 1"   => "#OVERFLOW"
+  "-9223372036854775808 / -1" => "#OVERFLOW"
+  "--9223372036854775808"     => "#OVERFLOW"
+  ""                          => "column 1: expected a number, a name or ("
+  "1 +"                       => "column 4: expected a number, a name or ("
+  "(1 + 2"                    => "column 7: expected )"
+  "1 + 2)"                    => "column 6: this ) has no matching ("
+  "1.5"                       => "column 1: expected a whole number"
+  "9223372036854775808"       => "column 1: the number doesn't fit in 64 bits"
+}
+
+test "a name that's mentioned twice is one input" {
+  formula = parse("b * a_1 - b")
+  expect formula.inputs == ["b", "a_1"]
+  expect formula.evaluate([:number(3), :number(5)]) == :number(12)
+  expect formula.evaluate([:overflow, :divided_by_zero]) == :overflow
+}
+
+test "a formula can nest to any depth" {
+  expect calculate("(1 + ".repeat(100_000) + "1" + ")".repeat(100_000)) == "100001"
+}
+
+type Term { is_subtracted: Bool, first: i8, second: i8 }
+
+test "a sum of products matches plain arithmetic" (terms: List<Term>) {
+  var text = "0", total = 0
+  for term in terms {
+    product = Int(term.first) * Int(term.second)
+    text.add(" {if term.is_subtracted { "-" } else { "+" }} {term.first} * {term.second}")
+    total += if term.is_subtracted { -product } else { product }
+  }
+
+  expect calculate(text) == "{total}"
+}
