@@ -1,0 +1,44 @@
+// What a cell tells its dependents: its value, and which version of each source that reflects.
+import ./formula { Value }
+
+// A cell's position in its notebook. Sources are cells too.
+pub type CellId = Size
+
+// A source starts at version 0, and each edit adds one.
+pub type Version = Size
+
+// A version for each source that a cell depends on, directly or not, and for no others.
+pub type Versions = Map<CellId, Version>
+
+pub data Notice { value: Value, versions: Frozen<Versions> }
+
+// Whether each source in the notice is in `limit` too, at that version or a later one.
+pub fn Notice.is_within(self, limit: Versions) -> Bool {
+  @versions.all((source, version) => limit.get(source) is some(highest) and version <= highest)
+}
+
+// Each source that any of the notices reflects, at the oldest version among them.
+pub fn oldest_versions(notices: [Notice]) -> Versions {
+  var oldest = Versions()
+  for notice in notices {
+    for source, version in notice.versions {
+      edit known = oldest.get_or_insert(source, version)
+      known = min(known, version)
+    }
+  }
+
+  oldest
+}
+
+// Each source that any of the notices reflects, at the newest version among them.
+pub fn newest_versions(notices: [Notice]) -> Versions {
+  var newest = Versions()
+  for notice in notices {
+    for source, version in notice.versions {
+      edit known = newest.get_or_insert(source, version)
+      known = max(known, version)
+    }
+  }
+
+  newest
+}
