@@ -1,5 +1,6 @@
 // Arithmetic formulas on whole numbers, and the values that they produce.
 import scan
+import ./tokens { read_name, read_number }
 
 // A calculation that goes wrong gives an error value, which flows downstream like any other.
 pub type Value = number(Int) | divided_by_zero | overflow
@@ -65,30 +66,6 @@ pub fn Formula.evaluate(self, values: [Value]) -> Value {
 
 fn pop_operand(edit stack: List<Value>) -> Value {
   stack.pop() else panic("the parser puts each operator after its operands")
-}
-
-pub const digits = ascii_set("0123456789")
-pub const name_characters = ascii_set_where(c => c is 'a'..='z' | 'A'..='Z' | '0'..='9' | '_')
-
-// Reads a name, if one comes next. A name can't begin with a digit.
-pub fn read_name(edit input: scan.Scanner) -> Text? {
-  if (try input.skip_to_token()).is_digit() { return none }
-  name = input.eat_word(name_characters)
-  if name.is_empty() { none } else { name }
-}
-
-// Reads a whole number, which may be negative.
-pub fn read_number(edit input: scan.Scanner) -> Int {
-  _ = input.skip_to_token()
-  start = input.offset()
-  _ = input.eat("-")
-  if input.eat_while(digits).is_empty() { fail input.error_at(start, "expected a whole number") }
-  if input.rest.starts_with(".") and not input.rest.starts_with("..") {
-    fail input.error_at(start, "expected a whole number")
-  }
-
-  input.text_since(start).to_int()
-    else fail input.error_at(start, "the number doesn't fit in 64 bits")
 }
 
 // What the parser has read, but can't add to the steps until it has seen what follows.
