@@ -1,0 +1,147 @@
+// Runs small notebooks through every possible order of edits, deliveries and calculations.
+import ./notebook { notebook_of }
+
+type Happening = delivery(from: CellId, to: CellId, Message) | calculation(CellId)
+
+type World {
+  nodes: List<Node>,
+  pending: List<Happening> = [],
+  edits_made: List<Size>,  // For each source.
+}
+
+// A notebook whose first cells are its sources, with its arithmetic written out again by hand.
+type Trial {
+  lines: List<Str>,
+  histories: List<List<Int>>,              // Each source's number at each version.
+  single_machine: fn([Int]) -> List<Int>,  // From the sources' numbers to every cell's.
+}
+
+fn Happening.key(self) -> Text {
+  match self {
+    :delivery(from, to, :notice(notice)) => "{from}>{to} {notice.versions.value}"
+    :calculation(cell) => "{cell}"
+  }
+}
+
+// Carries out a node's actions, and checks each value that it shows.
+fn World.act(edit self, trial: Trial, id: CellId, event: fn(edit Node) -> List<Action>) {
+  var before = @nodes[id].shown()
+  for action in event(edit @nodes[id]) {
+    match action {
+      :send(to, message) => @pending.push(:delivery(id, to, message))
+      :calculate => @pending.push(:calculation(id))
+      :show(notice, _) => {
+        numbers = List.filled_by(trial.histories.size, source => {
+          trial.histories[source][notice.versions.get(source) else 0]
+        })
+
+        expect notice.value == :number(trial.single_machine(numbers)[id])
+        if before is some(earlier) {
+          expect earlier.versions.all((source, version) => version <= notice.versions[source])
+        }
+
+        before = notice
+      }
+    }
+  }
+
+  @pending.sort_by(happening => happening.key())
+}
+
+fn World.successors(self, trial: Trial) -> List<World> {
+  var worlds = List<World>()
+  for index in 0..@pending.size {
+    var next = copy self
+    match next.pending.remove(index) {
+      :delivery(from, to, message) =>
+        next.act(trial, to, (edit node) => node.receive(from, message))
+      :calculation(cell) => next.act(trial, cell, (edit node) => node.finish_calculation())
+    }
+
+    worlds.push(next)
+  }
+
+  for source, history in trial.histories {
+    number = history.get(@edits_made[source] + 1) else continue
+    var next = copy self
+    next.edits_made[source] += 1
+    next.act(trial, source, (edit node) => node.set(number))
+    worlds.push(next)
+  }
+
+  worlds
+}
+
+// With nothing in flight, every cell has caught up with the edits so far.
+fn World.expect_settled(self, trial: Trial) {
+  numbers =
+    List.filled_by(trial.histories.size, source => trial.histories[source][@edits_made[source]])
+  for id, expected in trial.single_machine(numbers) {
+    expect @nodes[id].shown() is some(shown)
+      and shown.value == :number(expected)
+      and shown.versions.all((source, version) => version == @edits_made[source])
+    expect @nodes[id].needs() == [] and not @nodes[id].is_calculating()
+  }
+}
+
+// Equal worlds have equal keys, and most others don't.
+fn World.key(self) -> Text {
+  cells = @nodes.map(node => "{node.shown().map(shown => shown.versions.values()) else []}")
+  "{@pending.map(happening => happening.key())} {cells}"
+}
+
+// Returns the number of different states that it reached.
+fn explore(trial: Trial) -> Int {
+  cells = notebook_of(trial.lines).cells
+  var first = World {
+    nodes: List.filled_by(cells.size, id => Node(id, cells[id])),
+    edits_made: List.filled(trial.histories.size, 0),
+  }
+
+  for id in 0..cells.size { first.act(trial, id, (edit node) => node.start()) }
+  var seen = Map<Text, List<World>>(), unvisited: List<World> = [first]
+  while unvisited.pop() is some(world) {
+    if world.pending.is_empty() { world.expect_settled(trial) }
+    for next in world.successors(trial) {
+      edit alike = seen.get_or_insert(next.key(), [])
+      if alike.has(next) { continue }
+      alike.push(next)
+      unvisited.push(next)
+    }
+  }
+
+  seen.values().sum(worlds => worlds.size)
+}
+
+fn diamond(sources: [Int]) -> List<Int> {
+  x = sources[0]
+  [x, x + 1, x / 10, (x + 1) * 100 + x / 10]
+}
+
+test "a fast and a slow path from one source never mix, in any order of events" {
+  lines: List<Str> = [
+    "source x = 1",
+    "cell fast = x + 1",
+    "cell slow = x / 10",
+    "cell chart = fast * 100 + slow",
+  ]
+
+  expect explore(Trial { lines, histories: [[1, 2, 30]], single_machine: diamond }) > 100
+}
+
+fn crossing(sources: [Int]) -> List<Int> {
+  (x, y) = (sources[0], sources[1])
+  [x, y, x + y, x - y, (x + y) * (x - y)]
+}
+
+test "two sources that reach two cells in different orders never mix" {
+  lines: List<Str> = [
+    "source x = 5",
+    "source y = 2",
+    "cell sum = x + y",
+    "cell gap = x - y",
+    "cell chart = sum * gap",
+  ]
+
+  expect explore(Trial { lines, histories: [[5, 11], [2, 3]], single_machine: crossing }) > 100
+}
