@@ -1,0 +1,132 @@
+// Reads a scenario: a notebook, and what happens to it when. README.md describes the format.
+import scan
+import ./notebook { Declaration, Notebook, WorkerId, read_declaration }
+import ./notice { CellId }
+import ./tokens { Ticks, eat_keyword, expect_name, read_name, read_number, read_ticks }
+
+// Each message takes a random time in this range.
+pub data Delay { shortest: Ticks, longest: Ticks } where shortest <= longest
+
+pub data Link { from: WorkerId, to: WorkerId }
+
+// With no link, it sets the delay between any two workers whose link has none of its own.
+pub data DelayChange { link: Link?, delay: Delay }
+
+pub type Command = set(source: CellId, number: Int) | delay(DelayChange)
+
+pub data Scheduled { time: Ticks, command: Command, line: Int }
+
+pub type Scenario {
+  pub readonly notebook: Notebook,
+  pub readonly first_delays: List<DelayChange>,
+  pub readonly schedule: List<Scheduled>,  // By time, and then by line.
+}
+
+pub data Mistake { line: Int, column: Int? = none, message: Text }
+
+pub fn Mistake.text(self) -> Text {
+  place = if @column is some(column) { "line {@line}, column {column}" } else { "line {@line}" }
+  "{place}: {@message}"
+}
+
+// It reads the cells first, so that lines can come in any order.
+pub fn parse(text: Str) -> Scenario {
+  lines = text.trim_prefix("\u{feff}").lines()
+  var scenario = Scenario { notebook: read_notebook(lines), first_delays: [], schedule: [] }
+  for_each_line(lines, (line, edit input) => {
+    if read_declaration(edit input) is none { scenario.read_statement(line, edit input) }
+    input.expect_end()
+  })
+
+  scenario.schedule.sort_by(scheduled => scheduled.time)
+  scenario
+}
+
+// Passes on each line that has more than a comment, with its number.
+fn for_each_line(lines: [Str], handle: fn(Int, edit scan.Scanner) fails scan.ParseError) {
+  for index, text in lines {
+    var input = scan.new(text, scan.Comments { line: "#" })
+    if input.skip_to_token() is none { continue }
+    handle(index + 1, edit input) catch e {
+      fail Mistake { line: index + 1, column: e.column, message: e.message }
+    }
+  }
+}
+
+fn read_notebook(lines: [Str]) -> Notebook {
+  var declarations = List<Declaration>(), line_of_cell = List<Int>()
+  for_each_line(lines, (line, edit input) => {
+    if read_declaration(edit input) is some(declaration) {
+      input.expect_end()
+      declarations.push(declaration)
+      line_of_cell.push(line)
+    } else if not eat_keyword(edit input, "delay") and not eat_keyword(edit input, "at") {
+      fail input.error("expected source, cell, delay or at")
+    }
+  })
+
+  Notebook(declarations) catch e {
+    fail Mistake { line: line_of_cell[e.cell], message: e.message }
+  }
+}
+
+fn Scenario.read_statement(edit self, line: Int, edit input: scan.Scanner) {
+  if eat_keyword(edit input, "delay") {
+    @first_delays.push(read_delay_change(@notebook, edit input))
+  } else {
+    input.expect_token("at")
+    time = read_ticks(edit input)
+    @schedule.push(Scheduled { time, command: read_command(@notebook, edit input), line })
+  }
+}
+
+fn read_command(notebook: Notebook, edit input: scan.Scanner) -> Command {
+  if eat_keyword(edit input, "set") {
+    source = read_source(notebook, edit input)
+    input.expect_token("=")
+    :set(source, read_number(edit input))
+  } else if eat_keyword(edit input, "delay") {
+    :delay(read_delay_change(notebook, edit input))
+  } else {
+    fail input.error("expected set or delay")
+  }
+}
+
+// [WORKER -> WORKER] TICKS[..TICKS]
+fn read_delay_change(notebook: Notebook, edit input: scan.Scanner) -> DelayChange {
+  var link: Link? = none
+  if read_name(edit input) is some(name) {
+    from = worker_named(notebook, name, input)
+    input.expect_token("->")
+    link = Link { from, to: read_worker(notebook, edit input) }
+  }
+
+  shortest = read_ticks(edit input)
+  longest = if input.eat_token("..") { read_ticks(edit input) } else { shortest }
+  if longest < shortest { fail input.error("the shorter delay has to come first") }
+  DelayChange { link, delay: Delay { shortest, longest } }
+}
+
+fn read_source(notebook: Notebook, edit input: scan.Scanner) -> CellId {
+  name = expect_name(edit input)
+  cell = notebook.find_cell(name) else fail error_at_name(input, name, "no cell is named {name}")
+  if notebook.cells[cell].content is not :source(_) {
+    fail error_at_name(input, name, "{name} has a formula, and only a source can be set")
+  }
+
+  cell
+}
+
+fn read_worker(notebook: Notebook, edit input: scan.Scanner) -> WorkerId {
+  name = expect_name(edit input)
+  worker_named(notebook, name, input)
+}
+
+fn worker_named(notebook: Notebook, name: Str, input: scan.Scanner) -> WorkerId {
+  notebook.find_worker(name) else fail error_at_name(input, name, "no worker is named {name}")
+}
+
+// An error that points to the name that has just been read.
+fn error_at_name(input: scan.Scanner, name: Str, message: Str) -> scan.ParseError {
+  input.error_at(input.offset() - name.size, message)
+}

@@ -1,0 +1,52 @@
+test "lines can come in any order, and commands at one time keep theirs" {
+  scenario = parse("""
+    at 9 set x = -3   # a comment
+    at 2 delay here -> there 4..7
+
+    delay 5
+    source x = 1 on here
+    cell y = x on there
+    at 2 set x = 8
+    """)
+
+  slow_link = DelayChange {
+    link: Link { from: 0, to: 1 },
+    delay: Delay { shortest: 4, longest: 7 },
+  }
+
+  expect scenario.first_delays
+    == [DelayChange { link: none, delay: Delay { shortest: 5, longest: 5 } }]
+  expect scenario.schedule == [
+    Scheduled { time: 2, command: :delay(slow_link), line: 2 },
+    Scheduled { time: 2, command: :set(0, 8), line: 7 },
+    Scheduled { time: 9, command: :set(0, -3), line: 1 },
+  ]
+}
+
+test "a file from Windows is read" {
+  expect parse("\u{feff}source x = 1\r\nat 1 set x = 2\r\n").schedule.size == 1
+}
+
+// The line under test is the third.
+fn mistake_in(line: Str) -> Text {
+  _ = parse("source x = 1 on here\ncell y = x\n{line}") catch e { return e.text() }
+  "no mistake"
+}
+
+test mistake_in {
+  "sauce z = 1"                  => "line 3, column 1: expected source, cell, delay or at"
+  "source 2z = 1"                => "line 3, column 8: expected a name"
+  "source z = x"                 => "line 3, column 12: expected a whole number"
+  "source z = 1 takes 2"         => "line 3, column 14: expected the end"
+  "cell z = x +"                 => "line 3, column 13: expected a number, a name or ("
+  "cell z = w"                   => "line 3: no cell is named w"
+  "cell x = 1"                   => "line 3: x is declared twice"
+  "at -1 set x = 2"              => "line 3, column 4: expected 0 to 2^56 ticks"
+  "at 99999999999999999 delay 1" => "line 3, column 4: expected 0 to 2^56 ticks"
+  "at 1 reset x"                 => "line 3, column 6: expected set or delay"
+  "at 1 set w = 2"               => "line 3, column 10: no cell is named w"
+  "at 1 set y = 2"               => "line 3, column 10: y has a formula, and only a source can be set"
+  "at 1 set x = 2 + 2"           => "line 3, column 16: expected the end"
+  "delay x -> y 1"               => "line 3, column 7: no worker is named x"
+  "delay here -> y 3..2"         => "line 3, column 21: the shorter delay has to come first"
+}
