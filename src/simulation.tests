@@ -1,0 +1,35 @@
+// Each value that a cell shows, as VALUE@TIME.
+fn timeline(text: Str, name: Str) -> Text {
+  var simulation = Simulation(scenario.parse(text), 1), shown = List<Text>()
+  while simulation.next_time() is not none {
+    for entry in simulation.run_tick() {
+      if entry is :shown(cell, notice, _) and simulation.notebook.cells[cell].name == name {
+        shown.push("{notice.value.text()}@{simulation.now}")
+      }
+    }
+  }
+
+  expect every cell in 0..simulation.nodes.size { simulation.is_up_to_date(cell) }
+  shown.join(" ")
+}
+
+test "a value arrives after its delays and its calculation's time" {
+  text = "source x = 1\ncell y = x * 2 takes 10\ndelay 3\nat 20 set x = 4"
+  expect timeline(text, "y") == "2@13 8@33"
+}
+
+test "a slow cell skips the edits that were replaced while it was busy" {
+  text = "source x = 1\ncell y = x takes 10\nat 2 set x = 2\nat 3 set x = 3"
+  expect timeline(text, "y") == "1@11 3@21"
+}
+
+test "a message that was overtaken doesn't bring back an old value" {
+  text = "source x = 1\ncell y = x\ndelay 50\nat 5 delay 1\nat 5 set x = 2"
+  expect timeline(text, "y") == "2@6"
+}
+
+test "the longest delays add up without overflow" {
+  var text = "source c0 = 1\ndelay 72057594037927936\n"
+  for index in 0..256 { text.add("cell c{index + 1} = c{index}\n") }
+  expect timeline(text, "c256") == "1@18446744073709551616"
+}
