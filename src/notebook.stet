@@ -73,6 +73,8 @@ fn refuse_cycles(cells: [Definition]) {
   }
 }
 
+pub fn Notebook.name_of(self, cell: CellId) -> Str { @cells[cell].name }
+
 pub fn Notebook.find_cell(self, name: Str) -> CellId? { @cell_ids.get(name) }
 
 pub fn Notebook.find_worker(self, name: Str) -> WorkerId? { @worker_ids.get(name) }

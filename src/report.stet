@@ -1,0 +1,94 @@
+// Puts a simulation into words.
+import ./inbox { Need }
+import ./node { Message }
+import ./notebook { Notebook }
+import ./notice { CellId, Notice, Versions }
+import ./simulation { Entry, Envelope, Simulation, Time }
+
+// Runs the simulation until nothing is left to happen, or up to and including the tick `until`.
+// It prints a line for each thing that happens, and then one for each cell.
+pub fn print_run<E>(
+  edit simulation: Simulation,
+  until: Time?,
+  shows_messages: Bool,
+  print: fn(Str) fails E,
+) {
+  while simulation.next_time() is some(time) {
+    if until is some(last) and time > last {
+      return print_cells(simulation, "Stopped after tick {last}:", print)
+    }
+
+    for entry in simulation.run_tick() {
+      if entry is :sent(_, _) and not shows_messages { continue }
+      print("{"{time}".pad_start(5)}  {describe(simulation.notebook, entry)}")
+    }
+  }
+
+  print_cells(simulation, "Nothing more happens after tick {simulation.now}:", print)
+}
+
+fn print_cells<E>(simulation: Simulation, heading: Str, print: fn(Str) fails E) {
+  print("")
+  print(heading)
+  for cell in 0..simulation.nodes.size { print("  {cell_summary(simulation, cell)}") }
+}
+
+fn describe(notebook: Notebook, entry: Entry) -> Text {
+  match entry {
+    :shown(cell, notice, cause) =>
+      "{notebook.name_of(cell)} = {notice_text(notebook, notice)} {cause.name}"
+    :calculating(cell, until) => "{notebook.name_of(cell)} calculates until {until}"
+    :waiting(cell, needs) => "{notebook.name_of(cell)} {needs_text(notebook, cell, needs)}"
+    :sent(envelope, arrival) => "{envelope_text(notebook, envelope)}, due at {arrival}"
+  }
+}
+
+fn cell_summary(simulation: Simulation, cell: CellId) -> Text {
+  notebook = simulation.notebook
+  node = simulation.nodes[cell]
+  var parts = List<Text>()
+  if node.shown() is some(notice) {
+    freshness = if simulation.is_up_to_date(cell) { "up to date" } else { "out of date" }
+    parts.push("{notebook.name_of(cell)} = {notice_text(notebook, notice)} {freshness}")
+  } else {
+    parts.push("{notebook.name_of(cell)} has no value")
+  }
+
+  if node.is_calculating() { parts.push("calculating") }
+  needs = node.needs()
+  if not needs.is_empty() { parts.push(needs_text(notebook, cell, needs)) }
+  parts.join("; ")
+}
+
+fn envelope_text(notebook: Notebook, envelope: Envelope) -> Text {
+  route = "{notebook.name_of(envelope.from)} -> {notebook.name_of(envelope.to)}"
+  "{route}: {message_text(notebook, envelope.message)}"
+}
+
+fn message_text(notebook: Notebook, message: Message) -> Text {
+  match message {
+    :notice(notice) => notice_text(notebook, notice)
+  }
+}
+
+fn needs_text(notebook: Notebook, cell: CellId, needs: [Need]) -> Text {
+  wanted = needs.map(need => {
+    input = notebook.name_of(notebook.cells[cell].inputs[need.input])
+    match need.lack {
+      :first_value => "{input} [any value]"
+      :versions(versions) => "{input} {versions_text(notebook, versions)}"
+    }
+  })
+
+  "waits for {wanted.join(", ")}"
+}
+
+fn notice_text(notebook: Notebook, notice: Notice) -> Text {
+  "{notice.value.text()} {versions_text(notebook, notice.versions)}"
+}
+
+// The sources are in the order that they were declared.
+fn versions_text(notebook: Notebook, versions: Versions) -> Text {
+  parts = versions.keys().sorted().map(source => "{notebook.name_of(source)}@{versions[source]}")
+  "[{parts.join(" ")}]"
+}
