@@ -8,7 +8,7 @@ pub data Outcome { notice: Notice, inputs: List<Notice> }
 
 pub type Cell {
   formula: Formula,
-  pub readonly shown: Outcome?,
+  pub readonly shown: Outcome?,  // Saved before anyone is told, so it survives a crash.
   inbox: Inbox,
   pub readonly calculating: List<Notice>?,  // The inputs of the calculation that's under way.
 }
@@ -49,6 +49,17 @@ pub fn Cell.finish_calculation(edit self) -> Notice {
   outcome = outcome_of(@formula.evaluate(values_of(inputs)), inputs)
   @shown = outcome
   outcome.notice
+}
+
+// Keeps only what was saved. The saved inputs stop the cell from going back to older versions, and
+// let it see afterward that nothing has changed.
+pub fn Cell.crash(edit self) {
+  @calculating = none
+  @inbox = if @shown is some(shown) {
+    Inbox.resume(shown.inputs)
+  } else {
+    Inbox(@formula.inputs.size)
+  }
 }
 
 fn values_of(notices: [Notice]) -> List<Value> { notices.map(notice => notice.value) }

@@ -44,3 +44,14 @@ test "a formula with no inputs is calculated once" {
   expect cell.finish_calculation() == notice_of(42, [])
   expect cell.advance() == :idle
 }
+
+test "a crash loses the calculation, but old notices are still ignored and equal values passed on" {
+  var cell = difference()
+  expect cell.hear(1, notice_of(4, [(x, 0), (y, 1)])) == :started_calculation
+  expect cell.finish_calculation() == notice_of(6, [(x, 0), (y, 1)])
+  expect cell.hear(1, notice_of(5, [(x, 0), (y, 2)])) == :started_calculation
+  cell.crash()
+  expect cell.calculating is none and cell.advance() == :idle
+  expect cell.hear(1, notice_of(3, [(x, 0), (y, 0)])) == :idle
+  expect cell.hear(1, notice_of(4, [(x, 0), (y, 3)])) == :unchanged(notice_of(6, [(x, 0), (y, 3)]))
+}

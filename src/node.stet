@@ -5,16 +5,19 @@ import ./inbox { Need }
 import ./notebook { Definition }
 import ./notice { CellId, Notice, Version }
 
-pub type Message = notice(Notice)
+pub type Message =
+  | notice(Notice)
+  | resend  // The sender has restarted, and asks for this input's latest notice.
 
 // Why a value is being shown.
-pub type Cause = initial | edited | calculated | unchanged
+pub type Cause = initial | edited | calculated | unchanged | restored
 
 pub type Action =
   | show(Notice, Cause)
   | send(to: CellId, Message)
   | calculate  // Call `finish_calculation` when the calculation's time is up.
 
+// An edit is saved before anyone is told, so all of this survives a crash.
 type Source { number: Int, version: Version }
 type Role = source(Source) | formula(Cell)
 
@@ -49,6 +52,20 @@ pub fn Node.start(edit self) -> List<Action> {
   if @role is :source(source) { @announce(source.notice(@id), :initial) } else { @advance() }
 }
 
+// The node gets no more events until `restart`, and its calculation never finishes.
+pub fn Node.crash(edit self) {
+  if edit @role is :formula(cell) { cell.crash() }
+}
+
+// The node may have missed notices, so it asks for them again. It may have missed a dependent's
+// request too, so it repeats its own. Whichever end of a link restarts last thus repairs that link,
+// and no timer is needed.
+pub fn Node.restart(edit self) -> List<Action> {
+  var actions = if @shown() is some(notice) { @announce(notice, :restored) } else { [] }
+  for input in @inputs { actions.push(:send(input, :resend)) }
+  actions + @advance()
+}
+
 // An edit makes a new version even if the number is the same, so that version n is the nth edit.
 pub fn Node.set(edit self, number: Int) -> List<Action> {
   :source(source) = edit @role else panic("only a source can be edited")
@@ -64,6 +81,8 @@ pub fn Node.receive(edit self, from: CellId, message: Message) -> List<Action> {
       cell.receive(input, notice)
       @advance()
     }
+    // With nothing to show yet there's no reply, since the first value will be sent anyway.
+    :resend => if @shown() is some(notice) { [:send(from, :notice(notice))] } else { [] }
   }
 }
 

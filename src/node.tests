@@ -1,27 +1,33 @@
-// Runs small notebooks through every possible order of edits, deliveries and calculations.
+// Runs small notebooks through every possible order of edits, deliveries, calculations and crashes.
 import ./notebook { notebook_of }
 
-type Happening = delivery(from: CellId, to: CellId, Message) | calculation(CellId)
+type Happening = delivery(from: CellId, to: CellId, Message) | calculation(CellId) | restart(CellId)
 
 type World {
   nodes: List<Node>,
   pending: List<Happening> = [],
   edits_made: List<Size>,  // For each source.
+  crashes_made: Size = 0,
 }
 
 // A notebook whose first cells are its sources, with its arithmetic written out again by hand.
 type Trial {
-  lines: List<Str>,
+  lines: List<Text>,
   histories: List<List<Int>>,              // Each source's number at each version.
   single_machine: fn([Int]) -> List<Int>,  // From the sources' numbers to every cell's.
+  crashes: Size = 0,
 }
 
 fn Happening.key(self) -> Text {
   match self {
     :delivery(from, to, :notice(notice)) => "{from}>{to} {notice.versions.value}"
+    :delivery(from, to, :resend) => "{from}>{to}"
     :calculation(cell) => "{cell}"
+    :restart(cell) => "restart {cell}"
   }
 }
+
+fn World.is_down(self, cell: CellId) -> Bool { @pending.has(:restart(cell)) }
 
 // Carries out a node's actions, and checks each value that it shows.
 fn World.act(edit self, trial: Trial, id: CellId, event: fn(edit Node) -> List<Action>) {
@@ -53,15 +59,18 @@ fn World.successors(self, trial: Trial) -> List<World> {
   for index in 0..@pending.size {
     var next = copy self
     match next.pending.remove(index) {
+      :delivery(_, to, _) if @is_down(to) => {}
       :delivery(from, to, message) =>
         next.act(trial, to, (edit node) => node.receive(from, message))
       :calculation(cell) => next.act(trial, cell, (edit node) => node.finish_calculation())
+      :restart(cell) => next.act(trial, cell, (edit node) => node.restart())
     }
 
     worlds.push(next)
   }
 
   for source, history in trial.histories {
+    if @is_down(source) { continue }
     number = history.get(@edits_made[source] + 1) else continue
     var next = copy self
     next.edits_made[source] += 1
@@ -69,10 +78,24 @@ fn World.successors(self, trial: Trial) -> List<World> {
     worlds.push(next)
   }
 
+  for cell in 0..@nodes.size {
+    if @crashes_made == trial.crashes or @is_down(cell) { continue }
+    var next = copy self
+    next.crashes_made += 1
+    next.pending.retain(happening => happening != :calculation(cell))
+    next.pending.push(:restart(cell))
+    next.act(trial, cell, (edit node) => {
+      node.crash()
+      []
+    })
+
+    worlds.push(next)
+  }
+
   worlds
 }
 
-// With nothing in flight, every cell has caught up with the edits so far.
+// With nothing in flight and nobody down, every cell has caught up with the edits so far.
 fn World.expect_settled(self, trial: Trial) {
   numbers =
     List.filled_by(trial.histories.size, source => trial.histories[source][@edits_made[source]])
@@ -92,7 +115,7 @@ fn World.key(self) -> Text {
 
 // Returns the number of different states that it reached.
 fn explore(trial: Trial) -> Int {
-  cells = notebook_of(trial.lines).cells
+  cells = notebook_of(trial.lines.map(line => line[..])).cells
   var first = World {
     nodes: List.filled_by(cells.size, id => Node(id, cells[id])),
     edits_made: List.filled(trial.histories.size, 0),
@@ -113,20 +136,33 @@ fn explore(trial: Trial) -> Int {
   seen.values().sum(worlds => worlds.size)
 }
 
+const diamond_lines: List<Text> = [
+  "source x = 1",
+  "cell fast = x + 1",
+  "cell slow = x / 10",
+  "cell chart = fast * 100 + slow",
+]
+
 fn diamond(sources: [Int]) -> List<Int> {
   x = sources[0]
   [x, x + 1, x / 10, (x + 1) * 100 + x / 10]
 }
 
 test "a fast and a slow path from one source never mix, in any order of events" {
-  lines: List<Str> = [
-    "source x = 1",
-    "cell fast = x + 1",
-    "cell slow = x / 10",
-    "cell chart = fast * 100 + slow",
-  ]
+  expect explore(Trial { lines: diamond_lines, histories: [[1, 2, 30]], single_machine: diamond })
+    > 100
+}
 
-  expect explore(Trial { lines, histories: [[1, 2, 30]], single_machine: diamond }) > 100
+test "a diamond recovers from a crash of any node at any moment" {
+  trial = Trial { lines: diamond_lines, histories: [[1, 30]], single_machine: diamond, crashes: 1 }
+  expect explore(trial) > 100
+}
+
+fn doubled(sources: [Int]) -> List<Int> { [sources[0], sources[0] * 2] }
+
+test "a link recovers when both its ends crash, or one crashes again" {
+  lines: List<Text> = ["source x = 1", "cell y = x * 2"]
+  expect explore(Trial { lines, histories: [[1, 2, 2]], single_machine: doubled, crashes: 3 }) > 100
 }
 
 fn crossing(sources: [Int]) -> List<Int> {
@@ -135,7 +171,7 @@ fn crossing(sources: [Int]) -> List<Int> {
 }
 
 test "two sources that reach two cells in different orders never mix" {
-  lines: List<Str> = [
+  lines: List<Text> = [
     "source x = 5",
     "source y = 2",
     "cell sum = x + y",

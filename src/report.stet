@@ -68,6 +68,7 @@ fn envelope_text(notebook: Notebook, envelope: Envelope) -> Text {
 fn message_text(notebook: Notebook, message: Message) -> Text {
   match message {
     :notice(notice) => notice_text(notebook, notice)
+    :resend => "please resend"
   }
 }
 
