@@ -3,6 +3,8 @@ import server/scenarios { CommandResult, run_command, start_command }
 
 const diamond: [u8] = embed "../examples/diamond.txt"
 const diamond_output: Str = embed "../examples/diamond.out"
+const crash: Str = embed "../examples/crash.txt"
+const crash_output: Str = embed "../examples/crash.out"
 
 fn with_tool(scene: fn()) {
   scenarios.run(main, autostart: false, () => {
@@ -14,6 +16,7 @@ fn with_tool(scene: fn()) {
 test "the examples print what is saved beside them" with scenarios {
   with_tool(() => {
     expect run_command("diamond") == CommandResult { stdout: diamond_output }
+    expect run_command("", input: crash) == CommandResult { stdout: crash_output }
   })
 }
 

@@ -21,10 +21,12 @@ pub data Definition {
   dependents: List<CellId>,
 }
 
+pub data Worker { name: Text, cells: List<CellId> }
+
 // No cell depends on itself, directly or not.
 pub type Notebook {
   pub readonly cells: List<Definition>,
-  pub readonly workers: List<Text>,
+  pub readonly workers: List<Worker>,
   cell_ids: Map<Text, CellId>,
   worker_ids: Map<Text, WorkerId>,
 }
@@ -61,7 +63,10 @@ pub fn Notebook.new(declarations: [Declaration]) -> Notebook {
   }
 
   refuse_cycles(cells)
-  Notebook { cells, workers: worker_ids.keys(), cell_ids, worker_ids }
+
+  var workers = worker_ids.keys().map(name => Worker { name, cells: [] })
+  for id, cell in cells { workers[cell.worker].cells.push(id) }
+  Notebook { cells, workers, cell_ids, worker_ids }
 }
 
 fn refuse_cycles(cells: [Definition]) {

@@ -40,6 +40,11 @@ fn describe(notebook: Notebook, entry: Entry) -> Text {
     :calculating(cell, until) => "{notebook.name_of(cell)} calculates until {until}"
     :waiting(cell, needs) => "{notebook.name_of(cell)} {needs_text(notebook, cell, needs)}"
     :sent(envelope, arrival) => "{envelope_text(notebook, envelope)}, due at {arrival}"
+    :lost(envelope) => "{envelope_text(notebook, envelope)}, lost"
+    :held(change) =>
+      "the edit of {notebook.name_of(change.source)} to {change.number} is held for its worker"
+    :crashed(worker) => "worker {notebook.workers[worker].name} crashes"
+    :restarted(worker) => "worker {notebook.workers[worker].name} restarts"
   }
 }
 
@@ -52,6 +57,10 @@ fn cell_summary(simulation: Simulation, cell: CellId) -> Text {
     parts.push("{notebook.name_of(cell)} = {notice_text(notebook, notice)} {freshness}")
   } else {
     parts.push("{notebook.name_of(cell)} has no value")
+  }
+
+  if simulation.machine_of(cell).is_down {
+    parts.push("worker {notebook.workers[notebook.cells[cell].worker].name} is down")
   }
 
   if node.is_calculating() { parts.push("calculating") }

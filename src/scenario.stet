@@ -12,7 +12,11 @@ pub data Link { from: WorkerId, to: WorkerId }
 // With no link, it sets the delay between any two workers whose link has none of its own.
 pub data DelayChange { link: Link?, delay: Delay }
 
-pub type Command = set(source: CellId, number: Int) | delay(DelayChange)
+pub type Command =
+  | set(source: CellId, number: Int)
+  | delay(DelayChange)
+  | crash(WorkerId)
+  | restart(WorkerId)
 
 pub data Scheduled { time: Ticks, command: Command, line: Int }
 
@@ -39,7 +43,28 @@ pub fn parse(text: Str) -> Scenario {
   })
 
   scenario.schedule.sort_by(scheduled => scheduled.time)
+  scenario.check_crashes()
   scenario
+}
+
+// A worker's crashes and restarts have to alternate. It may stay down at the end.
+fn Scenario.check_crashes(self) {
+  var down = Set<WorkerId>()
+  for scheduled in @schedule {
+    match scheduled.command {
+      :crash(worker) if down.has(worker) =>
+        fail scheduled.mistake("{@notebook.workers[worker].name} is already down")
+      :restart(worker) if not down.has(worker) =>
+        fail scheduled.mistake("{@notebook.workers[worker].name} isn't down")
+      :crash(worker) => down.add(worker)
+      :restart(worker) => down.swap_remove(worker)
+      :set(_, _) | :delay(_) => {}
+    }
+  }
+}
+
+fn Scheduled.mistake(self, problem: Str) -> Mistake {
+  Mistake { line: @line, message: "{problem} at tick {@time}" }
 }
 
 // Passes on each line that has more than a comment, with its number.
@@ -87,8 +112,12 @@ fn read_command(notebook: Notebook, edit input: scan.Scanner) -> Command {
     :set(source, read_number(edit input))
   } else if eat_keyword(edit input, "delay") {
     :delay(read_delay_change(notebook, edit input))
+  } else if eat_keyword(edit input, "crash") {
+    :crash(read_worker(notebook, edit input))
+  } else if eat_keyword(edit input, "restart") {
+    :restart(read_worker(notebook, edit input))
   } else {
-    fail input.error("expected set or delay")
+    fail input.error("expected set, delay, crash or restart")
   }
 }
 

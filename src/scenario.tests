@@ -43,7 +43,11 @@ test mistake_in {
   "cell x = 1"                   => "line 3: x is declared twice"
   "at -1 set x = 2"              => "line 3, column 4: expected 0 to 2^56 ticks"
   "at 99999999999999999 delay 1" => "line 3, column 4: expected 0 to 2^56 ticks"
-  "at 1 reset x"                 => "line 3, column 6: expected set or delay"
+  "at 1 reset x"                 => "line 3, column 6: expected set, delay, crash or restart"
+  "at 1 crash x"                 => "line 3, column 12: no worker is named x"
+  "at 1 restart y\nat 2 crash y" => "line 3: y isn't down at tick 1"
+  "at 5 crash y\nat 2 crash y"   => "line 3: y is already down at tick 5"
+  "at 5 restart y\nat 2 crash y" => "no mistake"
   "at 1 set w = 2"               => "line 3, column 10: no cell is named w"
   "at 1 set y = 2"               => "line 3, column 10: y has a formula, and only a source can be set"
   "at 1 set x = 2 + 2"           => "line 3, column 16: expected the end"

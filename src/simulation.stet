@@ -2,7 +2,7 @@
 import ./inbox { Need }
 import ./network { Network }
 import ./node { Action, Cause, Message, Node }
-import ./notebook { Notebook }
+import ./notebook { Notebook, WorkerId }
 import ./notice { CellId, Notice }
 import ./scenario { Command, Link, Scenario }
 
@@ -17,8 +17,24 @@ pub type Entry =
   | calculating(CellId, until: Time)
   | waiting(CellId, List<Need>)
   | sent(Envelope, arrival: Time)
+  | lost(Envelope)
+  | held(Edit)
+  | crashed(WorkerId)
+  | restarted(WorkerId)
 
-type Event = start(CellId) | command(Command) | arrival(Envelope) | calculation_done(CellId)
+pub data Edit { source: CellId, number: Int }
+
+pub data Machine {
+  is_down: Bool = false,
+  crash_count: Size = 0,
+  held_edits: List<Edit> = [],  // Made while it was down. The editor keeps them until it's back.
+}
+
+type Event =
+  | start(CellId)
+  | command(Command)
+  | arrival(Envelope)
+  | calculation_done(CellId, crash_count: Size)
 
 // Events that are due at the same time happen in the order that they were queued.
 type Queued { time: Time, order: Size, event: Event }
@@ -28,6 +44,7 @@ fn is_earlier(a: Queued, b: Queued) -> Bool { (a.time, a.order) < (b.time, b.ord
 pub type Simulation {
   pub readonly notebook: Notebook,
   pub readonly nodes: List<Node>,
+  machines: List<Machine>,  // For each worker.
   pub readonly now: Time = 0,
   network: Network,
   queue: Heap<Queued> = Heap(),
@@ -43,6 +60,7 @@ pub fn Simulation.new(scenario: Scenario, seed: Int) -> Simulation {
   var simulation = Simulation {
     notebook: scenario.notebook,
     nodes: List.filled_by(cells.size, id => Node(id, cells[id])),
+    machines: List.filled(scenario.notebook.workers.size, Machine {}),
     network: Network(seed),
     edit_counts: List.filled(cells.size, 0),
     reported_needs: List.filled(cells.size, []),
@@ -63,7 +81,12 @@ pub fn Simulation.next_time(self) -> Time? { @queue.peek()?.time }
 // Runs all the events of the next tick that has any, and returns what happened.
 pub fn Simulation.run_tick(edit self) -> List<Entry> {
   @now = @next_time() else return []
-  while @next_time() == @now and @queue.pop(is_earlier) is some(queued) { @handle(queued.event) }
+  while @next_time() == @now and @queue.pop(is_earlier) is some(queued) {
+    if not @is_canceled(queued.event) { @handle(queued.event) }
+  }
+
+  // Otherwise a run would seem to go on until a lost calculation was due.
+  while @queue.peek() is some(next) and @is_canceled(next.event) { @queue.pop(is_earlier) }
   @report_needs()
   replace(edit @entries, [])
 }
@@ -72,6 +95,14 @@ pub fn Simulation.run_tick(edit self) -> List<Entry> {
 pub fn Simulation.is_up_to_date(self, cell: CellId) -> Bool {
   shown = @nodes[cell].shown() else return false
   shown.versions.all((source, version) => version == @edit_counts[source])
+}
+
+pub fn Simulation.machine_of(self, cell: CellId) -> edit Machine {
+  @machines[@notebook.cells[cell].worker]
+}
+
+fn Simulation.is_canceled(self, event: Event) -> Bool {
+  event is :calculation_done(cell, crash_count) and crash_count != @machine_of(cell).crash_count
 }
 
 fn Simulation.enqueue(edit self, time: Time, take event: Event) {
@@ -84,23 +115,50 @@ fn Simulation.handle(edit self, event: Event) {
     :start(cell) => @perform(cell, @nodes[cell].start())
     :command(command) => @obey(command)
     :arrival(envelope) => @deliver(envelope)
-    :calculation_done(cell) => @perform(cell, @nodes[cell].finish_calculation())
+    :calculation_done(cell, _) => @perform(cell, @nodes[cell].finish_calculation())
   }
 }
 
 fn Simulation.obey(edit self, command: Command) {
   match command {
-    :set(source, number) => @edit_source(source, number)
+    :set(source, number) => @make_edit(Edit { source, number })
     :delay(change) => @network.change(change)
+    :crash(worker) => @crash(worker)
+    :restart(worker) => @restart(worker)
   }
 }
 
-fn Simulation.edit_source(edit self, source: CellId, number: Int) {
-  @edit_counts[source] += 1
-  @perform(source, @nodes[source].set(number))
+fn Simulation.make_edit(edit self, change: Edit) {
+  @edit_counts[change.source] += 1
+  edit machine = @machine_of(change.source)
+  if not machine.is_down { return @apply_edit(change) }
+  machine.held_edits.push(change)
+  @entries.push(:held(change))
+}
+
+fn Simulation.apply_edit(edit self, change: Edit) {
+  @perform(change.source, @nodes[change.source].set(change.number))
+}
+
+fn Simulation.crash(edit self, worker: WorkerId) {
+  @entries.push(:crashed(worker))
+  @machines[worker].is_down = true
+  @machines[worker].crash_count += 1
+  for cell in @notebook.workers[worker].cells {
+    @nodes[cell].crash()
+    @reported_needs[cell] = []
+  }
+}
+
+fn Simulation.restart(edit self, worker: WorkerId) {
+  @entries.push(:restarted(worker))
+  @machines[worker].is_down = false
+  for cell in copy @notebook.workers[worker].cells { @perform(cell, @nodes[cell].restart()) }
+  for change in replace(edit @machines[worker].held_edits, []) { @apply_edit(change) }
 }
 
 fn Simulation.deliver(edit self, envelope: Envelope) {
+  if @machine_of(envelope.to).is_down { return @entries.push(:lost(envelope)) }
   @perform(envelope.to, @nodes[envelope.to].receive(envelope.from, envelope.message))
 }
 
@@ -130,12 +188,13 @@ fn Simulation.start_calculation(edit self, cell: CellId) {
   :formula(_, duration) = @notebook.cells[cell].content else panic("a source doesn't calculate")
   until = @now + duration
   if duration > 0 { @entries.push(:calculating(cell, until)) }
-  @enqueue(until, :calculation_done(cell))
+  @enqueue(until, :calculation_done(cell, @machine_of(cell).crash_count))
 }
 
 // This comes at the end of a tick, since a wait that began and ended within one isn't worth a line.
 fn Simulation.report_needs(edit self) {
   for cell in replace(edit @touched, Set()).keys().sorted() {
+    if @machine_of(cell).is_down { continue }
     needs = @nodes[cell].needs()
     if not needs.is_empty() and needs != @reported_needs[cell] {
       @entries.push(:waiting(cell, needs))

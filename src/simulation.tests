@@ -33,3 +33,33 @@ test "the longest delays add up without overflow" {
   for index in 0..256 { text.add("cell c{index + 1} = c{index}\n") }
   expect timeline(text, "c256") == "1@18446744073709551616"
 }
+
+test "a calculation that a crash cut short starts again from the beginning" {
+  text = "source x = 1\ncell y = x takes 10\nat 5 crash y\nat 6 restart y"
+  expect timeline(text, "y") == "1@18"
+}
+
+test "a run doesn't go on until a lost calculation was due" {
+  var simulation = Simulation(scenario.parse("cell y = 1 takes 10\nat 5 crash y"), 1)
+  while simulation.next_time() is not none { _ = simulation.run_tick() }
+  expect simulation.now == 5 and simulation.nodes[0].shown() is none
+}
+
+test "edits to a source that's down are made in order when it's back" {
+  text = "source x = 1\nat 1 crash x\nat 2 set x = 2\nat 3 set x = 3\nat 9 restart x"
+  expect timeline(text, "x") == "1@0 1@9 2@9 3@9"
+}
+
+test "a cell recovers though both the notice and its request for it were lost" {
+  text = """
+    source x = 1
+    cell y = x
+    at 10 crash y
+    at 11 set x = 2
+    at 20 crash x
+    at 21 restart y
+    at 30 restart x
+    """
+
+  expect timeline(text, "y") == "1@1 1@21 2@31"
+}
