@@ -1,7 +1,7 @@
 // When a formula cell calculates, and what it shows.
 import ./formula { Formula, Value }
 import ./inbox { Inbox, Need }
-import ./notice { Notice, newest_versions }
+import ./notice { Notice, Versions, all_agree, all_come_from, newest_versions }
 
 // What a cell shows, and the notices that it came from.
 pub data Outcome { notice: Notice, inputs: List<Notice> }
@@ -11,6 +11,21 @@ pub type Cell {
   pub readonly shown: Outcome?,  // Saved before anyone is told, so it survives a crash.
   inbox: Inbox,
   pub readonly calculating: List<Notice>?,  // The inputs of the calculation that's under way.
+}
+  // No calculation combines different versions of one source.
+  claim if @calculating is some(inputs) { all_agree(inputs) }
+  // What's shown is the formula's value for its inputs, even if it was only passed on.
+  claim if @shown is some(shown) {
+    shown.notice.value == @formula.evaluate(values_of(shown.inputs))
+  }
+  claim if @shown is some(shown) { is_labeled_exactly(shown) }
+
+// Each input reflects just the versions that the outcome is labeled with, and the label has no
+// others.
+pub spec fn is_labeled_exactly(outcome: Outcome) -> Bool {
+  all_come_from(outcome.notice.versions, outcome.inputs) and every input in outcome.inputs {
+    every source, version in input.versions { outcome.notice.versions.get(source) == version }
+  }
 }
 
 pub fn Cell.new(formula: Formula) -> Cell {
@@ -22,6 +37,10 @@ pub fn Cell.receive(edit self, input: Size, notice: Notice) { @inbox.add(input, 
 
 pub fn Cell.needs(self) -> List<Need> { @inbox.needs() }
 
+pub spec fn has_same_values(a: [Notice], b: [Notice]) -> Bool {
+  a.size == b.size and every index in 0..a.size { a[index].value == b[index].value }
+}
+
 pub type Progress =
   | idle
   | started_calculation
@@ -30,6 +49,22 @@ pub type Progress =
 // Moves on to the newest match. A calculation is never abandoned for a newer one, or steady edits
 // could keep a slow cell from ever showing anything.
 pub fn Cell.advance(edit self) -> Progress {
+  // When it's free and has newer inputs, it always moves on. It calculates only if their values
+  // differ.
+  claim if (old @calculating) is none and @inbox.matched is some(inputs) {
+    if (old @shown) is some(last) and has_same_values(last.inputs, inputs) {
+      @calculating is none
+        and @shown is some(shown)
+        and shown.inputs == inputs
+        and shown.notice.value == last.notice.value
+        and result == if last.inputs == inputs { Progress.idle } else { :unchanged(shown.notice) }
+    } else {
+      result == :started_calculation and @calculating == inputs and @shown == old @shown
+    }
+  } else {
+    result == :idle and identical(self, old self)
+  }
+
   if @calculating is not none { return :idle }
   inputs = @inbox.matched else return :idle
   if @shown is some(shown) and values_of(shown.inputs) == values_of(inputs) {
@@ -45,6 +80,8 @@ pub fn Cell.advance(edit self) -> Progress {
 
 // Call `advance` afterward, since more may have arrived in the meantime.
 pub fn Cell.finish_calculation(edit self) -> Notice {
+  claim @shown is some(shown) and shown.notice == result and shown.inputs == old @calculating
+
   inputs = @calculating.take() else panic("only a calculation that has started can finish")
   outcome = outcome_of(@formula.evaluate(values_of(inputs)), inputs)
   @shown = outcome
@@ -60,6 +97,24 @@ pub fn Cell.crash(edit self) {
   } else {
     Inbox(@formula.inputs.size)
   }
+}
+
+// A cell can't be the first to show an impossible result. Take any state of the notebook on a
+// single machine that has the versions on the cell's label. If the notices that the cell used were
+// true of that state, then it shows what that machine calculates.
+pub proof fn shows_what_one_machine_would(cell: Cell, state: Versions, true_inputs: [Value]) {
+  claim if cell.shown is some(shown)
+      and describes(shown.notice, state)
+      and shown.inputs.size == true_inputs.size
+      and every index, input in shown.inputs {
+        if describes(input, state) { input.value == true_inputs[index] }
+      } {
+    shown.notice.value == cell.formula.evaluate(true_inputs)
+  }
+}
+
+pub spec fn describes(notice: Notice, state: Versions) -> Bool {
+  every source, version in notice.versions { state.get(source) == version }
 }
 
 fn values_of(notices: [Notice]) -> List<Value> { notices.map(notice => notice.value) }

@@ -3,13 +3,14 @@
 // A *match* is one notice from each input, with no two reflecting different versions of a source.
 // Each input's notices only move forward, so among all the matches there's one that is newest for
 // every input at once. The inbox always has that one.
-import ./notice { Notice, Versions, newest_versions, oldest_versions }
+import ./notice { Notice, Versions, all_agree, newest_versions, oldest_versions }
 
 pub type Inbox {
   // For each input, its matched notice and all the later ones, oldest first.
   queues: List<List<Notice>>,
   pub readonly matched: List<Notice>?,
 }
+  claim if @matched is some(matched) { all_agree(matched) }
 
 // An inbox that has heard nothing. If there are no inputs to hear from, it has its match already.
 pub fn Inbox.new(input_count: Size) -> Inbox {
@@ -18,6 +19,8 @@ pub fn Inbox.new(input_count: Size) -> Inbox {
 
 // An inbox that has only an earlier match, and so will accept nothing older.
 pub fn Inbox.resume(matched: [Notice]) -> Inbox {
+  proved require all_agree(matched)
+
   Inbox { queues: matched.map(notice => [notice]), matched }
 }
 
@@ -51,6 +54,8 @@ fn insert_in_order(edit queue: List<Notice>, notice: Notice) -> Bool {
 // Starts from each input's latest notice, and steps back those that are ahead of another, until
 // none is.
 fn newest_match_with(queues: [List<Notice>], input: Size, notice: Notice) -> List<Notice>? {
+  claim if result is some(picks) { all_agree(picks) }
+
   var picks = try latest_of_each(queues)
   picks[input] = notice
   loop {

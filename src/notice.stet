@@ -12,13 +12,38 @@ pub type Versions = Map<CellId, Version>
 
 pub data Notice { value: Value, versions: Frozen<Versions> }
 
+// No two of the notices reflect different versions of one source.
+pub spec fn all_agree(notices: [Notice]) -> Bool {
+  every a in notices {
+    every b in notices {
+      every source, version in a.versions {
+        if b.versions.get(source) is some(other) { other == version }
+      }
+    }
+  }
+}
+
+// Each of these versions is one that some notice reflects.
+pub spec fn all_come_from(versions: Versions, notices: [Notice]) -> Bool {
+  every source, version in versions {
+    any notice in notices { notice.versions.get(source) == version }
+  }
+}
+
 // Whether each source in the notice is in `limit` too, at that version or a later one.
 pub fn Notice.is_within(self, limit: Versions) -> Bool {
-  @versions.all((source, version) => limit.get(source) is some(highest) and version <= highest)
+  every source, version in @versions { limit.get(source) is some(highest) and version <= highest }
 }
 
 // Each source that any of the notices reflects, at the oldest version among them.
 pub fn oldest_versions(notices: [Notice]) -> Versions {
+  claim all_come_from(result, notices)
+  claim every notice in notices {
+    every source, version in notice.versions {
+      result.get(source) is some(oldest) and oldest <= version
+    }
+  }
+
   var oldest = Versions()
   for notice in notices {
     for source, version in notice.versions {
@@ -32,6 +57,13 @@ pub fn oldest_versions(notices: [Notice]) -> Versions {
 
 // Each source that any of the notices reflects, at the newest version among them.
 pub fn newest_versions(notices: [Notice]) -> Versions {
+  claim all_come_from(result, notices)
+  claim every notice in notices {
+    every source, version in notice.versions {
+      result.get(source) is some(newest) and newest >= version
+    }
+  }
+
   var newest = Versions()
   for notice in notices {
     for source, version in notice.versions {
