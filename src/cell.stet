@@ -1,6 +1,6 @@
 // When a formula cell calculates, and what it shows.
 import ./formula { Formula, Value }
-import ./inbox { Inbox, Need }
+import ./inbox { Inbox, Need, are_no_newer }
 import ./notice { Notice, Versions, all_agree, all_come_from, newest_versions }
 
 // What a cell shows, and the notices that it came from.
@@ -19,6 +19,22 @@ pub type Cell {
     shown.notice.value == @formula.evaluate(values_of(shown.inputs))
   }
   claim if @shown is some(shown) { is_labeled_exactly(shown) }
+  // Inputs move from the match to a calculation to what's shown, so each is no newer than the last.
+  claim if @calculating is some(inputs) {
+    @inbox.matched is some(matched) and are_no_newer(inputs, matched)
+  }
+  claim if @shown is some(shown) {
+    @inbox.matched is some(matched) and are_no_newer(shown.inputs, matched)
+  }
+  claim if @shown is some(shown) and @calculating is some(inputs) {
+    are_no_newer(shown.inputs, inputs)
+  }
+  // Nothing, not even a crash, takes a cell back to an older version.
+  claim every method {
+    if (old @shown) is some(before) {
+      @shown is some(after) and before.notice.is_no_newer_than(after.notice)
+    }
+  }
 
 // Each input reflects just the versions that the outcome is labeled with, and the label has no
 // others.
@@ -70,6 +86,7 @@ pub fn Cell.advance(edit self) -> Progress {
   if @shown is some(shown) and values_of(shown.inputs) == values_of(inputs) {
     if shown.inputs == inputs { return :idle }
     outcome = outcome_of(shown.notice.value, inputs)
+    proof label_follows_inputs(shown, outcome)
     @shown = outcome
     return :unchanged(outcome.notice)
   }
@@ -84,6 +101,10 @@ pub fn Cell.finish_calculation(edit self) -> Notice {
 
   inputs = @calculating.take() else panic("only a calculation that has started can finish")
   outcome = outcome_of(@formula.evaluate(values_of(inputs)), inputs)
+  if @shown is some(shown) {
+    proof label_follows_inputs(shown, outcome)
+  }
+
   @shown = outcome
   outcome.notice
 }
@@ -115,6 +136,13 @@ pub proof fn shows_what_one_machine_would(cell: Cell, state: Versions, true_inpu
 
 pub spec fn describes(notice: Notice, state: Versions) -> Bool {
   every source, version in notice.versions { state.get(source) == version }
+}
+
+proof fn label_follows_inputs(earlier: Outcome, later: Outcome) {
+  require is_labeled_exactly(earlier),
+    is_labeled_exactly(later),
+    are_no_newer(earlier.inputs, later.inputs)
+  claim earlier.notice.is_no_newer_than(later.notice)
 }
 
 fn values_of(notices: [Notice]) -> List<Value> { notices.map(notice => notice.value) }

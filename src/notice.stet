@@ -35,6 +35,11 @@ pub fn Notice.is_within(self, limit: Versions) -> Bool {
   every source, version in @versions { limit.get(source) is some(highest) and version <= highest }
 }
 
+// Whether the two reflect the same sources, and this one is newer on none of them.
+pub fn Notice.is_no_newer_than(self, other: Notice) -> Bool {
+  @is_within(other.versions) and every source, _ in other.versions { @versions.has(source) }
+}
+
 // Each source that any of the notices reflects, at the oldest version among them.
 pub fn oldest_versions(notices: [Notice]) -> Versions {
   claim all_come_from(result, notices)
