@@ -112,6 +112,8 @@ pub fn Cell.finish_calculation(edit self) -> Notice {
 // Keeps only what was saved. The saved inputs stop the cell from going back to older versions, and
 // let it see afterward that nothing has changed.
 pub fn Cell.crash(edit self) {
+  claim identical(@shown, old @shown) and @calculating is none
+
   @calculating = none
   @inbox = if @shown is some(shown) {
     Inbox.resume(shown.inputs)

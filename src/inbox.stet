@@ -218,6 +218,10 @@ pub data Need { input: Size, lack: Lack }
 
 // The inputs that have to send more before the cell can use the newest that it has heard.
 pub fn Inbox.needs(self) -> List<Need> {
+  claim every input in 0..@queues.size {
+    (any need in result { need.input == input }) == is_behind(@queues[input], @queues)
+  }
+
   newest = newest_versions(@queues.filter_map(queue => queue.last()))
   var needs = List<Need>()
   for input, queue in @queues {
@@ -227,7 +231,42 @@ pub fn Inbox.needs(self) -> List<Need> {
   needs
 }
 
+// A cell is never stuck without saying so. If it needs nothing, it has matched every latest notice.
+pub proof fn matches_latest_unless_behind(inbox: Inbox) {
+  require every queue in inbox.queues { not is_behind(queue, inbox.queues) }
+  claim inbox.matched is some(matched) and every input, queue in inbox.queues {
+    queue.last() is some(latest) and latest.is_no_newer_than(matched[input])
+  }
+
+  prove every queue in inbox.queues { queue.size > 0 }
+
+  latest = inbox.queues.map(queue => queue[queue.size - 1])
+  prove every input, queue in inbox.queues {
+    queue.last() is some(last) and identical(last, latest[input])
+  }
+
+  prove is_one_of_each(latest, inbox.queues)
+  prove all_agree(latest)
+  prove is_match(latest, inbox.queues)
+  prove inbox.matched is some(matched) and are_no_newer(latest, matched)
+}
+
+// The input has sent nothing, or another input has reflected a later version of one of its sources.
+spec fn is_behind(queue: [Notice], queues: [List<Notice>]) -> Bool {
+  latest = queue.last() else return true
+  any source, version in latest.versions {
+    any other in queues {
+      other.last() is some(ahead) and ahead.versions.get(source) is some(later) and later > version
+    }
+  }
+}
+
 fn lack_of(queue: [Notice], newest: Versions) -> Lack? {
+  claim (result is none)
+    == (queue.last() is some(latest) and every source, version in latest.versions {
+      newest.get(source) is some(highest) and highest <= version
+    })
+
   latest = queue.last() else return :first_value
   var missing = Versions()
   for source, version in latest.versions {
