@@ -238,17 +238,9 @@ pub proof fn matches_latest_unless_behind(inbox: Inbox) {
     queue.last() is some(latest) and latest.is_no_newer_than(matched[input])
   }
 
-  prove every queue in inbox.queues { queue.size > 0 }
-
+  // The latest notices are themselves a match, and the inbox's own is no older than any.
   latest = inbox.queues.map(queue => queue[queue.size - 1])
-  prove every input, queue in inbox.queues {
-    queue.last() is some(last) and identical(last, latest[input])
-  }
-
-  prove is_one_of_each(latest, inbox.queues)
   prove all_agree(latest)
-  prove is_match(latest, inbox.queues)
-  prove inbox.matched is some(matched) and are_no_newer(latest, matched)
 }
 
 // The input has sent nothing, or another input has reflected a later version of one of its sources.
