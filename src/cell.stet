@@ -1,6 +1,7 @@
 // When a formula cell calculates, and what it shows.
 import ./formula { Formula, Value }
-import ./inbox { Inbox, Need, are_no_newer }
+import ./inbox { Inbox, Need }
+import ./matching { are_no_newer }
 import ./notice { Notice, Versions, all_agree, all_come_from, newest_versions }
 
 // What a cell shows, and the notices that it came from.
