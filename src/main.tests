@@ -83,3 +83,15 @@ test "a reader that goes away ends the tool with 141" with scenarios {
     expect process.wait_for_exit(1m) == 141
   })
 }
+
+test "a cell whose input never had a value says so at the end" with scenarios {
+  with_tool(() => {
+    input = "cell a = 1 takes 5\ncell b = a\nat 2 crash a"
+    expect run_command("", input: input).stdout.ends_with("""
+      Nothing more happens after tick 2:
+        a has no value; worker a is down
+        b has no value; waits for a [any value]
+
+      """)
+  })
+}

@@ -1,0 +1,33 @@
+#!/bin/sh
+# Runs the built program, $PROGRAM, on a deep notebook, a wide one and a long run of edits.
+set -e
+
+# Runs the scenario on standard input. Every cell has to end up to date, and the last one with this value.
+expect_last_cell() {
+  "$PROGRAM" > out
+  if grep -q 'out of date\|has no value' out; then echo "a cell didn't catch up"; exit 1; fi
+  tail -n 1 out | grep -q "^  $1 \[" || { echo "expected $1, got: $(tail -n 1 out | cut -c 1-80)"; exit 1; }
+}
+
+awk 'BEGIN {
+  print "source c0 = 0"
+  for (i = 1; i <= 100000; i++) print "cell c" i " = c" (i - 1) " + 1"
+  print "at 5 set c0 = 7"
+}' | expect_last_cell 'c100000 = 100007'
+
+awk 'BEGIN {
+  print "delay 1..20"
+  for (i = 0; i < 10000; i++) print "source s" i " = 1"
+  printf "cell total = 0"
+  for (i = 0; i < 10000; i++) printf " + s%d", i
+  print ""
+  for (i = 0; i < 100; i++) print "at " (50 + i) " set s" i " = 2"
+}' | expect_last_cell 'total = 10100'
+
+# One path is always behind on x and the other on y, so the chart has to wait until the edits stop.
+awk 'BEGIN {
+  print "source x = 0\nsource y = 0\ncell sum = x + y\ncell gap = x - y\ncell chart = sum * gap"
+  print "delay x -> sum 5\ndelay y -> gap 5"
+  for (i = 1; i <= 50000; i++) print "at " (i + 20) " set x = " (2 * i) "\nat " (i + 20) " set y = " i
+  print "at 30000 crash chart\nat 31000 restart chart"
+}' | expect_last_cell 'chart = 7500000000'
