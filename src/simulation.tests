@@ -63,3 +63,17 @@ test "a cell recovers though both the notice and its request for it were lost" {
 
   expect timeline(text, "y") == "1@1 1@21 2@31"
 }
+
+test "a formula with no inputs starts again after a crash, though no message will come" {
+  expect timeline("cell y = 4 takes 10\nat 5 crash y\nat 6 restart y", "y") == "4@16"
+}
+
+test "a wait is reported when it changes, and again after a restart" {
+  text = "cell x = 1 takes 50\ncell y = x\nat 5 crash y\nat 9 restart y"
+  var simulation = Simulation(scenario.parse(text), 1), times = List<Time>()
+  while simulation.next_time() is not none {
+    if simulation.run_tick().any(entry => entry is :waiting(_, _)) { times.push(simulation.now) }
+  }
+
+  expect times == [0, 9]
+}
