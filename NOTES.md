@@ -23,3 +23,23 @@
 5. A cell waits only when it has to. It takes the newest inputs that fit together, and when it
    waits, it names just the inputs that are behind.
 6. The same scenario and seed always print the same run.
+
+## Other rules that a user would notice
+
+- Every edit makes a new version, even if it sets the same number.
+- An edit to a source whose worker is down is held, and made in order when the worker restarts. Until
+  then the source and its dependents are listed as out of date.
+- A cell has no value until it has heard from all its inputs.
+- A cell finishes the calculation that it has begun, and then skips to the newest inputs. Cells on
+  one worker calculate side by side, and passing on an unchanged value takes no time.
+- A restarted cell shows its saved value again, marked `restored`. Messages that it sent before the
+  crash still arrive.
+- A wait is printed at the end of a tick, if it's new or has changed. `waits for slow [price@1]`
+  means that `slow` has to reflect that version or a later one. A cell that hasn't heard of an edit
+  isn't waiting, and only the closing summary says that it's out of date.
+- All cells start at tick 0, before any `at 0` line. Within a tick, the scenario's lines come first,
+  in their order, and then messages and calculations in the order that they were set off.
+- Crashing a worker that's down, or restarting one that's up, is a mistake in the scenario.
+- If both sides of an operator are errors, the result is the left one.
+- Names are ASCII letters, digits and `_`, and can't begin with a digit. A time, a delay or a
+  duration is at most 2^56 ticks.
