@@ -3,29 +3,46 @@
 import random
 import ./scenario
 
-type ModelCell = source | sum(Size, Size) | gap(Size, Size) | quotient(Size, Size)
+// A formula starts from one cell, and applies each term to the result so far.
+type ModelCell = source | constant(Int) | formula(first: Size, terms: List<Term>)
+type Term { symbol: Char, operand: Size }
+
+type Outage { time: Int, worker: Int, is_down: Bool }  // A crash or a restart.
 
 // Cell n is named cn, and reads only earlier cells.
 type Model {
   cells: List<ModelCell> = [],
   histories: List<List<Int>> = [],  // For each cell that's a source, its number at each version.
+  edits: List<(Int, Int)> = [],     // The time and the source of each.
+  outages: List<Outage> = [],
+  last_time: Int = 0,
   script: Text = "",
 }
 
+// The cells that it reads, each once, in the order that its formula names them.
 fn ModelCell.operands(self) -> List<Size> {
-  match self {
-    :source => []
-    :sum(a, b) | :gap(a, b) | :quotient(a, b) => [a, b]
-  }
+  :formula(first, terms) = self else return []
+  Set.of([first] + terms.map(term => term.operand)).keys()
 }
 
 // None stands for a division by zero. The numbers are too small to overflow.
 fn Model.value(self, cell: Int, versions: Map<Int, Int>) -> Int? {
   match @cells[cell] {
     :source => @histories[cell][versions[cell]]
-    :sum(a, b) => (try @value(a, versions)) + (try @value(b, versions))
-    :gap(a, b) => (try @value(a, versions)) - (try @value(b, versions))
-    :quotient(a, b) => (try @value(a, versions)).checked_div(try @value(b, versions))
+    :constant(number) => number
+    :formula(first, terms) => {
+      var total = try @value(first, versions)
+      for term in terms {
+        number = try @value(term.operand, versions)
+        total = match term.symbol {
+          '+' => total + number
+          '-' => total - number
+          else => try total.checked_div(number)
+        }
+      }
+
+      total
+    }
   }
 }
 
@@ -36,56 +53,83 @@ fn Model.sources_of(self, cell: Int) -> Set<Int> {
   sources
 }
 
-fn Model.add_cell(edit self, worker: Int, edit rng: random.Rng) {
-  id = @cells.size
-  @histories.push([rng.between(-3, 3)])
-  if id == 0 or rng.below(id + 1) < 2 {
-    @cells.push(:source)
-    return @script.add("source c{id} = {@histories[id][0]} on w{worker}\n")
-  }
+fn Model.is_down(self, cell: Int, time: Int) -> Bool {
+  latest = @outages.last_where(outage => outage.worker == worker_of(cell) and outage.time <= time)
+  latest?.is_down else false
+}
 
-  (a, b) = (Size(rng.below(id)), Size(rng.below(id)))
-  (cell, symbol) = match rng.below(5) {
-    0 | 1 => (ModelCell.sum(a, b), "+")
-    2 | 3 => (ModelCell.gap(a, b), "-")
-    else => (ModelCell.quotient(a, b), "/")
-  }
-
-  @cells.push(cell)
-  @script.add("cell c{id} = c{a} {symbol} c{b} on w{worker} takes {rng.below(3) * rng.below(5)}\n")
+fn Model.edit_count(self, source: Int, time: Int) -> Int {
+  @edits.count(((made, edited)) => edited == source and made <= time)
 }
 
 const worker_count = 4
 
-// Many things happen at the same tick. Every worker is back by the end.
-fn random_model(seed: Int) -> Model {
-  var rng = random.new(seed), model = Model {}
-  for id in 0..rng.between(worker_count, 14) { model.add_cell(id % worker_count, edit rng) }
+fn worker_of(cell: Int) -> Int { cell % worker_count }
+
+fn Model.add_cell(edit self, edit rng: random.Rng) {
+  (id, number) = (@cells.size, rng.between(-3, 3))
+  @histories.push([number])
+  if id == 0 or rng.below(id + 1) < 2 {
+    @cells.push(:source)
+    return @script.add("source c{id} = {number} on w{worker_of(id)}\n")
+  }
+
+  var text = "{number}"
+  if rng.below(15) == 0 {
+    @cells.push(:constant(number))
+  } else {
+    first = Size(rng.below(id))
+    terms = List.filled_by([0, 1, 1, 1, 2, 3, 5][rng.below(7)], _ => Term {
+      symbol: "++--/".char_list()[rng.below(5)],
+      operand: Size(rng.below(id)),
+    })
+
+    @cells.push(:formula(first, terms))
+    text = "c{first}"
+    for term in terms { text = "({text} {term.symbol} c{term.operand})" }
+  }
+
+  @script.add("cell c{id} = {text} on w{worker_of(id)} takes {rng.below(3) * rng.below(5)}\n")
+}
+
+fn Model.add_outage(edit self, outage: Outage) {
+  @outages.push(outage)
+  command = if outage.is_down { "crash" } else { "restart" }
+  @script.add("at {outage.time} {command} w{outage.worker}\n")
+}
+
+// Many things happen at the same tick. Workers may be left down.
+fn random_model(edit rng: random.Rng) -> Model {
+  var model = Model {}
+  for _ in 0..rng.between(worker_count, 14) { model.add_cell(edit rng) }
   model.script.add("delay 0..{rng.below(8)}\n")
 
-  var time = 0, is_down = [false; worker_count]
   for _ in 0..rng.below(80) {
-    time += rng.below(3) * rng.below(8)
+    model.last_time += rng.below(3) * rng.below(8)
+    time = model.last_time
     (cell, worker) = (rng.below(model.cells.size), rng.below(worker_count))
+    is_down = model.is_down(worker, time)
     if model.cells[cell] is :source {
       number = rng.between(-3, 3)
       model.histories[cell].push(number)
+      model.edits.push((time, cell))
       model.script.add("at {time} set c{cell} = {number}\n")
-    } else if is_down[worker] or rng.below(3) == 0 {
-      model.script.add("at {time} {if is_down[worker] { "restart" } else { "crash" }} w{worker}\n")
-      is_down[worker] = not is_down[worker]
+    } else if is_down or rng.below(3) == 0 {
+      model.add_outage(Outage { time, worker, is_down: not is_down })
     } else {
-      model.script.add("at {time} delay w{worker} -> w{cell % worker_count} 0..{rng.below(30)}\n")
-    }
-  }
-
-  for worker in 0..worker_count {
-    if is_down[worker] {
-      model.script.add("at {time + rng.below(20)} restart w{worker}\n")
+      model.script.add("at {time} delay w{worker} -> w{worker_of(cell)} 0..{rng.below(30)}\n")
     }
   }
 
   model
+}
+
+fn Model.restart_all(edit self, edit rng: random.Rng) {
+  for worker in 0..worker_count {
+    if @is_down(worker, @last_time) {
+      @add_outage(Outage { time: @last_time + rng.below(20), worker, is_down: false })
+    }
+  }
 }
 
 type Display { cell: Int, value: Text, versions: Map<Int, Int>, remark: Text }
@@ -121,27 +165,97 @@ fn Model.expect_follows(self, earlier: Display, later: Display) {
   expect later.remark == if has_same_inputs { "unchanged" } else { "calculated" }
 }
 
+// What a reader of the output knows about one cell.
+type View { shown: Display? = none, is_calculating: Bool = false }
+
+// Follows a run's output a line at a time, and checks each against the model.
+type Reader { model: Model, views: List<View> }
+
+fn Reader.read(edit self, line: Str) {
+  words = line.words().list()
+  match words {
+    [_, "=", ..] => {
+      display = read_display(line) else panic("can't read {line}")
+      @model.expect_possible(display)
+      edit view = @views[display.cell]
+      if view.shown is some(earlier) { @model.expect_follows(earlier, display) }
+      view.shown = display
+      view.is_calculating = false
+    }
+    [name, "calculates", ..] => @views[number_in(name)].is_calculating = true
+    ["worker", name, "crashes"] => for cell, edit view in @views {
+      if worker_of(cell) == number_in(name) { view.is_calculating = false }
+    }
+    else => {}
+  }
+}
+
+fn number_in(name: Str) -> Int {
+  name[1..].to_int() else panic("{name} isn't a cell or a worker")
+}
+
+fn label(versions: Map<Int, Int>) -> Text {
+  "[{versions.keys().sorted().map(source => "c{source}@{versions[source]}").join(" ")}]"
+}
+
+// The line that a cell should have in the closing summary.
+fn Reader.summary(self, cell: Int, time: Int) -> Text {
+  view = @views[cell]
+  var text = "  c{cell} has no value"
+  if view.shown is some(shown) {
+    is_current = shown.versions.all((source, version) => version == @model.edit_count(source, time))
+    text = "  c{cell} = {shown.value} {label(shown.versions)} "
+    text.add(if is_current { "up to date" } else { "out of date" })
+  }
+
+  if @model.is_down(cell, time) { text.add("; worker w{worker_of(cell)} is down") }
+  if view.is_calculating { text.add("; calculating") }
+  text
+}
+
+// Runs the model's script, checks all that it prints, and returns each cell's closing line.
+fn Model.check_run(self, seed: Int, until: Int?) -> List<Text> {
+  var simulation = Simulation(scenario.parse(@script), seed), output = ""
+  print_run(edit simulation, until.map(tick => Time(tick)), false, line => output.add("{line}\n"))
+  (history, some(ending)) =
+    output.cut_text("\n\n") else panic("a blank line comes before the cells")
+  last_tick = until else Int(simulation.now)
+
+  var reader = Reader { model: self, views: List.filled(@cells.size, View {}) }
+  for line in history.lines() {
+    (tick, some(event)) = line.trim_start().cut_text("  ") else panic("can't read {line}")
+    expect tick.to_int() is some(time) and time <= last_tick
+    reader.read(event)
+  }
+
+  summaries = ending.lines()[1..].map(line => "{line}")
+  expect summaries.map(line => copy line.cut_text("; waits for").0)
+    == List.filled_by(@cells.size, cell => reader.summary(cell, last_tick))
+  summaries
+}
+
 test "random notebooks never mix versions, go back or recalculate needlessly, and they end up right" (
   seed: u32,
   round: u8,
 ) {
-  model = random_model(Int(seed) * 256 + round)
-  var simulation = Simulation(scenario.parse(model.script), seed), output = ""
-  print_run(edit simulation, none, false, line => output.add("{line}\n"))
-  (history, some(ending)) =
-    output.cut_text("\n\n") else panic("a blank line comes before the cells")
+  var rng = random.new(Int(seed) * 256 + round), model = random_model(edit rng)
+  model.restart_all(edit rng)
+  expect model.check_run(seed, none).all(line => line.ends_with("up to date"))
+}
 
-  var latest = Map<Int, Display>()
-  for line in history.lines().filter(line => line.contains(" = ")) {
-    display = read_display(line) else panic("can't read {line}")
-    model.expect_possible(display)
-    if latest.put(display.cell, display) is some(earlier) { model.expect_follows(earlier, display) }
-  }
+test "a run that's stopped at any tick says which cells are out of date" (seed: u32, round: u8) {
+  var rng = random.new(Int(seed) * 256 + round)
+  model = random_model(edit rng)
+  _ = model.check_run(seed, rng.below(model.last_time + 20))
+}
 
-  final = ending.lines().filter_map(line => read_display(line))
-  expect final.size == model.cells.size
-  for cell, display in final {
-    expect display == Display { ..latest[cell], remark: "up to date" }
-    expect display.versions.all((source, version) => version == model.histories[source].size - 1)
+test "a worker that stays down holds up only the cells that depend on it" (seed: u32, round: u8) {
+  var rng = random.new(Int(seed) * 256 + round)
+  model = random_model(edit rng)
+  var is_cut_off = List<Bool>()
+  for cell, line in model.check_run(seed, none) {
+    has_cut_off_input = model.cells[cell].operands().any(operand => is_cut_off[operand])
+    is_cut_off.push(has_cut_off_input or model.is_down(cell, model.last_time))
+    expect is_cut_off[cell] or line.ends_with("up to date")
   }
 }
