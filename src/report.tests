@@ -26,7 +26,7 @@ fn ModelCell.operands(self) -> List<Size> {
 }
 
 // None stands for a division by zero. The numbers are too small to overflow.
-fn Model.value(self, cell: Int, versions: Map<Int, Int>) -> Int? {
+fn Model.value(self, cell: Int, versions: Label) -> Int? {
   match @cells[cell] {
     :source => @histories[cell][versions[cell]]
     :constant(number) => number
@@ -132,20 +132,32 @@ fn Model.restart_all(edit self, edit rng: random.Rng) {
   }
 }
 
-type Display { cell: Int, value: Text, versions: Map<Int, Int>, remark: Text }
+type Label = Map<Int, Int>  // A version for each source.
+type Display { cell: Int, value: Text, versions: Label, remark: Text }
+
+fn number_in(name: Str) -> Int {
+  name[1..].to_int() else panic("{name} isn't a cell or a worker")
+}
+
+// Reads the part of a line that's in brackets.
+fn read_label(line: Str) -> Label? {
+  var versions = Label()
+  for word in (try line.cut('[').1).cut(']').0.words() {
+    (source, version) = word.cut('@')
+    versions[number_in(source)] = try (try version).to_int()
+  }
+
+  versions
+}
+
+fn label_text(versions: Label) -> Text {
+  "[{versions.keys().sorted().map(source => "c{source}@{versions[source]}").join(" ")}]"
+}
 
 // Reads a line such as `c3 = 5 [c0@1 c2@0] calculated`.
 fn read_display(line: Str) -> Display? {
-  (name, after_name) = line.cut_text(" = ")
-  (value, after_value) = (try after_name).cut_text(" [")
-  (listed, remark) = (try after_value).cut_text("] ")
-  var versions = Map<Int, Int>()
-  for word in listed.words() {
-    (source, version) = word.cut('@')
-    versions[try source.trim_prefix("c").to_int()] = try (try version).to_int()
-  }
-
-  Display { cell: try name.cut('c').1?.to_int(), value, versions, remark: try remark }
+  [name, "=", value, .., remark] = line.words().list() else return none
+  Display { cell: number_in(name), value, versions: try read_label(line), remark }
 }
 
 fn Model.expect_possible(self, display: Display) {
@@ -166,36 +178,104 @@ fn Model.expect_follows(self, earlier: Display, later: Display) {
 }
 
 // What a reader of the output knows about one cell.
-type View { shown: Display? = none, is_calculating: Bool = false }
+type View {
+  shown: Display? = none,
+  is_calculating: Bool = false,
+  heard: Map<Int, Label> = Map(),  // The newest notice that it has from each input.
+  wait: Text? = none,              // What it waited for at the end of the last tick.
+}
 
-// Follows a run's output a line at a time, and checks each against the model.
-type Reader { model: Model, views: List<View> }
+type Delivery { due: Int, from: Int, to: Int, versions: Label }
+
+// Follows a run's output a tick at a time, and checks each line against the model.
+type Reader { model: Model, views: List<View>, deliveries: List<Delivery> = [] }
 
 fn Reader.read(edit self, line: Str) {
-  words = line.words().list()
-  match words {
-    [_, "=", ..] => {
-      display = read_display(line) else panic("can't read {line}")
-      @model.expect_possible(display)
-      edit view = @views[display.cell]
-      if view.shown is some(earlier) { @model.expect_follows(earlier, display) }
-      view.shown = display
-      view.is_calculating = false
-    }
+  if read_display(line) is some(display) { return @see(display) }
+  match line.words().list() {
     [name, "calculates", ..] => @views[number_in(name)].is_calculating = true
-    ["worker", name, "crashes"] => for cell, edit view in @views {
-      if worker_of(cell) == number_in(name) { view.is_calculating = false }
+    ["worker", name, "crashes"] => for cell in 0..@views.size {
+      if worker_of(cell) == number_in(name) { @crash(cell) }
+    }
+    [from, "->", to, .., "due", "at", tick] => if read_label(line) is some(versions) {
+      // A cell sends nothing but what it's showing.
+      expect @views[number_in(from)].shown is some(shown)
+        and line.contains(": {shown.value} {label_text(shown.versions)},")
+      @deliveries.push(Delivery {
+        due: tick.to_int() else panic("can't read {line}"),
+        from: number_in(from),
+        to: number_in(to.trim_suffix(":")),
+        versions,
+      })
     }
     else => {}
   }
 }
 
-fn number_in(name: Str) -> Int {
-  name[1..].to_int() else panic("{name} isn't a cell or a worker")
+fn Reader.see(edit self, display: Display) {
+  @model.expect_possible(display)
+  edit view = @views[display.cell]
+  if view.shown is some(earlier) { @model.expect_follows(earlier, display) }
+  view.shown = display
+  view.is_calculating = false
 }
 
-fn label(versions: Map<Int, Int>) -> Text {
-  "[{versions.keys().sorted().map(source => "c{source}@{versions[source]}").join(" ")}]"
+// A cell keeps only what it shows, and the inputs that this came from.
+fn Reader.crash(edit self, cell: Int) {
+  var saved = View { shown: @views[cell].shown }
+  if saved.shown is some(shown) {
+    for input in @model.cells[cell].operands() {
+      sources = @model.sources_of(input).keys()
+      saved.heard[input] = Map.of(sources, source => (source, shown.versions[source]))
+    }
+  }
+
+  @views[cell] = saved
+}
+
+// Delivers the notices that are due, and returns the `waits for` lines that the tick should end
+// with.
+fn Reader.end_tick(edit self, time: Int) -> List<Text> {
+  for delivery in @deliveries {
+    if delivery.due != time or @model.is_down(delivery.to, time) { continue }
+    edit newest = @views[delivery.to].heard.get_or_insert(delivery.from, delivery.versions)
+    if newest.values().sum() < delivery.versions.values().sum() { newest = copy delivery.versions }
+  }
+
+  @deliveries.retain(delivery => delivery.due > time)
+  var lines = List<Text>()
+  for cell in 0..@views.size {
+    if @model.is_down(cell, time) { continue }
+    wait = @wait_of(cell)
+    if wait is some(text) and wait != @views[cell].wait { lines.push("c{cell} {text}") }
+    @views[cell].wait = wait
+    if wait is none and not @views[cell].is_calculating { @views[cell].expect_caught_up() }
+  }
+
+  lines
+}
+
+// A cell that's neither waiting nor calculating shows the newest that it has heard.
+fn View.expect_caught_up(self) {
+  expect @shown is some(shown) and @heard.all((_, versions) => {
+    versions.all((source, version) => shown.versions[source] == version)
+  })
+}
+
+fn Reader.wait_of(self, cell: Int) -> Text? {
+  heard = @views[cell].heard
+  wanted = @model.cells[cell].operands().filter_map(input => {
+    own = heard.get(input) else return "c{input} [any value]"
+    var missing = Label()
+    for source, version in own {
+      newest = heard.values().filter_map(other => other.get(source)).max() else version
+      if newest > version { missing[source] = newest }
+    }
+
+    if missing.is_empty() { none } else { "c{input} {label_text(missing)}" }
+  })
+
+  if wanted.is_empty() { none } else { "waits for {wanted.join(", ")}" }
 }
 
 // The line that a cell should have in the closing summary.
@@ -204,33 +284,38 @@ fn Reader.summary(self, cell: Int, time: Int) -> Text {
   var text = "  c{cell} has no value"
   if view.shown is some(shown) {
     is_current = shown.versions.all((source, version) => version == @model.edit_count(source, time))
-    text = "  c{cell} = {shown.value} {label(shown.versions)} "
+    text = "  c{cell} = {shown.value} {label_text(shown.versions)} "
     text.add(if is_current { "up to date" } else { "out of date" })
   }
 
   if @model.is_down(cell, time) { text.add("; worker w{worker_of(cell)} is down") }
   if view.is_calculating { text.add("; calculating") }
+  if @wait_of(cell) is some(wait) { text.add("; {wait}") }
   text
 }
 
 // Runs the model's script, checks all that it prints, and returns each cell's closing line.
 fn Model.check_run(self, seed: Int, until: Int?) -> List<Text> {
   var simulation = Simulation(scenario.parse(@script), seed), output = ""
-  print_run(edit simulation, until.map(tick => Time(tick)), false, line => output.add("{line}\n"))
+  print_run(edit simulation, until.map(tick => Time(tick)), true, line => output.add("{line}\n"))
   (history, some(ending)) =
     output.cut_text("\n\n") else panic("a blank line comes before the cells")
   last_tick = until else Int(simulation.now)
 
-  var reader = Reader { model: self, views: List.filled(@cells.size, View {}) }
+  var ticks = List.filled(last_tick + 1, List<Text>())
   for line in history.lines() {
     (tick, some(event)) = line.trim_start().cut_text("  ") else panic("can't read {line}")
-    expect tick.to_int() is some(time) and time <= last_tick
-    reader.read(event)
+    ticks[tick.to_int() else panic("can't read {line}")].push(event)
   }
 
-  summaries = ending.lines()[1..].map(line => "{line}")
-  expect summaries.map(line => copy line.cut_text("; waits for").0)
-    == List.filled_by(@cells.size, cell => reader.summary(cell, last_tick))
+  var reader = Reader { model: self, views: List.filled(@cells.size, View {}) }
+  for time, lines in ticks {
+    for line in lines { reader.read(line) }
+    expect lines.filter(line => line.contains("waits for")) == reader.end_tick(time)
+  }
+
+  summaries = ending.lines()[1..].map(line => copy line)
+  expect summaries == List.filled_by(@cells.size, cell => reader.summary(cell, last_tick))
   summaries
 }
 
@@ -243,7 +328,10 @@ test "random notebooks never mix versions, go back or recalculate needlessly, an
   expect model.check_run(seed, none).all(line => line.ends_with("up to date"))
 }
 
-test "a run that's stopped at any tick says which cells are out of date" (seed: u32, round: u8) {
+test "a run that's stopped at any tick says what's out of date and what's awaited" (
+  seed: u32,
+  round: u8,
+) {
   var rng = random.new(Int(seed) * 256 + round)
   model = random_model(edit rng)
   _ = model.check_run(seed, rng.below(model.last_time + 20))
