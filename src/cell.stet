@@ -8,9 +8,9 @@ import ./notice { Notice, Versions, all_agree, all_come_from, newest_versions }
 pub data Outcome { notice: Notice, inputs: List<Notice> }
 
 pub type Cell {
-  formula: Formula,
+  pub readonly formula: Formula,
   pub readonly shown: Outcome?,  // Saved before anyone is told, so it survives a crash.
-  inbox: Inbox,
+  pub readonly inbox: Inbox,
   pub readonly calculating: List<Notice>?,  // The inputs of the calculation that's under way.
 }
   // No calculation combines different versions of one source.
@@ -52,7 +52,11 @@ pub fn Cell.new(formula: Formula) -> Cell {
 // `input` is the sender's position among the formula's inputs. Call `advance` afterward.
 pub fn Cell.receive(edit self, input: Size, notice: Notice) { @inbox.add(input, notice) }
 
-pub fn Cell.needs(self) -> List<Need> { @inbox.needs() }
+pub fn Cell.needs(self) -> List<Need> {
+  claim @inbox.needs_exactly(result)
+
+  @inbox.needs()
+}
 
 pub spec fn has_same_values(a: [Notice], b: [Notice]) -> Bool {
   a.size == b.size and every index in 0..a.size { a[index].value == b[index].value }

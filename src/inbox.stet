@@ -6,7 +6,7 @@ import ./notice { Notice, Versions, all_agree, newest_versions }
 
 pub type Inbox {
   // For each input, its matched notice and all the later ones, oldest first.
-  queues: List<List<Notice>>,
+  pub readonly queues: List<List<Notice>>,
   pub readonly matched: List<Notice>?,
 }
   claim if @matched is some(matched) { all_agree(matched) }
@@ -81,17 +81,49 @@ pub data Need { input: Size, lack: Lack }
 
 // The inputs that have to send more before the cell can use the newest that it has heard.
 pub fn Inbox.needs(self) -> List<Need> {
-  claim every input in 0..@queues.size {
-    (any need in result { need.input == input }) == is_behind(@queues[input], @queues)
-  }
+  claim @needs_exactly(result)
 
   newest = newest_versions(@queues.filter_map(queue => queue.last()))
   var needs = List<Need>()
   for input, queue in @queues {
+    invariant every need in needs {
+      need.input < input and is_lack_of(need.lack, @queues[need.input], @queues)
+    }
+
     if lack_of(queue, newest) is some(lack) { needs.push(Need { input, lack }) }
   }
 
   needs
+}
+
+// The list has each input that's behind, once and in order, with just what that input lacks.
+pub spec fn Inbox.needs_exactly(self, needs: [Need]) -> Bool {
+  (every input in 0..@queues.size {
+    (any need in needs { need.input == input }) == is_behind(@queues[input], @queues)
+  })
+    and (every later in 1..needs.size { needs[later - 1].input < needs[later].input })
+    and every need in needs {
+      need.input < @queues.size and is_lack_of(need.lack, @queues[need.input], @queues)
+    }
+}
+
+// A wait names only versions that the input has yet to reach and that some input has reflected. No
+// input has reflected a later one, and none is ahead on a source that the wait leaves out.
+spec fn is_lack_of(lack: Lack, queue: [Notice], queues: [List<Notice>]) -> Bool {
+  :versions(missing) = lack else return queue.size == 0
+  latest = queue.last() else return false
+  (every source, version in missing {
+    latest.versions.get(source) is some(reached) and reached < version and any other in queues {
+      other.last() is some(ahead) and ahead.versions.get(source) == version
+    }
+  })
+    and every source, reached in latest.versions {
+      every other in queues {
+        if other.last() is some(ahead) and ahead.versions.get(source) is some(version) {
+          version <= (missing.get(source) else reached)
+        }
+      }
+    }
 }
 
 // A cell is never stuck without saying so. If it needs nothing, it has matched every latest notice.
@@ -121,6 +153,18 @@ fn lack_of(queue: [Notice], newest: Versions) -> Lack? {
     == (queue.last() is some(latest) and every source, version in latest.versions {
       newest.get(source) is some(highest) and highest <= version
     })
+
+  claim (result is :first_value) == queue.is_empty()
+  claim if result is :versions(missing) and queue.last() is some(latest) {
+    (every source, version in missing {
+      newest.get(source) == version
+        and latest.versions.get(source) is some(reached)
+        and reached < version
+    })
+      and every source, reached in latest.versions {
+        newest.get(source) is some(highest) and highest <= (missing.get(source) else reached)
+      }
+  }
 
   latest = queue.last() else return :first_value
   var missing = Versions()

@@ -40,7 +40,14 @@ pub fn Node.shown(self) -> Notice? {
   }
 }
 
+// None for a source.
+pub spec fn Node.cell(self) -> Cell? {
+  if @role is :formula(cell) { cell } else { none }
+}
+
 pub fn Node.needs(self) -> List<Need> {
+  claim if @cell() is some(cell) { cell.inbox.needs_exactly(result) } else { result.is_empty() }
+
   if @role is :formula(cell) { cell.needs() } else { [] }
 }
 
