@@ -1,7 +1,7 @@
 // When a formula cell calculates, and what it shows.
 import ./formula { Formula, Value }
 import ./inbox { Inbox, Need }
-import ./matching { are_no_newer }
+import ./matching { are_no_newer, is_match }
 import ./notice { Notice, Versions, all_agree, all_come_from, newest_versions }
 
 // What a cell shows, and the notices that it came from.
@@ -13,6 +13,11 @@ pub type Cell {
   pub readonly inbox: Inbox,
   pub readonly calculating: List<Notice>?,  // The inputs of the calculation that's under way.
 }
+  claim @inbox.queues.size == @formula.inputs.size
+  // A calculation is only ever for input values other than those behind what's shown.
+  claim if @shown is some(shown) and @calculating is some(inputs) {
+    not has_same_values(shown.inputs, inputs)
+  }
   // No calculation combines different versions of one source.
   claim if @calculating is some(inputs) { all_agree(inputs) }
   // What's shown is the formula's value for its inputs, even if it was only passed on.
@@ -30,6 +35,7 @@ pub type Cell {
   claim if @shown is some(shown) and @calculating is some(inputs) {
     are_no_newer(shown.inputs, inputs)
   }
+  claim every method { identical(@formula, old @formula) }
   // Nothing, not even a crash, takes a cell back to an older version.
   claim every method {
     if (old @shown) is some(before) {
@@ -50,7 +56,24 @@ pub fn Cell.new(formula: Formula) -> Cell {
 }
 
 // `input` is the sender's position among the formula's inputs. Call `advance` afterward.
-pub fn Cell.receive(edit self, input: Size, notice: Notice) { @inbox.add(input, notice) }
+pub fn Cell.receive(edit self, input: Size, notice: Notice) {
+  claim @inbox.holds_only(old @inbox, input, notice)
+  claim @inbox.remembers(input, notice) and @inbox.remembers_all(old @inbox)
+  claim identical(@shown, old @shown) and identical(@calculating, old @calculating)
+
+  @inbox.add(input, notice)
+}
+
+// The cell is calculating, or else nothing that it holds makes a newer match than what it shows.
+pub spec fn Cell.is_caught_up(self) -> Bool {
+  @calculating is not none
+    or if @inbox.matched is some(matched) { @shown is some(shown) and shown.inputs == matched }
+}
+
+pub proof fn shows_newest_match(cell: Cell, choice: [Notice]) {
+  require cell.is_caught_up(), cell.calculating is none, is_match(choice, cell.inbox.queues)
+  claim cell.shown is some(shown) and are_no_newer(choice, shown.inputs)
+}
 
 pub fn Cell.needs(self) -> List<Need> {
   claim @inbox.needs_exactly(result)
@@ -86,6 +109,8 @@ pub fn Cell.advance(edit self) -> Progress {
     result == :idle and identical(self, old self)
   }
 
+  claim @is_caught_up() and identical(@inbox, old @inbox)
+
   if @calculating is not none { return :idle }
   inputs = @inbox.matched else return :idle
   if @shown is some(shown) and values_of(shown.inputs) == values_of(inputs) {
@@ -103,6 +128,7 @@ pub fn Cell.advance(edit self) -> Progress {
 // Call `advance` afterward, since more may have arrived in the meantime.
 pub fn Cell.finish_calculation(edit self) -> Notice {
   claim @shown is some(shown) and shown.notice == result and shown.inputs == old @calculating
+  claim @calculating is none and identical(@inbox, old @inbox)
 
   inputs = @calculating.take() else panic("only a calculation that has started can finish")
   outcome = outcome_of(@formula.evaluate(values_of(inputs)), inputs)

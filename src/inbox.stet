@@ -35,18 +35,9 @@ pub fn Inbox.add(edit self, input: Size, notice: Notice) {
     @matched is some(after) and are_no_newer(before, after)
   }
 
-  // It holds only what it was given, under the input that sent it.
-  claim @queues.size == old @queues.size and every index, queue in @queues {
-    every held in queue {
-      holds((old @queues)[index], held) or (index == input and identical(held, notice))
-    }
-  }
-
-  // It only forgets a notice once it has a match that's at least as new.
+  claim @holds_only(old self, input, notice)
   claim @remembers(input, notice)
-  claim every index, queue in old @queues {
-    every held in queue { @remembers(index, held) }
-  }
+  claim @remembers_all(old self)
 
   if @matched is some(matched) and notice.is_within(matched[input].versions) { return }
   if not insert_in_order(edit @queues[input], notice) { return }
@@ -60,12 +51,28 @@ pub fn Inbox.add(edit self, input: Size, notice: Notice) {
   @matched = matched
 }
 
+// It holds only what it held before and this notice, each under the input that sent it.
+pub spec fn Inbox.holds_only(self, before: Inbox, input: Size, notice: Notice) -> Bool {
+  @queues.size == before.queues.size and every index, queue in @queues {
+    every held in queue {
+      holds(before.queues[index], held) or (index == input and identical(held, notice))
+    }
+  }
+}
+
+pub spec fn Inbox.remembers_all(self, before: Inbox) -> Bool {
+  every index, queue in before.queues {
+    every held in queue { @remembers(index, held) }
+  }
+}
+
 spec fn are_first_in(notices: [Notice], queues: [List<Notice>]) -> Bool {
   notices.size == queues.size
     and every input, queue in queues { queue.size > 0 and identical(queue[0], notices[input]) }
 }
 
-spec fn Inbox.remembers(self, input: Size, notice: Notice) -> Bool {
+// An inbox only forgets a notice once it has a match that's at least as new.
+pub spec fn Inbox.remembers(self, input: Size, notice: Notice) -> Bool {
   (@matched is some(matched) and input < matched.size and notice.is_within(matched[input].versions))
     or (@queues.get(input) is some(queue) and any held in queue {
       held.is_within(notice.versions) and notice.is_within(held.versions)
