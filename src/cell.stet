@@ -21,10 +21,7 @@ pub type Cell {
   // No calculation combines different versions of one source.
   claim if @calculating is some(inputs) { all_agree(inputs) }
   // What's shown is the formula's value for its inputs, even if it was only passed on.
-  claim if @shown is some(shown) {
-    shown.notice.value == @formula.evaluate(values_of(shown.inputs))
-  }
-  claim if @shown is some(shown) { is_labeled_exactly(shown) }
+  claim if @shown is some(shown) { is_result_of(@formula, shown) }
   // Inputs move from the match to a calculation to what's shown, so each is no newer than the last.
   claim if @calculating is some(inputs) {
     @inbox.matched is some(matched) and are_no_newer(inputs, matched)
@@ -42,6 +39,11 @@ pub type Cell {
       @shown is some(after) and before.notice.is_no_newer_than(after.notice)
     }
   }
+
+pub spec fn is_result_of(formula: Formula, outcome: Outcome) -> Bool {
+  outcome.notice.value == formula.evaluate(values_of(outcome.inputs))
+    and is_labeled_exactly(outcome)
+}
 
 // Each input reflects just the versions that the outcome is labeled with, and the label has no
 // others.

@@ -1,9 +1,9 @@
 // The rules that each node follows. A node holds one cell, and knows only its own inputs and
 // dependents. It has no clock and no network: each method takes an event, and returns what to do.
-import ./cell { Cell }
+import ./cell { Cell, Outcome, is_result_of }
 import ./inbox { Need }
 import ./notebook { Definition }
-import ./notice { CellId, Notice, Version }
+import ./notice { CellId, Notice, Version, no_newer_is_transitive }
 
 pub type Message =
   | notice(Notice)
@@ -56,6 +56,9 @@ pub fn Node.is_calculating(self) -> Bool {
 }
 
 pub fn Node.start(edit self) -> List<Action> {
+  claim @reports(old self, result) and @is_all_that_is_told(result)
+  claim @shown() is none or @cell() is not none or @announces(result)
+
   if @role is :source(source) { @announce(source.notice(@id), :initial) } else { @advance() }
 }
 
@@ -68,6 +71,14 @@ pub fn Node.crash(edit self) {
 // request too, so it repeats its own. Whichever end of a link restarts last thus repairs that link,
 // and no timer is needed.
 pub fn Node.restart(edit self) -> List<Action> {
+  claim @reports(old self, result)
+  claim every notice: Notice {
+    if tells(result, notice) { @shows(notice) or (old self).shows(notice) }
+  }
+
+  claim @shown() is none or @announces(result)
+  claim every input in @inputs { sends(result, input, :resend) }
+
   var actions = if @shown() is some(notice) { @announce(notice, :restored) } else { [] }
   for input in @inputs { actions.push(:send(input, :resend)) }
   actions + @advance()
@@ -75,12 +86,18 @@ pub fn Node.restart(edit self) -> List<Action> {
 
 // An edit makes a new version even if the number is the same, so that version n is the nth edit.
 pub fn Node.set(edit self, number: Int) -> List<Action> {
+  claim @reports(old self, result) and @is_all_that_is_told(result)
+  claim @announces(result)
+
   :source(source) = edit @role else panic("only a source can be edited")
   source = Source { number, version: source.version + 1 }
   @announce(source.notice(@id), :edited)
 }
 
 pub fn Node.receive(edit self, from: CellId, message: Message) -> List<Action> {
+  claim @reports(old self, result) and @is_all_that_is_told(result)
+  claim if message is :resend and @shown() is some(notice) { sends(result, from, :notice(notice)) }
+
   match message {
     :notice(notice) => {
       input = @inputs.find(from) else panic("only a cell's inputs send it notices")
@@ -94,12 +111,26 @@ pub fn Node.receive(edit self, from: CellId, message: Message) -> List<Action> {
 }
 
 pub fn Node.finish_calculation(edit self) -> List<Action> {
+  claim @reports(old self, result) and @announces(result)
+  claim every notice: Notice {
+    if tells(result, notice) { @shows(notice) or (old self).would_calculate(notice) }
+  }
+
   :formula(cell) = edit @role else panic("a source doesn't calculate")
   notice = cell.finish_calculation()
-  @announce(notice, :calculated) + @advance()
+  spec finished = self
+  first = @announce(notice, :calculated)
+  prove finished.reports(old self, first)
+    and finished.announces(first)
+    and finished.is_all_that_is_told(first)
+  rest = @advance()
+  proof reports_in_turn(old self, first, finished, rest, self)
+  first + rest
 }
 
 fn Node.advance(edit self) -> List<Action> {
+  claim @reports(old self, result) and @is_all_that_is_told(result)
+
   :formula(cell) = edit @role else return []
   match cell.advance() {
     :idle => []
@@ -111,6 +142,12 @@ fn Node.advance(edit self) -> List<Action> {
 // Dependents are told even when the value is the same as before, or they would wait forever for it
 // to catch up with their other inputs.
 fn Node.announce(self, notice: Notice, cause: Cause) -> List<Action> {
+  claim identical(
+    result,
+    [Action.show(notice, cause)]
+      + @dependents.map(dependent => Action.send(dependent, :notice(notice))),
+  )
+
   var actions: List<Action> = [:show(notice, cause)]
   for dependent in @dependents { actions.push(:send(dependent, :notice(notice))) }
   actions
@@ -118,4 +155,72 @@ fn Node.announce(self, notice: Notice, cause: Cause) -> List<Action> {
 
 fn Source.notice(self, id: CellId) -> Notice {
   Notice { value: :number(@number), versions: Frozen.of(Map.of_pairs([(id, @version)])) }
+}
+
+pub spec fn Node.shows(self, notice: Notice) -> Bool {
+  @shown() is some(own) and identical(own, notice)
+}
+
+// The notice is the result of the calculation that's under way.
+pub spec fn Node.would_calculate(self, notice: Notice) -> Bool {
+  @cell() is some(cell)
+    and cell.calculating is some(inputs)
+    and is_result_of(cell.formula, Outcome { notice, inputs })
+}
+
+pub spec fn sends(actions: [Action], to: CellId, message: Message) -> Bool {
+  any action in actions { identical(action, Action.send(to, message)) }
+}
+
+pub spec fn displays(actions: [Action], notice: Notice) -> Bool {
+  any action in actions { action is :show(shown, _) and identical(shown, notice) }
+}
+
+// The actions show the notice, or send it to anyone.
+pub spec fn tells(actions: [Action], notice: Notice) -> Bool {
+  any action in actions {
+    (action is :show(shown, _) and identical(shown, notice))
+      or (action is :send(_, :notice(sent)) and identical(sent, notice))
+  }
+}
+
+// The actions show and send no notice but the one that the node now has.
+pub spec fn Node.is_all_that_is_told(self, actions: [Action]) -> Bool {
+  every notice: Notice {
+    if tells(actions, notice) { @shows(notice) }
+  }
+}
+
+// The actions show the node's notice, and send it to every dependent.
+pub spec fn Node.announces(self, actions: [Action]) -> Bool {
+  @shown() is some(notice)
+    and displays(actions, notice)
+    and every dependent in @dependents { sends(actions, dependent, :notice(notice)) }
+}
+
+// Any new notice is announced, even if only its versions are new. Whatever is told lies between
+// what the node had before and what it has now.
+pub spec fn Node.reports(self, before: Node, actions: [Action]) -> Bool {
+  (identical(@shown(), before.shown()) or @announces(actions)) and every notice: Notice {
+    if tells(actions, notice) {
+      @shown() is some(newest)
+        and notice.is_no_newer_than(newest)
+        and if before.shown() is some(oldest) { oldest.is_no_newer_than(notice) }
+    }
+  }
+}
+
+proof fn reports_in_turn(
+  before: Node,
+  first: [Action],
+  between: Node,
+  rest: [Action],
+  after: Node,
+) {
+  require between.reports(before, first), between.announces(first), after.reports(between, rest)
+  require between.dependents == after.dependents
+  claim after.reports(before, first + rest) and after.announces(first + rest)
+  claim every notice: Notice {
+    tells(first + rest, notice) == (tells(first, notice) or tells(rest, notice))
+  }
 }

@@ -40,6 +40,11 @@ pub fn Notice.is_no_newer_than(self, other: Notice) -> Bool {
   @is_within(other.versions) and every source, _ in other.versions { @versions.has(source) }
 }
 
+pub proof fn no_newer_is_transitive(a: Notice, b: Notice, c: Notice) {
+  require a.is_no_newer_than(b), b.is_no_newer_than(c)
+  claim a.is_no_newer_than(c)
+}
+
 // Each source that any of the notices reflects, at the oldest version among them.
 pub fn oldest_versions(notices: [Notice]) -> Versions {
   claim all_come_from(result, notices)
