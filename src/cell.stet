@@ -1,7 +1,7 @@
 // When a formula cell calculates, and what it shows.
 import ./formula { Formula, Value }
 import ./inbox { Inbox, Need }
-import ./matching { are_no_newer, is_match }
+import ./matching { are_no_newer, holds, is_match }
 import ./notice { Notice, Versions, all_agree, all_come_from, newest_versions }
 
 // What a cell shows, and the notices that it came from.
@@ -33,6 +33,7 @@ pub type Cell {
     are_no_newer(shown.inputs, inputs)
   }
   claim every method { identical(@formula, old @formula) }
+  claim every method except [receive] { @keeps_no_more_than(old self) }
   // Nothing, not even a crash, takes a cell back to an older version.
   claim every method {
     if (old @shown) is some(before) {
@@ -50,6 +51,21 @@ pub spec fn is_result_of(formula: Formula, outcome: Outcome) -> Bool {
 pub spec fn is_labeled_exactly(outcome: Outcome) -> Bool {
   all_come_from(outcome.notice.versions, outcome.inputs) and every input in outcome.inputs {
     every source, version in input.versions { outcome.notice.versions.get(source) == version }
+  }
+}
+
+// The cell has this notice from that input: in its inbox, in a calculation or behind what it shows.
+pub spec fn Cell.keeps(self, input: Size, notice: Notice) -> Bool {
+  (@inbox.queues.get(input) is some(queue) and holds(queue, notice))
+    or (@calculating is some(inputs) and identical(inputs.get(input), notice))
+    or (@shown is some(shown) and identical(shown.inputs.get(input), notice))
+}
+
+pub spec fn Cell.keeps_no_more_than(self, before: Cell) -> Bool {
+  every input: Size {
+    every notice: Notice {
+      if @keeps(input, notice) { before.keeps(input, notice) }
+    }
   }
 }
 

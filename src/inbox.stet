@@ -79,6 +79,22 @@ pub spec fn Inbox.remembers(self, input: Size, notice: Notice) -> Bool {
     })
 }
 
+// The inbox holds this notice from that input, or a newer one.
+pub spec fn Inbox.has_heard(self, input: Size, notice: Notice) -> Bool {
+  @queues.get(input) is some(queue) and any held in queue { notice.is_within(held.versions) }
+}
+
+pub proof fn hears_more(before: Inbox, after: Inbox) {
+  require after.remembers_all(before)
+  claim every input: Size {
+    every notice: Notice {
+      if before.has_heard(input, notice) or after.remembers(input, notice) {
+        after.has_heard(input, notice)
+      }
+    }
+  }
+}
+
 // What an input has yet to send.
 pub type Lack =
   | first_value

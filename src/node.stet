@@ -1,7 +1,7 @@
 // The rules that each node follows. A node holds one cell, and knows only its own inputs and
 // dependents. It has no clock and no network: each method takes an event, and returns what to do.
 import ./cell { Cell, Outcome, is_result_of }
-import ./inbox { Need }
+import ./inbox { Need, hears_more }
 import ./notebook { Definition }
 import ./notice { CellId, Notice, Version, no_newer_is_transitive }
 
@@ -18,12 +18,34 @@ pub type Action =
   | calculate  // Call `finish_calculation` when the calculation's time is up.
 
 // An edit is saved before anyone is told, so all of this survives a crash.
-type Source { number: Int, version: Version }
+pub data Source { number: Int, version: Version }
 type Role = source(Source) | formula(Cell)
 
-pub type Node { id: CellId, inputs: List<CellId>, dependents: List<CellId>, role: Role }
+pub type Node {
+  pub readonly id: CellId,
+  pub readonly inputs: List<CellId>,
+  pub readonly dependents: List<CellId>,
+  role: Role,
+}
+  claim every method { @is_same_cell_as(old self) }
+  // Only an edit changes a source, so no crash loses one.
+  claim every method except [set] { identical(@source(), (old self).source()) }
+  // Only a message gives a node a notice, and only a crash makes it forget one.
+  claim every method except [receive] { @keeps_no_more_than(old self) }
+  claim every method except [crash] { @has_heard_as_much_as(old self) }
 
 pub fn Node.new(id: CellId, definition: Definition) -> Node {
+  claim result.is_built_from(id, definition) and not result.is_calculating()
+  claim if definition.content is :source(number) {
+    result.source() == Source { number, version: 0 }
+  } else {
+    result.shown() is none
+  }
+
+  claim every from: CellId {
+    every notice: Notice { not result.keeps(from, notice) }
+  }
+
   role: Role = match definition.content {
     :source(initial) => :source(Source { number: initial, version: 0 })
     :formula(formula, _) => :formula(Cell(formula))
@@ -40,11 +62,6 @@ pub fn Node.shown(self) -> Notice? {
   }
 }
 
-// None for a source.
-pub spec fn Node.cell(self) -> Cell? {
-  if @role is :formula(cell) { cell } else { none }
-}
-
 pub fn Node.needs(self) -> List<Need> {
   claim if @cell() is some(cell) { cell.inbox.needs_exactly(result) } else { result.is_empty() }
 
@@ -56,6 +73,7 @@ pub fn Node.is_calculating(self) -> Bool {
 }
 
 pub fn Node.start(edit self) -> List<Action> {
+  claim @moves_on((old self).is_calculating(), result)
   claim @reports(old self, result) and @is_all_that_is_told(result)
   claim @shown() is none or @cell() is not none or @announces(result)
 
@@ -64,6 +82,8 @@ pub fn Node.start(edit self) -> List<Action> {
 
 // The node gets no more events until `restart`, and its calculation never finishes.
 pub fn Node.crash(edit self) {
+  claim identical(@shown(), (old self).shown()) and not @is_calculating()
+
   if edit @role is :formula(cell) { cell.crash() }
 }
 
@@ -71,6 +91,7 @@ pub fn Node.crash(edit self) {
 // request too, so it repeats its own. Whichever end of a link restarts last thus repairs that link,
 // and no timer is needed.
 pub fn Node.restart(edit self) -> List<Action> {
+  claim @moves_on((old self).is_calculating(), result)
   claim @reports(old self, result)
   claim every notice: Notice {
     if tells(result, notice) { @shows(notice) or (old self).shows(notice) }
@@ -86,8 +107,13 @@ pub fn Node.restart(edit self) -> List<Action> {
 
 // An edit makes a new version even if the number is the same, so that version n is the nth edit.
 pub fn Node.set(edit self, number: Int) -> List<Action> {
+  claim @moves_on((old self).is_calculating(), result)
   claim @reports(old self, result) and @is_all_that_is_told(result)
   claim @announces(result)
+  claim (old self).source() is some(was)
+    and @source() is some(now)
+    and now.number == number
+    and now.version == was.version + 1
 
   :source(source) = edit @role else panic("only a source can be edited")
   source = Source { number, version: source.version + 1 }
@@ -96,13 +122,41 @@ pub fn Node.set(edit self, number: Int) -> List<Action> {
 
 pub fn Node.receive(edit self, from: CellId, message: Message) -> List<Action> {
   claim @reports(old self, result) and @is_all_that_is_told(result)
-  claim if message is :resend and @shown() is some(notice) { sends(result, from, :notice(notice)) }
+  claim if message is :resend {
+    identical(self, old self)
+      and not calculates(result)
+      and if @shown() is some(notice) { sends(result, from, :notice(notice)) }
+  }
+
+  // A notice goes to the input that sent it, and to no other.
+  claim if message is :notice(notice) {
+    @has_heard(from, notice) and @moves_on((old self).is_calculating(), result)
+  }
+
+  claim if message is :notice(notice) {
+    @cell() is some(cell) and (old self).cell() is some(before) and any input in 0..@inputs.size {
+      @inputs[input] == from
+        and cell.inbox.remembers(input, notice)
+        and cell.inbox.remembers_all(before.inbox)
+    }
+  }
+
+  claim every sender: CellId {
+    every kept: Notice {
+      if @keeps(sender, kept) {
+        (old self).keeps(sender, kept)
+          or (sender == from and identical(message, Message.notice(kept)))
+      }
+    }
+  }
 
   match message {
     :notice(notice) => {
       input = @inputs.find(from) else panic("only a cell's inputs send it notices")
       :formula(cell) = edit @role else panic("a source has no inputs")
+      spec earlier = cell.inbox
       cell.receive(input, notice)
+      proof hears_more(earlier, cell.inbox)
       @advance()
     }
     // With nothing to show yet there's no reply, since the first value will be sent anyway.
@@ -111,6 +165,7 @@ pub fn Node.receive(edit self, from: CellId, message: Message) -> List<Action> {
 }
 
 pub fn Node.finish_calculation(edit self) -> List<Action> {
+  claim @moves_on(false, result)
   claim @reports(old self, result) and @announces(result)
   claim every notice: Notice {
     if tells(result, notice) { @shows(notice) or (old self).would_calculate(notice) }
@@ -129,6 +184,7 @@ pub fn Node.finish_calculation(edit self) -> List<Action> {
 }
 
 fn Node.advance(edit self) -> List<Action> {
+  claim @moves_on((old self).is_calculating(), result)
   claim @reports(old self, result) and @is_all_that_is_told(result)
 
   :formula(cell) = edit @role else return []
@@ -155,6 +211,78 @@ fn Node.announce(self, notice: Notice, cause: Cause) -> List<Action> {
 
 fn Source.notice(self, id: CellId) -> Notice {
   Notice { value: :number(@number), versions: Frozen.of(Map.of_pairs([(id, @version)])) }
+}
+
+pub spec fn Node.cell(self) -> Cell? {
+  if @role is :formula(cell) { cell } else { none }
+}
+
+pub spec fn Node.source(self) -> Source? {
+  if @role is :source(source) { source } else { none }
+}
+
+pub spec fn Node.is_built_from(self, id: CellId, definition: Definition) -> Bool {
+  @id == id
+    and @inputs == definition.inputs
+    and @dependents == definition.dependents
+    and match definition.content {
+      :source(_) => @source() is not none
+      :formula(formula, _) => @cell() is some(cell) and identical(cell.formula, formula)
+    }
+}
+
+pub spec fn Node.is_same_cell_as(self, other: Node) -> Bool {
+  @id == other.id
+    and @inputs == other.inputs
+    and @dependents == other.dependents
+    and identical(@cell()?.formula, other.cell()?.formula)
+}
+
+// The node has the notice, filed under the input that is that cell.
+pub spec fn Node.keeps(self, from: CellId, notice: Notice) -> Bool {
+  @cell() is some(cell)
+    and any input in 0..@inputs.size { @inputs[input] == from and cell.keeps(input, notice) }
+}
+
+pub spec fn Node.keeps_no_more_than(self, before: Node) -> Bool {
+  every from: CellId {
+    every notice: Notice {
+      if @keeps(from, notice) { before.keeps(from, notice) }
+    }
+  }
+}
+
+// The node holds this notice from that cell, or a newer one.
+pub spec fn Node.has_heard(self, from: CellId, notice: Notice) -> Bool {
+  @cell() is some(cell) and any input in 0..@inputs.size {
+    @inputs[input] == from and cell.inbox.has_heard(input, notice)
+  }
+}
+
+pub spec fn Node.has_heard_as_much_as(self, before: Node) -> Bool {
+  every from: CellId {
+    every notice: Notice {
+      if before.has_heard(from, notice) { @has_heard(from, notice) }
+    }
+  }
+}
+
+pub spec fn Node.is_caught_up(self) -> Bool {
+  if @cell() is some(cell) { cell.is_caught_up() }
+}
+
+// The node has moved on to its newest match, and asks for a calculation just if it has begun one.
+pub spec fn Node.moves_on(self, was_calculating: Bool, actions: [Action]) -> Bool {
+  @is_caught_up()
+    and if was_calculating {
+      @is_calculating() and not calculates(actions)
+    } else {
+      calculates(actions) == @is_calculating()
+    }
+}
+
+pub spec fn calculates(actions: [Action]) -> Bool {
+  any action in actions { action is :calculate }
 }
 
 pub spec fn Node.shows(self, notice: Notice) -> Bool {
