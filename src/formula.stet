@@ -43,6 +43,9 @@ pub type Formula {
   pub readonly inputs: List<Text>,  // The names that it mentions, each once, in order.
   steps: List<Step>,
 }
+  claim every later in 0..@inputs.size {
+    every earlier in 0..later { @inputs[earlier] != @inputs[later] }
+  }
 
 // `values` has a value for each of the formula's inputs.
 pub fn Formula.evaluate(self, values: [Value]) -> Value {

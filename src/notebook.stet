@@ -23,12 +23,51 @@ pub data Definition {
 
 pub data Worker { name: Text, cells: List<CellId> }
 
-// No cell depends on itself, directly or not.
 pub type Notebook {
   pub readonly cells: List<Definition>,
   pub readonly workers: List<Worker>,
   cell_ids: Map<Text, CellId>,
   worker_ids: Map<Text, WorkerId>,
+  pub readonly ranks: ProofOnly<List<Size>>,  // For each cell.
+}
+  claim is_wired(@cells)
+  claim is_ranked(@cells, @ranks)
+  claim is_placed(@cells, @workers)
+
+// Each cell's inputs are the cells that its formula names, and each of those has it as a dependent.
+pub spec fn is_wired(cells: [Definition]) -> Bool {
+  every id, cell in cells {
+    cell.inputs.size == input_names(cell.content).size and has_named_inputs(cells, id)
+  }
+}
+
+spec fn has_named_inputs(cells: [Definition], id: Int) -> Bool {
+  cells.get(id) is some(cell) and every position, input in cell.inputs {
+    input < cells.size
+      and input_names(cell.content).get(position) == cells[input].name
+      and cells[input].dependents.has(id)
+  }
+}
+
+pub spec fn input_names(content: Content) -> [Text] {
+  if content is :formula(formula, _) { formula.inputs } else { [] }
+}
+
+// Each cell ranks above its inputs, so none depends on itself, directly or not.
+pub spec fn is_ranked(cells: [Definition], ranks: [Size]) -> Bool {
+  ranks.size == cells.size and every id, cell in cells {
+    every input in cell.inputs { input < cells.size and ranks[input] < ranks[id] }
+  }
+}
+
+// Each worker lists just the cells that are on it.
+pub spec fn is_placed(cells: [Definition], workers: [Worker]) -> Bool {
+  (every id, cell in cells {
+    cell.worker < workers.size and workers[cell.worker].cells.has(id)
+  })
+    and every worker_id, worker in workers {
+      every id in worker.cells { id < cells.size and cells[id].worker == worker_id }
+    }
 }
 
 // Why the declarations don't make a notebook, and which of them is at fault.
@@ -38,6 +77,10 @@ pub data WiringError { cell: CellId, message: Text }
 pub fn Notebook.new(declarations: [Declaration]) -> Notebook {
   var cell_ids = Map<Text, CellId>(), worker_ids = Map<Text, WorkerId>()
   for cell, declared in declarations {
+    invariant every name, id in cell_ids {
+      id < declarations.size and declarations[id].name == name
+    }
+
     if cell_ids.put(declared.name, cell) is not none {
       fail WiringError { cell, message: "{declared.name} is declared twice" }
     }
@@ -53,29 +96,75 @@ pub fn Notebook.new(declarations: [Declaration]) -> Notebook {
     dependents: [],
   })
 
-  for cell, declared in declarations {
-    :formula(formula, _) = declared.content else continue
-    for name in formula.inputs {
+  connect(edit cells, cell_ids)
+  ranks = rank(cells)
+  var workers = worker_ids.keys().map(name => Worker { name, cells: [] })
+  for id, cell in cells {
+    invariant every done in 0..id {
+      cells[done].worker < workers.size and workers[cells[done].worker].cells.has(done)
+    }
+
+    invariant every worker_id, worker in workers {
+      every placed in worker.cells { placed < cells.size and cells[placed].worker == worker_id }
+    }
+
+    workers[cell.worker].cells.push(id)
+  }
+
+  Notebook { cells, workers, cell_ids, worker_ids, ranks: proof_only(ranks) }
+}
+
+fn connect(edit cells: List<Definition>, cell_ids: Map<Text, CellId>) {
+  proved require every cell in cells { cell.inputs.is_empty() }
+  proved require every name, id in cell_ids { id < cells.size and cells[id].name == name }
+  claim if succeeds { is_wired(cells) }
+
+  for cell in 0..cells.size {
+    invariant is_wired_before(cells, cell, 0)
+    invariant every name, id in cell_ids { id < cells.size and cells[id].name == name }
+
+    :formula(formula, _) = cells[cell].content else continue
+    for position, name in copy formula.inputs {
+      invariant is_wired_before(cells, cell, position)
+        and cell < cells.size
+        and input_names(cells[cell].content) == formula.inputs
+      invariant every known, id in cell_ids { id < cells.size and cells[id].name == known }
+
       input = cell_ids.get(name) else fail WiringError { cell, message: "no cell is named {name}" }
       cells[cell].inputs.push(input)
       cells[input].dependents.push(cell)
     }
   }
-
-  refuse_cycles(cells)
-
-  var workers = worker_ids.keys().map(name => Worker { name, cells: [] })
-  for id, cell in cells { workers[cell.worker].cells.push(id) }
-  Notebook { cells, workers, cell_ids, worker_ids }
 }
 
-fn refuse_cycles(cells: [Definition]) {
+// The cells before `next` have all their inputs, and that one has `count` of its own.
+spec fn is_wired_before(cells: [Definition], next: Int, count: Int) -> Bool {
+  every id, cell in cells {
+    has_named_inputs(cells, id)
+      and cell.inputs.size
+        == if id < next { input_names(cell.content).size } else if id == next { count } else { 0 }
+  }
+}
+
+// Each cell's place in an order that has inputs first. It fails if there's a cycle.
+fn rank(cells: [Definition]) -> List<Size> {
+  claim if succeeds { is_ranked(cells, result) }
+
   needs = graph.Graph.of_lists(cells.map(cell => cell.inputs.map(input => Int(input))))
-  _ = needs.reverse_toposort() catch cycle {
+  order = needs.reverse_toposort() catch cycle {
     first = cycle.nodes[0]
     path = (cycle.nodes + [first]).map(cell => cells[cell].name).join(" -> ")
     fail WiringError { cell: first, message: "{cells[first].name} depends on itself: {path}" }
   }
+
+  // Graph doesn't claim that it has the edges that it was given, so its order is checked.
+  var ranks = List.filled(cells.size, Size(0))
+  for place, cell in order { ranks[cell] = place }
+  for id, cell in cells {
+    if cell.inputs.any(input => ranks[input] >= ranks[id]) { panic("inputs come first") }
+  }
+
+  ranks
 }
 
 pub fn Notebook.name_of(self, cell: CellId) -> Str { @cells[cell].name }
