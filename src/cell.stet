@@ -42,7 +42,7 @@ pub type Cell {
   }
 
 pub spec fn is_result_of(formula: Formula, outcome: Outcome) -> Bool {
-  outcome.notice.value == formula.evaluate(values_of(outcome.inputs))
+  outcome.notice.value == formula.value_for(values_of(outcome.inputs))
     and is_labeled_exactly(outcome)
 }
 
@@ -181,7 +181,7 @@ pub proof fn shows_what_one_machine_would(cell: Cell, state: Versions, true_inpu
       and every index, input in shown.inputs {
         if describes(input, state) { input.value == true_inputs[index] }
       } {
-    shown.notice.value == cell.formula.evaluate(true_inputs)
+    shown.notice.value == cell.formula.value_for(true_inputs)
   }
 }
 

@@ -22,6 +22,8 @@ table Operator | symbol: Str | precedence: Int {
 
 // If both sides are errors, the result is the left one.
 fn Operator.apply(self, left: Value, right: Value) -> Value {
+  claim result == exact_result(self, left, right)
+
   :number(a) = left else return left
   :number(b) = right else return right
   if self is :divide and b == 0 { return :divided_by_zero }
@@ -49,8 +51,12 @@ pub type Formula {
 
 // `values` has a value for each of the formula's inputs.
 pub fn Formula.evaluate(self, values: [Value]) -> Value {
+  claim result == @value_for(values)
+
   var stack = List<Value>()
-  for step in @steps {
+  for done, step in @steps {
+    invariant stack == stack_after(@steps[..done], values)
+
     value: Value = match step {
       :literal(number) => :number(number)
       :input(index) => values[index]
@@ -69,6 +75,46 @@ pub fn Formula.evaluate(self, values: [Value]) -> Value {
 
 fn pop_operand(edit stack: List<Value>) -> Value {
   stack.pop() else panic("the parser puts each operator after its operands")
+}
+
+// What a formula means, for claims. A step that lacks an operand can't come from the parser, and
+// `evaluate` panics at one, so what it's given here doesn't matter.
+pub spec fn Formula.value_for(self, values: [Value]) -> Value {
+  opaque
+  from_top(stack_after(@steps, values), 0)
+}
+
+spec fn stack_after(steps: [Step], values: [Value]) -> [Value] {
+  step = steps.last() else return []
+  stack = stack_after(steps[..steps.size - 1], values)
+  match step {
+    :literal(number) => stack + [Value.number(number)]
+    :input(index) => stack + [values.get(index) else :overflow]
+    :negate =>
+      stack[..max(stack.size - 1, 0)] + [exact_result(:subtract, :number(0), from_top(stack, 0))]
+    :apply(operator) => stack[..max(stack.size - 2, 0)]
+      + [exact_result(operator, from_top(stack, 1), from_top(stack, 0))]
+  }
+}
+
+spec fn from_top(stack: [Value], depth: Int) -> Value {
+  stack.get(stack.size - 1 - depth) else :overflow
+}
+
+// The arithmetic here has no limit, so a result is either exact or an error.
+spec fn exact_result(operator: Operator, left: Value, right: Value) -> Value {
+  :number(a) = left else return left
+  :number(b) = right else return right
+  match operator {
+    :add => within_64_bits(a + b)
+    :subtract => within_64_bits(a - b)
+    :multiply => within_64_bits(a * b)
+    :divide => if b == 0 { :divided_by_zero } else { within_64_bits(a / b) }
+  }
+}
+
+spec fn within_64_bits(number: Int) -> Value {
+  if Int.min_value() <= number <= Int.max_value() { :number(number) } else { :overflow }
 }
 
 // What the parser has read, but can't add to the steps until it has seen what follows.
