@@ -21,6 +21,8 @@ pub data Definition {
   dependents: List<CellId>,
 }
 
+pub data Edit { source: CellId, number: Int }
+
 pub data Worker { name: Text, cells: List<CellId> }
 
 pub type Notebook {

@@ -2,7 +2,7 @@
 import ./inbox { Need }
 import ./network { Network }
 import ./node { Action, Cause, Message, Node }
-import ./notebook { Notebook, WorkerId }
+import ./notebook { Edit, Notebook, WorkerId }
 import ./notice { CellId, Notice }
 import ./scenario { Command, Link, Scenario }
 
@@ -21,8 +21,6 @@ pub type Entry =
   | held(Edit)
   | crashed(WorkerId)
   | restarted(WorkerId)
-
-pub data Edit { source: CellId, number: Int }
 
 pub data Machine {
   is_down: Bool = false,
