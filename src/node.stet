@@ -28,6 +28,7 @@ pub type Node {
   role: Role,
 }
   claim every method { @is_same_cell_as(old self) }
+  claim every method { @is_no_older_than(old self) }
   // Only an edit changes a source, so no crash loses one.
   claim every method except [set] { identical(@source(), (old self).source()) }
   // Only a message gives a node a notice, and only a crash makes it forget one.
@@ -236,6 +237,10 @@ pub spec fn Node.is_same_cell_as(self, other: Node) -> Bool {
     and @inputs == other.inputs
     and @dependents == other.dependents
     and identical(@cell()?.formula, other.cell()?.formula)
+}
+
+pub spec fn Node.is_no_older_than(self, before: Node) -> Bool {
+  if before.shown() is some(earlier) { @shown() is some(later) and earlier.is_no_newer_than(later) }
 }
 
 // The node has the notice, filed under the input that is that cell.

@@ -1,9 +1,10 @@
 // Puts a simulation into words.
+import ./cluster { Envelope }
 import ./inbox { Need }
 import ./node { Message }
 import ./notebook { Notebook }
 import ./notice { CellId, Notice, Versions }
-import ./simulation { Entry, Envelope, Simulation, Time }
+import ./simulation { Entry, Simulation, Time }
 
 // Runs the simulation until nothing is left to happen, or up to and including the tick `until`.
 // It prints a line for each thing that happens, and then one for each cell.
@@ -30,7 +31,7 @@ pub fn print_run<E>(
 fn print_cells<E>(simulation: Simulation, heading: Str, print: fn(Str) fails E) {
   print("")
   print(heading)
-  for cell in 0..simulation.nodes.size { print("  {cell_summary(simulation, cell)}") }
+  for cell in 0..simulation.cluster.nodes.size { print("  {cell_summary(simulation, cell)}") }
 }
 
 fn describe(notebook: Notebook, entry: Entry) -> Text {
@@ -50,7 +51,7 @@ fn describe(notebook: Notebook, entry: Entry) -> Text {
 
 fn cell_summary(simulation: Simulation, cell: CellId) -> Text {
   notebook = simulation.notebook
-  node = simulation.nodes[cell]
+  node = simulation.cluster.nodes[cell]
   var parts = List<Text>()
   if node.shown() is some(notice) {
     freshness = if simulation.is_up_to_date(cell) { "up to date" } else { "out of date" }

@@ -1,15 +1,15 @@
 // Runs a scenario's nodes on a simulated clock and network, and records what they do.
+import ./cluster { Cluster, Envelope }
 import ./inbox { Need }
 import ./network { Network }
-import ./node { Action, Cause, Message, Node }
+import ./node { Action, Cause }
 import ./notebook { Edit, Notebook, WorkerId }
 import ./notice { CellId, Notice }
 import ./scenario { Command, Link, Scenario }
+import ./single_machine { is_right }
 
 // Wider than Ticks, so that a long chain of the longest delays can't overflow it.
 pub type Time = i128
-
-pub data Envelope { from: CellId, to: CellId, message: Message }
 
 // Something that happened.
 pub type Entry =
@@ -41,7 +41,7 @@ fn is_earlier(a: Queued, b: Queued) -> Bool { (a.time, a.order) < (b.time, b.ord
 
 pub type Simulation {
   pub readonly notebook: Notebook,
-  pub readonly nodes: List<Node>,
+  pub readonly cluster: Cluster,
   machines: List<Machine>,  // For each worker.
   pub readonly now: Time = 0,
   network: Network,
@@ -52,12 +52,22 @@ pub type Simulation {
   touched: Set<CellId> = Set(),      // The cells that have had an event in this tick.
   entries: List<Entry> = [],         // What has happened in this tick.
 }
+  claim identical(@cluster.notebook, @notebook)
+  claim every queued in @queue.items() { is_possible(queued.event, @cluster) }
+  claim every entry in @entries {
+    if entry is :shown(cell, notice, _) { @cluster.could_send(cell, notice) }
+  }
+
+// A message that's on its way is one that its sender could have sent.
+spec fn is_possible(event: Event, cluster: Cluster) -> Bool {
+  if event is :arrival(envelope) { cluster.could_carry(envelope) }
+}
 
 pub fn Simulation.new(scenario: Scenario, seed: Int) -> Simulation {
   cells = scenario.notebook.cells
   var simulation = Simulation {
     notebook: scenario.notebook,
-    nodes: List.filled_by(cells.size, id => Node(id, cells[id])),
+    cluster: Cluster(scenario.notebook),
     machines: List.filled(scenario.notebook.workers.size, Machine {}),
     network: Network(seed),
     edit_counts: List.filled(cells.size, 0),
@@ -78,6 +88,10 @@ pub fn Simulation.next_time(self) -> Time? { @queue.peek()?.time }
 
 // Runs all the events of the next tick that has any, and returns what happened.
 pub fn Simulation.run_tick(edit self) -> List<Entry> {
+  claim every entry in result {
+    if entry is :shown(cell, notice, _) { is_right(@notebook, @cluster.edits, cell, notice) }
+  }
+
   @now = @next_time() else return []
   while @next_time() == @now and @queue.pop(is_earlier) is some(queued) {
     if not @is_canceled(queued.event) { @handle(queued.event) }
@@ -91,7 +105,7 @@ pub fn Simulation.run_tick(edit self) -> List<Entry> {
 
 // Whether the cell reflects every edit so far. Only the simulation can know this, and no node does.
 pub fn Simulation.is_up_to_date(self, cell: CellId) -> Bool {
-  shown = @nodes[cell].shown() else return false
+  shown = @cluster.nodes[cell].shown() else return false
   shown.versions.all((source, version) => version == @edit_counts[source])
 }
 
@@ -104,16 +118,20 @@ fn Simulation.is_canceled(self, event: Event) -> Bool {
 }
 
 fn Simulation.enqueue(edit self, time: Time, take event: Event) {
+  proved require is_possible(event, @cluster)
+
   @queue.push(Queued { time, order: @queued_count, event }, is_earlier)
   @queued_count += 1
 }
 
 fn Simulation.handle(edit self, event: Event) {
+  proved require is_possible(event, @cluster)
+
   match event {
-    :start(cell) => @perform(cell, @nodes[cell].start())
+    :start(cell) => @perform(cell, @cluster.start(cell))
     :command(command) => @obey(command)
     :arrival(envelope) => @deliver(envelope)
-    :calculation_done(cell, _) => @perform(cell, @nodes[cell].finish_calculation())
+    :calculation_done(cell, _) => @perform(cell, @cluster.finish_calculation(cell))
   }
 }
 
@@ -134,16 +152,14 @@ fn Simulation.make_edit(edit self, change: Edit) {
   @entries.push(:held(change))
 }
 
-fn Simulation.apply_edit(edit self, change: Edit) {
-  @perform(change.source, @nodes[change.source].set(change.number))
-}
+fn Simulation.apply_edit(edit self, change: Edit) { @perform(change.source, @cluster.set(change)) }
 
 fn Simulation.crash(edit self, worker: WorkerId) {
   @entries.push(:crashed(worker))
   @machines[worker].is_down = true
   @machines[worker].crash_count += 1
   for cell in @notebook.workers[worker].cells {
-    @nodes[cell].crash()
+    @cluster.crash(cell)
     @reported_needs[cell] = []
   }
 }
@@ -151,16 +167,20 @@ fn Simulation.crash(edit self, worker: WorkerId) {
 fn Simulation.restart(edit self, worker: WorkerId) {
   @entries.push(:restarted(worker))
   @machines[worker].is_down = false
-  for cell in copy @notebook.workers[worker].cells { @perform(cell, @nodes[cell].restart()) }
+  for cell in copy @notebook.workers[worker].cells { @perform(cell, @cluster.restart(cell)) }
   for change in replace(edit @machines[worker].held_edits, []) { @apply_edit(change) }
 }
 
 fn Simulation.deliver(edit self, envelope: Envelope) {
+  proved require @cluster.could_carry(envelope)
+
   if @machine_of(envelope.to).is_down { return @entries.push(:lost(envelope)) }
-  @perform(envelope.to, @nodes[envelope.to].receive(envelope.from, envelope.message))
+  @perform(envelope.to, @cluster.deliver(envelope))
 }
 
 fn Simulation.perform(edit self, cell: CellId, actions: [Action]) {
+  proved require @cluster.could_tell(cell, actions)
+
   @touched.add(cell)
   for action in actions {
     match action {
@@ -172,6 +192,8 @@ fn Simulation.perform(edit self, cell: CellId, actions: [Action]) {
 }
 
 fn Simulation.send(edit self, envelope: Envelope) {
+  proved require @cluster.could_carry(envelope)
+
   link = Link {
     from: @notebook.cells[envelope.from].worker,
     to: @notebook.cells[envelope.to].worker,
@@ -193,7 +215,7 @@ fn Simulation.start_calculation(edit self, cell: CellId) {
 fn Simulation.report_needs(edit self) {
   for cell in replace(edit @touched, Set()).keys().sorted() {
     if @machine_of(cell).is_down { continue }
-    needs = @nodes[cell].needs()
+    needs = @cluster.nodes[cell].needs()
     if not needs.is_empty() and needs != @reported_needs[cell] {
       @entries.push(:waiting(cell, needs))
     }

@@ -9,7 +9,7 @@ fn timeline(text: Str, name: Str) -> Text {
     }
   }
 
-  expect every cell in 0..simulation.nodes.size { simulation.is_up_to_date(cell) }
+  expect every cell in 0..simulation.cluster.nodes.size { simulation.is_up_to_date(cell) }
   shown.join(" ")
 }
 
@@ -42,7 +42,7 @@ test "a calculation that a crash cut short starts again from the beginning" {
 test "a run doesn't go on until a lost calculation was due" {
   var simulation = Simulation(scenario.parse("cell y = 1 takes 10\nat 5 crash y"), 1)
   while simulation.next_time() is not none { _ = simulation.run_tick() }
-  expect simulation.now == 5 and simulation.nodes[0].shown() is none
+  expect simulation.now == 5 and simulation.cluster.nodes[0].shown() is none
 }
 
 test "edits to a source that's down are made in order when it's back" {
