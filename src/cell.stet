@@ -93,6 +93,42 @@ pub proof fn shows_newest_match(cell: Cell, choice: [Notice]) {
   claim cell.shown is some(shown) and are_no_newer(choice, shown.inputs)
 }
 
+// If a cell has heard the last notice that each input has sent, and they agree, it shows their
+// versions.
+pub proof fn shows_last_sent(cell: Cell, sent: [Notice]) {
+  require cell.is_caught_up(), cell.calculating is none
+  require sent.size == cell.inbox.queues.size, all_agree(sent)
+  require every input in 0..sent.size { cell.inbox.has_heard(input, sent[input]) }
+  require every input in 0..sent.size, kept: Notice {
+    if cell.keeps(input, kept) { kept.is_no_newer_than(sent[input]) }
+  }
+
+  claim cell.shown is some(shown) and all_come_from(shown.notice.versions, sent)
+
+  queues = cell.inbox.queues
+  prove every queue in queues { queue.size > 0 }
+  latest = queues.map(queue => queue[queue.size - 1])
+  prove every input in 0..sent.size {
+    cell.keeps(input, latest[input]) and latest[input].is_no_newer_than(sent[input])
+  }
+
+  prove every input in 0..sent.size { sent[input].is_within(latest[input].versions) }
+  prove every input in 0..sent.size, source, version in latest[input].versions {
+    sent[input].versions.get(source) == version
+  }
+
+  prove all_agree(latest)
+  shows_newest_match(cell, latest)
+  shown = cell.shown else return
+  prove every input in 0..sent.size {
+    cell.keeps(input, shown.inputs[input]) and shown.inputs[input].is_no_newer_than(sent[input])
+  }
+
+  prove every input in 0..sent.size, source, version in shown.inputs[input].versions {
+    sent[input].versions.get(source) == version
+  }
+}
+
 pub fn Cell.needs(self) -> List<Need> {
   claim @inbox.needs_exactly(result)
 

@@ -1,18 +1,26 @@
 // All of a notebook's nodes together. This only passes each event to its node. It's here to carry
 // the claims about the nodes as a whole, which hold whatever order the events come in.
-part lemmas/soundness
+part lemmas/progress, lemmas/soundness
 
-import ./cell { Outcome }
-import ./node { Action, Message, Node, tells }
+import ./cell { Outcome, shows_last_sent }
+import ./formula { Value }
+import ./node { Action, Message, Node, calculates, sends, tells }
 import ./notebook { Edit, Notebook }
 import ./notice { CellId, Notice, no_newer_is_transitive }
 import ./single_machine {
-  are_followed_by, history, is_right, one_more_edit, result_is_right, source_is_right, stays_right,
+  are_followed_by, fits_label, has_last_numbers, is_calculated, is_latest, history, is_right,
+  one_more_edit, result_is_right, source_is_right, stays_right,
 }
 
 pub data Envelope { from: CellId, to: CellId, message: Message }
 
+// Something that the nodes count on their host to do, at any time and in any order.
+pub type Task = start(CellId) | arrival(Envelope) | calculation(CellId)
+
+pub spec data Ledger { tasks: [Task], down: SpecSet<CellId> }
+
 pub type Cluster {
+  pub readonly ledger: ProofOnly<Ledger>,
   pub readonly nodes: List<Node>,
   pub readonly notebook: ProofOnly<Notebook>,
   // Those that have reached their sources.
@@ -20,6 +28,8 @@ pub type Cluster {
 }
   claim @nodes.size == @notebook.cells.size
   claim is_sound(@notebook, @edits, @nodes)
+  claim is_on_course(@nodes, @ledger)
+  claim every method except [crash, restart] { identical(@ledger.down, old @ledger.down) }
   claim every method { identical(@notebook, old @notebook) }
   claim every method except [set] { identical(@edits, old @edits) }
   // A message can arrive at any later time, and more than once.
@@ -45,59 +55,143 @@ pub spec fn Cluster.could_tell(self, from: CellId, actions: [Action]) -> Bool {
   }
 }
 
+pub spec fn Ledger.owes(self, task: Task) -> Bool {
+  any owed in @tasks { identical(owed, task) }
+}
+
+// The cell's actions ask for the task.
+pub spec fn asks_for(cell: CellId, actions: [Action], task: Task) -> Bool {
+  match task {
+    :start(_) => false
+    :arrival(envelope) => envelope.from == cell and sends(actions, envelope.to, envelope.message)
+    :calculation(id) => id == cell and calculates(actions)
+  }
+}
+
+// What's owed is what was owed before and wasn't just done, and what the actions ask for.
+pub spec fn Ledger.follows(
+  self,
+  before: Ledger,
+  done: Task?,
+  cell: CellId,
+  actions: [Action],
+) -> Bool {
+  every task: Task {
+    @owes(task)
+      == ((before.owes(task) and not identical(done, task)) or asks_for(cell, actions, task))
+  }
+}
+
+spec fn Ledger.after(self, done: Task?, cell: CellId, actions: [Action]) -> Ledger {
+  opaque
+
+  claim result.follows(self, done, cell, actions) and identical(result.down, @down)
+
+  asked = actions.filter_map(action => task_for(cell, action))
+  Ledger { tasks: @tasks.filter(task => not identical(done, task)) + asked, down: @down }
+}
+
+spec fn task_for(cell: CellId, action: Action) -> Task? {
+  match action {
+    :show(_, _) => none
+    :send(to, message) => Task.arrival(Envelope { from: cell, to, message })
+    :calculate => Task.calculation(cell)
+  }
+}
+
 pub fn Cluster.new(notebook: Notebook) -> Cluster {
   claim identical(result.notebook, notebook) and result.edits.size == 0
+  claim every cell: CellId { not result.ledger.down.has(cell) }
+  claim every task in result.ledger.tasks { task is :start(cell) and cell < notebook.cells.size }
 
   nodes = List.filled_by(notebook.cells.size, id => Node(id, notebook.cells[id]))
-  Cluster { nodes, notebook: proof_only(notebook) }
+  spec ledger = Ledger { tasks: nodes.map(node => Task.start(node.id)), down: SpecSet<CellId>() }
+  prove every id in 0..nodes.size {
+    identical(ledger.tasks[id], Task.start(id)) and ledger.owes(:start(id))
+  }
+
+  Cluster { nodes, notebook: proof_only(notebook), ledger: proof_only(ledger) }
 }
 
 pub fn Cluster.start(edit self, cell: CellId) -> List<Action> {
   claim @could_tell(cell, result)
+  claim @ledger.follows(old @ledger, Task.start(cell), cell, result)
 
   actions = @nodes[cell].start()
   proof stays_sound(old self, @edits, @nodes, cell, actions)
+  @ledger = proof_only(@ledger.after(Task.start(cell), cell, actions))
+  proof stays_on_course(old self, @nodes, @ledger, Task.start(cell), cell, actions)
   actions
 }
 
 pub fn Cluster.finish_calculation(edit self, cell: CellId) -> List<Action> {
   claim @could_tell(cell, result)
+  claim @ledger.follows(old @ledger, Task.calculation(cell), cell, result)
 
   actions = @nodes[cell].finish_calculation()
   proof stays_sound(old self, @edits, @nodes, cell, actions)
+  @ledger = proof_only(@ledger.after(Task.calculation(cell), cell, actions))
+  proof stays_on_course(old self, @nodes, @ledger, Task.calculation(cell), cell, actions)
   actions
 }
 
 pub fn Cluster.deliver(edit self, envelope: Envelope) -> List<Action> {
   proved require @could_carry(envelope)
   claim @could_tell(envelope.to, result)
+  claim @ledger.follows(old @ledger, Task.arrival(envelope), envelope.to, result)
 
   actions = @nodes[envelope.to].receive(envelope.from, envelope.message)
   proof stays_sound(old self, @edits, @nodes, envelope.to, actions)
+  @ledger = proof_only(@ledger.after(Task.arrival(envelope), envelope.to, actions))
+  proof stays_on_course(old self, @nodes, @ledger, Task.arrival(envelope), envelope.to, actions)
   actions
+}
+
+// A message may be dropped only if it's for a cell that's down.
+pub fn Cluster.lose(edit self, envelope: Envelope) {
+  proved require @ledger.down.has(envelope.to)
+  claim @ledger.follows(old @ledger, Task.arrival(envelope), envelope.to, [])
+
+  @ledger = proof_only(@ledger.after(Task.arrival(envelope), envelope.to, []))
+  proof stays_on_course(old self, @nodes, @ledger, Task.arrival(envelope), envelope.to, [])
 }
 
 pub fn Cluster.set(edit self, change: Edit) -> List<Action> {
   claim @could_tell(change.source, result)
   claim @edits == old @edits + [change]
+  claim @ledger.follows(old @ledger, none, change.source, result)
 
   actions = @nodes[change.source].set(change.number)
   proof one_more_edit(@edits, change)
   @edits = proof_only(@edits + [change])
   proof stays_sound(old self, @edits, @nodes, change.source, actions)
+  @ledger = proof_only(@ledger.after(none, change.source, actions))
+  proof stays_on_course(old self, @nodes, @ledger, none, change.source, actions)
   actions
 }
 
 pub fn Cluster.crash(edit self, cell: CellId) {
+  claim @ledger.follows(old @ledger, Task.calculation(cell), cell, [])
+  claim identical(@ledger.down, (old @ledger).down.with_key(cell))
+
   @nodes[cell].crash()
   proof stays_sound(old self, @edits, @nodes, cell, [])
+  @ledger = proof_only(
+    Ledger { ..@ledger.after(Task.calculation(cell), cell, []), down: @ledger.down.with_key(cell) }
+  )
+  proof stays_on_course(old self, @nodes, @ledger, Task.calculation(cell), cell, [])
 }
 
 pub fn Cluster.restart(edit self, cell: CellId) -> List<Action> {
   claim @could_tell(cell, result)
+  claim @ledger.follows(old @ledger, none, cell, result)
+  claim identical(@ledger.down, (old @ledger).down.without(cell))
 
   actions = @nodes[cell].restart()
   proof stays_sound(old self, @edits, @nodes, cell, actions)
+  @ledger =
+    proof_only(Ledger { ..@ledger.after(none, cell, actions), down: @ledger.down.without(cell) })
+  proof stays_on_course(old self, @nodes, @ledger, none, cell, actions)
   actions
 }
 
@@ -135,5 +229,62 @@ spec fn is_sound(notebook: Notebook, edits: [Edit], nodes: [Node]) -> Bool {
           if nodes[id].keeps(from, notice) { is_genuine(notebook, edits, nodes, from, notice) }
         }
       }
+  }
+}
+
+// Whatever is left undone anywhere, some task is owed for it, or a cell is down.
+spec fn is_on_course(nodes: [Node], ledger: Ledger) -> Bool {
+  opaque
+  every id in 0..nodes.size {
+    (ledger.down.has(id) or ledger.owes(:start(id)) or nodes[id].is_caught_up())
+      and (not nodes[id].is_calculating() or ledger.owes(:calculation(id)))
+      and every from in nodes[id].inputs { is_link_on_course(nodes, ledger, from, id) }
+  }
+}
+
+// A cell has heard its input's newest notice, or else it's going to. If either end is down, its
+// restart will repair the link.
+spec fn is_link_on_course(nodes: [Node], ledger: Ledger, from: CellId, to: CellId) -> Bool {
+  sender = nodes.get(from) else return false
+  newest = sender.shown() else return true
+  ledger.down.has(from)
+    or ledger.down.has(to)
+    or (sender.source() is not none and ledger.owes(:start(from)))
+    or ledger.owes(:arrival(Envelope { from, to, message: :notice(newest) }))
+    or ledger.owes(:arrival(Envelope { from: to, to: from, message: :resend }))
+    or (nodes.get(to) is some(receiver) and receiver.has_heard(from, newest))
+}
+
+// No task is owed, and no cell is down.
+pub spec fn Cluster.is_quiet(self) -> Bool {
+  @ledger.tasks.size == 0 and every id in 0..@nodes.size { not @ledger.down.has(id) }
+}
+
+// Each cell shows the last version of each of its sources, and the value that a single machine has.
+pub spec fn Cluster.matches_one_machine(self, edits: [Edit]) -> Bool {
+  every id, node in @nodes {
+    node.shown() is some(shown)
+      and is_latest(@notebook, edits, shown)
+      and every values: List<Value> {
+        if is_calculated(@notebook, values) and has_last_numbers(@notebook, edits, values) {
+          values.get(id) == shown.value
+        }
+      }
+  }
+}
+
+pub proof fn quiet_cluster_matches_one_machine(cluster: Cluster) {
+  require cluster.is_quiet()
+  claim cluster.matches_one_machine(cluster.edits)
+
+  prove every id in 0..cluster.nodes.size {
+    cluster.nodes[id].shown() is some(shown)
+      and is_latest(cluster.notebook, cluster.edits, shown)
+      and is_right(cluster.notebook, cluster.edits, id, shown)
+  } by {
+    shows_latest(cluster, id)
+    if cluster.nodes[id].shown() is some(shown) {
+      node_is_right(cluster.notebook, cluster.edits, id, cluster.nodes[id], shown)
+    }
   }
 }

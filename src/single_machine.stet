@@ -109,6 +109,20 @@ pub spec fn is_right(notebook: Notebook, edits: [Edit], id: CellId, notice: Noti
     }
 }
 
+// Each source has the number of its last edit, or its first number if it has had none.
+pub spec fn has_last_numbers(notebook: Notebook, edits: [Edit], values: [Value]) -> Bool {
+  every source in 0..notebook.cells.size {
+    if history(notebook, edits, source).last() is some(number) {
+      values.get(source) == Value.number(number)
+    }
+  }
+}
+
+// The notice reflects the last edit of each source that it names.
+pub spec fn is_latest(notebook: Notebook, edits: [Edit], notice: Notice) -> Bool {
+  every source, version in notice.versions { version + 1 == history(notebook, edits, source).size }
+}
+
 pub proof fn source_is_right(notebook: Notebook, edits: [Edit], id: CellId, notice: Notice) {
   require notice.versions.get(id) is some(version)
     and history(notebook, edits, id).get(version) is some(number)
