@@ -4,7 +4,7 @@ import ./inbox { Need }
 import ./node { Message }
 import ./notebook { Notebook }
 import ./notice { CellId, Notice, Versions }
-import ./simulation { Entry, Simulation, Time }
+import ./simulation { Entry, Simulation, Time, settles_as_one_machine_would }
 
 // Runs the simulation until nothing is left to happen, or up to and including the tick `until`.
 // It prints a line for each thing that happens, and then one for each cell.
@@ -14,7 +14,15 @@ pub fn print_run<E>(
   shows_messages: Bool,
   print: fn(Str) fails E,
 ) {
+  proved require simulation.is_on_track()
+  claim if succeeds and until is none { simulation.next_time() is none }
+  claim if succeeds and simulation.has_settled() {
+    simulation.cluster.matches_one_machine(simulation.cluster.edits)
+  }
+
   while simulation.next_time() is some(time) {
+    invariant simulation.is_on_track()
+
     if until is some(last) and time > last {
       return print_cells(simulation, "Stopped after tick {last}:", print)
     }
@@ -23,6 +31,12 @@ pub fn print_run<E>(
       if entry is :sent(_, _) and not shows_messages { continue }
       print("{"{time}".pad_start(5)}  {describe(simulation.notebook, entry)}")
     }
+  }
+
+  prove if simulation.has_settled() {
+    simulation.cluster.matches_one_machine(simulation.cluster.edits)
+  } by {
+    settles_as_one_machine_would(simulation)
   }
 
   print_cells(simulation, "Nothing more happens after tick {simulation.now}:", print)

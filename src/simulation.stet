@@ -1,5 +1,5 @@
 // Runs a scenario's nodes on a simulated clock and network, and records what they do.
-import ./cluster { Cluster, Envelope }
+import ./cluster { Cluster, Envelope, Task, asks_for, quiet_cluster_matches_one_machine }
 import ./inbox { Need }
 import ./network { Network }
 import ./node { Action, Cause }
@@ -52,7 +52,8 @@ pub type Simulation {
   touched: Set<CellId> = Set(),      // The cells that have had an event in this tick.
   entries: List<Entry> = [],         // What has happened in this tick.
 }
-  claim identical(@cluster.notebook, @notebook)
+  claim identical(@cluster.notebook, @notebook) and @machines.size == @notebook.workers.size
+  claim every method except [machine_of] { identical(@notebook, old @notebook) }
   claim every queued in @queue.items() { is_possible(queued.event, @cluster) }
   claim every entry in @entries {
     if entry is :shown(cell, notice, _) { @cluster.could_send(cell, notice) }
@@ -64,6 +65,8 @@ spec fn is_possible(event: Event, cluster: Cluster) -> Bool {
 }
 
 pub fn Simulation.new(scenario: Scenario, seed: Int) -> Simulation {
+  claim result.is_on_track()
+
   cells = scenario.notebook.cells
   var simulation = Simulation {
     notebook: scenario.notebook,
@@ -75,8 +78,15 @@ pub fn Simulation.new(scenario: Scenario, seed: Int) -> Simulation {
   }
 
   for change in scenario.first_delays { simulation.network.change(change) }
-  for id in 0..cells.size { simulation.enqueue(0, :start(id)) }
+  for id in 0..cells.size {
+    invariant every started in 0..id { simulation.has_queued(:start(started)) }
+
+    simulation.enqueue(0, :start(id))
+  }
+
   for scheduled in scenario.schedule {
+    invariant every started in 0..cells.size { simulation.has_queued(:start(started)) }
+
     simulation.enqueue(scheduled.time, :command(scheduled.command))
   }
 
@@ -88,17 +98,26 @@ pub fn Simulation.next_time(self) -> Time? { @queue.peek()?.time }
 
 // Runs all the events of the next tick that has any, and returns what happened.
 pub fn Simulation.run_tick(edit self) -> List<Entry> {
+  proved require @is_on_track()
+  claim @is_on_track()
   claim every entry in result {
     if entry is :shown(cell, notice, _) { is_right(@notebook, @cluster.edits, cell, notice) }
   }
 
   @now = @next_time() else return []
   while @next_time() == @now and @queue.pop(is_earlier) is some(queued) {
+    invariant @is_on_track()
+
     if not @is_canceled(queued.event) { @handle(queued.event) }
   }
 
   // Otherwise a run would seem to go on until a lost calculation was due.
-  while @queue.peek() is some(next) and @is_canceled(next.event) { @queue.pop(is_earlier) }
+  while @queue.peek() is some(next) and @is_canceled(next.event) {
+    invariant @is_on_track()
+
+    @queue.pop(is_earlier)
+  }
+
   @report_needs()
   replace(edit @entries, [])
 }
@@ -119,6 +138,7 @@ fn Simulation.is_canceled(self, event: Event) -> Bool {
 
 fn Simulation.enqueue(edit self, time: Time, take event: Event) {
   proved require is_possible(event, @cluster)
+  claim @has_queued(event) and @keeps_queue_of(old self)
 
   @queue.push(Queued { time, order: @queued_count, event }, is_earlier)
   @queued_count += 1
@@ -126,6 +146,8 @@ fn Simulation.enqueue(edit self, time: Time, take event: Event) {
 
 fn Simulation.handle(edit self, event: Event) {
   proved require is_possible(event, @cluster)
+  proved require @has_queued_all_but(task_of(event)) and @knows_who_is_down()
+  claim @is_on_track()
 
   match event {
     :start(cell) => @perform(cell, @cluster.start(cell))
@@ -136,6 +158,9 @@ fn Simulation.handle(edit self, event: Event) {
 }
 
 fn Simulation.obey(edit self, command: Command) {
+  proved require @is_on_track()
+  claim @is_on_track()
+
   match command {
     :set(source, number) => @make_edit(Edit { source, number })
     :delay(change) => @network.change(change)
@@ -145,6 +170,9 @@ fn Simulation.obey(edit self, command: Command) {
 }
 
 fn Simulation.make_edit(edit self, change: Edit) {
+  proved require @is_on_track()
+  claim @is_on_track()
+
   @edit_counts[change.source] += 1
   edit machine = @machine_of(change.source)
   if not machine.is_down { return @apply_edit(change) }
@@ -152,37 +180,93 @@ fn Simulation.make_edit(edit self, change: Edit) {
   @entries.push(:held(change))
 }
 
-fn Simulation.apply_edit(edit self, change: Edit) { @perform(change.source, @cluster.set(change)) }
+fn Simulation.apply_edit(edit self, change: Edit) {
+  proved require @is_on_track()
+  claim @is_on_track()
+
+  @perform(change.source, @cluster.set(change))
+}
 
 fn Simulation.crash(edit self, worker: WorkerId) {
+  proved require @is_on_track()
+  claim @is_on_track()
+
   @entries.push(:crashed(worker))
   @machines[worker].is_down = true
   @machines[worker].crash_count += 1
-  for cell in @notebook.workers[worker].cells {
+  for done, cell in @notebook.workers[worker].cells {
+    invariant every task: Task {
+      if @cluster.ledger.owes(task) {
+        (old @cluster).ledger.owes(task)
+          and not (task is :calculation(id) and @notebook.workers[worker].cells[..done].has(id))
+      }
+    }
+
+    invariant every id: CellId {
+      @cluster.ledger.down.has(id)
+        == ((old @cluster).ledger.down.has(id) or @notebook.workers[worker].cells[..done].has(id))
+    }
+
     @cluster.crash(cell)
     @reported_needs[cell] = []
   }
 }
 
 fn Simulation.restart(edit self, worker: WorkerId) {
+  proved require @is_on_track()
+  claim @is_on_track()
+
   @entries.push(:restarted(worker))
   @machines[worker].is_down = false
-  for cell in copy @notebook.workers[worker].cells { @perform(cell, @cluster.restart(cell)) }
-  for change in replace(edit @machines[worker].held_edits, []) { @apply_edit(change) }
+  for done, cell in copy @notebook.workers[worker].cells {
+    invariant @has_queued_all_but(none)
+    invariant every id: CellId {
+      @cluster.ledger.down.has(id)
+        == ((old @cluster).ledger.down.has(id)
+          and not @notebook.workers[worker].cells[..done].has(id))
+    }
+
+    @perform(cell, @cluster.restart(cell))
+  }
+
+  for change in replace(edit @machines[worker].held_edits, []) {
+    invariant @is_on_track()
+
+    @apply_edit(change)
+  }
 }
 
 fn Simulation.deliver(edit self, envelope: Envelope) {
   proved require @cluster.could_carry(envelope)
+  proved require @has_queued_all_but(Task.arrival(envelope)) and @knows_who_is_down()
+  claim @is_on_track()
 
-  if @machine_of(envelope.to).is_down { return @entries.push(:lost(envelope)) }
+  if @machine_of(envelope.to).is_down {
+    @cluster.lose(envelope)
+    return @entries.push(:lost(envelope))
+  }
+
   @perform(envelope.to, @cluster.deliver(envelope))
 }
 
 fn Simulation.perform(edit self, cell: CellId, actions: [Action]) {
   proved require @cluster.could_tell(cell, actions)
+  proved require every task: Task {
+    if @cluster.ledger.owes(task) { @is_queued(task) or asks_for(cell, actions, task) }
+  }
+
+  claim @has_queued_all_but(none)
 
   @touched.add(cell)
-  for action in actions {
+  for done, action in actions {
+    invariant identical(@cluster, old @cluster)
+      and identical(@machines, old @machines)
+      and identical(@notebook, old @notebook)
+    invariant @keeps_queue_of(old self)
+    invariant every task: Task {
+      if asks_for(cell, actions[..done], task) { @is_queued(task) }
+    }
+
     match action {
       :show(notice, cause) => @entries.push(:shown(cell, notice, cause))
       :send(to, message) => @send(Envelope { from: cell, to, message })
@@ -213,6 +297,9 @@ fn Simulation.start_calculation(edit self, cell: CellId) {
 
 // This comes at the end of a tick, since a wait that began and ended within one isn't worth a line.
 fn Simulation.report_needs(edit self) {
+  proved require @is_on_track()
+  claim @is_on_track()
+
   for cell in replace(edit @touched, Set()).keys().sorted() {
     if @machine_of(cell).is_down { continue }
     needs = @cluster.nodes[cell].needs()
@@ -222,4 +309,77 @@ fn Simulation.report_needs(edit self) {
 
     @reported_needs[cell] = needs
   }
+}
+
+// This holds between events. It isn't a claim of the type, since it's broken while one is handled.
+pub spec fn Simulation.is_on_track(self) -> Bool {
+  @has_queued_all_but(none) and @knows_who_is_down()
+}
+
+// Each task that the nodes count on is in the queue, unless it's the one that's being done.
+spec fn Simulation.has_queued_all_but(self, current: Task?) -> Bool {
+  every task: Task {
+    if @cluster.ledger.owes(task) { @is_queued(task) or identical(current, task) }
+  }
+}
+
+spec fn Simulation.is_queued(self, task: Task) -> Bool {
+  @has_queued(event_for(task, @notebook, @machines))
+}
+
+spec fn event_for(task: Task, notebook: Notebook, machines: [Machine]) -> Event {
+  match task {
+    :start(cell) => :start(cell)
+    :arrival(envelope) => :arrival(envelope)
+    :calculation(cell) =>
+      :calculation_done(cell, machine_at(notebook, machines, cell)?.crash_count else 0)
+  }
+}
+
+spec fn task_of(event: Event) -> Task? {
+  match event {
+    :start(cell) => Task.start(cell)
+    :command(_) => none
+    :arrival(envelope) => Task.arrival(envelope)
+    :calculation_done(cell, _) => Task.calculation(cell)
+  }
+}
+
+spec fn Simulation.has_queued(self, event: Event) -> Bool { has_event(@queue.items(), event) }
+
+spec fn has_event(queue: [Queued], event: Event) -> Bool {
+  any queued in queue { identical(queued.event, event) }
+}
+
+spec fn Simulation.keeps_queue_of(self, before: Simulation) -> Bool {
+  every event: Event {
+    if before.has_queued(event) { @has_queued(event) }
+  }
+}
+
+spec fn machine_at(notebook: Notebook, machines: [Machine], cell: CellId) -> Machine? {
+  machines.get((try notebook.cells.get(cell)).worker)
+}
+
+spec fn Simulation.knows_who_is_down(self) -> Bool {
+  every cell in 0..@notebook.cells.size {
+    machine_at(@notebook, @machines, cell) is some(machine)
+      and machine.is_down == @cluster.ledger.down.has(cell)
+  }
+}
+
+// Nothing is left to happen, and every worker is up.
+pub spec fn Simulation.has_settled(self) -> Bool {
+  @next_time() is none and every machine in @machines { not machine.is_down }
+}
+
+pub proof fn settles_as_one_machine_would(simulation: Simulation) {
+  require simulation.is_on_track(), simulation.has_settled()
+  claim simulation.cluster.matches_one_machine(simulation.cluster.edits)
+
+  prove every task in simulation.cluster.ledger.tasks {
+    simulation.cluster.ledger.owes(task) and simulation.is_queued(task)
+  }
+
+  quiet_cluster_matches_one_machine(simulation.cluster)
 }
