@@ -3,13 +3,12 @@
 part lemmas/progress, lemmas/soundness
 
 import ./cell { Outcome, shows_last_sent }
-import ./formula { Value }
 import ./node { Action, Message, Node, calculates, sends, tells }
 import ./notebook { Edit, Notebook }
 import ./notice { CellId, Notice, no_newer_is_transitive }
 import ./single_machine {
-  are_followed_by, fits_label, has_last_numbers, is_calculated, is_latest, history, is_right,
-  one_more_edit, result_is_right, source_is_right, stays_right,
+  are_followed_by, is_latest, history, is_right, one_more_edit, result_is_right, source_is_right,
+  stays_right,
 }
 
 pub data Envelope { from: CellId, to: CellId, message: Message }
@@ -260,31 +259,13 @@ pub spec fn Cluster.is_quiet(self) -> Bool {
   @ledger.tasks.size == 0 and every id in 0..@nodes.size { not @ledger.down.has(id) }
 }
 
-// Each cell shows the last version of each of its sources, and the value that a single machine has.
-pub spec fn Cluster.matches_one_machine(self, edits: [Edit]) -> Bool {
-  every id, node in @nodes {
-    node.shown() is some(shown)
-      and is_latest(@notebook, edits, shown)
-      and every values: List<Value> {
-        if is_calculated(@notebook, values) and has_last_numbers(@notebook, edits, values) {
-          values.get(id) == shown.value
-        }
-      }
+pub proof fn shown_is_right(cluster: Cluster, id: CellId) {
+  require id < cluster.nodes.size
+  claim if cluster.nodes[id].shown() is some(shown) {
+    is_right(cluster.notebook, cluster.edits, id, shown)
   }
-}
 
-pub proof fn quiet_cluster_matches_one_machine(cluster: Cluster) {
-  require cluster.is_quiet()
-  claim cluster.matches_one_machine(cluster.edits)
-
-  prove every id in 0..cluster.nodes.size {
-    cluster.nodes[id].shown() is some(shown)
-      and is_latest(cluster.notebook, cluster.edits, shown)
-      and is_right(cluster.notebook, cluster.edits, id, shown)
-  } by {
-    shows_latest(cluster, id)
-    if cluster.nodes[id].shown() is some(shown) {
-      node_is_right(cluster.notebook, cluster.edits, id, cluster.nodes[id], shown)
-    }
+  if cluster.nodes[id].shown() is some(shown) {
+    node_is_right(cluster.notebook, cluster.edits, id, cluster.nodes[id], shown)
   }
 }

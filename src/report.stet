@@ -17,7 +17,7 @@ pub fn print_run<E>(
   proved require simulation.is_on_track()
   claim if succeeds and until is none { simulation.next_time() is none }
   claim if succeeds and simulation.has_settled() {
-    simulation.cluster.matches_one_machine(simulation.cluster.edits)
+    every cell in 0..simulation.notebook.cells.size { simulation.is_final(cell) }
   }
 
   while simulation.next_time() is some(time) {
@@ -34,7 +34,7 @@ pub fn print_run<E>(
   }
 
   prove if simulation.has_settled() {
-    simulation.cluster.matches_one_machine(simulation.cluster.edits)
+    every cell in 0..simulation.notebook.cells.size { simulation.is_final(cell) }
   } by {
     settles_as_one_machine_would(simulation)
   }
@@ -43,6 +43,8 @@ pub fn print_run<E>(
 }
 
 fn print_cells<E>(simulation: Simulation, heading: Str, print: fn(Str) fails E) {
+  proved require simulation.is_on_track()
+
   print("")
   print(heading)
   for cell in 0..simulation.cluster.nodes.size { print("  {cell_summary(simulation, cell)}") }
@@ -64,6 +66,8 @@ fn describe(notebook: Notebook, entry: Entry) -> Text {
 }
 
 fn cell_summary(simulation: Simulation, cell: CellId) -> Text {
+  proved require simulation.is_on_track()
+
   notebook = simulation.notebook
   node = simulation.cluster.nodes[cell]
   var parts = List<Text>()

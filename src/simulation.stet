@@ -1,12 +1,15 @@
 // Runs a scenario's nodes on a simulated clock and network, and records what they do.
-import ./cluster { Cluster, Envelope, Task, asks_for, quiet_cluster_matches_one_machine }
+import ./cluster { Cluster, Envelope, Task, asks_for, catches_up_when_quiet, shown_is_right }
 import ./inbox { Need }
 import ./network { Network }
 import ./node { Action, Cause }
 import ./notebook { Edit, Notebook, WorkerId }
 import ./notice { CellId, Notice }
 import ./scenario { Command, Link, Scenario }
-import ./single_machine { is_right }
+import ./single_machine {
+  are_followed_by, history, is_final, is_latest, is_right, latest_is_final, numbers_set,
+  one_more_edit, stays_right,
+}
 
 // Wider than Ticks, so that a long chain of the longest delays can't overflow it.
 pub type Time = i128
@@ -51,6 +54,8 @@ pub type Simulation {
   reported_needs: List<List<Need>>,  // For each cell.
   touched: Set<CellId> = Set(),      // The cells that have had an event in this tick.
   entries: List<Entry> = [],         // What has happened in this tick.
+  // All so far, including those that are held.
+  pub readonly edits: ProofOnly<List<Edit>> = proof_only([]),
 }
   claim identical(@cluster.notebook, @notebook) and @machines.size == @notebook.workers.size
   claim every method except [machine_of] { identical(@notebook, old @notebook) }
@@ -124,6 +129,10 @@ pub fn Simulation.run_tick(edit self) -> List<Entry> {
 
 // Whether the cell reflects every edit so far. Only the simulation can know this, and no node does.
 pub fn Simulation.is_up_to_date(self, cell: CellId) -> Bool {
+  proved require @is_on_track()
+  claim result == @is_final(cell)
+
+  proof shown_fits_edits(self, cell)
   shown = @cluster.nodes[cell].shown() else return false
   shown.versions.all((source, version) => version == @edit_counts[source])
 }
@@ -146,7 +155,7 @@ fn Simulation.enqueue(edit self, time: Time, take event: Event) {
 
 fn Simulation.handle(edit self, event: Event) {
   proved require is_possible(event, @cluster)
-  proved require @has_queued_all_but(task_of(event)) and @knows_who_is_down()
+  proved require @is_on_track_but_for(task_of(event))
   claim @is_on_track()
 
   match event {
@@ -171,8 +180,12 @@ fn Simulation.obey(edit self, command: Command) {
 
 fn Simulation.make_edit(edit self, change: Edit) {
   proved require @is_on_track()
-  claim @is_on_track()
+  claim @is_on_track() and @edits == old @edits + [change]
 
+  proof one_more_edit(@edits, change)
+  proof one_more_edit(@cluster.edits, change)
+  proof one_more_edit(held_for(@notebook, @machines, change.source), change)
+  @edits = proof_only(@edits + [change])
   @edit_counts[change.source] += 1
   edit machine = @machine_of(change.source)
   if not machine.is_down { return @apply_edit(change) }
@@ -181,8 +194,9 @@ fn Simulation.make_edit(edit self, change: Edit) {
 }
 
 fn Simulation.apply_edit(edit self, change: Edit) {
-  proved require @is_on_track()
-  claim @is_on_track()
+  proved require @has_queued_all_but(none)
+  claim @has_queued_all_but(none) and identical(@cluster.ledger.down, old @cluster.ledger.down)
+  claim @cluster.edits == old @cluster.edits + [change]
 
   @perform(change.source, @cluster.set(change))
 }
@@ -195,6 +209,7 @@ fn Simulation.crash(edit self, worker: WorkerId) {
   @machines[worker].is_down = true
   @machines[worker].crash_count += 1
   for done, cell in @notebook.workers[worker].cells {
+    invariant identical(@cluster.edits, old @cluster.edits)
     invariant every task: Task {
       if @cluster.ledger.owes(task) {
         (old @cluster).ledger.owes(task)
@@ -219,7 +234,7 @@ fn Simulation.restart(edit self, worker: WorkerId) {
   @entries.push(:restarted(worker))
   @machines[worker].is_down = false
   for done, cell in copy @notebook.workers[worker].cells {
-    invariant @has_queued_all_but(none)
+    invariant @has_queued_all_but(none) and identical(@cluster.edits, old @cluster.edits)
     invariant every id: CellId {
       @cluster.ledger.down.has(id)
         == ((old @cluster).ledger.down.has(id)
@@ -229,16 +244,27 @@ fn Simulation.restart(edit self, worker: WorkerId) {
     @perform(cell, @cluster.restart(cell))
   }
 
-  for change in replace(edit @machines[worker].held_edits, []) {
-    invariant @is_on_track()
+  held = replace(edit @machines[worker].held_edits, [])
+  for done, change in held {
+    invariant @has_queued_all_but(none) and @knows_who_is_down()
+    invariant @cluster.edits == old @cluster.edits + held[..done]
 
     @apply_edit(change)
+  }
+
+  prove every source: CellId {
+    numbers_set(@cluster.edits, source)
+      == numbers_set(old @cluster.edits, source) + numbers_set(held, source)
+  }
+
+  prove every source: CellId {
+    @notebook.cells.get(source)?.worker == worker or numbers_set(held, source).size == 0
   }
 }
 
 fn Simulation.deliver(edit self, envelope: Envelope) {
   proved require @cluster.could_carry(envelope)
-  proved require @has_queued_all_but(Task.arrival(envelope)) and @knows_who_is_down()
+  proved require @is_on_track_but_for(Task.arrival(envelope))
   claim @is_on_track()
 
   if @machine_of(envelope.to).is_down {
@@ -312,8 +338,43 @@ fn Simulation.report_needs(edit self) {
 }
 
 // This holds between events. It isn't a claim of the type, since it's broken while one is handled.
-pub spec fn Simulation.is_on_track(self) -> Bool {
-  @has_queued_all_but(none) and @knows_who_is_down()
+pub spec fn Simulation.is_on_track(self) -> Bool { @is_on_track_but_for(none) }
+
+spec fn Simulation.is_on_track_but_for(self, current: Task?) -> Bool {
+  @has_queued_all_but(current)
+    and @knows_who_is_down()
+    and are_counted(@edits, @edit_counts)
+    and are_held_while_down(@notebook, @machines)
+    and are_applied_or_held(@notebook, @machines, @edits, @cluster.edits)
+}
+
+spec fn are_counted(edits: [Edit], counts: [Size]) -> Bool {
+  every source in 0..counts.size { counts[source] == numbers_set(edits, source).size }
+}
+
+// A machine holds edits only while it's down, and only for its own cells.
+spec fn are_held_while_down(notebook: Notebook, machines: [Machine]) -> Bool {
+  every worker, machine in machines {
+    (machine.is_down or machine.held_edits.size == 0)
+      and every change in machine.held_edits { notebook.cells.get(change.source)?.worker == worker }
+  }
+}
+
+// No edit is lost, repeated or put out of order.
+spec fn are_applied_or_held(
+  notebook: Notebook,
+  machines: [Machine],
+  made: [Edit],
+  applied: [Edit],
+) -> Bool {
+  every source: CellId {
+    numbers_set(made, source)
+      == numbers_set(applied, source) + numbers_set(held_for(notebook, machines, source), source)
+  }
+}
+
+spec fn held_for(notebook: Notebook, machines: [Machine], source: CellId) -> [Edit] {
+  if machine_at(notebook, machines, source) is some(machine) { machine.held_edits } else { [] }
 }
 
 // Each task that the nodes count on is in the queue, unless it's the one that's being done.
@@ -373,13 +434,45 @@ pub spec fn Simulation.has_settled(self) -> Bool {
   @next_time() is none and every machine in @machines { not machine.is_down }
 }
 
+// The cell reflects every edit so far, and has the value that a single machine has after them.
+pub spec fn Simulation.is_final(self, cell: CellId) -> Bool {
+  @cluster.nodes.get(cell) is some(node)
+    and node.shown() is some(shown)
+    and is_final(@notebook, @edits, cell, shown)
+}
+
 pub proof fn settles_as_one_machine_would(simulation: Simulation) {
   require simulation.is_on_track(), simulation.has_settled()
-  claim simulation.cluster.matches_one_machine(simulation.cluster.edits)
+  claim every cell in 0..simulation.notebook.cells.size { simulation.is_final(cell) }
 
   prove every task in simulation.cluster.ledger.tasks {
     simulation.cluster.ledger.owes(task) and simulation.is_queued(task)
   }
 
-  quiet_cluster_matches_one_machine(simulation.cluster)
+  prove every source: CellId {
+    numbers_set(simulation.edits, source) == numbers_set(simulation.cluster.edits, source)
+  }
+
+  prove every cell in 0..simulation.notebook.cells.size { simulation.is_final(cell) } by {
+    catches_up_when_quiet(simulation.cluster, cell)
+    shown_fits_edits(simulation, cell)
+  }
+}
+
+// What's right for the edits that have been applied is right for all that have been made.
+proof fn shown_fits_edits(simulation: Simulation, cell: CellId) {
+  require simulation.is_on_track()
+  claim if simulation.cluster.nodes.get(cell) is some(node) and node.shown() is some(shown) {
+    (every source, _ in shown.versions {
+      history(simulation.notebook, simulation.edits, source).size
+        == numbers_set(simulation.edits, source).size + 1
+    }) and is_latest(simulation.notebook, simulation.edits, shown) == simulation.is_final(cell)
+  }
+
+  (notebook, edits) = (simulation.notebook, simulation.edits)
+  shown = simulation.cluster.nodes.get(cell)?.shown() else return
+  shown_is_right(simulation.cluster, cell)
+  prove are_followed_by(simulation.cluster.edits, edits)
+  stays_right(notebook, simulation.cluster.edits, edits, cell, shown)
+  if is_latest(notebook, edits, shown) { latest_is_final(notebook, edits, cell, shown) }
 }

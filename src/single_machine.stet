@@ -191,3 +191,19 @@ pub proof fn one_more_edit(edits: [Edit], change: Edit) {
       == numbers_set(edits, source) + if source == change.source { [change.number] } else { [] }
   }
 }
+
+// The notice reflects the last edits, and has the value that a single machine has after them.
+pub spec fn is_final(notebook: Notebook, edits: [Edit], id: CellId, notice: Notice) -> Bool {
+  is_latest(notebook, edits, notice) and every values: List<Value> {
+    if is_calculated(notebook, values) and has_last_numbers(notebook, edits, values) {
+      values.get(id) == notice.value
+    }
+  }
+}
+
+pub proof fn latest_is_final(notebook: Notebook, edits: [Edit], id: CellId, notice: Notice) {
+  require id < notebook.cells.size,
+    is_right(notebook, edits, id, notice),
+    is_latest(notebook, edits, notice)
+  claim is_final(notebook, edits, id, notice)
+}

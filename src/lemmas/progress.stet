@@ -88,7 +88,7 @@ spec fn does_its_part(
 }
 
 // By induction on a cell's rank: its inputs show the latest versions, and it has heard them.
-proof fn shows_latest(cluster: Cluster, id: CellId) {
+pub proof fn catches_up_when_quiet(cluster: Cluster, id: CellId) {
   require cluster.is_quiet(), id < cluster.nodes.size
   claim cluster.nodes[id].shown() is some(shown)
     and is_latest(cluster.notebook, cluster.edits, shown)
@@ -102,7 +102,7 @@ proof fn shows_latest(cluster: Cluster, id: CellId) {
       and cluster.nodes[from].shown() is some(shown)
       and is_latest(notebook, cluster.edits, shown)
   } by {
-    shows_latest(cluster, from)
+    catches_up_when_quiet(cluster, from)
   }
 
   prove every a in 0..node.inputs.size, b in 0..node.inputs.size {
