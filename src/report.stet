@@ -17,11 +17,12 @@ pub fn print_run<E>(
   proved require simulation.is_on_track()
   claim if succeeds and until is none { simulation.next_time() is none }
   claim if succeeds and simulation.has_settled() {
-    every cell in 0..simulation.notebook.cells.size { simulation.is_final(cell) }
+    simulation.edits == (old simulation).all_edits()
+      and every cell in 0..simulation.notebook.cells.size { simulation.is_final(cell) }
   }
 
   while simulation.next_time() is some(time) {
-    invariant simulation.is_on_track()
+    invariant simulation.is_on_track() and simulation.all_edits() == (old simulation).all_edits()
 
     if until is some(last) and time > last {
       return print_cells(simulation, "Stopped after tick {last}:", print)
@@ -34,7 +35,8 @@ pub fn print_run<E>(
   }
 
   prove if simulation.has_settled() {
-    every cell in 0..simulation.notebook.cells.size { simulation.is_final(cell) }
+    simulation.edits == (old simulation).all_edits()
+      and every cell in 0..simulation.notebook.cells.size { simulation.is_final(cell) }
   } by {
     settles_as_one_machine_would(simulation)
   }

@@ -1,6 +1,6 @@
 // Reads a scenario: a notebook, and what happens to it when. README.md describes the format.
 import scan
-import ./notebook { Declaration, Notebook, WorkerId, read_declaration }
+import ./notebook { Declaration, Edit, Notebook, WorkerId, read_declaration }
 import ./notice { CellId }
 import ./tokens { Ticks, eat_keyword, expect_name, read_name, read_number, read_ticks }
 
@@ -26,6 +26,21 @@ pub type Scenario {
   pub readonly schedule: List<Scheduled>,  // By time, and then by line.
 }
 
+// In the order that they're made.
+pub spec fn Scenario.edits(self) -> [Edit] {
+  @schedule.flat_map(scheduled => edits_of(scheduled.command))
+}
+
+pub spec fn edits_of(command: Command) -> [Edit] {
+  if command is :set(source, number) { [Edit { source, number }] } else { [] }
+}
+
+pub spec fn Scenario.is_sorted(self) -> Bool {
+  every later in 0..@schedule.size, earlier in 0..later {
+    @schedule[earlier].time <= @schedule[later].time
+  }
+}
+
 pub data Mistake { line: Int, column: Int? = none, message: Text }
 
 pub fn Mistake.text(self) -> Text {
@@ -35,6 +50,8 @@ pub fn Mistake.text(self) -> Text {
 
 // It reads the cells first, so that lines can come in any order.
 pub fn parse(text: Str) -> Scenario {
+  claim if succeeds { result.is_sorted() }
+
   lines = text.trim_prefix("\u{feff}").lines()
   var scenario = Scenario { notebook: read_notebook(lines), first_delays: [], schedule: [] }
   for_each_line(lines, (line, edit input) => {

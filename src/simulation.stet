@@ -5,7 +5,7 @@ import ./network { Network }
 import ./node { Action, Cause }
 import ./notebook { Edit, Notebook, WorkerId }
 import ./notice { CellId, Notice }
-import ./scenario { Command, Link, Scenario }
+import ./scenario { Command, Link, Scenario, edits_of }
 import ./single_machine {
   are_followed_by, history, is_final, is_latest, is_right, latest_is_final, numbers_set,
   one_more_edit, stays_right,
@@ -56,7 +56,17 @@ pub type Simulation {
   entries: List<Entry> = [],         // What has happened in this tick.
   // All so far, including those that are held.
   pub readonly edits: ProofOnly<List<Edit>> = proof_only([]),
+  commands_left: ProofOnly<List<Queued>> = proof_only([]),
 }
+  claim is_heap(@queue.items(), is_earlier)
+  claim are_commands_of(@commands_left, @queue.items())
+  claim every command in @commands_left { command.order < @queued_count }
+  claim every method except [enqueue, dequeue, run_tick, machine_of] {
+    identical(@commands_left, old @commands_left)
+  }
+  claim every method except [make_edit, obey, handle, run_tick, machine_of] {
+    identical(@edits, old @edits)
+  }
   claim identical(@cluster.notebook, @notebook) and @machines.size == @notebook.workers.size
   claim every method except [machine_of] { identical(@notebook, old @notebook) }
   claim every queued in @queue.items() { is_possible(queued.event, @cluster) }
@@ -70,7 +80,8 @@ spec fn is_possible(event: Event, cluster: Cluster) -> Bool {
 }
 
 pub fn Simulation.new(scenario: Scenario, seed: Int) -> Simulation {
-  claim result.is_on_track()
+  proved require scenario.is_sorted()
+  claim result.is_on_track() and result.all_edits() == scenario.edits()
 
   cells = scenario.notebook.cells
   var simulation = Simulation {
@@ -84,12 +95,20 @@ pub fn Simulation.new(scenario: Scenario, seed: Int) -> Simulation {
 
   for change in scenario.first_delays { simulation.network.change(change) }
   for id in 0..cells.size {
+    invariant simulation.commands_left.size == 0 and simulation.edits.size == 0
     invariant every started in 0..id { simulation.has_queued(:start(started)) }
 
     simulation.enqueue(0, :start(id))
   }
 
-  for scheduled in scenario.schedule {
+  for done, scheduled in scenario.schedule {
+    invariant simulation.edits.size == 0
+      and edits_in(simulation.commands_left)
+        == scenario.schedule[..done].flat_map(each => edits_of(each.command))
+    invariant every command in simulation.commands_left, later in scenario.schedule[done..] {
+      command.time <= later.time
+    }
+
     invariant every started in 0..cells.size { simulation.has_queued(:start(started)) }
 
     simulation.enqueue(scheduled.time, :command(scheduled.command))
@@ -104,23 +123,23 @@ pub fn Simulation.next_time(self) -> Time? { @queue.peek()?.time }
 // Runs all the events of the next tick that has any, and returns what happened.
 pub fn Simulation.run_tick(edit self) -> List<Entry> {
   proved require @is_on_track()
-  claim @is_on_track()
+  claim @is_on_track() and @all_edits() == (old self).all_edits()
   claim every entry in result {
     if entry is :shown(cell, notice, _) { is_right(@notebook, @cluster.edits, cell, notice) }
   }
 
   @now = @next_time() else return []
-  while @next_time() == @now and @queue.pop(is_earlier) is some(queued) {
-    invariant @is_on_track()
+  while @next_time() == @now and @dequeue() is some(queued) {
+    invariant @is_on_track() and @all_edits() == (old self).all_edits()
 
     if not @is_canceled(queued.event) { @handle(queued.event) }
   }
 
   // Otherwise a run would seem to go on until a lost calculation was due.
   while @queue.peek() is some(next) and @is_canceled(next.event) {
-    invariant @is_on_track()
+    invariant @is_on_track() and @all_edits() == (old self).all_edits()
 
-    @queue.pop(is_earlier)
+    _ = @dequeue()
   }
 
   @report_needs()
@@ -147,16 +166,44 @@ fn Simulation.is_canceled(self, event: Event) -> Bool {
 
 fn Simulation.enqueue(edit self, time: Time, take event: Event) {
   proved require is_possible(event, @cluster)
+  proved require event is not :command(_)
+    or every command in @commands_left { command.time <= time }
   claim @has_queued(event) and @keeps_queue_of(old self)
+  claim identical(
+    @commands_left,
+    old @commands_left
+      + if event is :command(_) { [Queued { time, order: old @queued_count, event }] } else { [] },
+  )
 
-  @queue.push(Queued { time, order: @queued_count, event }, is_earlier)
+  queued = Queued { time, order: @queued_count, event }
+  @commands_left =
+    proof_only(if queued.event is :command(_) { @commands_left + [queued] } else { @commands_left })
+  spec added = queued
+  @queue.push(queued, is_earlier)
   @queued_count += 1
+  proof still_commands_after_push(old @commands_left, old @queue.items(), added, @queue.items())
+}
+
+fn Simulation.dequeue(edit self) -> Queued? {
+  claim identical(result, old @queue.items().first())
+  claim every event: Event {
+    if (old self).has_queued(event) { @has_queued(event) or identical(result?.event, event) }
+  }
+
+  claim edits_in(old @commands_left)
+    == (if result is some(queued) { edits_at(queued.event) } else { [] }) + edits_in(@commands_left)
+
+  queued = try @queue.pop(is_earlier)
+  proof still_commands_after_pop(@commands_left, old @queue.items(), queued, @queue.items())
+  @commands_left =
+    proof_only(if queued.event is :command(_) { @commands_left[1..] } else { @commands_left })
+  queued
 }
 
 fn Simulation.handle(edit self, event: Event) {
   proved require is_possible(event, @cluster)
   proved require @is_on_track_but_for(task_of(event))
-  claim @is_on_track()
+  claim @is_on_track() and @edits == old @edits + edits_at(event)
 
   match event {
     :start(cell) => @perform(cell, @cluster.start(cell))
@@ -168,7 +215,7 @@ fn Simulation.handle(edit self, event: Event) {
 
 fn Simulation.obey(edit self, command: Command) {
   proved require @is_on_track()
-  claim @is_on_track()
+  claim @is_on_track() and @edits == old @edits + edits_of(command)
 
   match command {
     :set(source, number) => @make_edit(Edit { source, number })
@@ -429,6 +476,79 @@ spec fn Simulation.knows_who_is_down(self) -> Bool {
   }
 }
 
+// The edits so far, and then those that are still to come.
+pub spec fn Simulation.all_edits(self) -> [Edit] { @edits + edits_in(@commands_left) }
+
+spec fn edits_in(commands: [Queued]) -> [Edit] {
+  commands.flat_map(command => edits_at(command.event))
+}
+
+spec fn edits_at(event: Event) -> [Edit] {
+  if event is :command(command) { edits_of(command) } else { [] }
+}
+
+// These are the commands in the queue, in the order that they're due.
+spec fn are_commands_of(commands: [Queued], queue: [Queued]) -> Bool {
+  opaque
+  (every later in 0..commands.size, earlier in 0..later {
+    is_earlier(commands[earlier], commands[later])
+  })
+    and every queued: Queued {
+      commands.count_of(queued)
+        == if queued.event is :command(_) { queue.count_of(queued) } else { 0 }
+    }
+}
+
+proof fn still_commands_after_push(
+  commands: [Queued],
+  before: [Queued],
+  added: Queued,
+  after: [Queued],
+) {
+  require are_commands_of(commands, before), is_permutation(after, before + [added])
+  require added.event is not :command(_) or every command in commands { is_earlier(command, added) }
+  claim are_commands_of(
+    if added.event is :command(_) { commands + [added] } else { commands },
+    after,
+  )
+
+  prove every queued: Queued {
+    after.count_of(queued) == (before + [added]).count_of(queued)
+  } by {
+    permutation_count_of(after, before + [added], queued)
+  }
+}
+
+// A command that leaves the queue is the first of those that are left.
+proof fn still_commands_after_pop(
+  commands: [Queued],
+  before: [Queued],
+  popped: Queued,
+  after: [Queued],
+) {
+  require are_commands_of(commands, before), is_permutation(after + [popped], before)
+  require every other in before { not is_earlier(other, popped) }
+  claim if popped.event is :command(_) {
+    commands.size > 0
+      and identical(commands, [popped] + commands[1..])
+      and are_commands_of(commands[1..], after)
+  } else {
+    are_commands_of(commands, after)
+  }
+
+  prove every queued: Queued {
+    (after + [popped]).count_of(queued) == before.count_of(queued)
+  } by {
+    permutation_count_of(after + [popped], before, queued)
+  }
+
+  if popped.event is not :command(_) { return }
+  prove commands.count_of(popped) > 0
+  prove commands.count_of(commands[0]) > 0 and before.count_of(commands[0]) > 0
+  prove identical(commands[0], popped)
+  prove identical(commands, [popped] + commands[1..])
+}
+
 // Nothing is left to happen, and every worker is up.
 pub spec fn Simulation.has_settled(self) -> Bool {
   @next_time() is none and every machine in @machines { not machine.is_down }
@@ -443,7 +563,14 @@ pub spec fn Simulation.is_final(self, cell: CellId) -> Bool {
 
 pub proof fn settles_as_one_machine_would(simulation: Simulation) {
   require simulation.is_on_track(), simulation.has_settled()
+  claim simulation.edits == simulation.all_edits()
   claim every cell in 0..simulation.notebook.cells.size { simulation.is_final(cell) }
+
+  prove if simulation.commands_left.first() is some(command) {
+    simulation.commands_left.count_of(command) > 0
+  }
+
+  prove simulation.commands_left.size == 0
 
   prove every task in simulation.cluster.ledger.tasks {
     simulation.cluster.ledger.owes(task) and simulation.is_queued(task)
