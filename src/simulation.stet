@@ -71,7 +71,8 @@ pub type Simulation {
   claim every method except [machine_of] { identical(@notebook, old @notebook) }
   claim every queued in @queue.items() { is_possible(queued.event, @cluster) }
   claim every entry in @entries {
-    if entry is :shown(cell, notice, _) { @cluster.could_send(cell, notice) }
+    entry is not :waiting(_, _)
+      and if entry is :shown(cell, notice, _) { @cluster.could_send(cell, notice) }
   }
 
 // A message that's on its way is one that its sender could have sent.
@@ -128,6 +129,10 @@ pub fn Simulation.run_tick(edit self) -> List<Entry> {
     if entry is :shown(cell, notice, _) { is_right(@notebook, @cluster.edits, cell, notice) }
   }
 
+  claim every entry in result {
+    if entry is :waiting(cell, needs) { @waits_for(cell, needs) }
+  }
+
   @now = @next_time() else return []
   while @next_time() == @now and @dequeue() is some(queued) {
     invariant @is_on_track() and @all_edits() == (old self).all_edits()
@@ -142,8 +147,8 @@ pub fn Simulation.run_tick(edit self) -> List<Entry> {
     _ = @dequeue()
   }
 
-  @report_needs()
-  replace(edit @entries, [])
+  waits = @new_waits()
+  replace(edit @entries, []) + waits
 }
 
 // Whether the cell reflects every edit so far. Only the simulation can know this, and no node does.
@@ -369,19 +374,26 @@ fn Simulation.start_calculation(edit self, cell: CellId) {
 }
 
 // This comes at the end of a tick, since a wait that began and ended within one isn't worth a line.
-fn Simulation.report_needs(edit self) {
-  proved require @is_on_track()
-  claim @is_on_track()
+fn Simulation.new_waits(edit self) -> List<Entry> {
+  claim every entry in result { entry is :waiting(cell, needs) and @waits_for(cell, needs) }
 
+  var waits = List<Entry>()
   for cell in replace(edit @touched, Set()).keys().sorted() {
+    invariant every entry in waits { entry is :waiting(id, listed) and @waits_for(id, listed) }
+
     if @machine_of(cell).is_down { continue }
     needs = @cluster.nodes[cell].needs()
-    if not needs.is_empty() and needs != @reported_needs[cell] {
-      @entries.push(:waiting(cell, needs))
-    }
-
+    if not needs.is_empty() and needs != @reported_needs[cell] { waits.push(:waiting(cell, needs)) }
     @reported_needs[cell] = needs
   }
+
+  waits
+}
+
+pub spec fn Simulation.waits_for(self, id: CellId, needs: [Need]) -> Bool {
+  needs.size > 0
+    and @cluster.nodes.get(id)?.cell() is some(cell)
+    and cell.inbox.needs_exactly(needs)
 }
 
 // This holds between events. It isn't a claim of the type, since it's broken while one is handled.
