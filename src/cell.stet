@@ -62,10 +62,8 @@ pub spec fn Cell.keeps(self, input: Size, notice: Notice) -> Bool {
 }
 
 pub spec fn Cell.keeps_no_more_than(self, before: Cell) -> Bool {
-  every input: Size {
-    every notice: Notice {
-      if @keeps(input, notice) { before.keeps(input, notice) }
-    }
+  every input: Size, notice: Notice {
+    if @keeps(input, notice) { before.keeps(input, notice) }
   }
 }
 

@@ -16,6 +16,7 @@ pub data Envelope { from: CellId, to: CellId, message: Message }
 // Something that the nodes count on their host to do, at any time and in any order.
 pub type Task = start(CellId) | arrival(Envelope) | calculation(CellId)
 
+// The tasks that are owed, and the cells that are down. Only proofs see it.
 pub spec data Ledger { tasks: [Task], down: SpecSet<CellId> }
 
 pub type Cluster {
@@ -33,70 +34,10 @@ pub type Cluster {
   claim every method except [set] { identical(@edits, old @edits) }
   // A message can arrive at any later time, and more than once.
   claim every method {
-    every from: CellId {
-      every notice: Notice {
-        if (old self).could_send(from, notice) { @could_send(from, notice) }
-      }
+    every from: CellId, notice: Notice {
+      if (old self).could_send(from, notice) { @could_send(from, notice) }
     }
   }
-
-pub spec fn Cluster.could_send(self, from: CellId, notice: Notice) -> Bool {
-  is_genuine(@notebook, @edits, @nodes, from, notice)
-}
-
-pub spec fn Cluster.could_carry(self, envelope: Envelope) -> Bool {
-  if envelope.message is :notice(notice) { @could_send(envelope.from, notice) }
-}
-
-pub spec fn Cluster.could_tell(self, from: CellId, actions: [Action]) -> Bool {
-  every notice: Notice {
-    if tells(actions, notice) { @could_send(from, notice) }
-  }
-}
-
-pub spec fn Ledger.owes(self, task: Task) -> Bool {
-  any owed in @tasks { identical(owed, task) }
-}
-
-// The cell's actions ask for the task.
-pub spec fn asks_for(cell: CellId, actions: [Action], task: Task) -> Bool {
-  match task {
-    :start(_) => false
-    :arrival(envelope) => envelope.from == cell and sends(actions, envelope.to, envelope.message)
-    :calculation(id) => id == cell and calculates(actions)
-  }
-}
-
-// What's owed is what was owed before and wasn't just done, and what the actions ask for.
-pub spec fn Ledger.follows(
-  self,
-  before: Ledger,
-  done: Task?,
-  cell: CellId,
-  actions: [Action],
-) -> Bool {
-  every task: Task {
-    @owes(task)
-      == ((before.owes(task) and not identical(done, task)) or asks_for(cell, actions, task))
-  }
-}
-
-spec fn Ledger.after(self, done: Task?, cell: CellId, actions: [Action]) -> Ledger {
-  opaque
-
-  claim result.follows(self, done, cell, actions) and identical(result.down, @down)
-
-  asked = actions.filter_map(action => task_for(cell, action))
-  Ledger { tasks: @tasks.filter(task => not identical(done, task)) + asked, down: @down }
-}
-
-spec fn task_for(cell: CellId, action: Action) -> Task? {
-  match action {
-    :show(_, _) => none
-    :send(to, message) => Task.arrival(Envelope { from: cell, to, message })
-    :calculate => Task.calculation(cell)
-  }
-}
 
 pub fn Cluster.new(notebook: Notebook) -> Cluster {
   claim identical(result.notebook, notebook) and result.edits.size == 0
@@ -194,6 +135,47 @@ pub fn Cluster.restart(edit self, cell: CellId) -> List<Action> {
   actions
 }
 
+pub spec fn Cluster.could_send(self, from: CellId, notice: Notice) -> Bool {
+  is_genuine(@notebook, @edits, @nodes, from, notice)
+}
+
+pub spec fn Cluster.could_carry(self, envelope: Envelope) -> Bool {
+  if envelope.message is :notice(notice) { @could_send(envelope.from, notice) }
+}
+
+pub spec fn Cluster.could_tell(self, from: CellId, actions: [Action]) -> Bool {
+  every notice: Notice {
+    if tells(actions, notice) { @could_send(from, notice) }
+  }
+}
+
+pub spec fn Ledger.owes(self, task: Task) -> Bool {
+  any owed in @tasks { identical(owed, task) }
+}
+
+// The cell's actions ask for the task.
+pub spec fn asks_for(cell: CellId, actions: [Action], task: Task) -> Bool {
+  match task {
+    :start(_) => false
+    :arrival(envelope) => envelope.from == cell and sends(actions, envelope.to, envelope.message)
+    :calculation(id) => id == cell and calculates(actions)
+  }
+}
+
+// What's owed is what was owed before and wasn't just done, and what the actions ask for.
+pub spec fn Ledger.follows(
+  self,
+  before: Ledger,
+  done: Task?,
+  cell: CellId,
+  actions: [Action],
+) -> Bool {
+  every task: Task {
+    @owes(task)
+      == ((before.owes(task) and not identical(done, task)) or asks_for(cell, actions, task))
+  }
+}
+
 // The notice is right for that cell, and no newer than what the cell now shows.
 pub spec fn is_genuine(
   notebook: Notebook,
@@ -208,64 +190,7 @@ pub spec fn is_genuine(
     and notice.is_no_newer_than(shown)
 }
 
-// The node is that cell of the notebook. If it's a source, it has had all its edits.
-spec fn is_node_of(notebook: Notebook, edits: [Edit], id: CellId, node: Node) -> Bool {
-  notebook.cells.get(id) is some(definition)
-    and node.is_built_from(id, definition)
-    and if node.source() is some(source) {
-      history(notebook, edits, id).size == source.version + 1
-        and history(notebook, edits, id).last() == source.number
-    }
-}
-
-spec fn is_sound(notebook: Notebook, edits: [Edit], nodes: [Node]) -> Bool {
-  opaque
-  every id in 0..nodes.size {
-    nodes.size == notebook.cells.size
-      and is_node_of(notebook, edits, id, nodes[id])
-      and every from: CellId {
-        every notice: Notice {
-          if nodes[id].keeps(from, notice) { is_genuine(notebook, edits, nodes, from, notice) }
-        }
-      }
-  }
-}
-
-// Whatever is left undone anywhere, some task is owed for it, or a cell is down.
-spec fn is_on_course(nodes: [Node], ledger: Ledger) -> Bool {
-  opaque
-  every id in 0..nodes.size {
-    (ledger.down.has(id) or ledger.owes(:start(id)) or nodes[id].is_caught_up())
-      and (not nodes[id].is_calculating() or ledger.owes(:calculation(id)))
-      and every from in nodes[id].inputs { is_link_on_course(nodes, ledger, from, id) }
-  }
-}
-
-// A cell has heard its input's newest notice, or else it's going to. If either end is down, its
-// restart will repair the link.
-spec fn is_link_on_course(nodes: [Node], ledger: Ledger, from: CellId, to: CellId) -> Bool {
-  sender = nodes.get(from) else return false
-  newest = sender.shown() else return true
-  ledger.down.has(from)
-    or ledger.down.has(to)
-    or (sender.source() is not none and ledger.owes(:start(from)))
-    or ledger.owes(:arrival(Envelope { from, to, message: :notice(newest) }))
-    or ledger.owes(:arrival(Envelope { from: to, to: from, message: :resend }))
-    or (nodes.get(to) is some(receiver) and receiver.has_heard(from, newest))
-}
-
 // No task is owed, and no cell is down.
 pub spec fn Cluster.is_quiet(self) -> Bool {
   @ledger.tasks.size == 0 and every id in 0..@nodes.size { not @ledger.down.has(id) }
-}
-
-pub proof fn shown_is_right(cluster: Cluster, id: CellId) {
-  require id < cluster.nodes.size
-  claim if cluster.nodes[id].shown() is some(shown) {
-    is_right(cluster.notebook, cluster.edits, id, shown)
-  }
-
-  if cluster.nodes[id].shown() is some(shown) {
-    node_is_right(cluster.notebook, cluster.edits, id, cluster.nodes[id], shown)
-  }
 }

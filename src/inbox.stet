@@ -86,11 +86,9 @@ pub spec fn Inbox.has_heard(self, input: Size, notice: Notice) -> Bool {
 
 pub proof fn hears_more(before: Inbox, after: Inbox) {
   require after.remembers_all(before)
-  claim every input: Size {
-    every notice: Notice {
-      if before.has_heard(input, notice) or after.remembers(input, notice) {
-        after.has_heard(input, notice)
-      }
+  claim every input: Size, notice: Notice {
+    if before.has_heard(input, notice) or after.remembers(input, notice) {
+      after.has_heard(input, notice)
     }
   }
 }

@@ -43,9 +43,7 @@ pub fn Node.new(id: CellId, definition: Definition) -> Node {
     result.shown() is none
   }
 
-  claim every from: CellId {
-    every notice: Notice { not result.keeps(from, notice) }
-  }
+  claim every from: CellId, notice: Notice { not result.keeps(from, notice) }
 
   role: Role = match definition.content {
     :source(initial) => :source(Source { number: initial, version: 0 })
@@ -129,11 +127,11 @@ pub fn Node.receive(edit self, from: CellId, message: Message) -> List<Action> {
       and if @shown() is some(notice) { sends(result, from, :notice(notice)) }
   }
 
-  // A notice goes to the input that sent it, and to no other.
   claim if message is :notice(notice) {
     @has_heard(from, notice) and @moves_on((old self).is_calculating(), result)
   }
 
+  // A notice goes to the input that sent it, and to no other.
   claim if message is :notice(notice) {
     @cell() is some(cell) and (old self).cell() is some(before) and any input in 0..@inputs.size {
       @inputs[input] == from
@@ -142,12 +140,10 @@ pub fn Node.receive(edit self, from: CellId, message: Message) -> List<Action> {
     }
   }
 
-  claim every sender: CellId {
-    every kept: Notice {
-      if @keeps(sender, kept) {
-        (old self).keeps(sender, kept)
-          or (sender == from and identical(message, Message.notice(kept)))
-      }
+  claim every sender: CellId, kept: Notice {
+    if @keeps(sender, kept) {
+      (old self).keeps(sender, kept)
+        or (sender == from and identical(message, Message.notice(kept)))
     }
   }
 
@@ -214,6 +210,8 @@ fn Source.notice(self, id: CellId) -> Notice {
   Notice { value: :number(@number), versions: Frozen.of(Map.of_pairs([(id, @version)])) }
 }
 
+// The rest of this file defines the terms that the claims use.
+
 pub spec fn Node.cell(self) -> Cell? {
   if @role is :formula(cell) { cell } else { none }
 }
@@ -250,10 +248,8 @@ pub spec fn Node.keeps(self, from: CellId, notice: Notice) -> Bool {
 }
 
 pub spec fn Node.keeps_no_more_than(self, before: Node) -> Bool {
-  every from: CellId {
-    every notice: Notice {
-      if @keeps(from, notice) { before.keeps(from, notice) }
-    }
+  every from: CellId, notice: Notice {
+    if @keeps(from, notice) { before.keeps(from, notice) }
   }
 }
 
@@ -265,10 +261,8 @@ pub spec fn Node.has_heard(self, from: CellId, notice: Notice) -> Bool {
 }
 
 pub spec fn Node.has_heard_as_much_as(self, before: Node) -> Bool {
-  every from: CellId {
-    every notice: Notice {
-      if before.has_heard(from, notice) { @has_heard(from, notice) }
-    }
+  every from: CellId, notice: Notice {
+    if before.has_heard(from, notice) { @has_heard(from, notice) }
   }
 }
 

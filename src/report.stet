@@ -16,6 +16,8 @@ pub fn print_run<E>(
 ) {
   proved require simulation.is_on_track()
   claim if succeeds and until is none { simulation.next_time() is none }
+
+  // Once edits stop and messages arrive, every value matches a single machine's.
   claim if succeeds and simulation.has_settled() {
     simulation.edits == (old simulation).all_edits()
       and every cell in 0..simulation.notebook.cells.size { simulation.is_final(cell) }
@@ -34,13 +36,7 @@ pub fn print_run<E>(
     }
   }
 
-  prove if simulation.has_settled() {
-    simulation.edits == (old simulation).all_edits()
-      and every cell in 0..simulation.notebook.cells.size { simulation.is_final(cell) }
-  } by {
-    settles_as_one_machine_would(simulation)
-  }
-
+  proof settles_as_one_machine_would(simulation)
   print_cells(simulation, "Nothing more happens after tick {simulation.now}:", print)
 }
 

@@ -1,4 +1,6 @@
 // Runs a scenario's nodes on a simulated clock and network, and records what they do.
+part lemmas/commands, lemmas/on_track
+
 import ./cluster { Cluster, Envelope, Task, asks_for, catches_up_when_quiet, shown_is_right }
 import ./inbox { Need }
 import ./network { Network }
@@ -56,6 +58,7 @@ pub type Simulation {
   entries: List<Entry> = [],         // What has happened in this tick.
   // All so far, including those that are held.
   pub readonly edits: ProofOnly<List<Edit>> = proof_only([]),
+  // The commands that are still in the queue, in order.
   commands_left: ProofOnly<List<Queued>> = proof_only([]),
 }
   claim is_heap(@queue.items(), is_earlier)
@@ -74,11 +77,6 @@ pub type Simulation {
     entry is not :waiting(_, _)
       and if entry is :shown(cell, notice, _) { @cluster.could_send(cell, notice) }
   }
-
-// A message that's on its way is one that its sender could have sent.
-spec fn is_possible(event: Event, cluster: Cluster) -> Bool {
-  if event is :arrival(envelope) { cluster.could_carry(envelope) }
-}
 
 pub fn Simulation.new(scenario: Scenario, seed: Int) -> Simulation {
   proved require scenario.is_sorted()
@@ -112,7 +110,11 @@ pub fn Simulation.new(scenario: Scenario, seed: Int) -> Simulation {
 
     invariant every started in 0..cells.size { simulation.has_queued(:start(started)) }
 
+    spec earlier = simulation.commands_left
     simulation.enqueue(scheduled.time, :command(scheduled.command))
+
+    // This step makes the proof many times quicker.
+    prove edits_in(simulation.commands_left) == edits_in(earlier) + edits_of(scheduled.command)
   }
 
   simulation
@@ -399,167 +401,8 @@ pub spec fn Simulation.waits_for(self, id: CellId, needs: [Need]) -> Bool {
 // This holds between events. It isn't a claim of the type, since it's broken while one is handled.
 pub spec fn Simulation.is_on_track(self) -> Bool { @is_on_track_but_for(none) }
 
-spec fn Simulation.is_on_track_but_for(self, current: Task?) -> Bool {
-  @has_queued_all_but(current)
-    and @knows_who_is_down()
-    and are_counted(@edits, @edit_counts)
-    and are_held_while_down(@notebook, @machines)
-    and are_applied_or_held(@notebook, @machines, @edits, @cluster.edits)
-}
-
-spec fn are_counted(edits: [Edit], counts: [Size]) -> Bool {
-  every source in 0..counts.size { counts[source] == numbers_set(edits, source).size }
-}
-
-// A machine holds edits only while it's down, and only for its own cells.
-spec fn are_held_while_down(notebook: Notebook, machines: [Machine]) -> Bool {
-  every worker, machine in machines {
-    (machine.is_down or machine.held_edits.size == 0)
-      and every change in machine.held_edits { notebook.cells.get(change.source)?.worker == worker }
-  }
-}
-
-// No edit is lost, repeated or put out of order.
-spec fn are_applied_or_held(
-  notebook: Notebook,
-  machines: [Machine],
-  made: [Edit],
-  applied: [Edit],
-) -> Bool {
-  every source: CellId {
-    numbers_set(made, source)
-      == numbers_set(applied, source) + numbers_set(held_for(notebook, machines, source), source)
-  }
-}
-
-spec fn held_for(notebook: Notebook, machines: [Machine], source: CellId) -> [Edit] {
-  if machine_at(notebook, machines, source) is some(machine) { machine.held_edits } else { [] }
-}
-
-// Each task that the nodes count on is in the queue, unless it's the one that's being done.
-spec fn Simulation.has_queued_all_but(self, current: Task?) -> Bool {
-  every task: Task {
-    if @cluster.ledger.owes(task) { @is_queued(task) or identical(current, task) }
-  }
-}
-
-spec fn Simulation.is_queued(self, task: Task) -> Bool {
-  @has_queued(event_for(task, @notebook, @machines))
-}
-
-spec fn event_for(task: Task, notebook: Notebook, machines: [Machine]) -> Event {
-  match task {
-    :start(cell) => :start(cell)
-    :arrival(envelope) => :arrival(envelope)
-    :calculation(cell) =>
-      :calculation_done(cell, machine_at(notebook, machines, cell)?.crash_count else 0)
-  }
-}
-
-spec fn task_of(event: Event) -> Task? {
-  match event {
-    :start(cell) => Task.start(cell)
-    :command(_) => none
-    :arrival(envelope) => Task.arrival(envelope)
-    :calculation_done(cell, _) => Task.calculation(cell)
-  }
-}
-
-spec fn Simulation.has_queued(self, event: Event) -> Bool { has_event(@queue.items(), event) }
-
-spec fn has_event(queue: [Queued], event: Event) -> Bool {
-  any queued in queue { identical(queued.event, event) }
-}
-
-spec fn Simulation.keeps_queue_of(self, before: Simulation) -> Bool {
-  every event: Event {
-    if before.has_queued(event) { @has_queued(event) }
-  }
-}
-
-spec fn machine_at(notebook: Notebook, machines: [Machine], cell: CellId) -> Machine? {
-  machines.get((try notebook.cells.get(cell)).worker)
-}
-
-spec fn Simulation.knows_who_is_down(self) -> Bool {
-  every cell in 0..@notebook.cells.size {
-    machine_at(@notebook, @machines, cell) is some(machine)
-      and machine.is_down == @cluster.ledger.down.has(cell)
-  }
-}
-
 // The edits so far, and then those that are still to come.
 pub spec fn Simulation.all_edits(self) -> [Edit] { @edits + edits_in(@commands_left) }
-
-spec fn edits_in(commands: [Queued]) -> [Edit] {
-  commands.flat_map(command => edits_at(command.event))
-}
-
-spec fn edits_at(event: Event) -> [Edit] {
-  if event is :command(command) { edits_of(command) } else { [] }
-}
-
-// These are the commands in the queue, in the order that they're due.
-spec fn are_commands_of(commands: [Queued], queue: [Queued]) -> Bool {
-  opaque
-  (every later in 0..commands.size, earlier in 0..later {
-    is_earlier(commands[earlier], commands[later])
-  })
-    and every queued: Queued {
-      commands.count_of(queued)
-        == if queued.event is :command(_) { queue.count_of(queued) } else { 0 }
-    }
-}
-
-proof fn still_commands_after_push(
-  commands: [Queued],
-  before: [Queued],
-  added: Queued,
-  after: [Queued],
-) {
-  require are_commands_of(commands, before), is_permutation(after, before + [added])
-  require added.event is not :command(_) or every command in commands { is_earlier(command, added) }
-  claim are_commands_of(
-    if added.event is :command(_) { commands + [added] } else { commands },
-    after,
-  )
-
-  prove every queued: Queued {
-    after.count_of(queued) == (before + [added]).count_of(queued)
-  } by {
-    permutation_count_of(after, before + [added], queued)
-  }
-}
-
-// A command that leaves the queue is the first of those that are left.
-proof fn still_commands_after_pop(
-  commands: [Queued],
-  before: [Queued],
-  popped: Queued,
-  after: [Queued],
-) {
-  require are_commands_of(commands, before), is_permutation(after + [popped], before)
-  require every other in before { not is_earlier(other, popped) }
-  claim if popped.event is :command(_) {
-    commands.size > 0
-      and identical(commands, [popped] + commands[1..])
-      and are_commands_of(commands[1..], after)
-  } else {
-    are_commands_of(commands, after)
-  }
-
-  prove every queued: Queued {
-    (after + [popped]).count_of(queued) == before.count_of(queued)
-  } by {
-    permutation_count_of(after + [popped], before, queued)
-  }
-
-  if popped.event is not :command(_) { return }
-  prove commands.count_of(popped) > 0
-  prove commands.count_of(commands[0]) > 0 and before.count_of(commands[0]) > 0
-  prove identical(commands[0], popped)
-  prove identical(commands, [popped] + commands[1..])
-}
 
 // Nothing is left to happen, and every worker is up.
 pub spec fn Simulation.has_settled(self) -> Bool {
@@ -574,10 +417,13 @@ pub spec fn Simulation.is_final(self, cell: CellId) -> Bool {
 }
 
 pub proof fn settles_as_one_machine_would(simulation: Simulation) {
-  require simulation.is_on_track(), simulation.has_settled()
-  claim simulation.edits == simulation.all_edits()
-  claim every cell in 0..simulation.notebook.cells.size { simulation.is_final(cell) }
+  require simulation.is_on_track()
+  claim if simulation.has_settled() {
+    simulation.edits == simulation.all_edits()
+      and every cell in 0..simulation.notebook.cells.size { simulation.is_final(cell) }
+  }
 
+  if not simulation.has_settled() { return }
   prove if simulation.commands_left.first() is some(command) {
     simulation.commands_left.count_of(command) > 0
   }
@@ -596,22 +442,4 @@ pub proof fn settles_as_one_machine_would(simulation: Simulation) {
     catches_up_when_quiet(simulation.cluster, cell)
     shown_fits_edits(simulation, cell)
   }
-}
-
-// What's right for the edits that have been applied is right for all that have been made.
-proof fn shown_fits_edits(simulation: Simulation, cell: CellId) {
-  require simulation.is_on_track()
-  claim if simulation.cluster.nodes.get(cell) is some(node) and node.shown() is some(shown) {
-    (every source, _ in shown.versions {
-      history(simulation.notebook, simulation.edits, source).size
-        == numbers_set(simulation.edits, source).size + 1
-    }) and is_latest(simulation.notebook, simulation.edits, shown) == simulation.is_final(cell)
-  }
-
-  (notebook, edits) = (simulation.notebook, simulation.edits)
-  shown = simulation.cluster.nodes.get(cell)?.shown() else return
-  shown_is_right(simulation.cluster, cell)
-  prove are_followed_by(simulation.cluster.edits, edits)
-  stays_right(notebook, simulation.cluster.edits, edits, cell, shown)
-  if is_latest(notebook, edits, shown) { latest_is_final(notebook, edits, cell, shown) }
 }

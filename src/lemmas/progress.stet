@@ -1,6 +1,46 @@
 // Why a cluster catches up with its edits.
 part of cluster
 
+// Whatever is left undone anywhere, some task is owed for it, or a cell is down.
+spec fn is_on_course(nodes: [Node], ledger: Ledger) -> Bool {
+  opaque
+  every id in 0..nodes.size {
+    (ledger.down.has(id) or ledger.owes(:start(id)) or nodes[id].is_caught_up())
+      and (not nodes[id].is_calculating() or ledger.owes(:calculation(id)))
+      and every from in nodes[id].inputs { is_link_on_course(nodes, ledger, from, id) }
+  }
+}
+
+// A cell has heard its input's newest notice, or else it's going to. If either end is down, its
+// restart will repair the link.
+spec fn is_link_on_course(nodes: [Node], ledger: Ledger, from: CellId, to: CellId) -> Bool {
+  sender = nodes.get(from) else return false
+  newest = sender.shown() else return true
+  ledger.down.has(from)
+    or ledger.down.has(to)
+    or (sender.source() is not none and ledger.owes(:start(from)))
+    or ledger.owes(:arrival(Envelope { from, to, message: :notice(newest) }))
+    or ledger.owes(:arrival(Envelope { from: to, to: from, message: :resend }))
+    or (nodes.get(to) is some(receiver) and receiver.has_heard(from, newest))
+}
+
+spec fn Ledger.after(self, done: Task?, cell: CellId, actions: [Action]) -> Ledger {
+  opaque
+
+  claim result.follows(self, done, cell, actions) and identical(result.down, @down)
+
+  asked = actions.filter_map(action => task_for(cell, action))
+  Ledger { tasks: @tasks.filter(task => not identical(done, task)) + asked, down: @down }
+}
+
+spec fn task_for(cell: CellId, action: Action) -> Task? {
+  match action {
+    :show(_, _) => none
+    :send(to, message) => Task.arrival(Envelope { from: cell, to, message })
+    :calculate => Task.calculation(cell)
+  }
+}
+
 // One node has had an event, which did the task `done` and gave these actions.
 proof fn stays_on_course(
   before: Cluster,

@@ -1,14 +1,44 @@
 // Why every notice in a cluster is right.
 part of cluster
 
+// The node is that cell of the notebook. If it's a source, it has had all its edits.
+spec fn is_node_of(notebook: Notebook, edits: [Edit], id: CellId, node: Node) -> Bool {
+  notebook.cells.get(id) is some(definition)
+    and node.is_built_from(id, definition)
+    and if node.source() is some(source) {
+      history(notebook, edits, id).size == source.version + 1
+        and history(notebook, edits, id).last() == source.number
+    }
+}
+
+spec fn is_sound(notebook: Notebook, edits: [Edit], nodes: [Node]) -> Bool {
+  opaque
+  every id in 0..nodes.size {
+    nodes.size == notebook.cells.size
+      and is_node_of(notebook, edits, id, nodes[id])
+      and every from: CellId, notice: Notice {
+        if nodes[id].keeps(from, notice) { is_genuine(notebook, edits, nodes, from, notice) }
+      }
+  }
+}
+
+pub proof fn shown_is_right(cluster: Cluster, id: CellId) {
+  require id < cluster.nodes.size
+  claim if cluster.nodes[id].shown() is some(shown) {
+    is_right(cluster.notebook, cluster.edits, id, shown)
+  }
+
+  if cluster.nodes[id].shown() is some(shown) {
+    node_is_right(cluster.notebook, cluster.edits, id, cluster.nodes[id], shown)
+  }
+}
+
 // A node that keeps only right notices shows a right one, and its calculation will give a right
 // one.
 proof fn node_is_right(notebook: Notebook, edits: [Edit], id: CellId, node: Node, notice: Notice) {
   require is_node_of(notebook, edits, id, node)
-  require every from: CellId {
-    every kept: Notice {
-      if node.keeps(from, kept) { is_right(notebook, edits, from, kept) }
-    }
+  require every from: CellId, kept: Notice {
+    if node.keeps(from, kept) { is_right(notebook, edits, from, kept) }
   }
 
   require node.shows(notice) or node.would_calculate(notice)
@@ -58,10 +88,8 @@ proof fn stays_sound(before: Cluster, edits: [Edit], nodes: [Node], id: CellId, 
   }
 
   claim is_sound(before.notebook, edits, nodes)
-  claim every from: CellId {
-    every notice: Notice {
-      if before.could_send(from, notice) { is_genuine(before.notebook, edits, nodes, from, notice) }
-    }
+  claim every from: CellId, notice: Notice {
+    if before.could_send(from, notice) { is_genuine(before.notebook, edits, nodes, from, notice) }
   }
 
   claim every notice: Notice {
@@ -76,10 +104,8 @@ proof fn stays_sound(before: Cluster, edits: [Edit], nodes: [Node], id: CellId, 
   }
 
   prove every other in 0..nodes.size { is_node_of(notebook, edits, other, nodes[other]) }
-  prove every from: CellId {
-    every notice: Notice {
-      if before.could_send(from, notice) { is_genuine(notebook, edits, nodes, from, notice) }
-    }
+  prove every from: CellId, notice: Notice {
+    if before.could_send(from, notice) { is_genuine(notebook, edits, nodes, from, notice) }
   } by {
     stays_right(notebook, before.edits, edits, from, notice)
     if before.nodes[from].shown() is some(earlier)
@@ -90,18 +116,14 @@ proof fn stays_sound(before: Cluster, edits: [Edit], nodes: [Node], id: CellId, 
   }
 
   prove every other in 0..nodes.size {
-    every from: CellId {
-      every notice: Notice {
-        if before.nodes[other].keeps(from, notice) { before.could_send(from, notice) }
-      }
+    every from: CellId, notice: Notice {
+      if before.nodes[other].keeps(from, notice) { before.could_send(from, notice) }
     }
   }
 
   prove every other in 0..nodes.size {
-    every from: CellId {
-      every notice: Notice {
-        if nodes[other].keeps(from, notice) { before.could_send(from, notice) }
-      }
+    every from: CellId, notice: Notice {
+      if nodes[other].keeps(from, notice) { before.could_send(from, notice) }
     }
   }
 

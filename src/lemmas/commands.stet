@@ -1,0 +1,72 @@
+// Why a scenario's commands leave the queue in their order, each once.
+part of simulation
+
+spec fn edits_in(commands: [Queued]) -> [Edit] {
+  commands.flat_map(command => edits_at(command.event))
+}
+
+spec fn edits_at(event: Event) -> [Edit] {
+  if event is :command(command) { edits_of(command) } else { [] }
+}
+
+// These are the commands in the queue, in the order that they're due.
+spec fn are_commands_of(commands: [Queued], queue: [Queued]) -> Bool {
+  opaque
+  (every later in 0..commands.size, earlier in 0..later {
+    is_earlier(commands[earlier], commands[later])
+  })
+    and every queued: Queued {
+      commands.count_of(queued)
+        == if queued.event is :command(_) { queue.count_of(queued) } else { 0 }
+    }
+}
+
+proof fn still_commands_after_push(
+  commands: [Queued],
+  before: [Queued],
+  added: Queued,
+  after: [Queued],
+) {
+  require are_commands_of(commands, before), is_permutation(after, before + [added])
+  require added.event is not :command(_) or every command in commands { is_earlier(command, added) }
+  claim are_commands_of(
+    if added.event is :command(_) { commands + [added] } else { commands },
+    after,
+  )
+
+  prove every queued: Queued {
+    after.count_of(queued) == (before + [added]).count_of(queued)
+  } by {
+    permutation_count_of(after, before + [added], queued)
+  }
+}
+
+// A command that leaves the queue is the first of those that are left.
+proof fn still_commands_after_pop(
+  commands: [Queued],
+  before: [Queued],
+  popped: Queued,
+  after: [Queued],
+) {
+  require are_commands_of(commands, before), is_permutation(after + [popped], before)
+  require every other in before { not is_earlier(other, popped) }
+  claim if popped.event is :command(_) {
+    commands.size > 0
+      and identical(commands, [popped] + commands[1..])
+      and are_commands_of(commands[1..], after)
+  } else {
+    are_commands_of(commands, after)
+  }
+
+  prove every queued: Queued {
+    (after + [popped]).count_of(queued) == before.count_of(queued)
+  } by {
+    permutation_count_of(after + [popped], before, queued)
+  }
+
+  if popped.event is not :command(_) { return }
+  prove commands.count_of(popped) > 0
+  prove commands.count_of(commands[0]) > 0 and before.count_of(commands[0]) > 0
+  prove identical(commands[0], popped)
+  prove identical(commands, [popped] + commands[1..])
+}

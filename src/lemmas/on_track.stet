@@ -1,0 +1,114 @@
+// What a simulation keeps true, so that its cluster gets every event and edit that it counts on.
+part of simulation
+
+spec fn Simulation.is_on_track_but_for(self, current: Task?) -> Bool {
+  @has_queued_all_but(current)
+    and @knows_who_is_down()
+    and are_counted(@edits, @edit_counts)
+    and are_held_while_down(@notebook, @machines)
+    and are_applied_or_held(@notebook, @machines, @edits, @cluster.edits)
+}
+
+spec fn are_counted(edits: [Edit], counts: [Size]) -> Bool {
+  every source in 0..counts.size { counts[source] == numbers_set(edits, source).size }
+}
+
+// A machine holds edits only while it's down, and only for its own cells.
+spec fn are_held_while_down(notebook: Notebook, machines: [Machine]) -> Bool {
+  every worker, machine in machines {
+    (machine.is_down or machine.held_edits.size == 0)
+      and every change in machine.held_edits { notebook.cells.get(change.source)?.worker == worker }
+  }
+}
+
+// No edit is lost, repeated or put out of order.
+spec fn are_applied_or_held(
+  notebook: Notebook,
+  machines: [Machine],
+  made: [Edit],
+  applied: [Edit],
+) -> Bool {
+  every source: CellId {
+    numbers_set(made, source)
+      == numbers_set(applied, source) + numbers_set(held_for(notebook, machines, source), source)
+  }
+}
+
+spec fn held_for(notebook: Notebook, machines: [Machine], source: CellId) -> [Edit] {
+  if machine_at(notebook, machines, source) is some(machine) { machine.held_edits } else { [] }
+}
+
+// Each task that the nodes count on is in the queue, unless it's the one that's being done.
+spec fn Simulation.has_queued_all_but(self, current: Task?) -> Bool {
+  every task: Task {
+    if @cluster.ledger.owes(task) { @is_queued(task) or identical(current, task) }
+  }
+}
+
+spec fn Simulation.is_queued(self, task: Task) -> Bool {
+  @has_queued(event_for(task, @notebook, @machines))
+}
+
+spec fn event_for(task: Task, notebook: Notebook, machines: [Machine]) -> Event {
+  match task {
+    :start(cell) => :start(cell)
+    :arrival(envelope) => :arrival(envelope)
+    :calculation(cell) =>
+      :calculation_done(cell, machine_at(notebook, machines, cell)?.crash_count else 0)
+  }
+}
+
+spec fn task_of(event: Event) -> Task? {
+  match event {
+    :start(cell) => Task.start(cell)
+    :command(_) => none
+    :arrival(envelope) => Task.arrival(envelope)
+    :calculation_done(cell, _) => Task.calculation(cell)
+  }
+}
+
+spec fn Simulation.has_queued(self, event: Event) -> Bool { has_event(@queue.items(), event) }
+
+spec fn has_event(queue: [Queued], event: Event) -> Bool {
+  any queued in queue { identical(queued.event, event) }
+}
+
+spec fn Simulation.keeps_queue_of(self, before: Simulation) -> Bool {
+  every event: Event {
+    if before.has_queued(event) { @has_queued(event) }
+  }
+}
+
+spec fn machine_at(notebook: Notebook, machines: [Machine], cell: CellId) -> Machine? {
+  machines.get((try notebook.cells.get(cell)).worker)
+}
+
+spec fn Simulation.knows_who_is_down(self) -> Bool {
+  every cell in 0..@notebook.cells.size {
+    machine_at(@notebook, @machines, cell) is some(machine)
+      and machine.is_down == @cluster.ledger.down.has(cell)
+  }
+}
+
+// A message that's on its way is one that its sender could have sent.
+spec fn is_possible(event: Event, cluster: Cluster) -> Bool {
+  if event is :arrival(envelope) { cluster.could_carry(envelope) }
+}
+
+// What's right for the edits that have been applied is right for all that have been made.
+proof fn shown_fits_edits(simulation: Simulation, cell: CellId) {
+  require simulation.is_on_track()
+  claim if simulation.cluster.nodes.get(cell) is some(node) and node.shown() is some(shown) {
+    (every source, _ in shown.versions {
+      history(simulation.notebook, simulation.edits, source).size
+        == numbers_set(simulation.edits, source).size + 1
+    }) and is_latest(simulation.notebook, simulation.edits, shown) == simulation.is_final(cell)
+  }
+
+  (notebook, edits) = (simulation.notebook, simulation.edits)
+  shown = simulation.cluster.nodes.get(cell)?.shown() else return
+  shown_is_right(simulation.cluster, cell)
+  prove are_followed_by(simulation.cluster.edits, edits)
+  stays_right(notebook, simulation.cluster.edits, edits, cell, shown)
+  if is_latest(notebook, edits, shown) { latest_is_final(notebook, edits, cell, shown) }
+}
