@@ -46,9 +46,6 @@ pub fn Cluster.new(notebook: Notebook) -> Cluster {
 
   nodes = List.filled_by(notebook.cells.size, id => Node(id, notebook.cells[id]))
   spec ledger = Ledger { tasks: nodes.map(node => Task.start(node.id)), down: SpecSet<CellId>() }
-  prove every id in 0..nodes.size {
-    identical(ledger.tasks[id], Task.start(id)) and ledger.owes(:start(id))
-  }
 
   Cluster { nodes, notebook: proof_only(notebook), ledger: proof_only(ledger) }
 }
@@ -93,7 +90,6 @@ pub fn Cluster.lose(edit self, envelope: Envelope) {
   claim @ledger.follows(old @ledger, Task.arrival(envelope), envelope.to, [])
 
   @ledger = proof_only(@ledger.after(Task.arrival(envelope), envelope.to, []))
-  proof stays_on_course(old self, @nodes, @ledger, Task.arrival(envelope), envelope.to, [])
 }
 
 pub fn Cluster.set(edit self, change: Edit) -> List<Action> {
@@ -102,7 +98,6 @@ pub fn Cluster.set(edit self, change: Edit) -> List<Action> {
   claim @ledger.follows(old @ledger, none, change.source, result)
 
   actions = @nodes[change.source].set(change.number)
-  proof one_more_edit(@edits, change)
   @edits = proof_only(@edits + [change])
   proof stays_sound(old self, @edits, @nodes, change.source, actions)
   @ledger = proof_only(@ledger.after(none, change.source, actions))
@@ -115,7 +110,6 @@ pub fn Cluster.crash(edit self, cell: CellId) {
   claim identical(@ledger.down, (old @ledger).down.with_key(cell))
 
   @nodes[cell].crash()
-  proof stays_sound(old self, @edits, @nodes, cell, [])
   @ledger = proof_only(
     Ledger { ..@ledger.after(Task.calculation(cell), cell, []), down: @ledger.down.with_key(cell) }
   )

@@ -9,8 +9,7 @@ import ./notebook { Edit, Notebook, WorkerId }
 import ./notice { CellId, Notice }
 import ./scenario { Command, Link, Scenario, edits_of }
 import ./single_machine {
-  are_followed_by, history, is_final, is_latest, is_right, latest_is_final, numbers_set,
-  one_more_edit, stays_right,
+  are_followed_by, history, is_final, is_latest, is_right, numbers_set, one_more_edit, stays_right,
 }
 
 // Wider than Ticks, so that a long chain of the longest delays can't overflow it.
@@ -115,6 +114,16 @@ pub fn Simulation.new(scenario: Scenario, seed: Int) -> Simulation {
 
     // This step makes the proof many times quicker.
     prove edits_in(simulation.commands_left) == edits_in(earlier) + edits_of(scheduled.command)
+  }
+
+  // The only tasks so far are the starts, and no edit has been made.
+  prove every task: Task {
+    if simulation.cluster.ledger.owes(task) { task is :start(cell) and cell < cells.size }
+  }
+
+  prove simulation.has_queued_all_but(none)
+  prove every source: CellId {
+    held_for(simulation.notebook, simulation.machines, source).size == 0
   }
 
   simulation
@@ -381,8 +390,6 @@ fn Simulation.new_waits(edit self) -> List<Entry> {
 
   var waits = List<Entry>()
   for cell in replace(edit @touched, Set()).keys().sorted() {
-    invariant every entry in waits { entry is :waiting(id, listed) and @waits_for(id, listed) }
-
     if @machine_of(cell).is_down { continue }
     needs = @cluster.nodes[cell].needs()
     if not needs.is_empty() and needs != @reported_needs[cell] { waits.push(:waiting(cell, needs)) }
@@ -427,8 +434,6 @@ pub proof fn settles_as_one_machine_would(simulation: Simulation) {
   prove if simulation.commands_left.first() is some(command) {
     simulation.commands_left.count_of(command) > 0
   }
-
-  prove simulation.commands_left.size == 0
 
   prove every task in simulation.cluster.ledger.tasks {
     simulation.cluster.ledger.owes(task) and simulation.is_queued(task)

@@ -33,7 +33,6 @@ pub proof fn can_be_calculated(notebook: Notebook, start: [Value]) {
 
   passes = 1 << 57
   passes_settle(notebook, start, passes)
-  prove is_calculated(notebook, after_passes(notebook, start, passes))
 }
 
 // A pass recalculates every cell at once.
@@ -64,16 +63,6 @@ proof fn passes_settle(notebook: Notebook, start: [Value], passes: Int) {
   (earlier, later) =
     (after_passes(notebook, start, passes - 1), after_passes(notebook, start, passes))
   prove every id in 0..start.size { later[id] == recalculated(notebook, earlier, id) }
-  prove every id in 0..start.size {
-    if notebook.ranks[id] < passes { later[id] == recalculated(notebook, later, id) }
-  } by {
-    prove every input in notebook.cells[id].inputs {
-      value_at(earlier, input) == value_at(later, input)
-    }
-
-    prove notebook.cells[id].inputs.map(input => value_at(earlier, input))
-      == notebook.cells[id].inputs.map(input => value_at(later, input))
-  }
 }
 
 pub spec fn numbers_set(edits: [Edit], source: CellId) -> [Int] {
@@ -142,18 +131,12 @@ pub proof fn result_is_right(notebook: Notebook, edits: [Edit], id: CellId, outc
 
   claim is_right(notebook, edits, id, outcome.notice)
 
-  inputs = notebook.cells[id].inputs
   prove every values: List<Value> {
     if is_calculated(notebook, values) and fits_label(notebook, edits, values, outcome.notice) {
       outcome.notice.value == value_at(values, id)
     }
   } by {
     prove every used in outcome.inputs { fits_label(notebook, edits, values, used) }
-    prove every position, input in inputs {
-      outcome.inputs[position].value == value_at(values, input)
-    }
-
-    prove outcome.inputs.map(used => used.value) == inputs.map(input => value_at(values, input))
   }
 }
 
@@ -173,16 +156,6 @@ pub proof fn stays_right(
 ) {
   require are_followed_by(edits, later), is_right(notebook, edits, id, notice)
   claim is_right(notebook, later, id, notice)
-
-  prove every source, version in notice.versions {
-    version < history(notebook, edits, source).size
-      and history(notebook, later, source).get(version)
-        == history(notebook, edits, source).get(version)
-  }
-
-  prove every values: List<Value> {
-    if fits_label(notebook, later, values, notice) { fits_label(notebook, edits, values, notice) }
-  }
 }
 
 pub proof fn one_more_edit(edits: [Edit], change: Edit) {
@@ -199,11 +172,4 @@ pub spec fn is_final(notebook: Notebook, edits: [Edit], id: CellId, notice: Noti
       values.get(id) == notice.value
     }
   }
-}
-
-pub proof fn latest_is_final(notebook: Notebook, edits: [Edit], id: CellId, notice: Notice) {
-  require id < notebook.cells.size,
-    is_right(notebook, edits, id, notice),
-    is_latest(notebook, edits, notice)
-  claim is_final(notebook, edits, id, notice)
 }

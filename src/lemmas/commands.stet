@@ -33,12 +33,6 @@ proof fn still_commands_after_push(
     if added.event is :command(_) { commands + [added] } else { commands },
     after,
   )
-
-  prove every queued: Queued {
-    after.count_of(queued) == (before + [added]).count_of(queued)
-  } by {
-    permutation_count_of(after, before + [added], queued)
-  }
 }
 
 // A command that leaves the queue is the first of those that are left.
@@ -58,15 +52,7 @@ proof fn still_commands_after_pop(
     are_commands_of(commands, after)
   }
 
-  prove every queued: Queued {
-    (after + [popped]).count_of(queued) == before.count_of(queued)
-  } by {
-    permutation_count_of(after + [popped], before, queued)
-  }
-
   if popped.event is not :command(_) { return }
   prove commands.count_of(popped) > 0
   prove commands.count_of(commands[0]) > 0 and before.count_of(commands[0]) > 0
-  prove identical(commands[0], popped)
-  prove identical(commands, [popped] + commands[1..])
 }

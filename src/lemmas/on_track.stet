@@ -108,7 +108,5 @@ proof fn shown_fits_edits(simulation: Simulation, cell: CellId) {
   (notebook, edits) = (simulation.notebook, simulation.edits)
   shown = simulation.cluster.nodes.get(cell)?.shown() else return
   shown_is_right(simulation.cluster, cell)
-  prove are_followed_by(simulation.cluster.edits, edits)
   stays_right(notebook, simulation.cluster.edits, edits, cell, shown)
-  if is_latest(notebook, edits, shown) { latest_is_final(notebook, edits, cell, shown) }
 }

@@ -74,16 +74,11 @@ proof fn stays_on_course(
       and nodes[to].dependents == before.nodes[to].dependents
   }
 
-  prove every to in 0..nodes.size {
-    is_node_of(before.notebook, before.edits, to, before.nodes[to])
-  }
-
   prove every to in 0..nodes.size, from in nodes[to].inputs {
     is_link_on_course(nodes, ledger, from, to)
   } by {
     prove from < nodes.size and from != to and nodes[from].dependents.has(to)
     prove is_link_on_course(before.nodes, before.ledger, from, to)
-    prove is_link_on_course(nodes, ledger, from, to) by { cases from == id }
   }
 }
 
@@ -151,10 +146,8 @@ pub proof fn catches_up_when_quiet(cluster: Cluster, id: CellId) {
 
   sent = node.inputs.map(from => cluster.nodes.get(from)?.shown()
     else Notice { value: :overflow, versions: Frozen.of(Map()) })
-  prove every position, from in node.inputs { cluster.nodes[from].shows(sent[position]) }
   prove every position, from in node.inputs { cell.inbox.has_heard(position, sent[position]) } by {
     prove is_link_on_course(cluster.nodes, cluster.ledger, from, id)
-    prove node.has_heard(from, sent[position])
   }
 
   prove every position in 0..sent.size, kept: Notice {

@@ -97,11 +97,7 @@ proof fn stays_sound(before: Cluster, edits: [Edit], nodes: [Node], id: CellId, 
   }
 
   notebook = before.notebook
-  if edits.last() is some(change) { one_more_edit(before.edits, change) }
   prove are_followed_by(before.edits, edits)
-  prove every other in 0..nodes.size {
-    is_node_of(notebook, before.edits, other, before.nodes[other])
-  }
 
   prove every other in 0..nodes.size { is_node_of(notebook, edits, other, nodes[other]) }
   prove every from: CellId, notice: Notice {
@@ -115,21 +111,10 @@ proof fn stays_sound(before: Cluster, edits: [Edit], nodes: [Node], id: CellId, 
     }
   }
 
-  prove every other in 0..nodes.size {
-    every from: CellId, notice: Notice {
-      if before.nodes[other].keeps(from, notice) { before.could_send(from, notice) }
-    }
-  }
-
-  prove every other in 0..nodes.size {
-    every from: CellId, notice: Notice {
-      if nodes[other].keeps(from, notice) { before.could_send(from, notice) }
-    }
-  }
-
   prove every notice: Notice {
     if tells(actions, notice) { is_right(notebook, edits, id, notice) }
   } by {
+    // The node shows it now, or else it comes from what the node had before the event.
     if nodes[id].shows(notice) {
       node_is_right(notebook, edits, id, nodes[id], notice)
     } else {
