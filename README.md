@@ -62,28 +62,52 @@ Numbers are whole and have 64 bits, and `/` rounds toward zero. A calculation ca
 
 ## What's proved
 
-These hold for each formula cell, whatever notices it gets, in any order and through any crashes.
+These hold for every notebook, with any edits, delays and crashes. "A single machine" is defined in
+src/single_machine.stet.
 
-- It never combines values from different versions of one source, and the versions on its value are
-  exactly those of the inputs that it used.
-- Its value is its formula's result for those inputs. So if they were what a single machine would
-  have at those versions, its own value is too.
-- It starts a calculation only if it has no value yet or an input's value has changed. Otherwise it
-  takes the new versions and keeps its value.
-- It never goes back to an older version of a source.
-- It finds the newest inputs that fit together among the notices that it holds. It lists an input as
-  needed exactly when that input has sent nothing or is behind another, and if none is, it has
-  matched the latest notice from each.
+- **Once nothing is left to happen and every worker is up, each cell shows what a single machine
+  would calculate from the scenario's last edits.** No edit is lost, repeated or put out of order,
+  even one that's held for a worker that's down. The claim is on `print_run`, in src/report.stet.
+- **Every value that's shown on the way is what a single machine would calculate from the versions
+  on its label.** No cell combines values from different versions of one source, and the versions on
+  its value are exactly those of the inputs that it used.
+- **A cell starts a calculation only if it has no value yet or an input's value has changed.**
+  Otherwise it takes the new versions and keeps its value.
+- A node shows and sends only its own notices. When it has a new one, it tells every dependent, even
+  if the value is the same. It files each notice that it gets under the input that sent it.
+- A cell never goes back to an older version of a source.
+- After each notice, calculation and restart, a cell is calculating or else shows the newest inputs
+  that fit together among the notices that it holds. Short of a crash, it drops a notice only if it
+  has a match that's at least as new, or one with the same versions.
+- A wait lists an input exactly when that input has sent nothing or is behind another. It names just
+  the sources that the input is behind on, each at the newest version that another input has
+  reflected. If no input is behind, the cell has matched the latest notice from each.
+- A cell counts as up to date exactly when it reflects every edit so far, and then it has a single
+  machine's value. That holds after `--until` and with workers down too.
+- A cell's inputs are the cells that its formula names. Each step of its arithmetic is exact, or
+  gives `#DIV/0` or `#OVERFLOW`.
 
-That one input's notices never contradict each other's order is checked as each is stored.
+The proofs start from a scenario that has been read, and stop at the values and lists that are then
+put into words. They say nothing of a run that panics or never ends.
+
+Two things that they rely on are checked as the program runs, and it would panic if either failed:
+that one input's notices never contradict each other's order, as each is stored, and that the cells
+can be put in an order with inputs first, once the search for a cycle has found none.
 
 ## What's only tested
 
-Everything between the cells is only tested: that notices are sent and reach the right input, that a
-restart recovers what was lost, and so **that every value matches a single-machine calculation once
-edits stop**. Small notebooks are run through every order of edits, deliveries and crashes, and the
-output for random ones is checked against a separate single-machine model. Also only tested are the
-arithmetic, reading scenarios, the printed text, which versions a wait names, and that runs end.
+- That runs end, and don't panic.
+- Reading scenarios and formulas, including the operators' precedence.
+- The printed text, that each value gets its line and the right remark, and when a wait gets one.
+- Timing: delays, how long a calculation takes, and that a worker goes down and comes back when the
+  scenario says.
+- That a worker that stays down holds up only the cells that depend on it.
+- That the same scenario and seed print the same run.
+
+Small notebooks are run through every order of edits, deliveries and crashes. Random ones, with up
+to six operands in a formula, are run to the end, stopped at a random tick, or left with workers
+down. Each value, each `waits for` line and each cell's closing line is then checked against a
+separate model.
 
 ## Speed
 
