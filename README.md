@@ -77,8 +77,8 @@ src/single_machine.stet.
   if the value is the same. It files each notice that it gets under the input that sent it.
 - A cell never goes back to an older version of a source.
 - After each notice, calculation and restart, a cell is calculating or else shows the newest inputs
-  that fit together among the notices that it holds. Short of a crash, it drops a notice only if it
-  has a match that's at least as new, or one with the same versions.
+  that fit together among the notices that it holds. Short of a crash, it drops only a notice that
+  repeats one that it holds, or is no newer than its match.
 - A wait lists an input exactly when that input has sent nothing or is behind another. It names just
   the sources that the input is behind on, each at the newest version that another input has
   reflected. If no input is behind, the cell has matched the latest notice from each.
