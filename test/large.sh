@@ -1,6 +1,7 @@
 #!/bin/sh
-# Runs the built program, $PROGRAM, on a deep notebook, a wide one and a long run of edits.
+# Runs the built program, $PROGRAM, on deep notebooks, wide ones and long runs of edits.
 set -e
+ulimit -t 20  # Seconds of CPU time for each run, which is about ten times what the slowest needs.
 
 # Runs the scenario on standard input. Every cell has to end up to date, and the last one with this value.
 expect_last_cell() {
@@ -23,6 +24,17 @@ awk 'BEGIN {
   print ""
   for (i = 0; i < 100; i++) print "at " (50 + i) " set s" i " = 2"
 }' | expect_last_cell 'total = 10100'
+
+# Each row's share of a total, and the sum of those shares. Every edit changes all of them.
+awk 'BEGIN {
+  for (i = 0; i < 800; i++) {
+    print "source s" i " = 1\ncell share" i " = s" i " * 8100 / total"
+    rows = rows " + s" i
+    shares = shares " + share" i
+  }
+  print "cell total = 0" rows "\ncell check = 0" shares
+  for (i = 0; i < 10; i++) print "at " (10 * i + 10) " set s" i " = 2"
+}' | expect_last_cell 'check = 8100'
 
 # One path is always behind on x and the other on y, so the chart has to wait until the edits stop.
 awk 'BEGIN {
