@@ -1,0 +1,74 @@
+#!/bin/sh
+# The time that the built program, $PROGRAM, takes has to be in proportion to what it reads and
+# prints. This tries each kind of wide notebook with each kind of timing. It counts CPU time, and
+# compares it with a plain chain of cells, so that a slow or busy machine doesn't fail it.
+set -e
+
+allowed=8  # Times the chain's cost for each byte.
+
+# Runs the file `scenario`, and prints the nanoseconds that it took for each byte.
+cost() {
+  ("$PROGRAM" scenario > out; times > used)
+  if grep -q 'out of date\|has no value' out; then echo "a cell didn't catch up" >&2; exit 1; fi
+  grep -q '^Nothing more happens' out
+  tail -n 1 used | tr ms '  ' | awk -v bytes="$(cat scenario out | wc -c)" '
+    { printf "%d", ($1 * 60 + $2 + $3 * 60 + $4) * 1e9 / bytes }'
+}
+
+# The cell `chart` reads every row, and each edit changes all that depend on that source.
+wide_notebook() {
+  awk -v rows="$1" -v timing="$2" 'BEGIN {
+    count = rows == "shares" ? 500 : 12000
+    print "source x = 1\nsource y = 1"
+    if (rows == "shares") {
+      for (i = 0; i < count; i++) print "source s" i " = 1"
+      printf "cell total = x + y"
+      for (i = 0; i < count; i++) printf " + s%d", i
+      print ""
+    }
+
+    for (i = 0; i < count; i++) {
+      if (rows == "one_source") formula = "x + " i
+      if (rows == "two_sources") formula = (i < count / 2 ? "x + " : "y + ") i
+      if (rows == "shares") formula = "s" i " * 10000 / total"
+      print "cell row" i " = " formula
+      if (timing == "reversed") print "delay row" i " -> chart " int(20 * (count - i) / count)
+    }
+
+    printf "cell chart = 0"
+    for (i = 0; i < count; i++) printf " + row%d", i
+    print " takes 5"
+
+    if (timing == "scattered") print "delay 1.." (rows == "shares" ? 500 : 20)
+    if (timing == "overlapping") print "delay 1..20"
+    if (timing == "row_down") print "at 1 crash row" (count - 1) "\nat 9000 restart row" (count - 1)
+    for (edit = 1; edit <= 3; edit++) {
+      time = 2000 + edit * (timing == "overlapping" ? 3 : 2000)
+      print "at " time " set x = " (edit * 100) "\nat " time " set y = " (edit * 100)
+      if (timing == "restarts") print "at " (time + 50) " crash chart\nat " (time + 60) " restart chart"
+    }
+  }'
+}
+
+awk 'BEGIN {
+  print "source c0 = 0\nat 5 set c0 = 7"
+  for (i = 1; i <= 100000; i++) print "cell c" i " = c" (i - 1) " + 1"
+}' > scenario
+chain=$(cost)
+
+failed=0
+
+expect_proportionate() {
+  took=$(cost)
+  echo "$1: $took ns a byte, and the chain took $chain"
+  if [ "$took" -gt $((allowed * chain)) ]; then echo "  That's too slow."; failed=1; fi
+}
+
+for rows in one_source two_sources shares; do
+  for timing in together reversed scattered overlapping row_down restarts; do
+    wide_notebook $rows $timing > scenario
+    expect_proportionate "$rows, $timing"
+  done
+done
+
+exit $failed
