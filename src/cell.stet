@@ -12,6 +12,7 @@ pub type Cell {
   pub readonly shown: Outcome?,  // Saved before anyone is told, so it survives a crash.
   pub readonly inbox: Inbox,
   pub readonly calculating: List<Notice>?,  // The inputs of the calculation that's under way.
+  has_new_match: Bool,  // Saves comparing all the inputs again for each notice that makes no match.
 }
   claim @inbox.queues.size == @formula.inputs.size
   // A calculation is only ever for input values other than those behind what's shown.
@@ -31,6 +32,9 @@ pub type Cell {
   }
   claim if @shown is some(shown) and @calculating is some(inputs) {
     are_no_newer(shown.inputs, inputs)
+  }
+  claim if @inbox.matched is some(matched) and not @has_new_match {
+    if @calculating is some(inputs) { inputs == matched } else { @shown?.inputs == matched }
   }
   claim every method { identical(@formula, old @formula) }
   claim every method except [receive] { @keeps_no_more_than(old self) }
@@ -68,7 +72,8 @@ pub spec fn Cell.keeps_no_more_than(self, before: Cell) -> Bool {
 }
 
 pub fn Cell.new(formula: Formula) -> Cell {
-  Cell { formula, shown: none, inbox: Inbox(formula.inputs.size), calculating: none }
+  inbox = Inbox(formula.inputs.size)
+  Cell { formula, shown: none, inbox, calculating: none, has_new_match: inbox.matched is not none }
 }
 
 // `input` is the sender's position among the formula's inputs. Call `advance` afterward.
@@ -77,7 +82,7 @@ pub fn Cell.receive(edit self, input: Size, notice: Notice) {
   claim @inbox.remembers(input, notice) and @inbox.remembers_all(old @inbox)
   claim identical(@shown, old @shown) and identical(@calculating, old @calculating)
 
-  @inbox.add(input, notice)
+  if @inbox.add(input, notice) { @has_new_match = true }
 }
 
 // The cell is calculating, or else nothing that it holds makes a newer match than what it shows.
@@ -163,8 +168,9 @@ pub fn Cell.advance(edit self) -> Progress {
 
   claim @is_caught_up() and identical(@inbox, old @inbox)
 
-  if @calculating is not none { return :idle }
+  if @calculating is not none or not @has_new_match { return :idle }
   inputs = @inbox.matched else return :idle
+  @has_new_match = false
   if @shown is some(shown) and values_of(shown.inputs) == values_of(inputs) {
     if shown.inputs == inputs { return :idle }
     outcome = outcome_of(shown.notice.value, inputs)
@@ -203,6 +209,8 @@ pub fn Cell.crash(edit self) {
   } else {
     Inbox(@formula.inputs.size)
   }
+
+  @has_new_match = @shown is none and @inbox.matched is not none
 }
 
 // A cell can't be the first to show an impossible result. Take any state of the notebook on a

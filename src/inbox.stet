@@ -29,8 +29,9 @@ pub fn Inbox.resume(matched: [Notice]) -> Inbox {
   Inbox { queues: matched.map(notice => [notice]), matched }
 }
 
-// Notices may arrive in any order, and more than once.
-pub fn Inbox.add(edit self, input: Size, notice: Notice) {
+// Notices may arrive in any order, and more than once. Returns whether there's a new match.
+pub fn Inbox.add(edit self, input: Size, notice: Notice) -> ignorable Bool {
+  claim result or identical(@matched, old @matched)
   claim if (old @matched) is some(before) {
     @matched is some(after) and are_no_newer(before, after)
   }
@@ -39,16 +40,17 @@ pub fn Inbox.add(edit self, input: Size, notice: Notice) {
   claim @remembers(input, notice)
   claim @remembers_all(old self)
 
-  if @matched is some(matched) and notice.is_within(matched[input].versions) { return }
-  if not insert_in_order(edit @queues[input], notice) { return }
+  if @matched is some(matched) and notice.is_within(matched[input].versions) { return false }
+  if not insert_in_order(edit @queues[input], notice) { return false }
 
   // Any newer match has to include this notice, or it would have been found before.
-  matched = newest_match_with(@queues, input, notice) else return
+  matched = newest_match_with(@queues, input, notice) else return false
   for index, edit queue in @queues {
     queue.remove_range(0, count_within(queue, matched[index].versions) - 1)
   }
 
   @matched = matched
+  true
 }
 
 // It holds only what it held before and this notice, each under the input that sent it.
