@@ -1,6 +1,7 @@
 // Holds the notices that a cell has received, and the newest match among them.
 import ./matching {
-  are_no_newer, count_within, holds, insert_in_order, is_in_order, is_match, newest_match_with,
+  are_no_newer, count_within, holds, holds_up, insert_in_order, is_in_order, is_match,
+  nearest_holdup, newest_match_with,
 }
 import ./notice { Notice, Versions, all_agree, newest_versions }
 
@@ -8,6 +9,7 @@ pub type Inbox {
   // For each input, its matched notice and all the later ones, oldest first.
   pub readonly queues: List<List<Notice>>,
   pub readonly matched: List<Notice>?,
+  last_holdup: Size = 0,  // An input that held up one notice is likely to hold up the next.
 }
   claim if @matched is some(matched) { all_agree(matched) }
   claim every queue in @queues { is_in_order(queue) }
@@ -43,7 +45,14 @@ pub fn Inbox.add(edit self, input: Size, notice: Notice) -> ignorable Bool {
   if @matched is some(matched) and notice.is_within(matched[input].versions) { return false }
   if not insert_in_order(edit @queues[input], notice) { return false }
 
-  // Any newer match has to include this notice, or it would have been found before.
+  // Any newer match has to include this notice, or it would have been found before. Most notices
+  // are held up by some other input, and finding one is much quicker than a search for a match.
+  if holds_up(@queues[@last_holdup], notice) { return false }
+  if nearest_holdup(@queues, input, notice) is some(other) {
+    @last_holdup = other
+    return false
+  }
+
   matched = newest_match_with(@queues, input, notice) else return false
   for index, edit queue in @queues {
     queue.remove_range(0, count_within(queue, matched[index].versions) - 1)

@@ -63,6 +63,28 @@ pub fn insert_in_order(edit queue: List<Notice>, notice: Notice) -> Bool {
   true
 }
 
+// The input has sent nothing, or has yet to reach one of the notice's versions.
+pub fn holds_up(queue: [Notice], notice: Notice) -> Bool {
+  latest = queue.last() else return true
+  any source, reached in latest.versions {
+    notice.versions.get(source) is some(version) and reached < version
+  }
+}
+
+// An input that holds up the notice, if it finds one. It looks outward from the sender, so the
+// searches for one edit take n log n steps in all, whatever order its n notices arrive in.
+pub fn nearest_holdup(queues: [List<Notice>], input: Size, notice: Notice) -> Size? {
+  claim if result is some(other) { other < queues.size and holds_up(queues[other], notice) }
+
+  for distance in 1..queues.size {
+    for other in [input + distance, input - distance] {
+      if queues.get(other) is some(queue) and holds_up(queue, notice) { return Size(other) }
+    }
+  }
+
+  none
+}
+
 // Starts from each input's latest notice, and steps back those that are ahead of another, until
 // none is.
 pub fn newest_match_with(queues: [List<Notice>], input: Size, notice: Notice) -> List<Notice>? {
