@@ -1,19 +1,23 @@
 // Holds the notices that a cell has received, and the newest match among them.
+import ./latest { Lack, Latest }
 import ./matching {
   are_no_newer, count_within, holds, holds_up, insert_in_order, is_in_order, is_match,
   nearest_holdup, newest_match_with,
 }
-import ./notice { Notice, Versions, all_agree, newest_versions }
+import ./notice { Notice, all_agree }
 
 pub type Inbox {
   // For each input, its matched notice and all the later ones, oldest first.
   pub readonly queues: List<List<Notice>>,
   pub readonly matched: List<Notice>?,
+  latest: Latest,
   last_holdup: Size = 0,  // An input that held up one notice is likely to hold up the next.
 }
   claim if @matched is some(matched) { all_agree(matched) }
   claim every queue in @queues { is_in_order(queue) }
   claim if @matched is some(matched) { are_first_in(matched, @queues) }
+  claim @latest.notices.size == @queues.size
+    and every input, queue in @queues { identical(@latest.notices[input], queue.last()) }
   // Nothing that the inbox holds makes a newer match than the one that it has.
   claim every choice: List<Notice> {
     if is_match(choice, @queues) { @matched is some(matched) and are_no_newer(choice, matched) }
@@ -21,14 +25,20 @@ pub type Inbox {
 
 // An inbox that has heard nothing. If there are no inputs to hear from, it has its match already.
 pub fn Inbox.new(input_count: Size) -> Inbox {
-  Inbox { queues: List.filled(input_count, []), matched: if input_count == 0 { [] } else { none } }
+  Inbox {
+    queues: List.filled(input_count, []),
+    matched: if input_count == 0 { [] } else { none },
+    latest: Latest(input_count),
+  }
 }
 
 // An inbox that has only an earlier match, and so will accept nothing older.
 pub fn Inbox.resume(matched: [Notice]) -> Inbox {
   proved require all_agree(matched)
 
-  Inbox { queues: matched.map(notice => [notice]), matched }
+  var latest = Latest(matched.size)
+  for input, notice in matched { latest.set(input, notice) }
+  Inbox { queues: matched.map(notice => [notice]), matched, latest }
 }
 
 // Notices may arrive in any order, and more than once. Returns whether there's a new match.
@@ -44,6 +54,7 @@ pub fn Inbox.add(edit self, input: Size, notice: Notice) -> ignorable Bool {
 
   if @matched is some(matched) and notice.is_within(matched[input].versions) { return false }
   if not insert_in_order(edit @queues[input], notice) { return false }
+  @latest.set(input, @queues[input][@queues[input].size - 1])
 
   // Any newer match has to include this notice, or it would have been found before. Most notices
   // are held up by some other input, and finding one is much quicker than a search for a match.
@@ -104,25 +115,19 @@ pub proof fn hears_more(before: Inbox, after: Inbox) {
   }
 }
 
-// What an input has yet to send.
-pub type Lack =
-  | first_value
-  | versions(Versions)  // These versions or later ones, which other inputs have already reflected.
-
 pub data Need { input: Size, lack: Lack }
 
 // The inputs that have to send more before the cell can use the newest that it has heard.
 pub fn Inbox.needs(self) -> List<Need> {
   claim @needs_exactly(result)
 
-  newest = newest_versions(@queues.filter_map(queue => queue.last()))
   var needs = List<Need>()
-  for input, queue in @queues {
+  for input, lacking in @latest.lacks {
     invariant every need in needs {
       need.input < input and is_lack_of(need.lack, @queues[need.input], @queues)
     }
 
-    if lack_of(queue, newest) is some(lack) { needs.push(Need { input, lack }) }
+    if lacking is some(lack) { needs.push(Need { input, lack }) }
   }
 
   needs
@@ -178,31 +183,4 @@ spec fn is_behind(queue: [Notice], queues: [List<Notice>]) -> Bool {
       other.last() is some(ahead) and ahead.versions.get(source) is some(later) and later > version
     }
   }
-}
-
-fn lack_of(queue: [Notice], newest: Versions) -> Lack? {
-  claim (result is none)
-    == (queue.last() is some(latest) and every source, version in latest.versions {
-      newest.get(source) is some(highest) and highest <= version
-    })
-
-  claim (result is :first_value) == queue.is_empty()
-  claim if result is :versions(missing) and queue.last() is some(latest) {
-    (every source, version in missing {
-      newest.get(source) == version
-        and latest.versions.get(source) is some(reached)
-        and reached < version
-    })
-      and every source, reached in latest.versions {
-        newest.get(source) is some(highest) and highest <= (missing.get(source) else reached)
-      }
-  }
-
-  latest = queue.last() else return :first_value
-  var missing = Versions()
-  for source, version in latest.versions {
-    if version < newest[source] { missing[source] = newest[source] }
-  }
-
-  if missing.is_empty() { none } else { :versions(missing) }
 }
