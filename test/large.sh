@@ -43,3 +43,13 @@ awk 'BEGIN {
   for (i = 1; i <= 50000; i++) print "at " (i + 20) " set x = " (2 * i) "\nat " (i + 20) " set y = " i
   print "at 30000 crash chart\nat 31000 restart chart"
 }' | expect_last_cell 'chart = 7500000000'
+
+# The same, while the chart follows each edit of a third source.
+awk 'BEGIN {
+  print "source x = 0\nsource y = 0\nsource z = 0"
+  print "cell sum = x + y\ncell gap = x - y\ncell chart = sum * gap + z"
+  print "delay x -> sum 5\ndelay y -> gap 5"
+  for (i = 1; i <= 50000; i++) {
+    print "at " (i + 20) " set x = " (2 * i) "\nat " (i + 20) " set y = " i "\nat " (i + 20) " set z = " i
+  }
+}' | expect_last_cell 'chart = 7500050000'
