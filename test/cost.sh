@@ -1,7 +1,8 @@
 #!/bin/sh
 # The time that the built program, $PROGRAM, takes has to be in proportion to what it reads and
-# prints. This tries each kind of wide notebook with each kind of timing. It counts CPU time, and
-# compares it with a plain chain of cells, so that a slow or busy machine doesn't fail it.
+# prints. This tries each kind of wide notebook with each kind of timing, and each way for notices
+# to pile up. It counts CPU time, and compares it with a plain chain of cells, so that a slow or
+# busy machine doesn't fail it.
 set -e
 
 allowed=8  # Times the chain's cost for each byte.
@@ -20,8 +21,8 @@ wide_notebook() {
   awk -v rows="$1" -v timing="$2" 'BEGIN {
     count = rows == "shares" ? 500 : 12000
     print "source x = 1\nsource y = 1"
+    if (rows == "shares" || rows == "own_sources") for (i = 0; i < count; i++) print "source s" i " = 1"
     if (rows == "shares") {
-      for (i = 0; i < count; i++) print "source s" i " = 1"
       printf "cell total = x + y"
       for (i = 0; i < count; i++) printf " + s%d", i
       print ""
@@ -30,6 +31,7 @@ wide_notebook() {
     for (i = 0; i < count; i++) {
       if (rows == "one_source") formula = "x + " i
       if (rows == "two_sources") formula = (i < count / 2 ? "x + " : "y + ") i
+      if (rows == "own_sources") formula = "s" i " * x"
       if (rows == "shares") formula = "s" i " * 10000 / total"
       print "cell row" i " = " formula
       if (timing == "reversed") print "delay row" i " -> chart " int(20 * (count - i) / count)
@@ -44,9 +46,22 @@ wide_notebook() {
     if (timing == "row_down") print "at 1 crash row" (count - 1) "\nat 9000 restart row" (count - 1)
     for (edit = 1; edit <= 3; edit++) {
       time = 2000 + edit * (timing == "overlapping" ? 3 : 2000)
-      print "at " time " set x = " (edit * 100) "\nat " time " set y = " (edit * 100)
+      if (rows == "own_sources") for (i = 0; i < count; i++) print "at " time " set s" i " = " (edit * 100)
+      else print "at " time " set x = " (edit * 100) "\nat " time " set y = " (edit * 100)
       if (timing == "restarts") print "at " (time + 50) " crash chart\nat " (time + 60) " restart chart"
     }
+  }'
+}
+
+# The chart can't use what `sum` and `gap` send until the edits stop, but can use each edit of z.
+piled_up() {
+  awk -v cause="$1" 'BEGIN {
+    print "source x = 0\nsource y = 0\nsource z = 0"
+    print "cell sum = x + y\ncell gap = x - y\ncell chart = sum * gap + z"
+    if (cause == "crossing") print "delay x -> sum 5\ndelay y -> gap 5"
+    if (cause == "slow_link") print "at 10 delay gap -> chart 20000"
+    if (cause == "worker_down") print "at 10 crash gap\nat 30000 restart gap"
+    for (i = 20; i < 20000; i++) print "at " i " set x = " i "\nat " i " set y = " i "\nat " i " set z = " i
   }'
 }
 
@@ -64,11 +79,16 @@ expect_proportionate() {
   if [ "$took" -gt $((allowed * chain)) ]; then echo "  That's too slow."; failed=1; fi
 }
 
-for rows in one_source two_sources shares; do
+for rows in one_source two_sources own_sources shares; do
   for timing in together reversed scattered overlapping row_down restarts; do
     wide_notebook $rows $timing > scenario
     expect_proportionate "$rows, $timing"
   done
+done
+
+for cause in crossing slow_link worker_down; do
+  piled_up $cause > scenario
+  expect_proportionate "piled up, $cause"
 done
 
 exit $failed
