@@ -56,6 +56,13 @@ pub fn Inbox.add(edit self, input: Size, notice: Notice) -> ignorable Bool {
   if not insert_in_order(edit @queues[input], notice) { return false }
   @latest.set(input, @queues[input][@queues[input].size - 1])
 
+  // The other inputs can't tell this notice from the matched one, so they keep theirs.
+  if edit @matched is some(matched) and @latest.is_private_change(matched[input], notice) {
+    drop_older(edit @queues[input], notice)
+    matched[input] = notice
+    return true
+  }
+
   // Any newer match has to include this notice, or it would have been found before. Most notices
   // are held up by some other input, and finding one is much quicker than a search for a match.
   if holds_up(@queues[@last_holdup], notice) { return false }
@@ -65,12 +72,13 @@ pub fn Inbox.add(edit self, input: Size, notice: Notice) -> ignorable Bool {
   }
 
   matched = newest_match_with(@queues, input, notice) else return false
-  for index, edit queue in @queues {
-    queue.remove_range(0, count_within(queue, matched[index].versions) - 1)
-  }
-
+  for index, edit queue in @queues { drop_older(edit queue, matched[index]) }
   @matched = matched
   true
+}
+
+fn drop_older(edit queue: List<Notice>, kept: Notice) {
+  queue.remove_range(0, count_within(queue, kept.versions) - 1)
 }
 
 // It holds only what it held before and this notice, each under the input that sent it.

@@ -27,6 +27,16 @@ test "an input that doesn't depend on the edited source isn't waited for" {
   expect inbox.values() == "11 20" and inbox.needs() == []
 }
 
+test "a notice that's new only on its own source is matched, while others wait and overtake it" {
+  var inbox = Inbox.resume([notice_of(10, [(x, 0), (y, 0)]), notice_of(20, [(x, 0)])])
+  inbox.add(0, notice_of(13, [(x, 1), (y, 2)]))
+  inbox.add(0, notice_of(12, [(x, 0), (y, 2)]))
+  inbox.add(0, notice_of(11, [(x, 0), (y, 1)]))
+  expect inbox.values() == "12 20" and inbox.needs() == [need(1, [(x, 1)])]
+  inbox.add(1, notice_of(21, [(x, 1)]))
+  expect inbox.values() == "13 21" and inbox.needs() == []
+}
+
 test "inputs that saw two edits in opposite orders are both waited for" {
   var inbox = Inbox.resume([notice_of(10, [(x, 0), (y, 0)]), notice_of(20, [(x, 0), (y, 0)])])
   inbox.add(0, notice_of(11, [(x, 1), (y, 0)]))

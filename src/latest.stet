@@ -55,6 +55,13 @@ pub fn Latest.set(edit self, input: Size, notice: Notice) {
   }
 }
 
+// Whether two notices from one input differ only on sources that no other input reflects.
+pub fn Latest.is_private_change(self, earlier: Notice, later: Notice) -> Bool {
+  every source, version in later.versions {
+    earlier.versions.get(source) == version or not @shared.has(source)
+  }
+}
+
 fn lack_of(latest: Notice?, newest: Versions) -> Lack? {
   claim is_gap(result, latest, newest)
 
