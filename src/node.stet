@@ -25,8 +25,10 @@ pub type Node {
   pub readonly id: CellId,
   pub readonly inputs: List<CellId>,
   pub readonly dependents: List<CellId>,
+  positions: Map<CellId, Size>,  // Of each input.
   role: Role,
 }
+  claim every input, position in @positions { @inputs.get(position) == input }
   claim every method { @is_same_cell_as(old self) }
   claim every method { @is_no_older_than(old self) }
   // Only an edit changes a source, so no crash loses one.
@@ -50,7 +52,9 @@ pub fn Node.new(id: CellId, definition: Definition) -> Node {
     :formula(formula, _) => :formula(Cell(formula))
   }
 
-  Node { id, inputs: definition.inputs, dependents: definition.dependents, role }
+  var positions = Map<CellId, Size>()
+  for position, input in definition.inputs { positions[input] = position }
+  Node { id, inputs: definition.inputs, dependents: definition.dependents, positions, role }
 }
 
 // None until a formula has been calculated for the first time.
@@ -149,7 +153,7 @@ pub fn Node.receive(edit self, from: CellId, message: Message) -> List<Action> {
 
   match message {
     :notice(notice) => {
-      input = @inputs.find(from) else panic("only a cell's inputs send it notices")
+      input = @positions.get(from) else panic("only a cell's inputs send it notices")
       :formula(cell) = edit @role else panic("a source has no inputs")
       spec earlier = cell.inbox
       cell.receive(input, notice)
