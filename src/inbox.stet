@@ -1,8 +1,8 @@
 // Holds the notices that a cell has received, and the newest match among them.
-import ./latest { Lack, Latest }
+import ./latest { Lack, Latest, are_alike_to, is_gap, private_change_is_unseen }
 import ./matching {
-  are_no_newer, count_within, holds, holds_up, insert_in_order, is_in_order, is_match,
-  nearest_holdup, newest_match_with,
+  are_no_newer, count_within, holds, insert_in_order, is_held_up, is_in_order, is_match,
+  newest_match_with,
 }
 import ./notice { Notice, all_agree }
 
@@ -16,8 +16,7 @@ pub type Inbox {
   claim if @matched is some(matched) { all_agree(matched) }
   claim every queue in @queues { is_in_order(queue) }
   claim if @matched is some(matched) { are_first_in(matched, @queues) }
-  claim @latest.notices.size == @queues.size
-    and every input, queue in @queues { identical(@latest.notices[input], queue.last()) }
+  claim are_last_in(@latest.notices, @queues)
   // Nothing that the inbox holds makes a newer match than the one that it has.
   claim every choice: List<Notice> {
     if is_match(choice, @queues) { @matched is some(matched) and are_no_newer(choice, matched) }
@@ -37,7 +36,14 @@ pub fn Inbox.resume(matched: [Notice]) -> Inbox {
   proved require all_agree(matched)
 
   var latest = Latest(matched.size)
-  for input, notice in matched { latest.set(input, notice) }
+  for input, notice in matched {
+    invariant latest.notices.size == matched.size and every index, known in latest.notices {
+      if index < input { identical(known, matched[index]) } else { known is none }
+    }
+
+    latest.set(input, notice)
+  }
+
   Inbox { queues: matched.map(notice => [notice]), matched, latest }
 }
 
@@ -55,30 +61,142 @@ pub fn Inbox.add(edit self, input: Size, notice: Notice) -> ignorable Bool {
   if @matched is some(matched) and notice.is_within(matched[input].versions) { return false }
   if not insert_in_order(edit @queues[input], notice) { return false }
   @latest.set(input, @queues[input][@queues[input].size - 1])
+  spec queues = @queues
+  prove holds(queues[input], notice) and every index, queue in old @queues {
+    every held in queue { holds(queues[index], held) }
+  }
 
   // The other inputs can't tell this notice from the matched one, so they keep theirs.
   if edit @matched is some(matched) and @latest.is_private_change(matched[input], notice) {
-    drop_older(edit @queues[input], notice)
+    spec before = matched
     matched[input] = notice
+    proof private_change_is_newest(old self, before, @queues, @latest, input, notice, matched)
+    drop_older(edit @queues[input], notice)
+    prove every index, queue in old @queues {
+      every held in queue {
+        holds(@queues[index], held) or held.is_within(matched[index].versions)
+      }
+    }
+
+    proof drops_only_older(old self, self)
     return true
   }
 
   // Any newer match has to include this notice, or it would have been found before. Most notices
   // are held up by some other input, and finding one is much quicker than a search for a match.
-  if holds_up(@queues[@last_holdup], notice) { return false }
-  if nearest_holdup(@queues, input, notice) is some(other) {
-    @last_holdup = other
-    return false
+  if is_held_up(@queues, input, notice, edit @last_holdup) { return false }
+  matched = newest_match_with(@queues, input, notice) else return false
+  if @matched is some(before) {
+    proof later_match_is_newer(old self, before, @queues, input, matched)
   }
 
-  matched = newest_match_with(@queues, input, notice) else return false
   for index, edit queue in @queues { drop_older(edit queue, matched[index]) }
   @matched = matched
   true
 }
 
 fn drop_older(edit queue: List<Notice>, kept: Notice) {
+  proved require is_in_order(queue) and holds(queue, kept)
+  claim is_in_order(queue) and identical(queue.first(), kept)
+  claim identical(queue.last(), (old queue).last())
+  claim every held in queue { holds(old queue, held) }
+  claim every held in old queue { holds(queue, held) or held.is_within(kept.versions) }
+
   queue.remove_range(0, count_within(queue, kept.versions) - 1)
+}
+
+proof fn later_match_is_newer(
+  inbox: Inbox,
+  before: [Notice],
+  queues: [List<Notice>],
+  input: Size,
+  after: [Notice],
+) {
+  require inbox.matched is some(matched) and identical(matched, before)
+  require is_match(after, queues), queues.size == before.size, input < before.size
+  require every index in 0..before.size {
+    index == input or identical(queues[index], inbox.queues[index])
+  }
+
+  require before[input].is_no_newer_than(after[input])
+  claim are_no_newer(before, after)
+
+  prove every index in 0..before.size { before[index].is_no_newer_than(after[index]) } by {
+    prove is_in_order(inbox.queues[index]) and identical(inbox.queues[index][0], before[index])
+  }
+}
+
+proof fn drops_only_older(before: Inbox, after: Inbox) {
+  require before.queues.size == after.queues.size
+  require after.matched is some(matched) and every index, queue in before.queues {
+    every held in queue {
+      holds(after.queues[index], held) or held.is_within(matched[index].versions)
+    }
+  }
+
+  claim after.remembers_all(before)
+}
+
+// A match with the notice would also be one with the old notice in its place, so it's no newer for
+// any other input.
+proof fn private_change_is_newest(
+  inbox: Inbox,
+  before: [Notice],
+  queues: [List<Notice>],
+  latest: Latest,
+  input: Size,
+  notice: Notice,
+  after: [Notice],
+) {
+  require inbox.matched is some(matched) and identical(matched, before)
+  require input < before.size, queues.size == before.size, after.size == before.size
+  require every index in 0..before.size {
+    index == input
+      or (identical(after[index], before[index]) and identical(queues[index], inbox.queues[index]))
+  }
+
+  require identical(after[input], notice), before[input].is_no_newer_than(notice)
+  require every held in queues[input] {
+    identical(held, notice) or holds(inbox.queues[input], held)
+  }
+
+  require are_last_in(latest.notices, queues), latest.is_private_change(before[input], notice)
+  require queues[input].last() is some(last) and notice.is_no_newer_than(last)
+  claim all_agree(after) and are_no_newer(before, after)
+  claim every choice: List<Notice> {
+    if is_match(choice, queues) { are_no_newer(choice, after) }
+  }
+
+  prove every index in 0..queues.size, held in queues[index] {
+    index == input or are_alike_to(held, before[input], notice)
+  } by {
+    if index != input {
+      prove is_in_order(inbox.queues[index])
+      prove queues[index].last() is some(last) and held.is_no_newer_than(last)
+      private_change_is_unseen(latest, input, before[input], notice, index, held)
+    }
+  }
+
+  prove every index in 0..before.size {
+    index == input or are_alike_to(before[index], before[input], notice)
+  } by {
+    prove identical(inbox.queues[index][0], before[index])
+  }
+
+  prove every choice: List<Notice> {
+    if is_match(choice, queues) { are_no_newer(choice, after) }
+  } by {
+    if identical(choice[input], notice) {
+      swapped = range_list(0, choice.size)
+        .map(index => if index == input { before[input] } else { choice[index] })
+      prove all_agree(swapped)
+      prove is_match(swapped, inbox.queues)
+      prove are_no_newer(swapped, before)
+    } else {
+      prove is_match(choice, inbox.queues)
+      prove are_no_newer(choice, before)
+    }
+  }
 }
 
 // It holds only what it held before and this notice, each under the input that sent it.
@@ -99,6 +217,11 @@ pub spec fn Inbox.remembers_all(self, before: Inbox) -> Bool {
 spec fn are_first_in(notices: [Notice], queues: [List<Notice>]) -> Bool {
   notices.size == queues.size
     and every input, queue in queues { queue.size > 0 and identical(queue[0], notices[input]) }
+}
+
+spec fn are_last_in(notices: [Notice?], queues: [List<Notice>]) -> Bool {
+  notices.size == queues.size
+    and every input, queue in queues { identical(notices[input], queue.last()) }
 }
 
 // An inbox only forgets a notice once it has a match that's at least as new.
@@ -128,6 +251,13 @@ pub data Need { input: Size, lack: Lack }
 // The inputs that have to send more before the cell can use the newest that it has heard.
 pub fn Inbox.needs(self) -> List<Need> {
   claim @needs_exactly(result)
+
+  prove every input, lacking in @latest.lacks {
+    (lacking is not none) == is_behind(@queues[input], @queues)
+      and if lacking is some(lack) { is_lack_of(lack, @queues[input], @queues) }
+  } by {
+    gap_is_lack(lacking, input, @queues, @latest)
+  }
 
   var needs = List<Need>()
   for input, lacking in @latest.lacks {
@@ -169,6 +299,23 @@ spec fn is_lack_of(lack: Lack, queue: [Notice], queues: [List<Notice>]) -> Bool 
         }
       }
     }
+}
+
+proof fn gap_is_lack(lacking: Lack?, input: Int, queues: [List<Notice>], latest: Latest) {
+  require are_last_in(latest.notices, queues), 0 <= input < queues.size
+  require is_gap(lacking, queues[input].last(), latest.newest)
+  claim (lacking is not none) == is_behind(queues[input], queues)
+  claim if lacking is some(lack) { is_lack_of(lack, queues[input], queues) }
+
+  prove every source, version in latest.newest {
+    any other in queues {
+      other.last() is some(ahead) and ahead.versions.get(source) == version
+    }
+  }
+
+  prove every other in queues {
+    if other.last() is some(ahead) { ahead.is_within(latest.newest) }
+  }
 }
 
 // A cell is never stuck without saying so. If it needs nothing, it has matched every latest notice.

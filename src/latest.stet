@@ -34,19 +34,8 @@ pub fn Latest.set(edit self, input: Size, notice: Notice) {
     if index == input { identical(now, notice) } else { identical(now, (old @notices)[index]) }
   }
 
-  if @notices[input] is none {
-    for source, _ in notice.versions {
-      if @newest.has(source) { @shared.add(source) }
-    }
-  }
-
-  var leaves_others_behind = false
-  for source, version in notice.versions {
-    if @newest.get(source) is some(known) and known >= version { continue }
-    @newest[source] = version
-    if @shared.has(source) { leaves_others_behind = true }
-  }
-
+  if @notices[input] is none { add_shared(edit @shared, notice.versions, @newest) }
+  leaves_others_behind = raise(edit @newest, notice.versions, @shared)
   @notices[input] = notice
   if leaves_others_behind {
     @lacks = @notices.map(latest => lack_of(latest, @newest))
@@ -60,6 +49,60 @@ pub fn Latest.is_private_change(self, earlier: Notice, later: Notice) -> Bool {
   every source, version in later.versions {
     earlier.versions.get(source) == version or not @shared.has(source)
   }
+}
+
+// The two have the same version of each source that the observer reflects.
+pub spec fn are_alike_to(observer: Notice, a: Notice, b: Notice) -> Bool {
+  every source, _ in observer.versions { a.versions.get(source) == b.versions.get(source) }
+}
+
+pub proof fn private_change_is_unseen(
+  latest: Latest,
+  input: Int,
+  earlier: Notice,
+  later: Notice,
+  other: Int,
+  held: Notice,
+) {
+  require 0 <= input < latest.notices.size, 0 <= other < latest.notices.size, input != other
+  require latest.notices[input] is some(last) and later.is_no_newer_than(last)
+  require latest.notices[other] is some(last) and held.is_no_newer_than(last)
+  require earlier.is_no_newer_than(later), latest.is_private_change(earlier, later)
+  claim are_alike_to(held, earlier, later)
+}
+
+fn add_shared(edit shared: Set<CellId>, versions: Versions, others: Versions) {
+  claim every source: CellId {
+    shared.has(source)
+      == ((old shared).has(source) or (versions.has(source) and others.has(source)))
+  }
+
+  for source, _ in versions {
+    if others.has(source) { shared.add(source) }
+  }
+}
+
+// Returns whether it raised a shared source.
+fn raise(edit newest: Versions, versions: Versions, shared: Set<CellId>) -> Bool {
+  claim every source: CellId {
+    newest.get(source)
+      == if versions.get(source) is some(version) {
+        max(version, (old newest).get(source) else version)
+      } else {
+        (old newest).get(source)
+      }
+  }
+
+  claim result or every source in shared { newest.get(source) == (old newest).get(source) }
+
+  var raised_shared = false
+  for source, version in versions {
+    if newest.get(source) is some(known) and known >= version { continue }
+    newest[source] = version
+    if shared.has(source) { raised_shared = true }
+  }
+
+  raised_shared
 }
 
 fn lack_of(latest: Notice?, newest: Versions) -> Lack? {

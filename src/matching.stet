@@ -64,25 +64,37 @@ pub fn insert_in_order(edit queue: List<Notice>, notice: Notice) -> Bool {
 }
 
 // The input has sent nothing, or has yet to reach one of the notice's versions.
-pub fn holds_up(queue: [Notice], notice: Notice) -> Bool {
+fn holds_up(queue: [Notice], notice: Notice) -> Bool {
   latest = queue.last() else return true
   any source, reached in latest.versions {
     notice.versions.get(source) is some(version) and reached < version
   }
 }
 
-// An input that holds up the notice, if it finds one. It looks outward from the sender, so the
-// searches for one edit take n log n steps in all, whatever order its n notices arrive in.
-pub fn nearest_holdup(queues: [List<Notice>], input: Size, notice: Notice) -> Size? {
-  claim if result is some(other) { other < queues.size and holds_up(queues[other], notice) }
+// Whether some input holds the notice up. It tries the last one that did, and then looks outward
+// from the sender, so one edit's n notices take n log n steps in all, whatever order they come in.
+pub fn is_held_up(
+  queues: [List<Notice>],
+  input: Size,
+  notice: Notice,
+  edit last_holdup: Size,
+) -> Bool {
+  proved require input < queues.size and every queue in queues { is_in_order(queue) }
+  claim every choice: List<Notice> {
+    if result and is_match(choice, queues) { not identical(choice[input], notice) }
+  }
 
+  if holds_up(queues[last_holdup], notice) { return true }
   for distance in 1..queues.size {
     for other in [input + distance, input - distance] {
-      if queues.get(other) is some(queue) and holds_up(queue, notice) { return Size(other) }
+      if queues.get(other) is some(queue) and holds_up(queue, notice) {
+        last_holdup = Size(other)
+        return true
+      }
     }
   }
 
-  none
+  false
 }
 
 // Starts from each input's latest notice, and steps back those that are ahead of another, until
