@@ -1,4 +1,6 @@
 // Holds the notices that a cell has received, and the newest match among them.
+part lemmas/shortcuts
+
 import ./latest { Lack, Latest, are_alike_to, is_gap, private_change_is_unseen }
 import ./matching {
   are_no_newer, count_within, holds, insert_in_order, is_held_up, is_in_order, is_match,
@@ -105,100 +107,6 @@ fn drop_older(edit queue: List<Notice>, kept: Notice) {
   queue.remove_range(0, count_within(queue, kept.versions) - 1)
 }
 
-proof fn later_match_is_newer(
-  inbox: Inbox,
-  before: [Notice],
-  queues: [List<Notice>],
-  input: Size,
-  after: [Notice],
-) {
-  require inbox.matched is some(matched) and identical(matched, before)
-  require is_match(after, queues), queues.size == before.size, input < before.size
-  require every index in 0..before.size {
-    index == input or identical(queues[index], inbox.queues[index])
-  }
-
-  require before[input].is_no_newer_than(after[input])
-  claim are_no_newer(before, after)
-
-  prove every index in 0..before.size { before[index].is_no_newer_than(after[index]) } by {
-    prove is_in_order(inbox.queues[index]) and identical(inbox.queues[index][0], before[index])
-  }
-}
-
-proof fn drops_only_older(before: Inbox, after: Inbox) {
-  require before.queues.size == after.queues.size
-  require after.matched is some(matched) and every index, queue in before.queues {
-    every held in queue {
-      holds(after.queues[index], held) or held.is_within(matched[index].versions)
-    }
-  }
-
-  claim after.remembers_all(before)
-}
-
-// A match with the notice would also be one with the old notice in its place, so it's no newer for
-// any other input.
-proof fn private_change_is_newest(
-  inbox: Inbox,
-  before: [Notice],
-  queues: [List<Notice>],
-  latest: Latest,
-  input: Size,
-  notice: Notice,
-  after: [Notice],
-) {
-  require inbox.matched is some(matched) and identical(matched, before)
-  require input < before.size, queues.size == before.size, after.size == before.size
-  require every index in 0..before.size {
-    index == input
-      or (identical(after[index], before[index]) and identical(queues[index], inbox.queues[index]))
-  }
-
-  require identical(after[input], notice), before[input].is_no_newer_than(notice)
-  require every held in queues[input] {
-    identical(held, notice) or holds(inbox.queues[input], held)
-  }
-
-  require are_last_in(latest.notices, queues), latest.is_private_change(before[input], notice)
-  require queues[input].last() is some(last) and notice.is_no_newer_than(last)
-  claim all_agree(after) and are_no_newer(before, after)
-  claim every choice: List<Notice> {
-    if is_match(choice, queues) { are_no_newer(choice, after) }
-  }
-
-  prove every index in 0..queues.size, held in queues[index] {
-    index == input or are_alike_to(held, before[input], notice)
-  } by {
-    if index != input {
-      prove is_in_order(inbox.queues[index])
-      prove queues[index].last() is some(last) and held.is_no_newer_than(last)
-      private_change_is_unseen(latest, input, before[input], notice, index, held)
-    }
-  }
-
-  prove every index in 0..before.size {
-    index == input or are_alike_to(before[index], before[input], notice)
-  } by {
-    prove identical(inbox.queues[index][0], before[index])
-  }
-
-  prove every choice: List<Notice> {
-    if is_match(choice, queues) { are_no_newer(choice, after) }
-  } by {
-    if identical(choice[input], notice) {
-      swapped = range_list(0, choice.size)
-        .map(index => if index == input { before[input] } else { choice[index] })
-      prove all_agree(swapped)
-      prove is_match(swapped, inbox.queues)
-      prove are_no_newer(swapped, before)
-    } else {
-      prove is_match(choice, inbox.queues)
-      prove are_no_newer(choice, before)
-    }
-  }
-}
-
 // It holds only what it held before and this notice, each under the input that sent it.
 pub spec fn Inbox.holds_only(self, before: Inbox, input: Size, notice: Notice) -> Bool {
   @queues.size == before.queues.size and every index, queue in @queues {
@@ -299,23 +207,6 @@ spec fn is_lack_of(lack: Lack, queue: [Notice], queues: [List<Notice>]) -> Bool 
         }
       }
     }
-}
-
-proof fn gap_is_lack(lacking: Lack?, input: Int, queues: [List<Notice>], latest: Latest) {
-  require are_last_in(latest.notices, queues), 0 <= input < queues.size
-  require is_gap(lacking, queues[input].last(), latest.newest)
-  claim (lacking is not none) == is_behind(queues[input], queues)
-  claim if lacking is some(lack) { is_lack_of(lack, queues[input], queues) }
-
-  prove every source, version in latest.newest {
-    any other in queues {
-      other.last() is some(ahead) and ahead.versions.get(source) == version
-    }
-  }
-
-  prove every other in queues {
-    if other.last() is some(ahead) { ahead.is_within(latest.newest) }
-  }
 }
 
 // A cell is never stuck without saying so. If it needs nothing, it has matched every latest notice.
