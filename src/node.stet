@@ -100,6 +100,7 @@ pub fn Node.restart(edit self) -> List<Action> {
     if tells(result, notice) { @shows(notice) or (old self).shows(notice) }
   }
 
+  claim shows_oldest_first(result)
   claim @shown() is none or @announces(result)
   claim every input in @inputs { sends(result, input, :resend) }
 
@@ -168,6 +169,7 @@ pub fn Node.receive(edit self, from: CellId, message: Message) -> List<Action> {
 pub fn Node.finish_calculation(edit self) -> List<Action> {
   claim @moves_on(false, result)
   claim @reports(old self, result) and @announces(result)
+  claim shows_oldest_first(result)
   claim every notice: Notice {
     if tells(result, notice) { @shows(notice) or (old self).would_calculate(notice) }
   }
@@ -305,6 +307,15 @@ pub spec fn sends(actions: [Action], to: CellId, message: Message) -> Bool {
 
 pub spec fn displays(actions: [Action], notice: Notice) -> Bool {
   any action in actions { action is :show(shown, _) and identical(shown, notice) }
+}
+
+// Where one event shows two notices, the one that's left on display is the newer.
+spec fn shows_oldest_first(actions: [Action]) -> Bool {
+  every later in 0..actions.size, earlier in 0..later {
+    if actions[earlier] is :show(first, _) and actions[later] is :show(second, _) {
+      first.is_no_newer_than(second)
+    }
+  }
 }
 
 // The actions show the notice, or send it to anyone.

@@ -80,6 +80,7 @@ pub type Simulation {
 pub fn Simulation.new(scenario: Scenario, seed: Int) -> Simulation {
   proved require scenario.is_sorted()
   claim result.is_on_track() and result.all_edits() == scenario.edits()
+  claim identical(result.notebook, scenario.notebook)
 
   cells = scenario.notebook.cells
   var simulation = Simulation {
