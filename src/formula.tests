@@ -49,3 +49,67 @@ test "a sum of products matches plain arithmetic" (terms: List<Term>) {
 
   expect calculate(text) == "{total}"
 }
+
+type Operand = number(i8) | a | b | largest
+type Piece = push(Operand) | negate | combine(Operator)
+
+// A formula with as few parentheses as it can have, how tightly it binds, and what it comes to.
+type Written { text: Text, binding: Int, value: Int? }
+
+fn Written.inside(self, binding: Int) -> Text {
+  if @binding < binding { "({@text})" } else { @text }
+}
+
+fn Written.combined(self, operator: Operator, right: Written) -> Written {
+  (symbol, binding) = match operator {
+    :add => ("+", 1)
+    :subtract => ("-", 1)
+    :multiply => ("*", 2)
+    :divide => ("/", 2)
+  }
+
+  value = match (@value, right.value, operator) {
+    (some(x), some(y), :add) => x.checked_add(y)
+    (some(x), some(y), :subtract) => x.checked_sub(y)
+    (some(x), some(y), :multiply) => x.checked_mul(y)
+    (some(x), some(y), :divide) => x.checked_div(y)
+    else => none
+  }
+
+  Written { text: "{@inside(binding)}{symbol}{right.inside(binding + 1)}", binding, value }
+}
+
+fn written(operand: Operand) -> Written {
+  (text, value) = match operand {
+    :number(number) => ("{number}", Int(number))
+    :a => ("a", 7)
+    :b => ("b", -3)
+    :largest => ("{Int.max_value()}", Int.max_value())
+  }
+
+  Written { text, binding: 3, value }
+}
+
+test "any mix of operators, signs and parentheses is read as it was meant" (pieces: List<Piece>) {
+  var earlier = List<Written>(), last = written(:a)
+  for piece in pieces {
+    match piece {
+      :push(operand) => earlier.push(replace(edit last, written(operand)))
+      :negate => last = Written {
+        text: "-{last.inside(3)}",
+        binding: 3,
+        value: if last.value is some(number) { 0.checked_sub(number) } else { none },
+      }
+      :combine(operator) => last = (earlier.pop() else written(:b)).combined(operator, last)
+    }
+
+    formula = parse(last.text)
+    value =
+      formula.evaluate(formula.inputs.map(name => Value.number(if name == "a" { 7 } else { -3 })))
+    expect if last.value is some(number) {
+      value == :number(number)
+    } else {
+      value is not :number(_)
+    }
+  }
+}
