@@ -5,8 +5,14 @@
 - **Must a cell keep up while edits go on?** The spec only promises the right values once edits
   stop, and that's what is built. If two inputs keep seeing different mixes of edits (one is always
   ahead on `x` and the other on `y`, or two slow cells skip different versions), the cell that
-  reads both keeps its last value until they agree. Doing better needs one order for all edits, and
-  so a coordinator or waiting on sources that haven't changed.
+  reads both keeps its last value until they agree. That takes very little: if `a` and `b` each take
+  2 ticks, `b`'s link is one tick slower, and their source is edited at every tick, `a + b` shows
+  nothing new until the edits stop. Doing better needs slow cells to skip the same versions or none,
+  and for several sources, one order for all edits, and so a coordinator or waiting on sources that
+  haven't changed.
+- **How large a scenario has to be quick?** The spec gives no sizes. README.md lists three shapes that
+  take quadratic time. Curing them needs an index of which inputs share each source, a search that
+  follows it, and another kind of queue.
 - **What survives a crash?** The spec doesn't say. Here a cell saves each value, with the inputs
   that it came from, before it shows or sends it. Everything else is lost.
 - **Can the network lose messages?** The spec names only delays and crashes. Here messages can be
@@ -40,6 +46,8 @@
 - All cells start at tick 0, before any `at 0` line. Within a tick, the scenario's lines come first,
   in their order, and then messages and calculations in the order that they were set off.
 - Crashing a worker that's down, or restarting one that's up, is a mistake in the scenario.
+- If two `delay` lines with no `at` set the same thing, the later line wins.
+- A line ends at LF or CR LF. A CR alone doesn't end a line, or its comment.
 - If both sides of an operator are errors, the result is the left one.
 - Names are ASCII letters, digits and `_`, and can't begin with a digit. A time, a delay or a
   duration is at most 2^56 ticks.

@@ -41,7 +41,7 @@ It ends with the state of each cell. examples/crash.txt adds crashes.
     tmp/main --seed 7 < examples/crash.txt      # the seed picks delays that are given as ranges
 
 It exits with 1 for a mistake in the scenario, with 2 for a wrong option or an unreadable file, and
-with 3 if output was lost.
+with 3 if output was lost. A closed pipe, as with `| head`, ends it quietly with 141.
 
 ## Scenarios
 
@@ -98,9 +98,10 @@ can be put in an order with inputs first, once the search for a cycle has found 
 
 - That runs end, and don't panic.
 - Reading scenarios and formulas, including the operators' precedence.
-- The printed text, that each value gets its line and the right remark, and when a wait gets one.
-- Timing: delays, how long a calculation takes, and that a worker goes down and comes back when the
-  scenario says.
+- The printed text, that each value gets its line and the right remark, that the lines are in order,
+  and when a wait gets one.
+- Timing: delays, how long a calculation takes, where `--until` stops, and that edits, crashes and
+  restarts happen when the scenario says.
 - That a worker that stays down holds up only the cells that depend on it.
 - That the same scenario and seed print the same run.
 
@@ -111,7 +112,14 @@ separate model.
 
 ## Speed
 
-A chain of 100,000 cells, a sum of 10,000 sources and a run of 200,000 edits each take under a
-second. Three shapes take quadratic time, and need 2 to 4 seconds at these sizes: ten edits that
-each change all 5,000 inputs of one cell, one path that lags 100,000 edits behind another, and two
-inputs that disagree for 5,000 ticks of edits while a third keeps changing.
+A run's time is usually in proportion to what it reads and prints, which test/cost.sh checks. A chain
+of 100,000 cells, ten edits that each change all 10,000 inputs of one cell, and a table of 800 rows'
+shares of their total each take about a second or less.
+
+Three shapes take quadratic time:
+
+| Shape | Size | Seconds |
+|-|-|-|
+| One cell reads each of many sources through two inputs, and all are edited | 5,000 sources | 5 |
+| Two inputs keep disagreeing, while two others follow the edits of another source | 10,000 ticks | 7 |
+| One path lags far behind another, over a run that's twice as long | 100,000 edits behind | 11 |
