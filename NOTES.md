@@ -2,21 +2,7 @@
 
 ## Open questions about the spec
 
-- **Must a cell keep up while edits go on?** The spec only promises the right values once edits
-  stop, and that's what is built. If two inputs keep seeing different mixes of edits (one is always
-  ahead on `x` and the other on `y`, or two slow cells skip different versions), the cell that
-  reads both keeps its last value until they agree. That takes very little: if `a` and `b` each take
-  2 ticks, `b`'s link is one tick slower, and their source is edited at every tick, `a + b` shows
-  nothing new until the edits stop. Doing better needs slow cells to skip the same versions or none,
-  and for several sources, one order for all edits, and so a coordinator or waiting on sources that
-  haven't changed.
-- **How large a scenario has to be quick?** The spec gives no sizes. README.md lists three shapes that
-  take quadratic time. Curing them needs an index of which inputs share each source, a search that
-  follows it, and another kind of queue.
-- **What survives a crash?** The spec doesn't say. Here a cell saves each value, with the inputs
-  that it came from, before it shows or sends it. Everything else is lost.
-- **Can the network lose messages?** The spec names only delays and crashes. Here messages can be
-  late and out of order, and one is lost only if its worker is down when it arrives.
+None.
 
 ## Rules that must always hold
 
@@ -24,14 +10,22 @@
    would calculate from the source versions that are printed beside it.
 2. A cell whose input values haven't changed passes the news on, and doesn't recalculate.
 3. Once I stop editing, and every worker is up and every message has arrived, each cell shows what
-   a single machine would calculate from my last edits. No crash loses an edit.
+   a single machine would calculate from my last edits. Neither a crash nor watching loses an edit.
 4. A cell never goes back to an older version of a source, even after a crash.
-5. A cell waits only when it has to. It takes the newest inputs that fit together, and when it
-   waits, it names just the inputs that are behind.
+5. A formula cell waits only when it has to. It takes the newest inputs that fit together, and when
+   it waits, it names just the inputs that are behind.
 6. The same scenario and seed always print the same run.
+7. A source never releases a version until every watcher has shown its previous release, unless its
+   patience has run out. Its paced dependents only ever get versions that it has released.
+8. While its worker is up, a source holds no edit back for longer than the patience.
 
 ## Other rules that a user would notice
 
+- Only watched cells have to keep up while edits go on. Any other cell may keep its last value until
+  they stop, if its inputs keep seeing different mixes of edits.
+- A cell saves each value, with the inputs that it came from, before it shows or sends it, and a
+  source saves its last release too. A crash loses everything else, including confirmations.
+- Messages can be late and out of order, and one is lost only if its worker is down when it arrives.
 - Every edit makes a new version, even if it sets the same number.
 - An edit to a source whose worker is down is held, and made in order when the worker restarts. Until
   then the source and its dependents are listed as out of date.
@@ -44,7 +38,22 @@
   means that `slow` has to reflect that version or a later one. A cell that hasn't heard of an edit
   isn't waiting, and only the closing summary says that it's out of date.
 - All cells start at tick 0, before any `at 0` line. Within a tick, the scenario's lines come first,
-  in their order, and then messages and calculations in the order that they were set off.
+  in their order, and then messages, calculations and ends of patience in the order that they were
+  set off. Patience starts after the messages of the edit or restart that starts it.
+- A watched cell sends its notices, and then `seen` to each source whose version is new on its label,
+  in the label's order. When it's restored, it confirms every source before it asks for resends. If
+  it has a value, it answers `please confirm`, to that source alone.
+- A confirmation counts only if it's of the last release. Version 0 is a release, and needs
+  confirming like any other.
+- Patience starts when holding back starts, and afresh at a restart. Further edits don't extend it.
+  Once a release or a crash has canceled it, it doesn't lengthen the run. With `patience 0`, an edit
+  is held back until later in the same tick.
+- A restarted source shows its newest version, sends each dependent what it may have, and then sends
+  each watcher `please confirm`. Edits that were held for its worker come after that.
+- A source that's holding back waits for its unconfirmed watchers, in the order that they're
+  declared. If it's down at the end, its closing line waits for all its watchers.
+- Watching a source or an unknown name, watching a cell twice, or giving `patience` twice is a
+  mistake in the scenario. `patience` with no `watch` does nothing.
 - Crashing a worker that's down, or restarting one that's up, is a mistake in the scenario.
 - If two `delay` lines with no `at` set the same thing, the later line wins.
 - A line ends at LF or CR LF. A CR alone doesn't end a line, or its comment.
