@@ -20,11 +20,18 @@ pub type Command =
 
 pub data Scheduled { time: Ticks, command: Command, line: Int }
 
+const default_patience = 1000
+
 pub type Scenario {
   pub readonly notebook: Notebook,
   pub readonly first_delays: List<DelayChange>,
   pub readonly schedule: List<Scheduled>,  // By time, and then by line.
+  pub readonly watched: Set<CellId> = Set(),
+  given_patience: Ticks? = none,
 }
+
+// The longest that a source holds an edit back for its watchers.
+pub fn Scenario.patience(self) -> Ticks { @given_patience else default_patience }
 
 // In the order that they're made.
 pub spec fn Scenario.edits(self) -> [Edit] {
@@ -102,8 +109,8 @@ fn read_notebook(lines: [Str]) -> Notebook {
       input.expect_end()
       declarations.push(declaration)
       line_of_cell.push(line)
-    } else if not eat_keyword(edit input, "delay") and not eat_keyword(edit input, "at") {
-      fail input.error("expected source, cell, delay or at")
+    } else if not ["watch", "patience", "delay", "at"].any(word => eat_keyword(edit input, word)) {
+      fail input.error("expected source, cell, watch, patience, delay or at")
     }
   })
 
@@ -115,11 +122,30 @@ fn read_notebook(lines: [Str]) -> Notebook {
 fn Scenario.read_statement(edit self, line: Int, edit input: scan.Scanner) {
   if eat_keyword(edit input, "delay") {
     @first_delays.push(read_delay_change(@notebook, edit input))
+  } else if eat_keyword(edit input, "watch") {
+    @read_watch(edit input)
+  } else if eat_keyword(edit input, "patience") {
+    if @given_patience is not none {
+      fail error_at_name(input, "patience", "patience is given twice")
+    }
+
+    @given_patience = read_ticks(edit input)
   } else {
     input.expect_token("at")
     time = read_ticks(edit input)
     @schedule.push(Scheduled { time, command: read_command(@notebook, edit input), line })
   }
+}
+
+fn Scenario.read_watch(edit self, edit input: scan.Scanner) {
+  name = expect_name(edit input)
+  cell = cell_named(@notebook, name, input)
+  if @notebook.cells[cell].content is :source(_) {
+    fail error_at_name(input, name, "{name} is a source, and only a formula can be watched")
+  }
+
+  if @watched.has(cell) { fail error_at_name(input, name, "{name} is watched twice") }
+  @watched.add(cell)
 }
 
 fn read_command(notebook: Notebook, edit input: scan.Scanner) -> Command {
@@ -155,12 +181,16 @@ fn read_delay_change(notebook: Notebook, edit input: scan.Scanner) -> DelayChang
 
 fn read_source(notebook: Notebook, edit input: scan.Scanner) -> CellId {
   name = expect_name(edit input)
-  cell = notebook.find_cell(name) else fail error_at_name(input, name, "no cell is named {name}")
+  cell = cell_named(notebook, name, input)
   if notebook.cells[cell].content is not :source(_) {
     fail error_at_name(input, name, "{name} has a formula, and only a source can be set")
   }
 
   cell
+}
+
+fn cell_named(notebook: Notebook, name: Str, input: scan.Scanner) -> CellId {
+  notebook.find_cell(name) else fail error_at_name(input, name, "no cell is named {name}")
 }
 
 fn read_worker(notebook: Notebook, edit input: scan.Scanner) -> WorkerId {

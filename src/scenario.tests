@@ -23,6 +23,13 @@ test "lines can come in any order, and commands at one time keep theirs" {
   ]
 }
 
+test "watch and patience can come before the cells, and can be names too" {
+  scenario = parse("watch patience\npatience 0\nsource watch = 1\ncell patience = watch")
+  expect scenario.watched == Set.of([1]) and scenario.patience() == 0
+}
+
+expect parse("source x = 1").patience() == 1000
+
 test "a file from Windows is read" {
   expect parse("\u{feff}source x = 1\r\nat 1 set x = 2\r\n").schedule.size == 1
 }
@@ -34,7 +41,7 @@ fn mistake_in(line: Str) -> Text {
 }
 
 test mistake_in {
-  "sauce z = 1"                  => "line 3, column 1: expected source, cell, delay or at"
+  "sauce z = 1"                  => "line 3, column 1: expected source, cell, watch, patience, delay or at"
   "source 2z = 1"                => "line 3, column 8: expected a name"
   "source z = x"                 => "line 3, column 12: expected a whole number"
   "source z = 1 takes 2"         => "line 3, column 14: expected the end"
@@ -53,4 +60,13 @@ test mistake_in {
   "at 1 set x = 2 + 2"           => "line 3, column 16: expected the end"
   "delay x -> y 1"               => "line 3, column 7: no worker is named x"
   "delay here -> y 3..2"         => "line 3, column 21: the shorter delay has to come first"
+  "watch x"                      => "line 3, column 7: x is a source, and only a formula can be watched"
+  "watch w"                      => "line 3, column 7: no cell is named w"
+  "watch y\nwatch y"             => "line 4, column 7: y is watched twice"
+  "watch"                        => "line 3, column 6: expected a name"
+  "watch y y"                    => "line 3, column 9: expected the end"
+  "at 1 watch y"                 => "line 3, column 6: expected set, delay, crash or restart"
+  "patience 5\npatience 5"       => "line 4, column 1: patience is given twice"
+  "patience -1"                  => "line 3, column 10: expected 0 to 2^56 ticks"
+  "patience 1..2"                => "line 3, column 11: expected the end"
 }
