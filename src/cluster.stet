@@ -10,6 +10,7 @@ import ./single_machine {
   are_followed_by, is_latest, history, is_right, one_more_edit, result_is_right, source_is_right,
   stays_right,
 }
+import ./watching { Watching }
 
 pub data Envelope { from: CellId, to: CellId, message: Message }
 
@@ -39,12 +40,12 @@ pub type Cluster {
     }
   }
 
-pub fn Cluster.new(notebook: Notebook) -> Cluster {
+pub fn Cluster.new(notebook: Notebook, watching: Watching) -> Cluster {
   claim identical(result.notebook, notebook) and result.edits.size == 0
   claim every cell: CellId { not result.ledger.down.has(cell) }
   claim every task in result.ledger.tasks { task is :start(cell) and cell < notebook.cells.size }
 
-  nodes = List.filled_by(notebook.cells.size, id => Node(id, notebook.cells[id]))
+  nodes = List.filled_by(notebook.cells.size, id => Node(id, notebook.cells[id], watching))
   spec ledger = Ledger { tasks: nodes.map(node => Task.start(node.id)), down: SpecSet<CellId>() }
 
   Cluster { nodes, notebook: proof_only(notebook), ledger: proof_only(ledger) }

@@ -95,3 +95,42 @@ test "a cell whose input never had a value says so at the end" with scenarios {
       """)
   })
 }
+
+// The lines of a run with `--messages` that contain any of the words.
+fn lines_with(words: [Str], input: Str) -> Text {
+  lines = run_command("--messages", input: input).stdout.lines().map(line => copy line.trim())
+  lines.filter(line => words.any(word => line.contains(word))).join("\n")
+}
+
+test "a watched cell confirms what's new after its notices, and everything when restored"
+    with scenarios {
+  input = """
+    source x = 1
+    source y = 2
+    cell chart = y + x
+    cell caption = chart
+    watch chart
+    at 10 set y = 2
+    at 20 crash chart
+    at 30 restart chart
+    """
+
+  with_tool(() => {
+    expect lines_with(["chart =", "chart ->"], input) == """
+      1  chart = 3 [x@0 y@0] calculated
+      1  chart -> caption: 3 [x@0 y@0], due at 2
+      1  chart -> x: seen [x@0], due at 2
+      1  chart -> y: seen [y@0], due at 2
+      11  chart = 3 [x@0 y@1] unchanged
+      11  chart -> caption: 3 [x@0 y@1], due at 12
+      11  chart -> y: seen [y@1], due at 12
+      30  chart = 3 [x@0 y@1] restored
+      30  chart -> caption: 3 [x@0 y@1], due at 31
+      30  chart -> x: seen [x@0], due at 31
+      30  chart -> y: seen [y@1], due at 31
+      30  chart -> y: please resend, due at 31
+      30  chart -> x: please resend, due at 31
+      chart = 3 [x@0 y@1] up to date
+      """
+  })
+}

@@ -4,10 +4,12 @@ import ./cell { Cell, Outcome, is_result_of }
 import ./inbox { Need, hears_more }
 import ./notebook { Definition }
 import ./notice { CellId, Notice, Version, no_newer_is_transitive }
+import ./watching { Watching }
 
 pub type Message =
   | notice(Notice)
-  | resend  // The sender has restarted, and asks for this input's latest notice.
+  | resend         // The sender has restarted, and asks for this input's latest notice.
+  | seen(Version)  // The sender is watched, and has shown this version of the source that gets it.
 
 // Why a value is being shown.
 pub type Cause = initial | edited | calculated | unchanged | restored
@@ -25,6 +27,7 @@ pub type Node {
   pub readonly id: CellId,
   pub readonly inputs: List<CellId>,
   pub readonly dependents: List<CellId>,
+  is_watched: Bool,
   positions: Map<CellId, Size>,  // Of each input.
   role: Role,
 }
@@ -37,7 +40,7 @@ pub type Node {
   claim every method except [receive] { @keeps_no_more_than(old self) }
   claim every method except [crash] { @has_heard_as_much_as(old self) }
 
-pub fn Node.new(id: CellId, definition: Definition) -> Node {
+pub fn Node.new(id: CellId, definition: Definition, watching: Watching) -> Node {
   claim result.is_built_from(id, definition) and not result.is_calculating()
   claim if definition.content is :source(number) {
     result.source() == Source { number, version: 0 }
@@ -54,7 +57,14 @@ pub fn Node.new(id: CellId, definition: Definition) -> Node {
 
   var positions = Map<CellId, Size>()
   for position, input in definition.inputs { positions[input] = position }
-  Node { id, inputs: definition.inputs, dependents: definition.dependents, positions, role }
+  Node {
+    id,
+    inputs: definition.inputs,
+    dependents: definition.dependents,
+    is_watched: watching.is_watched(id),
+    positions,
+    role,
+  }
 }
 
 // None until a formula has been calculated for the first time.
@@ -104,7 +114,12 @@ pub fn Node.restart(edit self) -> List<Action> {
   claim @shown() is none or @announces(result)
   claim every input in @inputs { sends(result, input, :resend) }
 
-  var actions = if @shown() is some(notice) { @announce(notice, :restored) } else { [] }
+  var actions = if @shown() is some(notice) {
+    @announce(notice, :restored) + @confirmations(notice, none)
+  } else {
+    []
+  }
+
   for input in @inputs { actions.push(:send(input, :resend)) }
   actions + @advance()
 }
@@ -163,6 +178,7 @@ pub fn Node.receive(edit self, from: CellId, message: Message) -> List<Action> {
     }
     // With nothing to show yet there's no reply, since the first value will be sent anyway.
     :resend => if @shown() is some(notice) { [:send(from, :notice(notice))] } else { [] }
+    :seen(_) => []
   }
 }
 
@@ -174,10 +190,11 @@ pub fn Node.finish_calculation(edit self) -> List<Action> {
     if tells(result, notice) { @shows(notice) or (old self).would_calculate(notice) }
   }
 
+  earlier = @shown()
   :formula(cell) = edit @role else panic("a source doesn't calculate")
   notice = cell.finish_calculation()
   spec finished = self
-  first = @announce(notice, :calculated)
+  first = @announce(notice, :calculated) + @confirmations(notice, earlier)
   prove finished.reports(old self, first)
     and finished.announces(first)
     and finished.is_all_that_is_told(first)
@@ -190,11 +207,12 @@ fn Node.advance(edit self) -> List<Action> {
   claim @moves_on((old self).is_calculating(), result)
   claim @reports(old self, result) and @is_all_that_is_told(result)
 
+  earlier = @shown()
   :formula(cell) = edit @role else return []
   match cell.advance() {
     :idle => []
     :started_calculation => [:calculate]
-    :unchanged(notice) => @announce(notice, :unchanged)
+    :unchanged(notice) => @announce(notice, :unchanged) + @confirmations(notice, earlier)
   }
 }
 
@@ -210,6 +228,13 @@ fn Node.announce(self, notice: Notice, cause: Cause) -> List<Action> {
   var actions: List<Action> = [:show(notice, cause)]
   for dependent in @dependents { actions.push(:send(dependent, :notice(notice))) }
   actions
+}
+
+// A watched cell confirms each version that wasn't on its earlier label.
+fn Node.confirmations(self, notice: Notice, earlier: Notice?) -> List<Action> {
+  if not @is_watched { return [] }
+  news = notice.versions.filter((source, version) => earlier?.versions.get(source) != version)
+  news.keys().sorted().map(source => Action.send(source, :seen(news[source])))
 }
 
 fn Source.notice(self, id: CellId) -> Notice {

@@ -22,6 +22,7 @@ fn Happening.key(self) -> Text {
   match self {
     :delivery(from, to, :notice(notice)) => "{from}>{to} {notice.versions.value}"
     :delivery(from, to, :resend) => "{from}>{to}"
+    :delivery(from, to, :seen(version)) => "{from}>{to} seen {version}"
     :calculation(cell) => "{cell}"
     :restart(cell) => "restart {cell}"
   }
@@ -115,9 +116,10 @@ fn World.key(self) -> Text {
 
 // Returns the number of different states that it reached.
 fn explore(trial: Trial) -> Int {
-  cells = notebook_of(trial.lines.map(line => line[..])).cells
+  notebook = notebook_of(trial.lines.map(line => line[..]))
+  (cells, watching) = (notebook.cells, Watching(notebook, Set()))
   var first = World {
-    nodes: List.filled_by(cells.size, id => Node(id, cells[id])),
+    nodes: List.filled_by(cells.size, id => Node(id, cells[id], watching)),
     edits_made: List.filled(trial.histories.size, 0),
   }
 

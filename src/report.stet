@@ -1,9 +1,8 @@
 // Puts a simulation into words.
 import ./cluster { Envelope }
 import ./inbox { Need }
-import ./node { Message }
 import ./notebook { Notebook }
-import ./notice { CellId, Notice, Versions }
+import ./notice { CellId, Notice, Version, Versions }
 import ./simulation { Entry, Simulation, Time, settles_as_one_machine_would }
 
 // Runs the simulation until nothing is left to happen, or up to and including the tick `until`.
@@ -88,13 +87,14 @@ fn cell_summary(simulation: Simulation, cell: CellId) -> Text {
 
 fn envelope_text(notebook: Notebook, envelope: Envelope) -> Text {
   route = "{notebook.name_of(envelope.from)} -> {notebook.name_of(envelope.to)}"
-  "{route}: {message_text(notebook, envelope.message)}"
+  "{route}: {message_text(notebook, envelope)}"
 }
 
-fn message_text(notebook: Notebook, message: Message) -> Text {
-  match message {
+fn message_text(notebook: Notebook, envelope: Envelope) -> Text {
+  match envelope.message {
     :notice(notice) => notice_text(notebook, notice)
     :resend => "please resend"
+    :seen(version) => "seen {version_text(notebook, envelope.to, version)}"
   }
 }
 
@@ -118,4 +118,8 @@ fn notice_text(notebook: Notebook, notice: Notice) -> Text {
 fn versions_text(notebook: Notebook, versions: Versions) -> Text {
   parts = versions.keys().sorted().map(source => "{notebook.name_of(source)}@{versions[source]}")
   "[{parts.join(" ")}]"
+}
+
+fn version_text(notebook: Notebook, source: CellId, version: Version) -> Text {
+  versions_text(notebook, Map.of_pairs([(source, version)]))
 }

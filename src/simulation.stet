@@ -11,6 +11,7 @@ import ./scenario { Command, Link, Scenario, edits_of }
 import ./single_machine {
   are_followed_by, history, is_final, is_latest, is_right, numbers_set, one_more_edit, stays_right,
 }
+import ./watching { Watching }
 
 // Wider than Ticks, so that a long chain of the longest delays can't overflow it.
 pub type Time = i128
@@ -85,7 +86,7 @@ pub fn Simulation.new(scenario: Scenario, seed: Int) -> Simulation {
   cells = scenario.notebook.cells
   var simulation = Simulation {
     notebook: scenario.notebook,
-    cluster: Cluster(scenario.notebook),
+    cluster: Cluster(scenario.notebook, Watching(scenario.notebook, scenario.watched)),
     machines: List.filled(scenario.notebook.workers.size, Machine {}),
     network: Network(seed),
     edit_counts: List.filled(cells.size, 0),

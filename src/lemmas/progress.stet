@@ -117,6 +117,7 @@ spec fn does_its_part(
         :resend => if node.shown() is some(notice) {
           sends(actions, envelope.from, :notice(notice))
         }
+        :seen(_) => true
       }
       some(:calculation(_)) | none => true
     }
