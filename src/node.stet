@@ -4,12 +4,14 @@ import ./cell { Cell, Outcome, is_result_of }
 import ./inbox { Need, hears_more }
 import ./notebook { Definition }
 import ./notice { CellId, Notice, Version, no_newer_is_transitive }
+import ./source { Revision, Source }
 import ./watching { Watching }
 
 pub type Message =
   | notice(Notice)
-  | resend         // The sender has restarted, and asks for this input's latest notice.
+  | resend  // The sender has restarted, and asks for this input's latest notice.
   | seen(Version)  // The sender is watched, and has shown this version of the source that gets it.
+  | confirm  // The sender is a source that has restarted, and asks what this watcher has seen.
 
 // Why a value is being shown.
 pub type Cause = initial | edited | calculated | unchanged | restored
@@ -17,10 +19,9 @@ pub type Cause = initial | edited | calculated | unchanged | restored
 pub type Action =
   | show(Notice, Cause)
   | send(to: CellId, Message)
-  | calculate  // Call `finish_calculation` when the calculation's time is up.
+  | calculate         // Call `finish_calculation` when the calculation's time is up.
+  | release(Version)  // Report that a source has stopped holding back.
 
-// An edit is saved before anyone is told, so all of this survives a crash.
-pub data Source { number: Int, version: Version }
 type Role = source(Source) | formula(Cell)
 
 pub type Node {
@@ -35,7 +36,7 @@ pub type Node {
   claim every method { @is_same_cell_as(old self) }
   claim every method { @is_no_older_than(old self) }
   // Only an edit changes a source, so no crash loses one.
-  claim every method except [set] { identical(@source(), (old self).source()) }
+  claim every method except [set] { identical(@source()?.newest, (old self).source()?.newest) }
   // Only a message gives a node a notice, and only a crash makes it forget one.
   claim every method except [receive] { @keeps_no_more_than(old self) }
   claim every method except [crash] { @has_heard_as_much_as(old self) }
@@ -43,7 +44,7 @@ pub type Node {
 pub fn Node.new(id: CellId, definition: Definition, watching: Watching) -> Node {
   claim result.is_built_from(id, definition) and not result.is_calculating()
   claim if definition.content is :source(number) {
-    result.source() == Source { number, version: 0 }
+    result.source()?.newest == Revision { number, version: 0 }
   } else {
     result.shown() is none
   }
@@ -51,7 +52,7 @@ pub fn Node.new(id: CellId, definition: Definition, watching: Watching) -> Node 
   claim every from: CellId, notice: Notice { not result.keeps(from, notice) }
 
   role: Role = match definition.content {
-    :source(initial) => :source(Source { number: initial, version: 0 })
+    :source(initial) => :source(Source(id, initial, definition.dependents, watching))
     :formula(formula, _) => :formula(Cell(formula))
   }
 
@@ -70,10 +71,22 @@ pub fn Node.new(id: CellId, definition: Definition, watching: Watching) -> Node 
 // None until a formula has been calculated for the first time.
 pub fn Node.shown(self) -> Notice? {
   match @role {
-    :source(source) => source.notice(@id)
+    :source(source) => source.newest.notice(@id)
     :formula(cell) => cell.shown?.notice
   }
 }
+
+// The newest notice that the dependent may have.
+pub fn Node.notice_for(self, dependent: CellId) -> Notice? { @release_for(dependent) else @shown() }
+
+// The last release, if a newer version is being held back from the dependent.
+fn Node.release_for(self, dependent: CellId) -> Notice? {
+  :source(source) = @role else return none
+  if not source.is_holding_back() or not source.paced.has(dependent) { return none }
+  source.released.notice(@id)
+}
+
+pub fn Node.version_shown(self, source: CellId) -> Version? { (try @shown()).versions.get(source) }
 
 pub fn Node.needs(self) -> List<Need> {
   claim if @cell() is some(cell) { cell.inbox.needs_exactly(result) } else { result.is_empty() }
@@ -90,19 +103,22 @@ pub fn Node.start(edit self) -> List<Action> {
   claim @reports(old self, result) and @is_all_that_is_told(result)
   claim @shown() is none or @cell() is not none or @announces(result)
 
-  if @role is :source(source) { @announce(source.notice(@id), :initial) } else { @advance() }
+  if @role is :source(source) { @announce(source.newest.notice(@id), :initial) } else { @advance() }
 }
 
 // The node gets no more events until `restart`, and its calculation never finishes.
 pub fn Node.crash(edit self) {
   claim identical(@shown(), (old self).shown()) and not @is_calculating()
 
-  if edit @role is :formula(cell) { cell.crash() }
+  match edit @role {
+    :source(source) => source.crash()
+    :formula(cell) => cell.crash()
+  }
 }
 
 // The node may have missed notices, so it asks for them again. It may have missed a dependent's
 // request too, so it repeats its own. Whichever end of a link restarts last thus repairs that link,
-// and no timer is needed.
+// and no timer is needed. Confirmations are repaired in the same way.
 pub fn Node.restart(edit self) -> List<Action> {
   claim @moves_on((old self).is_calculating(), result)
   claim @reports(old self, result)
@@ -121,22 +137,25 @@ pub fn Node.restart(edit self) -> List<Action> {
   }
 
   for input in @inputs { actions.push(:send(input, :resend)) }
+  if @role is :source(source) { actions += send_to_each(source.watchers, :confirm) }
+
   actions + @advance()
 }
 
-// An edit makes a new version even if the number is the same, so that version n is the nth edit.
 pub fn Node.set(edit self, number: Int) -> List<Action> {
   claim @moves_on((old self).is_calculating(), result)
   claim @reports(old self, result) and @is_all_that_is_told(result)
   claim @announces(result)
   claim (old self).source() is some(was)
     and @source() is some(now)
-    and now.number == number
-    and now.version == was.version + 1
+    and now.newest.number == number
+    and now.newest.version == was.newest.version + 1
 
   :source(source) = edit @role else panic("only a source can be edited")
-  source = Source { number, version: source.version + 1 }
-  @announce(source.notice(@id), :edited)
+  source.set(number)
+  notice = source.newest.notice(@id)
+  if not source.is_holding_back() { return @announce(notice, :edited) }
+  [Action.show(notice, :edited)] + send_to_each(source.unpaced, :notice(notice))
 }
 
 pub fn Node.receive(edit self, from: CellId, message: Message) -> List<Action> {
@@ -177,8 +196,16 @@ pub fn Node.receive(edit self, from: CellId, message: Message) -> List<Action> {
       @advance()
     }
     // With nothing to show yet there's no reply, since the first value will be sent anyway.
-    :resend => if @shown() is some(notice) { [:send(from, :notice(notice))] } else { [] }
-    :seen(_) => []
+    :resend => if @notice_for(from) is some(notice) { [:send(from, :notice(notice))] } else { [] }
+    :confirm => if @version_shown(from) is some(version) {
+      [:send(from, :seen(version))]
+    } else {
+      []
+    }
+    :seen(version) => {
+      :source(source) = edit @role else panic("only a source gets confirmations")
+      if source.confirm(from, version) { announce_release(@id, source) } else { [] }
+    }
   }
 }
 
@@ -221,13 +248,27 @@ fn Node.advance(edit self) -> List<Action> {
 fn Node.announce(self, notice: Notice, cause: Cause) -> List<Action> {
   claim identical(
     result,
-    [Action.show(notice, cause)]
-      + @dependents.map(dependent => Action.send(dependent, :notice(notice))),
+    [Action.show(notice, cause)] + @dependents.map(
+      dependent => Action.send(dependent, :notice(@release_for(dependent) else notice))
+    ),
   )
 
   var actions: List<Action> = [:show(notice, cause)]
-  for dependent in @dependents { actions.push(:send(dependent, :notice(notice))) }
+  for dependent in @dependents {
+    actions.push(:send(dependent, :notice(@release_for(dependent) else notice)))
+  }
+
   actions
+}
+
+// The other dependents have had this version since it was made.
+fn announce_release(id: CellId, source: Source) -> List<Action> {
+  [Action.release(source.released.version)]
+    + send_to_each(source.paced.keys(), :notice(source.released.notice(id)))
+}
+
+fn send_to_each(cells: [CellId], message: Message) -> List<Action> {
+  cells.map(cell => Action.send(cell, message))
 }
 
 // A watched cell confirms each version that wasn't on its earlier label.
@@ -235,10 +276,6 @@ fn Node.confirmations(self, notice: Notice, earlier: Notice?) -> List<Action> {
   if not @is_watched { return [] }
   news = notice.versions.filter((source, version) => earlier?.versions.get(source) != version)
   news.keys().sorted().map(source => Action.send(source, :seen(news[source])))
-}
-
-fn Source.notice(self, id: CellId) -> Notice {
-  Notice { value: :number(@number), versions: Frozen.of(Map.of_pairs([(id, @version)])) }
 }
 
 // The rest of this file defines the terms that the claims use.

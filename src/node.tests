@@ -16,6 +16,7 @@ type Trial {
   histories: List<List<Int>>,              // Each source's number at each version.
   single_machine: fn([Int]) -> List<Int>,  // From the sources' numbers to every cell's.
   crashes: Size = 0,
+  watched: List<CellId> = [],
 }
 
 fn Happening.key(self) -> Text {
@@ -23,6 +24,7 @@ fn Happening.key(self) -> Text {
     :delivery(from, to, :notice(notice)) => "{from}>{to} {notice.versions.value}"
     :delivery(from, to, :resend) => "{from}>{to}"
     :delivery(from, to, :seen(version)) => "{from}>{to} seen {version}"
+    :delivery(from, to, :confirm) => "{from}>{to} confirm"
     :calculation(cell) => "{cell}"
     :restart(cell) => "restart {cell}"
   }
@@ -33,10 +35,12 @@ fn World.is_down(self, cell: CellId) -> Bool { @pending.has(:restart(cell)) }
 // Carries out a node's actions, and checks each value that it shows.
 fn World.act(edit self, trial: Trial, id: CellId, event: fn(edit Node) -> List<Action>) {
   var before = @nodes[id].shown()
+  released_before = @last_release(id)
   for action in event(edit @nodes[id]) {
     match action {
       :send(to, message) => @pending.push(:delivery(id, to, message))
       :calculate => @pending.push(:calculation(id))
+      :release(_) => {}
       :show(notice, _) => {
         numbers = List.filled_by(trial.histories.size, source => {
           trial.histories[source][notice.versions.get(source) else 0]
@@ -52,7 +56,18 @@ fn World.act(edit self, trial: Trial, id: CellId, event: fn(edit Node) -> List<A
     }
   }
 
+  @expect_paced(trial, id, released_before)
   @pending.sort_by(happening => happening.key())
+}
+
+fn World.last_release(self, id: CellId) -> Version? {
+  if @nodes[id].role is :source(source) { source.released.version } else { none }
+}
+
+// In these trials, each watched cell depends on every source.
+fn World.expect_paced(self, trial: Trial, id: CellId, released_before: Version?) {
+  if @last_release(id) == released_before { return }
+  for watcher in trial.watched { expect @nodes[watcher].version_shown(id) == released_before }
 }
 
 fn World.successors(self, trial: Trial) -> List<World> {
@@ -117,7 +132,7 @@ fn World.key(self) -> Text {
 // Returns the number of different states that it reached.
 fn explore(trial: Trial) -> Int {
   notebook = notebook_of(trial.lines.map(line => line[..]))
-  (cells, watching) = (notebook.cells, Watching(notebook, Set()))
+  (cells, watching) = (notebook.cells, Watching(notebook, Set.of(trial.watched)))
   var first = World {
     nodes: List.filled_by(cells.size, id => Node(id, cells[id], watching)),
     edits_made: List.filled(trial.histories.size, 0),
@@ -182,4 +197,22 @@ test "two sources that reach two cells in different orders never mix" {
   ]
 
   expect explore(Trial { lines, histories: [[5, 11], [2, 3]], single_machine: crossing }) > 100
+}
+
+test "a watched diamond is shown each release, whichever node crashes" {
+  trial = Trial {
+    lines: diamond_lines,
+    histories: [[1, 2, 30]],
+    single_machine: diamond,
+    crashes: 1,
+    watched: [3],
+  }
+
+  expect explore(trial) > 100
+}
+
+test "confirmations recover when both a source and its watcher crash" {
+  lines: List<Text> = ["source x = 1", "cell y = x * 2"]
+  trial = Trial { lines, histories: [[1, 2, 3]], single_machine: doubled, crashes: 2, watched: [1] }
+  expect explore(trial) > 100
 }

@@ -53,6 +53,8 @@ fn describe(notebook: Notebook, entry: Entry) -> Text {
       "{notebook.name_of(cell)} = {notice_text(notebook, notice)} {cause.name}"
     :calculating(cell, until) => "{notebook.name_of(cell)} calculates until {until}"
     :waiting(cell, needs) => "{notebook.name_of(cell)} {needs_text(notebook, cell, needs)}"
+    :released(source, version) =>
+      "{notebook.name_of(source)} releases {version_text(notebook, source, version)}"
     :sent(envelope, arrival) => "{envelope_text(notebook, envelope)}, due at {arrival}"
     :lost(envelope) => "{envelope_text(notebook, envelope)}, lost"
     :held(change) =>
@@ -95,6 +97,7 @@ fn message_text(notebook: Notebook, envelope: Envelope) -> Text {
     :notice(notice) => notice_text(notebook, notice)
     :resend => "please resend"
     :seen(version) => "seen {version_text(notebook, envelope.to, version)}"
+    :confirm => "please confirm"
   }
 }
 

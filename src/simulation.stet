@@ -6,7 +6,7 @@ import ./inbox { Need }
 import ./network { Network }
 import ./node { Action, Cause }
 import ./notebook { Edit, Notebook, WorkerId }
-import ./notice { CellId, Notice }
+import ./notice { CellId, Notice, Version }
 import ./scenario { Command, Link, Scenario, edits_of }
 import ./single_machine {
   are_followed_by, history, is_final, is_latest, is_right, numbers_set, one_more_edit, stays_right,
@@ -21,6 +21,7 @@ pub type Entry =
   | shown(CellId, Notice, Cause)
   | calculating(CellId, until: Time)
   | waiting(CellId, List<Need>)
+  | released(CellId, Version)
   | sent(Envelope, arrival: Time)
   | lost(Envelope)
   | held(Edit)
@@ -362,6 +363,7 @@ fn Simulation.perform(edit self, cell: CellId, actions: [Action]) {
       :show(notice, cause) => @entries.push(:shown(cell, notice, cause))
       :send(to, message) => @send(Envelope { from: cell, to, message })
       :calculate => @start_calculation(cell)
+      :release(version) => @entries.push(:released(cell, version))
     }
   }
 }

@@ -77,3 +77,19 @@ test "a wait is reported when it changes, and again after a restart" {
 
   expect times == [0, 9]
 }
+
+test "a watched cell's source sends only its newest version, once the last has been shown" {
+  text = """
+    source x = 0
+    cell chart = x
+    cell label = x
+    watch chart
+    delay 5
+    at 20 set x = 1
+    at 21 set x = 2
+    at 22 set x = 3
+    """
+
+  expect timeline(text, "chart") == "0@5 1@25 3@35"
+  expect timeline(text, "label") == "0@5 1@25 2@26 3@27"
+}

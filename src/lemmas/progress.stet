@@ -35,7 +35,7 @@ spec fn Ledger.after(self, done: Task?, cell: CellId, actions: [Action]) -> Ledg
 
 spec fn task_for(cell: CellId, action: Action) -> Task? {
   match action {
-    :show(_, _) => none
+    :show(_, _) | :release(_) => none
     :send(to, message) => Task.arrival(Envelope { from: cell, to, message })
     :calculate => Task.calculation(cell)
   }
@@ -117,7 +117,7 @@ spec fn does_its_part(
         :resend => if node.shown() is some(notice) {
           sends(actions, envelope.from, :notice(notice))
         }
-        :seen(_) => true
+        :seen(_) | :confirm => true
       }
       some(:calculation(_)) | none => true
     }

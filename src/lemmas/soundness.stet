@@ -6,8 +6,8 @@ spec fn is_node_of(notebook: Notebook, edits: [Edit], id: CellId, node: Node) ->
   notebook.cells.get(id) is some(definition)
     and node.is_built_from(id, definition)
     and if node.source() is some(source) {
-      history(notebook, edits, id).size == source.version + 1
-        and history(notebook, edits, id).last() == source.number
+      history(notebook, edits, id).size == source.newest.version + 1
+        and history(notebook, edits, id).last() == source.newest.number
     }
 }
 
@@ -69,8 +69,8 @@ proof fn stays_sound(before: Cluster, edits: [Edit], nodes: [Node], id: CellId, 
       and change.source == id
       and before.nodes[id].source() is some(was)
       and nodes[id].source() is some(now)
-      and now.number == change.number
-      and now.version == was.version + 1)
+      and now.newest.number == change.number
+      and now.newest.version == was.newest.version + 1)
   require every from: CellId, notice: Notice {
     if nodes[id].keeps(from, notice) {
       before.nodes[id].keeps(from, notice) or before.could_send(from, notice)
