@@ -22,7 +22,7 @@ pub type Action =
   | calculate         // Call `finish_calculation` when the calculation's time is up.
   | release(Version)  // Report that a source has stopped holding back.
 
-type Role = source(Source) | formula(Cell)
+pub type Role = source(Source) | formula(Cell)
 
 pub type Node {
   pub readonly id: CellId,
@@ -30,7 +30,7 @@ pub type Node {
   pub readonly dependents: List<CellId>,
   is_watched: Bool,
   positions: Map<CellId, Size>,  // Of each input.
-  role: Role,
+  pub readonly role: Role,
 }
   claim every input, position in @positions { @inputs.get(position) == input }
   claim every method { @is_same_cell_as(old self) }

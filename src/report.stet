@@ -4,6 +4,7 @@ import ./inbox { Need }
 import ./notebook { Notebook }
 import ./notice { CellId, Notice, Version, Versions }
 import ./simulation { Entry, Simulation, Time, settles_as_one_machine_would }
+import ./source { Hold }
 
 // Runs the simulation until nothing is left to happen, or up to and including the tick `until`.
 // It prints a line for each thing that happens, and then one for each cell.
@@ -53,6 +54,7 @@ fn describe(notebook: Notebook, entry: Entry) -> Text {
       "{notebook.name_of(cell)} = {notice_text(notebook, notice)} {cause.name}"
     :calculating(cell, until) => "{notebook.name_of(cell)} calculates until {until}"
     :waiting(cell, needs) => "{notebook.name_of(cell)} {needs_text(notebook, cell, needs)}"
+    :holding_back(source, hold) => "{notebook.name_of(source)} {hold_text(notebook, source, hold)}"
     :released(source, version) =>
       "{notebook.name_of(source)} releases {version_text(notebook, source, version)}"
     :sent(envelope, arrival) => "{envelope_text(notebook, envelope)}, due at {arrival}"
@@ -84,6 +86,10 @@ fn cell_summary(simulation: Simulation, cell: CellId) -> Text {
   if node.is_calculating() { parts.push("calculating") }
   needs = node.needs()
   if not needs.is_empty() { parts.push(needs_text(notebook, cell, needs)) }
+  if node.role is :source(source) and source.hold() is some(hold) {
+    parts.push(hold_text(notebook, cell, hold))
+  }
+
   parts.join("; ")
 }
 
@@ -110,6 +116,12 @@ fn needs_text(notebook: Notebook, cell: CellId, needs: [Need]) -> Text {
     }
   })
 
+  "waits for {wanted.join(", ")}"
+}
+
+fn hold_text(notebook: Notebook, source: CellId, hold: Hold) -> Text {
+  release = version_text(notebook, source, hold.release)
+  wanted = hold.unconfirmed.map(watcher => "{notebook.name_of(watcher)} {release}")
   "waits for {wanted.join(", ")}"
 }
 

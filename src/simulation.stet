@@ -11,6 +11,7 @@ import ./scenario { Command, Link, Scenario, edits_of }
 import ./single_machine {
   are_followed_by, history, is_final, is_latest, is_right, numbers_set, one_more_edit, stays_right,
 }
+import ./source { Hold }
 import ./watching { Watching }
 
 // Wider than Ticks, so that a long chain of the longest delays can't overflow it.
@@ -21,6 +22,7 @@ pub type Entry =
   | shown(CellId, Notice, Cause)
   | calculating(CellId, until: Time)
   | waiting(CellId, List<Need>)
+  | holding_back(CellId, Hold)
   | released(CellId, Version)
   | sent(Envelope, arrival: Time)
   | lost(Envelope)
@@ -55,8 +57,10 @@ pub type Simulation {
   queued_count: Size = 0,
   edit_counts: List<Size>,           // For each cell.
   reported_needs: List<List<Need>>,  // For each cell.
-  touched: Set<CellId> = Set(),      // The cells that have had an event in this tick.
-  entries: List<Entry> = [],         // What has happened in this tick.
+  // For each source that has had a wait: its release, and how many watchers hadn't confirmed that.
+  reported_holds: Map<CellId, (Version, Size)> = Map(),
+  touched: Set<CellId> = Set(),  // The cells that have had an event in this tick.
+  entries: List<Entry> = [],     // What has happened in this tick.
   // All so far, including those that are held.
   pub readonly edits: ProofOnly<List<Edit>> = proof_only([]),
   // The commands that are still in the queue, in order.
@@ -290,6 +294,7 @@ fn Simulation.crash(edit self, worker: WorkerId) {
 
     @cluster.crash(cell)
     @reported_needs[cell] = []
+    _ = @reported_holds.swap_remove(cell)
   }
 }
 
@@ -395,12 +400,22 @@ fn Simulation.new_waits(edit self) -> List<Entry> {
   var waits = List<Entry>()
   for cell in replace(edit @touched, Set()).keys().sorted() {
     if @machine_of(cell).is_down { continue }
+    if @new_hold(cell) is some(hold) { waits.push(:holding_back(cell, hold)) }
     needs = @cluster.nodes[cell].needs()
     if not needs.is_empty() and needs != @reported_needs[cell] { waits.push(:waiting(cell, needs)) }
     @reported_needs[cell] = needs
   }
 
   waits
+}
+
+// Short of a crash, a release's unconfirmed watchers only get fewer. So counting them shows whether
+// the wait has changed, and they needn't be listed at every edit.
+fn Simulation.new_hold(edit self, cell: CellId) -> Hold? {
+  :source(source) = @cluster.nodes[cell].role else return none
+  if not source.is_holding_back() { return none }
+  progress = (source.released.version, Size(source.unconfirmed.size))
+  if @reported_holds.put(cell, progress) == progress { none } else { source.hold() }
 }
 
 pub spec fn Simulation.waits_for(self, id: CellId, needs: [Need]) -> Bool {

@@ -34,6 +34,14 @@ pub fn Source.new(id: CellId, initial: Int, dependents: [CellId], watching: Watc
 
 pub fn Source.is_holding_back(self) -> Bool { @released.version < @newest.version }
 
+// What a source that's holding back waits for: these watchers have yet to confirm that release.
+pub data Hold { release: Version, unconfirmed: List<CellId> }
+
+pub fn Source.hold(self) -> Hold? {
+  if not @is_holding_back() { return none }
+  Hold { release: @released.version, unconfirmed: @unconfirmed.keys().sorted() }
+}
+
 // An edit makes a new version even if the number is the same, so that version n is the nth edit.
 pub fn Source.set(edit self, number: Int) {
   @newest = Revision { number, version: @newest.version + 1 }
