@@ -5,7 +5,7 @@ part lemmas/progress, lemmas/soundness
 import ./cell { Outcome, shows_last_sent }
 import ./node { Action, Message, Node, calculates, sends, tells }
 import ./notebook { Edit, Notebook }
-import ./notice { CellId, Notice, no_newer_is_transitive }
+import ./notice { CellId, Notice, Version, no_newer_is_transitive }
 import ./single_machine {
   are_followed_by, is_latest, history, is_right, one_more_edit, result_is_right, source_is_right,
   stays_right,
@@ -15,7 +15,11 @@ import ./watching { Watching }
 pub data Envelope { from: CellId, to: CellId, message: Message }
 
 // Something that the nodes count on their host to do, at any time and in any order.
-pub type Task = start(CellId) | arrival(Envelope) | calculation(CellId)
+pub type Task =
+  | start(CellId)
+  | arrival(Envelope)
+  | calculation(CellId)
+  | patience(CellId, release: Version)
 
 // The tasks that are owed, and the cells that are down. Only proofs see it.
 pub spec data Ledger { tasks: [Task], down: SpecSet<CellId> }
@@ -71,6 +75,10 @@ pub fn Cluster.finish_calculation(edit self, cell: CellId) -> List<Action> {
   @ledger = proof_only(@ledger.after(Task.calculation(cell), cell, actions))
   proof stays_on_course(old self, @nodes, @ledger, Task.calculation(cell), cell, actions)
   actions
+}
+
+pub fn Cluster.lose_patience(edit self, cell: CellId) -> List<Action> {
+  @nodes[cell].lose_patience()
 }
 
 pub fn Cluster.deliver(edit self, envelope: Envelope) -> List<Action> {
@@ -154,6 +162,7 @@ pub spec fn asks_for(cell: CellId, actions: [Action], task: Task) -> Bool {
     :start(_) => false
     :arrival(envelope) => envelope.from == cell and sends(actions, envelope.to, envelope.message)
     :calculation(id) => id == cell and calculates(actions)
+    :patience(id, release) => id == cell and actions.has(:start_patience(release))
   }
 }
 

@@ -356,3 +356,127 @@ test "a restarted watcher is resent only what has been released" with scenarios 
     expect run_command("--messages", input: input) == CommandResult { stdout: output }
   })
 }
+
+test "patience runs out for a watcher that's down, and further edits don't extend it"
+    with scenarios {
+  input = """
+    source x = 1
+    cell p = x + 1
+    cell q = x + 2
+    watch p
+    watch q
+    patience 10
+    at 5 crash p
+    at 6 set x = 2
+    at 7 set x = 3
+    at 12 set x = 4
+    at 20 set x = 5
+    at 24 restart p
+    """
+
+  output = """
+        0  x = 1 [x@0] initial
+        0  p waits for x [any value]
+        0  q waits for x [any value]
+        1  p = 2 [x@0] calculated
+        1  q = 3 [x@0] calculated
+        5  worker p crashes
+        6  x = 2 [x@1] edited
+        7  x = 3 [x@2] edited
+        7  x -> p: 2 [x@1], lost
+        7  q = 4 [x@1] calculated
+        7  x waits for p [x@1], q [x@1]
+        8  x waits for p [x@1]
+       12  x = 4 [x@3] edited
+       17  x releases [x@3] without p
+       18  x -> p: 4 [x@3], lost
+       18  q = 6 [x@3] calculated
+       20  x = 5 [x@4] edited
+       20  x waits for p [x@3]
+       24  worker p restarts
+       24  p = 2 [x@0] restored
+       26  p = 5 [x@3] calculated
+       27  x releases [x@4]
+       28  p = 6 [x@4] calculated
+       28  q = 7 [x@4] calculated
+
+    Nothing more happens after tick 29:
+      x = 5 [x@4] up to date
+      p = 6 [x@4] up to date
+      q = 7 [x@4] up to date
+
+    """
+
+  with_tool(() => {
+    expect run_command("", input: input) == CommandResult { stdout: output }
+  })
+}
+
+test "patience is 1000 ticks by default, and the new keywords can be names" with scenarios {
+  input = """
+    source watch = 1
+    cell patience = watch + 1
+    watch patience
+    at 0 crash patience
+    at 3 set watch = 2
+    """
+
+  output = """
+        0  watch = 1 [watch@0] initial
+        0  worker patience crashes
+        1  watch -> patience: 1 [watch@0], lost
+        3  watch = 2 [watch@1] edited
+        3  watch waits for patience [watch@0]
+     1003  watch releases [watch@1] without patience
+     1004  watch -> patience: 2 [watch@1], lost
+
+    Nothing more happens after tick 1004:
+      watch = 2 [watch@1] up to date
+      patience has no value; worker patience is down; waits for watch [any value]
+
+    """
+
+  with_tool(() => {
+    expect run_command("", input: input) == CommandResult { stdout: output }
+  })
+}
+
+test "patience ends in its turn within a tick, like a calculation begun when it started"
+    with scenarios {
+  input = """
+    source x = 0
+    source y = 0
+    cell map = x + y takes 50
+    cell chart = x takes 50
+    cell label = x takes 1
+    watch chart
+    watch map
+    patience 3
+    delay x -> label 3
+    at 10 set x = 1
+    at 10 set y = 1
+    at 13 set x = 2
+    """
+
+  with_tool(() => {
+    expect lines_with(["13  x =", "13  label", "releases"], input) == """
+      13  x = 2 [x@2] edited
+      13  label calculates until 14
+      13  x releases [x@2] without map, chart
+      13  y releases [y@1] without map
+      """
+  })
+}
+
+test "a source that's down while holding back waits for all its watchers at the end"
+    with scenarios {
+  input =
+    "source x = 0\ncell p = x\ncell q = x takes 20\nwatch p\nwatch q\nat 5 set x = 1\nat 6 crash x"
+  with_tool(() => {
+    expect run_command("", input: input).stdout.contains("""
+      Nothing more happens after tick 22:
+        x = 1 [x@1] up to date; worker x is down; waits for p [x@0], q [x@0]
+
+      """)
+  })
+}

@@ -19,8 +19,10 @@ pub type Cause = initial | edited | calculated | unchanged | restored
 pub type Action =
   | show(Notice, Cause)
   | send(to: CellId, Message)
-  | calculate         // Call `finish_calculation` when the calculation's time is up.
-  | release(Version)  // Report that a source has stopped holding back.
+  | calculate  // Call `finish_calculation` when the calculation's time is up.
+  // Call `lose_patience` when the patience is up, if that's still the source's last release.
+  | start_patience(release: Version)
+  | release(Version, without: List<CellId>)  // Report that a source has stopped holding back.
 
 pub type Role = source(Source) | formula(Cell)
 
@@ -88,6 +90,10 @@ fn Node.release_for(self, dependent: CellId) -> Notice? {
 
 pub fn Node.version_shown(self, source: CellId) -> Version? { (try @shown()).versions.get(source) }
 
+pub fn Node.last_release(self) -> Version? {
+  if @role is :source(source) { source.released.version } else { none }
+}
+
 pub fn Node.needs(self) -> List<Need> {
   claim if @cell() is some(cell) { cell.inbox.needs_exactly(result) } else { result.is_empty() }
 
@@ -106,7 +112,7 @@ pub fn Node.start(edit self) -> List<Action> {
   if @role is :source(source) { @announce(source.newest.notice(@id), :initial) } else { @advance() }
 }
 
-// The node gets no more events until `restart`, and its calculation never finishes.
+// The node gets no more events until `restart`, and its calculation or its patience never ends.
 pub fn Node.crash(edit self) {
   claim identical(@shown(), (old self).shown()) and not @is_calculating()
 
@@ -137,7 +143,10 @@ pub fn Node.restart(edit self) -> List<Action> {
   }
 
   for input in @inputs { actions.push(:send(input, :resend)) }
-  if @role is :source(source) { actions += send_to_each(source.watchers, :confirm) }
+  if @role is :source(source) {
+    actions += send_to_each(source.watchers, :confirm)
+    if source.is_holding_back() { actions.push(:start_patience(source.released.version)) }
+  }
 
   actions + @advance()
 }
@@ -152,10 +161,13 @@ pub fn Node.set(edit self, number: Int) -> List<Action> {
     and now.newest.version == was.newest.version + 1
 
   :source(source) = edit @role else panic("only a source can be edited")
+  was_holding_back = source.is_holding_back()
   source.set(number)
   notice = source.newest.notice(@id)
   if not source.is_holding_back() { return @announce(notice, :edited) }
-  [Action.show(notice, :edited)] + send_to_each(source.unpaced, :notice(notice))
+  var actions = [Action.show(notice, :edited)] + send_to_each(source.unpaced, :notice(notice))
+  if not was_holding_back { actions.push(:start_patience(source.released.version)) }
+  actions
 }
 
 pub fn Node.receive(edit self, from: CellId, message: Message) -> List<Action> {
@@ -204,7 +216,7 @@ pub fn Node.receive(edit self, from: CellId, message: Message) -> List<Action> {
     }
     :seen(version) => {
       :source(source) = edit @role else panic("only a source gets confirmations")
-      if source.confirm(from, version) { announce_release(@id, source) } else { [] }
+      if source.confirm(from, version) { announce_release(@id, source, without: []) } else { [] }
     }
   }
 }
@@ -228,6 +240,12 @@ pub fn Node.finish_calculation(edit self) -> List<Action> {
   rest = @advance()
   proof reports_in_turn(old self, first, finished, rest, self)
   first + rest
+}
+
+pub fn Node.lose_patience(edit self) -> List<Action> {
+  :source(source) = edit @role else panic("only a source has patience")
+  without = source.lose_patience()
+  announce_release(@id, source, without)
 }
 
 fn Node.advance(edit self) -> List<Action> {
@@ -262,8 +280,8 @@ fn Node.announce(self, notice: Notice, cause: Cause) -> List<Action> {
 }
 
 // The other dependents have had this version since it was made.
-fn announce_release(id: CellId, source: Source) -> List<Action> {
-  [Action.release(source.released.version)]
+fn announce_release(id: CellId, source: Source, without: List<CellId>) -> List<Action> {
+  [Action.release(source.released.version, without)]
     + send_to_each(source.paced.keys(), :notice(source.released.notice(id)))
 }
 

@@ -35,12 +35,13 @@ fn World.is_down(self, cell: CellId) -> Bool { @pending.has(:restart(cell)) }
 // Carries out a node's actions, and checks each value that it shows.
 fn World.act(edit self, trial: Trial, id: CellId, event: fn(edit Node) -> List<Action>) {
   var before = @nodes[id].shown()
-  released_before = @last_release(id)
+  released_before = @nodes[id].last_release()
   for action in event(edit @nodes[id]) {
     match action {
       :send(to, message) => @pending.push(:delivery(id, to, message))
       :calculate => @pending.push(:calculation(id))
-      :release(_) => {}
+      // Patience never runs out here, so confirmations alone have to get every edit through.
+      :start_patience(_) | :release(_, _) => {}
       :show(notice, _) => {
         numbers = List.filled_by(trial.histories.size, source => {
           trial.histories[source][notice.versions.get(source) else 0]
@@ -60,13 +61,9 @@ fn World.act(edit self, trial: Trial, id: CellId, event: fn(edit Node) -> List<A
   @pending.sort_by(happening => happening.key())
 }
 
-fn World.last_release(self, id: CellId) -> Version? {
-  if @nodes[id].role is :source(source) { source.released.version } else { none }
-}
-
 // In these trials, each watched cell depends on every source.
 fn World.expect_paced(self, trial: Trial, id: CellId, released_before: Version?) {
-  if @last_release(id) == released_before { return }
+  if @nodes[id].last_release() == released_before { return }
   for watcher in trial.watched { expect @nodes[watcher].version_shown(id) == released_before }
 }
 

@@ -55,8 +55,7 @@ fn describe(notebook: Notebook, entry: Entry) -> Text {
     :calculating(cell, until) => "{notebook.name_of(cell)} calculates until {until}"
     :waiting(cell, needs) => "{notebook.name_of(cell)} {needs_text(notebook, cell, needs)}"
     :holding_back(source, hold) => "{notebook.name_of(source)} {hold_text(notebook, source, hold)}"
-    :released(source, version) =>
-      "{notebook.name_of(source)} releases {version_text(notebook, source, version)}"
+    :released(source, version, without) => release_text(notebook, source, version, without)
     :sent(envelope, arrival) => "{envelope_text(notebook, envelope)}, due at {arrival}"
     :lost(envelope) => "{envelope_text(notebook, envelope)}, lost"
     :held(change) =>
@@ -117,6 +116,12 @@ fn needs_text(notebook: Notebook, cell: CellId, needs: [Need]) -> Text {
   })
 
   "waits for {wanted.join(", ")}"
+}
+
+fn release_text(notebook: Notebook, source: CellId, version: Version, without: [CellId]) -> Text {
+  text = "{notebook.name_of(source)} releases {version_text(notebook, source, version)}"
+  if without.is_empty() { return text }
+  "{text} without {without.map(watcher => notebook.name_of(watcher)).join(", ")}"
 }
 
 fn hold_text(notebook: Notebook, source: CellId, hold: Hold) -> Text {

@@ -12,6 +12,7 @@ import ./single_machine {
   are_followed_by, history, is_final, is_latest, is_right, numbers_set, one_more_edit, stays_right,
 }
 import ./source { Hold }
+import ./tokens { Ticks }
 import ./watching { Watching }
 
 // Wider than Ticks, so that a long chain of the longest delays can't overflow it.
@@ -23,7 +24,7 @@ pub type Entry =
   | calculating(CellId, until: Time)
   | waiting(CellId, List<Need>)
   | holding_back(CellId, Hold)
-  | released(CellId, Version)
+  | released(CellId, Version, without: List<CellId>)
   | sent(Envelope, arrival: Time)
   | lost(Envelope)
   | held(Edit)
@@ -41,6 +42,7 @@ type Event =
   | command(Command)
   | arrival(Envelope)
   | calculation_done(CellId, crash_count: Size)
+  | patience_over(CellId, crash_count: Size, release: Version)
 
 // Events that are due at the same time happen in the order that they were queued.
 type Queued { time: Time, order: Size, event: Event }
@@ -53,6 +55,7 @@ pub type Simulation {
   machines: List<Machine>,  // For each worker.
   pub readonly now: Time = 0,
   network: Network,
+  patience: Ticks,
   queue: Heap<Queued> = Heap(),
   queued_count: Size = 0,
   edit_counts: List<Size>,           // For each cell.
@@ -94,6 +97,7 @@ pub fn Simulation.new(scenario: Scenario, seed: Int) -> Simulation {
     cluster: Cluster(scenario.notebook, Watching(scenario.notebook, scenario.watched)),
     machines: List.filled(scenario.notebook.workers.size, Machine {}),
     network: Network(seed),
+    patience: scenario.patience(),
     edit_counts: List.filled(cells.size, 0),
     reported_needs: List.filled(cells.size, []),
   }
@@ -158,7 +162,7 @@ pub fn Simulation.run_tick(edit self) -> List<Entry> {
     if not @is_canceled(queued.event) { @handle(queued.event) }
   }
 
-  // Otherwise a run would seem to go on until a lost calculation was due.
+  // Otherwise a run would seem to go on until a lost calculation or a canceled patience was due.
   while @queue.peek() is some(next) and @is_canceled(next.event) {
     invariant @is_on_track() and @all_edits() == (old self).all_edits()
 
@@ -184,7 +188,12 @@ pub fn Simulation.machine_of(self, cell: CellId) -> edit Machine {
 }
 
 fn Simulation.is_canceled(self, event: Event) -> Bool {
-  event is :calculation_done(cell, crash_count) and crash_count != @machine_of(cell).crash_count
+  match event {
+    :calculation_done(cell, crash_count) => crash_count != @machine_of(cell).crash_count
+    :patience_over(cell, crash_count, release) =>
+      crash_count != @machine_of(cell).crash_count or @cluster.nodes[cell].last_release() != release
+    :start(_) | :command(_) | :arrival(_) => false
+  }
 }
 
 fn Simulation.enqueue(edit self, time: Time, take event: Event) {
@@ -233,6 +242,7 @@ fn Simulation.handle(edit self, event: Event) {
     :command(command) => @obey(command)
     :arrival(envelope) => @deliver(envelope)
     :calculation_done(cell, _) => @perform(cell, @cluster.finish_calculation(cell))
+    :patience_over(cell, _, _) => @perform(cell, @cluster.lose_patience(cell))
   }
 }
 
@@ -368,7 +378,9 @@ fn Simulation.perform(edit self, cell: CellId, actions: [Action]) {
       :show(notice, cause) => @entries.push(:shown(cell, notice, cause))
       :send(to, message) => @send(Envelope { from: cell, to, message })
       :calculate => @start_calculation(cell)
-      :release(version) => @entries.push(:released(cell, version))
+      :start_patience(release) =>
+        @enqueue(@now + @patience, :patience_over(cell, @machine_of(cell).crash_count, release))
+      :release(version, without) => @entries.push(:released(cell, version, without))
     }
   }
 }

@@ -93,3 +93,47 @@ test "a watched cell's source sends only its newest version, once the last has b
   expect timeline(text, "chart") == "0@5 1@25 3@35"
   expect timeline(text, "label") == "0@5 1@25 2@26 3@27"
 }
+
+test "patience starts afresh at a restart, even in the tick of the crash" {
+  text = "source x = 0\ncell y = x\nwatch y\ndelay y -> x 500\npatience 10\nat 5 set x = 1\n"
+  expect timeline(text, "y") == "0@1 1@16"
+  expect timeline(text + "at 8 crash x\nat 8 restart x", "y") == "0@1 1@19"
+  expect timeline(text + "at 8 crash x\nat 40 restart x", "y") == "0@1 1@51"
+}
+
+test "the patience of an earlier hold doesn't cut a later one short" {
+  text = """
+    source x = 0
+    cell y = x
+    watch y
+    patience 10
+    at 1 set x = 1
+    at 3 delay y -> x 500
+    at 5 set x = 2
+    """
+
+  expect timeline(text, "y") == "0@1 1@3 2@16"
+}
+
+test "with no patience, an edit is released later in its tick" {
+  text = "source x = 0\ncell y = x\nwatch y\npatience 0\nat 1 set x = 1\nat 1 set x = 2"
+  expect timeline(text, "y") == "0@1 2@2"
+}
+
+// How many values the chart shows while a slider is dragged from tick 100 to tick 1100.
+fn shown_while_dragging(lines: Str) -> Int {
+  var text = "source x = 0\ncell a = x takes 31\ncell b = x takes 47\ncell chart = a + b\n{lines}\n"
+  text.add("delay x -> b 2\n")
+  for tick in 100..1100 { text.add("at {tick} set x = {tick}\n") }
+  timeline(text, "chart")
+    .words()
+    .list()
+    .count(shown => shown.cut('@').1?.to_int() is some(100..=1100))
+}
+
+test "a watched chart keeps moving while a slider is dragged, unless the patience is too short" {
+  // A round trip takes 2 + 47 + 1 + 1 ticks.
+  expect shown_while_dragging("watch chart") == 19
+  expect shown_while_dragging("") == 1
+  expect shown_while_dragging("watch chart\npatience 0") == 1
+}

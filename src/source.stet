@@ -56,6 +56,13 @@ pub fn Source.confirm(edit self, watcher: CellId, version: Version) -> Bool {
   true
 }
 
+// Releases the newest version anyway, and returns the watchers that it gave up waiting for.
+pub fn Source.lose_patience(edit self) -> List<CellId> {
+  hold = @hold() else panic("only a source that's holding back can lose patience")
+  @release()
+  hold.unconfirmed
+}
+
 pub fn Source.crash(edit self) { @unconfirmed = Set.of(@watchers) }
 
 fn Source.release(edit self) {

@@ -55,6 +55,8 @@ spec fn event_for(task: Task, notebook: Notebook, machines: [Machine]) -> Event 
     :arrival(envelope) => :arrival(envelope)
     :calculation(cell) =>
       :calculation_done(cell, machine_at(notebook, machines, cell)?.crash_count else 0)
+    :patience(cell, release) =>
+      :patience_over(cell, machine_at(notebook, machines, cell)?.crash_count else 0, release)
   }
 }
 
@@ -64,6 +66,7 @@ spec fn task_of(event: Event) -> Task? {
     :command(_) => none
     :arrival(envelope) => Task.arrival(envelope)
     :calculation_done(cell, _) => Task.calculation(cell)
+    :patience_over(cell, _, release) => Task.patience(cell, release)
   }
 }
 

@@ -35,9 +35,10 @@ spec fn Ledger.after(self, done: Task?, cell: CellId, actions: [Action]) -> Ledg
 
 spec fn task_for(cell: CellId, action: Action) -> Task? {
   match action {
-    :show(_, _) | :release(_) => none
+    :show(_, _) | :release(_, _) => none
     :send(to, message) => Task.arrival(Envelope { from: cell, to, message })
     :calculate => Task.calculation(cell)
+    :start_patience(release) => Task.patience(cell, release)
   }
 }
 
@@ -63,7 +64,7 @@ proof fn stays_on_course(
   require if nodes.get(id) is some(node) { does_its_part(before, node, ledger, done, id, actions) }
   require match done {
     none => true
-    some(:start(cell)) | some(:calculation(cell)) => cell == id
+    some(:start(cell)) | some(:calculation(cell)) | some(:patience(cell, _)) => cell == id
     some(:arrival(envelope)) => envelope.to == id
   }
 
@@ -119,7 +120,7 @@ spec fn does_its_part(
         }
         :seen(_) | :confirm => true
       }
-      some(:calculation(_)) | none => true
+      some(:calculation(_)) | some(:patience(_, _)) | none => true
     }
 }
 
