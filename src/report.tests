@@ -15,6 +15,8 @@ type Model {
   histories: List<List<Int>> = [],  // For each cell that's a source, its number at each version.
   edits: List<(Int, Int)> = [],     // The time and the source of each.
   outages: List<Outage> = [],
+  watched: List<Int> = [],  // In the order that they're declared.
+  patience: Int = 1000,
   last_time: Int = 0,
   script: Text = "",
 }
@@ -51,6 +53,20 @@ fn Model.sources_of(self, cell: Int) -> Set<Int> {
   if @cells[cell] is :source { sources.add(cell) }
   for operand in @cells[cell].operands() { sources.add_all(@sources_of(operand)) }
   sources
+}
+
+fn Model.dependents_of(self, cell: Int) -> List<Int> {
+  List
+    .filled_by(@cells.size, id => Int(id))
+    .filter(id => @cells[id].operands().any(input => input == cell))
+}
+
+fn Model.watchers_of(self, cell: Int) -> List<Int> {
+  @watched.filter(watcher => @sources_of(watcher).has(cell))
+}
+
+fn Model.is_paced(self, cell: Int) -> Bool {
+  @watched.has(cell) or @dependents_of(cell).any(dependent => @is_paced(dependent))
 }
 
 fn Model.is_down(self, cell: Int, time: Int) -> Bool {
@@ -98,10 +114,22 @@ fn Model.add_outage(edit self, outage: Outage) {
   @script.add("at {outage.time} {command} w{outage.worker}\n")
 }
 
+fn Model.add_watches(edit self, edit rng: random.Rng) {
+  for id, cell in @cells {
+    if cell is :source or rng.below(3) > 0 { continue }
+    @watched.push(id)
+    @script = "watch c{id}\n{@script}"
+  }
+
+  @patience = [0, 1, 3, 10, 30, 200][rng.below(6)]
+  @script.add("patience {@patience}\n")
+}
+
 // Many things happen at the same tick. Workers may be left down.
-fn random_model(edit rng: random.Rng) -> Model {
+fn random_model(edit rng: random.Rng, has_watches: Bool) -> Model {
   var model = Model {}
   for _ in 0..rng.between(worker_count, 14) { model.add_cell(edit rng) }
+  if has_watches { model.add_watches(edit rng) }
   model.script.add("delay 0..{rng.below(8)}\n")
 
   for _ in 0..rng.below(80) {
@@ -187,20 +215,44 @@ type View {
 
 type Delivery { due: Int, from: Int, to: Int, versions: Label }
 
-// Follows a run's output a tick at a time, and checks each line against the model.
-type Reader { model: Model, views: List<View>, deliveries: List<Delivery> = [] }
+// What a reader knows about a source's releases.
+type Gate { newest: Int = 0, released: Int = 0, unconfirmed: List<Int> }
 
-fn Reader.read(edit self, line: Str) {
-  if read_display(line) is some(display) { return @see(display) }
+// Something that's on its way to a source, and may make it release.
+type Signal { due: Int, source: Int, kind: SignalKind }
+type SignalKind = seen(watcher: Int, version: Int) | patience
+
+// Follows a run's output a tick at a time, and checks each line against the model.
+type Reader {
+  model: Model,
+  views: List<View>,
+  gates: List<Gate>,  // For each cell.
+  deliveries: List<Delivery> = [],
+  signals: List<Signal> = [],      // In the order that they were set off.
+  next_messages: List<Text> = [],  // Those that the next lines have to send, in order.
+}
+
+fn Reader.read(edit self, time: Int, line: Str) {
+  if not @next_messages.is_empty() {
+    expect line.cut_text(", due at").0 == @next_messages.remove(0)
+  }
+
+  if read_display(line) is some(display) { return @see(time, display) }
   match line.words().list() {
+    [_, "releases", ..] => expect @next_release(time) == copy line
+    [from, "->", to, "seen", _, "due", "at", tick] => {
+      (watcher, source) = (number_in(from), number_in(to.trim_suffix(":")))
+      version = @views[watcher].shown?.versions.get(source) else panic("nothing was seen: {line}")
+      expect @model.watched.has(watcher) and line.starts_with(seen_text(watcher, source, version))
+      due = tick.to_int() else panic("can't read {line}")
+      @signals.push(Signal { due, source, kind: :seen(watcher, version) })
+    }
     [name, "calculates", ..] => @views[number_in(name)].is_calculating = true
     ["worker", name, "crashes"] => for cell in 0..@views.size {
       if worker_of(cell) == number_in(name) { @crash(cell) }
     }
     [from, "->", to, .., "due", "at", tick] => if read_label(line) is some(versions) {
-      // A cell sends nothing but what it's showing.
-      expect @views[number_in(from)].shown is some(shown)
-        and line.contains(": {shown.value} {label_text(shown.versions)},")
+      expect line.starts_with(@notice_text(number_in(from), number_in(to.trim_suffix(":"))))
       @deliveries.push(Delivery {
         due: tick.to_int() else panic("can't read {line}"),
         from: number_in(from),
@@ -212,12 +264,99 @@ fn Reader.read(edit self, line: Str) {
   }
 }
 
-fn Reader.see(edit self, display: Display) {
+// A cell sends nothing but what it's showing, except that a paced cell gets a source's last
+// release.
+fn Reader.notice_text(self, from: Int, to: Int) -> Text {
+  if @model.cells[from] is :source and @model.is_paced(to) {
+    version = @gates[from].released
+    return "c{from} -> c{to}: {@model.histories[from][version]} [c{from}@{version}]"
+  }
+
+  shown = @views[from].shown else panic("c{from} has nothing to send")
+  "c{from} -> c{to}: {shown.value} {label_text(shown.versions)}"
+}
+
+fn seen_text(watcher: Int, source: Int, version: Int) -> Text {
+  "c{watcher} -> c{source}: seen [c{source}@{version}]"
+}
+
+fn Reader.see(edit self, time: Int, display: Display) {
   @model.expect_possible(display)
-  edit view = @views[display.cell]
-  if view.shown is some(earlier) { @model.expect_follows(earlier, display) }
-  view.shown = display
-  view.is_calculating = false
+  (cell, earlier) = (display.cell, @views[display.cell].shown)
+  if earlier is some(before) { @model.expect_follows(before, display) }
+  @views[cell].shown = display
+  @views[cell].is_calculating = false
+  if @model.cells[cell] is :source { @see_source(time, display) }
+
+  is_held = display.remark == "edited" and @is_holding_back(cell)
+  @next_messages = @model.dependents_of(cell)
+    .filter(to => not (is_held and @model.is_paced(to)))
+    .map(to => @notice_text(cell, to))
+  is_restored = display.remark == "restored"
+  for source in display.versions.keys().sorted() {
+    version = display.versions[source]
+    if @model.watched.has(cell) and (is_restored or earlier?.versions.get(source) != version) {
+      @next_messages.push(seen_text(cell, source, version))
+    }
+  }
+
+  if is_restored {
+    @next_messages += @model.cells[cell].operands().map(to => "c{cell} -> c{to}: please resend")
+    @next_messages += @model.watchers_of(cell).map(to => "c{cell} -> c{to}: please confirm")
+  }
+}
+
+fn Reader.is_holding_back(self, cell: Int) -> Bool { @gates[cell].released < @gates[cell].newest }
+
+fn Reader.see_source(edit self, time: Int, display: Display) {
+  source = display.cell
+  was_patient = @is_holding_back(source) and display.remark == "edited"
+  @gates[source].newest = display.versions[source]
+  if display.remark == "edited" and @gates[source].unconfirmed.is_empty() { @release(source) }
+  if @is_holding_back(source) and not was_patient {
+    @signals.push(Signal { due: time + @model.patience, source, kind: :patience })
+  }
+}
+
+fn Reader.release(edit self, source: Int) {
+  gate = @gates[source]
+  watchers = @model.watchers_of(source)
+  for watcher in watchers {
+    expect gate.unconfirmed.has(watcher)
+      or @views[watcher].shown?.versions.get(source) == gate.released
+  }
+
+  @gates[source] = Gate { newest: gate.newest, released: gate.newest, unconfirmed: watchers }
+  @cancel_patience(source)
+}
+
+fn Reader.cancel_patience(edit self, source: Int) {
+  @signals.retain(signal => signal.source != source or signal.kind != :patience)
+}
+
+// Takes the signals that are due until one makes its source release, and returns the line for that.
+fn Reader.next_release(edit self, time: Int) -> Text? {
+  while @signals.find_where(signal => signal.due == time) is some(position) {
+    Signal { source, kind, .. } = @signals.remove(position)
+    if @model.is_down(source, time) { continue }
+    if kind is :seen(watcher, version) {
+      if version == @gates[source].released {
+        @gates[source].unconfirmed.retain(other => other != watcher)
+      }
+
+      if not @is_holding_back(source) or not @gates[source].unconfirmed.is_empty() { continue }
+    }
+
+    without = @gates[source].unconfirmed.map(watcher => "c{watcher}").join(", ")
+    @release(source)
+    @next_messages = @model.dependents_of(source)
+      .filter(to => @model.is_paced(to))
+      .map(to => @notice_text(source, to))
+    line = "c{source} releases [c{source}@{@gates[source].released}]"
+    return if kind is :patience { "{line} without {without}" } else { line }
+  }
+
+  none
 }
 
 // A cell keeps only what it shows, and the inputs that this came from.
@@ -231,11 +370,14 @@ fn Reader.crash(edit self, cell: Int) {
   }
 
   @views[cell] = saved
+  @gates[cell].unconfirmed = @model.watchers_of(cell)
+  @cancel_patience(cell)
 }
 
 // Delivers the notices that are due, and returns the `waits for` lines that the tick should end
 // with.
 fn Reader.end_tick(edit self, time: Int) -> List<Text> {
+  expect @next_messages.is_empty() and @next_release(time) is none
   for delivery in @deliveries {
     if delivery.due != time or @model.is_down(delivery.to, time) { continue }
     edit newest = @views[delivery.to].heard.get_or_insert(delivery.from, delivery.versions)
@@ -263,6 +405,11 @@ fn View.expect_caught_up(self) {
 }
 
 fn Reader.wait_of(self, cell: Int) -> Text? {
+  if @is_holding_back(cell) {
+    gate = @gates[cell]
+    return "waits for {gate.unconfirmed.map(watcher => "c{watcher} [c{cell}@{gate.released}]").join(", ")}"
+  }
+
   heard = @views[cell].heard
   wanted = @model.cells[cell].operands().filter_map(input => {
     own = heard.get(input) else return "c{input} [any value]"
@@ -308,12 +455,14 @@ fn Model.check_run(self, seed: Int, until: Int?) -> List<Text> {
     ticks[tick.to_int() else panic("can't read {line}")].push(event)
   }
 
-  var reader = Reader { model: self, views: List.filled(@cells.size, View {}) }
+  gates = List.filled_by(@cells.size, cell => Gate { unconfirmed: @watchers_of(cell) })
+  var reader = Reader { model: self, views: List.filled(@cells.size, View {}), gates }
   for time, lines in ticks {
-    for line in lines { reader.read(line) }
+    for line in lines { reader.read(time, line) }
     expect lines.filter(line => line.contains("waits for")) == reader.end_tick(time)
   }
 
+  expect until is not none or reader.signals.is_empty()
   summaries = ending.lines()[1..].map(line => copy line)
   expect summaries == List.filled_by(@cells.size, cell => reader.summary(cell, last_tick))
   summaries
@@ -323,7 +472,7 @@ test "random notebooks never mix versions, go back or recalculate needlessly, an
   seed: u32,
   round: u8,
 ) {
-  var rng = random.new(Int(seed) * 256 + round), model = random_model(edit rng)
+  var rng = random.new(Int(seed) * 256 + round), model = random_model(edit rng, each(false, true))
   model.restart_all(edit rng)
   expect model.check_run(seed, none).all(line => line.ends_with("up to date"))
 }
@@ -333,13 +482,13 @@ test "a run that's stopped at any tick says what's out of date and what's awaite
   round: u8,
 ) {
   var rng = random.new(Int(seed) * 256 + round)
-  model = random_model(edit rng)
+  model = random_model(edit rng, each(false, true))
   _ = model.check_run(seed, rng.below(model.last_time + 20))
 }
 
 test "a worker that stays down holds up only the cells that depend on it" (seed: u32, round: u8) {
   var rng = random.new(Int(seed) * 256 + round)
-  model = random_model(edit rng)
+  model = random_model(edit rng, each(false, true))
   var is_cut_off = List<Bool>()
   for cell, line in model.check_run(seed, none) {
     has_cut_off_input = model.cells[cell].operands().any(operand => is_cut_off[operand])
