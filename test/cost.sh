@@ -1,8 +1,8 @@
 #!/bin/sh
 # The time that the built program, $PROGRAM, takes has to be in proportion to what it reads and
-# prints. This tries each kind of wide notebook with each kind of timing, and each way for notices
-# to pile up. It counts CPU time, and compares it with a plain chain of cells, so that a slow or
-# busy machine doesn't fail it.
+# prints. This tries each kind of wide notebook with each kind of timing, each way for notices to
+# pile up, and large watched notebooks. It counts CPU time, and compares it with a plain chain of
+# cells, so that a slow or busy machine doesn't fail it.
 set -e
 
 allowed=8  # Times the chain's cost for each byte.
@@ -65,6 +65,27 @@ piled_up() {
   }'
 }
 
+# Watching mustn't cost anything for each watcher at each held edit, or for each pair of cells.
+watched() {
+  awk -v shape="$1" 'BEGIN {
+    print "source x = 0\npatience 1000000"
+    count = 20000
+    for (i = 1; i <= count; i++) {
+      if (shape == "chain") print "cell c" i " = " (i == 1 ? "x" : "c" (i - 1)) "\nwatch c" i
+      if (shape == "slow_watchers") print "cell c" i " = x takes 50000\nwatch c" i
+      if (shape == "many_sources") print "source s" i " = 0\nat 5 set s" i " = 1\nat 5 set s" i " = 2"
+    }
+
+    if (shape == "many_sources") {
+      printf "watch chart\ncell chart = x"
+      for (i = 1; i <= count; i++) printf " + s%d", i
+      print " takes 20000"
+    }
+
+    for (i = 1; i <= 40000; i++) print "at " i " set x = " i
+  }'
+}
+
 awk 'BEGIN {
   print "source c0 = 0\nat 5 set c0 = 7"
   for (i = 1; i <= 100000; i++) print "cell c" i " = c" (i - 1) " + 1"
@@ -89,6 +110,11 @@ done
 for cause in crossing slow_link worker_down; do
   piled_up $cause > scenario
   expect_proportionate "piled up, $cause"
+done
+
+for shape in chain slow_watchers many_sources; do
+  watched $shape > scenario
+  expect_proportionate "watched, $shape"
 done
 
 exit $failed
