@@ -1,9 +1,9 @@
 // All of a notebook's nodes together. This only passes each event to its node. It's here to carry
 // the claims about the nodes as a whole, which hold whatever order the events come in.
-part lemmas/progress, lemmas/soundness
+part lemmas/pacing, lemmas/progress, lemmas/soundness
 
 import ./cell { Outcome, shows_last_sent }
-import ./node { Action, Message, Node, calculates, sends, tells }
+import ./node { Action, Message, Node, calculates, releases, sends, starts_patience, tells }
 import ./notebook { Edit, Notebook }
 import ./notice { CellId, Notice, Version, no_newer_is_transitive }
 import ./single_machine {
@@ -34,6 +34,25 @@ pub type Cluster {
   claim @nodes.size == @notebook.cells.size
   claim is_sound(@notebook, @edits, @nodes)
   claim is_on_course(@nodes, @ledger)
+  claim are_confirmations_true(@nodes)
+  // A source that's up and holding back is always running out of patience, and no other cell is.
+  claim every cell: CellId, release: Version {
+    if @ledger.owes(:patience(cell, release)) { @nodes.get(cell)?.hold() == release }
+  }
+  claim every cell in 0..@nodes.size {
+    if @nodes[cell].hold() is some(release) {
+      @ledger.down.has(cell) or @ledger.owes(:patience(cell, release))
+    }
+  }
+  // Unless its patience has run out, a source releases nothing until each watcher has shown its
+  // previous release.
+  claim every method except [lose_patience] {
+    every id in 0..@nodes.size {
+      if (old @nodes)[id].source() is some(was) and @nodes[id].source()?.released != was.released {
+        every watcher in was.watchers { has_seen(old @nodes, watcher, id, was.released.version) }
+      }
+    }
+  }
   claim every method except [crash, restart] { identical(@ledger.down, old @ledger.down) }
   claim every method { identical(@notebook, old @notebook) }
   claim every method except [set] { identical(@edits, old @edits) }
@@ -43,6 +62,7 @@ pub type Cluster {
       if (old self).could_send(from, notice) { @could_send(from, notice) }
     }
   }
+  claim every method { has_seen_as_much(@nodes, old @nodes) }
 
 pub fn Cluster.new(notebook: Notebook, watching: Watching) -> Cluster {
   claim identical(result.notebook, notebook) and result.edits.size == 0
@@ -61,6 +81,7 @@ pub fn Cluster.start(edit self, cell: CellId) -> List<Action> {
 
   actions = @nodes[cell].start()
   proof stays_sound(old self, @edits, @nodes, cell, actions)
+  proof stays_paced(old self, @nodes, cell)
   @ledger = proof_only(@ledger.after(Task.start(cell), cell, actions))
   proof stays_on_course(old self, @nodes, @ledger, Task.start(cell), cell, actions)
   actions
@@ -72,13 +93,22 @@ pub fn Cluster.finish_calculation(edit self, cell: CellId) -> List<Action> {
 
   actions = @nodes[cell].finish_calculation()
   proof stays_sound(old self, @edits, @nodes, cell, actions)
+  proof stays_paced(old self, @nodes, cell)
   @ledger = proof_only(@ledger.after(Task.calculation(cell), cell, actions))
   proof stays_on_course(old self, @nodes, @ledger, Task.calculation(cell), cell, actions)
   actions
 }
 
 pub fn Cluster.lose_patience(edit self, cell: CellId) -> List<Action> {
-  @nodes[cell].lose_patience()
+  claim @could_tell(cell, result) and releases(result)
+  claim @ledger.follows(old @ledger, none, cell, result)
+
+  actions = @nodes[cell].lose_patience()
+  proof stays_sound(old self, @edits, @nodes, cell, actions)
+  proof stays_paced(old self, @nodes, cell)
+  @ledger = proof_only(@ledger.after(none, cell, actions))
+  proof stays_on_course(old self, @nodes, @ledger, none, cell, actions)
+  actions
 }
 
 pub fn Cluster.deliver(edit self, envelope: Envelope) -> List<Action> {
@@ -88,6 +118,7 @@ pub fn Cluster.deliver(edit self, envelope: Envelope) -> List<Action> {
 
   actions = @nodes[envelope.to].receive(envelope.from, envelope.message)
   proof stays_sound(old self, @edits, @nodes, envelope.to, actions)
+  proof stays_paced(old self, @nodes, envelope.to)
   @ledger = proof_only(@ledger.after(Task.arrival(envelope), envelope.to, actions))
   proof stays_on_course(old self, @nodes, @ledger, Task.arrival(envelope), envelope.to, actions)
   actions
@@ -109,6 +140,7 @@ pub fn Cluster.set(edit self, change: Edit) -> List<Action> {
   actions = @nodes[change.source].set(change.number)
   @edits = proof_only(@edits + [change])
   proof stays_sound(old self, @edits, @nodes, change.source, actions)
+  proof stays_paced(old self, @nodes, change.source)
   @ledger = proof_only(@ledger.after(none, change.source, actions))
   proof stays_on_course(old self, @nodes, @ledger, none, change.source, actions)
   actions
@@ -119,8 +151,9 @@ pub fn Cluster.crash(edit self, cell: CellId) {
   claim identical(@ledger.down, (old @ledger).down.with_key(cell))
 
   @nodes[cell].crash()
+  proof stays_paced(old self, @nodes, cell)
   @ledger = proof_only(
-    Ledger { ..@ledger.after(Task.calculation(cell), cell, []), down: @ledger.down.with_key(cell) }
+    Ledger { ..@ledger, down: @ledger.down.with_key(cell) }.after(Task.calculation(cell), cell, [])
   )
   proof stays_on_course(old self, @nodes, @ledger, Task.calculation(cell), cell, [])
 }
@@ -132,8 +165,9 @@ pub fn Cluster.restart(edit self, cell: CellId) -> List<Action> {
 
   actions = @nodes[cell].restart()
   proof stays_sound(old self, @edits, @nodes, cell, actions)
+  proof stays_paced(old self, @nodes, cell)
   @ledger =
-    proof_only(Ledger { ..@ledger.after(none, cell, actions), down: @ledger.down.without(cell) })
+    proof_only(Ledger { ..@ledger, down: @ledger.down.without(cell) }.after(none, cell, actions))
   proof stays_on_course(old self, @nodes, @ledger, none, cell, actions)
   actions
 }
@@ -143,12 +177,30 @@ pub spec fn Cluster.could_send(self, from: CellId, notice: Notice) -> Bool {
 }
 
 pub spec fn Cluster.could_carry(self, envelope: Envelope) -> Bool {
-  if envelope.message is :notice(notice) { @could_send(envelope.from, notice) }
+  match envelope.message {
+    :notice(notice) => @could_send(envelope.from, notice)
+    :seen(version) => has_seen(@nodes, envelope.from, envelope.to, version)
+    :resend | :confirm => true
+  }
 }
 
 pub spec fn Cluster.could_tell(self, from: CellId, actions: [Action]) -> Bool {
-  every notice: Notice {
+  (every notice: Notice {
     if tells(actions, notice) { @could_send(from, notice) }
+  })
+    and every action in actions {
+      if action is :send(source, :seen(version)) { has_seen(@nodes, from, source, version) }
+    }
+}
+
+// The watcher has shown that version of the source, or a later one.
+pub spec fn has_seen(nodes: [Node], watcher: CellId, source: CellId, version: Version) -> Bool {
+  nodes.get(watcher) is some(node) and node.has_reached(source, version)
+}
+
+pub spec fn has_seen_as_much(nodes: [Node], before: [Node]) -> Bool {
+  every watcher: CellId, source: CellId, version: Version {
+    if has_seen(before, watcher, source, version) { has_seen(nodes, watcher, source, version) }
   }
 }
 
@@ -162,11 +214,17 @@ pub spec fn asks_for(cell: CellId, actions: [Action], task: Task) -> Bool {
     :start(_) => false
     :arrival(envelope) => envelope.from == cell and sends(actions, envelope.to, envelope.message)
     :calculation(id) => id == cell and calculates(actions)
-    :patience(id, release) => id == cell and actions.has(:start_patience(release))
+    :patience(id, release) => id == cell and starts_patience(actions, release)
   }
 }
 
-// What's owed is what was owed before and wasn't just done, and what the actions ask for.
+// A release or a crash cancels a source's patience.
+pub spec fn Ledger.cancels(self, cell: CellId, actions: [Action], task: Task) -> Bool {
+  task is :patience(id, _) and id == cell and (releases(actions) or @down.has(cell))
+}
+
+// What's owed is what was owed before and wasn't just done or canceled, and what the actions ask
+// for.
 pub spec fn Ledger.follows(
   self,
   before: Ledger,
@@ -176,7 +234,8 @@ pub spec fn Ledger.follows(
 ) -> Bool {
   every task: Task {
     @owes(task)
-      == ((before.owes(task) and not identical(done, task)) or asks_for(cell, actions, task))
+      == ((before.owes(task) and not identical(done, task) and not @cancels(cell, actions, task))
+        or asks_for(cell, actions, task))
   }
 }
 

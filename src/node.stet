@@ -35,10 +35,19 @@ pub type Node {
   pub readonly role: Role,
 }
   claim every input, position in @positions { @inputs.get(position) == input }
+  claim if @role is :source(source) {
+    every dependent in @dependents { source.paced.has(dependent) or source.unpaced.has(dependent) }
+  }
   claim every method { @is_same_cell_as(old self) }
   claim every method { @is_no_older_than(old self) }
   // Only an edit changes a source, so no crash loses one.
   claim every method except [set] { identical(@source()?.newest, (old self).source()?.newest) }
+  claim every method {
+    if @source() is some(now) {
+      now.released == now.newest or now.released == (old self).source()?.released
+    }
+  }
+  claim every method except [receive, lose_patience] { @counts_only(old self, none) }
   // Only a message gives a node a notice, and only a crash makes it forget one.
   claim every method except [receive] { @keeps_no_more_than(old self) }
   claim every method except [crash] { @has_heard_as_much_as(old self) }
@@ -46,7 +55,10 @@ pub type Node {
 pub fn Node.new(id: CellId, definition: Definition, watching: Watching) -> Node {
   claim result.is_built_from(id, definition) and not result.is_calculating()
   claim if definition.content is :source(number) {
-    result.source()?.newest == Revision { number, version: 0 }
+    result.source() is some(source)
+      and source.newest == Revision { number, version: 0 }
+      and source.released == source.newest
+      and source.awaits_all()
   } else {
     result.shown() is none
   }
@@ -105,6 +117,7 @@ pub fn Node.is_calculating(self) -> Bool {
 }
 
 pub fn Node.start(edit self) -> List<Action> {
+  claim @times_its_hold(old self, result)
   claim @moves_on((old self).is_calculating(), result)
   claim @reports(old self, result) and @is_all_that_is_told(result)
   claim @shown() is none or @cell() is not none or @announces(result)
@@ -115,6 +128,7 @@ pub fn Node.start(edit self) -> List<Action> {
 // The node gets no more events until `restart`, and its calculation or its patience never ends.
 pub fn Node.crash(edit self) {
   claim identical(@shown(), (old self).shown()) and not @is_calculating()
+  claim @source()?.released == (old self).source()?.released
 
   match edit @role {
     :source(source) => source.crash()
@@ -129,7 +143,16 @@ pub fn Node.restart(edit self) -> List<Action> {
   claim @moves_on((old self).is_calculating(), result)
   claim @reports(old self, result)
   claim every notice: Notice {
-    if tells(result, notice) { @shows(notice) or (old self).shows(notice) }
+    if tells(result, notice) {
+      @shows(notice) or (old self).shows(notice) or @has_released(notice)
+    }
+  }
+
+  claim @source() is none or @is_all_that_is_told(result)
+  claim @times_its_hold(old self, result)
+  claim if @hold() is some(release) { starts_patience(result, release) }
+  claim if @source() is some(source) {
+    every watcher in source.watchers { sends(result, watcher, :confirm) }
   }
 
   claim shows_oldest_first(result)
@@ -137,12 +160,12 @@ pub fn Node.restart(edit self) -> List<Action> {
   claim every input in @inputs { sends(result, input, :resend) }
 
   var actions = if @shown() is some(notice) {
-    @announce(notice, :restored) + @confirmations(notice, none)
+    @announce_and_confirm(notice, :restored, none)
   } else {
     []
   }
 
-  for input in @inputs { actions.push(:send(input, :resend)) }
+  actions += send_to_each(@inputs, :resend)
   if @role is :source(source) {
     actions += send_to_each(source.watchers, :confirm)
     if source.is_holding_back() { actions.push(:start_patience(source.released.version)) }
@@ -154,7 +177,12 @@ pub fn Node.restart(edit self) -> List<Action> {
 pub fn Node.set(edit self, number: Int) -> List<Action> {
   claim @moves_on((old self).is_calculating(), result)
   claim @reports(old self, result) and @is_all_that_is_told(result)
-  claim @announces(result)
+  claim @shown() is some(notice) and displays(result, notice)
+  claim @announces(result) or @hold() is not none
+  claim @times_its_hold(old self, result)
+
+  // Further edits don't extend the patience.
+  claim (old self).hold() is none or every release: Version { not starts_patience(result, release) }
   claim (old self).source() is some(was)
     and @source() is some(now)
     and now.newest.number == number
@@ -175,8 +203,21 @@ pub fn Node.receive(edit self, from: CellId, message: Message) -> List<Action> {
   claim if message is :resend {
     identical(self, old self)
       and not calculates(result)
-      and if @shown() is some(notice) { sends(result, from, :notice(notice)) }
+      and if @notice_for(from) is some(notice) { sends(result, from, :notice(notice)) }
   }
+
+  claim if message is :confirm {
+    identical(self, old self)
+      and not calculates(result)
+      and if @version_shown(from) is some(version) { sends(result, from, :seen(version)) }
+  }
+
+  claim if message is :seen(_) { @source() is not none and not calculates(result) }
+  claim @counts_only(
+    old self,
+    if message is :seen(version) and (old self).last_release() == version { from } else { none },
+  )
+  claim @times_its_hold(old self, result)
 
   claim if message is :notice(notice) {
     @has_heard(from, notice) and @moves_on((old self).is_calculating(), result)
@@ -225,6 +266,7 @@ pub fn Node.finish_calculation(edit self) -> List<Action> {
   claim @moves_on(false, result)
   claim @reports(old self, result) and @announces(result)
   claim shows_oldest_first(result)
+  claim @source() is none and is_untimed(result)
   claim every notice: Notice {
     if tells(result, notice) { @shows(notice) or (old self).would_calculate(notice) }
   }
@@ -233,7 +275,7 @@ pub fn Node.finish_calculation(edit self) -> List<Action> {
   :formula(cell) = edit @role else panic("a source doesn't calculate")
   notice = cell.finish_calculation()
   spec finished = self
-  first = @announce(notice, :calculated) + @confirmations(notice, earlier)
+  first = @announce_and_confirm(notice, :calculated, earlier)
   prove finished.reports(old self, first)
     and finished.announces(first)
     and finished.is_all_that_is_told(first)
@@ -243,6 +285,10 @@ pub fn Node.finish_calculation(edit self) -> List<Action> {
 }
 
 pub fn Node.lose_patience(edit self) -> List<Action> {
+  claim @reports(old self, result) and @is_all_that_is_told(result) and not calculates(result)
+  claim @times_its_hold(old self, result) and releases(result)
+  claim @source() is some(source) and not source.is_holding_back() and source.awaits_all()
+
   :source(source) = edit @role else panic("only a source has patience")
   without = source.lose_patience()
   announce_release(@id, source, without)
@@ -251,13 +297,14 @@ pub fn Node.lose_patience(edit self) -> List<Action> {
 fn Node.advance(edit self) -> List<Action> {
   claim @moves_on((old self).is_calculating(), result)
   claim @reports(old self, result) and @is_all_that_is_told(result)
+  claim is_untimed(result) and identical(@source(), (old self).source())
 
-  earlier = @shown()
   :formula(cell) = edit @role else return []
+  earlier = cell.shown?.notice
   match cell.advance() {
     :idle => []
     :started_calculation => [:calculate]
-    :unchanged(notice) => @announce(notice, :unchanged) + @confirmations(notice, earlier)
+    :unchanged(notice) => @announce_and_confirm(notice, :unchanged, earlier)
   }
 }
 
@@ -279,6 +326,36 @@ fn Node.announce(self, notice: Notice, cause: Cause) -> List<Action> {
   actions
 }
 
+// A watched cell confirms each version that wasn't on its earlier label.
+fn Node.announce_and_confirm(self, notice: Notice, cause: Cause, earlier: Notice?) -> List<Action> {
+  proved require @shows(notice)
+  claim @announces(result)
+    and @is_all_that_is_told(result)
+    and is_untimed(result)
+    and not calculates(result)
+  claim every source: CellId, version: Version {
+    sends(result, source, :seen(version))
+      == (@is_watched
+        and notice.versions.get(source) == version
+        and earlier?.versions.get(source) != version)
+  }
+
+  actions = @announce(notice, cause)
+  if not @is_watched { return actions }
+  label = notice.versions
+  news = label.keys().filter(source => earlier?.versions.get(source) != label.get(source))
+  prove every source, version in label {
+    earlier?.versions.get(source) == version or news.has(source)
+  }
+
+  spec unsorted = news
+  sources = news.sorted()
+  prove every source in unsorted { sources.has(source) }
+  confirmations = sources.map(source => Action.send(source, :seen(label[source])))
+  prove every source in sources { sends(confirmations, source, :seen(label[source])) }
+  actions + confirmations
+}
+
 // The other dependents have had this version since it was made.
 fn announce_release(id: CellId, source: Source, without: List<CellId>) -> List<Action> {
   [Action.release(source.released.version, without)]
@@ -287,13 +364,6 @@ fn announce_release(id: CellId, source: Source, without: List<CellId>) -> List<A
 
 fn send_to_each(cells: [CellId], message: Message) -> List<Action> {
   cells.map(cell => Action.send(cell, message))
-}
-
-// A watched cell confirms each version that wasn't on its earlier label.
-fn Node.confirmations(self, notice: Notice, earlier: Notice?) -> List<Action> {
-  if not @is_watched { return [] }
-  news = notice.versions.filter((source, version) => earlier?.versions.get(source) != version)
-  news.keys().sorted().map(source => Action.send(source, :seen(news[source])))
 }
 
 // The rest of this file defines the terms that the claims use.
@@ -321,6 +391,58 @@ pub spec fn Node.is_same_cell_as(self, other: Node) -> Bool {
     and @inputs == other.inputs
     and @dependents == other.dependents
     and identical(@cell()?.formula, other.cell()?.formula)
+    and @is_watched == other.is_watched
+    and if @source() is some(source) { other.source() is some(its) and source.is_wired_like(its) }
+}
+
+pub spec fn Node.counts_only(self, before: Node, confirmed: CellId?) -> Bool {
+  if @source() is some(now) and before.source() is some(was) { now.counts_only(was, confirmed) }
+}
+
+// The last release of a source that's holding back.
+pub spec fn Node.hold(self) -> Version? {
+  if @source() is some(source) and source.is_holding_back() {
+    source.released.version
+  } else {
+    none
+  }
+}
+
+// Patience starts with each hold, and only for a hold. A hold ends only with a release.
+pub spec fn Node.times_its_hold(self, before: Node, actions: [Action]) -> Bool {
+  (every release: Version {
+    if starts_patience(actions, release) { @hold() == release }
+  })
+    and if releases(actions) {
+      before.hold() is not none and @hold() is none
+    } else {
+      @hold() == before.hold()
+        or (before.hold() is none
+          and @hold() is some(release)
+          and starts_patience(actions, release))
+    }
+}
+
+pub spec fn starts_patience(actions: [Action], release: Version) -> Bool {
+  any action in actions { action is :start_patience(started) and started == release }
+}
+
+pub spec fn releases(actions: [Action]) -> Bool {
+  any action in actions { action is :release(_, _) }
+}
+
+// The actions neither start nor cancel any patience.
+pub spec fn is_untimed(actions: [Action]) -> Bool {
+  every action in actions { action is not :start_patience(_) | :release(_, _) }
+}
+
+// The node shows that version of the source, or a later one.
+pub spec fn Node.has_reached(self, source: CellId, version: Version) -> Bool {
+  @version_shown(source) is some(shown) and version <= shown
+}
+
+pub spec fn Node.has_released(self, notice: Notice) -> Bool {
+  @source() is some(source) and identical(source.released.notice(@id), notice)
 }
 
 pub spec fn Node.is_no_older_than(self, before: Node) -> Bool {
@@ -406,30 +528,54 @@ pub spec fn tells(actions: [Action], notice: Notice) -> Bool {
   }
 }
 
-// The actions show and send no notice but the one that the node now has.
+// The actions show, send and confirm nothing but what the node now has. The one exception is that a
+// source sends a paced dependent nothing but its last release.
 pub spec fn Node.is_all_that_is_told(self, actions: [Action]) -> Bool {
-  every notice: Notice {
-    if tells(actions, notice) { @shows(notice) }
+  every action in actions {
+    match action {
+      :show(notice, _) => @shows(notice)
+      :send(to, :notice(notice)) => if @source() is some(source) and source.paced.has(to) {
+        @has_released(notice)
+      } else {
+        @shows(notice)
+      }
+      :send(to, :seen(version)) => @version_shown(to) == version
+      else => true
+    }
   }
 }
 
-// The actions show the node's notice, and send it to every dependent.
+// The actions show the node's notice, and send every dependent the newest that it may have.
 pub spec fn Node.announces(self, actions: [Action]) -> Bool {
   @shown() is some(notice)
     and displays(actions, notice)
-    and every dependent in @dependents { sends(actions, dependent, :notice(notice)) }
+    and every dependent in @dependents { @updates(dependent, actions) }
 }
 
-// Any new notice is announced, even if only its versions are new. Whatever is told lies between
-// what the node had before and what it has now.
+pub spec fn Node.updates(self, dependent: CellId, actions: [Action]) -> Bool {
+  @notice_for(dependent) is some(notice) and sends(actions, dependent, :notice(notice))
+}
+
+// Any new notice is shown, and sent to each dependent once it may have it, even if only its
+// versions are new. Whatever is told lies between what the node had before and what it has now, or
+// else is a source's last release. Nothing is confirmed before it's shown.
 pub spec fn Node.reports(self, before: Node, actions: [Action]) -> Bool {
-  (identical(@shown(), before.shown()) or @announces(actions)) and every notice: Notice {
-    if tells(actions, notice) {
-      @shown() is some(newest)
-        and notice.is_no_newer_than(newest)
-        and if before.shown() is some(oldest) { oldest.is_no_newer_than(notice) }
+  (identical(@shown(), before.shown()) or (@shown() is some(notice) and displays(actions, notice)))
+    and (every dependent in @dependents {
+      identical(@notice_for(dependent), before.notice_for(dependent))
+        or @updates(dependent, actions)
+    })
+    and (every notice: Notice {
+      if tells(actions, notice) {
+        @shown() is some(newest)
+          and notice.is_no_newer_than(newest)
+          and (@has_released(notice)
+            or if before.shown() is some(oldest) { oldest.is_no_newer_than(notice) })
+      }
+    })
+    and every action in actions {
+      if action is :send(source, :seen(version)) { @has_reached(source, version) }
     }
-  }
 }
 
 proof fn reports_in_turn(
@@ -440,7 +586,8 @@ proof fn reports_in_turn(
   after: Node,
 ) {
   require between.reports(before, first), between.announces(first), after.reports(between, rest)
-  require between.dependents == after.dependents
+  require between.dependents == after.dependents, after.is_no_older_than(between)
+  require between.source() is none, after.source() is none
   claim after.reports(before, first + rest) and after.announces(first + rest)
   claim every notice: Notice {
     tells(first + rest, notice) == (tells(first, notice) or tells(rest, notice))

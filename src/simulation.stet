@@ -82,7 +82,7 @@ pub type Simulation {
   claim every method except [machine_of] { identical(@notebook, old @notebook) }
   claim every queued in @queue.items() { is_possible(queued.event, @cluster) }
   claim every entry in @entries {
-    entry is not :waiting(_, _)
+    entry is not :waiting(_, _) | :holding_back(_, _)
       and if entry is :shown(cell, notice, _) { @cluster.could_send(cell, notice) }
   }
 
@@ -153,6 +153,10 @@ pub fn Simulation.run_tick(edit self) -> List<Entry> {
 
   claim every entry in result {
     if entry is :waiting(cell, needs) { @waits_for(cell, needs) }
+  }
+
+  claim every entry in result {
+    if entry is :holding_back(cell, hold) { @holds_back(cell, hold) }
   }
 
   @now = @next_time() else return []
@@ -293,7 +297,8 @@ fn Simulation.crash(edit self, worker: WorkerId) {
     invariant every task: Task {
       if @cluster.ledger.owes(task) {
         (old @cluster).ledger.owes(task)
-          and not (task is :calculation(id) and @notebook.workers[worker].cells[..done].has(id))
+          and not (task is :calculation(id) | :patience(id, _)
+            and @notebook.workers[worker].cells[..done].has(id))
       }
     }
 
@@ -407,7 +412,10 @@ fn Simulation.start_calculation(edit self, cell: CellId) {
 
 // This comes at the end of a tick, since a wait that began and ended within one isn't worth a line.
 fn Simulation.new_waits(edit self) -> List<Entry> {
-  claim every entry in result { entry is :waiting(cell, needs) and @waits_for(cell, needs) }
+  claim every entry in result {
+    (entry is :waiting(cell, needs) and @waits_for(cell, needs))
+      or (entry is :holding_back(cell, hold) and @holds_back(cell, hold))
+  }
 
   var waits = List<Entry>()
   for cell in replace(edit @touched, Set()).keys().sorted() {
@@ -424,6 +432,8 @@ fn Simulation.new_waits(edit self) -> List<Entry> {
 // Short of a crash, a release's unconfirmed watchers only get fewer. So counting them shows whether
 // the wait has changed, and they needn't be listed at every edit.
 fn Simulation.new_hold(edit self, cell: CellId) -> Hold? {
+  claim if result is some(hold) { @holds_back(cell, hold) }
+
   :source(source) = @cluster.nodes[cell].role else return none
   if not source.is_holding_back() { return none }
   progress = (source.released.version, Size(source.unconfirmed.size))
@@ -434,6 +444,10 @@ pub spec fn Simulation.waits_for(self, id: CellId, needs: [Need]) -> Bool {
   needs.size > 0
     and @cluster.nodes.get(id)?.cell() is some(cell)
     and cell.inbox.needs_exactly(needs)
+}
+
+pub spec fn Simulation.holds_back(self, id: CellId, hold: Hold) -> Bool {
+  @cluster.nodes.get(id)?.source() is some(source) and source.waits_for(hold)
 }
 
 // This holds between events. It isn't a claim of the type, since it's broken while one is handled.

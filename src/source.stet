@@ -18,8 +18,23 @@ pub type Source {
   pub readonly paced: Set<CellId>,  // The dependents that only get what's released.
   pub readonly unpaced: List<CellId>,  // The others, so that a held edit needn't search for them.
 }
+  claim @released == @newest or @released.version < @newest.version
+  claim every watcher in @unconfirmed { @watchers.has(watcher) }
+  claim every dependent in @unpaced { not @paced.has(dependent) }
+  // An edit is held back only while some watcher has yet to confirm.
+  claim @released == @newest or not @unconfirmed.is_empty()
+  claim every method { @is_wired_like(old self) }
+  claim every method except [set, release] { @newest == old @newest }
+  claim every method { @released == old @released or @released == @newest }
 
 pub fn Source.new(id: CellId, initial: Int, dependents: [CellId], watching: Watching) -> Source {
+  claim result.newest == Revision { number: initial, version: 0 }
+    and result.released == result.newest
+  claim result.awaits_all()
+  claim every dependent in dependents {
+    result.paced.has(dependent) or result.unpaced.has(dependent)
+  }
+
   first = Revision { number: initial, version: 0 }
   watchers = watching.watchers_of(id)
   Source {
@@ -38,34 +53,78 @@ pub fn Source.is_holding_back(self) -> Bool { @released.version < @newest.versio
 pub data Hold { release: Version, unconfirmed: List<CellId> }
 
 pub fn Source.hold(self) -> Hold? {
+  claim (result is not none) == @is_holding_back()
+  claim if result is some(hold) { @waits_for(hold) }
+
   if not @is_holding_back() { return none }
   Hold { release: @released.version, unconfirmed: @unconfirmed.keys().sorted() }
 }
 
 // An edit makes a new version even if the number is the same, so that version n is the nth edit.
 pub fn Source.set(edit self, number: Int) {
-  @newest = Revision { number, version: @newest.version + 1 }
-  if @unconfirmed.is_empty() { @release() }
+  claim @newest.number == number and @newest.version == old @newest.version + 1
+  claim @is_holding_back() == not (old @unconfirmed).is_empty()
+  claim @counts_only(old self, none)
+
+  edited = Revision { number, version: @newest.version + 1 }
+  if @unconfirmed.is_empty() { @release(edited) } else { @newest = edited }
 }
 
 // Returns whether that was the last confirmation that a held edit was waiting for.
 pub fn Source.confirm(edit self, watcher: CellId, version: Version) -> Bool {
-  if version == @released.version { @unconfirmed.swap_remove(watcher) }
-  if not @is_holding_back() or not @unconfirmed.is_empty() { return false }
-  @release()
-  true
+  claim result == ((old self).is_holding_back() and not @is_holding_back())
+  claim result or version != @released.version or not @unconfirmed.has(watcher)
+  claim result or @released == old @released
+  claim @counts_only(old self, if version == old @released.version { watcher } else { none })
+
+  if version != @released.version or not @unconfirmed.has(watcher) { return false }
+  is_due = @is_holding_back() and @unconfirmed.size == 1
+  if is_due { @release(@newest) } else { @unconfirmed.swap_remove(watcher) }
+  is_due
 }
 
 // Releases the newest version anyway, and returns the watchers that it gave up waiting for.
 pub fn Source.lose_patience(edit self) -> List<CellId> {
+  claim (old self).is_holding_back() and not @is_holding_back() and @awaits_all()
+
   hold = @hold() else panic("only a source that's holding back can lose patience")
-  @release()
+  @release(@newest)
   hold.unconfirmed
 }
 
-pub fn Source.crash(edit self) { @unconfirmed = Set.of(@watchers) }
+pub fn Source.crash(edit self) {
+  claim @released == old @released and @awaits_all()
 
-fn Source.release(edit self) {
-  @released = @newest
   @unconfirmed = Set.of(@watchers)
+}
+
+fn Source.release(edit self, newest: Revision) {
+  @newest = newest
+  @released = newest
+  @unconfirmed = Set.of(@watchers)
+}
+
+// The rest of this file defines the terms that the claims use.
+
+pub spec fn Source.is_wired_like(self, other: Source) -> Bool {
+  @watchers == other.watchers and identical(@paced, other.paced) and @unpaced == other.unpaced
+}
+
+pub spec fn Source.waits_for(self, hold: Hold) -> Bool {
+  @is_holding_back()
+    and hold.release == @released.version
+    and every cell: CellId { hold.unconfirmed.has(cell) == @unconfirmed.has(cell) }
+}
+
+pub spec fn Source.awaits_all(self) -> Bool {
+  every watcher in @watchers { @unconfirmed.has(watcher) }
+}
+
+// No watcher but this one has been counted as confirming. If there has been a release, it was the
+// only one left, and they all have to confirm again.
+pub spec fn Source.counts_only(self, before: Source, confirmed: CellId?) -> Bool {
+  is_released = @released != before.released
+  (not is_released or @awaits_all()) and every watcher in before.unconfirmed {
+    confirmed == watcher or (not is_released and @unconfirmed.has(watcher))
+  }
 }

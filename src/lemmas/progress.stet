@@ -15,7 +15,7 @@ spec fn is_on_course(nodes: [Node], ledger: Ledger) -> Bool {
 // restart will repair the link.
 spec fn is_link_on_course(nodes: [Node], ledger: Ledger, from: CellId, to: CellId) -> Bool {
   sender = nodes.get(from) else return false
-  newest = sender.shown() else return true
+  newest = sender.notice_for(to) else return true
   ledger.down.has(from)
     or ledger.down.has(to)
     or (sender.source() is not none and ledger.owes(:start(from)))
@@ -30,7 +30,8 @@ spec fn Ledger.after(self, done: Task?, cell: CellId, actions: [Action]) -> Ledg
   claim result.follows(self, done, cell, actions) and identical(result.down, @down)
 
   asked = actions.filter_map(action => task_for(cell, action))
-  Ledger { tasks: @tasks.filter(task => not identical(done, task)) + asked, down: @down }
+  left = @tasks.filter(task => not identical(done, task) and not @cancels(cell, actions, task))
+  Ledger { tasks: left + asked, down: @down }
 }
 
 spec fn task_for(cell: CellId, action: Action) -> Task? {
@@ -108,14 +109,16 @@ spec fn does_its_part(
       and every input in node.inputs { sends(actions, input, :resend) }
   }
 
-  (announces or identical(node.shown(), was.shown()))
+  (every to in node.dependents {
+    node.updates(to, actions) or identical(node.notice_for(to), was.notice_for(to))
+  })
     and node.has_heard_as_much_as(was)
     and (node.is_caught_up() or (identical(node, was) and done is not some(:start(_))))
     and match done {
       some(:start(_)) => announces or node.source() is none
       some(:arrival(envelope)) => match envelope.message {
         :notice(notice) => node.has_heard(envelope.from, notice)
-        :resend => if node.shown() is some(notice) {
+        :resend => if node.notice_for(envelope.from) is some(notice) {
           sends(actions, envelope.from, :notice(notice))
         }
         :seen(_) | :confirm => true
@@ -140,6 +143,10 @@ pub proof fn catches_up_when_quiet(cluster: Cluster, id: CellId) {
       and is_latest(notebook, cluster.edits, shown)
   } by {
     catches_up_when_quiet(cluster, from)
+  }
+
+  prove every from in node.inputs {
+    identical(cluster.nodes[from].notice_for(id), cluster.nodes[from].shown())
   }
 
   prove every a in 0..node.inputs.size, b in 0..node.inputs.size {

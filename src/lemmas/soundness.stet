@@ -8,6 +8,7 @@ spec fn is_node_of(notebook: Notebook, edits: [Edit], id: CellId, node: Node) ->
     and if node.source() is some(source) {
       history(notebook, edits, id).size == source.newest.version + 1
         and history(notebook, edits, id).last() == source.newest.number
+        and history(notebook, edits, id).get(source.released.version) == source.released.number
     }
 }
 
@@ -41,7 +42,7 @@ proof fn node_is_right(notebook: Notebook, edits: [Edit], id: CellId, node: Node
     if node.keeps(from, kept) { is_right(notebook, edits, from, kept) }
   }
 
-  require node.shows(notice) or node.would_calculate(notice)
+  require node.shows(notice) or node.has_released(notice) or node.would_calculate(notice)
   claim is_right(notebook, edits, id, notice)
 
   cell = node.cell() else return source_is_right(notebook, edits, id, notice)
@@ -63,7 +64,7 @@ proof fn stays_sound(before: Cluster, edits: [Edit], nodes: [Node], id: CellId, 
 
   require nodes[id].is_same_cell_as(before.nodes[id]), nodes[id].is_no_older_than(before.nodes[id])
   require (identical(edits, before.edits)
-      and identical(nodes[id].source(), before.nodes[id].source()))
+      and identical(nodes[id].source()?.newest, before.nodes[id].source()?.newest))
     or (edits.last() is some(change)
       and edits == before.edits + [change]
       and change.source == id
@@ -71,6 +72,10 @@ proof fn stays_sound(before: Cluster, edits: [Edit], nodes: [Node], id: CellId, 
       and nodes[id].source() is some(now)
       and now.newest.number == change.number
       and now.newest.version == was.newest.version + 1)
+  require if nodes[id].source() is some(now) {
+    now.released == now.newest or now.released == before.nodes[id].source()?.released
+  }
+
   require every from: CellId, notice: Notice {
     if nodes[id].keeps(from, notice) {
       before.nodes[id].keeps(from, notice) or before.could_send(from, notice)
@@ -80,6 +85,7 @@ proof fn stays_sound(before: Cluster, edits: [Edit], nodes: [Node], id: CellId, 
   require every notice: Notice {
     if tells(actions, notice) {
       (nodes[id].shows(notice)
+          or nodes[id].has_released(notice)
           or before.nodes[id].shows(notice)
           or before.nodes[id].would_calculate(notice))
         and nodes[id].shown() is some(shown)
@@ -115,7 +121,7 @@ proof fn stays_sound(before: Cluster, edits: [Edit], nodes: [Node], id: CellId, 
     if tells(actions, notice) { is_right(notebook, edits, id, notice) }
   } by {
     // The node shows it now, or else it comes from what the node had before the event.
-    if nodes[id].shows(notice) {
+    if nodes[id].shows(notice) or nodes[id].has_released(notice) {
       node_is_right(notebook, edits, id, nodes[id], notice)
     } else {
       node_is_right(notebook, before.edits, id, before.nodes[id], notice)
