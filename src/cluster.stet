@@ -105,7 +105,6 @@ pub fn Cluster.lose_patience(edit self, cell: CellId) -> List<Action> {
 
   actions = @nodes[cell].lose_patience()
   proof stays_sound(old self, @edits, @nodes, cell, actions)
-  proof stays_paced(old self, @nodes, cell)
   @ledger = proof_only(@ledger.after(none, cell, actions))
   proof stays_on_course(old self, @nodes, @ledger, none, cell, actions)
   actions

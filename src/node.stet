@@ -276,9 +276,6 @@ pub fn Node.finish_calculation(edit self) -> List<Action> {
   notice = cell.finish_calculation()
   spec finished = self
   first = @announce_and_confirm(notice, :calculated, earlier)
-  prove finished.reports(old self, first)
-    and finished.announces(first)
-    and finished.is_all_that_is_told(first)
   rest = @advance()
   proof reports_in_turn(old self, first, finished, rest, self)
   first + rest

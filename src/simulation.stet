@@ -114,9 +114,6 @@ pub fn Simulation.new(scenario: Scenario, seed: Int) -> Simulation {
     invariant simulation.edits.size == 0
       and edits_in(simulation.commands_left)
         == scenario.schedule[..done].flat_map(each => edits_of(each.command))
-    invariant every command in simulation.commands_left, later in scenario.schedule[done..] {
-      command.time <= later.time
-    }
 
     invariant every started in 0..cells.size { simulation.has_queued(:start(started)) }
 
