@@ -109,7 +109,7 @@ fn read_notebook(lines: [Str]) -> Notebook {
       input.expect_end()
       declarations.push(declaration)
       line_of_cell.push(line)
-    } else if not ["watch", "patience", "delay", "at"].any(word => eat_keyword(edit input, word)) {
+    } else if not ["at", "delay", "watch", "patience"].any(word => eat_keyword(edit input, word)) {
       fail input.error("expected source, cell, watch, patience, delay or at")
     }
   })
@@ -120,20 +120,20 @@ fn read_notebook(lines: [Str]) -> Notebook {
 }
 
 fn Scenario.read_statement(edit self, line: Int, edit input: scan.Scanner) {
-  if eat_keyword(edit input, "delay") {
+  if eat_keyword(edit input, "at") {
+    time = read_ticks(edit input)
+    @schedule.push(Scheduled { time, command: read_command(@notebook, edit input), line })
+  } else if eat_keyword(edit input, "delay") {
     @first_delays.push(read_delay_change(@notebook, edit input))
   } else if eat_keyword(edit input, "watch") {
     @read_watch(edit input)
-  } else if eat_keyword(edit input, "patience") {
+  } else {
+    input.expect_token("patience")
     if @given_patience is not none {
       fail error_at_name(input, "patience", "patience is given twice")
     }
 
     @given_patience = read_ticks(edit input)
-  } else {
-    input.expect_token("at")
-    time = read_ticks(edit input)
-    @schedule.push(Scheduled { time, command: read_command(@notebook, edit input), line })
   }
 }
 
