@@ -27,8 +27,8 @@ None.
   source saves its last release too. A crash loses everything else, including confirmations.
 - Messages can be late and out of order, and one is lost only if its worker is down when it arrives.
 - Every edit makes a new version, even if it sets the same number.
-- An edit to a source whose worker is down is held, and made in order when the worker restarts. Until
-  then the source and its dependents are listed as out of date.
+- An edit to a source whose worker is down is held, and made in order when the worker restarts.
+  Until then the source and its dependents are listed as out of date.
 - A cell has no value until it has heard from all its inputs.
 - A cell finishes the calculation that it has begun, and then skips to the newest inputs. Cells on
   one worker calculate side by side, and passing on an unchanged value takes no time.
@@ -40,9 +40,9 @@ None.
 - All cells start at tick 0, before any `at 0` line. Within a tick, the scenario's lines come first,
   in their order, and then messages, calculations and ends of patience in the order that they were
   set off. Patience starts after the messages of the edit or restart that starts it.
-- A watched cell sends its notices, and then `seen` to each source whose version is new on its label,
-  in the label's order. When it's restored, it confirms every source before it asks for resends. If
-  it has a value, it answers `please confirm`, to that source alone.
+- A watched cell sends its notices, and then `seen` to each source whose version is new on its
+  label, in the label's order. When it's restored, it confirms every source before it asks for
+  resends. If it has a value, it answers `please confirm`, to that source alone.
 - A confirmation counts only if it's of the last release. Version 0 is a release, and needs
   confirming like any other.
 - Patience starts when holding back starts, and afresh at a restart. Further edits don't extend it.

@@ -51,6 +51,8 @@ Lines can come in any order, and `#` starts a comment. Time is counted in ticks.
 |-|-|
 | `source NAME = NUMBER [on WORKER]` | A cell that can be edited. With no `on`, a cell has a worker of its own, with the same name. |
 | `cell NAME = FORMULA [on WORKER] [takes TICKS]` | A formula, of numbers, names, `+ - * /` and parentheses. It can't depend on itself. |
+| `watch CELL` | Has a formula cell keep up while edits go on. See below. |
+| `patience TICKS` | The longest that any source holds an edit back for its watchers. It's 1000 by default. |
 | `delay TICKS`, `delay LOW..HIGH` | How long a message takes between workers. It's 1 by default, and 0 within a worker. |
 | `delay WORKER -> WORKER TICKS` | The same for one link in one direction, which can have a range too. |
 | `at TICK set NAME = NUMBER` | Edits a source. |
@@ -60,28 +62,65 @@ Lines can come in any order, and `#` starts a comment. Time is counted in ticks.
 Numbers are whole and have 64 bits, and `/` rounds toward zero. A calculation can give `#DIV/0` or
 `#OVERFLOW`, which flows downstream.
 
+## Keeping a chart moving
+
+While edits keep coming, a cell's slow inputs may each skip different versions, and then it shows
+nothing new until the edits stop. `watch chart` has the chart's sources go at its pace.
+
+A source's *watchers* are the watched cells that depend on it, however indirectly. Its *paced*
+dependents are those that are watched or lead to a watched cell. They only get the versions that it
+has *released*, and its other dependents get every edit at once. A watcher sends `seen` when it
+shows a new version. Until all have confirmed the last release, the source holds edits back, and
+then it releases only the newest. These are some of the lines that examples/watch.txt prints:
+
+       10  x = 1 [x@1] edited
+       11  x = 2 [x@2] edited
+       11  x waits for chart [x@1]
+       15  chart = 4 [x@1] calculated
+       16  x = 7 [x@7] edited
+       16  x releases [x@7]
+       21  chart = 22 [x@7] calculated
+
+If its patience runs out first, the source releases anyway, and says `x releases [x@7] without
+chart`. After a crash it still knows its last release, and asks its watchers to confirm again.
+
+- **A watcher that's down slows all its sources' paced dependents,** including other watched cells.
+  They get a new version only each time that the patience runs out.
+- **Patience that's shorter than a round trip can bring the freeze back.** A round trip is the time
+  from a release, through the slowest path to a watcher, until its `seen` reaches the source.
+
 ## What's proved
 
-These hold for every notebook, with any edits, delays and crashes. "A single machine" is defined in
-src/single_machine.stet.
+These hold for every notebook, with any edits, delays, crashes and watched cells. "A single machine"
+is defined in src/single_machine.stet.
 
 - **Once nothing is left to happen and every worker is up, each cell shows what a single machine
   would calculate from the scenario's last edits.** No edit is lost, repeated or put out of order,
-  even one that's held for a worker that's down. The claim is on `print_run`, in src/report.stet.
+  even one that's held for a worker that's down, or held back for a watcher. The claim is on
+  `print_run`, in src/report.stet.
 - **Every value that's shown on the way is what a single machine would calculate from the versions
   on its label.** No cell combines values from different versions of one source, and the versions on
   its value are exactly those of the inputs that it used.
 - **A cell starts a calculation only if it has no value yet or an input's value has changed.**
   Otherwise it takes the new versions and keeps its value.
-- A node shows and sends only its own notices. When it has a new one, it tells every dependent, even
-  if the value is the same. It files each notice that it gets under the input that sent it.
+- **Unless its patience runs out, a source releases a version only when each of its watchers has got
+  as far as showing its previous release.** The claim is on `Cluster`, in src/cluster.stet. Finding
+  the watchers and the paced dependents is only tested.
+- A source holds an edit back only while some watcher hasn't confirmed. If it's up and holding back,
+  its patience is running, and a further edit doesn't start that again. How long it lasts is only
+  tested.
+- A node shows and sends only its own notices, and a source sends a paced dependent only its last
+  release. When a node has a new notice, it tells every dependent that may have it, even if the
+  value is the same. It files each notice that it gets under the input that sent it.
 - A cell never goes back to an older version of a source.
 - After each notice, calculation and restart, a cell is calculating or else shows the newest inputs
   that fit together among the notices that it holds. Short of a crash, it drops only a notice that
   repeats one that it holds, or is no newer than its match.
-- A wait lists an input exactly when that input has sent nothing or is behind another. It names just
-  the sources that the input is behind on, each at the newest version that another input has
-  reflected. If no input is behind, the cell has matched the latest notice from each.
+- A formula cell's wait lists an input exactly when that input has sent nothing or is behind
+  another. It names just the sources that the input is behind on, each at the newest version that
+  another input has reflected. If no input is behind, the cell has matched the latest notice from
+  each.
+- A source's wait names its last release, and just the watchers that it counts as unconfirmed.
 - A cell counts as up to date exactly when it reflects every edit so far, and then it has a single
   machine's value. That holds after `--until` and with workers down too.
 - A cell's inputs are the cells that its formula names. Each step of its arithmetic is exact, or
@@ -102,21 +141,26 @@ can be put in an order with inputs first, once the search for a cycle has found 
   and when a wait gets one.
 - Timing: delays, how long a calculation takes, where `--until` stops, and that edits, crashes and
   restarts happen when the scenario says.
-- That a worker that stays down holds up only the cells that depend on it.
+- That a source that's up holds no edit back for longer than the patience, or gives up any sooner.
+- That a watched cell keeps up: that its confirmations get through after any crash, so that the
+  source needn't wait for its patience to run out.
+- Which cells are a source's watchers and paced dependents, the order of messages and of watchers,
+  and the names after `without`.
+- That a worker that stays down leaves out of date only the cells that depend on it.
 - That the same scenario and seed print the same run.
 
 Small notebooks are run through every order of edits, deliveries and crashes. Random ones, with up
-to six operands in a formula, are run to the end, stopped at a random tick, or left with workers
-down. Each value, each `waits for` line and each cell's closing line is then checked against a
-separate model.
+to six operands in a formula and with or without watched cells, are run to the end, stopped at a
+random tick, or left with workers down. Each value, each release, each `waits for` line and each
+cell's closing line is then checked against a separate model.
 
 ## Speed
 
-A run's time is usually in proportion to what it reads and prints, which test/cost.sh checks. A chain
-of 100,000 cells, ten edits that each change all 10,000 inputs of one cell, and a table of 800 rows'
-shares of their total each take about a second or less.
+A run's time is usually in proportion to what it reads and prints, which test/cost.sh checks. A
+chain of 100,000 cells, ten edits that each change all 10,000 inputs of one cell, and a table of 800
+rows' shares of their total each take about a second or less.
 
-Three shapes take quadratic time:
+Three shapes take quadratic time, which the owner has accepted:
 
 | Shape | Size | Seconds |
 |-|-|-|

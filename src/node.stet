@@ -1,5 +1,6 @@
-// The rules that each node follows. A node holds one cell, and knows only its own inputs and
-// dependents. It has no clock and no network: each method takes an event, and returns what to do.
+// The rules that each node follows. A node holds one cell, and knows only its own inputs,
+// dependents and watchers. It has no clock and no network: each method takes an event, and returns
+// what to do.
 import ./cell { Cell, Outcome, is_result_of }
 import ./inbox { Need, hears_more }
 import ./notebook { Definition }
