@@ -81,8 +81,9 @@ then it releases only the newest. These are some of the lines that examples/watc
        16  x releases [x@7]
        21  chart = 22 [x@7] calculated
 
-If its patience runs out first, the source releases anyway, and says `x releases [x@7] without
-chart`. After a crash it still knows its last release, and asks its watchers to confirm again.
+If its patience runs out first, the source releases anyway, and prints a line such as
+`x releases [x@7] without chart`. After a crash it still knows its last release, and asks its
+watchers to confirm again.
 
 - **A watcher that's down slows all its sources' paced dependents,** including other watched cells.
   They get a new version only each time that the patience runs out.
@@ -167,3 +168,6 @@ Three shapes take quadratic time, which the owner has accepted:
 | One cell reads each of many sources through two inputs, and all are edited | 5,000 sources | 5 |
 | Two inputs keep disagreeing, while two others follow the edits of another source | 10,000 ticks | 7 |
 | One path lags far behind another, over a run that's twice as long | 100,000 edits behind | 11 |
+
+A source's wait is printed in full whenever it changes. So thousands of watchers that each confirm
+in a different tick make the output itself quadratic.

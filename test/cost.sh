@@ -82,7 +82,9 @@ watched() {
       print " takes 20000"
     }
 
-    for (i = 1; i <= 40000; i++) print "at " i " set x = " i
+    # A chain confirms one cell at a time, so a held edit would print a long wait at every tick.
+    if (shape == "chain") print "at 30000 set x = 1"
+    else for (i = 1; i <= 40000; i++) print "at " i " set x = " i
   }'
 }
 
