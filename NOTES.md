@@ -2,7 +2,10 @@
 
 ## Open questions about the spec
 
-None.
+- **What should a move do when one of its two workers is down?** The ticket allows a move at any
+  tick, and doesn't say. For now the cell takes on its new worker's state at once: it restarts if it
+  leaves a worker that's down for one that's up, and crashes if it goes the other way. So a move to
+  a worker that's down does end a calculation or a source's patience, though no other move does.
 
 ## Rules that must always hold
 
@@ -10,7 +13,7 @@ None.
    would calculate from the source versions that are printed beside it.
 2. A cell whose input values haven't changed passes the news on, and doesn't recalculate.
 3. Once I stop editing, and every worker is up and every message has arrived, each cell shows what
-   a single machine would calculate from my last edits. Neither a crash nor watching loses an edit.
+   a single machine would calculate from my last edits. No crash, watch or move loses an edit.
 4. A cell never goes back to an older version of a source, even after a crash.
 5. A formula cell waits only when it has to. It takes the newest inputs that fit together, and when
    it waits, it names just the inputs that are behind.
@@ -18,6 +21,7 @@ None.
 7. A source never releases a version until every watcher has shown its previous release, unless its
    patience has run out. Its paced dependents only ever get versions that it has released.
 8. While its worker is up, a source holds no edit back for longer than the patience.
+9. After a move, only the new worker's links and crashes affect the cell.
 
 ## Other rules that a user would notice
 
@@ -25,10 +29,22 @@ None.
   they stop, if its inputs keep seeing different mixes of edits.
 - A cell saves each value, with the inputs that it came from, before it shows or sends it, and a
   source saves its last release too. A crash loses everything else, including confirmations.
-- Messages can be late and out of order, and one is lost only if its worker is down when it arrives.
+- Messages can be late and out of order. One is lost only if, when it arrives, the cell that it's
+  for is on a worker that's down.
 - Every edit makes a new version, even if it sets the same number.
-- An edit to a source whose worker is down is held, and made in order when the worker restarts.
+- An edit to a source whose worker is down is held, and made in order when the source restarts.
   Until then the source and its dependents are listed as out of date.
+- A worker's cells restart in the order that they're declared, however they got there. Then their
+  held edits are made, in the order that the scenario made them, wherever they were first held.
+- A move keeps the cell's value and versions, and its held edits go with it. Between two workers
+  that are up, it also keeps its calculation, unused notices, confirmations and patience.
+- A cell that moves from a worker that's down to one that's up restarts right after the `moves to`
+  line. One that moves the other way crashes, with no further line. Between two workers that are
+  down, it stays down.
+- A message's delay is that of the link between the two cells' workers when it's sent.
+- A move to the cell's own worker prints its line and changes nothing. A worker with no cells left
+  can still crash, restart and be given cells.
+- Moving an unknown cell, or to a worker that no cell is declared on, is a mistake in the scenario.
 - A cell has no value until it has heard from all its inputs.
 - A cell finishes the calculation that it has begun, and then skips to the newest inputs. Cells on
   one worker calculate side by side, and passing on an unchanged value takes no time.
@@ -49,7 +65,7 @@ None.
   Once a release or a crash has canceled it, it doesn't lengthen the run. With `patience 0`, an edit
   is held back until later in the same tick.
 - A restarted source shows its newest version, sends each dependent what it may have, and then sends
-  each watcher `please confirm`. Edits that were held for its worker come after that.
+  each watcher `please confirm`. Edits that were held while it was down come after that.
 - A source that's holding back waits for its unconfirmed watchers, in the order that they're
   declared. If it's down at the end, its closing line waits for all its watchers.
 - Watching a source or an unknown name, watching a cell twice, or giving `patience` twice is a
