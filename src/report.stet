@@ -78,7 +78,7 @@ fn cell_summary(simulation: Simulation, cell: CellId) -> Text {
     parts.push("{notebook.name_of(cell)} has no value")
   }
 
-  if simulation.machine_of(cell).is_down {
+  if simulation.is_down(cell) {
     parts.push("worker {notebook.workers[notebook.cells[cell].worker].name} is down")
   }
 

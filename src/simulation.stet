@@ -2,6 +2,7 @@
 part lemmas/commands, lemmas/on_track
 
 import ./cluster { Cluster, Envelope, Task, asks_for, catches_up_when_quiet, shown_is_right }
+import ./held { HeldEdits }
 import ./inbox { Need }
 import ./network { Network }
 import ./node { Action, Cause }
@@ -31,12 +32,6 @@ pub type Entry =
   | crashed(WorkerId)
   | restarted(WorkerId)
 
-pub data Machine {
-  is_down: Bool = false,
-  crash_count: Size = 0,
-  held_edits: List<Edit> = [],  // Made while it was down. The editor keeps them until it's back.
-}
-
 type Event =
   | start(CellId)
   | command(Command)
@@ -52,12 +47,14 @@ fn is_earlier(a: Queued, b: Queued) -> Bool { (a.time, a.order) < (b.time, b.ord
 pub type Simulation {
   pub readonly notebook: Notebook,
   pub readonly cluster: Cluster,
-  machines: List<Machine>,  // For each worker.
+  is_worker_down: List<Bool>,
+  held_edits: HeldEdits = HeldEdits(),
   pub readonly now: Time = 0,
   network: Network,
   patience: Ticks,
   queue: Heap<Queued> = Heap(),
   queued_count: Size = 0,
+  crash_counts: List<Size>,          // For each cell.
   edit_counts: List<Size>,           // For each cell.
   reported_needs: List<List<Need>>,  // For each cell.
   // For each source that has had a wait: its release, and how many watchers hadn't confirmed that.
@@ -72,14 +69,13 @@ pub type Simulation {
   claim is_heap(@queue.items(), is_earlier)
   claim are_commands_of(@commands_left, @queue.items())
   claim every command in @commands_left { command.order < @queued_count }
-  claim every method except [enqueue, dequeue, run_tick, machine_of] {
+  claim every method except [enqueue, dequeue, run_tick] {
     identical(@commands_left, old @commands_left)
   }
-  claim every method except [make_edit, obey, handle, run_tick, machine_of] {
-    identical(@edits, old @edits)
-  }
-  claim identical(@cluster.notebook, @notebook) and @machines.size == @notebook.workers.size
-  claim every method except [machine_of] { identical(@notebook, old @notebook) }
+  claim every method except [make_edit, obey, handle, run_tick] { identical(@edits, old @edits) }
+  claim identical(@cluster.notebook, @notebook) and @is_worker_down.size == @notebook.workers.size
+  claim @crash_counts.size == @notebook.cells.size
+  claim every method { identical(@notebook, old @notebook) }
   claim every queued in @queue.items() { is_possible(queued.event, @cluster) }
   claim every entry in @entries {
     entry is not :waiting(_, _) | :holding_back(_, _)
@@ -95,9 +91,10 @@ pub fn Simulation.new(scenario: Scenario, seed: Int) -> Simulation {
   var simulation = Simulation {
     notebook: scenario.notebook,
     cluster: Cluster(scenario.notebook, Watching(scenario.notebook, scenario.watched)),
-    machines: List.filled(scenario.notebook.workers.size, Machine {}),
+    is_worker_down: List.filled(scenario.notebook.workers.size, false),
     network: Network(seed),
     patience: scenario.patience(),
+    crash_counts: List.filled(cells.size, 0),
     edit_counts: List.filled(cells.size, 0),
     reported_needs: List.filled(cells.size, []),
   }
@@ -130,9 +127,6 @@ pub fn Simulation.new(scenario: Scenario, seed: Int) -> Simulation {
   }
 
   prove simulation.has_queued_all_but(none)
-  prove every source: CellId {
-    held_for(simulation.notebook, simulation.machines, source).size == 0
-  }
 
   simulation
 }
@@ -184,15 +178,15 @@ pub fn Simulation.is_up_to_date(self, cell: CellId) -> Bool {
   shown.versions.all((source, version) => version == @edit_counts[source])
 }
 
-pub fn Simulation.machine_of(self, cell: CellId) -> edit Machine {
-  @machines[@notebook.cells[cell].worker]
+pub fn Simulation.is_down(self, cell: CellId) -> Bool {
+  @is_worker_down[@notebook.cells[cell].worker]
 }
 
 fn Simulation.is_canceled(self, event: Event) -> Bool {
   match event {
-    :calculation_done(cell, crash_count) => crash_count != @machine_of(cell).crash_count
+    :calculation_done(cell, crash_count) => crash_count != @crash_counts[cell]
     :patience_over(cell, crash_count, release) =>
-      crash_count != @machine_of(cell).crash_count or @cluster.nodes[cell].last_release() != release
+      crash_count != @crash_counts[cell] or @cluster.nodes[cell].last_release() != release
     :start(_) | :command(_) | :arrival(_) => false
   }
 }
@@ -265,12 +259,10 @@ fn Simulation.make_edit(edit self, change: Edit) {
 
   proof one_more_edit(@edits, change)
   proof one_more_edit(@cluster.edits, change)
-  proof one_more_edit(held_for(@notebook, @machines, change.source), change)
   @edits = proof_only(@edits + [change])
   @edit_counts[change.source] += 1
-  edit machine = @machine_of(change.source)
-  if not machine.is_down { return @apply_edit(change) }
-  machine.held_edits.push(change)
+  if not @is_down(change.source) { return @apply_edit(change) }
+  @held_edits.add(change)
   @entries.push(:held(change))
 }
 
@@ -287,8 +279,7 @@ fn Simulation.crash(edit self, worker: WorkerId) {
   claim @is_on_track()
 
   @entries.push(:crashed(worker))
-  @machines[worker].is_down = true
-  @machines[worker].crash_count += 1
+  @is_worker_down[worker] = true
   for done, cell in @notebook.workers[worker].cells {
     invariant identical(@cluster.edits, old @cluster.edits)
     invariant every task: Task {
@@ -305,6 +296,7 @@ fn Simulation.crash(edit self, worker: WorkerId) {
     }
 
     @cluster.crash(cell)
+    @crash_counts[cell] += 1
     @reported_needs[cell] = []
     _ = @reported_holds.swap_remove(cell)
   }
@@ -315,7 +307,7 @@ fn Simulation.restart(edit self, worker: WorkerId) {
   claim @is_on_track()
 
   @entries.push(:restarted(worker))
-  @machines[worker].is_down = false
+  @is_worker_down[worker] = false
   for done, cell in copy @notebook.workers[worker].cells {
     invariant @has_queued_all_but(none) and identical(@cluster.edits, old @cluster.edits)
     invariant every id: CellId {
@@ -327,7 +319,7 @@ fn Simulation.restart(edit self, worker: WorkerId) {
     @perform(cell, @cluster.restart(cell))
   }
 
-  held = replace(edit @machines[worker].held_edits, [])
+  held = @held_edits.remove(@notebook.workers[worker].cells)
   for done, change in held {
     invariant @has_queued_all_but(none) and @knows_who_is_down()
     invariant @cluster.edits == old @cluster.edits + held[..done]
@@ -350,7 +342,7 @@ fn Simulation.deliver(edit self, envelope: Envelope) {
   proved require @is_on_track_but_for(Task.arrival(envelope))
   claim @is_on_track()
 
-  if @machine_of(envelope.to).is_down {
+  if @is_down(envelope.to) {
     @cluster.lose(envelope)
     return @entries.push(:lost(envelope))
   }
@@ -369,7 +361,7 @@ fn Simulation.perform(edit self, cell: CellId, actions: [Action]) {
   @touched.add(cell)
   for done, action in actions {
     invariant identical(@cluster, old @cluster)
-      and identical(@machines, old @machines)
+      and identical(@crash_counts, old @crash_counts)
       and identical(@notebook, old @notebook)
     invariant @keeps_queue_of(old self)
     invariant every task: Task {
@@ -381,7 +373,7 @@ fn Simulation.perform(edit self, cell: CellId, actions: [Action]) {
       :send(to, message) => @send(Envelope { from: cell, to, message })
       :calculate => @start_calculation(cell)
       :start_patience(release) =>
-        @enqueue(@now + @patience, :patience_over(cell, @machine_of(cell).crash_count, release))
+        @enqueue(@now + @patience, :patience_over(cell, @crash_counts[cell], release))
       :release(version, without) => @entries.push(:released(cell, version, without))
     }
   }
@@ -404,7 +396,7 @@ fn Simulation.start_calculation(edit self, cell: CellId) {
   :formula(_, duration) = @notebook.cells[cell].content else panic("a source doesn't calculate")
   until = @now + duration
   if duration > 0 { @entries.push(:calculating(cell, until)) }
-  @enqueue(until, :calculation_done(cell, @machine_of(cell).crash_count))
+  @enqueue(until, :calculation_done(cell, @crash_counts[cell]))
 }
 
 // This comes at the end of a tick, since a wait that began and ended within one isn't worth a line.
@@ -416,7 +408,7 @@ fn Simulation.new_waits(edit self) -> List<Entry> {
 
   var waits = List<Entry>()
   for cell in replace(edit @touched, Set()).keys().sorted() {
-    if @machine_of(cell).is_down { continue }
+    if @is_down(cell) { continue }
     if @new_hold(cell) is some(hold) { waits.push(:holding_back(cell, hold)) }
     needs = @cluster.nodes[cell].needs()
     if not needs.is_empty() and needs != @reported_needs[cell] { waits.push(:waiting(cell, needs)) }
@@ -455,7 +447,7 @@ pub spec fn Simulation.all_edits(self) -> [Edit] { @edits + edits_in(@commands_l
 
 // Nothing is left to happen, and every worker is up.
 pub spec fn Simulation.has_settled(self) -> Bool {
-  @next_time() is none and every machine in @machines { not machine.is_down }
+  @next_time() is none and every is_down in @is_worker_down { not is_down }
 }
 
 // The cell reflects every edit so far, and has the value that a single machine has after them.

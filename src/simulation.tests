@@ -50,6 +50,27 @@ test "edits to a source that's down are made in order when it's back" {
   expect timeline(text, "x") == "1@0 1@9 2@9 3@9"
 }
 
+test "a worker's held edits are made in the scenario's order, and not source by source" {
+  text = """
+    source x = 0 on here
+    source y = 0 on here
+    at 1 crash here
+    at 2 set y = 1
+    at 3 set x = 2
+    at 4 set y = 3
+    at 9 restart here
+    """
+
+  var simulation = Simulation(scenario.parse(text), 1), edited = List<CellId>()
+  while simulation.next_time() is not none {
+    for entry in simulation.run_tick() {
+      if entry is :shown(cell, _, :edited) { edited.push(cell) }
+    }
+  }
+
+  expect edited == [1, 0, 1]
+}
+
 test "a cell recovers though both the notice and its request for it were lost" {
   text = """
     source x = 1

@@ -5,37 +5,24 @@ spec fn Simulation.is_on_track_but_for(self, current: Task?) -> Bool {
   @has_queued_all_but(current)
     and @knows_who_is_down()
     and are_counted(@edits, @edit_counts)
-    and are_held_while_down(@notebook, @machines)
-    and are_applied_or_held(@notebook, @machines, @edits, @cluster.edits)
+    and are_held_while_down(@held_edits, @cluster.ledger.down)
+    and are_applied_or_held(@held_edits, @edits, @cluster.edits)
 }
 
 spec fn are_counted(edits: [Edit], counts: [Size]) -> Bool {
   every source in 0..counts.size { counts[source] == numbers_set(edits, source).size }
 }
 
-// A machine holds edits only while it's down, and only for its own cells.
-spec fn are_held_while_down(notebook: Notebook, machines: [Machine]) -> Bool {
-  every worker, machine in machines {
-    (machine.is_down or machine.held_edits.size == 0)
-      and every change in machine.held_edits { notebook.cells.get(change.source)?.worker == worker }
-  }
+// Edits are held only for sources that are down.
+spec fn are_held_while_down(held: HeldEdits, down: SpecSet<CellId>) -> Bool {
+  every source: CellId { down.has(source) or held.numbers_for(source).size == 0 }
 }
 
 // No edit is lost, repeated or put out of order.
-spec fn are_applied_or_held(
-  notebook: Notebook,
-  machines: [Machine],
-  made: [Edit],
-  applied: [Edit],
-) -> Bool {
+spec fn are_applied_or_held(held: HeldEdits, made: [Edit], applied: [Edit]) -> Bool {
   every source: CellId {
-    numbers_set(made, source)
-      == numbers_set(applied, source) + numbers_set(held_for(notebook, machines, source), source)
+    numbers_set(made, source) == numbers_set(applied, source) + held.numbers_for(source)
   }
-}
-
-spec fn held_for(notebook: Notebook, machines: [Machine], source: CellId) -> [Edit] {
-  if machine_at(notebook, machines, source) is some(machine) { machine.held_edits } else { [] }
 }
 
 // Each task that the nodes count on is in the queue, unless it's the one that's being done.
@@ -46,17 +33,15 @@ spec fn Simulation.has_queued_all_but(self, current: Task?) -> Bool {
 }
 
 spec fn Simulation.is_queued(self, task: Task) -> Bool {
-  @has_queued(event_for(task, @notebook, @machines))
+  @has_queued(event_for(task, @crash_counts))
 }
 
-spec fn event_for(task: Task, notebook: Notebook, machines: [Machine]) -> Event {
+spec fn event_for(task: Task, crash_counts: [Size]) -> Event {
   match task {
     :start(cell) => :start(cell)
     :arrival(envelope) => :arrival(envelope)
-    :calculation(cell) =>
-      :calculation_done(cell, machine_at(notebook, machines, cell)?.crash_count else 0)
-    :patience(cell, release) =>
-      :patience_over(cell, machine_at(notebook, machines, cell)?.crash_count else 0, release)
+    :calculation(cell) => :calculation_done(cell, crash_counts.get(cell) else 0)
+    :patience(cell, release) => :patience_over(cell, crash_counts.get(cell) else 0, release)
   }
 }
 
@@ -82,14 +67,9 @@ spec fn Simulation.keeps_queue_of(self, before: Simulation) -> Bool {
   }
 }
 
-spec fn machine_at(notebook: Notebook, machines: [Machine], cell: CellId) -> Machine? {
-  machines.get((try notebook.cells.get(cell)).worker)
-}
-
 spec fn Simulation.knows_who_is_down(self) -> Bool {
-  every cell in 0..@notebook.cells.size {
-    machine_at(@notebook, @machines, cell) is some(machine)
-      and machine.is_down == @cluster.ledger.down.has(cell)
+  every cell: CellId {
+    @cluster.ledger.down.has(cell) == (cell < @notebook.cells.size and @is_down(cell))
   }
 }
 
