@@ -16,14 +16,14 @@ pub data Declaration { name: Text, content: Content, worker: Text }
 pub data Definition {
   name: Text,
   content: Content,
-  worker: WorkerId,
+  worker: WorkerId,      // Where it starts.
   inputs: List<CellId>,  // In the order of the formula's inputs.
   dependents: List<CellId>,
 }
 
 pub data Edit { source: CellId, number: Int }
 
-pub data Worker { name: Text, cells: List<CellId> }
+pub data Worker { name: Text }
 
 pub type Notebook {
   pub readonly cells: List<Definition>,
@@ -34,7 +34,7 @@ pub type Notebook {
 }
   claim is_wired(@cells)
   claim is_ranked(@cells, @ranks)
-  claim is_placed(@cells, @workers)
+  claim every cell in @cells { cell.worker < @workers.size }
 
 // Each cell's inputs are the cells that its formula names, and each of those has it as a dependent.
 pub spec fn is_wired(cells: [Definition]) -> Bool {
@@ -60,16 +60,6 @@ pub spec fn is_ranked(cells: [Definition], ranks: [Size]) -> Bool {
   ranks.size == cells.size and every id, cell in cells {
     every input in cell.inputs { input < cells.size and ranks[input] < ranks[id] }
   }
-}
-
-// Each worker lists just the cells that are on it.
-pub spec fn is_placed(cells: [Definition], workers: [Worker]) -> Bool {
-  (every id, cell in cells {
-    cell.worker < workers.size and workers[cell.worker].cells.has(id)
-  })
-    and every worker_id, worker in workers {
-      every id in worker.cells { id < cells.size and cells[id].worker == worker_id }
-    }
 }
 
 // Why the declarations don't make a notebook, and which of them is at fault.
@@ -100,19 +90,7 @@ pub fn Notebook.new(declarations: [Declaration]) -> Notebook {
 
   connect(edit cells, cell_ids)
   ranks = rank(cells)
-  var workers = worker_ids.keys().map(name => Worker { name, cells: [] })
-  for id, cell in cells {
-    invariant every done in 0..id {
-      cells[done].worker < workers.size and workers[cells[done].worker].cells.has(done)
-    }
-
-    invariant every worker_id, worker in workers {
-      every placed in worker.cells { placed < cells.size and cells[placed].worker == worker_id }
-    }
-
-    workers[cell.worker].cells.push(id)
-  }
-
+  workers = worker_ids.keys().map(name => Worker { name })
   Notebook { cells, workers, cell_ids, worker_ids, ranks: proof_only(ranks) }
 }
 

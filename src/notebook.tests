@@ -17,8 +17,7 @@ test "cells are wired to their inputs, whatever order they're declared in" {
   expect notebook.cells.map(cell => cell.inputs) == [[2, 1], [], [1]]
   expect notebook.cells.map(cell => cell.dependents) == [[], [0, 2], [0]]
   expect notebook.cells.map(cell => cell.worker) == [0, 0, 1]
-  expect notebook.workers
-    == [Worker { name: "laptop", cells: [0, 1] }, Worker { name: "slow", cells: [2] }]
+  expect notebook.workers == [Worker { name: "laptop" }, Worker { name: "slow" }]
   expect notebook.cells[1].content == :source(-4)
   expect notebook.cells[2].content is :formula(_, 20)
   expect notebook.find_cell("slow") == 2 and notebook.find_worker("slow") == 1

@@ -79,7 +79,7 @@ fn cell_summary(simulation: Simulation, cell: CellId) -> Text {
   }
 
   if simulation.is_down(cell) {
-    parts.push("worker {notebook.workers[notebook.cells[cell].worker].name} is down")
+    parts.push("worker {notebook.workers[simulation.placement.worker_of(cell)].name} is down")
   }
 
   if node.is_calculating() { parts.push("calculating") }

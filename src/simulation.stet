@@ -8,6 +8,7 @@ import ./network { Network }
 import ./node { Action, Cause }
 import ./notebook { Edit, Notebook, WorkerId }
 import ./notice { CellId, Notice, Version }
+import ./placement { Placement }
 import ./scenario { Command, Link, Scenario, edits_of }
 import ./single_machine {
   are_followed_by, history, is_final, is_latest, is_right, numbers_set, one_more_edit, stays_right,
@@ -47,6 +48,7 @@ fn is_earlier(a: Queued, b: Queued) -> Bool { (a.time, a.order) < (b.time, b.ord
 pub type Simulation {
   pub readonly notebook: Notebook,
   pub readonly cluster: Cluster,
+  pub readonly placement: Placement,
   is_worker_down: List<Bool>,
   held_edits: HeldEdits = HeldEdits(),
   pub readonly now: Time = 0,
@@ -75,6 +77,8 @@ pub type Simulation {
   claim every method except [make_edit, obey, handle, run_tick] { identical(@edits, old @edits) }
   claim identical(@cluster.notebook, @notebook) and @is_worker_down.size == @notebook.workers.size
   claim @crash_counts.size == @notebook.cells.size
+    and @placement.workers.size == @notebook.cells.size
+  claim @placement.cells.size == @notebook.workers.size
   claim every method { identical(@notebook, old @notebook) }
   claim every queued in @queue.items() { is_possible(queued.event, @cluster) }
   claim every entry in @entries {
@@ -91,6 +95,7 @@ pub fn Simulation.new(scenario: Scenario, seed: Int) -> Simulation {
   var simulation = Simulation {
     notebook: scenario.notebook,
     cluster: Cluster(scenario.notebook, Watching(scenario.notebook, scenario.watched)),
+    placement: Placement(scenario.notebook),
     is_worker_down: List.filled(scenario.notebook.workers.size, false),
     network: Network(seed),
     patience: scenario.patience(),
@@ -179,7 +184,7 @@ pub fn Simulation.is_up_to_date(self, cell: CellId) -> Bool {
 }
 
 pub fn Simulation.is_down(self, cell: CellId) -> Bool {
-  @is_worker_down[@notebook.cells[cell].worker]
+  @is_worker_down[@placement.worker_of(cell)]
 }
 
 fn Simulation.is_canceled(self, event: Event) -> Bool {
@@ -280,19 +285,18 @@ fn Simulation.crash(edit self, worker: WorkerId) {
 
   @entries.push(:crashed(worker))
   @is_worker_down[worker] = true
-  for done, cell in @notebook.workers[worker].cells {
+  cells = @placement.cells_on(worker)
+  for done, cell in cells {
     invariant identical(@cluster.edits, old @cluster.edits)
     invariant every task: Task {
       if @cluster.ledger.owes(task) {
         (old @cluster).ledger.owes(task)
-          and not (task is :calculation(id) | :patience(id, _)
-            and @notebook.workers[worker].cells[..done].has(id))
+          and not (task is :calculation(id) | :patience(id, _) and cells[..done].has(id))
       }
     }
 
     invariant every id: CellId {
-      @cluster.ledger.down.has(id)
-        == ((old @cluster).ledger.down.has(id) or @notebook.workers[worker].cells[..done].has(id))
+      @cluster.ledger.down.has(id) == ((old @cluster).ledger.down.has(id) or cells[..done].has(id))
     }
 
     @cluster.crash(cell)
@@ -308,18 +312,18 @@ fn Simulation.restart(edit self, worker: WorkerId) {
 
   @entries.push(:restarted(worker))
   @is_worker_down[worker] = false
-  for done, cell in copy @notebook.workers[worker].cells {
+  cells = @placement.cells_on(worker)
+  for done, cell in cells {
     invariant @has_queued_all_but(none) and identical(@cluster.edits, old @cluster.edits)
     invariant every id: CellId {
       @cluster.ledger.down.has(id)
-        == ((old @cluster).ledger.down.has(id)
-          and not @notebook.workers[worker].cells[..done].has(id))
+        == ((old @cluster).ledger.down.has(id) and not cells[..done].has(id))
     }
 
     @perform(cell, @cluster.restart(cell))
   }
 
-  held = @held_edits.remove(@notebook.workers[worker].cells)
+  held = @held_edits.remove(cells)
   for done, change in held {
     invariant @has_queued_all_but(none) and @knows_who_is_down()
     invariant @cluster.edits == old @cluster.edits + held[..done]
@@ -330,10 +334,6 @@ fn Simulation.restart(edit self, worker: WorkerId) {
   prove every source: CellId {
     numbers_set(@cluster.edits, source)
       == numbers_set(old @cluster.edits, source) + numbers_set(held, source)
-  }
-
-  prove every source: CellId {
-    @notebook.cells.get(source)?.worker == worker or numbers_set(held, source).size == 0
   }
 }
 
@@ -382,10 +382,7 @@ fn Simulation.perform(edit self, cell: CellId, actions: [Action]) {
 fn Simulation.send(edit self, envelope: Envelope) {
   proved require @cluster.could_carry(envelope)
 
-  link = Link {
-    from: @notebook.cells[envelope.from].worker,
-    to: @notebook.cells[envelope.to].worker,
-  }
+  link = Link { from: @placement.worker_of(envelope.from), to: @placement.worker_of(envelope.to) }
 
   arrival = @now + @network.next_delay(link)
   @entries.push(:sent(envelope, arrival))

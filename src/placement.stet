@@ -1,0 +1,34 @@
+// Which worker each cell is on now.
+import ./notebook { Notebook, WorkerId }
+import ./notice { CellId }
+
+pub type Placement {
+  pub readonly workers: List<WorkerId>,   // For each cell.
+  pub readonly cells: List<Set<CellId>>,  // For each worker.
+}
+  // Each worker lists just the cells that are on it.
+  claim every cell, worker in @workers { worker < @cells.size and @cells[worker].has(cell) }
+  claim every worker, cells in @cells {
+    every cell in cells { @workers.get(cell) == worker }
+  }
+
+// Each cell starts on the worker that it's declared on.
+pub fn Placement.new(notebook: Notebook) -> Placement {
+  claim result.workers == notebook.cells.map(cell => cell.worker)
+  claim result.cells.size == notebook.workers.size
+
+  workers = notebook.cells.map(cell => cell.worker)
+  var cells = List.filled(notebook.workers.size, Set<CellId>())
+  for cell, worker in workers { cells[worker].add(cell) }
+  Placement { workers, cells }
+}
+
+pub fn Placement.worker_of(self, cell: CellId) -> WorkerId { @workers[cell] }
+
+// In the order that they're declared.
+pub fn Placement.cells_on(self, worker: WorkerId) -> List<CellId> {
+  claim every cell: CellId { result.has(cell) == (@workers.get(cell) == worker) }
+  claim result.is_sorted()
+
+  @cells[worker].keys().sorted()
+}
