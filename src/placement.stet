@@ -32,3 +32,14 @@ pub fn Placement.cells_on(self, worker: WorkerId) -> List<CellId> {
 
   @cells[worker].keys().sorted()
 }
+
+pub fn Placement.move(edit self, cell: CellId, worker: WorkerId) {
+  claim @workers.size == old @workers.size and @cells.size == old @cells.size
+  claim every id, now in @workers {
+    now == if id == cell { worker } else { (old @workers)[id] }
+  }
+
+  @cells[@workers[cell]].swap_remove(cell)
+  @cells[worker].add(cell)
+  @workers[cell] = worker
+}

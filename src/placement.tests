@@ -9,3 +9,12 @@ test "cells start where they're declared" {
   expect placement.workers == [0, 1, 0]
   expect placement.cells_on(0) == [0, 2] and placement.cells_on(1) == [1]
 }
+
+test "a worker's cells stay in the declared order, however they got there" {
+  var placement = example()
+  placement.move(2, 1)
+  placement.move(0, 1)
+  placement.move(0, 1)
+  expect placement.workers == [1, 1, 1]
+  expect placement.cells_on(0) == [] and placement.cells_on(1) == [0, 1, 2]
+}

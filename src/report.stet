@@ -62,6 +62,7 @@ fn describe(notebook: Notebook, entry: Entry) -> Text {
       "the edit of {notebook.name_of(change.source)} to {change.number} is held for its worker"
     :crashed(worker) => "worker {notebook.workers[worker].name} crashes"
     :restarted(worker) => "worker {notebook.workers[worker].name} restarts"
+    :moved(cell, worker) => "{notebook.name_of(cell)} moves to {notebook.workers[worker].name}"
   }
 }
 

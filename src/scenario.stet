@@ -17,6 +17,7 @@ pub type Command =
   | delay(DelayChange)
   | crash(WorkerId)
   | restart(WorkerId)
+  | move(CellId, to: WorkerId)
 
 pub data Scheduled { time: Ticks, command: Command, line: Int }
 
@@ -82,7 +83,7 @@ fn Scenario.check_crashes(self) {
         fail scheduled.mistake("{@notebook.workers[worker].name} isn't down")
       :crash(worker) => down.add(worker)
       :restart(worker) => down.swap_remove(worker)
-      :set(_, _) | :delay(_) => {}
+      :set(_, _) | :delay(_) | :move(_, _) => {}
     }
   }
 }
@@ -159,8 +160,13 @@ fn read_command(notebook: Notebook, edit input: scan.Scanner) -> Command {
     :crash(read_worker(notebook, edit input))
   } else if eat_keyword(edit input, "restart") {
     :restart(read_worker(notebook, edit input))
+  } else if eat_keyword(edit input, "move") {
+    name = expect_name(edit input)
+    cell = cell_named(notebook, name, input)
+    if not eat_keyword(edit input, "to") { fail input.error("expected `to`") }
+    :move(cell, read_worker(notebook, edit input))
   } else {
-    fail input.error("expected set, delay, crash or restart")
+    fail input.error("expected set, delay, crash, restart or move")
   }
 }
 

@@ -50,7 +50,7 @@ test mistake_in {
   "cell x = 1"                   => "line 3: x is declared twice"
   "at -1 set x = 2"              => "line 3, column 4: expected 0 to 2^56 ticks"
   "at 99999999999999999 delay 1" => "line 3, column 4: expected 0 to 2^56 ticks"
-  "at 1 reset x"                 => "line 3, column 6: expected set, delay, crash or restart"
+  "at 1 reset x"                 => "line 3, column 6: expected set, delay, crash, restart or move"
   "at 1 crash x"                 => "line 3, column 12: no worker is named x"
   "at 1 restart y\nat 2 crash y" => "line 3: y isn't down at tick 1"
   "at 5 crash y\nat 2 crash y"   => "line 3: y is already down at tick 5"
@@ -65,7 +65,15 @@ test mistake_in {
   "watch y\nwatch y"             => "line 4, column 7: y is watched twice"
   "watch"                        => "line 3, column 6: expected a name"
   "watch y y"                    => "line 3, column 9: expected the end"
-  "at 1 watch y"                 => "line 3, column 6: expected set, delay, crash or restart"
+  "at 1 watch y"                 => "line 3, column 6: expected set, delay, crash, restart or move"
+  "at 1 move x to y"             => "no mistake"
+  "at 1 move w to y"             => "line 3, column 11: no cell is named w"
+  "at 1 move here to y"          => "line 3, column 11: no cell is named here"
+  "at 1 move y to x"             => "line 3, column 16: no worker is named x"
+  "at 1 move y here"             => "line 3, column 13: expected `to`"
+  "at 1 move y tohere"           => "line 3, column 13: expected `to`"
+  "at 1 move y to"               => "line 3, column 15: expected a name"
+  "at 1 move y to y y"           => "line 3, column 18: expected the end"
   "patience 5\npatience 5"       => "line 4, column 1: patience is given twice"
   "patience -1"                  => "line 3, column 10: expected 0 to 2^56 ticks"
   "patience 1..2"                => "line 3, column 11: expected the end"

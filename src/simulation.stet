@@ -32,6 +32,7 @@ pub type Entry =
   | held(Edit)
   | crashed(WorkerId)
   | restarted(WorkerId)
+  | moved(CellId, to: WorkerId)
 
 type Event =
   | start(CellId)
@@ -255,6 +256,7 @@ fn Simulation.obey(edit self, command: Command) {
     :delay(change) => @network.change(change)
     :crash(worker) => @crash(worker)
     :restart(worker) => @restart(worker)
+    :move(cell, worker) => @move(cell, worker)
   }
 }
 
@@ -335,6 +337,14 @@ fn Simulation.restart(edit self, worker: WorkerId) {
     numbers_set(@cluster.edits, source)
       == numbers_set(old @cluster.edits, source) + numbers_set(held, source)
   }
+}
+
+fn Simulation.move(edit self, cell: CellId, worker: WorkerId) {
+  proved require @is_on_track()
+  claim @is_on_track()
+
+  @entries.push(:moved(cell, worker))
+  @placement.move(cell, worker)
 }
 
 fn Simulation.deliver(edit self, envelope: Envelope) {
