@@ -287,16 +287,39 @@ fn Simulation.crash(edit self, worker: WorkerId) {
 
   @entries.push(:crashed(worker))
   @is_worker_down[worker] = true
-  cells = @placement.cells_on(worker)
-  for done, cell in cells {
-    invariant identical(@cluster.edits, old @cluster.edits)
-    invariant every task: Task {
-      if @cluster.ledger.owes(task) {
-        (old @cluster).ledger.owes(task)
-          and not (task is :calculation(id) | :patience(id, _) and cells[..done].has(id))
-      }
-    }
+  @crash_cells(@placement.cells_on(worker))
+}
 
+fn Simulation.restart(edit self, worker: WorkerId) {
+  proved require @is_on_track()
+  claim @is_on_track()
+
+  @entries.push(:restarted(worker))
+  @is_worker_down[worker] = false
+  @restart_cells(@placement.cells_on(worker))
+}
+
+// A cell is down just when its worker is, so a move may crash or restart it.
+fn Simulation.move(edit self, cell: CellId, worker: WorkerId) {
+  proved require @is_on_track()
+  claim @is_on_track()
+
+  @entries.push(:moved(cell, worker))
+  was_down = @is_down(cell)
+  @placement.move(cell, worker)
+  if @is_down(cell) == was_down { return }
+  if was_down { @restart_cells([cell]) } else { @crash_cells([cell]) }
+}
+
+fn Simulation.crash_cells(edit self, cells: [CellId]) {
+  proved require @has_lost_nothing_but(none)
+  claim @has_lost_nothing_but(none)
+  claim every id: CellId {
+    @cluster.ledger.down.has(id) == ((old @cluster).ledger.down.has(id) or cells.has(id))
+  }
+
+  for done, cell in cells {
+    invariant identical(@cluster.edits, old @cluster.edits) and @has_queued_all_but(none)
     invariant every id: CellId {
       @cluster.ledger.down.has(id) == ((old @cluster).ledger.down.has(id) or cells[..done].has(id))
     }
@@ -308,13 +331,13 @@ fn Simulation.crash(edit self, worker: WorkerId) {
   }
 }
 
-fn Simulation.restart(edit self, worker: WorkerId) {
-  proved require @is_on_track()
-  claim @is_on_track()
+fn Simulation.restart_cells(edit self, cells: [CellId]) {
+  proved require @has_lost_nothing_but(none)
+  claim @has_lost_nothing_but(none)
+  claim every id: CellId {
+    @cluster.ledger.down.has(id) == ((old @cluster).ledger.down.has(id) and not cells.has(id))
+  }
 
-  @entries.push(:restarted(worker))
-  @is_worker_down[worker] = false
-  cells = @placement.cells_on(worker)
   for done, cell in cells {
     invariant @has_queued_all_but(none) and identical(@cluster.edits, old @cluster.edits)
     invariant every id: CellId {
@@ -325,9 +348,10 @@ fn Simulation.restart(edit self, worker: WorkerId) {
     @perform(cell, @cluster.restart(cell))
   }
 
+  spec down = @cluster.ledger.down
   held = @held_edits.remove(cells)
   for done, change in held {
-    invariant @has_queued_all_but(none) and @knows_who_is_down()
+    invariant @has_queued_all_but(none) and identical(@cluster.ledger.down, down)
     invariant @cluster.edits == old @cluster.edits + held[..done]
 
     @apply_edit(change)
@@ -337,14 +361,6 @@ fn Simulation.restart(edit self, worker: WorkerId) {
     numbers_set(@cluster.edits, source)
       == numbers_set(old @cluster.edits, source) + numbers_set(held, source)
   }
-}
-
-fn Simulation.move(edit self, cell: CellId, worker: WorkerId) {
-  proved require @is_on_track()
-  claim @is_on_track()
-
-  @entries.push(:moved(cell, worker))
-  @placement.move(cell, worker)
 }
 
 fn Simulation.deliver(edit self, envelope: Envelope) {

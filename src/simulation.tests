@@ -158,3 +158,70 @@ test "a watched chart keeps moving while a slider is dragged, unless the patienc
   expect shown_while_dragging("") == 1
   expect shown_while_dragging("watch chart\npatience 0") == 1
 }
+
+test "a calculation is lost only to the worker that its cell is on" {
+  text =
+    "source x = 1 on east\ncell y = x on west takes 10\nsource spare = 0\nat 5 move y to spare\n"
+  expect timeline(text + "at 2 crash spare\nat 3 restart spare", "y") == "1@11"
+  expect timeline(text + "at 6 crash west", "y") == "1@11"
+  expect timeline(text + "at 6 crash spare\nat 7 restart spare", "y") == "1@19"
+}
+
+test "a calculation that a crash cut short doesn't come back with a move" {
+  text = "source x = 1\ncell y = x takes 10\nat 5 crash y\n"
+  expect timeline(text + "at 6 move y to x", "y") == "1@16"
+  expect timeline(text + "at 6 restart y\nat 7 move y to x", "y") == "1@17"
+}
+
+test "a cell that's moved to a worker that's down is down until that restarts" {
+  text = """
+    source x = 1
+    cell y = x takes 10
+    source spare = 0
+    at 2 crash spare
+    at 5 move y to spare
+    at 6 set x = 2
+    at 20 restart spare
+    """
+
+  expect timeline(text, "y") == "2@32"
+}
+
+test "patience starts afresh only if a move takes its source to or from a worker that's down" {
+  text = """
+    source x = 0
+    cell y = x
+    source spare = 0
+    watch y
+    delay y -> x 500
+    delay y -> spare 500
+    patience 10
+    at 5 set x = 1
+    at 8 move x to spare
+
+    """
+
+  expect timeline(text + "at 2 crash spare\nat 3 restart spare\nat 9 crash x", "y") == "0@1 1@16"
+  expect timeline(text + "at 7 crash x", "y") == "0@1 1@19"
+  expect timeline(text + "at 7 crash spare\nat 40 restart spare", "y") == "0@1 1@51"
+}
+
+test "a move to the same worker changes nothing, even while that's down" {
+  text = "source x = 1\nat 1 crash x\nat 2 set x = 2\nat 3 move x to x\nat 9 restart x"
+  expect timeline(text, "x") == "1@0 1@9 2@9"
+}
+
+test "a worker that was left with no cells can crash, restart and be given them again" {
+  text = """
+    source x = 1
+    cell y = x
+    at 5 move y to x
+    at 6 crash y
+    at 7 set x = 2
+    at 8 restart y
+    at 9 move y to y
+    at 10 set x = 3
+    """
+
+  expect timeline(text, "y") == "1@1 2@7 3@11"
+}

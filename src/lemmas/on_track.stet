@@ -2,8 +2,12 @@
 part of simulation
 
 spec fn Simulation.is_on_track_but_for(self, current: Task?) -> Bool {
+  @knows_who_is_down() and @has_lost_nothing_but(current)
+}
+
+// Every other task is in the queue, and every edit has been applied or is held.
+spec fn Simulation.has_lost_nothing_but(self, current: Task?) -> Bool {
   @has_queued_all_but(current)
-    and @knows_who_is_down()
     and are_counted(@edits, @edit_counts)
     and are_held_while_down(@held_edits, @cluster.ledger.down)
     and are_applied_or_held(@held_edits, @edits, @cluster.edits)
