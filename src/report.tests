@@ -1,5 +1,5 @@
-// Runs random notebooks with delays and crashes, and checks what's printed against a calculation on
-// one machine. The model here shares no code with the program.
+// Runs random notebooks with delays, crashes and moves, and checks what's printed against a
+// calculation on one machine. The model here shares no code with the program.
 import random
 import ./scenario
 
@@ -8,6 +8,9 @@ type ModelCell = source | constant(Int) | formula(first: Size, terms: List<Term>
 type Term { symbol: Char, operand: Size }
 
 type Outage { time: Int, worker: Int, is_down: Bool }  // A crash or a restart.
+type Move { time: Int, cell: Int, worker: Int }
+type Span { shortest: Int, longest: Int }
+type LinkChange { time: Int, from: Int, to: Int, delay: Span }
 
 // Cell n is named cn, and reads only earlier cells.
 type Model {
@@ -15,6 +18,10 @@ type Model {
   histories: List<List<Int>> = [],  // For each cell that's a source, its number at each version.
   edits: List<(Int, Int)> = [],     // The time and the source of each.
   outages: List<Outage> = [],
+  moves: List<Move> = [],
+  echoes: List<(Int, Text)> = [],  // The time and the line of each crash, restart and move.
+  usual_delay: Span = Span { shortest: 1, longest: 1 },
+  link_changes: List<LinkChange> = [],
   watched: List<Int> = [],  // In the order that they're declared.
   patience: Int = 1000,
   last_time: Int = 0,
@@ -69,9 +76,25 @@ fn Model.is_paced(self, cell: Int) -> Bool {
   @watched.has(cell) or @dependents_of(cell).any(dependent => @is_paced(dependent))
 }
 
+// These three give the state after that tick's lines.
+fn Model.worker_of(self, cell: Int, time: Int) -> Int {
+  @moves.last_where(move => move.cell == cell and move.time <= time)?.worker else home_of(cell)
+}
+
+fn Model.is_worker_down(self, worker: Int, time: Int) -> Bool {
+  @outages.last_where(outage => outage.worker == worker and outage.time <= time)?.is_down else false
+}
+
 fn Model.is_down(self, cell: Int, time: Int) -> Bool {
-  latest = @outages.last_where(outage => outage.worker == worker_of(cell) and outage.time <= time)
-  latest?.is_down else false
+  @is_worker_down(@worker_of(cell, time), time)
+}
+
+// Each delay that the link between two workers has at some point in that tick.
+fn Model.delays_of(self, from: Int, to: Int, time: Int) -> List<Span> {
+  changes = @link_changes.filter(change => change.from == from and change.to == to)
+  unchanged = if from == to { Span { shortest: 0, longest: 0 } } else { @usual_delay }
+  first = changes.last_where(change => change.time < time)?.delay else unchanged
+  [first] + changes.filter(change => change.time == time).map(change => change.delay)
 }
 
 fn Model.edit_count(self, source: Int, time: Int) -> Int {
@@ -80,14 +103,15 @@ fn Model.edit_count(self, source: Int, time: Int) -> Int {
 
 const worker_count = 4
 
-fn worker_of(cell: Int) -> Int { cell % worker_count }
+// The worker that the cell is declared on.
+fn home_of(cell: Int) -> Int { cell % worker_count }
 
 fn Model.add_cell(edit self, edit rng: random.Rng) {
   (id, number) = (@cells.size, rng.between(-3, 3))
   @histories.push([number])
   if id == 0 or rng.below(id + 1) < 2 {
     @cells.push(:source)
-    return @script.add("source c{id} = {number} on w{worker_of(id)}\n")
+    return @script.add("source c{id} = {number} on w{home_of(id)}\n")
   }
 
   var text = "{number}"
@@ -105,13 +129,34 @@ fn Model.add_cell(edit self, edit rng: random.Rng) {
     for term in terms { text = "({text} {term.symbol} c{term.operand})" }
   }
 
-  @script.add("cell c{id} = {text} on w{worker_of(id)} takes {rng.below(3) * rng.below(5)}\n")
+  @script.add("cell c{id} = {text} on w{home_of(id)} takes {rng.below(3) * rng.below(5)}\n")
 }
 
 fn Model.add_outage(edit self, outage: Outage) {
   @outages.push(outage)
   command = if outage.is_down { "crash" } else { "restart" }
   @script.add("at {outage.time} {command} w{outage.worker}\n")
+  verb = if outage.is_down { "crashes" } else { "restarts" }
+  @echoes.push((outage.time, "worker w{outage.worker} {verb}"))
+}
+
+fn Model.add_move(edit self, move: Move) {
+  @moves.push(move)
+  @script.add("at {move.time} move c{move.cell} to w{move.worker}\n")
+  @echoes.push((move.time, "c{move.cell} moves to w{move.worker}"))
+}
+
+fn Model.add_link_change(edit self, change: LinkChange) {
+  @link_changes.push(change)
+  @script.add("at {change.time} delay w{change.from} -> w{change.to} {change.delay.range()}\n")
+}
+
+fn Span.range(self) -> Text { "{@shortest}..{@longest}" }
+
+// Most start at 0, so that messages often overtake each other.
+fn random_span(edit rng: random.Rng, limit: Int) -> Span {
+  longest = rng.below(limit)
+  Span { shortest: if rng.below(3) == 0 { rng.between(0, longest) } else { 0 }, longest }
 }
 
 fn Model.add_watches(edit self, edit rng: random.Rng) {
@@ -126,18 +171,21 @@ fn Model.add_watches(edit self, edit rng: random.Rng) {
 }
 
 // Many things happen at the same tick. Workers may be left down.
-fn random_model(edit rng: random.Rng, has_watches: Bool) -> Model {
+fn random_model(edit rng: random.Rng, has_watches: Bool, has_moves: Bool) -> Model {
   var model = Model {}
   for _ in 0..rng.between(worker_count, 14) { model.add_cell(edit rng) }
   if has_watches { model.add_watches(edit rng) }
-  model.script.add("delay 0..{rng.below(8)}\n")
+  model.usual_delay = random_span(edit rng, 8)
+  model.script.add("delay {model.usual_delay.range()}\n")
 
   for _ in 0..rng.below(80) {
     model.last_time += rng.below(3) * rng.below(8)
     time = model.last_time
     (cell, worker) = (rng.below(model.cells.size), rng.below(worker_count))
-    is_down = model.is_down(worker, time)
-    if model.cells[cell] is :source {
+    is_down = model.is_worker_down(worker, time)
+    if has_moves and rng.below(3) == 0 {
+      model.add_move(Move { time, cell, worker })
+    } else if model.cells[cell] is :source {
       number = rng.between(-3, 3)
       model.histories[cell].push(number)
       model.edits.push((time, cell))
@@ -145,7 +193,8 @@ fn random_model(edit rng: random.Rng, has_watches: Bool) -> Model {
     } else if is_down or rng.below(3) == 0 {
       model.add_outage(Outage { time, worker, is_down: not is_down })
     } else {
-      model.script.add("at {time} delay w{worker} -> w{worker_of(cell)} 0..{rng.below(30)}\n")
+      delay = random_span(edit rng, 30)
+      model.add_link_change(LinkChange { time, from: worker, to: home_of(cell), delay })
     }
   }
 
@@ -154,7 +203,7 @@ fn random_model(edit rng: random.Rng, has_watches: Bool) -> Model {
 
 fn Model.restart_all(edit self, edit rng: random.Rng) {
   for worker in 0..worker_count {
-    if @is_down(worker, @last_time) {
+    if @is_worker_down(worker, @last_time) {
       @add_outage(Outage { time: @last_time + rng.below(20), worker, is_down: false })
     }
   }
@@ -208,7 +257,7 @@ fn Model.expect_follows(self, earlier: Display, later: Display) {
 // What a reader of the output knows about one cell.
 type View {
   shown: Display? = none,
-  is_calculating: Bool = false,
+  calculating_until: Int? = none,
   heard: Map<Int, Label> = Map(),  // The newest notice that it has from each input.
   wait: Text? = none,              // What it waited for at the end of the last tick.
 }
@@ -226,7 +275,11 @@ type SignalKind = seen(watcher: Int, version: Int) | patience
 type Reader {
   model: Model,
   views: List<View>,
-  gates: List<Gate>,  // For each cell.
+  gates: List<Gate>,                      // For each cell.
+  workers: List<Int>,                     // For each cell.
+  down: Set<Int> = Set(),                 // Workers.
+  held_edits: List<Int> = [],             // The source of each, in the order that they were made.
+  next_displays: List<(Int, Text)> = [],  // The cell and the remark of each that a restart owes.
   deliveries: List<Delivery> = [],
   signals: List<Signal> = [],      // In the order that they were set off.
   next_messages: List<Text> = [],  // Those that the next lines have to send, in order.
@@ -238,6 +291,8 @@ fn Reader.read(edit self, time: Int, line: Str) {
   }
 
   if read_display(line) is some(display) { return @see(time, display) }
+  if line.contains(" -> ") { @check_route(time, line) }
+  if is_echo(line) { expect @next_displays.is_empty() }
   match line.words().list() {
     [_, "releases", ..] => expect @next_release(time) == copy line
     [from, "->", to, "seen", _, "due", "at", tick] => {
@@ -247,10 +302,20 @@ fn Reader.read(edit self, time: Int, line: Str) {
       due = tick.to_int() else panic("can't read {line}")
       @signals.push(Signal { due, source, kind: :seen(watcher, version) })
     }
-    [name, "calculates", ..] => @views[number_in(name)].is_calculating = true
-    ["worker", name, "crashes"] => for cell in 0..@views.size {
-      if worker_of(cell) == number_in(name) { @crash(cell) }
+    [name, "calculates", "until", tick] => @views[number_in(name)].calculating_until = tick.to_int()
+    ["the", "edit", "of", name, ..] => {
+      expect @is_down(number_in(name))
+      @held_edits.push(number_in(name))
     }
+    ["worker", name, "crashes"] => {
+      @down.add(number_in(name))
+      for cell in @cells_on(number_in(name)) { @crash(cell) }
+    }
+    ["worker", name, "restarts"] => {
+      @down.swap_remove(number_in(name))
+      @restart(@cells_on(number_in(name)))
+    }
+    [name, "moves", "to", worker] => @move(number_in(name), number_in(worker))
     [from, "->", to, .., "due", "at", tick] => if read_label(line) is some(versions) {
       expect line.starts_with(@notice_text(number_in(from), number_in(to.trim_suffix(":"))))
       @deliveries.push(Delivery {
@@ -262,6 +327,30 @@ fn Reader.read(edit self, time: Int, line: Str) {
     }
     else => {}
   }
+}
+
+fn is_echo(line: Str) -> Bool { line.starts_with("worker ") or line.contains(" moves to ") }
+
+fn Reader.is_down(self, cell: Int) -> Bool { @down.has(@workers[cell]) }
+
+fn Reader.cells_on(self, worker: Int) -> List<Int> {
+  List.filled_by(@workers.size, cell => Int(cell)).filter(cell => @workers[cell] == worker)
+}
+
+// A message's delay goes by where its two cells are when it's sent, and its loss by where the
+// second is when it arrives.
+fn Reader.check_route(self, time: Int, line: Str) {
+  [sender, "->", receiver, .., last] = line.words().list() else panic("can't read {line}")
+  (from, to) = (number_in(sender), number_in(receiver.trim_suffix(":")))
+  if last == "lost" {
+    expect @is_down(to)
+    return
+  }
+
+  due = last.to_int() else panic("can't read {line}")
+  expect not @is_down(from)
+  delays = @model.delays_of(@workers[from], @workers[to], time)
+  expect delays.any(delay => delay.shortest <= due - time <= delay.longest)
 }
 
 // A cell sends nothing but what it's showing, except that a paced cell gets a source's last
@@ -284,8 +373,16 @@ fn Reader.see(edit self, time: Int, display: Display) {
   @model.expect_possible(display)
   (cell, earlier) = (display.cell, @views[display.cell].shown)
   if earlier is some(before) { @model.expect_follows(before, display) }
+  expect not @is_down(cell)
+  if display.remark == "restored" or not @next_displays.is_empty() {
+    expect @next_displays.remove(0) == (cell, display.remark)
+  }
+
+  if @views[cell].calculating_until.take() is some(until) {
+    expect time == until and display.remark == "calculated"
+  }
+
   @views[cell].shown = display
-  @views[cell].is_calculating = false
   if @model.cells[cell] is :source { @see_source(time, display) }
 
   is_held = display.remark == "edited" and @is_holding_back(cell)
@@ -374,10 +471,29 @@ fn Reader.crash(edit self, cell: Int) {
   @cancel_patience(cell)
 }
 
+// The cells show what they saved, and then their held edits are made.
+fn Reader.restart(edit self, cells: [Int]) {
+  for cell in cells {
+    if @views[cell].shown is not none { @next_displays.push((cell, "restored")) }
+  }
+
+  for source in @held_edits {
+    if cells.has(source) { @next_displays.push((source, "edited")) }
+  }
+
+  @held_edits.retain(source => not cells.has(source))
+}
+
+fn Reader.move(edit self, cell: Int, worker: Int) {
+  if @down.has(worker) { @crash(cell) } else if @is_down(cell) { @restart([cell]) }
+
+  @workers[cell] = worker
+}
+
 // Delivers the notices that are due, and returns the `waits for` lines that the tick should end
 // with.
 fn Reader.end_tick(edit self, time: Int) -> List<Text> {
-  expect @next_messages.is_empty() and @next_release(time) is none
+  expect @next_messages.is_empty() and @next_displays.is_empty() and @next_release(time) is none
   for delivery in @deliveries {
     if delivery.due != time or @model.is_down(delivery.to, time) { continue }
     edit newest = @views[delivery.to].heard.get_or_insert(delivery.from, delivery.versions)
@@ -391,7 +507,11 @@ fn Reader.end_tick(edit self, time: Int) -> List<Text> {
     wait = @wait_of(cell)
     if wait is some(text) and wait != @views[cell].wait { lines.push("c{cell} {text}") }
     @views[cell].wait = wait
-    if wait is none and not @views[cell].is_calculating { @views[cell].expect_caught_up() }
+    if @views[cell].calculating_until is some(until) {
+      expect until > time
+    } else if wait is none {
+      @views[cell].expect_caught_up()
+    }
   }
 
   lines
@@ -435,8 +555,8 @@ fn Reader.summary(self, cell: Int, time: Int) -> Text {
     text.add(if is_current { "up to date" } else { "out of date" })
   }
 
-  if @model.is_down(cell, time) { text.add("; worker w{worker_of(cell)} is down") }
-  if view.is_calculating { text.add("; calculating") }
+  if @model.is_down(cell, time) { text.add("; worker w{@model.worker_of(cell, time)} is down") }
+  if view.calculating_until is not none { text.add("; calculating") }
   if @wait_of(cell) is some(wait) { text.add("; {wait}") }
   text
 }
@@ -456,8 +576,10 @@ fn Model.check_run(self, seed: Int, until: Int?) -> List<Text> {
   }
 
   gates = List.filled_by(@cells.size, cell => Gate { unconfirmed: @watchers_of(cell) })
-  var reader = Reader { model: self, views: List.filled(@cells.size, View {}), gates }
+  workers = List.filled_by(@cells.size, cell => home_of(cell))
+  var reader = Reader { model: self, views: List.filled(@cells.size, View {}), gates, workers }
   for time, lines in ticks {
+    expect lines.filter(is_echo) == @echoes.filter(echo => echo.0 == time).map(echo => echo.1)
     for line in lines { reader.read(time, line) }
     expect lines.filter(line => line.contains("waits for")) == reader.end_tick(time)
   }
@@ -472,7 +594,8 @@ test "random notebooks never mix versions, go back or recalculate needlessly, an
   seed: u32,
   round: u8,
 ) {
-  var rng = random.new(Int(seed) * 256 + round), model = random_model(edit rng, each(false, true))
+  var rng = random.new(Int(seed) * 256 + round)
+  var model = random_model(edit rng, has_watches: each(false, true), has_moves: each(false, true))
   model.restart_all(edit rng)
   expect model.check_run(seed, none).all(line => line.ends_with("up to date"))
 }
@@ -482,13 +605,13 @@ test "a run that's stopped at any tick says what's out of date and what's awaite
   round: u8,
 ) {
   var rng = random.new(Int(seed) * 256 + round)
-  model = random_model(edit rng, each(false, true))
+  model = random_model(edit rng, has_watches: each(false, true), has_moves: each(false, true))
   _ = model.check_run(seed, rng.below(model.last_time + 20))
 }
 
 test "a worker that stays down holds up only the cells that depend on it" (seed: u32, round: u8) {
   var rng = random.new(Int(seed) * 256 + round)
-  model = random_model(edit rng, each(false, true))
+  model = random_model(edit rng, has_watches: each(false, true), has_moves: each(false, true))
   var is_cut_off = List<Bool>()
   for cell, line in model.check_run(seed, none) {
     has_cut_off_input = model.cells[cell].operands().any(operand => is_cut_off[operand])
