@@ -1,8 +1,8 @@
 #!/bin/sh
 # The time that the built program, $PROGRAM, takes has to be in proportion to what it reads and
 # prints. This tries each kind of wide notebook with each kind of timing, each way for notices to
-# pile up, and large watched notebooks. It counts CPU time, and compares it with a plain chain of
-# cells, so that a slow or busy machine doesn't fail it.
+# pile up, large watched notebooks and many moves. It counts CPU time, and compares it with a plain
+# chain of cells, so that a slow or busy machine doesn't fail it.
 set -e
 
 allowed=8  # Times the chain's cost for each byte.
@@ -88,6 +88,19 @@ watched() {
   }'
 }
 
+# A move mustn't cost anything for the other cells on its workers, or for the edits that they hold.
+# Every source goes from east to west, last first, while these workers are down.
+moved() {
+  awk -v down="$1" 'BEGIN {
+    print "source spare = 0 on west"
+    count = 60000
+    if (down ~ /east/) print "at 1 crash east\nat 4 restart east"
+    if (down ~ /west/) print "at 1 crash west\nat 4 restart west"
+    for (i = 1; i <= count; i++) print "source s" i " = 0 on east\nat 2 set s" i " = 1"
+    for (i = count; i >= 1; i--) print "at 3 move s" i " to west"
+  }'
+}
+
 awk 'BEGIN {
   print "source c0 = 0\nat 5 set c0 = 7"
   for (i = 1; i <= 100000; i++) print "cell c" i " = c" (i - 1) " + 1"
@@ -117,6 +130,11 @@ done
 for shape in chain slow_watchers many_sources; do
   watched $shape > scenario
   expect_proportionate "watched, $shape"
+done
+
+for down in neither east west "east and west"; do
+  moved "$down" > scenario
+  expect_proportionate "moved, $down down"
 done
 
 exit $failed
