@@ -73,6 +73,8 @@ pub fn Notebook.new(declarations: [Declaration]) -> Notebook {
       id < declarations.size and declarations[id].name == name
     }
 
+    invariant every _, id in worker_ids { id < worker_ids.size }
+
     if cell_ids.put(declared.name, cell) is not none {
       fail WiringError { cell, message: "{declared.name} is declared twice" }
     }
