@@ -27,6 +27,7 @@ pub fn HeldEdits.add(edit self, change: Edit) {
 
 // Removes those sources' edits, and returns them in the order that they were made.
 pub fn HeldEdits.remove(edit self, sources: [CellId]) -> List<Edit> {
+  claim every change in result { sources.has(change.source) }
   claim every source: CellId {
     if sources.has(source) {
       numbers_set(result, source) == (old self).numbers_for(source)

@@ -81,6 +81,7 @@ pub type Simulation {
     and @placement.workers.size == @notebook.cells.size
   claim @placement.cells.size == @notebook.workers.size
   claim every method { identical(@notebook, old @notebook) }
+  claim every method except [move, obey, handle, run_tick] { identical(@placement, old @placement) }
   claim every queued in @queue.items() { is_possible(queued.event, @cluster) }
   claim every entry in @entries {
     entry is not :waiting(_, _) | :holding_back(_, _)
@@ -277,6 +278,7 @@ fn Simulation.apply_edit(edit self, change: Edit) {
   proved require @has_queued_all_but(none)
   claim @has_queued_all_but(none) and identical(@cluster.ledger.down, old @cluster.ledger.down)
   claim @cluster.edits == old @cluster.edits + [change]
+  claim every id in 0..@notebook.cells.size { id == change.source or @leaves_alone(old self, id) }
 
   @perform(change.source, @cluster.set(change))
 }
@@ -284,6 +286,9 @@ fn Simulation.apply_edit(edit self, change: Edit) {
 fn Simulation.crash(edit self, worker: WorkerId) {
   proved require @is_on_track()
   claim @is_on_track()
+  claim every cell, home in @placement.workers {
+    if home == worker { @is_down(cell) } else { @leaves_alone(old self, cell) }
+  }
 
   @entries.push(:crashed(worker))
   @is_worker_down[worker] = true
@@ -293,6 +298,9 @@ fn Simulation.crash(edit self, worker: WorkerId) {
 fn Simulation.restart(edit self, worker: WorkerId) {
   proved require @is_on_track()
   claim @is_on_track()
+  claim every cell, home in @placement.workers {
+    if home == worker { not @is_down(cell) } else { @leaves_alone(old self, cell) }
+  }
 
   @entries.push(:restarted(worker))
   @is_worker_down[worker] = false
@@ -303,6 +311,14 @@ fn Simulation.restart(edit self, worker: WorkerId) {
 fn Simulation.move(edit self, cell: CellId, worker: WorkerId) {
   proved require @is_on_track()
   claim @is_on_track()
+  claim @placement.worker_of(cell) == worker and @is_down(cell) == old @is_worker_down[worker]
+  claim every other in 0..@notebook.cells.size { other == cell or @leaves_alone(old self, other) }
+
+  // Unless it goes down or comes back up, nothing else changes: no value, calculation, patience or
+  // message.
+  claim if @is_down(cell) == (old self).is_down(cell) {
+    identical(self, Simulation { ..old self, placement: @placement, entries: @entries })
+  }
 
   @entries.push(:moved(cell, worker))
   was_down = @is_down(cell)
@@ -318,11 +334,15 @@ fn Simulation.crash_cells(edit self, cells: [CellId]) {
     @cluster.ledger.down.has(id) == ((old @cluster).ledger.down.has(id) or cells.has(id))
   }
 
+  claim every id in 0..@notebook.cells.size { cells.has(id) or @leaves_alone(old self, id) }
+
   for done, cell in cells {
     invariant identical(@cluster.edits, old @cluster.edits) and @has_queued_all_but(none)
     invariant every id: CellId {
       @cluster.ledger.down.has(id) == ((old @cluster).ledger.down.has(id) or cells[..done].has(id))
     }
+
+    invariant every id in 0..@notebook.cells.size { cells.has(id) or @leaves_alone(old self, id) }
 
     @cluster.crash(cell)
     @crash_counts[cell] += 1
@@ -338,12 +358,16 @@ fn Simulation.restart_cells(edit self, cells: [CellId]) {
     @cluster.ledger.down.has(id) == ((old @cluster).ledger.down.has(id) and not cells.has(id))
   }
 
+  claim every id in 0..@notebook.cells.size { cells.has(id) or @leaves_alone(old self, id) }
+
   for done, cell in cells {
     invariant @has_queued_all_but(none) and identical(@cluster.edits, old @cluster.edits)
     invariant every id: CellId {
       @cluster.ledger.down.has(id)
         == ((old @cluster).ledger.down.has(id) and not cells[..done].has(id))
     }
+
+    invariant every id in 0..@notebook.cells.size { cells.has(id) or @leaves_alone(old self, id) }
 
     @perform(cell, @cluster.restart(cell))
   }
@@ -353,6 +377,7 @@ fn Simulation.restart_cells(edit self, cells: [CellId]) {
   for done, change in held {
     invariant @has_queued_all_but(none) and identical(@cluster.ledger.down, down)
     invariant @cluster.edits == old @cluster.edits + held[..done]
+    invariant every id in 0..@notebook.cells.size { cells.has(id) or @leaves_alone(old self, id) }
 
     @apply_edit(change)
   }
@@ -468,9 +493,17 @@ pub spec fn Simulation.is_on_track(self) -> Bool { @is_on_track_but_for(none) }
 // The edits so far, and then those that are still to come.
 pub spec fn Simulation.all_edits(self) -> [Edit] { @edits + edits_in(@commands_left) }
 
-// Nothing is left to happen, and every worker is up.
+// The cell is on the same worker and in the same state, and nothing of its own has been canceled.
+spec fn Simulation.leaves_alone(self, before: Simulation, cell: CellId) -> Bool {
+  @placement.workers.get(cell) == before.placement.workers.get(cell)
+    and identical(@cluster.nodes.get(cell), before.cluster.nodes.get(cell))
+    and @cluster.ledger.down.has(cell) == before.cluster.ledger.down.has(cell)
+    and @crash_counts.get(cell) == before.crash_counts.get(cell)
+}
+
+// Nothing is left to happen, and every worker that has a cell is up.
 pub spec fn Simulation.has_settled(self) -> Bool {
-  @next_time() is none and every is_down in @is_worker_down { not is_down }
+  @next_time() is none and every cell in 0..@notebook.cells.size { not @is_down(cell) }
 }
 
 // The cell reflects every edit so far, and has the value that a single machine has after them.
