@@ -1,4 +1,4 @@
-// Edits that were made while their sources were down. The editor keeps them until those are back.
+// Edits to sources that are down. The editor keeps each one until its source is back.
 import ./notebook { Edit }
 import ./notice { CellId }
 import ./single_machine { numbers_set, one_more_edit }
@@ -92,7 +92,6 @@ proof fn keeps_order_of_source(sorted: [HeldEdit], unsorted: [HeldEdit], source:
   require are_in_order(edits_to(unsorted, source))
   claim identical(edits_to(sorted, source), edits_to(unsorted, source))
 
-  permutation_filter(sorted, unsorted, held => held.change.source == source)
   permutation_sorted(
     edits_to(sorted, source),
     edits_to(unsorted, source),
@@ -107,7 +106,6 @@ proof fn has_same_numbers(edits: [HeldEdit], source: CellId) {
   last = edits.last() else return
   earlier = edits[..edits.size - 1]
   has_same_numbers(earlier, source)
-  prove identical(edits, earlier + [last])
   one_more_edit(earlier.map(held => held.change), last.change)
 }
 

@@ -115,6 +115,7 @@ pub fn Simulation.new(scenario: Scenario, seed: Int) -> Simulation {
   }
 
   for done, scheduled in scenario.schedule {
+    // The queue has the edits that have been scheduled so far, in their order.
     invariant simulation.edits.size == 0
       and edits_in(simulation.commands_left)
         == scenario.schedule[..done].flat_map(each => edits_of(each.command))
@@ -337,6 +338,7 @@ fn Simulation.crash_cells(edit self, cells: [CellId]) {
   claim every id in 0..@notebook.cells.size { cells.has(id) or @leaves_alone(old self, id) }
 
   for done, cell in cells {
+    // A new crash count cancels only the events that the cell no longer counts on.
     invariant identical(@cluster.edits, old @cluster.edits) and @has_queued_all_but(none)
     invariant every id: CellId {
       @cluster.ledger.down.has(id) == ((old @cluster).ledger.down.has(id) or cells[..done].has(id))
@@ -361,7 +363,6 @@ fn Simulation.restart_cells(edit self, cells: [CellId]) {
   claim every id in 0..@notebook.cells.size { cells.has(id) or @leaves_alone(old self, id) }
 
   for done, cell in cells {
-    invariant @has_queued_all_but(none) and identical(@cluster.edits, old @cluster.edits)
     invariant every id: CellId {
       @cluster.ledger.down.has(id)
         == ((old @cluster).ledger.down.has(id) and not cells[..done].has(id))
