@@ -36,11 +36,10 @@
   Until then the source and its dependents are listed as out of date.
 - A worker's cells restart in the order that they're declared, however they got there. Then their
   held edits are made, in the order that the scenario made them, wherever they were first held.
-- A move keeps the cell's value and versions, and its held edits go with it. Between two workers
-  that are up, it also keeps its calculation, unused notices, confirmations and patience.
-- A cell that moves from a worker that's down to one that's up restarts right after the `moves to`
-  line. One that moves the other way crashes, with no further line. Between two workers that are
-  down, it stays down.
+- A source's held edits go with it when it moves. A move between two workers that are up keeps a
+  cell's unused notices and a source's confirmations.
+- A cell that a move restarts does so right after the `moves to` line. One that a move crashes gets
+  no further line. Between two workers that are down, it stays down.
 - A message's delay is that of the link between the two cells' workers when it's sent.
 - A move to the cell's own worker prints its line and changes nothing. A worker with no cells left
   can still crash, restart and be given cells.

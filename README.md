@@ -1,8 +1,8 @@
 # notebook
 
 Simulates a data notebook whose cells run on separate machines, and never shows a result that mixes
-old and new data. You give it edits, delays and crashes. It prints each value that a cell shows, and
-what each waiting cell still needs.
+old and new data. You give it edits, delays, crashes and moves. It prints each value that a cell
+shows, and what each waiting cell still needs.
 
 A cell sends its dependents a notice with its value and the source versions that it reflects, even
 if the value hasn't changed. A cell holds notices until it has one from each input that all agree on
@@ -58,6 +58,7 @@ Lines can come in any order, and `#` starts a comment. Time is counted in ticks.
 | `at TICK set NAME = NUMBER` | Edits a source. |
 | `at TICK delay …` | Changes a delay for messages that are sent from then on. |
 | `at TICK crash WORKER`, `at TICK restart WORKER` | A worker that's down loses its calculations, its unused notices and the messages that reach it. |
+| `at TICK move CELL to WORKER` | Puts a source or a formula cell on any worker that some cell is declared on. See below. |
 
 Numbers are whole and have 64 bits, and `/` rounds toward zero. A calculation can give `#DIV/0` or
 `#OVERFLOW`, which flows downstream.
@@ -90,15 +91,29 @@ watchers to confirm again.
 - **Patience that's shorter than a round trip can bring the freeze back.** A round trip is the time
   from a release, through the slowest path to a watcher, until its `seen` reaches the source.
 
+## Moving a cell
+
+`at 100 move slow to east` prints `slow moves to east`, and takes no time. The cell keeps its value,
+its versions, and any calculation or patience that's under way. Messages that are already on their
+way keep their due time, and reach it wherever it is. From then on it has its new worker's delays,
+and crashes and restarts with that worker.
+
+A cell is down just when the worker that it's on is down:
+
+- **Moving it from a worker that's down to one that's up restarts it at once.** It shows its saved
+  value, and any edits that were held for it are made.
+- **Moving it to a worker that's down is a crash for that cell.** It loses its calculation or its
+  patience, and waits for that worker to restart, or for another move.
+
 ## What's proved
 
-These hold for every notebook, with any edits, delays, crashes and watched cells. "A single machine"
-is defined in src/single_machine.stet.
+These hold for every notebook, with any edits, delays, crashes, moves and watched cells. "A single
+machine" is defined in src/single_machine.stet.
 
-- **Once nothing is left to happen and every worker is up, each cell shows what a single machine
-  would calculate from the scenario's last edits.** No edit is lost, repeated or put out of order,
-  even one that's held for a worker that's down, or held back for a watcher. The claim is on
-  `print_run`, in src/report.stet.
+- **Once nothing is left to happen and every cell's worker is up, each cell shows what a single
+  machine would calculate from the scenario's last edits.** None of a source's edits is lost,
+  repeated or put out of order, even one that's held for a worker that's down, or held back for a
+  watcher. The claim is on `print_run`, in src/report.stet.
 - **Every value that's shown on the way is what a single machine would calculate from the versions
   on its label.** No cell combines values from different versions of one source, and the versions on
   its value are exactly those of the inputs that it used.
@@ -107,6 +122,10 @@ is defined in src/single_machine.stet.
 - **Unless its patience runs out, a source releases a version only when each of its watchers has got
   as far as showing its previous release.** The claim is on `Cluster`, in src/cluster.stet. Finding
   the watchers and the paced dependents is only tested.
+- **A worker's crash or restart changes only the cells that are on it at the time,** and a cell is
+  down exactly when that worker is. Which link's delay a message takes is only tested.
+- A move puts its cell on the worker that it names, and leaves every other cell as it was. If the
+  two workers are both up or both down, it changes no value, calculation, patience or message.
 - A source holds an edit back only while some watcher hasn't confirmed. If it's up and holding back,
   its patience is running, and a further edit doesn't start that again. How long it lasts is only
   tested.
@@ -140,8 +159,9 @@ can be put in an order with inputs first, once the search for a cycle has found 
 - Reading scenarios and formulas, including the operators' precedence.
 - The printed text, that each value gets its line and the right remark, that the lines are in order,
   and when a wait gets one.
-- Timing: delays, how long a calculation takes, where `--until` stops, and that edits, crashes and
-  restarts happen when the scenario says.
+- Timing: delays, including after a move, how long a calculation takes, where `--until` stops, and
+  that edits, crashes, restarts and moves happen when the scenario says.
+- The order in which a worker's cells restart, and in which different sources' held edits are made.
 - That a source that's up holds no edit back for longer than the patience, or gives up any sooner.
 - That a watched cell keeps up: that its confirmations get through after any crash, so that the
   source needn't wait for its patience to run out.
@@ -151,9 +171,9 @@ can be put in an order with inputs first, once the search for a cycle has found 
 - That the same scenario and seed print the same run.
 
 Small notebooks are run through every order of edits, deliveries and crashes. Random ones, with up
-to six operands in a formula and with or without watched cells, are run to the end, stopped at a
-random tick, or left with workers down. Each value, each release, each `waits for` line and each
-cell's closing line is then checked against a separate model.
+to six operands in a formula and with or without watched cells and moves, are run to the end,
+stopped at a random tick, or left with workers down. Each value, each release, each message's delay,
+each `waits for` line and each cell's closing line is then checked against a separate model.
 
 ## Speed
 
