@@ -122,36 +122,39 @@ machine" is defined in src/single_machine.stet.
 - **Unless its patience runs out, a source releases a version only when each of its watchers has got
   as far as showing its previous release.** The claim is on `Cluster`, in src/cluster.stet. Finding
   the watchers and the paced dependents is only tested.
-- **A worker's crash or restart changes only the cells that are on it at the time,** and a cell is
-  down exactly when that worker is. Which link's delay a message takes is only tested.
-- A move puts its cell on the worker that it names, and leaves every other cell as it was. If the
-  two workers are both up or both down, it changes no value, calculation, patience or message.
-- A source holds an edit back only while some watcher hasn't confirmed. If it's up and holding back,
-  its patience is running, and a further edit doesn't start that again. How long it lasts is only
+- **A worker's crash or restart changes only the cells that are on it at the time,** and a cell
+  counts as down exactly when that worker is. That messages to it are then lost is only tested.
+- A move puts its cell on the new worker, and leaves every other cell as it was. If the two workers
+  are both up or both down, it changes no value, calculation, patience or message. That messages
+  then take the new worker's delays is only tested.
+- A source holds an edit back only while it counts some watcher as unconfirmed. Its wait names just
+  those watchers, and its last release. That a confirmation is counted when it arrives is only
   tested.
-- A node shows and sends only its own notices, and a source sends a paced dependent only its last
-  release. When a node has a new notice, it tells every dependent that may have it, even if the
-  value is the same. It files each notice that it gets under the input that sent it.
+- While a source is up and holding back, its patience is running, and a further edit doesn't start
+  that again. How long it lasts is only tested.
+- A cell shows and sends only its own values. It tells its dependents of each new version, even if
+  the value is the same, except that a paced dependent gets only the source's last release. A cell
+  never mistakes one input's notice for another's.
 - A cell never goes back to an older version of a source.
-- After each notice, calculation and restart, a cell is calculating or else shows the newest inputs
-  that fit together among the notices that it holds. Short of a crash, it drops only a notice that
-  repeats one that it holds, or is no newer than its match.
+- A cell that's up is either calculating, or shows the result of its newest notices that fit
+  together. Short of a crash, it drops a notice only if it's a repeat, or no newer than ones that
+  already fit.
 - A formula cell's wait lists an input exactly when that input has sent nothing or is behind
   another. It names just the sources that the input is behind on, each at the newest version that
-  another input has reflected. If no input is behind, the cell has matched the latest notice from
-  each.
-- A source's wait names its last release, and just the watchers that it counts as unconfirmed.
-- A cell counts as up to date exactly when it reflects every edit so far, and then it has a single
-  machine's value. That holds after `--until` and with workers down too.
+  another input has reached. If no input is behind, their latest notices fit together.
+- A cell counts as up to date exactly when it reflects every edit so far to its sources, and then it
+  has a single machine's value. That holds after `--until` and with workers down too.
 - A cell's inputs are the cells that its formula names. Each step of its arithmetic is exact, or
   gives `#DIV/0` or `#OVERFLOW`.
 
-The proofs start from a scenario that has been read, and stop at the values and lists that are then
-put into words. They say nothing of a run that panics or never ends.
+The proofs don't cover reading the scenario or wording the output, and say nothing of a run that
+panics or never ends. They show that every `set` line is carried out. For `crash`, `restart` and
+`move`, they show what one does, but it's only tested that the scenario's lines are carried out, on
+the cells and workers that they name.
 
 Two things that they rely on are checked as the program runs, and it would panic if either failed:
-that one input's notices never contradict each other's order, as each is stored, and that the cells
-can be put in an order with inputs first, once the search for a cycle has found none.
+that any two notices from one input can be put in order of age, and that the cells of a notebook
+with no cycle can be put in an order with inputs first.
 
 ## What's only tested
 
@@ -163,8 +166,8 @@ can be put in an order with inputs first, once the search for a cycle has found 
   that edits, crashes, restarts and moves happen when the scenario says.
 - The order in which a worker's cells restart, and in which different sources' held edits are made.
 - That a source that's up holds no edit back for longer than the patience, or gives up any sooner.
-- That a watched cell keeps up: that its confirmations get through after any crash, so that the
-  source needn't wait for its patience to run out.
+- That a watched cell keeps up: that its confirmations get through and are counted, even after a
+  crash, so that the source needn't wait for its patience to run out.
 - Which cells are a source's watchers and paced dependents, the order of messages and of watchers,
   and the names after `without`.
 - That a worker that stays down leaves out of date only the cells that depend on it.
