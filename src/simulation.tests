@@ -225,3 +225,21 @@ test "a worker that was left with no cells can crash, restart and be given them 
 
   expect timeline(text, "y") == "1@1 2@7 3@11"
 }
+
+test "a watched chart gets going though its hundred feeds come online one after another" {
+  var text = "cell chart = a + b on east\nwatch chart\ndelay 20\n", rows = ""
+  for feed in 0..100 {
+    text.add("source s{feed} = 0 on {["east", "west"][feed % 2]}\n")
+    rows.add(" + s{feed}")
+    for tick in 1000 + 15 * feed..5000 by 100 { text.add("at {tick} set s{feed} = {tick}\n") }
+  }
+
+  text.add("cell a = 0{rows} on east\ncell b = 0{rows} on west")
+  ticks = ticks_shown(text, "chart")
+  expect ticks[..2] == [40, 3610]
+  expect every tick in 3610..4900 { ticks.any(shown => tick < shown <= tick + 100) }
+}
+
+fn ticks_shown(text: Str, name: Str) -> List<Int> {
+  timeline(text, name).words().filter_map(shown => shown.cut('@').1?.to_int())
+}
