@@ -1,3 +1,5 @@
+import random
+
 // Each value that a cell shows, as VALUE@TIME.
 fn timeline(text: Str, name: Str) -> Text {
   var simulation = Simulation(scenario.parse(text), 1), shown = List<Text>()
@@ -242,4 +244,44 @@ test "a watched chart gets going though its hundred feeds come online one after 
 
 fn ticks_shown(text: Str, name: Str) -> List<Int> {
   timeline(text, name).words().filter_map(shown => shown.cut('@').1?.to_int())
+}
+
+// Feeds on several workers start at odd times, and are edited until `last_tick`. Each worker adds
+// them all up. Nothing is down, and the patience is longer than any round trip.
+fn live_feeds(edit rng: random.Rng, patience: Int, last_tick: Int) -> Text {
+  (workers, feeds) = (rng.between(2, 3), rng.between(4, 24))
+
+  // A round trip is three messages, and a calculation that may have to wait for the one before.
+  (longest, takes) = (patience / 4, rng.below(2) * rng.below(patience / 8))
+  shortest = if rng.below(3) == 0 { rng.between(1, longest) } else { longest }
+  var text = "patience {patience}\ndelay {shortest}..{longest}\n", rows = "", sums = ""
+  gap = rng.between(1, 2 * patience / feeds)
+  for feed in 0..feeds {
+    text.add("source s{feed} = 0 on w{feed % workers}\n")
+    rows.add(" + s{feed}")
+    period = rng.between(patience / 8, patience / 2)
+    for tick in patience + gap * feed..=last_tick by period {
+      text.add("at {tick} set s{feed} = {tick}\n")
+    }
+  }
+
+  for worker in 0..workers {
+    text.add("cell sum{worker} = 0{rows} on w{worker} takes {takes}\n")
+    sums.add(" + sum{worker}")
+  }
+
+  text + "cell chart = 0{sums} on w0\nwatch chart\n" + ["", "watch sum1"][rng.below(2)]
+}
+
+test "with nothing down and enough patience, no watched chart stays frozen while edits go on" (
+  seed: u32,
+  round: u8,
+) {
+  var rng = random.new(Int(seed) * 256 + round)
+  patience = rng.between(16, 80)
+  (last_tick, longest_stall) = (14 * patience, 6 * patience)
+  ticks = ticks_shown(live_feeds(edit rng, patience, last_tick), "chart")
+  expect every tick in 0..last_tick - longest_stall {
+    ticks.any(shown => tick < shown <= tick + longest_stall)
+  }
 }
