@@ -2,10 +2,7 @@
 
 ## Open questions about the spec
 
-- **What should a move do when one of its two workers is down?** The ticket allows a move at any
-  tick, and doesn't say. For now the cell takes on its new worker's state at once: it restarts if it
-  leaves a worker that's down for one that's up, and crashes if it goes the other way. So a move to
-  a worker that's down does end a calculation or a source's patience, though no other move does.
+None.
 
 ## Rules that must always hold
 
@@ -22,13 +19,16 @@
    patience has run out. Its paced dependents only ever get versions that it has released.
 8. While its worker is up, a source holds no edit back for longer than the patience.
 9. After a move, only the new worker's links and crashes affect the cell.
+10. With nothing down, and patience longer than a round trip, no watched cell stays frozen for good
+    while its sources are edited.
 
 ## Other rules that a user would notice
 
 - Only watched cells have to keep up while edits go on. Any other cell may keep its last value until
   they stop, if its inputs keep seeing different mixes of edits.
 - A cell saves each value, with the inputs that it came from, before it shows or sends it, and a
-  source saves its last release too. A crash loses everything else, including confirmations.
+  source saves its last release too. A crash loses everything else, including confirmations and
+  that the source gave up.
 - Messages can be late and out of order. One is lost only if, when it arrives, the cell that it's
   for is on a worker that's down.
 - Every edit makes a new version, even if it sets the same number.

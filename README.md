@@ -86,8 +86,16 @@ If its patience runs out first, the source releases anyway, and prints a line su
 `x releases [x@7] without chart`. After a crash it still knows its last release, and asks its
 watchers to confirm again.
 
-- **A watcher that's down slows all its sources' paced dependents,** including other watched cells.
-  They get a new version only each time that the patience runs out.
+Sources that keep giving up do so together. If a source's last release was `without` someone, its
+next patience runs out at the first multiple of the patience that's later than the tick when it
+starts. So with `patience 10`, a hold from 16 ends at 20, and one from 30 at 40. After any other
+release, or a crash, patience lasts in full.
+
+- **A chart can still stall while its feeds come online,** until they've fallen into step. With 100
+  feeds that start 15 ticks apart from tick 1,000, and `delay 20`, one first moves at tick 3,610.
+- **A watcher that's down, or any cell that's down on the way to one, slows the other watchers
+  too.** All the paced dependents of that watcher's sources get a new version only each time that
+  the patience runs out.
 - **Patience that's shorter than a round trip can bring the freeze back.** A round trip is the time
   from a release, through the slowest path to a watcher, until its `seen` reaches the source.
 

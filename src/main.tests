@@ -947,3 +947,157 @@ test "feeds that keep giving up fall into step, and their chart moves" with scen
     expect run_command("", input: input) == CommandResult { stdout: output }
   })
 }
+
+test "after giving up, patience ends at its next multiple, until a release is confirmed"
+    with scenarios {
+  input = """
+    source x = 0 on east
+    cell chart = x * 2 on west
+    watch chart
+    patience 10
+    at 2 crash west
+    at 3 set x = 1
+    at 4 set x = 2
+    at 16 set x = 3
+    at 30 set x = 4
+    at 42 restart west
+    at 50 crash west
+    at 51 set x = 5
+    at 53 set x = 6
+    """
+
+  output = """
+        0  x = 0 [x@0] initial
+        0  chart waits for x [any value]
+        1  chart = 0 [x@0] calculated
+        2  worker west crashes
+        3  x = 1 [x@1] edited
+        4  x = 2 [x@2] edited
+        4  x -> chart: 1 [x@1], lost
+        4  x waits for chart [x@1]
+       14  x releases [x@2] without chart
+       15  x -> chart: 2 [x@2], lost
+       16  x = 3 [x@3] edited
+       16  x waits for chart [x@2]
+       20  x releases [x@3] without chart
+       21  x -> chart: 3 [x@3], lost
+       30  x = 4 [x@4] edited
+       30  x waits for chart [x@3]
+       40  x releases [x@4] without chart
+       41  x -> chart: 4 [x@4], lost
+       42  worker west restarts
+       42  chart = 0 [x@0] restored
+       44  chart = 8 [x@4] calculated
+       50  worker west crashes
+       51  x = 5 [x@5] edited
+       52  x -> chart: 5 [x@5], lost
+       53  x = 6 [x@6] edited
+       53  x waits for chart [x@5]
+       63  x releases [x@6] without chart
+       64  x -> chart: 6 [x@6], lost
+
+    Nothing more happens after tick 64:
+      x = 6 [x@6] up to date
+      chart = 8 [x@4] out of date; worker west is down
+
+    """
+
+  with_tool(() => {
+    expect run_command("", input: input) == CommandResult { stdout: output }
+  })
+}
+
+test "a move doesn't forget that a source gave up, and a crash does" with scenarios {
+  input = """
+    source x = 0 on east
+    cell chart = x * 2 on west
+    watch chart
+    source spare = 0 on north
+    patience 10
+    at 2 crash west
+    at 3 set x = 1
+    at 4 set x = 2
+    at 15 move x to north
+    at 16 set x = 3
+    at 21 set x = 4
+    at 22 crash north
+    at 24 restart north
+    """
+
+  output = """
+        0  x = 0 [x@0] initial
+        0  spare = 0 [spare@0] initial
+        0  chart waits for x [any value]
+        1  chart = 0 [x@0] calculated
+        2  worker west crashes
+        3  x = 1 [x@1] edited
+        4  x = 2 [x@2] edited
+        4  x -> chart: 1 [x@1], lost
+        4  x waits for chart [x@1]
+       14  x releases [x@2] without chart
+       15  x moves to north
+       15  x -> chart: 2 [x@2], lost
+       16  x = 3 [x@3] edited
+       16  x waits for chart [x@2]
+       20  x releases [x@3] without chart
+       21  x = 4 [x@4] edited
+       21  x -> chart: 3 [x@3], lost
+       21  x waits for chart [x@3]
+       22  worker north crashes
+       24  worker north restarts
+       24  x = 4 [x@4] restored
+       24  spare = 0 [spare@0] restored
+       24  x waits for chart [x@3]
+       25  x -> chart: 3 [x@3], lost
+       25  x -> chart: please confirm, lost
+       34  x releases [x@4] without chart
+       35  x -> chart: 4 [x@4], lost
+
+    Nothing more happens after tick 35:
+      x = 4 [x@4] up to date
+      chart = 0 [x@0] out of date; worker west is down
+      spare = 0 [spare@0] up to date
+
+    """
+
+  with_tool(() => {
+    expect run_command("", input: input) == CommandResult { stdout: output }
+  })
+}
+
+test "with no patience, a source gives up in the tick of each edit" with scenarios {
+  input = """
+    source x = 0 on east
+    cell chart = x * 2 on west
+    watch chart
+    patience 0
+    at 2 crash west
+    at 3 set x = 1
+    at 4 set x = 2
+    at 5 set x = 3
+    """
+
+  output = """
+        0  x = 0 [x@0] initial
+        0  chart waits for x [any value]
+        1  chart = 0 [x@0] calculated
+        2  worker west crashes
+        3  x = 1 [x@1] edited
+        4  x = 2 [x@2] edited
+        4  x -> chart: 1 [x@1], lost
+        4  x releases [x@2] without chart
+        5  x = 3 [x@3] edited
+        5  x -> chart: 2 [x@2], lost
+        5  x releases [x@3] without chart
+        6  x -> chart: 3 [x@3], lost
+
+    Nothing more happens after tick 6:
+      x = 3 [x@3] up to date
+      chart = 0 [x@0] out of date; worker west is down
+
+    """
+
+  with_tool(() => {
+    expect run_command("", input: input) == CommandResult { stdout: output }
+  })
+}

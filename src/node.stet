@@ -5,7 +5,7 @@ import ./cell { Cell, Outcome, is_result_of }
 import ./inbox { Need, hears_more }
 import ./notebook { Definition }
 import ./notice { CellId, Notice, Version, no_newer_is_transitive }
-import ./source { Revision, Source }
+import ./source { Patience, Revision, Source }
 import ./watching { Watching }
 
 pub type Message =
@@ -22,7 +22,7 @@ pub type Action =
   | send(to: CellId, Message)
   | calculate  // Call `finish_calculation` when the calculation's time is up.
   // Call `lose_patience` when the patience is up, if that's still the source's last release.
-  | start_patience(release: Version)
+  | start_patience(release: Version, Patience)
   | release(Version, without: List<CellId>)  // Report that a source has stopped holding back.
 
 pub type Role = source(Source) | formula(Cell)
@@ -169,7 +169,9 @@ pub fn Node.restart(edit self) -> List<Action> {
   actions += send_to_each(@inputs, :resend)
   if @role is :source(source) {
     actions += send_to_each(source.watchers, :confirm)
-    if source.is_holding_back() { actions.push(:start_patience(source.released.version)) }
+    if source.is_holding_back() {
+      actions.push(:start_patience(source.released.version, source.patience))
+    }
   }
 
   actions + @advance()
@@ -195,7 +197,10 @@ pub fn Node.set(edit self, number: Int) -> List<Action> {
   notice = source.newest.notice(@id)
   if not source.is_holding_back() { return @announce(notice, :edited) }
   var actions = [Action.show(notice, :edited)] + send_to_each(source.unpaced, :notice(notice))
-  if not was_holding_back { actions.push(:start_patience(source.released.version)) }
+  if not was_holding_back {
+    actions.push(:start_patience(source.released.version, source.patience))
+  }
+
   actions
 }
 
@@ -422,7 +427,7 @@ pub spec fn Node.times_its_hold(self, before: Node, actions: [Action]) -> Bool {
 }
 
 pub spec fn starts_patience(actions: [Action], release: Version) -> Bool {
-  any action in actions { action is :start_patience(started) and started == release }
+  any action in actions { action is :start_patience(started, _) and started == release }
 }
 
 pub spec fn releases(actions: [Action]) -> Bool {
@@ -431,7 +436,7 @@ pub spec fn releases(actions: [Action]) -> Bool {
 
 // The actions neither start nor cancel any patience.
 pub spec fn is_untimed(actions: [Action]) -> Bool {
-  every action in actions { action is not :start_patience(_) | :release(_, _) }
+  every action in actions { action is not :start_patience(_, _) | :release(_, _) }
 }
 
 // The node shows that version of the source, or a later one.

@@ -41,7 +41,7 @@ fn World.act(edit self, trial: Trial, id: CellId, event: fn(edit Node) -> List<A
       :send(to, message) => @pending.push(:delivery(id, to, message))
       :calculate => @pending.push(:calculation(id))
       // Patience never runs out here, so confirmations alone have to get every edit through.
-      :start_patience(_) | :release(_, _) => {}
+      :start_patience(_, _) | :release(_, _) => {}
       :show(notice, _) => {
         numbers = List.filled_by(trial.histories.size, source => {
           trial.histories[source][notice.versions.get(source) else 0]

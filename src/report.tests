@@ -265,7 +265,7 @@ type View {
 type Delivery { due: Int, from: Int, to: Int, versions: Label }
 
 // What a reader knows about a source's releases.
-type Gate { newest: Int = 0, released: Int = 0, unconfirmed: List<Int> }
+type Gate { newest: Int = 0, released: Int = 0, unconfirmed: List<Int>, gave_up: Bool = false }
 
 // Something that's on its way to a source, and may make it release.
 type Signal { due: Int, source: Int, kind: SignalKind }
@@ -411,7 +411,13 @@ fn Reader.see_source(edit self, time: Int, display: Display) {
   @gates[source].newest = display.versions[source]
   if display.remark == "edited" and @gates[source].unconfirmed.is_empty() { @release(source) }
   if @is_holding_back(source) and not was_patient {
-    @signals.push(Signal { due: time + @model.patience, source, kind: :patience })
+    var due = time + @model.patience
+    if @gates[source].gave_up and @model.patience > 0 {
+      due = time + 1
+      while due % @model.patience != 0 { due += 1 }
+    }
+
+    @signals.push(Signal { due, source, kind: :patience })
   }
 }
 
@@ -446,6 +452,7 @@ fn Reader.next_release(edit self, time: Int) -> Text? {
 
     without = @gates[source].unconfirmed.map(watcher => "c{watcher}").join(", ")
     @release(source)
+    @gates[source].gave_up = kind is :patience
     @next_messages = @model.dependents_of(source)
       .filter(to => @model.is_paced(to))
       .map(to => @notice_text(source, to))
@@ -468,6 +475,7 @@ fn Reader.crash(edit self, cell: Int) {
 
   @views[cell] = saved
   @gates[cell].unconfirmed = @model.watchers_of(cell)
+  @gates[cell].gave_up = false
   @cancel_patience(cell)
 }
 

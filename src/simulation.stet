@@ -13,7 +13,7 @@ import ./scenario { Command, Link, Scenario, edits_of }
 import ./single_machine {
   are_followed_by, history, is_final, is_latest, is_right, numbers_set, one_more_edit, stays_right,
 }
-import ./source { Hold }
+import ./source { Hold, Patience }
 import ./tokens { Ticks }
 import ./watching { Watching }
 
@@ -424,11 +424,27 @@ fn Simulation.perform(edit self, cell: CellId, actions: [Action]) {
       :show(notice, cause) => @entries.push(:shown(cell, notice, cause))
       :send(to, message) => @send(Envelope { from: cell, to, message })
       :calculate => @start_calculation(cell)
-      :start_patience(release) =>
-        @enqueue(@now + @patience, :patience_over(cell, @crash_counts[cell], release))
+      :start_patience(release, patience) => {
+        end = end_of_patience(patience, @now, @patience)
+        @enqueue(end, :patience_over(cell, @crash_counts[cell], release))
+      }
       :release(version, without) => @entries.push(:released(cell, version, without))
     }
   }
+}
+
+fn end_of_patience(patience: Patience, start: Time, length: Ticks) -> Time {
+  require start >= 0
+
+  // No edit is held back for longer than the patience.
+  claim start <= result <= start + length
+  claim if patience is :in_step and length > 0 {
+    result > start and result % length == 0
+  } else {
+    result == start + length
+  }
+
+  if patience is :in_full or length == 0 { start + length } else { (start / length + 1) * length }
 }
 
 fn Simulation.send(edit self, envelope: Envelope) {

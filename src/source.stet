@@ -9,7 +9,15 @@ pub fn Revision.notice(self, source: CellId) -> Notice {
   Notice { value: :number(@number), versions: Frozen.of(Map.of_pairs([(source, @version)])) }
 }
 
-// An edit or a release is saved before anyone is told, so only confirmations are lost in a crash.
+// How long a source's next hold may last.
+pub type Patience =
+  | in_full
+  // Until the next multiple of the patience, so that sources that keep giving up do so together.
+  // Otherwise their releases might never leave a gap in which a watcher's inputs could agree.
+  | in_step
+
+// An edit or a release is saved before anyone is told. A crash loses only the confirmations, and
+// that the source gave up.
 pub type Source {
   pub readonly newest: Revision,
   pub readonly released: Revision,
@@ -17,6 +25,7 @@ pub type Source {
   pub readonly unconfirmed: Set<CellId>,  // The watchers that haven't confirmed the last release.
   pub readonly paced: Set<CellId>,  // The dependents that only get what's released.
   pub readonly unpaced: List<CellId>,  // The others, so that a held edit needn't search for them.
+  pub readonly patience: Patience = :in_full,
 }
   claim @released == @newest or @released.version < @newest.version
   claim every watcher in @unconfirmed { @watchers.has(watcher) }
@@ -26,6 +35,9 @@ pub type Source {
   claim every method { @is_wired_like(old self) }
   claim every method except [set, release] { @newest == old @newest }
   claim every method { @released == old @released or @released == @newest }
+  claim every method except [lose_patience, crash, release] {
+    @patience == if @released == old @released { old @patience } else { Patience.in_full }
+  }
 
 pub fn Source.new(id: CellId, initial: Int, dependents: [CellId], watching: Watching) -> Source {
   claim result.newest == Revision { number: initial, version: 0 }
@@ -86,22 +98,26 @@ pub fn Source.confirm(edit self, watcher: CellId, version: Version) -> Bool {
 // Releases the newest version anyway, and returns the watchers that it gave up waiting for.
 pub fn Source.lose_patience(edit self) -> List<CellId> {
   claim (old self).is_holding_back() and not @is_holding_back() and @awaits_all()
+  claim @patience == :in_step
 
   hold = @hold() else panic("only a source that's holding back can lose patience")
   @release(@newest)
+  @patience = :in_step
   hold.unconfirmed
 }
 
 pub fn Source.crash(edit self) {
-  claim @released == old @released and @awaits_all()
+  claim @released == old @released and @awaits_all() and @patience == :in_full
 
   @unconfirmed = Set.of(@watchers)
+  @patience = :in_full
 }
 
 fn Source.release(edit self, newest: Revision) {
   @newest = newest
   @released = newest
   @unconfirmed = Set.of(@watchers)
+  @patience = :in_full
 }
 
 // The rest of this file defines the terms that the claims use.

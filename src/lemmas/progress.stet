@@ -39,7 +39,7 @@ spec fn task_for(cell: CellId, action: Action) -> Task? {
     :show(_, _) | :release(_, _) => none
     :send(to, message) => Task.arrival(Envelope { from: cell, to, message })
     :calculate => Task.calculation(cell)
-    :start_patience(release) => Task.patience(cell, release)
+    :start_patience(release, _) => Task.patience(cell, release)
   }
 }
 
