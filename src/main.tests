@@ -1101,3 +1101,25 @@ test "with no patience, a source gives up in the tick of each edit" with scenari
     expect run_command("", input: input) == CommandResult { stdout: output }
   })
 }
+
+test "a CR alone ends a line and its comment, and counts in line numbers" with scenarios {
+  input = "# saved with CR line ends\rsource x = 1 # the input\rcell y = x + 1\rat 5 set x = 4\r"
+  output = """
+        0  x = 1 [x@0] initial
+        0  y waits for x [any value]
+        1  y = 2 [x@0] calculated
+        5  x = 4 [x@1] edited
+        6  y = 5 [x@1] calculated
+
+    Nothing more happens after tick 6:
+      x = 4 [x@1] up to date
+      y = 5 [x@1] up to date
+
+    """
+
+  with_tool(() => {
+    expect run_command("", input: input) == CommandResult { stdout: output }
+    expect run_command("", input: "source x = 1\r\n# a note\rcell y = z\n")
+      == CommandResult { exit_code: 1, stderr: "notebook: line 3: no cell is named z\n" }
+  })
+}
