@@ -34,6 +34,32 @@ test "a file from Windows is read" {
   expect parse("\u{feff}source x = 1\r\nat 1 set x = 2\r\n").schedule.size == 1
 }
 
+type LineEnd = lf | cr | cr_lf
+type Line = edit_of_x | commented_edit | comment | blank
+
+test "each line is read and numbered, however it ends" (lines: List<(Line, LineEnd)>) {
+  var text = "", edited_at = List<Int>()
+  for index, (line, end) in lines {
+    if line is :edit_of_x | :commented_edit { edited_at.push(index + 1) }
+    text.add(match line {
+      :edit_of_x => "at 1 set x = 2"
+      :commented_edit => "at 1 set x = 2 # again"
+      :comment => "# at 1 set x = 2"
+
+      // With nothing between them, a CR and an LF are one line end.
+      :blank => if end is :lf and text.ends_with("\r") { " " } else { "" }
+    })
+
+    text.add(match end {
+      :lf => "\n"
+      :cr => "\r"
+      :cr_lf => "\r\n"
+    })
+  }
+
+  expect parse(text + "source x = 1").schedule.map(scheduled => scheduled.line) == edited_at
+}
+
 // The line under test is the third.
 fn mistake_in(line: Str) -> Text {
   _ = parse("source x = 1 on here\ncell y = x\n{line}") catch e { return e.text() }
