@@ -71,7 +71,6 @@ None.
   mistake in the scenario. `patience` with no `watch` does nothing.
 - Crashing a worker that's down, or restarting one that's up, is a mistake in the scenario.
 - If two `delay` lines with no `at` set the same thing, the later line wins.
-- A line ends at LF or CR LF. A CR alone doesn't end a line, or its comment.
 - If both sides of an operator are errors, the result is the left one.
 - Names are ASCII letters, digits and `_`, and can't begin with a digit. A time, a delay or a
   duration is at most 2^56 ticks.

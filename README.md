@@ -45,7 +45,8 @@ with 3 if output was lost. A closed pipe, as with `| head`, ends it quietly with
 
 ## Scenarios
 
-Lines can come in any order, and `#` starts a comment. Time is counted in ticks.
+Lines can come in any order, and `#` starts a comment. A line and its comment end at LF, CR LF or a
+CR alone. Time is counted in ticks.
 
 | Line | Meaning |
 |-|-|

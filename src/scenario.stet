@@ -60,7 +60,7 @@ pub fn Mistake.text(self) -> Text {
 pub fn parse(text: Str) -> Scenario {
   claim if succeeds { result.is_sorted() }
 
-  lines = text.trim_prefix("\u{feff}").lines()
+  lines = text.trim_prefix("\u{feff}").lines().flat_map(line => line.split_in("\r"))
   var scenario = Scenario { notebook: read_notebook(lines), first_delays: [], schedule: [] }
   for_each_line(lines, (line, edit input) => {
     if read_declaration(edit input) is none { scenario.read_statement(line, edit input) }
