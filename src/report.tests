@@ -1,6 +1,7 @@
 // Runs random notebooks with delays, crashes and moves, and checks what's printed against a
 // calculation on one machine. The model here shares no code with the program.
 import random
+import tasks
 import ./scenario
 
 // A formula starts from one cell, and applies each term to the result so far.
@@ -626,4 +627,25 @@ test "a worker that stays down holds up only the cells that depend on it" (seed:
     is_cut_off.push(has_cut_off_input or model.is_down(cell, model.last_time))
     expect is_cut_off[cell] or line.ends_with("up to date")
   }
+}
+
+// Runs the script with that much memory, and returns how many bytes it prints.
+fn printed_within(megabytes: Int, script: Str) -> Int {
+  tasks.isolated(limits: tasks.Limits { memory: megabytes << 20 }, () => {
+    var simulation = Simulation(scenario.parse(script), 1), printed = 0
+    print_run(edit simulation, none, true, line => { printed += line.size })
+    printed
+  })
+}
+
+// In one tick, each of the total's rows is set to the number that it has.
+fn reloaded_table(rows: Int) -> Text {
+  var text = "cell total = 0"
+  for row in 0..rows { text.add(" + s{row}") }
+  for row in 0..rows { text.add("\nsource s{row} = 1\nat 10 set s{row} = 1") }
+  text + "\n"
+}
+
+test "reloading a table that hasn't changed takes less memory than it prints" {
+  expect printed_within(8, reloaded_table(1200)) > 8 << 20
 }
