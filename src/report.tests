@@ -649,3 +649,17 @@ fn reloaded_table(rows: Int) -> Text {
 test "reloading a table that hasn't changed takes less memory than it prints" {
   expect printed_within(8, reloaded_table(1200)) > 8 << 20
 }
+
+test "a tick's many labels don't fill memory, wherever they have to wait" {
+  readers = each(
+    "cell chart = total * 2",
+    "cell chart = total * 2 on total",
+    "cell chart = total * 2 takes 50\ndelay 1..5",
+    "cell chart = total * 2\nat 5 crash chart\nat 50 restart chart",
+    "cell chart = total * 2\nwatch chart\nat 9 crash total\nat 20 restart total",
+    "cell late = s0\ncell chart = total + late\ndelay late -> chart 50",
+    "cell half = total / 2\ncell chart = total - half",
+  )
+
+  expect printed_within(12, reloaded_table(1200) + readers) > 12 << 20
+}
