@@ -30,7 +30,7 @@ pub fn print_run<E>(
       return print_cells(simulation, "Stopped after tick {last}:", print)
     }
 
-    for entry in simulation.run_tick() {
+    for entry in simulation.step() {
       if entry is :sent(_, _) and not shows_messages { continue }
       print("{"{time}".pad_start(5)}  {describe(simulation.notebook, entry)}")
     }

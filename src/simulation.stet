@@ -63,7 +63,7 @@ pub type Simulation {
   // For each source that has had a wait: its release, and how many watchers hadn't confirmed that.
   reported_holds: Map<CellId, (Version, Size)> = Map(),
   touched: Set<CellId> = Set(),  // The cells that have had an event in this tick.
-  entries: List<Entry> = [],     // What has happened in this tick.
+  entries: List<Entry> = [],     // What has happened in this step.
   // All so far, including those that are held.
   pub readonly edits: ProofOnly<List<Edit>> = proof_only([]),
   // The commands that are still in the queue, in order.
@@ -72,16 +72,16 @@ pub type Simulation {
   claim is_heap(@queue.items(), is_earlier)
   claim are_commands_of(@commands_left, @queue.items())
   claim every command in @commands_left { command.order < @queued_count }
-  claim every method except [enqueue, dequeue, run_tick] {
+  claim every method except [enqueue, dequeue, step] {
     identical(@commands_left, old @commands_left)
   }
-  claim every method except [make_edit, obey, handle, run_tick] { identical(@edits, old @edits) }
+  claim every method except [make_edit, obey, handle, step] { identical(@edits, old @edits) }
   claim identical(@cluster.notebook, @notebook) and @is_worker_down.size == @notebook.workers.size
   claim @crash_counts.size == @notebook.cells.size
     and @placement.workers.size == @notebook.cells.size
   claim @placement.cells.size == @notebook.workers.size
   claim every method { identical(@notebook, old @notebook) }
-  claim every method except [move, obey, handle, run_tick] { identical(@placement, old @placement) }
+  claim every method except [move, obey, handle, step] { identical(@placement, old @placement) }
   claim every queued in @queue.items() { is_possible(queued.event, @cluster) }
   claim every entry in @entries {
     entry is not :waiting(_, _) | :holding_back(_, _)
@@ -142,8 +142,8 @@ pub fn Simulation.new(scenario: Scenario, seed: Int) -> Simulation {
 // None once nothing is left to happen.
 pub fn Simulation.next_time(self) -> Time? { @queue.peek()?.time }
 
-// Runs all the events of the next tick that has any, and returns what happened.
-pub fn Simulation.run_tick(edit self) -> List<Entry> {
+// Runs the next event, and returns what happened. The last event of a tick brings its waits too.
+pub fn Simulation.step(edit self) -> List<Entry> {
   proved require @is_on_track()
   claim @is_on_track() and @all_edits() == (old self).all_edits()
   claim every entry in result {
@@ -159,11 +159,7 @@ pub fn Simulation.run_tick(edit self) -> List<Entry> {
   }
 
   @now = @next_time() else return []
-  while @next_time() == @now and @dequeue() is some(queued) {
-    invariant @is_on_track() and @all_edits() == (old self).all_edits()
-
-    if not @is_canceled(queued.event) { @handle(queued.event) }
-  }
+  if @dequeue() is some(queued) and not @is_canceled(queued.event) { @handle(queued.event) }
 
   // Otherwise a run would seem to go on until a lost calculation or a canceled patience was due.
   while @queue.peek() is some(next) and @is_canceled(next.event) {
@@ -172,7 +168,7 @@ pub fn Simulation.run_tick(edit self) -> List<Entry> {
     _ = @dequeue()
   }
 
-  waits = @new_waits()
+  waits = if @next_time() == @now { [] } else { @new_waits() }
   replace(edit @entries, []) + waits
 }
 

@@ -4,7 +4,7 @@ import random
 fn timeline(text: Str, name: Str) -> Text {
   var simulation = Simulation(scenario.parse(text), 1), shown = List<Text>()
   while simulation.next_time() is not none {
-    for entry in simulation.run_tick() {
+    for entry in simulation.step() {
       if entry is :shown(cell, notice, _) and simulation.notebook.cells[cell].name == name {
         shown.push("{notice.value.text()}@{simulation.now}")
       }
@@ -43,7 +43,7 @@ test "a calculation that a crash cut short starts again from the beginning" {
 
 test "a run doesn't go on until a lost calculation was due" {
   var simulation = Simulation(scenario.parse("cell y = 1 takes 10\nat 5 crash y"), 1)
-  while simulation.next_time() is not none { _ = simulation.run_tick() }
+  while simulation.next_time() is not none { _ = simulation.step() }
   expect simulation.now == 5 and simulation.cluster.nodes[0].shown() is none
 }
 
@@ -65,7 +65,7 @@ test "a worker's held edits are made in the scenario's order, and not source by 
 
   var simulation = Simulation(scenario.parse(text), 1), edited = List<CellId>()
   while simulation.next_time() is not none {
-    for entry in simulation.run_tick() {
+    for entry in simulation.step() {
       if entry is :shown(cell, _, :edited) { edited.push(cell) }
     }
   }
@@ -95,7 +95,7 @@ test "a wait is reported when it changes, and again after a restart" {
   text = "cell x = 1 takes 50\ncell y = x\nat 5 crash y\nat 9 restart y"
   var simulation = Simulation(scenario.parse(text), 1), times = List<Time>()
   while simulation.next_time() is not none {
-    if simulation.run_tick().any(entry => entry is :waiting(_, _)) { times.push(simulation.now) }
+    if simulation.step().any(entry => entry is :waiting(_, _)) { times.push(simulation.now) }
   }
 
   expect times == [0, 9]
