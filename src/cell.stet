@@ -1,8 +1,9 @@
 // When a formula cell calculates, and what it shows.
 import ./formula { Formula, Value }
 import ./inbox { Inbox, Need }
+import ./label { Label, Versions }
 import ./matching { are_no_newer, holds, is_match }
-import ./notice { Notice, Versions, all_agree, all_come_from, newest_versions }
+import ./notice { Notice, all_agree, all_come_from, newest_versions }
 
 // What a cell shows, and the notices that it came from.
 pub data Outcome { notice: Notice, inputs: List<Notice> }
@@ -53,8 +54,8 @@ pub spec fn is_result_of(formula: Formula, outcome: Outcome) -> Bool {
 // Each input reflects just the versions that the outcome is labeled with, and the label has no
 // others.
 pub spec fn is_labeled_exactly(outcome: Outcome) -> Bool {
-  all_come_from(outcome.notice.versions, outcome.inputs) and every input in outcome.inputs {
-    every source, version in input.versions { outcome.notice.versions.get(source) == version }
+  all_come_from(outcome.notice.label, outcome.inputs) and every input in outcome.inputs {
+    every source, version in input.versions() { outcome.notice.versions().get(source) == version }
   }
 }
 
@@ -106,7 +107,7 @@ pub proof fn shows_last_sent(cell: Cell, sent: [Notice]) {
     if cell.keeps(input, kept) { kept.is_no_newer_than(sent[input]) }
   }
 
-  claim cell.shown is some(shown) and all_come_from(shown.notice.versions, sent)
+  claim cell.shown is some(shown) and all_come_from(shown.notice.label, sent)
 
   queues = cell.inbox.queues
   prove every queue in queues { queue.size > 0 }
@@ -115,9 +116,9 @@ pub proof fn shows_last_sent(cell: Cell, sent: [Notice]) {
     cell.keeps(input, latest[input]) and latest[input].is_no_newer_than(sent[input])
   }
 
-  prove every input in 0..sent.size { sent[input].is_within(latest[input].versions) }
-  prove every input in 0..sent.size, source, version in latest[input].versions {
-    sent[input].versions.get(source) == version
+  prove every input in 0..sent.size { sent[input].is_within(latest[input]) }
+  prove every input in 0..sent.size, source, version in latest[input].versions() {
+    sent[input].versions().get(source) == version
   }
 
   prove all_agree(latest)
@@ -127,8 +128,8 @@ pub proof fn shows_last_sent(cell: Cell, sent: [Notice]) {
     cell.keeps(input, shown.inputs[input]) and shown.inputs[input].is_no_newer_than(sent[input])
   }
 
-  prove every input in 0..sent.size, source, version in shown.inputs[input].versions {
-    sent[input].versions.get(source) == version
+  prove every input in 0..sent.size, source, version in shown.inputs[input].versions() {
+    sent[input].versions().get(source) == version
   }
 }
 
@@ -173,7 +174,7 @@ pub fn Cell.advance(edit self) -> Progress {
   @has_new_match = false
   if @shown is some(shown) and values_of(shown.inputs) == values_of(inputs) {
     if shown.inputs == inputs { return :idle }
-    outcome = outcome_of(shown.notice.value, inputs)
+    outcome = outcome_of(shown.notice.value, inputs, shown)
     proof label_follows_inputs(shown, outcome)
     @shown = outcome
     return :unchanged(outcome.notice)
@@ -189,7 +190,7 @@ pub fn Cell.finish_calculation(edit self) -> Notice {
   claim @calculating is none and identical(@inbox, old @inbox)
 
   inputs = @calculating.take() else panic("only a calculation that has started can finish")
-  outcome = outcome_of(@formula.evaluate(values_of(inputs)), inputs)
+  outcome = outcome_of(@formula.evaluate(values_of(inputs)), inputs, @shown)
   if @shown is some(shown) {
     proof label_follows_inputs(shown, outcome)
   }
@@ -228,7 +229,7 @@ pub proof fn shows_what_one_machine_would(cell: Cell, state: Versions, true_inpu
 }
 
 pub spec fn describes(notice: Notice, state: Versions) -> Bool {
-  every source, version in notice.versions { state.get(source) == version }
+  every source, version in notice.versions() { state.get(source) == version }
 }
 
 proof fn label_follows_inputs(earlier: Outcome, later: Outcome) {
@@ -240,6 +241,19 @@ proof fn label_follows_inputs(earlier: Outcome, later: Outcome) {
 
 fn values_of(notices: [Notice]) -> List<Value> { notices.map(notice => notice.value) }
 
-fn outcome_of(value: Value, inputs: [Notice]) -> Outcome {
-  Outcome { notice: Notice { value, versions: Frozen.of(newest_versions(inputs)) }, inputs }
+fn outcome_of(value: Value, inputs: [Notice], earlier: Outcome?) -> Outcome {
+  label = if earlier is some(last) { next_label(last, inputs) } else { newest_versions(inputs) }
+  Outcome { notice: Notice { value, label }, inputs }
+}
+
+// It's made from the last label, so that the two share all that hasn't changed.
+fn next_label(last: Outcome, inputs: [Notice]) -> Label {
+  var label = last.notice.label
+  for index, input in inputs {
+    for (source, version) in input.label.changes_from(last.inputs[index].label) {
+      label.set(source, version)
+    }
+  }
+
+  label
 }

@@ -3,9 +3,10 @@
 part lemmas/pacing, lemmas/progress, lemmas/soundness
 
 import ./cell { Outcome, shows_last_sent }
+import ./label { CellId, Label, Version }
 import ./node { Action, Message, Node, calculates, releases, sends, starts_patience, tells }
 import ./notebook { Edit, Notebook }
-import ./notice { CellId, Notice, Version, no_newer_is_transitive }
+import ./notice { Notice, no_newer_is_transitive }
 import ./single_machine {
   are_followed_by, is_latest, history, is_right, one_more_edit, result_is_right, source_is_right,
   stays_right,

@@ -1,6 +1,6 @@
 // Edits to sources that are down. The editor keeps each one until its source is back.
+import ./label { CellId }
 import ./notebook { Edit }
-import ./notice { CellId }
 import ./single_machine { numbers_set, one_more_edit }
 
 // `order` is its place among all the edits that have been held.

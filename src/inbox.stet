@@ -1,7 +1,7 @@
 // Holds the notices that a cell has received, and the newest match among them.
 part lemmas/shortcuts
 
-import ./latest { Lack, Latest, are_alike_to, is_gap, private_change_is_unseen }
+import ./latest { Lack, Latest, are_alike_to, is_gap, is_within, private_change_is_unseen }
 import ./matching {
   are_no_newer, count_within, holds, insert_in_order, is_held_up, is_in_order, is_match,
   newest_match_with,
@@ -60,7 +60,7 @@ pub fn Inbox.add(edit self, input: Size, notice: Notice) -> ignorable Bool {
   claim @remembers(input, notice)
   claim @remembers_all(old self)
 
-  if @matched is some(matched) and notice.is_within(matched[input].versions) { return false }
+  if @matched is some(matched) and notice.is_within(matched[input]) { return false }
   if not insert_in_order(edit @queues[input], notice) { return false }
   @latest.set(input, @queues[input][@queues[input].size - 1])
   spec queues = @queues
@@ -76,7 +76,7 @@ pub fn Inbox.add(edit self, input: Size, notice: Notice) -> ignorable Bool {
     drop_older(edit @queues[input], notice)
     prove every index, queue in old @queues {
       every held in queue {
-        holds(@queues[index], held) or held.is_within(matched[index].versions)
+        holds(@queues[index], held) or held.is_within(matched[index])
       }
     }
 
@@ -102,9 +102,9 @@ fn drop_older(edit queue: List<Notice>, kept: Notice) {
   claim is_in_order(queue) and identical(queue.first(), kept)
   claim identical(queue.last(), (old queue).last())
   claim every held in queue { holds(old queue, held) }
-  claim every held in old queue { holds(queue, held) or held.is_within(kept.versions) }
+  claim every held in old queue { holds(queue, held) or held.is_within(kept) }
 
-  queue.remove_range(0, count_within(queue, kept.versions) - 1)
+  queue.remove_range(0, count_within(queue, kept.label) - 1)
 }
 
 // It holds only what it held before and this notice, each under the input that sent it.
@@ -134,15 +134,14 @@ spec fn are_last_in(notices: [Notice?], queues: [List<Notice>]) -> Bool {
 
 // An inbox only forgets a notice once it has a match that's at least as new.
 pub spec fn Inbox.remembers(self, input: Size, notice: Notice) -> Bool {
-  (@matched is some(matched) and input < matched.size and notice.is_within(matched[input].versions))
-    or (@queues.get(input) is some(queue) and any held in queue {
-      held.is_within(notice.versions) and notice.is_within(held.versions)
-    })
+  (@matched is some(matched) and input < matched.size and notice.is_within(matched[input]))
+    or (@queues.get(input) is some(queue)
+      and any held in queue { held.is_within(notice) and notice.is_within(held) })
 }
 
 // The inbox holds this notice from that input, or a newer one.
 pub spec fn Inbox.has_heard(self, input: Size, notice: Notice) -> Bool {
-  @queues.get(input) is some(queue) and any held in queue { notice.is_within(held.versions) }
+  @queues.get(input) is some(queue) and any held in queue { notice.is_within(held) }
 }
 
 pub proof fn hears_more(before: Inbox, after: Inbox) {
@@ -196,13 +195,13 @@ spec fn is_lack_of(lack: Lack, queue: [Notice], queues: [List<Notice>]) -> Bool 
   :versions(missing) = lack else return queue.size == 0
   latest = queue.last() else return false
   (every source, version in missing {
-    latest.versions.get(source) is some(reached) and reached < version and any other in queues {
-      other.last() is some(ahead) and ahead.versions.get(source) == version
+    latest.versions().get(source) is some(reached) and reached < version and any other in queues {
+      other.last() is some(ahead) and ahead.versions().get(source) == version
     }
   })
-    and every source, reached in latest.versions {
+    and every source, reached in latest.versions() {
       every other in queues {
-        if other.last() is some(ahead) and ahead.versions.get(source) is some(version) {
+        if other.last() is some(ahead) and ahead.versions().get(source) is some(version) {
           version <= (missing.get(source) else reached)
         }
       }
@@ -224,9 +223,11 @@ pub proof fn matches_latest_unless_behind(inbox: Inbox) {
 // The input has sent nothing, or another input has reflected a later version of one of its sources.
 spec fn is_behind(queue: [Notice], queues: [List<Notice>]) -> Bool {
   latest = queue.last() else return true
-  any source, version in latest.versions {
+  any source, version in latest.versions() {
     any other in queues {
-      other.last() is some(ahead) and ahead.versions.get(source) is some(later) and later > version
+      other.last() is some(ahead)
+        and ahead.versions().get(source) is some(later)
+        and later > version
     }
   }
 }

@@ -1,4 +1,5 @@
-import ./notice { CellId, Version, notice_of, x, y, z }
+import ./label { CellId, Version }
+import ./notice { notice_of, x, y, z }
 
 fn Inbox.values(self) -> Text {
   matched = @matched else return "no match"
@@ -64,7 +65,7 @@ fn history(input: Size, edits_first: [Bool; 3]) -> List<Notice> {
 }
 
 fn fit(a: Notice, b: Notice) -> Bool {
-  a.versions.all((source, version) => (b.versions.get(source) else version) == version)
+  a.label.entries().all(((source, version)) => (b.label.get(source) else version) == version)
 }
 
 test "the match is the newest of all the combinations that fit" (

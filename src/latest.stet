@@ -1,6 +1,7 @@
 // Each input's latest notice, and what it lacks to catch up with the others. That's worked out as
 // notices arrive, since a cell with many inputs can't go through them all at every tick.
-import ./notice { CellId, Notice, Versions }
+import ./label { CellId, Label, Versions }
+import ./notice { Notice }
 
 // What an input has yet to send.
 pub type Lack =
@@ -34,8 +35,8 @@ pub fn Latest.set(edit self, input: Size, notice: Notice) {
     if index == input { identical(now, notice) } else { identical(now, (old @notices)[index]) }
   }
 
-  if @notices[input] is none { add_shared(edit @shared, notice.versions, @newest) }
-  leaves_others_behind = raise(edit @newest, notice.versions, @shared)
+  if @notices[input] is none { add_shared(edit @shared, notice.label, @newest) }
+  leaves_others_behind = raise(edit @newest, notice.label, @shared)
   @notices[input] = notice
   if leaves_others_behind {
     @lacks = @notices.map(latest => lack_of(latest, @newest))
@@ -46,14 +47,12 @@ pub fn Latest.set(edit self, input: Size, notice: Notice) {
 
 // Whether two notices from one input differ only on sources that no other input reflects.
 pub fn Latest.is_private_change(self, earlier: Notice, later: Notice) -> Bool {
-  every source, version in later.versions {
-    earlier.versions.get(source) == version or not @shared.has(source)
-  }
+  later.label.changes_from(earlier.label).all(((source, _)) => not @shared.has(source))
 }
 
 // The two have the same version of each source that the observer reflects.
 pub spec fn are_alike_to(observer: Notice, a: Notice, b: Notice) -> Bool {
-  every source, _ in observer.versions { a.versions.get(source) == b.versions.get(source) }
+  every source, _ in observer.versions() { a.versions().get(source) == b.versions().get(source) }
 }
 
 pub proof fn private_change_is_unseen(
@@ -71,22 +70,22 @@ pub proof fn private_change_is_unseen(
   claim are_alike_to(held, earlier, later)
 }
 
-fn add_shared(edit shared: Set<CellId>, versions: Versions, others: Versions) {
+fn add_shared(edit shared: Set<CellId>, label: Label, others: Versions) {
   claim every source: CellId {
     shared.has(source)
-      == ((old shared).has(source) or (versions.has(source) and others.has(source)))
+      == ((old shared).has(source) or (label.versions().has(source) and others.has(source)))
   }
 
-  for source, _ in versions {
+  for (source, _) in label.entries() {
     if others.has(source) { shared.add(source) }
   }
 }
 
 // Returns whether it raised a shared source.
-fn raise(edit newest: Versions, versions: Versions, shared: Set<CellId>) -> Bool {
+fn raise(edit newest: Versions, label: Label, shared: Set<CellId>) -> Bool {
   claim every source: CellId {
     newest.get(source)
-      == if versions.get(source) is some(version) {
+      == if label.versions().get(source) is some(version) {
         max(version, (old newest).get(source) else version)
       } else {
         (old newest).get(source)
@@ -96,7 +95,7 @@ fn raise(edit newest: Versions, versions: Versions, shared: Set<CellId>) -> Bool
   claim result or every source in shared { newest.get(source) == (old newest).get(source) }
 
   var raised_shared = false
-  for source, version in versions {
+  for (source, version) in label.entries() {
     if newest.get(source) is some(known) and known >= version { continue }
     newest[source] = version
     if shared.has(source) { raised_shared = true }
@@ -110,7 +109,7 @@ fn lack_of(latest: Notice?, newest: Versions) -> Lack? {
 
   notice = latest else return :first_value
   var missing = Versions()
-  for source, version in notice.versions {
+  for (source, version) in notice.label.entries() {
     if version < newest[source] { missing[source] = newest[source] }
   }
 
@@ -121,18 +120,18 @@ fn lack_of(latest: Notice?, newest: Versions) -> Lack? {
 pub spec fn are_newest_in(newest: Versions, notices: [Notice?]) -> Bool {
   (every source, version in newest {
     any latest in notices {
-      latest is some(notice) and notice.versions.get(source) == version
+      latest is some(notice) and notice.versions().get(source) == version
     }
   })
     and every latest in notices {
-      if latest is some(notice) { notice.is_within(newest) }
+      if latest is some(notice) { is_within(notice, newest) }
     }
 }
 
 spec fn has_all_shared(shared: Set<CellId>, notices: [Notice?]) -> Bool {
   every a in 0..notices.size, b in 0..notices.size {
     if a != b and notices[a] is some(one) and notices[b] is some(other) {
-      every source, _ in one.versions { shared.has(source) or not other.versions.has(source) }
+      every source, _ in one.versions() { shared.has(source) or not other.versions().has(source) }
     }
   }
 }
@@ -142,17 +141,23 @@ pub spec fn is_gap(lack: Lack?, latest: Notice?, newest: Versions) -> Bool {
   notice = latest else return lack is some(:first_value)
   match lack {
     some(:first_value) => false
-    none => every source, reached in notice.versions {
+    none => every source, reached in notice.versions() {
       newest.get(source) is some(highest) and highest <= reached
     }
-    some(:versions(missing)) => (any source, _ in missing { notice.versions.has(source) })
+    some(:versions(missing)) => (any source, _ in missing { notice.versions().has(source) })
       and (every source, version in missing {
         newest.get(source) == version
-          and notice.versions.get(source) is some(reached)
+          and notice.versions().get(source) is some(reached)
           and reached < version
       })
-      and every source, reached in notice.versions {
+      and every source, reached in notice.versions() {
         newest.get(source) is some(highest) and highest <= (missing.get(source) else reached)
       }
+  }
+}
+
+pub spec fn is_within(notice: Notice, newest: Versions) -> Bool {
+  every source, version in notice.versions() {
+    newest.get(source) is some(highest) and version <= highest
   }
 }

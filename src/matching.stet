@@ -3,13 +3,13 @@
 // A *queue* has one input's notices, oldest first. A *match* is one notice from each queue, with no
 // two reflecting different versions of a source. Each input's notices only move forward, so among
 // all the matches there's one that is newest for every input at once.
-import ./notice { Notice, Versions, all_agree, all_come_from, oldest_versions }
+import ./label { Label }
+import ./notice { Notice, all_agree, all_come_from, oldest_versions }
 
 pub spec fn is_in_order(queue: [Notice]) -> Bool {
   every later in 0..queue.size {
     every earlier in 0..later {
-      queue[earlier].is_no_newer_than(queue[later])
-        and not queue[later].is_within(queue[earlier].versions)
+      queue[earlier].is_no_newer_than(queue[later]) and not queue[later].is_within(queue[earlier])
     }
   }
 }
@@ -32,12 +32,12 @@ pub spec fn are_no_newer(earlier: [Notice], later: [Notice]) -> Bool {
 }
 
 // How many of an input's notices are within the limit. They're the first ones.
-pub fn count_within(queue: [Notice], limit: Versions) -> Size {
+pub fn count_within(queue: [Notice], limit: Label) -> Size {
   proved require is_in_order(queue)
   claim result <= queue.size
-  claim every position, notice in queue { notice.is_within(limit) == (position < result) }
+  claim every position, notice in queue { notice.label.is_within(limit) == (position < result) }
 
-  queue.partition_point(notice => notice.is_within(limit))
+  queue.partition_point(notice => notice.label.is_within(limit))
 }
 
 // Returns false if the queue has the notice already.
@@ -49,13 +49,12 @@ pub fn insert_in_order(edit queue: List<Notice>, notice: Notice) -> Bool {
       identical(queue, (old queue)[..at] + [notice] + (old queue)[at..])
     }
   } else {
-    identical(queue, old queue) and any held in queue {
-      held.is_within(notice.versions) and notice.is_within(held.versions)
-    }
+    identical(queue, old queue)
+      and any held in queue { held.is_within(notice) and notice.is_within(held) }
   }
 
-  position = count_within(queue, notice.versions)
-  if position > 0 and notice.is_within(queue[position - 1].versions) { return false }
+  position = count_within(queue, notice.label)
+  if position > 0 and notice.is_within(queue[position - 1]) { return false }
   follows_earlier = position == 0 or queue[position - 1].is_no_newer_than(notice)
   precedes_later = position == queue.size or notice.is_no_newer_than(queue[position])
   if not (follows_earlier and precedes_later) { panic("a cell's notices only move forward") }
@@ -66,9 +65,9 @@ pub fn insert_in_order(edit queue: List<Notice>, notice: Notice) -> Bool {
 // The input has sent nothing, or has yet to reach one of the notice's versions.
 fn holds_up(queue: [Notice], notice: Notice) -> Bool {
   latest = queue.last() else return true
-  any source, reached in latest.versions {
-    notice.versions.get(source) is some(version) and reached < version
-  }
+  latest.label.entries().any(((source, reached)) => {
+    notice.label.get(source) is some(version) and reached < version
+  })
 }
 
 // Whether some input holds the notice up. It tries the last one that did, and then looks outward
@@ -122,46 +121,46 @@ pub fn newest_match_with(queues: [List<Notice>], input: Size, notice: Notice) ->
     limit = oldest_versions(picks)
     prove every choice: List<Notice> {
       if is_match(choice, queues) and identical(choice[input], notice) {
-        every chosen in choice { chosen.is_within(limit) }
+        every chosen in choice { chosen.label.is_within(limit) }
       }
     } by {
       match_is_within_oldest(choice, picks, limit)
     }
 
-    if not notice.is_within(limit) { return none }
-    if picks.all(pick => pick.is_within(limit)) { return picks }
+    if not notice.label.is_within(limit) { return none }
+    if picks.all(pick => pick.label.is_within(limit)) { return picks }
     picks = try latest_within(queues, limit)
-    prove every source, version in picks[input].versions {
-      notice.versions.get(source) is some(own) and version <= own
+    prove every source, version in picks[input].versions() {
+      notice.versions().get(source) is some(own) and version <= own
     }
 
-    prove picks[input].is_within(notice.versions)
+    prove picks[input].is_within(notice)
   }
 }
 
 // Why stepping back skips no match. Some pick has each version in the limit, and the match's notice
 // from that same input is no newer.
-proof fn match_is_within_oldest(choice: [Notice], picks: [Notice], limit: Versions) {
+proof fn match_is_within_oldest(choice: [Notice], picks: [Notice], limit: Label) {
   require all_agree(choice), are_no_newer(choice, picks), all_come_from(limit, picks)
   require every pick in picks {
-    every source, _ in pick.versions { limit.has(source) }
+    every source, _ in pick.versions() { limit.versions().has(source) }
   }
 
-  claim every chosen in choice { chosen.is_within(limit) }
+  claim every chosen in choice { chosen.label.is_within(limit) }
 }
 
 // Each input's latest notice among those that are within the limit, if they all have one.
-fn latest_within(queues: [List<Notice>], limit: Versions) -> List<Notice>? {
+fn latest_within(queues: [List<Notice>], limit: Label) -> List<Notice>? {
   proved require every queue in queues { is_in_order(queue) }
   claim if result is some(picks) {
     is_one_of_each(picks, queues) and every input, queue in queues {
-      picks[input].is_within(limit) and every held in queue {
-        if held.is_within(limit) { held.is_no_newer_than(picks[input]) }
+      picks[input].label.is_within(limit) and every held in queue {
+        if held.label.is_within(limit) { held.is_no_newer_than(picks[input]) }
       }
     }
   } else {
     any queue in queues {
-      every held in queue { not held.is_within(limit) }
+      every held in queue { not held.label.is_within(limit) }
     }
   }
 

@@ -3,8 +3,9 @@
 // what to do.
 import ./cell { Cell, Outcome, is_result_of }
 import ./inbox { Need, hears_more }
+import ./label { CellId, Version }
 import ./notebook { Definition }
-import ./notice { CellId, Notice, Version, no_newer_is_transitive }
+import ./notice { Notice, no_newer_is_transitive }
 import ./source { Patience, Revision, Source }
 import ./watching { Watching }
 
@@ -101,7 +102,7 @@ fn Node.release_for(self, dependent: CellId) -> Notice? {
   source.released.notice(@id)
 }
 
-pub fn Node.version_shown(self, source: CellId) -> Version? { (try @shown()).versions.get(source) }
+pub fn Node.version_shown(self, source: CellId) -> Version? { (try @shown()).label.get(source) }
 
 pub fn Node.last_release(self) -> Version? {
   if @role is :source(source) { source.released.version } else { none }
@@ -339,24 +340,19 @@ fn Node.announce_and_confirm(self, notice: Notice, cause: Cause, earlier: Notice
   claim every source: CellId, version: Version {
     sends(result, source, :seen(version))
       == (@is_watched
-        and notice.versions.get(source) == version
-        and earlier?.versions.get(source) != version)
+        and notice.versions().get(source) == version
+        and earlier?.versions().get(source) != version)
   }
 
   actions = @announce(notice, cause)
   if not @is_watched { return actions }
-  label = notice.versions
-  news = label.keys().filter(source => earlier?.versions.get(source) != label.get(source))
-  prove every source, version in label {
-    earlier?.versions.get(source) == version or news.has(source)
+  news = if earlier is some(last) {
+    notice.label.changes_from(last.label)
+  } else {
+    notice.label.entries()
   }
 
-  spec unsorted = news
-  sources = news.sorted()
-  prove every source in unsorted { sources.has(source) }
-  confirmations = sources.map(source => Action.send(source, :seen(label[source])))
-  prove every source in sources { sends(confirmations, source, :seen(label[source])) }
-  actions + confirmations
+  actions + news.map(((source, version)) => Action.send(source, :seen(version)))
 }
 
 // The other dependents have had this version since it was made.

@@ -21,7 +21,7 @@ type Trial {
 
 fn Happening.key(self) -> Text {
   match self {
-    :delivery(from, to, :notice(notice)) => "{from}>{to} {notice.versions.value}"
+    :delivery(from, to, :notice(notice)) => "{from}>{to} {notice.label.entries()}"
     :delivery(from, to, :resend) => "{from}>{to}"
     :delivery(from, to, :seen(version)) => "{from}>{to} seen {version}"
     :delivery(from, to, :confirm) => "{from}>{to} confirm"
@@ -44,12 +44,14 @@ fn World.act(edit self, trial: Trial, id: CellId, event: fn(edit Node) -> List<A
       :start_patience(_, _) | :release(_, _) => {}
       :show(notice, _) => {
         numbers = List.filled_by(trial.histories.size, source => {
-          trial.histories[source][notice.versions.get(source) else 0]
+          trial.histories[source][notice.label.get(source) else 0]
         })
 
         expect notice.value == :number(trial.single_machine(numbers)[id])
         if before is some(earlier) {
-          expect earlier.versions.all((source, version) => version <= notice.versions[source])
+          expect earlier.label.entries().all(
+            ((source, version)) => notice.label.get(source) is some(later) and version <= later
+          )
         }
 
         before = notice
@@ -115,14 +117,14 @@ fn World.expect_settled(self, trial: Trial) {
   for id, expected in trial.single_machine(numbers) {
     expect @nodes[id].shown() is some(shown)
       and shown.value == :number(expected)
-      and shown.versions.all((source, version) => version == @edits_made[source])
+      and shown.label.entries().all(((source, version)) => version == @edits_made[source])
     expect @nodes[id].needs() == [] and not @nodes[id].is_calculating()
   }
 }
 
 // Equal worlds have equal keys, and most others don't.
 fn World.key(self) -> Text {
-  cells = @nodes.map(node => "{node.shown().map(shown => shown.versions.values()) else []}")
+  cells = @nodes.map(node => "{node.shown().map(shown => shown.label.entries()) else []}")
   "{@pending.map(happening => happening.key())} {cells}"
 }
 

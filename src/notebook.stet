@@ -2,7 +2,7 @@
 import graph
 import scan
 import ./formula { Formula, read_formula }
-import ./notice { CellId }
+import ./label { CellId }
 import ./tokens { Ticks, eat_keyword, expect_name, read_number, read_ticks }
 
 // A worker's position in its notebook.

@@ -1,6 +1,6 @@
 // Which worker each cell is on now.
+import ./label { CellId }
 import ./notebook { Notebook, WorkerId }
-import ./notice { CellId }
 
 pub type Placement {
   pub readonly workers: List<WorkerId>,   // For each cell.

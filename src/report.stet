@@ -1,8 +1,9 @@
 // Puts a simulation into words.
 import ./cluster { Envelope }
 import ./inbox { Need }
+import ./label { CellId, Version }
 import ./notebook { Notebook }
-import ./notice { CellId, Notice, Version, Versions }
+import ./notice { Notice }
 import ./simulation { Entry, Simulation, Time, settles_as_one_machine_would }
 import ./source { Hold }
 
@@ -112,7 +113,7 @@ fn needs_text(notebook: Notebook, cell: CellId, needs: [Need]) -> Text {
     input = notebook.name_of(notebook.cells[cell].inputs[need.input])
     match need.lack {
       :first_value => "{input} [any value]"
-      :versions(versions) => "{input} {versions_text(notebook, versions)}"
+      :versions(versions) => "{input} {versions_text(notebook, versions.into_list().sorted())}"
     }
   })
 
@@ -132,15 +133,19 @@ fn hold_text(notebook: Notebook, source: CellId, hold: Hold) -> Text {
 }
 
 fn notice_text(notebook: Notebook, notice: Notice) -> Text {
-  "{notice.value.text()} {versions_text(notebook, notice.versions)}"
+  "{notice.value.text()} {versions_text(notebook, notice.label.entries())}"
 }
 
-// The sources are in the order that they were declared.
-fn versions_text(notebook: Notebook, versions: Versions) -> Text {
-  parts = versions.keys().sorted().map(source => "{notebook.name_of(source)}@{versions[source]}")
-  "[{parts.join(" ")}]"
+fn versions_text(notebook: Notebook, versions: [(CellId, Version)]) -> Text {
+  var text = "["
+  for index, (source, version) in versions {
+    if index > 0 { text.push(' ') }
+    text.add("{notebook.name_of(source)}@{version}")
+  }
+
+  text + "]"
 }
 
 fn version_text(notebook: Notebook, source: CellId, version: Version) -> Text {
-  versions_text(notebook, Map.of_pairs([(source, version)]))
+  versions_text(notebook, [(source, version)])
 }

@@ -1,7 +1,7 @@
 // Reads a scenario: a notebook, and what happens to it when. README.md describes the format.
 import scan
+import ./label { CellId }
 import ./notebook { Declaration, Edit, Notebook, WorkerId, read_declaration }
-import ./notice { CellId }
 import ./tokens { Ticks, eat_keyword, expect_name, read_name, read_number, read_ticks }
 
 // Each message takes a random time in this range.

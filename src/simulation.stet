@@ -4,10 +4,11 @@ part lemmas/commands, lemmas/on_track
 import ./cluster { Cluster, Envelope, Task, asks_for, catches_up_when_quiet, shown_is_right }
 import ./held { HeldEdits }
 import ./inbox { Need }
+import ./label { CellId, Version }
 import ./network { Network }
 import ./node { Action, Cause }
 import ./notebook { Edit, Notebook, WorkerId }
-import ./notice { CellId, Notice, Version }
+import ./notice { Notice }
 import ./placement { Placement }
 import ./scenario { Command, Link, Scenario, edits_of }
 import ./single_machine {
@@ -179,7 +180,7 @@ pub fn Simulation.is_up_to_date(self, cell: CellId) -> Bool {
 
   proof shown_fits_edits(self, cell)
   shown = @cluster.nodes[cell].shown() else return false
-  shown.versions.all((source, version) => version == @edit_counts[source])
+  shown.label.entries().all(((source, version)) => version == @edit_counts[source])
 }
 
 pub fn Simulation.is_down(self, cell: CellId) -> Bool {

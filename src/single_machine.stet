@@ -2,8 +2,9 @@
 // whole notebook are measured against this, and none of it runs.
 import ./cell { Outcome, is_result_of }
 import ./formula { Value }
+import ./label { CellId }
 import ./notebook { Edit, Notebook }
-import ./notice { CellId, Notice }
+import ./notice { Notice }
 
 // The values, one for each cell, are a state that a single machine could be in: the sources have
 // any values, and each formula has been calculated from its inputs.
@@ -80,7 +81,7 @@ pub spec fn history(notebook: Notebook, edits: [Edit], source: CellId) -> [Int] 
 
 // Each source on the notice's label has the number that it had at that version.
 pub spec fn fits_label(notebook: Notebook, edits: [Edit], values: [Value], notice: Notice) -> Bool {
-  every source, version in notice.versions {
+  every source, version in notice.versions() {
     history(notebook, edits, source).get(version) is some(number)
       and values.get(source) == Value.number(number)
   }
@@ -90,7 +91,7 @@ pub spec fn fits_label(notebook: Notebook, edits: [Edit], values: [Value], notic
 // that cell at those versions, whatever the sources that it doesn't name are set to.
 pub spec fn is_right(notebook: Notebook, edits: [Edit], id: CellId, notice: Notice) -> Bool {
   opaque
-  (every source, version in notice.versions { version < history(notebook, edits, source).size })
+  (every source, version in notice.versions() { version < history(notebook, edits, source).size })
     and every values: List<Value> {
       if is_calculated(notebook, values) and fits_label(notebook, edits, values, notice) {
         notice.value == value_at(values, id)
@@ -109,14 +110,16 @@ pub spec fn has_last_numbers(notebook: Notebook, edits: [Edit], values: [Value])
 
 // The notice reflects the last edit of each source that it names.
 pub spec fn is_latest(notebook: Notebook, edits: [Edit], notice: Notice) -> Bool {
-  every source, version in notice.versions { version + 1 == history(notebook, edits, source).size }
+  every source, version in notice.versions() {
+    version + 1 == history(notebook, edits, source).size
+  }
 }
 
 pub proof fn source_is_right(notebook: Notebook, edits: [Edit], id: CellId, notice: Notice) {
-  require notice.versions.get(id) is some(version)
+  require notice.versions().get(id) is some(version)
     and history(notebook, edits, id).get(version) is some(number)
     and notice.value == :number(number)
-  require every source, _ in notice.versions { source == id }
+  require every source, _ in notice.versions() { source == id }
   claim is_right(notebook, edits, id, notice)
 }
 

@@ -1,12 +1,13 @@
 // When a source releases an edit to its paced dependents, and when it holds one back.
-import ./notice { CellId, Notice, Version }
+import ./label { CellId, Label, Version }
+import ./notice { Notice }
 import ./watching { Watching }
 
 // A source's number at one of its versions.
 pub data Revision { number: Int, version: Version }
 
 pub fn Revision.notice(self, source: CellId) -> Notice {
-  Notice { value: :number(@number), versions: Frozen.of(Map.of_pairs([(source, @version)])) }
+  Notice { value: :number(@number), label: Label.of(source, @version) }
 }
 
 // How long a source's next hold may last.

@@ -1,6 +1,6 @@
 // What a scenario's `watch` lines mean for each cell. Like the wiring, it's fixed before the run.
+import ./label { CellId }
 import ./notebook { Notebook }
-import ./notice { CellId }
 
 pub type Watching {
   watched: Set<CellId>,

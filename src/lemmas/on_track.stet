@@ -86,7 +86,7 @@ spec fn is_possible(event: Event, cluster: Cluster) -> Bool {
 proof fn shown_fits_edits(simulation: Simulation, cell: CellId) {
   require simulation.is_on_track()
   claim if simulation.cluster.nodes.get(cell) is some(node) and node.shown() is some(shown) {
-    (every source, _ in shown.versions {
+    (every source, _ in shown.versions() {
       history(simulation.notebook, simulation.edits, source).size
         == numbers_set(simulation.edits, source).size + 1
     }) and is_latest(simulation.notebook, simulation.edits, shown) == simulation.is_final(cell)

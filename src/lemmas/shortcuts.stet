@@ -22,7 +22,7 @@ proof fn drops_only_older(before: Inbox, after: Inbox) {
   require before.queues.size == after.queues.size
   require after.matched is some(matched) and every index, queue in before.queues {
     every held in queue {
-      holds(after.queues[index], held) or held.is_within(matched[index].versions)
+      holds(after.queues[index], held) or held.is_within(matched[index])
     }
   }
 
@@ -99,11 +99,11 @@ proof fn gap_is_lack(lacking: Lack?, input: Int, queues: [List<Notice>], latest:
 
   prove every source, version in latest.newest {
     any other in queues {
-      other.last() is some(ahead) and ahead.versions.get(source) == version
+      other.last() is some(ahead) and ahead.versions().get(source) == version
     }
   }
 
   prove every other in queues {
-    if other.last() is some(ahead) { ahead.is_within(latest.newest) }
+    if other.last() is some(ahead) { is_within(ahead, latest.newest) }
   }
 }
