@@ -1123,3 +1123,72 @@ test "a CR alone ends a line and its comment, and counts in line numbers" with s
       == CommandResult { exit_code: 1, stderr: "notebook: line 3: no cell is named z\n" }
   })
 }
+
+test "a slow total skips ahead with its live feed, and passes on each unchanged row"
+    with scenarios {
+  input = """
+    source x = 0
+    source s0 = 1
+    source s1 = 1
+    cell fee = x * 2
+    cell total = x + fee + s0 + s1 takes 4
+    at 1 set x = 1
+    at 2 set x = 2
+    at 3 set x = 3
+    at 4 set x = 4
+    at 5 set x = 5
+    at 6 set x = 6
+    at 30 set s0 = 1
+    at 30 set s1 = 1
+    """
+
+  output = """
+        0  x = 0 [x@0] initial
+        0  s0 = 1 [s0@0] initial
+        0  s1 = 1 [s1@0] initial
+        0  fee waits for x [any value]
+        0  total waits for x [any value], fee [any value], s0 [any value], s1 [any value]
+        1  x = 1 [x@1] edited
+        1  fee = 0 [x@0] calculated
+        1  total waits for fee [any value]
+        2  x = 2 [x@2] edited
+        2  total calculates until 6
+        2  fee = 2 [x@1] calculated
+        2  total waits for fee [x@1]
+        3  x = 3 [x@3] edited
+        3  fee = 4 [x@2] calculated
+        3  total waits for fee [x@2]
+        4  x = 4 [x@4] edited
+        4  fee = 6 [x@3] calculated
+        4  total waits for fee [x@3]
+        5  x = 5 [x@5] edited
+        5  fee = 8 [x@4] calculated
+        5  total waits for fee [x@4]
+        6  x = 6 [x@6] edited
+        6  total = 2 [x@0 s0@0 s1@0] calculated
+        6  total calculates until 10
+        6  fee = 10 [x@5] calculated
+        6  total waits for fee [x@5]
+        7  fee = 12 [x@6] calculated
+        7  total waits for fee [x@6]
+       10  total = 11 [x@3 s0@0 s1@0] calculated
+       10  total calculates until 14
+       14  total = 20 [x@6 s0@0 s1@0] calculated
+       30  s0 = 1 [s0@1] edited
+       30  s1 = 1 [s1@1] edited
+       31  total = 20 [x@6 s0@1 s1@0] unchanged
+       31  total = 20 [x@6 s0@1 s1@1] unchanged
+
+    Nothing more happens after tick 31:
+      x = 6 [x@6] up to date
+      s0 = 1 [s0@1] up to date
+      s1 = 1 [s1@1] up to date
+      fee = 12 [x@6] up to date
+      total = 20 [x@6 s0@1 s1@1] up to date
+
+    """
+
+  with_tool(() => {
+    expect run_command("", input: input) == CommandResult { stdout: output }
+  })
+}

@@ -53,3 +53,23 @@ awk 'BEGIN {
     print "at " (i + 20) " set x = " (2 * i) "\nat " (i + 20) " set y = " i "\nat " (i + 20) " set z = " i
   }
 }' | expect_last_cell 'chart = 7500050000'
+
+# A slow total of 10,000 rows that never change, and of a live feed that reaches it by two paths.
+live_feed() {
+  awk -v shape="$1" 'BEGIN {
+    print "source x = 0\ncell fee = x * 2"
+    for (i = 0; i < 10000; i++) {
+      print (shape == "rows_down" ? "cell s" i " = 1 on far" : "source s" i " = 1")
+      rows = rows " + s" i
+    }
+
+    for (t = 1; t <= 100000; t++) print "at " t " set x = " t
+    if (shape == "direct") print "cell total = x + fee" rows " takes 1000"
+    if (shape == "subtotal") print "cell rows = 0" rows "\ncell total = rows + x + fee takes 1000"
+    if (shape == "rows_down") print "at 0 crash far\nat 100001 restart far\ncell total = x" rows
+  }'
+}
+
+live_feed direct | expect_last_cell 'total = 310000'
+live_feed subtotal | expect_last_cell 'total = 310000'
+live_feed rows_down | expect_last_cell 'total = 110000'
