@@ -1,8 +1,8 @@
 #!/bin/sh
 # The time that the built program, $PROGRAM, takes has to be in proportion to what it reads and
-# prints. This tries each kind of wide notebook with each kind of timing, each way for notices to
-# pile up, large watched notebooks and many moves. It counts CPU time, and compares it with a plain
-# chain of cells, so that a slow or busy machine doesn't fail it.
+# prints. This tries each kind of wide notebook with each kind of timing, quiet rows beside a live
+# feed, each way for notices to pile up, large watched notebooks and many moves. It counts CPU time,
+# and compares it with a plain chain of cells, so that a slow or busy machine doesn't fail it.
 set -e
 
 allowed=8  # Times the chain's cost for each byte.
@@ -49,6 +49,35 @@ wide_notebook() {
       if (rows == "own_sources") for (i = 0; i < count; i++) print "at " time " set s" i " = " (edit * 100)
       else print "at " time " set x = " (edit * 100) "\nat " time " set y = " (edit * 100)
       if (timing == "restarts") print "at " (time + 50) " crash chart\nat " (time + 60) " restart chart"
+    }
+  }'
+}
+
+# An edit of x mustn't cost anything for the rows that have nothing to do with x, whatever state
+# they're in and however the chart reads them. Unless the feed is on the chart's own worker, a chart
+# that's waiting for rows would print its whole wait at every tick.
+live_feed() {
+  awk -v rows="$1" -v reads="$2" 'BEGIN {
+    count = 4000; last = 20000
+    feed = rows == "silent" || rows == "behind" ? " on chart" : ""
+    print "source rate = 1\nsource x = 0" feed "\ncell fee = x * 2" feed
+    for (t = 1; t <= last; t++) print "at " t " set x = " t
+    for (i = 0; i < count; i++) {
+      print "source s" i " = 1"
+      print "cell row" i " = s" i (rows == "own_sources" ? "" : " * rate") " on " (i ? "near" : "far")
+      sum = sum " + row" i
+    }
+
+    if (rows == "silent") print "at 0 crash near\nat " last " restart near"
+    if (rows == "behind") print "at 10 crash near\nat 20 set rate = 2\nat " last " restart near"
+    if (rows == "ahead") print "at 10 crash far\nat 20 set rate = 2\nat " last " restart far"
+    if (rows == "scattered") print "delay 1..10"
+    if (reads == "directly") print "cell chart = x + fee" sum " takes 1000"
+    if (reads == "by_totals") {
+      print "cell a = 0" sum "\ncell b = 1" sum "\ncell chart = a + b + x + fee takes 1000"
+    }
+    if (reads == "by_slow_total") {
+      print "cell total = x" sum " takes 1000\ncell chart = total + x + fee takes 1000"
     }
   }'
 }
@@ -119,6 +148,13 @@ for rows in one_source two_sources own_sources shares; do
   for timing in together reversed scattered overlapping row_down restarts; do
     wide_notebook $rows $timing > scenario
     expect_proportionate "$rows, $timing"
+  done
+done
+
+for rows in own_sources one_rate scattered silent behind ahead; do
+  for reads in directly by_totals by_slow_total; do
+    live_feed $rows $reads > scenario
+    expect_proportionate "live feed, $rows, $reads"
   done
 done
 
