@@ -73,3 +73,15 @@ live_feed() {
 live_feed direct | expect_last_cell 'total = 310000'
 live_feed subtotal | expect_last_cell 'total = 310000'
 live_feed rows_down | expect_last_cell 'total = 110000'
+
+# The table of shares, with the sum of all the shares so far in each row.
+awk 'BEGIN {
+  for (i = 0; i < 800; i++) {
+    rows = rows " + s" i
+    shares = shares " + share" i
+    print "source s" i " = 1\ncell share" i " = s" i " * 12900 / total"
+    if (i == 799) print "cell total = 0" rows
+    print "cell upto" i " = 0" shares
+  }
+  for (i = 0; i < 10; i++) print "at " (1000 * i + 1000) " set s" i " = 50"
+}' | expect_last_cell 'upto799 = 12900'
