@@ -7,13 +7,18 @@ set -e
 
 allowed=8  # Times the chain's cost for each byte.
 
-# Runs the file `scenario`, and prints the nanoseconds that it took for each byte.
-cost() {
+# Runs the file `scenario`, and prints the nanoseconds that it took.
+cpu_time() {
   ("$PROGRAM" scenario > out; times > used)
   if grep -q 'out of date\|has no value' out; then echo "a cell didn't catch up" >&2; exit 1; fi
   grep -q '^Nothing more happens' out
-  tail -n 1 used | tr ms '  ' | awk -v bytes="$(cat scenario out | wc -c)" '
-    { printf "%d", ($1 * 60 + $2 + $3 * 60 + $4) * 1e9 / bytes }'
+  tail -n 1 used | tr ms '  ' | awk '{ printf "%.0f", ($1 * 60 + $2 + $3 * 60 + $4) * 1e9 }'
+}
+
+# The same for each byte that it read or printed.
+cost() {
+  time=$(cpu_time) || exit 1
+  echo $((time / $(cat scenario out | wc -c)))
 }
 
 # The cell `chart` reads every row, and each edit changes all that depend on that source.
@@ -79,6 +84,29 @@ live_feed() {
     if (reads == "by_slow_total") {
       print "cell total = x" sum " takes 1000\ncell chart = total + x + fee takes 1000"
     }
+  }'
+}
+
+# A message mustn't cost anything for the sources on its label that haven't changed. So a column of
+# cumulative shares is compared with one that sends as many messages, but has a single source.
+cumulative() {
+  awk -v rows="$1" -v share="$2" -v timing="$3" 'BEGIN {
+    print "source scale = 10000"
+    for (i = 0; i < 300; i++) {
+      kind = rows == "sources" || i == 0 ? "source" : "cell"
+      print kind " s" i " = 1"
+      if (share == "weighted") print kind " weight" i " = 10000"
+      factor = share == "weighted" ? "weight" i : share == "scaled" ? "scale" : 10000
+      sum = sum " + s" i; shares = shares " + share" i
+      print "cell share" i " = s" i " * " factor " / total\ncell upto" i " = 0" shares
+    }
+
+    print "cell total = 0" sum
+    for (edit = 1; edit <= 10; edit++) {
+      print "at " (timing == "overlapping" ? 1000 + edit : 1000 * edit) " set s0 = " (edit * 10)
+    }
+
+    if (timing == "overlapping") print "delay 1..3"
   }'
 }
 
@@ -155,6 +183,17 @@ for rows in own_sources one_rate scattered silent behind ahead; do
   for reads in directly by_totals by_slow_total; do
     live_feed $rows $reads > scenario
     expect_proportionate "live feed, $rows, $reads"
+  done
+done
+
+for share in plain scaled weighted; do
+  for timing in apart overlapping; do
+    cumulative constants $share $timing > scenario
+    short=$(cpu_time)
+    cumulative sources $share $timing > scenario
+    long=$(cpu_time)
+    echo "cumulative, $share, $timing: $((long / 1000000)) ms, and $((short / 1000000)) with one source"
+    if [ "$long" -gt $((allowed * short)) ]; then echo "  That's too slow."; failed=1; fi
   done
 done
 
