@@ -250,9 +250,7 @@ fn outcome_of(value: Value, inputs: [Notice], earlier: Outcome?) -> Outcome {
 fn next_label(last: Outcome, inputs: [Notice]) -> Label {
   var label = last.notice.label
   for index, input in inputs {
-    for (source, version) in input.label.changes_from(last.inputs[index].label) {
-      label.set(source, version)
-    }
+    for (source, version) in input.changes_from(last.inputs[index]) { label.set(source, version) }
   }
 
   label

@@ -1,7 +1,8 @@
 // Holds the notices that a cell has received, and the newest match among them.
 part lemmas/shortcuts
 
-import ./latest { Lack, Latest, are_alike_to, is_gap, is_within, private_change_is_unseen }
+import ./label { Versions }
+import ./latest { Latest }
 import ./matching {
   are_no_newer, count_within, holds, insert_in_order, is_held_up, is_in_order, is_match,
   newest_match_with,
@@ -70,9 +71,7 @@ pub fn Inbox.add(edit self, input: Size, notice: Notice) -> ignorable Bool {
 
   // The other inputs can't tell this notice from the matched one, so they keep theirs.
   if edit @matched is some(matched) and @latest.is_private_change(matched[input], notice) {
-    spec before = matched
     matched[input] = notice
-    proof private_change_is_newest(old self, before, @queues, @latest, input, notice, matched)
     drop_older(edit @queues[input], notice)
     prove every index, queue in old @queues {
       every held in queue {
@@ -153,29 +152,26 @@ pub proof fn hears_more(before: Inbox, after: Inbox) {
   }
 }
 
+// What an input has yet to send.
+pub type Lack =
+  | first_value
+  | versions(Versions)  // These versions or later ones, which other inputs have already reflected.
+
 pub data Need { input: Size, lack: Lack }
 
 // The inputs that have to send more before the cell can use the newest that it has heard.
 pub fn Inbox.needs(self) -> List<Need> {
   claim @needs_exactly(result)
 
-  prove every input, lacking in @latest.lacks {
-    (lacking is not none) == is_behind(@queues[input], @queues)
-      and if lacking is some(lack) { is_lack_of(lack, @queues[input], @queues) }
-  } by {
-    gap_is_lack(lacking, input, @queues, @latest)
-  }
-
-  var needs = List<Need>()
-  for input, lacking in @latest.lacks {
-    invariant every need in needs {
-      need.input < input and is_lack_of(need.lack, @queues[need.input], @queues)
-    }
-
-    if lacking is some(lack) { needs.push(Need { input, lack }) }
-  }
-
-  needs
+  var missing = @latest.missing()
+  (@latest.silent.keys() + missing.keys()).sorted().map(input => Need {
+    input,
+    lack: if missing.swap_remove(input) is some(versions) {
+      :versions(versions)
+    } else {
+      :first_value
+    },
+  })
 }
 
 // The list has each input that's behind, once and in order, with just what that input lacks.

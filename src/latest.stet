@@ -1,30 +1,35 @@
-// Each input's latest notice, and what it lacks to catch up with the others. That's worked out as
-// notices arrive, since a cell with many inputs can't go through them all at every tick.
-import ./label { CellId, Label, Versions }
+// Each input's latest notice, and which inputs have yet to catch up with the others. That's worked
+// out from what each notice changes, since a cell can't go through all its inputs and all their
+// sources at every message.
+import ./label { CellId, Label, Version, Versions }
 import ./notice { Notice }
-
-// What an input has yet to send.
-pub type Lack =
-  | first_value
-  | versions(Versions)  // These versions or later ones, which other inputs have already reflected.
 
 pub type Latest {
   pub readonly notices: List<Notice?>,  // For each input.
-  pub readonly lacks: List<Lack?>,      // For each input.
-  pub readonly newest: Versions = Map(),
-  shared: Set<CellId> = Set(),  // The sources that more than one input reflects.
+  pub readonly silent: Set<Size>,       // The inputs that have sent nothing.
+  pub readonly sources: Sources = Sources {},
 }
-  claim are_newest_in(@newest, @notices)
-  claim has_all_shared(@shared, @notices)
-  claim @lacks.size == @notices.size
-    and every input, lack in @lacks { is_gap(lack, @notices[input], @newest) }
+  claim every input: Size {
+    @silent.has(input) == (input < @notices.size and @notices[input] is none)
+  }
+  claim every source: CellId { @sources.is_right_about(source, @notices) }
+
+// What the latest notices say of each source.
+pub type Sources {
+  pub readonly newest: Versions = Map(),
+  pub readonly behind: Map<CellId, Set<Size>> = Map(),  // The inputs that haven't reached that.
+  shared: Set<CellId> = Set(),                          // Those that more than one input reflects.
+  // The inputs that reflect a shared source. They're only listed once it changes, since listing
+  // them all would take as long as reading every label.
+  readers: Map<CellId, List<Size>> = Map(),
+}
 
 pub fn Latest.new(input_count: Size) -> Latest {
   claim result.notices.size == input_count and every notice in result.notices { notice is none }
 
   Latest {
     notices: List.filled(input_count, none),
-    lacks: List.filled(input_count, Lack.first_value),
+    silent: Set.of(List.filled_by(input_count, input => input)),
   }
 }
 
@@ -35,129 +40,91 @@ pub fn Latest.set(edit self, input: Size, notice: Notice) {
     if index == input { identical(now, notice) } else { identical(now, (old @notices)[index]) }
   }
 
-  if @notices[input] is none { add_shared(edit @shared, notice.label, @newest) }
-  leaves_others_behind = raise(edit @newest, notice.label, @shared)
-  @notices[input] = notice
-  if leaves_others_behind {
-    @lacks = @notices.map(latest => lack_of(latest, @newest))
-  } else {
-    @lacks[input] = lack_of(notice, @newest)
+  earlier = replace(edit @notices[input], notice)
+  if earlier is none { @silent.swap_remove(input) }
+  for (source, version) in notice.changes_from(earlier) {
+    if earlier is none { @sources.add_reader(source) }
+    @sources.update(source, input, version, @notices)
   }
+}
+
+fn Sources.add_reader(edit self, source: CellId) {
+  if @newest.has(source) { @shared.add(source) }
+  @readers.swap_remove(source)
+}
+
+// The input has reached that version of the source.
+fn Sources.update(edit self, source: CellId, input: Size, version: Version, notices: [Notice?]) {
+  edit newest = @newest.get_or_insert(source, version)
+  if version < newest {
+    @behind.get_or_insert(source, Set()).add(input)
+    return
+  }
+
+  if version > newest and @shared.has(source) {
+    @behind[source] = Set.of(@readers.get_or_insert_by(source, () => readers_of(source, notices)))
+  }
+
+  newest = version
+  edit inputs = @behind.get(source) else return
+  inputs.swap_remove(input)
+  if inputs.is_empty() { @behind.swap_remove(source) }
+}
+
+fn readers_of(source: CellId, notices: [Notice?]) -> List<Size> {
+  var readers = List<Size>()
+  for input, latest in notices {
+    if latest?.label.get(source) is not none { readers.push(input) }
+  }
+
+  readers
 }
 
 // Whether two notices from one input differ only on sources that no other input reflects.
 pub fn Latest.is_private_change(self, earlier: Notice, later: Notice) -> Bool {
-  later.label.changes_from(earlier.label).all(((source, _)) => not @shared.has(source))
+  later.changes_from(earlier).all(((source, _)) => not @sources.shared.has(source))
 }
 
-// The two have the same version of each source that the observer reflects.
-pub spec fn are_alike_to(observer: Notice, a: Notice, b: Notice) -> Bool {
-  every source, _ in observer.versions() { a.versions().get(source) == b.versions().get(source) }
-}
-
-pub proof fn private_change_is_unseen(
-  latest: Latest,
-  input: Int,
-  earlier: Notice,
-  later: Notice,
-  other: Int,
-  held: Notice,
-) {
-  require 0 <= input < latest.notices.size, 0 <= other < latest.notices.size, input != other
-  require latest.notices[input] is some(last) and later.is_no_newer_than(last)
-  require latest.notices[other] is some(last) and held.is_no_newer_than(last)
-  require earlier.is_no_newer_than(later), latest.is_private_change(earlier, later)
-  claim are_alike_to(held, earlier, later)
-}
-
-fn add_shared(edit shared: Set<CellId>, label: Label, others: Versions) {
-  claim every source: CellId {
-    shared.has(source)
-      == ((old shared).has(source) or (label.versions().has(source) and others.has(source)))
-  }
-
-  for (source, _) in label.entries() {
-    if others.has(source) { shared.add(source) }
-  }
-}
-
-// Returns whether it raised a shared source.
-fn raise(edit newest: Versions, label: Label, shared: Set<CellId>) -> Bool {
-  claim every source: CellId {
-    newest.get(source)
-      == if label.versions().get(source) is some(version) {
-        max(version, (old newest).get(source) else version)
-      } else {
-        (old newest).get(source)
-      }
-  }
-
-  claim result or every source in shared { newest.get(source) == (old newest).get(source) }
-
-  var raised_shared = false
-  for (source, version) in label.entries() {
-    if newest.get(source) is some(known) and known >= version { continue }
-    newest[source] = version
-    if shared.has(source) { raised_shared = true }
-  }
-
-  raised_shared
-}
-
-fn lack_of(latest: Notice?, newest: Versions) -> Lack? {
-  claim is_gap(result, latest, newest)
-
-  notice = latest else return :first_value
-  var missing = Versions()
-  for (source, version) in notice.label.entries() {
-    if version < newest[source] { missing[source] = newest[source] }
-  }
-
-  if missing.is_empty() { none } else { :versions(missing) }
-}
-
-// Each source that any of the notices reflects, at the newest version among them.
-pub spec fn are_newest_in(newest: Versions, notices: [Notice?]) -> Bool {
-  (every source, version in newest {
-    any latest in notices {
-      latest is some(notice) and notice.versions().get(source) == version
+// For each input that's behind, the versions that it has yet to reach.
+pub fn Latest.missing(self) -> Map<Size, Versions> {
+  var missing = Map<Size, Versions>()
+  for source, inputs in @sources.behind {
+    for input in inputs {
+      missing.get_or_insert(input, Map())[source] = @sources.newest[source]
     }
+  }
+
+  missing
+}
+
+// The rest of this file defines the terms that the claims use.
+
+// The version of the source that the input's latest notice reflects.
+pub spec fn reached(notices: [Notice?], input: Int, source: CellId) -> Version? {
+  if notices.get(input) is some(some(notice)) { notice.versions().get(source) } else { none }
+}
+
+pub spec fn Sources.is_right_about(self, source: CellId, notices: [Notice?]) -> Bool {
+  (if @newest.get(source) is some(newest) {
+    any input: Size { reached(notices, input, source) == newest }
   })
-    and every latest in notices {
-      if latest is some(notice) { is_within(notice, newest) }
-    }
-}
-
-spec fn has_all_shared(shared: Set<CellId>, notices: [Notice?]) -> Bool {
-  every a in 0..notices.size, b in 0..notices.size {
-    if a != b and notices[a] is some(one) and notices[b] is some(other) {
-      every source, _ in one.versions() { shared.has(source) or not other.versions().has(source) }
-    }
-  }
-}
-
-// The lack is just what lies between an input's latest notice and the newest versions.
-pub spec fn is_gap(lack: Lack?, latest: Notice?, newest: Versions) -> Bool {
-  notice = latest else return lack is some(:first_value)
-  match lack {
-    some(:first_value) => false
-    none => every source, reached in notice.versions() {
-      newest.get(source) is some(highest) and highest <= reached
-    }
-    some(:versions(missing)) => (any source, _ in missing { notice.versions().has(source) })
-      and (every source, version in missing {
-        newest.get(source) == version
-          and notice.versions().get(source) is some(reached)
-          and reached < version
-      })
-      and every source, reached in notice.versions() {
-        newest.get(source) is some(highest) and highest <= (missing.get(source) else reached)
+    and (every input: Size {
+      if reached(notices, input, source) is some(version) {
+        @newest.get(source) is some(newest) and version <= newest
       }
-  }
+    })
+    and (every input: Size {
+      (@behind.get(source) is some(inputs) and inputs.has(input))
+        == (reached(notices, input, source) is some(version) and @newest.get(source) != version)
+    })
+    and (@shared.has(source) or every a: Size, b: Size {
+      a == b or reached(notices, a, source) is none or reached(notices, b, source) is none
+    })
+    and if @readers.get(source) is some(readers) { are_readers(readers, source, notices) }
 }
 
-pub spec fn is_within(notice: Notice, newest: Versions) -> Bool {
-  every source, version in notice.versions() {
-    newest.get(source) is some(highest) and version <= highest
+pub spec fn are_readers(readers: [Size], source: CellId, notices: [Notice?]) -> Bool {
+  every input: Size {
+    readers.has(input) == (reached(notices, input, source) is not none)
   }
 }

@@ -346,12 +346,7 @@ fn Node.announce_and_confirm(self, notice: Notice, cause: Cause, earlier: Notice
 
   actions = @announce(notice, cause)
   if not @is_watched { return actions }
-  news = if earlier is some(last) {
-    notice.label.changes_from(last.label)
-  } else {
-    notice.label.entries()
-  }
-
+  news = notice.changes_from(earlier)
   actions + news.map(((source, version)) => Action.send(source, :seen(version)))
 }
 

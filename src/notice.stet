@@ -31,6 +31,11 @@ pub fn Notice.is_no_newer_than(self, other: Notice) -> Bool {
   @label.has_same_sources(other.label) and @is_within(other)
 }
 
+// The versions that it reflects and an earlier notice doesn't, in the order of their sources.
+pub fn Notice.changes_from(self, earlier: Notice?) -> List<(CellId, Version)> {
+  if earlier is some(last) { @label.changes_from(last.label) } else { @label.entries() }
+}
+
 pub proof fn no_newer_is_transitive(a: Notice, b: Notice, c: Notice) {
   require a.is_no_newer_than(b), b.is_no_newer_than(c)
   claim a.is_no_newer_than(c)
