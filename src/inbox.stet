@@ -2,7 +2,7 @@
 part lemmas/shortcuts
 
 import ./label { Versions }
-import ./latest { Latest }
+import ./latest { Latest, WaitMark }
 import ./matching {
   are_no_newer, count_within, holds, insert_in_order, is_held_up, is_in_order, is_match,
   newest_match_with,
@@ -173,6 +173,9 @@ pub fn Inbox.needs(self) -> List<Need> {
     },
   })
 }
+
+// This changes just when `needs` does, and takes no time.
+pub fn Inbox.wait_mark(self) -> WaitMark { @latest.mark }
 
 // The list has each input that's behind, once and in order, with just what that input lacks.
 pub spec fn Inbox.needs_exactly(self, needs: [Need]) -> Bool {

@@ -94,3 +94,16 @@ test "the match is the newest of all the combinations that fit" (
     expect inbox.values() == newest
   }
 }
+
+test "the mark of a wait changes just when the wait does, over any number of notices" (
+  edits_first: [[Bool; 3]; 3],
+  arrivals: List<(Input, Position)>,
+) {
+  var inbox = Inbox(3)
+  var earlier: List<(WaitMark, List<Need>)> = [(inbox.wait_mark(), inbox.needs())]
+  for (input, position) in arrivals {
+    inbox.add(input, history(input, edits_first[input])[position])
+    expect earlier.all(((mark, needs)) => (mark == inbox.wait_mark()) == (needs == inbox.needs()))
+    earlier.push((inbox.wait_mark(), inbox.needs()))
+  }
+}

@@ -8,6 +8,7 @@ pub type Latest {
   pub readonly notices: List<Notice?>,  // For each input.
   pub readonly silent: Set<Size>,       // The inputs that have sent nothing.
   pub readonly sources: Sources = Sources {},
+  pub readonly mark: WaitMark,
 }
   claim every input: Size {
     @silent.has(input) == (input < @notices.size and @notices[input] is none)
@@ -17,12 +18,22 @@ pub type Latest {
 // What the latest notices say of each source.
 pub type Sources {
   pub readonly newest: Versions = Map(),
-  pub readonly behind: Map<CellId, Set<Size>> = Map(),  // The inputs that haven't reached that.
-  shared: Set<CellId> = Set(),                          // Those that more than one input reflects.
+  pub readonly behind: Map<CellId, Lag> = Map(),
+  lag_count: Size = 0,          // So far, including those that are over.
+  shared: Set<CellId> = Set(),  // Those that more than one input reflects.
   // The inputs that reflect a shared source. They're only listed once it changes, since listing
   // them all would take as long as reading every label.
   readers: Map<CellId, List<Size>> = Map(),
 }
+
+// The inputs that haven't reached a source's newest version. Each new version makes a new lag, with
+// a higher number than any before it.
+pub data Lag { inputs: Set<Size>, number: Size }
+
+// Shows whether a wait has changed, without listing it. Inputs only ever leave `silent`, and until
+// one does, none joins a lag after it has begun. So if as many are in lags as before, either
+// they're the same ones, or some are in later lags and the sum of their numbers is higher.
+pub data WaitMark { silent: Size = 0, lagging: Int = 0, sum: i128 = 0 }
 
 pub fn Latest.new(input_count: Size) -> Latest {
   claim result.notices.size == input_count and every notice in result.notices { notice is none }
@@ -30,6 +41,7 @@ pub fn Latest.new(input_count: Size) -> Latest {
   Latest {
     notices: List.filled(input_count, none),
     silent: Set.of(List.filled_by(input_count, input => input)),
+    mark: WaitMark { silent: input_count },
   }
 }
 
@@ -41,11 +53,20 @@ pub fn Latest.set(edit self, input: Size, notice: Notice) {
   }
 
   earlier = replace(edit @notices[input], notice)
-  if earlier is none { @silent.swap_remove(input) }
+  @silent.swap_remove(input)
+  @mark.silent = @silent.size
   for (source, version) in notice.changes_from(earlier) {
     if earlier is none { @sources.add_reader(source) }
+    @mark.count(@sources.behind.get(source), -1)
     @sources.update(source, input, version, @notices)
+    @mark.count(@sources.behind.get(source), 1)
   }
+}
+
+fn WaitMark.count(edit self, lag: read Lag?, sign: Int) {
+  Lag { inputs, number } = lag else return
+  @lagging += sign * inputs.size
+  @sum += i128(sign * inputs.size) * number
 }
 
 fn Sources.add_reader(edit self, source: CellId) {
@@ -57,18 +78,20 @@ fn Sources.add_reader(edit self, source: CellId) {
 fn Sources.update(edit self, source: CellId, input: Size, version: Version, notices: [Notice?]) {
   edit newest = @newest.get_or_insert(source, version)
   if version < newest {
-    @behind.get_or_insert(source, Set()).add(input)
+    @behind.get_or_insert(source, Lag { inputs: Set(), number: @lag_count }).inputs.add(input)
     return
   }
 
   if version > newest and @shared.has(source) {
-    @behind[source] = Set.of(@readers.get_or_insert_by(source, () => readers_of(source, notices)))
+    readers = @readers.get_or_insert_by(source, () => readers_of(source, notices))
+    @lag_count += 1
+    @behind[source] = Lag { inputs: Set.of(readers), number: @lag_count }
   }
 
   newest = version
-  edit inputs = @behind.get(source) else return
-  inputs.swap_remove(input)
-  if inputs.is_empty() { @behind.swap_remove(source) }
+  edit lag = @behind.get(source) else return
+  lag.inputs.swap_remove(input)
+  if lag.inputs.is_empty() { @behind.swap_remove(source) }
 }
 
 fn readers_of(source: CellId, notices: [Notice?]) -> List<Size> {
@@ -88,8 +111,8 @@ pub fn Latest.is_private_change(self, earlier: Notice, later: Notice) -> Bool {
 // For each input that's behind, the versions that it has yet to reach.
 pub fn Latest.missing(self) -> Map<Size, Versions> {
   var missing = Map<Size, Versions>()
-  for source, inputs in @sources.behind {
-    for input in inputs {
+  for source, lag in @sources.behind {
+    for input in lag.inputs {
       missing.get_or_insert(input, Map())[source] = @sources.newest[source]
     }
   }
@@ -114,7 +137,7 @@ pub spec fn Sources.is_right_about(self, source: CellId, notices: [Notice?]) -> 
       }
     })
     and (every input: Size {
-      (@behind.get(source) is some(inputs) and inputs.has(input))
+      (@behind.get(source) is some(lag) and lag.inputs.has(input))
         == (reached(notices, input, source) is some(version) and @newest.get(source) != version)
     })
     and (@shared.has(source) or every a: Size, b: Size {

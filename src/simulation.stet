@@ -5,6 +5,7 @@ import ./cluster { Cluster, Envelope, Task, asks_for, catches_up_when_quiet, sho
 import ./held { HeldEdits }
 import ./inbox { Need }
 import ./label { CellId, Version }
+import ./latest { WaitMark }
 import ./network { Network }
 import ./node { Action, Cause }
 import ./notebook { Edit, Notebook, WorkerId }
@@ -58,9 +59,9 @@ pub type Simulation {
   patience: Ticks,
   queue: Heap<Queued> = Heap(),
   queued_count: Size = 0,
-  crash_counts: List<Size>,          // For each cell.
-  edit_counts: List<Size>,           // For each cell.
-  reported_needs: List<List<Need>>,  // For each cell.
+  crash_counts: List<Size>,        // For each cell.
+  edit_counts: List<Size>,         // For each cell.
+  reported_waits: List<WaitMark>,  // For each cell.
   // For each source that has had a wait: its release, and how many watchers hadn't confirmed that.
   reported_holds: Map<CellId, (Version, Size)> = Map(),
   touched: Set<CellId> = Set(),  // The cells that have had an event in this tick.
@@ -104,7 +105,7 @@ pub fn Simulation.new(scenario: Scenario, seed: Int) -> Simulation {
     patience: scenario.patience(),
     crash_counts: List.filled(cells.size, 0),
     edit_counts: List.filled(cells.size, 0),
-    reported_needs: List.filled(cells.size, []),
+    reported_waits: List.filled(cells.size, WaitMark {}),
   }
 
   for change in scenario.first_delays { simulation.network.change(change) }
@@ -345,7 +346,7 @@ fn Simulation.crash_cells(edit self, cells: [CellId]) {
 
     @cluster.crash(cell)
     @crash_counts[cell] += 1
-    @reported_needs[cell] = []
+    @reported_waits[cell] = WaitMark {}
     _ = @reported_holds.swap_remove(cell)
   }
 }
@@ -472,12 +473,20 @@ fn Simulation.new_waits(edit self) -> List<Entry> {
   for cell in replace(edit @touched, Set()).keys().sorted() {
     if @is_down(cell) { continue }
     if @new_hold(cell) is some(hold) { waits.push(:holding_back(cell, hold)) }
-    needs = @cluster.nodes[cell].needs()
-    if not needs.is_empty() and needs != @reported_needs[cell] { waits.push(:waiting(cell, needs)) }
-    @reported_needs[cell] = needs
+    if @new_needs(cell) is some(needs) { waits.push(:waiting(cell, needs)) }
   }
 
   waits
+}
+
+fn Simulation.new_needs(edit self, id: CellId) -> List<Need>? {
+  claim if result is some(needs) { @waits_for(id, needs) }
+
+  :formula(cell) = @cluster.nodes[id].role else return none
+  mark = cell.inbox.wait_mark()
+  if replace(edit @reported_waits[id], mark) == mark { return none }
+  needs = cell.needs()
+  if needs.is_empty() { none } else { needs }
 }
 
 // Short of a crash, a release's unconfirmed watchers only get fewer. So counting them shows whether
