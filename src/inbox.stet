@@ -3,18 +3,16 @@ part lemmas/shortcuts
 
 import ./label { Versions }
 import ./latest { Latest, WaitMark }
-import ./matching {
-  are_no_newer, count_within, holds, insert_in_order, is_held_up, is_in_order, is_match,
-  newest_match_with,
-}
+import ./matching { are_no_newer, count_within, holds, insert_in_order, is_in_order, is_match }
 import ./notice { Notice, all_agree }
+import ./search { Holdups, newest_match_with }
 
 pub type Inbox {
   // For each input, its matched notice and all the later ones, oldest first.
   pub readonly queues: List<List<Notice>>,
   pub readonly matched: List<Notice>?,
   latest: Latest,
-  last_holdup: Size = 0,  // An input that held up one notice is likely to hold up the next.
+  holdups: Holdups = Holdups(),
 }
   claim if @matched is some(matched) { all_agree(matched) }
   claim every queue in @queues { is_in_order(queue) }
@@ -69,30 +67,21 @@ pub fn Inbox.add(edit self, input: Size, notice: Notice) -> ignorable Bool {
     every held in queue { holds(queues[index], held) }
   }
 
-  // The other inputs can't tell this notice from the matched one, so they keep theirs.
-  if edit @matched is some(matched) and @latest.is_private_change(matched[input], notice) {
-    matched[input] = notice
-    drop_older(edit @queues[input], notice)
-    prove every index, queue in old @queues {
-      every held in queue {
-        holds(@queues[index], held) or held.is_within(matched[index])
-      }
-    }
-
-    proof drops_only_older(old self, self)
-    return true
-  }
-
   // Any newer match has to include this notice, or it would have been found before. Most notices
   // are held up by some other input, and finding one is much quicker than a search for a match.
-  if is_held_up(@queues, input, notice, edit @last_holdup) { return false }
-  matched = newest_match_with(@queues, input, notice) else return false
-  if @matched is some(before) {
-    proof later_match_is_newer(old self, before, @queues, input, matched)
+  if not @latest.silent.is_empty() { return false }
+  for (source, version) in notice.changes_from(@matched?.get(input)) {
+    if @holdups.is_held_up(@latest, source, version) { return false }
   }
 
-  for index, edit queue in @queues { drop_older(edit queue, matched[index]) }
-  @matched = matched
+  picks = newest_match_with(@queues, @latest, @matched is not none, input, notice) else return false
+  for other, pick in picks { drop_older(edit @queues[other], pick) }
+  if edit @matched is some(matched) {
+    for other, pick in picks { matched[other] = pick }
+  } else {
+    @matched = @queues.map(queue => queue[0])
+  }
+
   true
 }
 
@@ -103,7 +92,7 @@ fn drop_older(edit queue: List<Notice>, kept: Notice) {
   claim every held in queue { holds(old queue, held) }
   claim every held in old queue { holds(queue, held) or held.is_within(kept) }
 
-  queue.remove_range(0, count_within(queue, kept.label) - 1)
+  queue.remove_range(0, count_within(queue, kept) - 1)
 }
 
 // It holds only what it held before and this notice, each under the input that sent it.

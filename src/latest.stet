@@ -103,9 +103,10 @@ fn readers_of(source: CellId, notices: [Notice?]) -> List<Size> {
   readers
 }
 
-// Whether two notices from one input differ only on sources that no other input reflects.
-pub fn Latest.is_private_change(self, earlier: Notice, later: Notice) -> Bool {
-  later.changes_from(earlier).all(((source, _)) => not @sources.shared.has(source))
+// The inputs that reflect the source, unless there's only one.
+pub fn Latest.sharers_of(self, source: CellId) -> List<Size>? {
+  if not @sources.shared.has(source) { return none }
+  @sources.readers.get(source) else readers_of(source, @notices)
 }
 
 // For each input that's behind, the versions that it has yet to reach.

@@ -41,26 +41,6 @@ pub proof fn no_newer_is_transitive(a: Notice, b: Notice, c: Notice) {
   claim a.is_no_newer_than(c)
 }
 
-// Each source that any of the notices reflects, at the oldest version among them.
-pub fn oldest_versions(notices: [Notice]) -> Label {
-  claim all_come_from(result, notices)
-  claim every notice in notices {
-    every source, version in notice.versions() {
-      result.versions().get(source) is some(oldest) and oldest <= version
-    }
-  }
-
-  var oldest = Versions()
-  for notice in notices {
-    for (source, version) in notice.label.entries() {
-      edit known = oldest.get_or_insert(source, version)
-      known = min(known, version)
-    }
-  }
-
-  Label(oldest)
-}
-
 // Each source that any of the notices reflects, at the newest version among them.
 pub fn newest_versions(notices: [Notice]) -> Label {
   claim all_come_from(result, notices)

@@ -7,10 +7,7 @@ pub fn notice_of(number: Int, versions: [(CellId, Version)]) -> Notice {
   Notice { value: :number(number), label: Label(Map.of_pairs(versions)) }
 }
 
-test "the oldest and newest versions cover every source" {
+test "the newest versions cover every source" {
   notices = [notice_of(0, [(x, 1), (y, 5)]), notice_of(0, [(y, 2), (z, 3)])]
-  expect oldest_versions(notices).entries() == [(x, 1), (y, 2), (z, 3)]
   expect newest_versions(notices).entries() == [(x, 1), (y, 5), (z, 3)]
-  expect notices[1].label.is_within(oldest_versions(notices))
-  expect not notices[0].label.is_within(oldest_versions(notices))
 }
