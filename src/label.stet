@@ -47,10 +47,7 @@ pub fn Label.entries(self) -> List<(CellId, Version)> {
 
 // The entries that the other label doesn't have, in the same order.
 pub fn Label.changes_from(self, other: Label) -> List<(CellId, Version)> {
-  if @sources != other.sources {
-    return @entries().filter(((source, version)) => other.get(source) != version)
-  }
-
+  if @sources != other.sources { return @changes_by_source(other) }
   var changes = List<(CellId, Version)>()
   for index, block in @blocks {
     others = other.blocks[index]
@@ -60,6 +57,23 @@ pub fn Label.changes_from(self, other: Label) -> List<(CellId, Version)> {
         changes.push((@sources[index * block_size + offset], version))
       }
     }
+  }
+
+  changes
+}
+
+// Labels that overlap mostly do so in long runs, so it tries the other's next source first.
+fn Label.changes_by_source(self, other: Label) -> List<(CellId, Version)> {
+  var changes = List<(CellId, Version)>(), next: Size = 0
+  for position, source in @sources {
+    version = @version_at(position)
+    if (if other.sources.get(next) == source { next } else { other.position_of(source) })
+        is some(found) {
+      next = found + 1
+      if other.version_at(found) == version { continue }
+    }
+
+    changes.push((source, version))
   }
 
   changes

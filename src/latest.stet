@@ -24,7 +24,13 @@ pub type Sources {
   // The inputs that reflect a shared source. They're only listed once it changes, since listing
   // them all would take as long as reading every label.
   readers: Map<CellId, List<Size>> = Map(),
+  // Some shared sources, at their newest versions. A first notice that has those tells nothing new
+  // about them, so where many inputs have long labels that are alike, few are gone through.
+  common: Label? = none,
 }
+
+// A first notice that has no more news than this isn't worth finding the common sources again for.
+const little_news = 32
 
 // The inputs that haven't reached a source's newest version. Each new version makes a new lag, with
 // a higher number than any before it.
@@ -53,14 +59,16 @@ pub fn Latest.set(edit self, input: Size, notice: Notice) {
   }
 
   earlier = replace(edit @notices[input], notice)
+  news = if earlier is none { @sources.add_input(notice) } else { notice.changes_from(earlier) }
   @silent.swap_remove(input)
   @mark.silent = @silent.size
-  for (source, version) in notice.changes_from(earlier) {
-    if earlier is none { @sources.add_reader(source) }
+  for (source, version) in news {
     @mark.count(@sources.behind.get(source), -1)
     @sources.update(source, input, version, @notices)
     @mark.count(@sources.behind.get(source), 1)
   }
+
+  if earlier is none and news.size > little_news { @sources.find_common(notice) }
 }
 
 fn WaitMark.count(edit self, lag: read Lag?, sign: Int) {
@@ -69,9 +77,27 @@ fn WaitMark.count(edit self, lag: read Lag?, sign: Int) {
   @sum += i128(sign * inputs.size) * number
 }
 
-fn Sources.add_reader(edit self, source: CellId) {
-  if @newest.has(source) { @shared.add(source) }
-  @readers.swap_remove(source)
+// Returns the versions on an input's first notice that may be news.
+fn Sources.add_input(edit self, first: Notice) -> List<(CellId, Version)> {
+  news = if @common is some(common) {
+    first.label.changes_from(common)
+  } else {
+    first.label.entries()
+  }
+
+  for (source, _) in news {
+    if @newest.has(source) { @shared.add(source) }
+  }
+
+  @readers = Map()
+  news
+}
+
+fn Sources.find_common(edit self, notice: Notice) {
+  common = notice.label.entries()
+    .filter(((source, version)) => { @shared.has(source) and @newest.get(source) == version })
+
+  if not common.is_empty() { @common = Label(Map.of_pairs(common)) }
 }
 
 // The input has reached that version of the source.
@@ -84,6 +110,7 @@ fn Sources.update(edit self, source: CellId, input: Size, version: Version, noti
 
   if version > newest and @shared.has(source) {
     readers = @readers.get_or_insert_by(source, () => readers_of(source, notices))
+    @common = none
     @lag_count += 1
     @behind[source] = Lag { inputs: Set.of(readers), number: @lag_count }
   }

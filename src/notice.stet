@@ -51,8 +51,8 @@ pub fn newest_versions(notices: [Notice]) -> Label {
   }
 
   var newest = Versions()
-  for notice in notices {
-    for (source, version) in notice.label.entries() {
+  for index, notice in notices {
+    for (source, version) in notice.changes_from(notices.get(index - 1)) {
       edit known = newest.get_or_insert(source, version)
       known = max(known, version)
     }
