@@ -242,16 +242,28 @@ proof fn label_follows_inputs(earlier: Outcome, later: Outcome) {
 fn values_of(notices: [Notice]) -> List<Value> { notices.map(notice => notice.value) }
 
 fn outcome_of(value: Value, inputs: [Notice], earlier: Outcome?) -> Outcome {
-  label = if earlier is some(last) { next_label(last, inputs) } else { newest_versions(inputs) }
+  label = if earlier is some(last) { next_label(last, inputs) } else { first_label(inputs) }
   Outcome { notice: Notice { value, label }, inputs }
 }
 
+fn first_label(inputs: [Notice]) -> Frozen<Label> {
+  if inputs is [only] { return only.label }
+  label = newest_versions(inputs)
+  label_like(label, inputs) else Frozen.of(label)
+}
+
 // It's made from the last label, so that the two share all that hasn't changed.
-fn next_label(last: Outcome, inputs: [Notice]) -> Label {
-  var label = last.notice.label
+fn next_label(last: Outcome, inputs: [Notice]) -> Frozen<Label> {
+  if label_like(last.notice.label, inputs) is some(whole) { return whole }
+  var label = last.notice.label.value
   for index, input in inputs {
     for (source, version) in input.changes_from(last.inputs[index]) { label.set(source, version) }
   }
 
-  label
+  Frozen.of(label)
+}
+
+// An input that reflects all the cell's sources has the cell's label already.
+fn label_like(label: Label, inputs: [Notice]) -> Frozen<Label>? {
+  inputs.first_where(input => input.label.has_same_sources(label))?.label
 }

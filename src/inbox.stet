@@ -70,9 +70,7 @@ pub fn Inbox.add(edit self, input: Size, notice: Notice) -> ignorable Bool {
   // Any newer match has to include this notice, or it would have been found before. Most notices
   // are held up by some other input, and finding one is much quicker than a search for a match.
   if not @latest.silent.is_empty() { return false }
-  for (source, version) in notice.changes_from(@matched?.get(input)) {
-    if @holdups.is_held_up(@latest, source, version) { return false }
-  }
+  if @holdups.is_held_up(@latest, notice, @matched?.get(input)) { return false }
 
   picks = newest_match_with(@queues, @latest, @matched is not none, input, notice) else return false
   for other, pick in picks { drop_older(edit @queues[other], pick) }

@@ -15,7 +15,7 @@ const block_size = 64
 // A cell's labels all name the same sources, and most edits change few of their versions. So a
 // label shares the rest with the one that it was made from. That way thousands can wait in messages
 // and inboxes, and two are compared a block at a time.
-pub type Label { sources: Frozen<List<CellId>>, blocks: Frozen<List<Frozen<List<Version>>>> }
+pub type Label { sources: Frozen<List<CellId>>, blocks: List<Frozen<List<Version>>> }
 
 pub fn Label.new(versions: Versions) -> Label {
   sources = versions.keys().sorted()
@@ -23,11 +23,11 @@ pub fn Label.new(versions: Versions) -> Label {
     Frozen.of(sources[block * block_size..].first_items(block_size).map(source => versions[source]))
   })
 
-  Label { sources: Frozen.of(sources), blocks: Frozen.of(blocks) }
+  Label { sources: Frozen.of(sources), blocks }
 }
 
 pub fn Label.of(source: CellId, version: Version) -> Label {
-  Label { sources: Frozen.of([source]), blocks: Frozen.of([Frozen.of([version])]) }
+  Label { sources: Frozen.of([source]), blocks: [Frozen.of([version])] }
 }
 
 pub fn Label.get(self, source: CellId) -> Version? { @version_at(try @position_of(source)) }
@@ -35,9 +35,7 @@ pub fn Label.get(self, source: CellId) -> Version? { @version_at(try @position_o
 // The label has to name that source already.
 pub fn Label.set(edit self, source: CellId, version: Version) {
   position = @position_of(source) else panic("a cell's labels all name the same sources")
-  @blocks.edit_value(blocks => {
-    blocks[position / block_size].edit_value(block => { block[position % block_size] = version })
-  })
+  @blocks[position / block_size].edit_value(block => { block[position % block_size] = version })
 }
 
 // In the order that the sources are declared.

@@ -59,9 +59,12 @@ pub fn Latest.set(edit self, input: Size, notice: Notice) {
   }
 
   earlier = replace(edit @notices[input], notice)
+  if earlier is none {
+    @silent.swap_remove(input)
+    @mark.silent = @silent.size
+  }
+
   news = if earlier is none { @sources.add_input(notice) } else { notice.changes_from(earlier) }
-  @silent.swap_remove(input)
-  @mark.silent = @silent.size
   for (source, version) in news {
     @mark.count(@sources.behind.get(source), -1)
     @sources.update(source, input, version, @notices)
@@ -129,6 +132,8 @@ fn readers_of(source: CellId, notices: [Notice?]) -> List<Size> {
 
   readers
 }
+
+pub fn Sources.has_shared(self) -> Bool { not @shared.is_empty() }
 
 // The inputs that reflect the source, unless there's only one.
 pub fn Latest.sharers_of(self, source: CellId) -> List<Size>? {

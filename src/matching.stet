@@ -36,6 +36,8 @@ pub fn count_within(queue: [Notice], limit: Notice) -> Size {
   claim result <= queue.size
   claim every position, notice in queue { notice.is_within(limit) == (position < result) }
 
+  // A notice that has just arrived is usually the newest.
+  if queue.last() is some(last) and last.is_within(limit) { return queue.size }
   queue.partition_point(notice => notice.is_within(limit))
 }
 

@@ -2,7 +2,7 @@
 import ./formula { Value }
 import ./label { CellId, Label, Version, Versions }
 
-pub data Notice { value: Value, label: Label }
+pub data Notice { value: Value, label: Frozen<Label> }
 
 pub spec fn Notice.versions(self) -> SpecMap<CellId, Version> { @label.versions() }
 

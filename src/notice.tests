@@ -4,7 +4,7 @@ pub const y: CellId = 1
 pub const z: CellId = 2
 
 pub fn notice_of(number: Int, versions: [(CellId, Version)]) -> Notice {
-  Notice { value: :number(number), label: Label(Map.of_pairs(versions)) }
+  Notice { value: :number(number), label: Frozen.of(Label(Map.of_pairs(versions))) }
 }
 
 test "the newest versions cover every source" {

@@ -31,9 +31,14 @@ pub fn print_run<E>(
       return print_cells(simulation, "Stopped after tick {last}:", print)
     }
 
-    for entry in simulation.step() {
-      if entry is :sent(_, _) and not shows_messages { continue }
-      print("{"{time}".pad_start(5)}  {describe(simulation.notebook, entry)}")
+    tick = "{time}".pad_start(5)
+    while simulation.next_time() == time {
+      invariant simulation.is_on_track() and simulation.all_edits() == (old simulation).all_edits()
+
+      for entry in simulation.step() {
+        if entry is :sent(_, _) and not shows_messages { continue }
+        print("{tick}  {describe(simulation.notebook, entry)}")
+      }
     }
   }
 

@@ -13,8 +13,18 @@ type Holdup { passed: Version = 0, position: Size = 0 }
 
 pub fn Holdups.new() -> Holdups { Holdups {} }
 
-// Whether some input has yet to reach that version of the source.
-pub fn Holdups.is_held_up(edit self, latest: Latest, source: CellId, version: Version) -> Bool {
+// Whether some input has yet to reach one of the notice's versions. They've all reached those that
+// it has in common with the sender's matched notice.
+pub fn Holdups.is_held_up(edit self, latest: Latest, notice: Notice, matched: Notice?) -> Bool {
+  if latest.sources.behind.is_empty() { return false }
+  for (source, version) in notice.changes_from(matched) {
+    if @is_awaited(latest, source, version) { return true }
+  }
+
+  false
+}
+
+fn Holdups.is_awaited(edit self, latest: Latest, source: CellId, version: Version) -> Bool {
   lag = latest.sources.behind.get(source) else return false
   edit holdup = @by_source.get_or_insert(source, Holdup {})
   if version <= holdup.passed { return false }
@@ -54,7 +64,7 @@ pub fn newest_match_with(
     for source, _ in latest.sources.behind { group.add_source(queues, latest, source) }
   }
 
-  group.grow(queues, latest)
+  if latest.sources.has_shared() { group.grow(queues, latest) }
 
   // It starts from each input's latest notice, and steps back those that are ahead of another,
   // until none is.

@@ -7,7 +7,7 @@ import ./watching { Watching }
 pub data Revision { number: Int, version: Version }
 
 pub fn Revision.notice(self, source: CellId) -> Notice {
-  Notice { value: :number(@number), label: Label.of(source, @version) }
+  Notice { value: :number(@number), label: Frozen.of(Label.of(source, @version)) }
 }
 
 // How long a source's next hold may last.

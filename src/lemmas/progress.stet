@@ -154,7 +154,7 @@ pub proof fn catches_up_when_quiet(cluster: Cluster, id: CellId) {
   }
 
   sent = node.inputs.map(from => cluster.nodes.get(from)?.shown()
-    else Notice { value: :overflow, label: Label.of(id, 0) })
+    else Notice { value: :overflow, label: Frozen.of(Label.of(id, 0)) })
   prove every position, from in node.inputs { cell.inbox.has_heard(position, sent[position]) } by {
     prove is_link_on_course(cluster.nodes, cluster.ledger, from, id)
   }
