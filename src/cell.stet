@@ -1,7 +1,7 @@
 // When a formula cell calculates, and what it shows.
 import ./formula { Formula, Value }
 import ./inbox { Inbox, Need }
-import ./label { Label, Versions }
+import ./label { CellId, Label, Versions }
 import ./matching { are_no_newer, holds, is_match }
 import ./notice { Notice, all_agree, all_come_from, newest_versions }
 
@@ -54,8 +54,12 @@ pub spec fn is_result_of(formula: Formula, outcome: Outcome) -> Bool {
 // Each input reflects just the versions that the outcome is labeled with, and the label has no
 // others.
 pub spec fn is_labeled_exactly(outcome: Outcome) -> Bool {
-  all_come_from(outcome.notice.label, outcome.inputs) and every input in outcome.inputs {
-    every source, version in input.versions() { outcome.notice.versions().get(source) == version }
+  is_label_of(outcome.notice.label, outcome.inputs)
+}
+
+spec fn is_label_of(label: Label, inputs: [Notice]) -> Bool {
+  all_come_from(label, inputs) and every input in inputs {
+    every source, version in input.versions() { label.versions().get(source) == version }
   }
 }
 
@@ -242,11 +246,23 @@ proof fn label_follows_inputs(earlier: Outcome, later: Outcome) {
 fn values_of(notices: [Notice]) -> List<Value> { notices.map(notice => notice.value) }
 
 fn outcome_of(value: Value, inputs: [Notice], earlier: Outcome?) -> Outcome {
+  proved require all_agree(inputs)
+  proved require if earlier is some(last) {
+    is_labeled_exactly(last) and are_no_newer(last.inputs, inputs)
+  }
+
+  claim result.notice.value == value
+    and identical(result.inputs, inputs)
+    and is_labeled_exactly(result)
+
   label = if earlier is some(last) { next_label(last, inputs) } else { first_label(inputs) }
   Outcome { notice: Notice { value, label }, inputs }
 }
 
 fn first_label(inputs: [Notice]) -> Frozen<Label> {
+  proved require all_agree(inputs)
+  claim is_label_of(result, inputs)
+
   if inputs is [only] { return only.label }
   label = newest_versions(inputs)
   label_like(label, inputs) else Frozen.of(label)
@@ -254,10 +270,21 @@ fn first_label(inputs: [Notice]) -> Frozen<Label> {
 
 // It's made from the last label, so that the two share all that hasn't changed.
 fn next_label(last: Outcome, inputs: [Notice]) -> Frozen<Label> {
+  proved require all_agree(inputs), is_labeled_exactly(last), are_no_newer(last.inputs, inputs)
+  claim is_label_of(result, inputs)
+
   if label_like(last.notice.label, inputs) is some(whole) { return whole }
   var label = last.notice.label.value
   for index, input in inputs {
-    for (source, version) in input.changes_from(last.inputs[index]) { label.set(source, version) }
+    invariant is_partly_updated(label, last.notice.label, inputs, index)
+
+    changes = input.changes_from(last.inputs[index])
+    for count, (source, version) in changes {
+      invariant is_partly_updated(label, last.notice.label, inputs, index)
+      invariant every change in changes[..count] { label.versions().get(change.0) == change.1 }
+
+      label.set(source, version)
+    }
   }
 
   Frozen.of(label)
@@ -265,5 +292,25 @@ fn next_label(last: Outcome, inputs: [Notice]) -> Frozen<Label> {
 
 // An input that reflects all the cell's sources has the cell's label already.
 fn label_like(label: Label, inputs: [Notice]) -> Frozen<Label>? {
+  proved require all_agree(inputs)
+  proved require every input in inputs, source, _ in input.versions() {
+    label.versions().has(source)
+  }
+
+  claim if result is some(whole) { is_label_of(whole, inputs) }
+
   inputs.first_where(input => input.label.has_same_sources(label))?.label
+}
+
+// The label has the versions of the first inputs, and each of its others is the last label's or an
+// input's.
+spec fn is_partly_updated(label: Label, last: Label, inputs: [Notice], count: Int) -> Bool {
+  (every index in 0..min(count, inputs.size), source, version in inputs[index].versions() {
+    label.versions().get(source) == version
+  })
+    and every source: CellId {
+      label.versions().get(source) == last.versions().get(source)
+        or (label.versions().get(source) is some(version)
+          and any input in inputs { input.versions().get(source) == version })
+    }
 }

@@ -1,11 +1,16 @@
 // Holds the notices that a cell has received, and the newest match among them.
 part lemmas/shortcuts
 
-import ./label { Versions }
-import ./latest { Latest, WaitMark }
-import ./matching { are_no_newer, count_within, holds, insert_in_order, is_in_order, is_match }
+import ./label { CellId, Versions }
+import ./latest { Latest, WaitMark, lists, reached }
+import ./matching {
+  are_last_in, are_no_newer, count_within, holds, insert_in_order, is_in_order, is_match,
+}
 import ./notice { Notice, all_agree }
-import ./search { Holdups, newest_match_with }
+import ./search {
+  Holdups, Picks, are_all_heard, are_held, is_only_news, is_short_of, newest_match_with,
+  with_oldest,
+}
 
 pub type Inbox {
   // For each input, its matched notice and all the later ones, oldest first.
@@ -59,7 +64,7 @@ pub fn Inbox.add(edit self, input: Size, notice: Notice) -> ignorable Bool {
   claim @remembers(input, notice)
   claim @remembers_all(old self)
 
-  if @matched is some(matched) and notice.is_within(matched[input]) { return false }
+  if @matched is some(matched) and notice.label.is_within(matched[input].label) { return false }
   if not insert_in_order(edit @queues[input], notice) { return false }
   @latest.set(input, @queues[input][@queues[input].size - 1])
   spec queues = @queues
@@ -69,28 +74,81 @@ pub fn Inbox.add(edit self, input: Size, notice: Notice) -> ignorable Bool {
 
   // Any newer match has to include this notice, or it would have been found before. Most notices
   // are held up by some other input, and finding one is much quicker than a search for a match.
-  if not @latest.silent.is_empty() { return false }
-  if @holdups.is_held_up(@latest, notice, @matched?.get(input)) { return false }
+  if not @latest.silent.is_empty() {
+    prove queues[@latest.silent.key_at(0)].size == 0
+    prove every choice: List<Notice> { not is_match(choice, queues) }
+    proof remembers_what_it_kept(old self, queues, self, input, notice)
+    return false
+  }
 
-  picks = newest_match_with(@queues, @latest, @matched is not none, input, notice) else return false
-  for other, pick in picks { drop_older(edit @queues[other], pick) }
+  prove are_all_heard(queues, @latest)
+  proof only_notice_is_new(old self, queues, input, notice)
+  if @holdups.is_held_up(@latest, notice, @matched?.get(input)) {
+    proof held_up_notice_has_no_match(queues, @latest, input, notice)
+    proof remembers_what_it_kept(old self, queues, self, input, notice)
+    return false
+  }
+
+  picks = newest_match_with(@queues, @latest, @matched is not none, input, notice) else {
+    proof remembers_what_it_kept(old self, queues, self, input, notice)
+    return false
+  }
+
+  drop_all_older(edit @queues, picks)
   if edit @matched is some(matched) {
-    for other, pick in picks { matched[other] = pick }
+    for other, pick in picks {
+      invariant matched.size == queues.size and every index in 0..queues.size {
+        identical(
+          matched[index],
+          if _rest.has(index) { queues[index][0] } else { @queues[index][0] },
+        )
+      }
+
+      matched[other] = pick
+    }
   } else {
     @matched = @queues.map(queue => queue[0])
   }
 
+  proof keeps_newest_match(old self, queues, with_oldest(picks, queues), @queues, @matched)
+  proof remembers_what_it_kept(old self, queues, self, input, notice)
   true
+}
+
+fn drop_all_older(edit queues: List<List<Notice>>, picks: Picks) {
+  proved require are_held(picks, queues),
+    every queue in queues { is_in_order(queue) and queue.size > 0 }
+  claim queues.size == old queues.size and every input, queue in old queues {
+    starts_at(queues[input], queue, picks.get(input) else queue[0])
+  }
+
+  for input, pick in picks {
+    invariant queues.size == old queues.size and every other, queue in old queues {
+      if picks.get(other) is some(kept) and not _rest.has(other) {
+        starts_at(queues[other], queue, kept)
+      } else {
+        identical(queues[other], queue)
+      }
+    }
+
+    drop_older(edit queues[input], pick)
+  }
 }
 
 fn drop_older(edit queue: List<Notice>, kept: Notice) {
   proved require is_in_order(queue) and holds(queue, kept)
-  claim is_in_order(queue) and identical(queue.first(), kept)
-  claim identical(queue.last(), (old queue).last())
-  claim every held in queue { holds(old queue, held) }
-  claim every held in old queue { holds(queue, held) or held.is_within(kept) }
+  claim starts_at(queue, old queue, kept)
 
   queue.remove_range(0, count_within(queue, kept) - 1)
+}
+
+// The queue is what's left of the earlier one, without the notices that are older than `kept`.
+spec fn starts_at(queue: [Notice], earlier: [Notice], kept: Notice) -> Bool {
+  is_in_order(queue)
+    and identical(queue.first(), kept)
+    and identical(queue.last(), earlier.last())
+    and (every held in queue { holds(earlier, held) })
+    and every held in earlier { holds(queue, held) or held.is_within(kept) }
 }
 
 // It holds only what it held before and this notice, each under the input that sent it.
@@ -111,11 +169,6 @@ pub spec fn Inbox.remembers_all(self, before: Inbox) -> Bool {
 spec fn are_first_in(notices: [Notice], queues: [List<Notice>]) -> Bool {
   notices.size == queues.size
     and every input, queue in queues { queue.size > 0 and identical(queue[0], notices[input]) }
-}
-
-spec fn are_last_in(notices: [Notice?], queues: [List<Notice>]) -> Bool {
-  notices.size == queues.size
-    and every input, queue in queues { identical(notices[input], queue.last()) }
 }
 
 // An inbox only forgets a notice once it has a match that's at least as new.
@@ -150,15 +203,24 @@ pub data Need { input: Size, lack: Lack }
 pub fn Inbox.needs(self) -> List<Need> {
   claim @needs_exactly(result)
 
-  var missing = @latest.missing()
-  (@latest.silent.keys() + missing.keys()).sorted().map(input => Need {
-    input,
-    lack: if missing.swap_remove(input) is some(versions) {
-      :versions(versions)
-    } else {
-      :first_value
-    },
-  })
+  missing = @latest.missing()
+  proof lists_what_is_lacking(self, missing)
+  spec unsorted = @latest.silent.keys() + missing.keys()
+  inputs = (@latest.silent.keys() + missing.keys()).sorted()
+  prove every input: Size {
+    inputs.count_of(input) == unsorted.count_of(input) and unsorted.count_of(input) <= 1
+  }
+
+  prove every input: Size {
+    inputs.has(input) == (@latest.silent.has(input) or missing.has(input))
+  }
+
+  prove every later in 1..inputs.size { inputs[later - 1] < inputs[later] }
+  inputs.map(input => Need { input, lack: lack_of(input, missing) })
+}
+
+fn lack_of(input: Size, missing: Map<Size, Versions>) -> Lack {
+  if missing.get(input) is some(versions) { :versions(versions) } else { :first_value }
 }
 
 // This changes just when `needs` does, and takes no time.

@@ -13,7 +13,7 @@ pub type Latest {
   claim every input: Size {
     @silent.has(input) == (input < @notices.size and @notices[input] is none)
   }
-  claim every source: CellId { @sources.is_right_about(source, @notices) }
+  claim every source: CellId { @sources.is_right_about(source, @notices, none) }
 
 // What the latest notices say of each source.
 pub type Sources {
@@ -28,6 +28,11 @@ pub type Sources {
   // about them, so where many inputs have long labels that are alike, few are gone through.
   common: Label? = none,
 }
+  claim if @common is some(common) {
+    every source, version in common.versions() {
+      @shared.has(source) and @newest.get(source) == version
+    }
+  }
 
 // A first notice that has no more news than this isn't worth finding the common sources again for.
 const little_news = 32
@@ -65,7 +70,32 @@ pub fn Latest.set(edit self, input: Size, notice: Notice) {
   }
 
   news = if earlier is none { @sources.add_input(notice) } else { notice.changes_from(earlier) }
-  for (source, version) in news {
+  prove every other: Size, source: CellId {
+    reached(@notices, other, source)
+      == if other == input {
+        notice.versions().get(source)
+      } else {
+        reached(old @notices, other, source)
+      }
+  }
+
+  prove every source: CellId {
+    @sources.is_right_about(
+      source,
+      @notices,
+      if news.any(change => change.0 == source) { input } else { none },
+    )
+  } by {
+    prove (old @sources).is_right_about(source, old @notices, none)
+  }
+
+  for done, (source, version) in news {
+    invariant every id: CellId {
+      @sources.is_right_about(id, @notices, none)
+        or (@sources.is_right_about(id, @notices, input)
+          and any later in done..news.size { news[later].0 == id })
+    }
+
     @mark.count(@sources.behind.get(source), -1)
     @sources.update(source, input, version, @notices)
     @mark.count(@sources.behind.get(source), 1)
@@ -82,6 +112,14 @@ fn WaitMark.count(edit self, lag: read Lag?, sign: Int) {
 
 // Returns the versions on an input's first notice that may be news.
 fn Sources.add_input(edit self, first: Notice) -> List<(CellId, Version)> {
+  claim identical(@newest, old @newest) and identical(@behind, old @behind) and @readers.size == 0
+  claim every source in old @shared { @shared.has(source) }
+  claim every change in result { first.versions().get(change.0) == change.1 }
+  claim every source, version in first.versions() {
+    (result.has((source, version)) or @newest.get(source) == version)
+      and (@shared.has(source) or not @newest.has(source))
+  }
+
   news = if @common is some(common) {
     first.label.changes_from(common)
   } else {
@@ -97,6 +135,8 @@ fn Sources.add_input(edit self, first: Notice) -> List<(CellId, Version)> {
 }
 
 fn Sources.find_common(edit self, notice: Notice) {
+  claim identical(self, Sources { ..old self, common: @common })
+
   common = notice.label.entries()
     .filter(((source, version)) => { @shared.has(source) and @newest.get(source) == version })
 
@@ -105,6 +145,16 @@ fn Sources.find_common(edit self, notice: Notice) {
 
 // The input has reached that version of the source.
 fn Sources.update(edit self, source: CellId, input: Size, version: Version, notices: [Notice?]) {
+  proved require reached(notices, input, source) == version
+    and @is_right_about(source, notices, input)
+  claim @is_right_about(source, notices, none)
+  claim identical(@shared, old @shared) and every other: CellId {
+    other == source
+      or (@newest.get(other) == (old @newest).get(other)
+        and identical(@behind.get(other), (old @behind).get(other))
+        and identical(@readers.get(other), (old @readers).get(other)))
+  }
+
   edit newest = @newest.get_or_insert(source, version)
   if version < newest {
     @behind.get_or_insert(source, Lag { inputs: Set(), number: @lag_count }).inputs.add(input)
@@ -125,27 +175,61 @@ fn Sources.update(edit self, source: CellId, input: Size, version: Version, noti
 }
 
 fn readers_of(source: CellId, notices: [Notice?]) -> List<Size> {
+  claim are_readers(result, source, notices)
+
   var readers = List<Size>()
   for input, latest in notices {
+    invariant every other: Size {
+      readers.has(other) == (other < input and reached(notices, other, source) is not none)
+    }
+
     if latest?.label.get(source) is not none { readers.push(input) }
   }
 
   readers
 }
 
-pub fn Sources.has_shared(self) -> Bool { not @shared.is_empty() }
+pub fn Latest.has_shared_sources(self) -> Bool {
+  claim result or every source: CellId { is_private(source, @notices) }
+
+  not @sources.shared.is_empty()
+}
 
 // The inputs that reflect the source, unless there's only one.
 pub fn Latest.sharers_of(self, source: CellId) -> List<Size>? {
+  claim if result is some(readers) {
+    are_readers(readers, source, @notices)
+  } else {
+    is_private(source, @notices)
+  }
+
   if not @sources.shared.has(source) { return none }
   @sources.readers.get(source) else readers_of(source, @notices)
 }
 
 // For each input that's behind, the versions that it has yet to reach.
 pub fn Latest.missing(self) -> Map<Size, Versions> {
+  claim @sources.lists_only_lags(result)
+  claim every input: Size, source: CellId {
+    if @sources.lags(input, source) { lists(result, input, source) }
+  }
+
   var missing = Map<Size, Versions>()
   for source, lag in @sources.behind {
+    invariant @sources.lists_only_lags(missing)
+    invariant every other: Size, id: CellId {
+      if @sources.lags(other, id) { _rest.has(id) or lists(missing, other, id) }
+    }
+
+    spec before = missing
     for input in lag.inputs {
+      invariant @sources.lists_only_lags(missing)
+      invariant every other: Size, id: CellId {
+        if lists(before, other, id) { lists(missing, other, id) }
+      }
+
+      invariant every other in lag.inputs { _rest.has(other) or lists(missing, other, source) }
+
       missing.get_or_insert(input, Map())[source] = @sources.newest[source]
     }
   }
@@ -160,23 +244,52 @@ pub spec fn reached(notices: [Notice?], input: Int, source: CellId) -> Version? 
   if notices.get(input) is some(some(notice)) { notice.versions().get(source) } else { none }
 }
 
-pub spec fn Sources.is_right_about(self, source: CellId, notices: [Notice?]) -> Bool {
+// A `pending` input has a new notice, whose version of the source has yet to be taken in.
+pub spec fn Sources.is_right_about(
+  self,
+  source: CellId,
+  notices: [Notice?],
+  pending: Size?,
+) -> Bool {
   (if @newest.get(source) is some(newest) {
-    any input: Size { reached(notices, input, source) == newest }
+    any input: Size {
+      reached(notices, input, source) is some(version) and newest <= version
+    }
   })
     and (every input: Size {
-      if reached(notices, input, source) is some(version) {
-        @newest.get(source) is some(newest) and version <= newest
-      }
+      input == pending
+        or if reached(notices, input, source) is some(version) {
+          @newest.get(source) is some(newest)
+            and version <= newest
+            and @lags(input, source) == (version < newest)
+        } else {
+          not @lags(input, source)
+        }
     })
-    and (every input: Size {
-      (@behind.get(source) is some(lag) and lag.inputs.has(input))
-        == (reached(notices, input, source) is some(version) and @newest.get(source) != version)
-    })
-    and (@shared.has(source) or every a: Size, b: Size {
-      a == b or reached(notices, a, source) is none or reached(notices, b, source) is none
-    })
+    and (@shared.has(source) or is_private(source, notices))
     and if @readers.get(source) is some(readers) { are_readers(readers, source, notices) }
+}
+
+pub spec fn Sources.lags(self, input: Size, source: CellId) -> Bool {
+  @behind.get(source) is some(lag) and lag.inputs.has(input)
+}
+
+pub spec fn Sources.lists_only_lags(self, missing: Map<Size, Versions>) -> Bool {
+  every input, versions in missing {
+    (any source: CellId { versions.has(source) }) and every source, version in versions {
+      @lags(input, source) and @newest.get(source) == version
+    }
+  }
+}
+
+pub spec fn lists(missing: Map<Size, Versions>, input: Size, source: CellId) -> Bool {
+  missing.get(input) is some(versions) and versions.has(source)
+}
+
+pub spec fn is_private(source: CellId, notices: [Notice?]) -> Bool {
+  every a: Size, b: Size {
+    a == b or reached(notices, a, source) is none or reached(notices, b, source) is none
+  }
 }
 
 pub spec fn are_readers(readers: [Size], source: CellId, notices: [Notice?]) -> Bool {

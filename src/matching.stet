@@ -30,6 +30,11 @@ pub spec fn are_no_newer(earlier: [Notice], later: [Notice]) -> Bool {
     and every input in 0..earlier.size { earlier[input].is_no_newer_than(later[input]) }
 }
 
+pub spec fn are_last_in(notices: [Notice?], queues: [List<Notice>]) -> Bool {
+  notices.size == queues.size
+    and every input, queue in queues { identical(notices[input], queue.last()) }
+}
+
 // How many of an input's notices are within the limit. They're the first ones.
 pub fn count_within(queue: [Notice], limit: Notice) -> Size {
   proved require is_in_order(queue)
@@ -37,8 +42,19 @@ pub fn count_within(queue: [Notice], limit: Notice) -> Size {
   claim every position, notice in queue { notice.is_within(limit) == (position < result) }
 
   // A notice that has just arrived is usually the newest.
-  if queue.last() is some(last) and last.is_within(limit) { return queue.size }
-  queue.partition_point(notice => notice.is_within(limit))
+  if queue.last() is some(last) and last.label.is_within(limit.label) { return queue.size }
+  var low: Size = 0, high = queue.size
+  while low < high {
+    invariant low <= high <= queue.size
+    invariant every position, notice in queue {
+      if notice.is_within(limit) { position < high } else { position >= low }
+    }
+
+    middle = low + (high - low) / 2
+    if queue[middle].label.is_within(limit.label) { low = middle + 1 } else { high = middle }
+  }
+
+  low
 }
 
 // Returns false if the queue has the notice already.
@@ -55,10 +71,14 @@ pub fn insert_in_order(edit queue: List<Notice>, notice: Notice) -> Bool {
   }
 
   position = count_within(queue, notice)
-  if position > 0 and notice.is_within(queue[position - 1]) { return false }
-  follows_earlier = position == 0 or queue[position - 1].is_no_newer_than(notice)
-  precedes_later = position == queue.size or notice.is_no_newer_than(queue[position])
+  if position > 0 and notice.label.is_within(queue[position - 1].label) { return false }
+  follows_earlier = position == 0 or can_precede(queue[position - 1], notice)
+  precedes_later = position == queue.size or can_precede(notice, queue[position])
   if not (follows_earlier and precedes_later) { panic("a cell's notices only move forward") }
   queue.insert(position, notice)
   true
+}
+
+fn can_precede(earlier: Notice, later: Notice) -> Bool {
+  earlier.label.has_same_sources(later.label) and earlier.label.is_within(later.label)
 }

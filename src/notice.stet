@@ -24,15 +24,22 @@ pub spec fn all_come_from(label: Label, notices: [Notice]) -> Bool {
   }
 }
 
-pub fn Notice.is_within(self, other: Notice) -> Bool { @label.is_within(other.label) }
+// Whether each source in the notice is in the other too, at that version or a later one.
+pub spec fn Notice.is_within(self, other: Notice) -> Bool {
+  every source, version in @versions() {
+    other.versions().get(source) is some(highest) and version <= highest
+  }
+}
 
 // Whether the two reflect the same sources, and this one is newer on none of them.
-pub fn Notice.is_no_newer_than(self, other: Notice) -> Bool {
-  @label.has_same_sources(other.label) and @is_within(other)
+pub spec fn Notice.is_no_newer_than(self, other: Notice) -> Bool {
+  @is_within(other) and every source, _ in other.versions() { @versions().has(source) }
 }
 
 // The versions that it reflects and an earlier notice doesn't, in the order of their sources.
 pub fn Notice.changes_from(self, earlier: Notice?) -> List<(CellId, Version)> {
+  claim @label.lists_changes(result, earlier?.label.value)
+
   if earlier is some(last) { @label.changes_from(last.label) } else { @label.entries() }
 }
 
@@ -52,7 +59,28 @@ pub fn newest_versions(notices: [Notice]) -> Label {
 
   var newest = Versions()
   for index, notice in notices {
-    for (source, version) in notice.changes_from(notices.get(index - 1)) {
+    invariant every source, version in newest {
+      any other in notices { other.versions().get(source) == version }
+    }
+
+    invariant every done in notices[..index], source, version in done.versions() {
+      newest.get(source) is some(highest) and highest >= version
+    }
+
+    changes = notice.changes_from(notices.get(index - 1))
+    for count, (source, version) in changes {
+      invariant every id, known in newest {
+        any other in notices { other.versions().get(id) == known }
+      }
+
+      invariant every done in notices[..index], id, its in done.versions() {
+        newest.get(id) is some(highest) and highest >= its
+      }
+
+      invariant every change in changes[..count] {
+        newest.get(change.0) is some(highest) and highest >= change.1
+      }
+
       edit known = newest.get_or_insert(source, version)
       known = max(known, version)
     }

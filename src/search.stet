@@ -1,8 +1,11 @@
 // Looks for the newest match that a notice makes. It goes only to the inputs and the sources that
 // the notice can affect, so a live feed costs nothing for a cell's quiet rows.
+part lemmas/groups
+
 import ./label { CellId, Version }
-import ./latest { Latest }
-import ./notice { Notice }
+import ./latest { Latest, are_readers, is_private, reached }
+import ./matching { are_last_in, are_no_newer, holds, is_in_order, is_match }
+import ./notice { Notice, all_agree, no_newer_is_transitive }
 
 // Remembers how far each source's inputs have been searched for one that holds a notice up.
 pub type Holdups { by_source: Map<CellId, Holdup> = Map() }
@@ -16,6 +19,10 @@ pub fn Holdups.new() -> Holdups { Holdups {} }
 // Whether some input has yet to reach one of the notice's versions. They've all reached those that
 // it has in common with the sender's matched notice.
 pub fn Holdups.is_held_up(edit self, latest: Latest, notice: Notice, matched: Notice?) -> Bool {
+  claim if result {
+    any source, version in notice.versions() { is_short_of(latest, source, version) }
+  }
+
   if latest.sources.behind.is_empty() { return false }
   for (source, version) in notice.changes_from(matched) {
     if @is_awaited(latest, source, version) { return true }
@@ -25,13 +32,16 @@ pub fn Holdups.is_held_up(edit self, latest: Latest, notice: Notice, matched: No
 }
 
 fn Holdups.is_awaited(edit self, latest: Latest, source: CellId, version: Version) -> Bool {
+  claim if result { is_short_of(latest, source, version) }
+
   lag = latest.sources.behind.get(source) else return false
   edit holdup = @by_source.get_or_insert(source, Holdup {})
   if version <= holdup.passed { return false }
   for step in 0..lag.inputs.size {
     position = (holdup.position + step) % lag.inputs.size
-    if latest.notices[lag.inputs.key_at(position)]?.label.get(source) is some(reached)
-        and reached < version {
+    input = lag.inputs.key_at(position)
+    if latest.notices[input]?.label.get(source) is some(its) and its < version {
+      prove reached(latest.notices, input, source) == its
       holdup.position = position
       return true
     }
@@ -41,43 +51,84 @@ fn Holdups.is_awaited(edit self, latest: Latest, source: CellId, version: Versio
   false
 }
 
+// A notice for each of some inputs.
+pub type Picks = Map<Size, Notice>
+
 // Some inputs, and the shared sources that their notices differ on. It has every input that
 // reflects one of those, so whichever notices it picks, they agree with the oldest of each input
 // outside it.
-type Group { picks: Map<Size, Notice> = Map(), readers: Map<CellId, List<Size>> = Map() }
+type Group { picks: Picks = Map(), readers: Map<CellId, List<Size>> = Map() }
 
-// Returns the notices that the match has for the inputs in its group. The others keep their oldest.
-// No queue may be empty.
+// Returns the match's notices for the inputs in the sender's group. The others keep their oldest.
 pub fn newest_match_with(
   queues: [List<Notice>],
   latest: Latest,
   has_match: Bool,
   input: Size,
   notice: Notice,
-) -> Map<Size, Notice>? {
+) -> Picks? {
+  proved require are_all_heard(queues, latest), input < queues.size, holds(queues[input], notice)
+  proved require is_only_news(queues, has_match, input, notice)
+  claim if result is some(picks) {
+    are_held(picks, queues) and is_match(with_oldest(picks, queues), queues)
+  }
+
+  claim every choice: List<Notice> {
+    if is_match(choice, queues) {
+      if result is some(picks) {
+        are_no_newer(choice, with_oldest(picks, queues))
+      } else {
+        not identical(choice[input], notice)
+      }
+    }
+  }
+
+  group = Group(queues, latest, has_match, input)
+  spec found = group
+  picks = try group.settle(queues, latest, input, notice)
+  proof settled_picks_match(found, queues, latest, picks)
+  prove every choice: List<Notice> {
+    if is_match(choice, queues) { are_no_newer(choice, with_oldest(picks, queues)) }
+  } by {
+    no_match_is_newer(found, queues, latest, has_match, input, notice, picks, choice)
+  }
+
+  picks
+}
+
+// It picks each input's latest notice.
+fn Group.new(queues: [List<Notice>], latest: Latest, has_match: Bool, input: Size) -> Group {
+  proved require are_all_heard(queues, latest), input < queues.size
+  proved require if has_match { all_agree(with_oldest(Map(), queues)) }
+  claim result.is_wired(queues, latest)
+    and result.is_closed(queues, latest)
+    and result.picks.has(input)
+  claim result.has_all_disputes(queues)
+  claim has_match or every other in 0..queues.size { result.picks.has(other) }
+
   var group = Group {}
   if has_match {
     group.add_input(queues, input)
   } else {
     // The oldest notices may not agree, so no input can be left out.
-    for other in 0..queues.size { group.add_input(queues, other) }
-    for source, _ in latest.sources.behind { group.add_source(queues, latest, source) }
-  }
+    for other in 0..queues.size {
+      invariant group.is_wired(queues, latest) and every done in 0..other { group.picks.has(done) }
 
-  if latest.sources.has_shared() { group.grow(queues, latest) }
-
-  // It starts from each input's latest notice, and steps back those that are ahead of another,
-  // until none is.
-  group.picks[input] = notice
-  loop {
-    var has_stepped = false
-    for source, readers in group.readers {
-      if try step_back(edit group.picks, queues, source, readers) { has_stepped = true }
+      group.add_input(queues, other)
     }
 
-    if not notice.is_within(group.picks[input]) { return none }
-    if not has_stepped { return group.picks }
+    for source, _ in latest.sources.behind {
+      invariant group.is_wired(queues, latest)
+        and every other in 0..queues.size { group.picks.has(other) }
+      invariant every id, _ in latest.sources.behind { _rest.has(id) or group.covers(latest, id) }
+
+      group.add_source(queues, latest, source)
+    }
   }
+
+  if latest.has_shared_sources() { group.grow(queues, latest) }
+  proof finds_all_disputes(group, queues, latest, has_match)
+  group
 }
 
 fn Group.add_input(edit self, queues: [List<Notice>], input: Size) {
@@ -85,46 +136,159 @@ fn Group.add_input(edit self, queues: [List<Notice>], input: Size) {
 }
 
 fn Group.add_source(edit self, queues: [List<Notice>], latest: Latest, source: CellId) {
+  proved require are_all_heard(queues, latest), @is_wired(queues, latest)
+  claim @is_wired(queues, latest) and @extends(old self) and @covers(latest, source)
+
   if @readers.has(source) { return }
   readers = latest.sharers_of(source) else return
-  for input in readers { @add_input(queues, input) }
+  for done, input in readers {
+    invariant @is_wired(queues, latest) and @extends(old self)
+    invariant every added in readers[..done] { @picks.has(added) }
+
+    @add_input(queues, input)
+  }
+
   @readers[source] = readers
 }
 
 fn Group.grow(edit self, queues: [List<Notice>], latest: Latest) {
-  var done = 0
+  proved require are_all_heard(queues, latest), @is_wired(queues, latest)
+  claim @is_wired(queues, latest) and @extends(old self) and @is_closed(queues, latest)
+
+  var done: Size = 0
   while done < @picks.size {
-    queue = queues[@picks.key_at(done)]
-    for (source, _) in queue[queue.size - 1].changes_from(queue[0]) {
+    invariant @is_wired(queues, latest) and @extends(old self) and done <= @picks.size
+    invariant every position in 0..done { @covers_changes(queues, latest, @picks.key_at(position)) }
+
+    input = @picks.key_at(done)
+    changes = queues[input][queues[input].size - 1].changes_from(queues[input][0])
+    spec before = self
+    for count, (source, _) in changes {
+      invariant @is_wired(queues, latest) and @extends(before)
+      invariant every change in changes[..count] { @covers(latest, change.0) }
+
       @add_source(queues, latest, source)
     }
 
+    prove @covers_changes(queues, latest, input)
     done += 1
+  }
+}
+
+// Steps back the picks that are ahead of another, until none is.
+fn Group.settle(
+  take self,
+  queues: [List<Notice>],
+  latest: Latest,
+  input: Size,
+  notice: Notice,
+) -> Picks? {
+  proved require are_all_heard(queues, latest), @is_wired(queues, latest), @picks.has(input)
+  proved require holds(queues[input], notice)
+  claim if result is some(picks) {
+    (old self).is_settled_by(picks, queues) and identical(picks.get(input), notice)
+  }
+
+  claim every choice: List<Notice> {
+    if is_match(choice, queues) and identical(choice[input], notice) {
+      result is some(picks) and bounds(picks, choice)
+    }
+  }
+
+  spec group = self
+  Group { picks: first_picks, readers: all_readers } = take self
+  var picks = first_picks
+  picks[input] = notice
+  loop {
+    invariant group.could_pick(picks, queues, input, notice)
+
+    var has_stepped = false
+    for source, readers in all_readers {
+      invariant group.could_pick(picks, queues, input, notice)
+      invariant has_stepped
+        or every id, its in all_readers { _rest.has(id) or agree_on(picks, id, its) }
+
+      prove reflect(readers, source, queues)
+      if try step_back(edit picks, queues, source, readers) { has_stepped = true }
+    }
+
+    if not notice.label.is_within(picks[input].label) { return none }
+    if not has_stepped { return picks }
   }
 }
 
 // Takes the source's readers back to the oldest version that any has picked. Returns whether one
 // moved, or none if one has no notice that's old enough.
-fn step_back(
-  edit picks: Map<Size, Notice>,
-  queues: [List<Notice>],
-  source: CellId,
-  readers: [Size],
-) -> Bool? {
+fn step_back(edit picks: Picks, queues: [List<Notice>], source: CellId, readers: [Size]) -> Bool? {
+  proved require are_held(picks, queues), every queue in queues { is_in_order(queue) }
+  proved require reflect(readers, source, queues), every input in readers { picks.has(input) }
+  claim are_held(picks, queues) and are_stepped_back(picks, old picks)
+  claim if result == false {
+    identical(picks, old picks) and agree_on(picks, source, readers)
+  }
+
+  claim every choice: List<Notice> {
+    if is_match(choice, queues) and bounds(old picks, choice) {
+      result is not none and bounds(picks, choice)
+    }
+  }
+
   versions = readers.map(input => version_of(picks[input], source))
   oldest = versions.min() else return false
+  prove every choice: List<Notice> {
+    if is_match(choice, queues) and bounds(picks, choice) {
+      are_up_to(choice, readers, source, oldest)
+    }
+  } by {
+    match_is_up_to_oldest(choice, picks, queues, readers, source, oldest)
+  }
+
   var has_stepped = false
   for index, input in readers {
+    invariant are_held(picks, queues) and are_stepped_back(picks, old picks)
+    invariant has_stepped
+      or (identical(picks, old picks) and every done in 0..index { versions[done] == oldest })
+    invariant every choice: List<Notice> {
+      if is_match(choice, queues) and bounds(old picks, choice) { bounds(picks, choice) }
+    }
+
     if versions[index] == oldest { continue }
-    queue = queues[input]
-    picks[input] =
-      try queue[..queue.partition_point(held => version_of(held, source) <= oldest)].last()
+    picks[input] = try latest_up_to(queues[input], source, oldest)
     has_stepped = true
   }
 
   has_stepped
 }
 
+// The input's latest notice that's no newer than the limit on that source.
+fn latest_up_to(queue: [Notice], source: CellId, limit: Version) -> Notice? {
+  proved require is_in_order(queue), every held in queue { held.versions().has(source) }
+  claim if result is some(pick) { holds(queue, pick) }
+  claim every held in queue {
+    if is_up_to(held, source, limit) {
+      result is some(pick) and held.is_no_newer_than(pick)
+    } else {
+      if result is some(pick) { pick.is_no_newer_than(held) }
+    }
+  }
+
+  var low: Size = 0, high = queue.size
+  while low < high {
+    invariant low <= high <= queue.size
+    invariant every position, held in queue {
+      if is_up_to(held, source, limit) { position < high } else { position >= low }
+    }
+
+    middle = low + (high - low) / 2
+    if version_of(queue[middle], source) <= limit { low = middle + 1 } else { high = middle }
+  }
+
+  queue[..low].last()
+}
+
 fn version_of(notice: Notice, source: CellId) -> Version {
+  proved require notice.versions().has(source)
+  claim notice.versions().get(source) == result
+
   notice.label.get(source) else panic("an input's notices all reflect the same sources")
 }

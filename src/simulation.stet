@@ -160,13 +160,21 @@ pub fn Simulation.step(edit self) -> List<Entry> {
     if entry is :holding_back(cell, hold) { @holds_back(cell, hold) }
   }
 
-  @now = @next_time() else return []
-  if @dequeue() is some(queued) and not @is_canceled(queued.event) { @handle(queued.event) }
+  queued = @dequeue() else return []
+  @now = queued.time
+  if @is_canceled(queued.event) {
+    proof nobody_counts_on(self, queued.event)
+    prove @is_on_track() and @all_edits() == (old self).all_edits()
+  } else {
+    @handle(queued.event)
+    prove @all_edits() == (old self).all_edits()
+  }
 
   // Otherwise a run would seem to go on until a lost calculation or a canceled patience was due.
   while @queue.peek() is some(next) and @is_canceled(next.event) {
     invariant @is_on_track() and @all_edits() == (old self).all_edits()
 
+    proof nobody_counts_on(self, next.event)
     _ = @dequeue()
   }
 

@@ -97,3 +97,17 @@ proof fn shown_fits_edits(simulation: Simulation, cell: CellId) {
   shown_is_right(simulation.cluster, cell)
   stays_right(notebook, simulation.cluster.edits, edits, cell, shown)
 }
+
+// An event that has been canceled isn't for any task that's owed.
+proof fn nobody_counts_on(simulation: Simulation, event: Event) {
+  require if event is :calculation_done(cell, _) | :patience_over(cell, _, _) {
+    cell < simulation.crash_counts.size
+  }
+
+  require simulation.is_canceled(event)
+  claim every task: Task {
+    if simulation.cluster.ledger.owes(task) {
+      not identical(event_for(task, simulation.crash_counts), event)
+    }
+  }
+}

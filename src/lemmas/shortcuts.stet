@@ -1,30 +1,146 @@
 // Why an inbox has the right match and waits, though it seldom goes through all its inputs.
 part of inbox
 
-proof fn later_match_is_newer(
-  inbox: Inbox,
-  before: [Notice],
-  queues: [List<Notice>],
-  input: Size,
-  after: [Notice],
-) {
-  require inbox.matched is some(matched) and identical(matched, before)
-  require is_match(after, queues), queues.size == before.size, input < before.size
-  require every index in 0..before.size {
-    index == input or identical(queues[index], inbox.queues[index])
+proof fn only_notice_is_new(inbox: Inbox, queues: [List<Notice>], input: Size, notice: Notice) {
+  require queues.size == inbox.queues.size, input < queues.size
+  require every queue in queues { queue.size > 0 and is_in_order(queue) }
+  require every index, queue in queues, held in queue {
+    holds(inbox.queues[index], held) or (index == input and identical(held, notice))
   }
 
-  require before[input].is_no_newer_than(after[input])
-  claim are_no_newer(before, after)
-}
+  require every index, queue in inbox.queues, held in queue { holds(queues[index], held) }
+  require if inbox.matched is some(matched) { not notice.is_within(matched[input]) }
+  claim is_only_news(queues, inbox.matched is not none, input, notice)
+  claim if inbox.matched is some(matched) { are_first_in(matched, queues) }
 
-proof fn drops_only_older(before: Inbox, after: Inbox) {
-  require before.queues.size == after.queues.size
-  require after.matched is some(matched) and every index, queue in before.queues {
-    every held in queue {
-      holds(after.queues[index], held) or held.is_within(matched[index])
+  prove every choice: List<Notice> {
+    if is_match(choice, queues) and not identical(choice.get(input), notice) {
+      is_match(choice, inbox.queues)
     }
   }
 
-  claim after.remembers_all(before)
+  matched = inbox.matched else return
+  prove every index in 0..queues.size { identical(queues[index][0], matched[index]) } by {
+    prove holds(queues[index], inbox.queues[index][0])
+    prove queues[index][0].is_no_newer_than(matched[index])
+    prove holds(inbox.queues[index], queues[index][0])
+    prove matched[index].is_no_newer_than(queues[index][0])
+  }
+
+  prove identical(with_oldest(Map(), queues), matched)
+}
+
+proof fn held_up_notice_has_no_match(
+  queues: [List<Notice>],
+  latest: Latest,
+  input: Size,
+  notice: Notice,
+) {
+  require are_all_heard(queues, latest), input < queues.size
+  require any source, version in notice.versions() { is_short_of(latest, source, version) }
+  claim every choice: List<Notice> {
+    if is_match(choice, queues) { not identical(choice[input], notice) }
+  }
+
+  prove every other in 0..queues.size, choice: List<Notice> {
+    if is_match(choice, queues) {
+      choice[other].is_no_newer_than(queues[other][queues[other].size - 1])
+    }
+  }
+}
+
+// The queues have been cut back to a match that was the newest in them.
+proof fn keeps_newest_match(
+  inbox: Inbox,
+  before: [List<Notice>],
+  newest: [Notice],
+  after: [List<Notice>],
+  matched: List<Notice>?,
+) {
+  require is_match(newest, before),
+    after.size == before.size,
+    every queue in before { is_in_order(queue) }
+  require every choice: List<Notice> {
+    if is_match(choice, before) { are_no_newer(choice, newest) }
+  }
+
+  require every input in 0..before.size { starts_at(after[input], before[input], newest[input]) }
+  require if inbox.matched is some(earlier) { are_first_in(earlier, before) }
+  require matched is some(now) and are_first_in(now, after)
+  claim matched is some(now) and identical(now, newest)
+  claim if inbox.matched is some(earlier) { are_no_newer(earlier, newest) }
+  claim every choice: List<Notice> {
+    if is_match(choice, after) { are_no_newer(choice, newest) }
+  }
+
+  prove every choice: List<Notice> {
+    if is_match(choice, after) { is_match(choice, before) }
+  }
+}
+
+proof fn lists_what_is_lacking(inbox: Inbox, missing: Map<Size, Versions>) {
+  require inbox.latest.sources.lists_only_lags(missing)
+  require every input: Size, source: CellId {
+    if inbox.latest.sources.lags(input, source) { lists(missing, input, source) }
+  }
+
+  claim every input, _ in missing {
+    input < inbox.queues.size and not inbox.latest.silent.has(input)
+  }
+
+  claim every input, queue in inbox.queues {
+    is_behind(queue, inbox.queues) == (inbox.latest.silent.has(input) or missing.has(input))
+  }
+
+  claim every input, versions in missing {
+    is_lack_of(:versions(versions), inbox.queues[input], inbox.queues)
+  }
+
+  (latest, queues) = (inbox.latest, inbox.queues)
+  prove every input in 0..queues.size, source: CellId {
+    reached(latest.notices, input, source) == queues[input].last()?.versions().get(source)
+  }
+
+  prove every source, version in latest.sources.newest {
+    any other in queues {
+      other.last() is some(ahead) and ahead.versions().get(source) == version
+    }
+  } by {
+    prove latest.sources.is_right_about(source, latest.notices, none)
+  }
+
+  prove every input in 0..queues.size, source: CellId {
+    if queues[input].last() is some(last) and last.versions().get(source) is some(version) {
+      latest.sources.newest.get(source) is some(newest)
+        and version <= newest
+        and lists(missing, input, source) == (version < newest)
+    } else {
+      not lists(missing, input, source)
+    }
+  } by {
+    prove latest.sources.is_right_about(source, latest.notices, none)
+  }
+}
+
+// The queues had the notice and all that came before. Any that's gone is no newer than the match.
+proof fn remembers_what_it_kept(
+  before: Inbox,
+  queues: [List<Notice>],
+  after: Inbox,
+  input: Size,
+  notice: Notice,
+) {
+  require queues.size == before.queues.size, queues.size == after.queues.size, input < queues.size
+  require holds(queues[input], notice),
+    every index, queue in before.queues, held in queue { holds(queues[index], held) }
+  require every index, queue in queues, held in queue {
+    holds(after.queues[index], held)
+      or (after.matched is some(matched) and held.is_within(matched[index]))
+  }
+
+  claim after.remembers(input, notice) and after.remembers_all(before)
+
+  prove every index, queue in queues, held in queue { after.remembers(index, held) } by {
+    prove held.is_within(held)
+  }
 }
