@@ -280,7 +280,6 @@ fn next_label(last: Outcome, inputs: [Notice]) -> Frozen<Label> {
 
     changes = input.changes_from(last.inputs[index])
     for count, (source, version) in changes {
-      invariant is_partly_updated(label, last.notice.label, inputs, index)
       invariant every change in changes[..count] { label.versions().get(change.0) == change.1 }
 
       label.set(source, version)

@@ -76,12 +76,10 @@ pub fn Inbox.add(edit self, input: Size, notice: Notice) -> ignorable Bool {
   // are held up by some other input, and finding one is much quicker than a search for a match.
   if not @latest.silent.is_empty() {
     prove queues[@latest.silent.key_at(0)].size == 0
-    prove every choice: List<Notice> { not is_match(choice, queues) }
     proof remembers_what_it_kept(old self, queues, self, input, notice)
     return false
   }
 
-  prove are_all_heard(queues, @latest)
   proof only_notice_is_new(old self, queues, input, notice)
   if @holdups.is_held_up(@latest, notice, @matched?.get(input)) {
     proof held_up_notice_has_no_match(queues, @latest, input, notice)

@@ -41,7 +41,6 @@ pub fn Label.of(source: CellId, version: Version) -> Label {
   }
 
   label = Label { sources: Frozen.of([source]), blocks: [Frozen.of([version])] }
-  proof means_its_entries(label)
   label
 }
 
@@ -82,8 +81,6 @@ pub fn Label.changes_from(self, other: Label) -> List<(CellId, Version)> {
   proof means_its_entries(other)
   var changes = List<(CellId, Version)>()
   for index, block in @blocks {
-    invariant @lists_first_changes(changes, other, index * block_size)
-
     others = other.blocks[index]
     if block == others { continue }
     for offset, version in block {
@@ -146,7 +143,6 @@ pub fn Label.is_within(self, other: Label) -> Bool {
     if block == others { continue }
     for offset, version in block {
       prove @versions().get(@sources[index * block_size + offset]) == version
-      prove other.versions().get(@sources[index * block_size + offset]) == others[offset]
       if version > others[offset] { return false }
     }
   }

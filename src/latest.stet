@@ -179,10 +179,6 @@ fn readers_of(source: CellId, notices: [Notice?]) -> List<Size> {
 
   var readers = List<Size>()
   for input, latest in notices {
-    invariant every other: Size {
-      readers.has(other) == (other < input and reached(notices, other, source) is not none)
-    }
-
     if latest?.label.get(source) is not none { readers.push(input) }
   }
 

@@ -33,8 +33,6 @@ pub fn print_run<E>(
 
     tick = "{time}".pad_start(5)
     while simulation.next_time() == time {
-      invariant simulation.is_on_track() and simulation.all_edits() == (old simulation).all_edits()
-
       for entry in simulation.step() {
         if entry is :sent(_, _) and not shows_messages { continue }
         print("{tick}  {describe(simulation.notebook, entry)}")

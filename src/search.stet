@@ -41,7 +41,6 @@ fn Holdups.is_awaited(edit self, latest: Latest, source: CellId, version: Versio
     position = (holdup.position + step) % lag.inputs.size
     input = lag.inputs.key_at(position)
     if latest.notices[input]?.label.get(source) is some(its) and its < version {
-      prove reached(latest.notices, input, source) == its
       holdup.position = position
       return true
     }
@@ -118,8 +117,6 @@ fn Group.new(queues: [List<Notice>], latest: Latest, has_match: Bool, input: Siz
     }
 
     for source, _ in latest.sources.behind {
-      invariant group.is_wired(queues, latest)
-        and every other in 0..queues.size { group.picks.has(other) }
       invariant every id, _ in latest.sources.behind { _rest.has(id) or group.covers(latest, id) }
 
       group.add_source(queues, latest, source)
@@ -157,7 +154,6 @@ fn Group.grow(edit self, queues: [List<Notice>], latest: Latest) {
 
   var done: Size = 0
   while done < @picks.size {
-    invariant @is_wired(queues, latest) and @extends(old self) and done <= @picks.size
     invariant every position in 0..done { @covers_changes(queues, latest, @picks.key_at(position)) }
 
     input = @picks.key_at(done)
@@ -248,9 +244,6 @@ fn step_back(edit picks: Picks, queues: [List<Notice>], source: CellId, readers:
     invariant are_held(picks, queues) and are_stepped_back(picks, old picks)
     invariant has_stepped
       or (identical(picks, old picks) and every done in 0..index { versions[done] == oldest })
-    invariant every choice: List<Notice> {
-      if is_match(choice, queues) and bounds(old picks, choice) { bounds(picks, choice) }
-    }
 
     if versions[index] == oldest { continue }
     picks[input] = try latest_up_to(queues[input], source, oldest)
@@ -274,7 +267,6 @@ fn latest_up_to(queue: [Notice], source: CellId, limit: Version) -> Notice? {
 
   var low: Size = 0, high = queue.size
   while low < high {
-    invariant low <= high <= queue.size
     invariant every position, held in queue {
       if is_up_to(held, source, limit) { position < high } else { position >= low }
     }

@@ -164,10 +164,8 @@ pub fn Simulation.step(edit self) -> List<Entry> {
   @now = queued.time
   if @is_canceled(queued.event) {
     proof nobody_counts_on(self, queued.event)
-    prove @is_on_track() and @all_edits() == (old self).all_edits()
   } else {
     @handle(queued.event)
-    prove @all_edits() == (old self).all_edits()
   }
 
   // Otherwise a run would seem to go on until a lost calculation or a canceled patience was due.

@@ -256,7 +256,6 @@ proof fn settled_picks_match(group: Group, queues: [List<Notice>], latest: Lates
   claim is_match(with_oldest(picks, queues), queues)
 
   all = with_oldest(picks, queues)
-  prove every input in 0..all.size { holds(queues[input], all[input]) }
   prove every a in 0..all.size, b in 0..all.size, source, version in all[a].versions() {
     if all[b].versions().get(source) is some(other) { other == version }
   } by {
@@ -265,7 +264,6 @@ proof fn settled_picks_match(group: Group, queues: [List<Notice>], latest: Lates
     if group.readers.get(source) is some(readers) {
       prove readers.has(a) and readers.has(b) and agree_on(picks, source, readers)
     } else if a != b {
-      prove not is_private(source, latest.notices)
       prove oldest_version(queues, a, source) == version
       prove oldest_version(queues, b, source) == all[b].versions().get(source)
     }

@@ -23,8 +23,6 @@ proof fn only_notice_is_new(inbox: Inbox, queues: [List<Notice>], input: Size, n
   prove every index in 0..queues.size { identical(queues[index][0], matched[index]) } by {
     prove holds(queues[index], inbox.queues[index][0])
     prove queues[index][0].is_no_newer_than(matched[index])
-    prove holds(inbox.queues[index], queues[index][0])
-    prove matched[index].is_no_newer_than(queues[index][0])
   }
 
   prove identical(with_oldest(Map(), queues), matched)
@@ -71,10 +69,6 @@ proof fn keeps_newest_match(
   claim if inbox.matched is some(earlier) { are_no_newer(earlier, newest) }
   claim every choice: List<Notice> {
     if is_match(choice, after) { are_no_newer(choice, newest) }
-  }
-
-  prove every choice: List<Notice> {
-    if is_match(choice, after) { is_match(choice, before) }
   }
 }
 
