@@ -107,14 +107,16 @@ const worker_count = 4
 // The worker that the cell is declared on.
 fn home_of(cell: Int) -> Int { cell % worker_count }
 
+fn Model.add_source(edit self, number: Int) {
+  @script.add("source c{@cells.size} = {number} on w{home_of(@cells.size)}\n")
+  @histories.push([number])
+  @cells.push(:source)
+}
+
 fn Model.add_cell(edit self, edit rng: random.Rng) {
   (id, number) = (@cells.size, rng.between(-3, 3))
+  if id == 0 or rng.below(id + 1) < 2 { return @add_source(number) }
   @histories.push([number])
-  if id == 0 or rng.below(id + 1) < 2 {
-    @cells.push(:source)
-    return @script.add("source c{id} = {number} on w{home_of(id)}\n")
-  }
-
   var text = "{number}"
   if rng.below(15) == 0 {
     @cells.push(:constant(number))
@@ -175,31 +177,62 @@ fn Model.add_watches(edit self, edit rng: random.Rng) {
 fn random_model(edit rng: random.Rng, has_watches: Bool, has_moves: Bool) -> Model {
   var model = Model {}
   for _ in 0..rng.between(worker_count, 14) { model.add_cell(edit rng) }
-  if has_watches { model.add_watches(edit rng) }
-  model.usual_delay = random_span(edit rng, 8)
-  model.script.add("delay {model.usual_delay.range()}\n")
+  model.add_events(edit rng, has_watches, has_moves)
+  model
+}
 
-  for _ in 0..rng.below(80) {
-    model.last_time += rng.below(3) * rng.below(8)
-    time = model.last_time
-    (cell, worker) = (rng.below(model.cells.size), rng.below(worker_count))
-    is_down = model.is_worker_down(worker, time)
-    if has_moves and rng.below(3) == 0 {
-      model.add_move(Move { time, cell, worker })
-    } else if model.cells[cell] is :source {
-      number = rng.between(-3, 3)
-      model.histories[cell].push(number)
-      model.edits.push((time, cell))
-      model.script.add("at {time} set c{cell} = {number}\n")
-    } else if is_down or rng.below(3) == 0 {
-      model.add_outage(Outage { time, worker, is_down: not is_down })
-    } else {
-      delay = random_span(edit rng, 30)
-      model.add_link_change(LinkChange { time, from: worker, to: home_of(cell), delay })
-    }
+// Its totals each read nearly all of its sources, so their labels are alike and have two blocks.
+fn wide_model(edit rng: random.Rng) -> Model {
+  var model = Model {}
+  sources = rng.between(66, 72)
+  for _ in 0..sources { model.add_source(1) }
+  for total in 0..rng.between(2, 4) {
+    rows = List.filled_by(sources, row => Size(row)).filter(_ => total == 0 or rng.below(40) > 0)
+    model.add_sum(rows, takes: rng.below(3))
   }
 
+  for _ in 0..rng.between(1, 3) {
+    totals =
+      List.filled_by(rng.between(2, 4), _ => Size(rng.between(sources, model.cells.size - 1)))
+    model.add_sum(totals + [Size(rng.below(sources))], takes: rng.below(3))
+  }
+
+  model.add_events(edit rng, has_watches: rng.below(3) == 0, has_moves: true)
   model
+}
+
+fn Model.add_sum(edit self, cells: [Size], takes: Int) {
+  id = @cells.size
+  @histories.push([])
+  @cells.push(:formula(cells[0], cells[1..].map(operand => Term { symbol: '+', operand })))
+  text = cells.map(cell => "c{cell}").join(" + ")
+  @script.add("cell c{id} = {text} on w{home_of(id)} takes {takes}\n")
+}
+
+fn Model.add_events(edit self, edit rng: random.Rng, has_watches: Bool, has_moves: Bool) {
+  if has_watches { @add_watches(edit rng) }
+  @usual_delay = random_span(edit rng, 8)
+  @script.add("delay {@usual_delay.range()}\n")
+
+  for _ in 0..rng.below(80) {
+    @last_time += rng.below(3) * rng.below(8)
+    time = @last_time
+    (cell, worker) = (rng.below(@cells.size), rng.below(worker_count))
+    is_down = @is_worker_down(worker, time)
+    if has_moves and rng.below(3) == 0 {
+      @add_move(Move { time, cell, worker })
+    } else if @cells[cell] is :source {
+      number = rng.between(-3, 3)
+      @histories[cell].push(number)
+      @edits.push((time, cell))
+      @script.add("at {time} set c{cell} = {number}\n")
+    } else if is_down or rng.below(3) == 0 {
+      @add_outage(Outage { time, worker, is_down: not is_down })
+    } else {
+      delay = random_span(edit rng, 30)
+      @add_link_change(LinkChange { time, from: worker, to: home_of(cell), delay })
+    }
+  }
 }
 
 fn Model.restart_all(edit self, edit rng: random.Rng) {
@@ -605,6 +638,13 @@ test "random notebooks never mix versions, go back or recalculate needlessly, an
 ) {
   var rng = random.new(Int(seed) * 256 + round)
   var model = random_model(edit rng, has_watches: each(false, true), has_moves: each(false, true))
+  model.restart_all(edit rng)
+  expect model.check_run(seed, none).all(line => line.ends_with("up to date"))
+}
+
+test "notebooks with long labels follow the same rules" (seed: u32, round: u8) {
+  var rng = random.new(Int(seed) * 256 + round)
+  var model = wide_model(edit rng)
   model.restart_all(edit rng)
   expect model.check_run(seed, none).all(line => line.ends_with("up to date"))
 }

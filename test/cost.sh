@@ -110,11 +110,13 @@ cumulative() {
   }'
 }
 
-# The chart can't use what `sum` and `gap` send until the edits stop, but can use each edit of z.
+# The chart can't use what `sum` and `gap` send until the edits stop, but can use each edit of z,
+# whether that reaches it by one path or two.
 piled_up() {
-  awk -v cause="$1" 'BEGIN {
+  awk -v cause="$1" -v paths="$2" 'BEGIN {
     print "source x = 0\nsource y = 0\nsource z = 0"
-    print "cell sum = x + y\ncell gap = x - y\ncell chart = sum * gap + z"
+    print "cell sum = x + y\ncell gap = x - y\ncell twice = z * 2"
+    print "cell chart = sum * gap + z" (paths == "two_paths" ? " + twice" : "")
     if (cause == "crossing") print "delay x -> sum 5\ndelay y -> gap 5"
     if (cause == "slow_link") print "at 10 delay gap -> chart 20000"
     if (cause == "worker_down") print "at 10 crash gap\nat 30000 restart gap"
@@ -198,8 +200,10 @@ for share in plain scaled weighted; do
 done
 
 for cause in crossing slow_link worker_down; do
-  piled_up $cause > scenario
-  expect_proportionate "piled up, $cause"
+  for paths in one_path two_paths; do
+    piled_up $cause $paths > scenario
+    expect_proportionate "piled up, $cause, $paths"
+  done
 done
 
 for shape in chain slow_watchers many_sources; do
