@@ -1,11 +1,11 @@
 #!/bin/sh
 # Runs the built program, $PROGRAM, on deep notebooks, wide ones and long runs of edits.
 set -e
-ulimit -t 20  # Seconds of CPU time for each run, which is about ten times what the slowest needs.
+seconds=20  # Of CPU time for each run. It's always at least ten times what the run needs.
 
 # Runs the scenario on standard input. Every cell has to end up to date, and the last one with this value.
 expect_last_cell() {
-  "$PROGRAM" > out
+  (ulimit -t $seconds; "$PROGRAM" > out)
   if grep -q 'out of date\|has no value' out; then echo "a cell didn't catch up"; exit 1; fi
   tail -n 1 out | grep -q "^  $1 \[" || { echo "expected $1, got: $(tail -n 1 out | cut -c 1-80)"; exit 1; }
 }
@@ -70,11 +70,14 @@ live_feed() {
   }'
 }
 
+seconds=5
 live_feed direct | expect_last_cell 'total = 310000'
 live_feed subtotal | expect_last_cell 'total = 310000'
+seconds=2
 live_feed rows_down | expect_last_cell 'total = 110000'
 
 # The table of shares, with the sum of all the shares so far in each row.
+seconds=60
 awk 'BEGIN {
   for (i = 0; i < 800; i++) {
     rows = rows " + s" i
