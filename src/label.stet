@@ -51,8 +51,8 @@ pub fn Label.get(self, source: CellId) -> Version? {
   @version_at(try @position_of(source))
 }
 
-// The label has to name that source already.
 pub fn Label.set(edit self, source: CellId, version: Version) {
+  proved require @versions().has(source)
   claim every other: CellId {
     @versions().get(other)
       == if other == source { version } else { (old self).versions().get(other) }
