@@ -2,7 +2,8 @@
 
 ## Open questions about the spec
 
-None.
+- **Is it acceptable that a column of `share0 + … + shareN` takes cubic time when every row is edited
+  at once?** The ticket asks only for edits that are far apart. README.md has the numbers.
 
 ## Rules that must always hold
 

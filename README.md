@@ -140,7 +140,8 @@ machine" is defined in src/single_machine.stet.
   those watchers, and its last release. That a confirmation is counted when it arrives is only
   tested.
 - While a source is up and holding back, its patience is running, and a further edit doesn't start
-  that again. How long it lasts is only tested.
+  that again. The tick that's worked out for its end is never more than the patience away. That it
+  ends at that tick, and which holds end at a multiple, are only tested.
 - A cell shows and sends only its own values. It tells its dependents of each new version, even if
   the value is the same, except that a paced dependent gets only the source's last release. A cell
   never mistakes one input's notice for another's.
@@ -168,7 +169,7 @@ with no cycle can be put in an order with inputs first.
 ## What's only tested
 
 - That runs end, and don't panic.
-- Reading scenarios and formulas, including the operators' precedence.
+- Reading scenarios and formulas, including line ends and the operators' precedence.
 - The printed text, that each value gets its line and the right remark, that the lines are in order,
   and when a wait gets one.
 - Timing: delays, including after a move, how long a calculation takes, where `--until` stops, and
@@ -177,6 +178,8 @@ with no cycle can be put in an order with inputs first.
 - That a source that's up holds no edit back for longer than the patience, or gives up any sooner.
 - That a watched cell keeps up: that its confirmations get through and are counted, even after a
   crash, so that the source needn't wait for its patience to run out.
+- That with nothing down, and patience longer than a round trip, a watched cell doesn't stay frozen
+  while its sources are edited. That's tried on random sets of feeds that start at odd times.
 - Which cells are a source's watchers and paced dependents, the order of messages and of watchers,
   and the names after `without`.
 - That a worker that stays down leaves out of date only the cells that depend on it.
@@ -185,21 +188,36 @@ with no cycle can be put in an order with inputs first.
 Small notebooks are run through every order of edits, deliveries and crashes. Random ones, with up
 to six operands in a formula and with or without watched cells and moves, are run to the end,
 stopped at a random tick, or left with workers down. Each value, each release, each message's delay,
-each `waits for` line and each cell's closing line is then checked against a separate model.
+each `waits for` line and each cell's closing line is then checked against a separate model. So are
+some with totals of about 70 sources.
 
 ## Speed
 
-A run's time is usually in proportion to what it reads and prints, which test/cost.sh checks. A
-chain of 100,000 cells, ten edits that each change all 10,000 inputs of one cell, and a table of 800
-rows' shares of their total each take about a second or less.
+A run's time is usually in proportion to what it reads and prints, and to the messages that it
+sends, which test/cost.sh checks. A message costs next to nothing for the inputs and the sources
+that it doesn't concern. Each of these takes about a second or less:
 
-Three shapes take quadratic time, which the owner has accepted:
+- A chain of 100,000 cells.
+- Ten edits that each change all 10,000 inputs of one cell.
+- A slow total of 10,000 rows, under 100,000 edits of a feed that reaches it by two paths.
+- A table of 800 rows' shares of their total. With a column of `share0 + … + shareN` too, ten edits
+  send 3.5 million messages, and take about 6 seconds.
+
+Two shapes can take quadratic time, which the owner has accepted:
 
 | Shape | Size | Seconds |
 |-|-|-|
-| One cell reads each of many sources through two inputs, and all are edited | 5,000 sources | 5 |
-| Two inputs keep disagreeing, while two others follow the edits of another source | 10,000 ticks | 7 |
-| One path lags far behind another, over a run that's twice as long | 100,000 edits behind | 11 |
+| One cell reads each of many sources through two inputs, and all are edited | 5,000 sources | 0.2 |
+| One path lags far behind another, over a run that's twice as long | 100,000 edits behind | 7 |
 
-A source's wait is printed in full whenever it changes. So thousands of watchers that each confirm
-in a different tick make the output itself quadratic.
+The second includes a burst of held edits under a ranged delay. A third shape takes cubic time: that
+column of `share0 + … + shareN`, when every row is edited at once. Ten such rounds on 300 rows take
+35 seconds. Writing each sum as the one before plus a share avoids that.
+
+In two cases the output itself is quadratic:
+
+- **Reloading a table that hasn't changed prints as the square of its rows.** A total passes on each
+  row's new version in an `unchanged` line, with its whole label. For 10,000 rows that's 790 MB,
+  though the run needs only tens of megabytes of memory.
+- A source's wait is printed in full whenever it changes. So it adds up if thousands of watchers
+  each confirm in a different tick.
