@@ -88,6 +88,12 @@ pub fn Cell.receive(edit self, input: Size, notice: Notice) {
   claim identical(@shown, old @shown) and identical(@calculating, old @calculating)
 
   if @inbox.add(input, notice) { @has_new_match = true }
+
+  // These steps make the proof many times quicker.
+  proof if (old @inbox).matched is some(before) and @inbox.matched is some(after) {
+    if @shown is some(shown) { stay_no_newer(shown.inputs, before, after) }
+    if @calculating is some(inputs) { stay_no_newer(inputs, before, after) }
+  }
 }
 
 // The cell is calculating, or else nothing that it holds makes a newer match than what it shows.
@@ -234,6 +240,11 @@ pub proof fn shows_what_one_machine_would(cell: Cell, state: Versions, true_inpu
 
 pub spec fn describes(notice: Notice, state: Versions) -> Bool {
   every source, version in notice.versions() { state.get(source) == version }
+}
+
+proof fn stay_no_newer(a: [Notice], b: [Notice], c: [Notice]) {
+  require are_no_newer(a, b), are_no_newer(b, c)
+  claim are_no_newer(a, c)
 }
 
 proof fn label_follows_inputs(earlier: Outcome, later: Outcome) {
