@@ -1,10 +1,5 @@
 # Notes
 
-## Open questions about the spec
-
-- **Is it acceptable that a column of `share0 + … + shareN` takes cubic time when every row is edited
-  at once?** The ticket asks only for edits that are far apart. README.md has the numbers.
-
 ## Rules that must always hold
 
 1. I never see a value that mixes two versions of one source. Each value is what a single machine
@@ -25,53 +20,57 @@
 
 ## Other rules that a user would notice
 
-- Only watched cells have to keep up while edits go on. Any other cell may keep its last value until
-  they stop, if its inputs keep seeing different mixes of edits.
-- A cell saves each value, with the inputs that it came from, before it shows or sends it, and a
-  source saves its last release too. A crash loses everything else, including confirmations and
-  that the source gave up.
-- Messages can be late and out of order. One is lost only if, when it arrives, the cell that it's
-  for is on a worker that's down.
+### Scenarios
+
+- Names are ASCII letters, digits and `_`, and can't begin with a digit. A time, a delay or a
+  duration is at most 2^56 ticks.
+- It's a mistake to name an unknown cell or worker, to watch a source, to watch a cell twice, to
+  give `patience` twice, to crash a worker that's down, or to restart one that's up.
+- If two `delay` lines with no `at` set the same thing, the later line wins.
+- `patience` with no `watch` does nothing, and a move to the cell's own worker only prints its line.
+- A worker with no cells left can still crash, restart and be given cells.
+
+### Values and waits
+
 - Every edit makes a new version, even if it sets the same number.
-- An edit to a source whose worker is down is held, and made in order when the source restarts.
-  Until then the source and its dependents are listed as out of date.
-- A worker's cells restart in the order that they're declared, however they got there. Then their
-  held edits are made, in the order that the scenario made them, wherever they were first held.
-- A source's held edits go with it when it moves. A move between two workers that are up keeps a
-  cell's unused notices and a source's confirmations.
-- A cell that a move restarts does so right after the `moves to` line. One that a move crashes gets
-  no further line. Between two workers that are down, it stays down.
-- A message's delay is that of the link between the two cells' workers when it's sent.
-- A move to the cell's own worker prints its line and changes nothing. A worker with no cells left
-  can still crash, restart and be given cells.
-- Moving an unknown cell, or to a worker that no cell is declared on, is a mistake in the scenario.
 - A cell has no value until it has heard from all its inputs.
-- A cell finishes the calculation that it has begun, and then skips to the newest inputs. Cells on
-  one worker calculate side by side, and passing on an unchanged value takes no time.
-- A restarted cell shows its saved value again, marked `restored`. Messages that it sent before the
-  crash still arrive.
+- If both sides of an operator are errors, the result is the left one.
 - A wait is printed at the end of a tick, if it's new or has changed. `waits for slow [price@1]`
   means that `slow` has to reflect that version or a later one. A cell that hasn't heard of an edit
   isn't waiting, and only the closing summary says that it's out of date.
+
+### Timing
+
 - All cells start at tick 0, before any `at 0` line. Within a tick, the scenario's lines come first,
   in their order, and then messages, calculations and ends of patience in the order that they were
-  set off. Patience starts after the messages of the edit or restart that starts it.
+  set off. One message can overtake another.
+- A cell finishes the calculation that it has begun, and then skips to the newest inputs. Cells on
+  one worker calculate side by side, and passing on an unchanged value takes no time.
+
+### Crashes and moves
+
+- A cell saves each value, with the inputs that it came from, before it shows or sends it, so a
+  crash loses neither. Messages that it has already sent still arrive.
+- A worker's cells restart in the order that they're declared, however they got there. Each shows
+  its saved value again, marked `restored`.
+- An edit to a source that's down is held, and follows the source if it moves. Until it's made, the
+  source and its dependents are listed as out of date. Once all the restarting cells are back, their
+  held edits are made in the scenario's order, wherever they were first held.
+- A move between two workers that are up keeps a cell's unused notices and a source's confirmations.
+- A cell that a move restarts does so right after the `moves to` line. One that a move crashes gets
+  no further line.
+
+### Watching
+
 - A watched cell sends its notices, and then `seen` to each source whose version is new on its
   label, in the label's order. When it's restored, it confirms every source before it asks for
   resends. If it has a value, it answers `please confirm`, to that source alone.
 - A confirmation counts only if it's of the last release. Version 0 is a release, and needs
   confirming like any other.
-- Patience starts when holding back starts, and afresh at a restart. Further edits don't extend it.
-  Once a release or a crash has canceled it, it doesn't lengthen the run. With `patience 0`, an edit
-  is held back until later in the same tick.
+- Patience starts when holding back starts, and afresh at a restart, in each case after that event's
+  messages. Further edits don't extend it. Once a release or a crash has canceled it, it doesn't
+  lengthen the run. With `patience 0`, an edit is held back until later in the same tick.
 - A restarted source shows its newest version, sends each dependent what it may have, and then sends
-  each watcher `please confirm`. Edits that were held while it was down come after that.
+  each watcher `please confirm`.
 - A source that's holding back waits for its unconfirmed watchers, in the order that they're
   declared. If it's down at the end, its closing line waits for all its watchers.
-- Watching a source or an unknown name, watching a cell twice, or giving `patience` twice is a
-  mistake in the scenario. `patience` with no `watch` does nothing.
-- Crashing a worker that's down, or restarting one that's up, is a mistake in the scenario.
-- If two `delay` lines with no `at` set the same thing, the later line wins.
-- If both sides of an operator are errors, the result is the left one.
-- Names are ASCII letters, digits and `_`, and can't begin with a digit. A time, a delay or a
-  duration is at most 2^56 ticks.

@@ -210,9 +210,9 @@ Two shapes can take quadratic time, which the owner has accepted:
 | One cell reads each of many sources through two inputs, and all are edited | 5,000 sources | 0.2 |
 | One path lags far behind another, over a run that's twice as long | 100,000 edits behind | 7 |
 
-The second includes a burst of held edits under a ranged delay. A third shape takes cubic time: that
-column of `share0 + … + shareN`, when every row is edited at once. Ten such rounds on 300 rows take
-35 seconds. Writing each sum as the one before plus a share avoids that.
+The second includes a burst of held edits under a ranged delay. The owner has also accepted that
+the column of `share0 + … + shareN` takes cubic time when every row is edited at once. Ten such
+rounds on 300 rows take 35 seconds. Writing each sum as the one before plus a share avoids that.
 
 In two cases the output itself is quadratic:
 
