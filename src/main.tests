@@ -1,4 +1,5 @@
-// These tests run the real main on a simulated machine.
+// Runs the real main on a simulated machine, to test its options and exit codes. The tests of the
+// notebook's rules use the helpers here. They're in end_to_end/, with a file for each subject.
 import server/scenarios { CommandResult, run_command, start_command }
 
 const diamond: [u8] = embed "../examples/diamond.txt"
@@ -7,12 +8,33 @@ const crash: Str = embed "../examples/crash.txt"
 const crash_output: Str = embed "../examples/crash.out"
 const watch: Str = embed "../examples/watch.txt"
 const watch_output: Str = embed "../examples/watch.out"
+const transcripts = embed "end_to_end/transcripts/"
 
-fn with_tool(scene: fn()) {
+// The machine has examples/diamond.txt, in a file named `diamond`.
+pub fn with_tool(scene: fn()) {
   scenarios.run(main, autostart: false, () => {
     scenarios.write_file("diamond", diamond)
     scene()
   })
+}
+
+// Runs end_to_end/transcripts/NAME.txt, which has to succeed and print just what's in NAME.out.
+pub fn expect_transcript(name: Str, options: Str = "") {
+  (input, stdout) = (transcript_file("{name}.txt"), transcript_file("{name}.out"))
+  with_tool(() => {
+    expect run_command(options, input: input) == CommandResult { stdout }
+  })
+}
+
+fn transcript_file(name: Str) -> Text {
+  (_, bytes) = transcripts.first_where(file => file.0 == name) else panic("there's no {name}")
+  bytes.utf8() else panic("{name} isn't UTF-8")
+}
+
+// The lines of a run with `--messages` that contain any of the words.
+pub fn lines_with(words: [Str], input: Str) -> Text {
+  lines = run_command("--messages", input: input).stdout.lines().map(line => copy line.trim())
+  lines.filter(line => words.any(word => line.contains(word))).join("\n")
 }
 
 test "the examples print what is saved beside them" with scenarios {
@@ -103,12 +125,6 @@ test "a cell whose input never had a value says so at the end" with scenarios {
 
       """)
   })
-}
-
-// The lines of a run with `--messages` that contain any of the words.
-fn lines_with(words: [Str], input: Str) -> Text {
-  lines = run_command("--messages", input: input).stdout.lines().map(line => copy line.trim())
-  lines.filter(line => words.any(word => line.contains(word))).join("\n")
 }
 
 test "a watched cell confirms what's new after its notices, and everything when restored"
@@ -481,220 +497,6 @@ test "a source that's down while holding back waits for all its watchers at the 
   })
 }
 
-test "a moved cell's messages take its new worker's delays" with scenarios {
-  input = """
-    source x = 1 on laptop
-    cell a = x + 1 on far
-    cell chart = a * 10 on laptop
-    delay laptop -> far 20
-    delay far -> laptop 20
-    at 50 set x = 2
-    at 100 move a to laptop
-    at 110 set x = 3
-    """
-
-  output = """
-        0  x = 1 [x@0] initial
-        0  a waits for x [any value]
-        0  chart waits for a [any value]
-       20  a = 2 [x@0] calculated
-       40  chart = 20 [x@0] calculated
-       50  x = 2 [x@1] edited
-       70  a = 3 [x@1] calculated
-       90  chart = 30 [x@1] calculated
-      100  a moves to laptop
-      110  x = 3 [x@2] edited
-      110  a = 4 [x@2] calculated
-      110  chart = 40 [x@2] calculated
-
-    Nothing more happens after tick 110:
-      x = 3 [x@2] up to date
-      a = 4 [x@2] up to date
-      chart = 40 [x@2] up to date
-
-    """
-
-  with_tool(() => {
-    expect run_command("", input: input) == CommandResult { stdout: output }
-  })
-}
-
-test "a move disturbs neither a message on its way nor a calculation" with scenarios {
-  input = """
-    source x = 1 on east
-    cell y = x * 2 on west takes 5
-    cell z = y + 1 on east
-    delay 10
-    at 30 set x = 2
-    at 35 move y to east
-    at 42 move y to west
-    at 43 move y to west
-    at 44 move y to east
-    """
-
-  output = """
-        0  x = 1 [x@0] initial
-        0  x -> y: 1 [x@0], due at 10
-        0  y waits for x [any value]
-        0  z waits for y [any value]
-       10  y calculates until 15
-       15  y = 2 [x@0] calculated
-       15  y -> z: 2 [x@0], due at 25
-       25  z = 3 [x@0] calculated
-       30  x = 2 [x@1] edited
-       30  x -> y: 2 [x@1], due at 40
-       35  y moves to east
-       40  y calculates until 45
-       42  y moves to west
-       43  y moves to west
-       44  y moves to east
-       45  y = 4 [x@1] calculated
-       45  y -> z: 4 [x@1], due at 45
-       45  z = 5 [x@1] calculated
-
-    Nothing more happens after tick 45:
-      x = 2 [x@1] up to date
-      y = 4 [x@1] up to date
-      z = 5 [x@1] up to date
-
-    """
-
-  with_tool(() => {
-    expect run_command("--messages", input: input) == CommandResult { stdout: output }
-  })
-}
-
-test "a moved cell crashes and restarts with its new worker, in the declared order" with scenarios {
-  input = """
-    source x = 1 on laptop
-    cell a = x + 1 on east
-    cell b = x * 2 on west
-    at 10 move a to west
-    at 20 crash east
-    at 21 set x = 2
-    at 30 crash west
-    at 35 set x = 3
-    at 40 restart west
-    at 50 crash west
-    """
-
-  output = """
-        0  x = 1 [x@0] initial
-        0  a waits for x [any value]
-        0  b waits for x [any value]
-        1  a = 2 [x@0] calculated
-        1  b = 2 [x@0] calculated
-       10  a moves to west
-       20  worker east crashes
-       21  x = 2 [x@1] edited
-       22  a = 3 [x@1] calculated
-       22  b = 4 [x@1] calculated
-       30  worker west crashes
-       35  x = 3 [x@2] edited
-       36  x -> a: 3 [x@2], lost
-       36  x -> b: 3 [x@2], lost
-       40  worker west restarts
-       40  a = 3 [x@1] restored
-       40  b = 4 [x@1] restored
-       42  a = 4 [x@2] calculated
-       42  b = 6 [x@2] calculated
-       50  worker west crashes
-
-    Nothing more happens after tick 50:
-      x = 3 [x@2] up to date
-      a = 4 [x@2] up to date; worker west is down
-      b = 6 [x@2] up to date; worker west is down
-
-    """
-
-  with_tool(() => {
-    expect run_command("", input: input) == CommandResult { stdout: output }
-  })
-}
-
-test "a move doesn't disturb a source's patience" with scenarios {
-  input = """
-    source x = 0 on laptop
-    cell chart = x * 2 on east takes 50
-    cell note = 7 on west
-    watch chart
-    patience 20
-    at 60 set x = 1
-    at 62 set x = 2
-    at 70 move x to west
-    at 75 crash laptop
-    at 76 set x = 3
-    """
-
-  output = """
-        0  x = 0 [x@0] initial
-        0  note = 7 [] calculated
-        0  chart waits for x [any value]
-        1  chart calculates until 51
-       51  chart = 0 [x@0] calculated
-       60  x = 1 [x@1] edited
-       61  chart calculates until 111
-       62  x = 2 [x@2] edited
-       62  x waits for chart [x@1]
-       70  x moves to west
-       75  worker laptop crashes
-       76  x = 3 [x@3] edited
-       82  x releases [x@3] without chart
-      111  chart = 2 [x@1] calculated
-      111  chart calculates until 161
-      161  chart = 6 [x@3] calculated
-
-    Nothing more happens after tick 162:
-      x = 3 [x@3] up to date
-      chart = 6 [x@3] up to date
-      note = 7 [] up to date
-
-    """
-
-  with_tool(() => {
-    expect run_command("", input: input) == CommandResult { stdout: output }
-  })
-}
-
-test "a move takes its turn within a tick, and `move` and `to` can be names" with scenarios {
-  input = """
-    source move = 1
-    cell to = move + 1
-    delay 3
-    at 10 set move = 2
-    at 10 move to to move
-    at 10 set move = 3
-    at 20 move move to to
-    at 20 set move = 4
-    """
-
-  output = """
-        0  move = 1 [move@0] initial
-        0  move -> to: 1 [move@0], due at 3
-        0  to waits for move [any value]
-        3  to = 2 [move@0] calculated
-       10  move = 2 [move@1] edited
-       10  move -> to: 2 [move@1], due at 13
-       10  to moves to move
-       10  move = 3 [move@2] edited
-       10  move -> to: 3 [move@2], due at 10
-       10  to = 4 [move@2] calculated
-       20  move moves to to
-       20  move = 4 [move@3] edited
-       20  move -> to: 4 [move@3], due at 23
-       23  to = 5 [move@3] calculated
-
-    Nothing more happens after tick 23:
-      move = 4 [move@3] up to date
-      to = 5 [move@3] up to date
-
-    """
-
-  with_tool(() => {
-    expect run_command("--messages", input: input) == CommandResult { stdout: output }
-  })
-}
-
 test "a move of an unknown cell, or to an unknown worker, is a mistake" with scenarios {
   cells = "source x = 1 on east\ncell y = x on west\n"
   with_tool(() => {
@@ -707,76 +509,6 @@ test "a move of an unknown cell, or to an unknown worker, is a mistake" with sce
       exit_code: 1,
       stderr: "notebook: line 3, column 16: no worker is named north\n",
     }
-  })
-}
-
-test "a source that leaves a worker that's down restarts at once, with just its own held edits"
-    with scenarios {
-  input = """
-    source x = 1 on east
-    source y = 1 on east
-    cell sum = x + y on west
-    at 10 crash east
-    at 11 set x = 2
-    at 12 set y = 5
-    at 13 set x = 3
-    at 20 move x to west
-    at 30 restart east
-    at 40 crash east
-    """
-
-  with_tool(() => {
-    expect run_command("", input: input).stdout.ends_with("""
-         13  the edit of x to 3 is held for its worker
-         20  x moves to west
-         20  x = 1 [x@0] restored
-         20  x = 2 [x@1] edited
-         20  x = 3 [x@2] edited
-         20  sum = 3 [x@1 y@0] calculated
-         20  sum = 4 [x@2 y@0] calculated
-         30  worker east restarts
-         30  y = 1 [y@0] restored
-         30  y = 5 [y@1] edited
-         31  sum = 8 [x@2 y@1] calculated
-         40  worker east crashes
-
-      Nothing more happens after tick 40:
-        x = 3 [x@2] up to date
-        y = 5 [y@1] up to date; worker east is down
-        sum = 8 [x@2 y@1] up to date
-
-      """)
-  })
-}
-
-test "held edits follow a source between workers that are down, and keep their order"
-    with scenarios {
-  input = """
-    source x = 0 on east
-    source y = 0 on west
-    at 1 crash east
-    at 1 crash west
-    at 2 set x = 1
-    at 3 set y = 2
-    at 4 set x = 3
-    at 5 move x to west
-    at 6 set y = 4
-    at 7 restart east
-    at 8 restart west
-    """
-
-  with_tool(() => {
-    expect lines_with(["moves", "restarts", "restored", "edited"], input) == """
-      5  x moves to west
-      7  worker east restarts
-      8  worker west restarts
-      8  x = 0 [x@0] restored
-      8  y = 0 [y@0] restored
-      8  x = 1 [x@1] edited
-      8  y = 2 [y@1] edited
-      8  x = 3 [x@2] edited
-      8  y = 4 [y@2] edited
-      """
   })
 }
 
