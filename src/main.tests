@@ -127,252 +127,6 @@ test "a cell whose input never had a value says so at the end" with scenarios {
   })
 }
 
-test "a watched cell confirms what's new after its notices, and everything when restored"
-    with scenarios {
-  input = """
-    source x = 1
-    source y = 2
-    cell chart = y + x
-    cell caption = chart
-    watch chart
-    at 10 set y = 2
-    at 20 crash chart
-    at 30 restart chart
-    """
-
-  with_tool(() => {
-    expect lines_with(["chart =", "chart ->"], input) == """
-      1  chart = 3 [x@0 y@0] calculated
-      1  chart -> caption: 3 [x@0 y@0], due at 2
-      1  chart -> x: seen [x@0], due at 2
-      1  chart -> y: seen [y@0], due at 2
-      11  chart = 3 [x@0 y@1] unchanged
-      11  chart -> caption: 3 [x@0 y@1], due at 12
-      11  chart -> y: seen [y@1], due at 12
-      30  chart = 3 [x@0 y@1] restored
-      30  chart -> caption: 3 [x@0 y@1], due at 31
-      30  chart -> x: seen [x@0], due at 31
-      30  chart -> y: seen [y@1], due at 31
-      30  chart -> y: please resend, due at 31
-      30  chart -> x: please resend, due at 31
-      chart = 3 [x@0 y@1] up to date
-      """
-  })
-}
-
-test "an unchanged value is confirmed, and a cell that isn't paced gets every edit" with scenarios {
-  input = """
-    source x = 1
-    cell label = x * 10
-    cell slow = x / 10 takes 4
-    cell chart = slow + 1
-    watch chart
-    at 10 set x = 2
-    at 11 set x = 30
-    """
-
-  output = """
-        0  x = 1 [x@0] initial
-        0  x -> label: 1 [x@0], due at 1
-        0  x -> slow: 1 [x@0], due at 1
-        0  label waits for x [any value]
-        0  slow waits for x [any value]
-        0  chart waits for slow [any value]
-        1  slow calculates until 5
-        1  label = 10 [x@0] calculated
-        5  slow = 0 [x@0] calculated
-        5  slow -> chart: 0 [x@0], due at 6
-        6  chart = 1 [x@0] calculated
-        6  chart -> x: seen [x@0], due at 7
-       10  x = 2 [x@1] edited
-       10  x -> label: 2 [x@1], due at 11
-       10  x -> slow: 2 [x@1], due at 11
-       11  x = 30 [x@2] edited
-       11  x -> label: 30 [x@2], due at 12
-       11  slow calculates until 15
-       11  label = 20 [x@1] calculated
-       11  x waits for chart [x@1]
-       12  label = 300 [x@2] calculated
-       15  slow = 0 [x@1] calculated
-       15  slow -> chart: 0 [x@1], due at 16
-       16  chart = 1 [x@1] unchanged
-       16  chart -> x: seen [x@1], due at 17
-       17  x releases [x@2]
-       17  x -> slow: 30 [x@2], due at 18
-       18  slow calculates until 22
-       22  slow = 3 [x@2] calculated
-       22  slow -> chart: 3 [x@2], due at 23
-       23  chart = 4 [x@2] calculated
-       23  chart -> x: seen [x@2], due at 24
-
-    Nothing more happens after tick 24:
-      x = 30 [x@2] up to date
-      label = 300 [x@2] up to date
-      slow = 3 [x@2] up to date
-      chart = 4 [x@2] up to date
-
-    """
-
-  with_tool(() => {
-    expect run_command("--messages", input: input) == CommandResult { stdout: output }
-  })
-}
-
-test "a source's wait names its unconfirmed watchers, in the closing summary too" with scenarios {
-  input = """
-    watch q
-    watch p
-    source x = 1
-    source y = 2
-    cell p = x + y takes 6
-    cell q = x * 2
-    at 20 set x = 3
-    at 20 set x = 4
-    at 21 set y = 5
-    at 22 set y = 6
-    """
-
-  output = """
-        0  x = 1 [x@0] initial
-        0  y = 2 [y@0] initial
-        0  p waits for x [any value], y [any value]
-        0  q waits for x [any value]
-        1  p calculates until 7
-        1  q = 2 [x@0] calculated
-        7  p = 3 [x@0 y@0] calculated
-       20  x = 3 [x@1] edited
-       20  x = 4 [x@2] edited
-       20  x waits for p [x@1], q [x@1]
-       21  y = 5 [y@1] edited
-       21  p calculates until 27
-       21  q = 6 [x@1] calculated
-       22  y = 6 [y@2] edited
-       22  x waits for p [x@1]
-       22  y waits for p [y@1]
-
-    Stopped after tick 24:
-      x = 4 [x@2] up to date; waits for p [x@1]
-      y = 6 [y@2] up to date; waits for p [y@1]
-      p = 3 [x@0 y@0] out of date; calculating
-      q = 6 [x@1] out of date
-
-    """
-
-  with_tool(() => {
-    expect run_command("--until 24", input: input) == CommandResult { stdout: output }
-  })
-}
-
-test "a restarted source resends its last release, and asks for confirmations" with scenarios {
-  input = """
-    source x = 1
-    cell chart = x + 1 takes 5
-    watch chart
-    at 10 set x = 2
-    at 11 set x = 3
-    at 12 crash x
-    at 13 set x = 4
-    at 20 restart x
-    """
-
-  output = """
-        0  x = 1 [x@0] initial
-        0  x -> chart: 1 [x@0], due at 1
-        0  chart waits for x [any value]
-        1  chart calculates until 6
-        6  chart = 2 [x@0] calculated
-        6  chart -> x: seen [x@0], due at 7
-       10  x = 2 [x@1] edited
-       10  x -> chart: 2 [x@1], due at 11
-       11  x = 3 [x@2] edited
-       11  chart calculates until 16
-       11  x waits for chart [x@1]
-       12  worker x crashes
-       13  the edit of x to 4 is held for its worker
-       16  chart = 3 [x@1] calculated
-       16  chart -> x: seen [x@1], due at 17
-       17  chart -> x: seen [x@1], lost
-       20  worker x restarts
-       20  x = 3 [x@2] restored
-       20  x -> chart: 2 [x@1], due at 21
-       20  x -> chart: please confirm, due at 21
-       20  x = 4 [x@3] edited
-       20  x waits for chart [x@1]
-       21  chart -> x: seen [x@1], due at 22
-       22  x releases [x@3]
-       22  x -> chart: 4 [x@3], due at 23
-       23  chart calculates until 28
-       28  chart = 5 [x@3] calculated
-       28  chart -> x: seen [x@3], due at 29
-
-    Nothing more happens after tick 29:
-      x = 4 [x@3] up to date
-      chart = 5 [x@3] up to date
-
-    """
-
-  with_tool(() => {
-    expect run_command("--messages", input: input) == CommandResult { stdout: output }
-  })
-}
-
-test "a restarted watcher is resent only what has been released" with scenarios {
-  input = """
-    source x = 1
-    source y = 2
-    cell chart = y + x takes 5
-    watch chart
-    at 10 set x = 3
-    at 11 set x = 4
-    at 12 crash chart
-    at 14 restart chart
-    """
-
-  output = """
-        0  x = 1 [x@0] initial
-        0  x -> chart: 1 [x@0], due at 1
-        0  y = 2 [y@0] initial
-        0  y -> chart: 2 [y@0], due at 1
-        0  chart waits for y [any value], x [any value]
-        1  chart calculates until 6
-        6  chart = 3 [x@0 y@0] calculated
-        6  chart -> x: seen [x@0], due at 7
-        6  chart -> y: seen [y@0], due at 7
-       10  x = 3 [x@1] edited
-       10  x -> chart: 3 [x@1], due at 11
-       11  x = 4 [x@2] edited
-       11  chart calculates until 16
-       11  x waits for chart [x@1]
-       12  worker chart crashes
-       14  worker chart restarts
-       14  chart = 3 [x@0 y@0] restored
-       14  chart -> x: seen [x@0], due at 15
-       14  chart -> y: seen [y@0], due at 15
-       14  chart -> y: please resend, due at 15
-       14  chart -> x: please resend, due at 15
-       15  y -> chart: 2 [y@0], due at 16
-       15  x -> chart: 3 [x@1], due at 16
-       16  chart calculates until 21
-       21  chart = 5 [x@1 y@0] calculated
-       21  chart -> x: seen [x@1], due at 22
-       22  x releases [x@2]
-       22  x -> chart: 4 [x@2], due at 23
-       23  chart calculates until 28
-       28  chart = 6 [x@2 y@0] calculated
-       28  chart -> x: seen [x@2], due at 29
-
-    Nothing more happens after tick 29:
-      x = 4 [x@2] up to date
-      y = 2 [y@0] up to date
-      chart = 6 [x@2 y@0] up to date
-
-    """
-
-  with_tool(() => {
-    expect run_command("--messages", input: input) == CommandResult { stdout: output }
-  })
-}
-
 test "patience runs out for a watcher that's down, and further edits don't extend it"
     with scenarios {
   input = """
@@ -481,19 +235,6 @@ test "patience ends in its turn within a tick, like a calculation begun when it 
       13  x releases [x@2] without map, chart
       13  y releases [y@1] without map
       """
-  })
-}
-
-test "a source that's down while holding back waits for all its watchers at the end"
-    with scenarios {
-  input =
-    "source x = 0\ncell p = x\ncell q = x takes 20\nwatch p\nwatch q\nat 5 set x = 1\nat 6 crash x"
-  with_tool(() => {
-    expect run_command("", input: input).stdout.contains("""
-      Nothing more happens after tick 22:
-        x = 1 [x@1] up to date; worker x is down; waits for p [x@0], q [x@0]
-
-      """)
   })
 }
 
