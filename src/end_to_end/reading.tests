@@ -1,0 +1,40 @@
+// Reading a scenario: its line ends, and the mistakes that it can have.
+import server/scenarios { CommandResult, run_command }
+import ../main { with_tool }
+
+test "a CR alone ends a line and its comment, and counts in line numbers" with scenarios {
+  input = "# saved with CR line ends\rsource x = 1 # the input\rcell y = x + 1\rat 5 set x = 4\r"
+  output = """
+        0  x = 1 [x@0] initial
+        0  y waits for x [any value]
+        1  y = 2 [x@0] calculated
+        5  x = 4 [x@1] edited
+        6  y = 5 [x@1] calculated
+
+    Nothing more happens after tick 6:
+      x = 4 [x@1] up to date
+      y = 5 [x@1] up to date
+
+    """
+
+  with_tool(() => {
+    expect run_command("", input: input) == CommandResult { stdout: output }
+    expect run_command("", input: "source x = 1\r\n# a note\rcell y = z\n")
+      == CommandResult { exit_code: 1, stderr: "notebook: line 3: no cell is named z\n" }
+  })
+}
+
+test "a move of an unknown cell, or to an unknown worker, is a mistake" with scenarios {
+  cells = "source x = 1 on east\ncell y = x on west\n"
+  with_tool(() => {
+    expect run_command("", input: "{cells}at 5 move chart to east\n") == CommandResult {
+      exit_code: 1,
+      stderr: "notebook: line 3, column 11: no cell is named chart\n",
+    }
+
+    expect run_command("", input: "{cells}at 5 move y to north\n") == CommandResult {
+      exit_code: 1,
+      stderr: "notebook: line 3, column 16: no worker is named north\n",
+    }
+  })
+}

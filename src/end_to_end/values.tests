@@ -1,0 +1,16 @@
+// What cells calculate, and what they pass on.
+import server/scenarios
+import ../main { expect_transcript }
+
+test "messages are printed on request, and an error flows downstream" with scenarios {
+  expect_transcript("values/error_with_messages", "--messages")
+}
+
+test "a slow total skips ahead with its live feed, and passes on each unchanged row"
+    with scenarios {
+  expect_transcript("values/slow_total")
+}
+
+test "a column of cumulative shares follows an edit" with scenarios {
+  expect_transcript("values/cumulative_shares")
+}
