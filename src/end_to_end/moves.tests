@@ -91,3 +91,13 @@ test "held edits follow a source between workers that are down, and keep their o
 test "a move doesn't disturb a source's patience" with scenarios {
   expect_transcript("moves/keeps_patience")
 }
+
+test "a move to a worker that's down loses a calculation, even if the cell comes straight back"
+    with scenarios {
+  expect_transcript("moves/through_down_worker")
+}
+
+test "a source that a move restarts asks for confirmations before it releases its held edits"
+    with scenarios {
+  expect_transcript("moves/paced_source_restarts", "--messages")
+}

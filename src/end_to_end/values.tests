@@ -14,3 +14,11 @@ test "a slow total skips ahead with its live feed, and passes on each unchanged 
 test "a column of cumulative shares follows an edit" with scenarios {
   expect_transcript("values/cumulative_shares")
 }
+
+test "of two errors the left one wins, and a later edit clears both" with scenarios {
+  expect_transcript("values/two_errors")
+}
+
+test "a label of 65 sources follows edits to its first source and its last two" with scenarios {
+  expect_transcript("values/long_label")
+}

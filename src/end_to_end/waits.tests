@@ -1,6 +1,6 @@
 // What a formula cell says that it's waiting for. A source's waits are in watching.tests.
 import server/scenarios { run_command }
-import ../main { with_tool }
+import ../main { expect_transcript, with_tool }
 
 test "a run that's stopped early says what each cell still needs" with scenarios {
   with_tool(() => {
@@ -26,4 +26,9 @@ test "a cell whose input never had a value says so at the end" with scenarios {
 
       """)
   })
+}
+
+test "inputs that saw two edits in opposite orders are each waited for, at the end too"
+    with scenarios {
+  expect_transcript("waits/crossed_edits", "--until 23")
 }
