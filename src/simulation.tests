@@ -1,18 +1,35 @@
 import random
 
-// Each value that a cell shows, as VALUE@TIME.
+// Returns each thing that happened, with its time.
+fn run_to_end(edit simulation: Simulation) -> List<(Time, Entry)> {
+  var history = List<(Time, Entry)>()
+  while simulation.next_time() is some(time) {
+    for entry in simulation.step() { history.push((time, entry)) }
+  }
+
+  history
+}
+
+fn history_of(text: Str) -> List<(Time, Entry)> {
+  var simulation = Simulation(scenario.parse(text), 1)
+  run_to_end(edit simulation)
+}
+
+// Each value that a cell shows, as VALUE@TIME. Every cell has to end up to date.
 fn timeline(text: Str, name: Str) -> Text {
   var simulation = Simulation(scenario.parse(text), 1), shown = List<Text>()
-  while simulation.next_time() is not none {
-    for entry in simulation.step() {
-      if entry is :shown(cell, notice, _) and simulation.notebook.cells[cell].name == name {
-        shown.push("{notice.value.text()}@{simulation.now}")
-      }
+  for (time, entry) in run_to_end(edit simulation) {
+    if entry is :shown(cell, notice, _) and simulation.notebook.name_of(cell) == name {
+      shown.push("{notice.value.text()}@{time}")
     }
   }
 
   expect every cell in 0..simulation.cluster.nodes.size { simulation.is_up_to_date(cell) }
   shown.join(" ")
+}
+
+fn ticks_shown(text: Str, name: Str) -> List<Int> {
+  timeline(text, name).words().filter_map(shown => shown.cut('@').1?.to_int())
 }
 
 test "a value arrives after its delays and its calculation's time" {
@@ -43,7 +60,7 @@ test "a calculation that a crash cut short starts again from the beginning" {
 
 test "a run doesn't go on until a lost calculation was due" {
   var simulation = Simulation(scenario.parse("cell y = 1 takes 10\nat 5 crash y"), 1)
-  while simulation.next_time() is not none { _ = simulation.step() }
+  _ = run_to_end(edit simulation)
   expect simulation.now == 5 and simulation.cluster.nodes[0].shown() is none
 }
 
@@ -63,11 +80,9 @@ test "a worker's held edits are made in the scenario's order, and not source by 
     at 9 restart here
     """
 
-  var simulation = Simulation(scenario.parse(text), 1), edited = List<CellId>()
-  while simulation.next_time() is not none {
-    for entry in simulation.step() {
-      if entry is :shown(cell, _, :edited) { edited.push(cell) }
-    }
+  var edited = List<CellId>()
+  for (_, entry) in history_of(text) {
+    if entry is :shown(cell, _, :edited) { edited.push(cell) }
   }
 
   expect edited == [1, 0, 1]
@@ -93,12 +108,8 @@ test "a formula with no inputs starts again after a crash, though no message wil
 
 test "a wait is reported when it changes, and again after a restart" {
   text = "cell x = 1 takes 50\ncell y = x\nat 5 crash y\nat 9 restart y"
-  var simulation = Simulation(scenario.parse(text), 1), times = List<Time>()
-  while simulation.next_time() is not none {
-    if simulation.step().any(entry => entry is :waiting(_, _)) { times.push(simulation.now) }
-  }
-
-  expect times == [0, 9]
+  waits = history_of(text).filter(((_, entry)) => entry is :waiting(_, _))
+  expect waits.map(((time, _)) => time) == [0, 9]
 }
 
 test "a watched cell's source sends only its newest version, once the last has been shown" {
@@ -148,10 +159,7 @@ fn shown_while_dragging(lines: Str) -> Int {
   var text = "source x = 0\ncell a = x takes 31\ncell b = x takes 47\ncell chart = a + b\n{lines}\n"
   text.add("delay x -> b 2\n")
   for tick in 100..1100 { text.add("at {tick} set x = {tick}\n") }
-  timeline(text, "chart")
-    .words()
-    .list()
-    .count(shown => shown.cut('@').1?.to_int() is some(100..=1100))
+  ticks_shown(text, "chart").count(tick => 100 <= tick <= 1100)
 }
 
 test "a watched chart keeps moving while a slider is dragged, unless the patience is too short" {
@@ -240,10 +248,6 @@ test "a watched chart gets going though its hundred feeds come online one after 
   ticks = ticks_shown(text, "chart")
   expect ticks[..2] == [40, 3610]
   expect every tick in 3610..4900 { ticks.any(shown => tick < shown <= tick + 100) }
-}
-
-fn ticks_shown(text: Str, name: Str) -> List<Int> {
-  timeline(text, name).words().filter_map(shown => shown.cut('@').1?.to_int())
 }
 
 // Feeds on several workers start at odd times, and are edited until `last_tick`. Each worker adds
