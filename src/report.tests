@@ -1,258 +1,19 @@
 // Runs random notebooks with delays, crashes and moves, and checks what's printed against a
 // calculation on one machine. The model here shares no code with the program.
 import random
-import tasks
+import ./model/generators { random_model, restart_all, wide_model }
+import ./model/model { Model, ModelLabel, home_of }
 import ./scenario
 
-// A formula starts from one cell, and applies each term to the result so far.
-type ModelCell = source | constant(Int) | formula(first: Size, terms: List<Term>)
-type Term { symbol: Char, operand: Size }
-
-type Outage { time: Int, worker: Int, is_down: Bool }  // A crash or a restart.
-type Move { time: Int, cell: Int, worker: Int }
-type Span { shortest: Int, longest: Int }
-type LinkChange { time: Int, from: Int, to: Int, delay: Span }
-
-// Cell n is named cn, and reads only earlier cells.
-type Model {
-  cells: List<ModelCell> = [],
-  histories: List<List<Int>> = [],  // For each cell that's a source, its number at each version.
-  edits: List<(Int, Int)> = [],     // The time and the source of each.
-  outages: List<Outage> = [],
-  moves: List<Move> = [],
-  echoes: List<(Int, Text)> = [],  // The time and the line of each crash, restart and move.
-  usual_delay: Span = Span { shortest: 1, longest: 1 },
-  link_changes: List<LinkChange> = [],
-  watched: List<Int> = [],  // In the order that they're declared.
-  patience: Int = 1000,
-  last_time: Int = 0,
-  script: Text = "",
-}
-
-// The cells that it reads, each once, in the order that its formula names them.
-fn ModelCell.operands(self) -> List<Size> {
-  :formula(first, terms) = self else return []
-  Set.of([first] + terms.map(term => term.operand)).keys()
-}
-
-// None stands for a division by zero. The numbers are too small to overflow.
-fn Model.value(self, cell: Int, versions: Label) -> Int? {
-  match @cells[cell] {
-    :source => @histories[cell][versions[cell]]
-    :constant(number) => number
-    :formula(first, terms) => {
-      var total = try @value(first, versions)
-      for term in terms {
-        number = try @value(term.operand, versions)
-        total = match term.symbol {
-          '+' => total + number
-          '-' => total - number
-          else => try total.checked_div(number)
-        }
-      }
-
-      total
-    }
-  }
-}
-
-fn Model.sources_of(self, cell: Int) -> Set<Int> {
-  var sources = Set<Int>()
-  if @cells[cell] is :source { sources.add(cell) }
-  for operand in @cells[cell].operands() { sources.add_all(@sources_of(operand)) }
-  sources
-}
-
-fn Model.dependents_of(self, cell: Int) -> List<Int> {
-  List
-    .filled_by(@cells.size, id => Int(id))
-    .filter(id => @cells[id].operands().any(input => input == cell))
-}
-
-fn Model.watchers_of(self, cell: Int) -> List<Int> {
-  @watched.filter(watcher => @sources_of(watcher).has(cell))
-}
-
-fn Model.is_paced(self, cell: Int) -> Bool {
-  @watched.has(cell) or @dependents_of(cell).any(dependent => @is_paced(dependent))
-}
-
-// These three give the state after that tick's lines.
-fn Model.worker_of(self, cell: Int, time: Int) -> Int {
-  @moves.last_where(move => move.cell == cell and move.time <= time)?.worker else home_of(cell)
-}
-
-fn Model.is_worker_down(self, worker: Int, time: Int) -> Bool {
-  @outages.last_where(outage => outage.worker == worker and outage.time <= time)?.is_down else false
-}
-
-fn Model.is_down(self, cell: Int, time: Int) -> Bool {
-  @is_worker_down(@worker_of(cell, time), time)
-}
-
-// Each delay that the link between two workers has at some point in that tick.
-fn Model.delays_of(self, from: Int, to: Int, time: Int) -> List<Span> {
-  changes = @link_changes.filter(change => change.from == from and change.to == to)
-  unchanged = if from == to { Span { shortest: 0, longest: 0 } } else { @usual_delay }
-  first = changes.last_where(change => change.time < time)?.delay else unchanged
-  [first] + changes.filter(change => change.time == time).map(change => change.delay)
-}
-
-fn Model.edit_count(self, source: Int, time: Int) -> Int {
-  @edits.count(((made, edited)) => edited == source and made <= time)
-}
-
-const worker_count = 4
-
-// The worker that the cell is declared on.
-fn home_of(cell: Int) -> Int { cell % worker_count }
-
-fn Model.add_source(edit self, number: Int) {
-  @script.add("source c{@cells.size} = {number} on w{home_of(@cells.size)}\n")
-  @histories.push([number])
-  @cells.push(:source)
-}
-
-fn Model.add_cell(edit self, edit rng: random.Rng) {
-  (id, number) = (@cells.size, rng.between(-3, 3))
-  if id == 0 or rng.below(id + 1) < 2 { return @add_source(number) }
-  @histories.push([number])
-  var text = "{number}"
-  if rng.below(15) == 0 {
-    @cells.push(:constant(number))
-  } else {
-    first = Size(rng.below(id))
-    terms = List.filled_by([0, 1, 1, 1, 2, 3, 5][rng.below(7)], _ => Term {
-      symbol: "++--/".char_list()[rng.below(5)],
-      operand: Size(rng.below(id)),
-    })
-
-    @cells.push(:formula(first, terms))
-    text = "c{first}"
-    for term in terms { text = "({text} {term.symbol} c{term.operand})" }
-  }
-
-  @script.add("cell c{id} = {text} on w{home_of(id)} takes {rng.below(3) * rng.below(5)}\n")
-}
-
-fn Model.add_outage(edit self, outage: Outage) {
-  @outages.push(outage)
-  command = if outage.is_down { "crash" } else { "restart" }
-  @script.add("at {outage.time} {command} w{outage.worker}\n")
-  verb = if outage.is_down { "crashes" } else { "restarts" }
-  @echoes.push((outage.time, "worker w{outage.worker} {verb}"))
-}
-
-fn Model.add_move(edit self, move: Move) {
-  @moves.push(move)
-  @script.add("at {move.time} move c{move.cell} to w{move.worker}\n")
-  @echoes.push((move.time, "c{move.cell} moves to w{move.worker}"))
-}
-
-fn Model.add_link_change(edit self, change: LinkChange) {
-  @link_changes.push(change)
-  @script.add("at {change.time} delay w{change.from} -> w{change.to} {change.delay.range()}\n")
-}
-
-fn Span.range(self) -> Text { "{@shortest}..{@longest}" }
-
-// Most start at 0, so that messages often overtake each other.
-fn random_span(edit rng: random.Rng, limit: Int) -> Span {
-  longest = rng.below(limit)
-  Span { shortest: if rng.below(3) == 0 { rng.between(0, longest) } else { 0 }, longest }
-}
-
-fn Model.add_watches(edit self, edit rng: random.Rng) {
-  for id, cell in @cells {
-    if cell is :source or rng.below(3) > 0 { continue }
-    @watched.push(id)
-    @script = "watch c{id}\n{@script}"
-  }
-
-  @patience = [0, 1, 3, 10, 30, 200][rng.below(6)]
-  @script.add("patience {@patience}\n")
-}
-
-// Many things happen at the same tick. Workers may be left down.
-fn random_model(edit rng: random.Rng, has_watches: Bool, has_moves: Bool) -> Model {
-  var model = Model {}
-  for _ in 0..rng.between(worker_count, 14) { model.add_cell(edit rng) }
-  model.add_events(edit rng, has_watches, has_moves)
-  model
-}
-
-// Its totals each read nearly all of its sources, so their labels are alike and have two blocks.
-fn wide_model(edit rng: random.Rng) -> Model {
-  var model = Model {}
-  sources = rng.between(66, 72)
-  for _ in 0..sources { model.add_source(1) }
-  for total in 0..rng.between(2, 4) {
-    rows = List.filled_by(sources, row => Size(row)).filter(_ => total == 0 or rng.below(40) > 0)
-    model.add_sum(rows, takes: rng.below(3))
-  }
-
-  for _ in 0..rng.between(1, 3) {
-    totals =
-      List.filled_by(rng.between(2, 4), _ => Size(rng.between(sources, model.cells.size - 1)))
-    model.add_sum(totals + [Size(rng.below(sources))], takes: rng.below(3))
-  }
-
-  model.add_events(edit rng, has_watches: rng.below(3) == 0, has_moves: true)
-  model
-}
-
-fn Model.add_sum(edit self, cells: [Size], takes: Int) {
-  id = @cells.size
-  @histories.push([])
-  @cells.push(:formula(cells[0], cells[1..].map(operand => Term { symbol: '+', operand })))
-  text = cells.map(cell => "c{cell}").join(" + ")
-  @script.add("cell c{id} = {text} on w{home_of(id)} takes {takes}\n")
-}
-
-fn Model.add_events(edit self, edit rng: random.Rng, has_watches: Bool, has_moves: Bool) {
-  if has_watches { @add_watches(edit rng) }
-  @usual_delay = random_span(edit rng, 8)
-  @script.add("delay {@usual_delay.range()}\n")
-
-  for _ in 0..rng.below(80) {
-    @last_time += rng.below(3) * rng.below(8)
-    time = @last_time
-    (cell, worker) = (rng.below(@cells.size), rng.below(worker_count))
-    is_down = @is_worker_down(worker, time)
-    if has_moves and rng.below(3) == 0 {
-      @add_move(Move { time, cell, worker })
-    } else if @cells[cell] is :source {
-      number = rng.between(-3, 3)
-      @histories[cell].push(number)
-      @edits.push((time, cell))
-      @script.add("at {time} set c{cell} = {number}\n")
-    } else if is_down or rng.below(3) == 0 {
-      @add_outage(Outage { time, worker, is_down: not is_down })
-    } else {
-      delay = random_span(edit rng, 30)
-      @add_link_change(LinkChange { time, from: worker, to: home_of(cell), delay })
-    }
-  }
-}
-
-fn Model.restart_all(edit self, edit rng: random.Rng) {
-  for worker in 0..worker_count {
-    if @is_worker_down(worker, @last_time) {
-      @add_outage(Outage { time: @last_time + rng.below(20), worker, is_down: false })
-    }
-  }
-}
-
-type Label = Map<Int, Int>  // A version for each source.
-type Display { cell: Int, value: Text, versions: Label, remark: Text }
+type Display { cell: Int, value: Text, versions: ModelLabel, remark: Text }
 
 fn number_in(name: Str) -> Int {
   name[1..].to_int() else panic("{name} isn't a cell or a worker")
 }
 
 // Reads the part of a line that's in brackets.
-fn read_label(line: Str) -> Label? {
-  var versions = Label()
+fn read_label(line: Str) -> ModelLabel? {
+  var versions = ModelLabel()
   for word in (try line.cut('[').1).cut(']').0.words() {
     (source, version) = word.cut('@')
     versions[number_in(source)] = try (try version).to_int()
@@ -261,7 +22,7 @@ fn read_label(line: Str) -> Label? {
   versions
 }
 
-fn label_text(versions: Label) -> Text {
+fn label_text(versions: ModelLabel) -> Text {
   "[{versions.keys().sorted().map(source => "c{source}@{versions[source]}").join(" ")}]"
 }
 
@@ -292,11 +53,11 @@ fn Model.expect_follows(self, earlier: Display, later: Display) {
 type View {
   shown: Display? = none,
   calculating_until: Int? = none,
-  heard: Map<Int, Label> = Map(),  // The newest notice that it has from each input.
-  wait: Text? = none,              // What it waited for at the end of the last tick.
+  heard: Map<Int, ModelLabel> = Map(),  // The newest notice that it has from each input.
+  wait: Text? = none,                   // What it waited for at the end of the last tick.
 }
 
-type Delivery { due: Int, from: Int, to: Int, versions: Label }
+type Delivery { due: Int, from: Int, to: Int, versions: ModelLabel }
 
 // What a reader knows about a source's releases.
 type Gate { newest: Int = 0, released: Int = 0, unconfirmed: List<Int>, gave_up: Bool = false }
@@ -575,7 +336,7 @@ fn Reader.wait_of(self, cell: Int) -> Text? {
   heard = @views[cell].heard
   wanted = @model.cells[cell].operands().filter_map(input => {
     own = heard.get(input) else return "c{input} [any value]"
-    var missing = Label()
+    var missing = ModelLabel()
     for source, version in own {
       newest = heard.values().filter_map(other => other.get(source)).max() else version
       if newest > version { missing[source] = newest }
@@ -638,14 +399,14 @@ test "random notebooks never mix versions, go back or recalculate needlessly, an
 ) {
   var rng = random.new(Int(seed) * 256 + round)
   var model = random_model(edit rng, has_watches: each(false, true), has_moves: each(false, true))
-  model.restart_all(edit rng)
+  restart_all(edit model, edit rng)
   expect model.check_run(seed, none).all(line => line.ends_with("up to date"))
 }
 
 test "notebooks with long labels follow the same rules" (seed: u32, round: u8) {
   var rng = random.new(Int(seed) * 256 + round)
   var model = wide_model(edit rng)
-  model.restart_all(edit rng)
+  restart_all(edit model, edit rng)
   expect model.check_run(seed, none).all(line => line.ends_with("up to date"))
 }
 
@@ -667,39 +428,4 @@ test "a worker that stays down holds up only the cells that depend on it" (seed:
     is_cut_off.push(has_cut_off_input or model.is_down(cell, model.last_time))
     expect is_cut_off[cell] or line.ends_with("up to date")
   }
-}
-
-// Runs the script with that much memory, and returns how many bytes it prints.
-fn printed_within(megabytes: Int, script: Str) -> Int {
-  tasks.isolated(limits: tasks.Limits { memory: megabytes << 20 }, () => {
-    var simulation = Simulation(scenario.parse(script), 1), printed = 0
-    print_run(edit simulation, none, true, line => { printed += line.size })
-    printed
-  })
-}
-
-// In one tick, each of the total's rows is set to the number that it has.
-fn reloaded_table(rows: Int) -> Text {
-  var text = "cell total = 0"
-  for row in 0..rows { text.add(" + s{row}") }
-  for row in 0..rows { text.add("\nsource s{row} = 1\nat 10 set s{row} = 1") }
-  text + "\n"
-}
-
-test "reloading a table that hasn't changed takes less memory than it prints" {
-  expect printed_within(8, reloaded_table(1200)) > 8 << 20
-}
-
-test "a tick's many labels don't fill memory, wherever they have to wait" {
-  readers = each(
-    "cell chart = total * 2",
-    "cell chart = total * 2 on total",
-    "cell chart = total * 2 takes 50\ndelay 1..5",
-    "cell chart = total * 2\nat 5 crash chart\nat 50 restart chart",
-    "cell chart = total * 2\nwatch chart\nat 9 crash total\nat 20 restart total",
-    "cell late = s0\ncell chart = total + late\ndelay late -> chart 50",
-    "cell half = total / 2\ncell chart = total - half",
-  )
-
-  expect printed_within(12, reloaded_table(1200) + readers) > 12 << 20
 }
