@@ -1,17 +1,22 @@
 #!/bin/sh
-# The time that the built program, $PROGRAM, takes has to be in proportion to what it reads and
-# prints. This tries each kind of wide notebook with each kind of timing, quiet rows beside a live
-# feed, each way for notices to pile up, large watched notebooks and many moves. It counts CPU time,
-# and compares it with a plain chain of cells, so that a slow or busy machine doesn't fail it.
+# Checks how the time that the built program, $PROGRAM, takes grows with a notebook. Each run's CPU
+# time is compared with a baseline's, so that a slow or busy machine doesn't fail it. There are two:
+#
+# - Most runs have to take time in proportion to what they read and print, so their baseline is a
+#   plain chain's time for each byte. They try each kind of wide notebook with each kind of timing,
+#   quiet rows beside a live feed, each way for notices to pile up, many watchers and many moves.
+# - A column of cumulative shares sends far more messages than it prints lines. Its baseline is the
+#   whole time of a column that sends as many, but whose rows are all constants except one.
 set -e
+. "$(dirname "$0")/helpers.sh"
 
-allowed=8  # Times the chain's cost for each byte.
+allowed=8  # Times the baseline.
+failed=0
 
 # Runs the file `scenario`, and prints the nanoseconds that it took.
 cpu_time() {
   ("$PROGRAM" scenario > out; times > used)
-  if grep -q 'out of date\|has no value' out; then echo "a cell didn't catch up" >&2; exit 1; fi
-  grep -q '^Nothing more happens' out
+  expect_caught_up
   tail -n 1 used | tr ms '  ' | awk '{ printf "%.0f", ($1 * 60 + $2 + $3 * 60 + $4) * 1e9 }'
 }
 
@@ -19,6 +24,17 @@ cpu_time() {
 cost() {
   time=$(cpu_time) || exit 1
   echo $((time / $(cat scenario out | wc -c)))
+}
+
+# compare NAME TOOK BASELINE UNIT
+compare() {
+  echo "$1: $2 $4, and its baseline took $3"
+  if [ "$2" -gt $((allowed * $3)) ]; then echo "  That's too slow."; failed=1; fi
+}
+
+expect_proportionate() {
+  took=$(cost)
+  compare "$1" "$took" "$chain_cost" "ns a byte"
 }
 
 # The cell `chart` reads every row, and each edit changes all that depend on that source.
@@ -58,37 +74,7 @@ wide_notebook() {
   }'
 }
 
-# An edit of x mustn't cost anything for the rows that have nothing to do with x, whatever state
-# they're in and however the chart reads them. Unless the feed is on the chart's own worker, a chart
-# that's waiting for rows would print its whole wait at every tick.
-live_feed() {
-  awk -v rows="$1" -v reads="$2" 'BEGIN {
-    count = 4000; last = 20000
-    feed = rows == "silent" || rows == "behind" ? " on chart" : ""
-    print "source rate = 1\nsource x = 0" feed "\ncell fee = x * 2" feed
-    for (t = 1; t <= last; t++) print "at " t " set x = " t
-    for (i = 0; i < count; i++) {
-      print "source s" i " = 1"
-      print "cell row" i " = s" i (rows == "own_sources" ? "" : " * rate") " on " (i ? "near" : "far")
-      sum = sum " + row" i
-    }
-
-    if (rows == "silent") print "at 0 crash near\nat " last " restart near"
-    if (rows == "behind") print "at 10 crash near\nat 20 set rate = 2\nat " last " restart near"
-    if (rows == "ahead") print "at 10 crash far\nat 20 set rate = 2\nat " last " restart far"
-    if (rows == "scattered") print "delay 1..10"
-    if (reads == "directly") print "cell chart = x + fee" sum " takes 1000"
-    if (reads == "by_totals") {
-      print "cell a = 0" sum "\ncell b = 1" sum "\ncell chart = a + b + x + fee takes 1000"
-    }
-    if (reads == "by_slow_total") {
-      print "cell total = x" sum " takes 1000\ncell chart = total + x + fee takes 1000"
-    }
-  }'
-}
-
-# A message mustn't cost anything for the sources on its label that haven't changed. So a column of
-# cumulative shares is compared with one that sends as many messages, but has a single source.
+# A message mustn't cost anything for the sources on its label that haven't changed.
 cumulative() {
   awk -v rows="$1" -v share="$2" -v timing="$3" 'BEGIN {
     print "source scale = 10000"
@@ -160,19 +146,8 @@ moved() {
   }'
 }
 
-awk 'BEGIN {
-  print "source c0 = 0\nat 5 set c0 = 7"
-  for (i = 1; i <= 100000; i++) print "cell c" i " = c" (i - 1) " + 1"
-}' > scenario
-chain=$(cost)
-
-failed=0
-
-expect_proportionate() {
-  took=$(cost)
-  echo "$1: $took ns a byte, and the chain took $chain"
-  if [ "$took" -gt $((allowed * chain)) ]; then echo "  That's too slow."; failed=1; fi
-}
+chain > scenario
+chain_cost=$(cost)
 
 for rows in one_source two_sources own_sources shares; do
   for timing in together reversed scattered overlapping row_down restarts; do
@@ -181,9 +156,11 @@ for rows in one_source two_sources own_sources shares; do
   done
 done
 
+# An edit of x mustn't cost anything for the rows that have nothing to do with x, whatever state
+# they're in and however the chart reads them.
 for rows in own_sources one_rate scattered silent behind ahead; do
   for reads in directly by_totals by_slow_total; do
-    live_feed $rows $reads > scenario
+    live_feed 4000 20000 $rows $reads > scenario
     expect_proportionate "live feed, $rows, $reads"
   done
 done
@@ -194,8 +171,7 @@ for share in plain scaled weighted; do
     short=$(cpu_time)
     cumulative sources $share $timing > scenario
     long=$(cpu_time)
-    echo "cumulative, $share, $timing: $((long / 1000000)) ms, and $((short / 1000000)) with one source"
-    if [ "$long" -gt $((allowed * short)) ]; then echo "  That's too slow."; failed=1; fi
+    compare "cumulative, $share, $timing" "$long" "$short" ns
   done
 done
 
