@@ -23,18 +23,16 @@ pub data Definition {
 
 pub data Edit { source: CellId, number: Int }
 
-pub data Worker { name: Text }
-
 pub type Notebook {
   pub readonly cells: List<Definition>,
-  pub readonly workers: List<Worker>,
+  pub readonly worker_names: List<Text>,
   cell_ids: Map<Text, CellId>,
   worker_ids: Map<Text, WorkerId>,
   pub readonly ranks: ProofOnly<List<Size>>,  // For each cell.
 }
   claim is_wired(@cells)
   claim is_ranked(@cells, @ranks)
-  claim every cell in @cells { cell.worker < @workers.size }
+  claim every cell in @cells { cell.worker < @worker_names.size }
 
 // Each cell's inputs are the cells that its formula names, and each of those has it as a dependent.
 pub spec fn is_wired(cells: [Definition]) -> Bool {
@@ -92,8 +90,8 @@ pub fn Notebook.new(declarations: [Declaration]) -> Notebook {
 
   connect(edit cells, cell_ids)
   ranks = rank(cells)
-  workers = worker_ids.keys().map(name => Worker { name })
-  Notebook { cells, workers, cell_ids, worker_ids, ranks: proof_only(ranks) }
+  worker_names = worker_ids.keys()
+  Notebook { cells, worker_names, cell_ids, worker_ids, ranks: proof_only(ranks) }
 }
 
 fn connect(edit cells: List<Definition>, cell_ids: Map<Text, CellId>) {
@@ -150,6 +148,8 @@ fn rank(cells: [Definition]) -> List<Size> {
 }
 
 pub fn Notebook.name_of(self, cell: CellId) -> Str { @cells[cell].name }
+
+pub fn Notebook.worker_name(self, worker: WorkerId) -> Str { @worker_names[worker] }
 
 pub fn Notebook.find_cell(self, name: Str) -> CellId? { @cell_ids.get(name) }
 

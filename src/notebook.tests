@@ -17,7 +17,7 @@ test "cells are wired to their inputs, whatever order they're declared in" {
   expect notebook.cells.map(cell => cell.inputs) == [[2, 1], [], [1]]
   expect notebook.cells.map(cell => cell.dependents) == [[], [0, 2], [0]]
   expect notebook.cells.map(cell => cell.worker) == [0, 0, 1]
-  expect notebook.workers == [Worker { name: "laptop" }, Worker { name: "slow" }]
+  expect notebook.worker_names == ["laptop", "slow"]
   expect notebook.cells[1].content == :source(-4)
   expect notebook.cells[2].content is :formula(_, 20)
   expect notebook.find_cell("slow") == 2 and notebook.find_worker("slow") == 1
@@ -25,8 +25,7 @@ test "cells are wired to their inputs, whatever order they're declared in" {
 
 test "a keyword can be a name too" {
   notebook = notebook_of(["source on = 1 on takes", "cell cell = on on on takes 2"])
-  expect notebook.cells[1].inputs == [0]
-    and notebook.workers.map(worker => worker.name) == ["takes", "on"]
+  expect notebook.cells[1].inputs == [0] and notebook.worker_names == ["takes", "on"]
 }
 
 test "repeated names, unknown names and cycles are refused" {

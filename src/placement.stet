@@ -15,10 +15,10 @@ pub type Placement {
 // Each cell starts on the worker that it's declared on.
 pub fn Placement.new(notebook: Notebook) -> Placement {
   claim result.workers == notebook.cells.map(cell => cell.worker)
-  claim result.cells.size == notebook.workers.size
+  claim result.cells.size == notebook.worker_names.size
 
   workers = notebook.cells.map(cell => cell.worker)
-  var cells = List.filled(notebook.workers.size, Set<CellId>())
+  var cells = List.filled(notebook.worker_names.size, Set<CellId>())
   for cell, worker in workers { cells[worker].add(cell) }
   Placement { workers, cells }
 }

@@ -64,9 +64,9 @@ fn describe(notebook: Notebook, entry: Entry) -> Text {
     :lost(envelope) => "{envelope_text(notebook, envelope)}, lost"
     :held(change) =>
       "the edit of {notebook.name_of(change.source)} to {change.number} is held for its worker"
-    :crashed(worker) => "worker {notebook.workers[worker].name} crashes"
-    :restarted(worker) => "worker {notebook.workers[worker].name} restarts"
-    :moved(cell, worker) => "{notebook.name_of(cell)} moves to {notebook.workers[worker].name}"
+    :crashed(worker) => "worker {notebook.worker_name(worker)} crashes"
+    :restarted(worker) => "worker {notebook.worker_name(worker)} restarts"
+    :moved(cell, worker) => "{notebook.name_of(cell)} moves to {notebook.worker_name(worker)}"
   }
 }
 
@@ -84,7 +84,7 @@ fn cell_summary(simulation: Simulation, cell: CellId) -> Text {
   }
 
   if simulation.is_down(cell) {
-    parts.push("worker {notebook.workers[simulation.placement.worker_of(cell)].name} is down")
+    parts.push("worker {notebook.worker_name(simulation.placement.worker_of(cell))} is down")
   }
 
   if node.is_calculating() { parts.push("calculating") }

@@ -13,7 +13,7 @@ pub data Link { from: WorkerId, to: WorkerId }
 pub data DelayChange { link: Link?, delay: Delay }
 
 pub type Command =
-  | set(source: CellId, number: Int)
+  | set(Edit)
   | delay(DelayChange)
   | crash(WorkerId)
   | restart(WorkerId)
@@ -40,7 +40,7 @@ pub spec fn Scenario.edits(self) -> [Edit] {
 }
 
 pub spec fn edits_of(command: Command) -> [Edit] {
-  if command is :set(source, number) { [Edit { source, number }] } else { [] }
+  if command is :set(change) { [change] } else { [] }
 }
 
 pub spec fn Scenario.is_sorted(self) -> Bool {
@@ -78,12 +78,12 @@ fn Scenario.check_crashes(self) {
   for scheduled in @schedule {
     match scheduled.command {
       :crash(worker) if down.has(worker) =>
-        fail scheduled.mistake("{@notebook.workers[worker].name} is already down")
+        fail scheduled.mistake("{@notebook.worker_name(worker)} is already down")
       :restart(worker) if not down.has(worker) =>
-        fail scheduled.mistake("{@notebook.workers[worker].name} isn't down")
+        fail scheduled.mistake("{@notebook.worker_name(worker)} isn't down")
       :crash(worker) => down.add(worker)
       :restart(worker) => down.swap_remove(worker)
-      :set(_, _) | :delay(_) | :move(_, _) => {}
+      :set(_) | :delay(_) | :move(_, _) => {}
     }
   }
 }
@@ -153,7 +153,7 @@ fn read_command(notebook: Notebook, edit input: scan.Scanner) -> Command {
   if eat_keyword(edit input, "set") {
     source = read_source(notebook, edit input)
     input.expect_token("=")
-    :set(source, read_number(edit input))
+    :set(Edit { source, number: read_number(edit input) })
   } else if eat_keyword(edit input, "delay") {
     :delay(read_delay_change(notebook, edit input))
   } else if eat_keyword(edit input, "crash") {

@@ -18,8 +18,8 @@ test "lines can come in any order, and commands at one time keep theirs" {
     == [DelayChange { link: none, delay: Delay { shortest: 5, longest: 5 } }]
   expect scenario.schedule == [
     Scheduled { time: 2, command: :delay(slow_link), line: 2 },
-    Scheduled { time: 2, command: :set(0, 8), line: 7 },
-    Scheduled { time: 9, command: :set(0, -3), line: 1 },
+    Scheduled { time: 2, command: :set(Edit { source: 0, number: 8 }), line: 7 },
+    Scheduled { time: 9, command: :set(Edit { source: 0, number: -3 }), line: 1 },
   ]
 }
 

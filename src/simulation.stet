@@ -78,10 +78,11 @@ pub type Simulation {
     identical(@commands_left, old @commands_left)
   }
   claim every method except [make_edit, obey, handle, step] { identical(@edits, old @edits) }
-  claim identical(@cluster.notebook, @notebook) and @is_worker_down.size == @notebook.workers.size
+  claim identical(@cluster.notebook, @notebook)
+    and @is_worker_down.size == @notebook.worker_names.size
   claim @crash_counts.size == @notebook.cells.size
     and @placement.workers.size == @notebook.cells.size
-  claim @placement.cells.size == @notebook.workers.size
+  claim @placement.cells.size == @notebook.worker_names.size
   claim every method { identical(@notebook, old @notebook) }
   claim every method except [move, obey, handle, step] { identical(@placement, old @placement) }
   claim every queued in @queue.items() { is_possible(queued.event, @cluster) }
@@ -100,7 +101,7 @@ pub fn Simulation.new(scenario: Scenario, seed: Int) -> Simulation {
     notebook: scenario.notebook,
     cluster: Cluster(scenario.notebook, Watching(scenario.notebook, scenario.watched)),
     placement: Placement(scenario.notebook),
-    is_worker_down: List.filled(scenario.notebook.workers.size, false),
+    is_worker_down: List.filled(scenario.notebook.worker_names.size, false),
     network: Network(seed),
     patience: scenario.patience(),
     crash_counts: List.filled(cells.size, 0),
@@ -258,7 +259,7 @@ fn Simulation.obey(edit self, command: Command) {
   claim @is_on_track() and @edits == old @edits + edits_of(command)
 
   match command {
-    :set(source, number) => @make_edit(Edit { source, number })
+    :set(change) => @make_edit(change)
     :delay(change) => @network.change(change)
     :crash(worker) => @crash(worker)
     :restart(worker) => @restart(worker)
