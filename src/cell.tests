@@ -1,3 +1,4 @@
+import ./formula { formula_of }
 import ./notice { notice_of, x, y }
 
 fn Cell.hear(edit self, input: Size, notice: Notice) -> Progress {
@@ -7,7 +8,7 @@ fn Cell.hear(edit self, input: Size, notice: Notice) -> Progress {
 
 // Shows 7, from a = 10 at version 0 of x, and b = 3 at version 0 of both x and y.
 fn difference() -> Cell {
-  var cell = Cell(formula.parse("a - b"))
+  var cell = Cell(formula_of("a - b"))
   expect cell.hear(0, notice_of(10, [(x, 0)])) == :idle
   expect cell.hear(1, notice_of(3, [(x, 0), (y, 0)])) == :started_calculation
   expect cell.finish_calculation() == notice_of(7, [(x, 0), (y, 0)])
@@ -39,7 +40,7 @@ test "notices that arrive during a calculation don't leak into it, and only the 
 }
 
 test "a formula with no inputs is calculated once" {
-  var cell = Cell(formula.parse("6 * 7"))
+  var cell = Cell(formula_of("6 * 7"))
   expect cell.advance() == :started_calculation
   expect cell.finish_calculation() == notice_of(42, [])
   expect cell.advance() == :idle

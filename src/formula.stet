@@ -182,11 +182,3 @@ fn Parser.flush(edit self, precedence: Int) {
     _ = @pending.pop()
   }
 }
-
-// Reads a text that holds just a formula.
-pub fn parse(text: Str) -> Formula {
-  var input = scan.new(text)
-  formula = read_formula(edit input)
-  input.expect_end()
-  formula
-}

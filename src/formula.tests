@@ -1,5 +1,13 @@
+// Reads a text that holds just a formula.
+pub fn formula_of(text: Str) -> Formula {
+  var input = scan.new(text)
+  formula = read_formula(edit input)
+  input.expect_end()
+  formula
+}
+
 fn calculate(text: Str) -> Text {
-  formula = parse(text) catch e { return "column {e.column}: {e.message}" }
+  formula = formula_of(text) catch e { return "column {e.column}: {e.message}" }
   formula.evaluate([]).text()
 }
 
@@ -27,7 +35,7 @@ test calculate {
 }
 
 test "a name that's mentioned twice is one input" {
-  formula = parse("b * a_1 - b")
+  formula = formula_of("b * a_1 - b")
   expect formula.inputs == ["b", "a_1"]
   expect formula.evaluate([:number(3), :number(5)]) == :number(12)
   expect formula.evaluate([:overflow, :divided_by_zero]) == :overflow
@@ -103,7 +111,7 @@ test "any mix of operators, signs and parentheses is read as it was meant" (piec
       :combine(operator) => last = (earlier.pop() else written(:b)).combined(operator, last)
     }
 
-    formula = parse(last.text)
+    formula = formula_of(last.text)
     value =
       formula.evaluate(formula.inputs.map(name => Value.number(if name == "a" { 7 } else { -3 })))
     expect if last.value is some(number) {
