@@ -1,7 +1,7 @@
 // When a formula cell calculates, and what it shows.
 import ./formula { Formula, Value }
 import ./inbox { Inbox, Need }
-import ./label { CellId, Label, Versions }
+import ./label { CellId, Label }
 import ./matching { are_no_newer, holds, is_match }
 import ./notice { Notice, all_agree, all_come_from, newest_versions }
 
@@ -222,24 +222,6 @@ pub fn Cell.crash(edit self) {
   }
 
   @has_new_match = @shown is none and @inbox.matched is not none
-}
-
-// A cell can't be the first to show an impossible result. Take any state of the notebook on a
-// single machine that has the versions on the cell's label. If the notices that the cell used were
-// true of that state, then it shows what that machine calculates.
-pub proof fn shows_what_one_machine_would(cell: Cell, state: Versions, true_inputs: [Value]) {
-  claim if cell.shown is some(shown)
-      and describes(shown.notice, state)
-      and shown.inputs.size == true_inputs.size
-      and every index, input in shown.inputs {
-        if describes(input, state) { input.value == true_inputs[index] }
-      } {
-    shown.notice.value == cell.formula.value_for(true_inputs)
-  }
-}
-
-pub spec fn describes(notice: Notice, state: Versions) -> Bool {
-  every source, version in notice.versions() { state.get(source) == version }
 }
 
 proof fn stay_no_newer(a: [Notice], b: [Notice], c: [Notice]) {

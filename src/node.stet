@@ -5,7 +5,7 @@ import ./cell { Cell, Outcome, is_result_of }
 import ./inbox { Need, hears_more }
 import ./label { CellId, Version }
 import ./notebook { Definition }
-import ./notice { Notice, no_newer_is_transitive }
+import ./notice { Notice }
 import ./source { Patience, Revision, Source }
 import ./watching { Watching }
 
