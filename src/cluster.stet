@@ -2,11 +2,12 @@
 // the claims about the nodes as a whole, which hold whatever order the events come in.
 part lemmas/pacing, lemmas/progress, lemmas/soundness
 
-import ./cell { Outcome, shows_last_sent }
+import ./cell { shows_last_sent }
 import ./label { CellId, Label, Version }
 import ./node { Action, Message, Node, calculates, releases, sends, starts_patience, tells }
 import ./notebook { Edit, Notebook }
 import ./notice { Notice, no_newer_is_transitive }
+import ./outcome { Outcome }
 import ./single_machine {
   are_followed_by, is_latest, history, is_right, one_more_edit, result_is_right, source_is_right,
   stays_right,

@@ -1,11 +1,12 @@
 // The rules that each node follows. A node holds one cell, and knows only its own inputs,
 // dependents and watchers. It has no clock and no network: each method takes an event, and returns
 // what to do.
-import ./cell { Cell, Outcome, is_result_of }
+import ./cell { Cell }
 import ./inbox { Need, hears_more }
 import ./label { CellId, Version }
 import ./notebook { Definition }
 import ./notice { Notice }
+import ./outcome { Outcome, is_result_of }
 import ./source { Patience, Revision, Source }
 import ./watching { Watching }
 

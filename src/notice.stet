@@ -1,6 +1,6 @@
 // What a cell tells its dependents: its value, and which version of each source that reflects.
 import ./formula { Value }
-import ./label { CellId, Label, Version, Versions }
+import ./label { CellId, Label, Version }
 
 pub data Notice { value: Value, label: Frozen<Label> }
 
@@ -46,45 +46,4 @@ pub fn Notice.changes_from(self, earlier: Notice?) -> List<(CellId, Version)> {
 pub proof fn no_newer_is_transitive(a: Notice, b: Notice, c: Notice) {
   require a.is_no_newer_than(b), b.is_no_newer_than(c)
   claim a.is_no_newer_than(c)
-}
-
-// Each source that any of the notices reflects, at the newest version among them.
-pub fn newest_versions(notices: [Notice]) -> Label {
-  claim all_come_from(result, notices)
-  claim every notice in notices {
-    every source, version in notice.versions() {
-      result.versions().get(source) is some(newest) and newest >= version
-    }
-  }
-
-  var newest = Versions()
-  for index, notice in notices {
-    invariant every source, version in newest {
-      any other in notices { other.versions().get(source) == version }
-    }
-
-    invariant every done in notices[..index], source, version in done.versions() {
-      newest.get(source) is some(highest) and highest >= version
-    }
-
-    changes = notice.changes_from(notices.get(index - 1))
-    for count, (source, version) in changes {
-      invariant every id, known in newest {
-        any other in notices { other.versions().get(id) == known }
-      }
-
-      invariant every done in notices[..index], id, its in done.versions() {
-        newest.get(id) is some(highest) and highest >= its
-      }
-
-      invariant every change in changes[..count] {
-        newest.get(change.0) is some(highest) and highest >= change.1
-      }
-
-      edit known = newest.get_or_insert(source, version)
-      known = max(known, version)
-    }
-  }
-
-  Label(newest)
 }

@@ -1,10 +1,10 @@
 // What a single machine would calculate, with no messages, versions or crashes. The claims about a
 // whole notebook are measured against this, and none of it runs.
-import ./cell { Outcome, is_result_of }
 import ./formula { Value }
 import ./label { CellId }
 import ./notebook { Edit, Notebook }
 import ./notice { Notice }
+import ./outcome { Outcome, is_result_of }
 
 // The values, one for each cell, are a state that a single machine could be in: the sources have
 // any values, and each formula has been calculated from its inputs.
