@@ -13,7 +13,7 @@
 6. The same scenario and seed always print the same run.
 7. A source never releases a version until every watcher has shown its previous release, unless its
    patience has run out. Its paced dependents only ever get versions that it has released.
-8. While its worker is up, a source holds no edit back for longer than the patience.
+8. While its worker is up, a source defers no edit for longer than the patience.
 9. After a move, only the new worker's links and crashes affect the cell.
 10. With nothing down, and patience longer than a round trip, no watched cell stays frozen for good
     while its sources are edited.
@@ -67,10 +67,10 @@
   resends. If it has a value, it answers `please confirm`, to that source alone.
 - A confirmation counts only if it's of the last release. Version 0 is a release, and needs
   confirming like any other.
-- Patience starts when holding back starts, and afresh at a restart, in each case after that event's
+- Patience starts when deferring starts, and afresh at a restart, in each case after that event's
   messages. Further edits don't extend it. Once a release or a crash has canceled it, it doesn't
-  lengthen the run. With `patience 0`, an edit is held back until later in the same tick.
+  lengthen the run. With `patience 0`, an edit is deferred until later in the same tick.
 - A restarted source shows its newest version, sends each dependent what it may have, and then sends
   each watcher `please confirm`.
-- A source that's holding back waits for its unconfirmed watchers, in the order that they're
+- A source that's deferring waits for its unconfirmed watchers, in the order that they're
   declared. If it's down at the end, its closing line waits for all its watchers.

@@ -53,7 +53,7 @@ CR alone. Time is counted in ticks.
 | `source NAME = NUMBER [on WORKER]` | A cell that can be edited. With no `on`, a cell has a worker of its own, with the same name. |
 | `cell NAME = FORMULA [on WORKER] [takes TICKS]` | A formula, of numbers, names, `+ - * /` and parentheses. It can't depend on itself. |
 | `watch CELL` | Has a formula cell keep up while edits go on. See below. |
-| `patience TICKS` | The longest that any source holds an edit back for its watchers. It's 1000 by default. |
+| `patience TICKS` | The longest that any source defers an edit for its watchers. It's 1000 by default. |
 | `delay TICKS`, `delay LOW..HIGH` | How long a message takes between workers. It's 1 by default, and 0 within a worker. |
 | `delay WORKER -> WORKER TICKS` | The same for one link in one direction, which can have a range too. |
 | `at TICK set NAME = NUMBER` | Edits a source. |
@@ -72,7 +72,7 @@ nothing new until the edits stop. `watch chart` has the chart's sources go at it
 A source's *watchers* are the watched cells that depend on it, however indirectly. Its *paced*
 dependents are those that are watched or lead to a watched cell. They only get the versions that it
 has *released*, and its other dependents get every edit at once. A watcher sends `seen` when it
-shows a new version. Until all have confirmed the last release, the source holds edits back, and
+shows a new version. Until all have confirmed the last release, the source defers edits, and
 then it releases only the newest. These are some of the lines that examples/watch.txt prints:
 
        10  x = 1 [x@1] edited
@@ -89,7 +89,7 @@ watchers to confirm again.
 
 Sources that keep giving up do so together. If a source's last release was `without` someone, its
 next patience runs out at the first multiple of the patience that's later than the tick when it
-starts. So with `patience 10`, a hold from 16 ends at 20, and one from 30 at 40. After any other
+starts. So with `patience 10`, a deferral from 16 ends at 20, and one from 30 at 40. After any other
 release, or a crash, patience lasts in full.
 
 - **A chart can still stall while its feeds come online,** until they've fallen into step. With 100
@@ -121,7 +121,7 @@ machine" is defined in src/single_machine.stet.
 
 - **Once nothing is left to happen and every cell's worker is up, each cell shows what a single
   machine would calculate from the scenario's last edits.** None of a source's edits is lost,
-  repeated or put out of order, even one that's held for a worker that's down, or held back for a
+  repeated or put out of order, even one that's held for a worker that's down, or deferred for a
   watcher. The claim is on `print_run`, in src/report.stet.
 - **Every value that's shown on the way is what a single machine would calculate from the versions
   on its label.** No cell combines values from different versions of one source, and the versions on
@@ -136,12 +136,12 @@ machine" is defined in src/single_machine.stet.
 - A move puts its cell on the new worker, and leaves every other cell as it was. If the two workers
   are both up or both down, it changes no value, calculation, patience or message. That messages
   then take the new worker's delays is only tested.
-- A source holds an edit back only while it counts some watcher as unconfirmed. Its wait names just
+- A source defers an edit only while it counts some watcher as unconfirmed. Its wait names just
   those watchers, and its last release. That a confirmation is counted when it arrives is only
   tested.
-- While a source is up and holding back, its patience is running, and a further edit doesn't start
+- While a source is up and deferring, its patience is running, and a further edit doesn't start
   that again. The tick that's worked out for its end is never more than the patience away. That it
-  ends at that tick, and which holds end at a multiple, are only tested.
+  ends at that tick, and which deferrals end at a multiple, are only tested.
 - A cell shows and sends only its own values. It tells its dependents of each new version, even if
   the value is the same, except that a paced dependent gets only the source's last release. A cell
   never mistakes one input's notice for another's.
@@ -175,7 +175,7 @@ with no cycle can be put in an order with inputs first.
 - Timing: delays, including after a move, how long a calculation takes, where `--until` stops, and
   that edits, crashes, restarts and moves happen when the scenario says.
 - The order in which a worker's cells restart, and in which different sources' held edits are made.
-- That a source that's up holds no edit back for longer than the patience, or gives up any sooner.
+- That a source that's up defers no edit for longer than the patience, or gives up any sooner.
 - That a watched cell keeps up: that its confirmations get through and are counted, even after a
   crash, so that the source needn't wait for its patience to run out.
 - That with nothing down, and patience longer than a round trip, a watched cell doesn't stay frozen

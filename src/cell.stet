@@ -1,7 +1,7 @@
 // When a formula cell calculates, and what it shows.
 import ./formula { Formula }
 import ./inbox { Inbox, Need }
-import ./matching { are_no_newer, holds, is_match }
+import ./matching { are_no_newer, has_notice, is_match }
 import ./notice { Notice, all_agree, all_come_from }
 import ./outcome { Outcome, is_result_of, label_follows_inputs, outcome_of, values_of }
 
@@ -45,7 +45,7 @@ pub type Cell {
 
 // The cell has this notice from that input: in its inbox, in a calculation or behind what it shows.
 pub spec fn Cell.keeps(self, input: Size, notice: Notice) -> Bool {
-  (@inbox.queues.get(input) is some(queue) and holds(queue, notice))
+  (@inbox.queues.get(input) is some(queue) and has_notice(queue, notice))
     or (@calculating is some(inputs) and identical(inputs.get(input), notice))
     or (@shown is some(shown) and identical(shown.inputs.get(input), notice))
 }
@@ -63,7 +63,7 @@ pub fn Cell.new(formula: Formula) -> Cell {
 
 // `input` is the sender's position among the formula's inputs. Call `advance` afterward.
 pub fn Cell.receive(edit self, input: Size, notice: Notice) {
-  claim @inbox.holds_only(old @inbox, input, notice)
+  claim @inbox.has_only(old @inbox, input, notice)
   claim @inbox.remembers(input, notice) and @inbox.remembers_all(old @inbox)
   claim identical(@shown, old @shown) and identical(@calculating, old @calculating)
 
@@ -76,7 +76,7 @@ pub fn Cell.receive(edit self, input: Size, notice: Notice) {
   }
 }
 
-// The cell is calculating, or else nothing that it holds makes a newer match than what it shows.
+// The cell is calculating, or else nothing that it has makes a newer match than what it shows.
 pub spec fn Cell.is_caught_up(self) -> Bool {
   @calculating is not none
     or if @inbox.matched is some(matched) { @shown is some(shown) and shown.inputs == matched }

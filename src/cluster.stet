@@ -37,12 +37,12 @@ pub type Cluster {
   claim is_sound(@notebook, @edits, @nodes)
   claim is_on_course(@nodes, @ledger)
   claim are_confirmations_true(@nodes)
-  // A source that's up and holding back is always running out of patience, and no other cell is.
+  // A source that's up and deferring is always running out of patience, and no other cell is.
   claim every cell: CellId, release: Version {
-    if @ledger.owes(:patience(cell, release)) { @nodes.get(cell)?.hold() == release }
+    if @ledger.owes(:patience(cell, release)) { @nodes.get(cell)?.awaited_release() == release }
   }
   claim every cell in 0..@nodes.size {
-    if @nodes[cell].hold() is some(release) {
+    if @nodes[cell].awaited_release() is some(release) {
       @ledger.down.has(cell) or @ledger.owes(:patience(cell, release))
     }
   }

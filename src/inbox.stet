@@ -1,14 +1,14 @@
-// Holds the notices that a cell has received, and the newest match among them.
+// Keeps the notices that a cell has received, and the newest match among them.
 part lemmas/shortcuts
 
 import ./label { CellId, Versions }
 import ./latest { Latest, WaitMark, lists, reached }
 import ./matching {
-  are_last_in, are_no_newer, count_within, holds, insert_in_order, is_in_order, is_match,
+  are_last_in, are_no_newer, count_within, has_notice, insert_in_order, is_in_order, is_match,
 }
 import ./notice { Notice, all_agree }
 import ./search {
-  Holdups, Picks, are_all_heard, are_held, is_only_news, is_short_of, newest_match_with,
+  Holdups, Picks, are_all_heard, are_queued, is_only_news, is_short_of, newest_match_with,
   with_oldest,
 }
 
@@ -23,7 +23,7 @@ pub type Inbox {
   claim every queue in @queues { is_in_order(queue) }
   claim if @matched is some(matched) { are_first_in(matched, @queues) }
   claim are_last_in(@latest.notices, @queues)
-  // Nothing that the inbox holds makes a newer match than the one that it has.
+  // Nothing that the inbox has makes a newer match than the one that it has.
   claim every choice: List<Notice> {
     if is_match(choice, @queues) { @matched is some(matched) and are_no_newer(choice, matched) }
   }
@@ -60,7 +60,7 @@ pub fn Inbox.add(edit self, input: Size, notice: Notice) -> ignorable Bool {
     @matched is some(after) and are_no_newer(before, after)
   }
 
-  claim @holds_only(old self, input, notice)
+  claim @has_only(old self, input, notice)
   claim @remembers(input, notice)
   claim @remembers_all(old self)
 
@@ -68,8 +68,8 @@ pub fn Inbox.add(edit self, input: Size, notice: Notice) -> ignorable Bool {
   if not insert_in_order(edit @queues[input], notice) { return false }
   @latest.set(input, @queues[input][@queues[input].size - 1])
   spec queues = @queues
-  prove holds(queues[input], notice) and every index, queue in old @queues {
-    every held in queue { holds(queues[index], held) }
+  prove has_notice(queues[input], notice) and every index, queue in old @queues {
+    every queued in queue { has_notice(queues[index], queued) }
   }
 
   // Any newer match has to include this notice, or it would have been found before. Most notices
@@ -114,7 +114,7 @@ pub fn Inbox.add(edit self, input: Size, notice: Notice) -> ignorable Bool {
 }
 
 fn drop_all_older(edit queues: List<List<Notice>>, picks: Picks) {
-  proved require are_held(picks, queues),
+  proved require are_queued(picks, queues),
     every queue in queues { is_in_order(queue) and queue.size > 0 }
   claim queues.size == old queues.size and every input, queue in old queues {
     starts_at(queues[input], queue, picks.get(input) else queue[0])
@@ -134,7 +134,7 @@ fn drop_all_older(edit queues: List<List<Notice>>, picks: Picks) {
 }
 
 fn drop_older(edit queue: List<Notice>, kept: Notice) {
-  proved require is_in_order(queue) and holds(queue, kept)
+  proved require is_in_order(queue) and has_notice(queue, kept)
   claim starts_at(queue, old queue, kept)
 
   queue.remove_range(0, count_within(queue, kept) - 1)
@@ -145,22 +145,22 @@ spec fn starts_at(queue: [Notice], earlier: [Notice], kept: Notice) -> Bool {
   is_in_order(queue)
     and identical(queue.first(), kept)
     and identical(queue.last(), earlier.last())
-    and (every held in queue { holds(earlier, held) })
-    and every held in earlier { holds(queue, held) or held.is_within(kept) }
+    and (every queued in queue { has_notice(earlier, queued) })
+    and every queued in earlier { has_notice(queue, queued) or queued.is_within(kept) }
 }
 
-// It holds only what it held before and this notice, each under the input that sent it.
-pub spec fn Inbox.holds_only(self, before: Inbox, input: Size, notice: Notice) -> Bool {
+// It has only what it had before and this notice, each under the input that sent it.
+pub spec fn Inbox.has_only(self, before: Inbox, input: Size, notice: Notice) -> Bool {
   @queues.size == before.queues.size and every index, queue in @queues {
-    every held in queue {
-      holds(before.queues[index], held) or (index == input and identical(held, notice))
+    every queued in queue {
+      has_notice(before.queues[index], queued) or (index == input and identical(queued, notice))
     }
   }
 }
 
 pub spec fn Inbox.remembers_all(self, before: Inbox) -> Bool {
   every index, queue in before.queues {
-    every held in queue { @remembers(index, held) }
+    every queued in queue { @remembers(index, queued) }
   }
 }
 
@@ -173,12 +173,12 @@ spec fn are_first_in(notices: [Notice], queues: [List<Notice>]) -> Bool {
 pub spec fn Inbox.remembers(self, input: Size, notice: Notice) -> Bool {
   (@matched is some(matched) and input < matched.size and notice.is_within(matched[input]))
     or (@queues.get(input) is some(queue)
-      and any held in queue { held.is_within(notice) and notice.is_within(held) })
+      and any queued in queue { queued.is_within(notice) and notice.is_within(queued) })
 }
 
-// The inbox holds this notice from that input, or a newer one.
+// The inbox has this notice from that input, or a newer one.
 pub spec fn Inbox.has_heard(self, input: Size, notice: Notice) -> Bool {
-  @queues.get(input) is some(queue) and any held in queue { notice.is_within(held) }
+  @queues.get(input) is some(queue) and any queued in queue { notice.is_within(queued) }
 }
 
 pub proof fn hears_more(before: Inbox, after: Inbox) {

@@ -10,7 +10,7 @@ fn need(input: Size, versions: [(CellId, Version)]) -> Need {
   Need { input, lack: :versions(Map.of_pairs(versions)) }
 }
 
-test "a fast input is held until the slow one reflects the same version" {
+test "a fast input is kept until the slow one reflects the same version" {
   var inbox = Inbox(2)
   inbox.add(0, notice_of(10, [(x, 0)]))
   expect inbox.values() == "no match" and inbox.needs() == [Need { input: 1, lack: :first_value }]

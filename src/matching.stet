@@ -13,12 +13,12 @@ pub spec fn is_in_order(queue: [Notice]) -> Bool {
   }
 }
 
-pub spec fn holds(queue: [Notice], notice: Notice) -> Bool {
-  any held in queue { identical(held, notice) }
+pub spec fn has_notice(queue: [Notice], notice: Notice) -> Bool {
+  any queued in queue { identical(queued, notice) }
 }
 
 spec fn is_one_of_each(choice: [Notice], queues: [List<Notice>]) -> Bool {
-  choice.size == queues.size and every input, queue in queues { holds(queue, choice[input]) }
+  choice.size == queues.size and every input, queue in queues { has_notice(queue, choice[input]) }
 }
 
 pub spec fn is_match(choice: [Notice], queues: [List<Notice>]) -> Bool {
@@ -67,7 +67,7 @@ pub fn insert_in_order(edit queue: List<Notice>, notice: Notice) -> Bool {
     }
   } else {
     identical(queue, old queue)
-      and any held in queue { held.is_within(notice) and notice.is_within(held) }
+      and any queued in queue { queued.is_within(notice) and notice.is_within(queued) }
   }
 
   position = count_within(queue, notice)

@@ -1,4 +1,4 @@
-// The rules that each node follows. A node holds one cell, and knows only its own inputs,
+// The rules that each node follows. A node has one cell, and knows only its own inputs,
 // dependents and watchers. It has no clock and no network: each method takes an event, and returns
 // what to do.
 import ./cell { Cell }
@@ -25,7 +25,7 @@ pub type Action =
   | calculate  // Call `finish_calculation` when the calculation's time is up.
   // Call `lose_patience` when the patience is up, if that's still the source's last release.
   | start_patience(release: Version, Patience)
-  | release(Version, without: List<CellId>)  // Report that a source has stopped holding back.
+  | release(Version, without: List<CellId>)  // Report that a source has stopped deferring.
 
 pub type Role = source(Source) | formula(Cell)
 
@@ -96,10 +96,10 @@ pub fn Node.shown(self) -> Notice? {
 // The newest notice that the dependent may have.
 pub fn Node.notice_for(self, dependent: CellId) -> Notice? { @release_for(dependent) else @shown() }
 
-// The last release, if a newer version is being held back from the dependent.
+// The last release, if a newer version is being deferred from the dependent.
 fn Node.release_for(self, dependent: CellId) -> Notice? {
   :source(source) = @role else return none
-  if not source.is_holding_back() or not source.paced.has(dependent) { return none }
+  if not source.is_deferring() or not source.paced.has(dependent) { return none }
   source.released.notice(@id)
 }
 
@@ -120,7 +120,7 @@ pub fn Node.is_calculating(self) -> Bool {
 }
 
 pub fn Node.start(edit self) -> List<Action> {
-  claim @times_its_hold(old self, result)
+  claim @times_its_deferral(old self, result)
   claim @moves_on((old self).is_calculating(), result)
   claim @reports(old self, result) and @is_all_that_is_told(result)
   claim @shown() is none or @cell() is not none or @announces(result)
@@ -152,8 +152,8 @@ pub fn Node.restart(edit self) -> List<Action> {
   }
 
   claim @source() is none or @is_all_that_is_told(result)
-  claim @times_its_hold(old self, result)
-  claim if @hold() is some(release) { starts_patience(result, release) }
+  claim @times_its_deferral(old self, result)
+  claim if @awaited_release() is some(release) { starts_patience(result, release) }
   claim if @source() is some(source) {
     every watcher in source.watchers { sends(result, watcher, :confirm) }
   }
@@ -171,7 +171,7 @@ pub fn Node.restart(edit self) -> List<Action> {
   actions += send_to_each(@inputs, :resend)
   if @role is :source(source) {
     actions += send_to_each(source.watchers, :confirm)
-    if source.is_holding_back() {
+    if source.is_deferring() {
       actions.push(:start_patience(source.released.version, source.patience))
     }
   }
@@ -183,23 +183,24 @@ pub fn Node.set(edit self, number: Int) -> List<Action> {
   claim @moves_on((old self).is_calculating(), result)
   claim @reports(old self, result) and @is_all_that_is_told(result)
   claim @shown() is some(notice) and displays(result, notice)
-  claim @announces(result) or @hold() is not none
-  claim @times_its_hold(old self, result)
+  claim @announces(result) or @awaited_release() is not none
+  claim @times_its_deferral(old self, result)
 
   // Further edits don't extend the patience.
-  claim (old self).hold() is none or every release: Version { not starts_patience(result, release) }
+  claim (old self).awaited_release() is none
+    or every release: Version { not starts_patience(result, release) }
   claim (old self).source() is some(was)
     and @source() is some(now)
     and now.newest.number == number
     and now.newest.version == was.newest.version + 1
 
   :source(source) = edit @role else panic("only a source can be edited")
-  was_holding_back = source.is_holding_back()
+  was_deferring = source.is_deferring()
   source.set(number)
   notice = source.newest.notice(@id)
-  if not source.is_holding_back() { return @announce(notice, :edited) }
+  if not source.is_deferring() { return @announce(notice, :edited) }
   var actions = [Action.show(notice, :edited)] + send_to_each(source.unpaced, :notice(notice))
-  if not was_holding_back {
+  if not was_deferring {
     actions.push(:start_patience(source.released.version, source.patience))
   }
 
@@ -225,7 +226,7 @@ pub fn Node.receive(edit self, from: CellId, message: Message) -> List<Action> {
     old self,
     if message is :seen(version) and (old self).last_release() == version { from } else { none },
   )
-  claim @times_its_hold(old self, result)
+  claim @times_its_deferral(old self, result)
 
   claim if message is :notice(notice) {
     @has_heard(from, notice) and @moves_on((old self).is_calculating(), result)
@@ -291,8 +292,8 @@ pub fn Node.finish_calculation(edit self) -> List<Action> {
 
 pub fn Node.lose_patience(edit self) -> List<Action> {
   claim @reports(old self, result) and @is_all_that_is_told(result) and not calculates(result)
-  claim @times_its_hold(old self, result) and releases(result)
-  claim @source() is some(source) and not source.is_holding_back() and source.awaits_all()
+  claim @times_its_deferral(old self, result) and releases(result)
+  claim @source() is some(source) and not source.is_deferring() and source.awaits_all()
 
   :source(source) = edit @role else panic("only a source has patience")
   without = source.lose_patience()
@@ -394,26 +395,22 @@ pub spec fn Node.counts_only(self, before: Node, confirmed: CellId?) -> Bool {
   if @source() is some(now) and before.source() is some(was) { now.counts_only(was, confirmed) }
 }
 
-// The last release of a source that's holding back.
-pub spec fn Node.hold(self) -> Version? {
-  if @source() is some(source) and source.is_holding_back() {
-    source.released.version
-  } else {
-    none
-  }
+// The last release of a source that's deferring.
+pub spec fn Node.awaited_release(self) -> Version? {
+  if @source() is some(source) and source.is_deferring() { source.released.version } else { none }
 }
 
-// Patience starts with each hold, and only for a hold. A hold ends only with a release.
-pub spec fn Node.times_its_hold(self, before: Node, actions: [Action]) -> Bool {
+// Patience starts with each deferral, and only for a deferral. A deferral ends only with a release.
+pub spec fn Node.times_its_deferral(self, before: Node, actions: [Action]) -> Bool {
   (every release: Version {
-    if starts_patience(actions, release) { @hold() == release }
+    if starts_patience(actions, release) { @awaited_release() == release }
   })
     and if releases(actions) {
-      before.hold() is not none and @hold() is none
+      before.awaited_release() is not none and @awaited_release() is none
     } else {
-      @hold() == before.hold()
-        or (before.hold() is none
-          and @hold() is some(release)
+      @awaited_release() == before.awaited_release()
+        or (before.awaited_release() is none
+          and @awaited_release() is some(release)
           and starts_patience(actions, release))
     }
 }
@@ -456,7 +453,7 @@ pub spec fn Node.keeps_no_more_than(self, before: Node) -> Bool {
   }
 }
 
-// The node holds this notice from that cell, or a newer one.
+// The node has this notice from that cell, or a newer one.
 pub spec fn Node.has_heard(self, from: CellId, notice: Notice) -> Bool {
   @cell() is some(cell) and any input in 0..@inputs.size {
     @inputs[input] == from and cell.inbox.has_heard(input, notice)

@@ -5,7 +5,7 @@ import ./label { CellId, Version }
 import ./notebook { Notebook }
 import ./notice { Notice }
 import ./simulation { Entry, Simulation, Time, settles_as_one_machine_would }
-import ./source { Hold }
+import ./source { Deferral }
 
 // Runs the simulation until nothing is left to happen, or up to and including the tick `until`.
 // It prints a line for each thing that happens, and then one for each cell.
@@ -58,7 +58,8 @@ fn describe(notebook: Notebook, entry: Entry) -> Text {
       "{notebook.name_of(cell)} = {notice_text(notebook, notice)} {cause.name}"
     :calculating(cell, until) => "{notebook.name_of(cell)} calculates until {until}"
     :waiting(cell, needs) => "{notebook.name_of(cell)} {needs_text(notebook, cell, needs)}"
-    :holding_back(source, hold) => "{notebook.name_of(source)} {hold_text(notebook, source, hold)}"
+    :deferring(source, deferral) =>
+      "{notebook.name_of(source)} {deferral_text(notebook, source, deferral)}"
     :released(source, version, without) => release_text(notebook, source, version, without)
     :sent(envelope, arrival) => "{envelope_text(notebook, envelope)}, due at {arrival}"
     :lost(envelope) => "{envelope_text(notebook, envelope)}, lost"
@@ -90,8 +91,8 @@ fn cell_summary(simulation: Simulation, cell: CellId) -> Text {
   if node.is_calculating() { parts.push("calculating") }
   needs = node.needs()
   if not needs.is_empty() { parts.push(needs_text(notebook, cell, needs)) }
-  if node.role is :source(source) and source.hold() is some(hold) {
-    parts.push(hold_text(notebook, cell, hold))
+  if node.role is :source(source) and source.deferral() is some(deferral) {
+    parts.push(deferral_text(notebook, cell, deferral))
   }
 
   parts.join("; ")
@@ -129,9 +130,9 @@ fn release_text(notebook: Notebook, source: CellId, version: Version, without: [
   "{text} without {without.map(watcher => notebook.name_of(watcher)).join(", ")}"
 }
 
-fn hold_text(notebook: Notebook, source: CellId, hold: Hold) -> Text {
-  release = version_text(notebook, source, hold.release)
-  wanted = hold.unconfirmed.map(watcher => "{notebook.name_of(watcher)} {release}")
+fn deferral_text(notebook: Notebook, source: CellId, deferral: Deferral) -> Text {
+  release = version_text(notebook, source, deferral.release)
+  wanted = deferral.unconfirmed.map(watcher => "{notebook.name_of(watcher)} {release}")
   "waits for {wanted.join(", ")}"
 }
 

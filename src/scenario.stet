@@ -31,7 +31,7 @@ pub type Scenario {
   given_patience: Ticks? = none,
 }
 
-// The longest that a source holds an edit back for its watchers.
+// The longest that a source defers an edit for its watchers.
 pub fn Scenario.patience(self) -> Ticks { @given_patience else default_patience }
 
 // In the order that they're made.

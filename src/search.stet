@@ -4,7 +4,7 @@ part lemmas/groups
 
 import ./label { CellId, Version }
 import ./latest { Latest, are_readers, is_private, reached }
-import ./matching { are_last_in, are_no_newer, holds, is_in_order, is_match }
+import ./matching { are_last_in, are_no_newer, has_notice, is_in_order, is_match }
 import ./notice { Notice, all_agree, no_newer_is_transitive }
 
 // Remembers how far each source's inputs have been searched for one that holds a notice up.
@@ -66,10 +66,12 @@ pub fn newest_match_with(
   input: Size,
   notice: Notice,
 ) -> Picks? {
-  proved require are_all_heard(queues, latest), input < queues.size, holds(queues[input], notice)
+  proved require are_all_heard(queues, latest),
+    input < queues.size,
+    has_notice(queues[input], notice)
   proved require is_only_news(queues, has_match, input, notice)
   claim if result is some(picks) {
-    are_held(picks, queues) and is_match(with_oldest(picks, queues), queues)
+    are_queued(picks, queues) and is_match(with_oldest(picks, queues), queues)
   }
 
   claim every choice: List<Notice> {
@@ -180,7 +182,7 @@ fn Group.settle(
   notice: Notice,
 ) -> Picks? {
   proved require are_all_heard(queues, latest), @is_wired(queues, latest), @picks.has(input)
-  proved require holds(queues[input], notice)
+  proved require has_notice(queues[input], notice)
   claim if result is some(picks) {
     (old self).is_settled_by(picks, queues) and identical(picks.get(input), notice)
   }
@@ -216,9 +218,9 @@ fn Group.settle(
 // Takes the source's readers back to the oldest version that any has picked. Returns whether one
 // moved, or none if one has no notice that's old enough.
 fn step_back(edit picks: Picks, queues: [List<Notice>], source: CellId, readers: [Size]) -> Bool? {
-  proved require are_held(picks, queues), every queue in queues { is_in_order(queue) }
+  proved require are_queued(picks, queues), every queue in queues { is_in_order(queue) }
   proved require reflect(readers, source, queues), every input in readers { picks.has(input) }
-  claim are_held(picks, queues) and are_stepped_back(picks, old picks)
+  claim are_queued(picks, queues) and are_stepped_back(picks, old picks)
   claim if result == false {
     identical(picks, old picks) and agree_on(picks, source, readers)
   }
@@ -241,7 +243,7 @@ fn step_back(edit picks: Picks, queues: [List<Notice>], source: CellId, readers:
 
   var has_stepped = false
   for index, input in readers {
-    invariant are_held(picks, queues) and are_stepped_back(picks, old picks)
+    invariant are_queued(picks, queues) and are_stepped_back(picks, old picks)
     invariant has_stepped
       or (identical(picks, old picks) and every done in 0..index { versions[done] == oldest })
 
@@ -255,20 +257,20 @@ fn step_back(edit picks: Picks, queues: [List<Notice>], source: CellId, readers:
 
 // The input's latest notice that's no newer than the limit on that source.
 fn latest_up_to(queue: [Notice], source: CellId, limit: Version) -> Notice? {
-  proved require is_in_order(queue), every held in queue { held.versions().has(source) }
-  claim if result is some(pick) { holds(queue, pick) }
-  claim every held in queue {
-    if is_up_to(held, source, limit) {
-      result is some(pick) and held.is_no_newer_than(pick)
+  proved require is_in_order(queue), every queued in queue { queued.versions().has(source) }
+  claim if result is some(pick) { has_notice(queue, pick) }
+  claim every queued in queue {
+    if is_up_to(queued, source, limit) {
+      result is some(pick) and queued.is_no_newer_than(pick)
     } else {
-      if result is some(pick) { pick.is_no_newer_than(held) }
+      if result is some(pick) { pick.is_no_newer_than(queued) }
     }
   }
 
   var low: Size = 0, high = queue.size
   while low < high {
-    invariant every position, held in queue {
-      if is_up_to(held, source, limit) { position < high } else { position >= low }
+    invariant every position, queued in queue {
+      if is_up_to(queued, source, limit) { position < high } else { position >= low }
     }
 
     middle = low + (high - low) / 2

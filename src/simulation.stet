@@ -15,7 +15,7 @@ import ./scenario { Command, Link, Scenario, edits_of }
 import ./single_machine {
   are_followed_by, history, is_final, is_latest, is_right, numbers_set, one_more_edit, stays_right,
 }
-import ./source { Hold, Patience }
+import ./source { Deferral, Patience }
 import ./tokens { Ticks }
 import ./watching { Watching }
 
@@ -27,7 +27,7 @@ pub type Entry =
   | shown(CellId, Notice, Cause)
   | calculating(CellId, until: Time)
   | waiting(CellId, List<Need>)
-  | holding_back(CellId, Hold)
+  | deferring(CellId, Deferral)
   | released(CellId, Version, without: List<CellId>)
   | sent(Envelope, arrival: Time)
   | lost(Envelope)
@@ -63,7 +63,7 @@ pub type Simulation {
   edit_counts: List<Size>,         // For each cell.
   reported_waits: List<WaitMark>,  // For each cell.
   // For each source that has had a wait: its release, and how many watchers hadn't confirmed that.
-  reported_holds: Map<CellId, (Version, Size)> = Map(),
+  reported_deferrals: Map<CellId, (Version, Size)> = Map(),
   touched: Set<CellId> = Set(),  // The cells that have had an event in this tick.
   entries: List<Entry> = [],     // What has happened in this step.
   // All so far, including those that are held.
@@ -87,7 +87,7 @@ pub type Simulation {
   claim every method except [move, obey, handle, step] { identical(@placement, old @placement) }
   claim every queued in @queue.items() { is_possible(queued.event, @cluster) }
   claim every entry in @entries {
-    entry is not :waiting(_, _) | :holding_back(_, _)
+    entry is not :waiting(_, _) | :deferring(_, _)
       and if entry is :shown(cell, notice, _) { @cluster.could_send(cell, notice) }
   }
 
@@ -158,7 +158,7 @@ pub fn Simulation.step(edit self) -> List<Entry> {
   }
 
   claim every entry in result {
-    if entry is :holding_back(cell, hold) { @holds_back(cell, hold) }
+    if entry is :deferring(cell, deferral) { @defers(cell, deferral) }
   }
 
   queued = @dequeue() else return []
@@ -354,7 +354,7 @@ fn Simulation.crash_cells(edit self, cells: [CellId]) {
     @cluster.crash(cell)
     @crash_counts[cell] += 1
     @reported_waits[cell] = WaitMark {}
-    _ = @reported_holds.swap_remove(cell)
+    _ = @reported_deferrals.swap_remove(cell)
   }
 }
 
@@ -441,7 +441,7 @@ fn Simulation.perform(edit self, cell: CellId, actions: [Action]) {
 fn end_of_patience(patience: Patience, start: Time, length: Ticks) -> Time {
   require start >= 0
 
-  // No edit is held back for longer than the patience.
+  // No edit is deferred for longer than the patience.
   claim start <= result <= start + length
   claim if patience is :in_step and length > 0 {
     result > start and result % length == 0
@@ -473,13 +473,13 @@ fn Simulation.start_calculation(edit self, cell: CellId) {
 fn Simulation.new_waits(edit self) -> List<Entry> {
   claim every entry in result {
     (entry is :waiting(cell, needs) and @waits_for(cell, needs))
-      or (entry is :holding_back(cell, hold) and @holds_back(cell, hold))
+      or (entry is :deferring(cell, deferral) and @defers(cell, deferral))
   }
 
   var waits = List<Entry>()
   for cell in replace(edit @touched, Set()).keys().sorted() {
     if @is_down(cell) { continue }
-    if @new_hold(cell) is some(hold) { waits.push(:holding_back(cell, hold)) }
+    if @new_deferral(cell) is some(deferral) { waits.push(:deferring(cell, deferral)) }
     if @new_needs(cell) is some(needs) { waits.push(:waiting(cell, needs)) }
   }
 
@@ -498,13 +498,13 @@ fn Simulation.new_needs(edit self, id: CellId) -> List<Need>? {
 
 // Short of a crash, a release's unconfirmed watchers only get fewer. So counting them shows whether
 // the wait has changed, and they needn't be listed at every edit.
-fn Simulation.new_hold(edit self, cell: CellId) -> Hold? {
-  claim if result is some(hold) { @holds_back(cell, hold) }
+fn Simulation.new_deferral(edit self, cell: CellId) -> Deferral? {
+  claim if result is some(deferral) { @defers(cell, deferral) }
 
   :source(source) = @cluster.nodes[cell].role else return none
-  if not source.is_holding_back() { return none }
+  if not source.is_deferring() { return none }
   progress = (source.released.version, Size(source.unconfirmed.size))
-  if @reported_holds.put(cell, progress) == progress { none } else { source.hold() }
+  if @reported_deferrals.put(cell, progress) == progress { none } else { source.deferral() }
 }
 
 pub spec fn Simulation.waits_for(self, id: CellId, needs: [Need]) -> Bool {
@@ -513,8 +513,8 @@ pub spec fn Simulation.waits_for(self, id: CellId, needs: [Need]) -> Bool {
     and cell.inbox.needs_exactly(needs)
 }
 
-pub spec fn Simulation.holds_back(self, id: CellId, hold: Hold) -> Bool {
-  @cluster.nodes.get(id)?.source() is some(source) and source.waits_for(hold)
+pub spec fn Simulation.defers(self, id: CellId, deferral: Deferral) -> Bool {
+  @cluster.nodes.get(id)?.source() is some(source) and source.waits_for(deferral)
 }
 
 // This holds between events. It isn't a claim of the type, since it's broken while one is handled.

@@ -135,7 +135,7 @@ test "patience starts afresh at a restart, even in the tick of the crash" {
   expect timeline(text + "at 8 crash x\nat 40 restart x", "y") == "0@1 1@51"
 }
 
-test "the patience of an earlier hold doesn't cut a later one short" {
+test "the patience of an earlier deferral doesn't cut a later one short" {
   text = """
     source x = 0
     cell y = x

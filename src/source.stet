@@ -1,4 +1,7 @@
-// When a source releases an edit to its paced dependents, and when it holds one back.
+// When a source releases an edit to its paced dependents, and when it defers one.
+//
+// A deferred edit has been made and shown, and only its release has to wait. A *held* edit, in
+// held.stet, is one that can't be made yet because its source is down.
 import ./label { CellId, Label, Version }
 import ./notice { Notice }
 import ./watching { Watching }
@@ -10,7 +13,7 @@ pub fn Revision.notice(self, source: CellId) -> Notice {
   Notice { value: :number(@number), label: Frozen.of(Label.of(source, @version)) }
 }
 
-// How long a source's next hold may last.
+// How long a source's next deferral may last.
 pub type Patience =
   | in_full
   // Until the next multiple of the patience, so that sources that keep giving up do so together.
@@ -24,14 +27,14 @@ pub type Source {
   pub readonly released: Revision,
   pub readonly watchers: List<CellId>,
   pub readonly unconfirmed: Set<CellId>,  // The watchers that haven't confirmed the last release.
-  pub readonly paced: Set<CellId>,  // The dependents that only get what's released.
-  pub readonly unpaced: List<CellId>,  // The others, so that a held edit needn't search for them.
+  pub readonly paced: Set<CellId>,        // The dependents that only get what's released.
+  pub readonly unpaced: List<CellId>,     // The others, so that a deferred edit needn't find them.
   pub readonly patience: Patience = :in_full,
 }
   claim @released == @newest or @released.version < @newest.version
   claim every watcher in @unconfirmed { @watchers.has(watcher) }
   claim every dependent in @unpaced { not @paced.has(dependent) }
-  // An edit is held back only while some watcher has yet to confirm.
+  // An edit is deferred only while some watcher has yet to confirm.
   claim @released == @newest or not @unconfirmed.is_empty()
   claim every method { @is_wired_like(old self) }
   claim every method except [set, release] { @newest == old @newest }
@@ -60,51 +63,51 @@ pub fn Source.new(id: CellId, initial: Int, dependents: [CellId], watching: Watc
   }
 }
 
-pub fn Source.is_holding_back(self) -> Bool { @released.version < @newest.version }
+pub fn Source.is_deferring(self) -> Bool { @released.version < @newest.version }
 
-// What a source that's holding back waits for: these watchers have yet to confirm that release.
-pub data Hold { release: Version, unconfirmed: List<CellId> }
+// What a source that's deferring waits for: these watchers have yet to confirm that release.
+pub data Deferral { release: Version, unconfirmed: List<CellId> }
 
-pub fn Source.hold(self) -> Hold? {
-  claim (result is not none) == @is_holding_back()
-  claim if result is some(hold) { @waits_for(hold) }
+pub fn Source.deferral(self) -> Deferral? {
+  claim (result is not none) == @is_deferring()
+  claim if result is some(deferral) { @waits_for(deferral) }
 
-  if not @is_holding_back() { return none }
-  Hold { release: @released.version, unconfirmed: @unconfirmed.keys().sorted() }
+  if not @is_deferring() { return none }
+  Deferral { release: @released.version, unconfirmed: @unconfirmed.keys().sorted() }
 }
 
 // An edit makes a new version even if the number is the same, so that version n is the nth edit.
 pub fn Source.set(edit self, number: Int) {
   claim @newest.number == number and @newest.version == old @newest.version + 1
-  claim @is_holding_back() == not (old @unconfirmed).is_empty()
+  claim @is_deferring() == not (old @unconfirmed).is_empty()
   claim @counts_only(old self, none)
 
   edited = Revision { number, version: @newest.version + 1 }
   if @unconfirmed.is_empty() { @release(edited) } else { @newest = edited }
 }
 
-// Returns whether that was the last confirmation that a held edit was waiting for.
+// Returns whether that was the last confirmation that a deferred edit was waiting for.
 pub fn Source.confirm(edit self, watcher: CellId, version: Version) -> Bool {
-  claim result == ((old self).is_holding_back() and not @is_holding_back())
+  claim result == ((old self).is_deferring() and not @is_deferring())
   claim result or version != @released.version or not @unconfirmed.has(watcher)
   claim result or @released == old @released
   claim @counts_only(old self, if version == old @released.version { watcher } else { none })
 
   if version != @released.version or not @unconfirmed.has(watcher) { return false }
-  is_due = @is_holding_back() and @unconfirmed.size == 1
+  is_due = @is_deferring() and @unconfirmed.size == 1
   if is_due { @release(@newest) } else { @unconfirmed.swap_remove(watcher) }
   is_due
 }
 
 // Releases the newest version anyway, and returns the watchers that it gave up waiting for.
 pub fn Source.lose_patience(edit self) -> List<CellId> {
-  claim (old self).is_holding_back() and not @is_holding_back() and @awaits_all()
+  claim (old self).is_deferring() and not @is_deferring() and @awaits_all()
   claim @patience == :in_step
 
-  hold = @hold() else panic("only a source that's holding back can lose patience")
+  deferral = @deferral() else panic("only a source that's deferring can lose patience")
   @release(@newest)
   @patience = :in_step
-  hold.unconfirmed
+  deferral.unconfirmed
 }
 
 pub fn Source.crash(edit self) {
@@ -127,10 +130,10 @@ pub spec fn Source.is_wired_like(self, other: Source) -> Bool {
   @watchers == other.watchers and identical(@paced, other.paced) and @unpaced == other.unpaced
 }
 
-pub spec fn Source.waits_for(self, hold: Hold) -> Bool {
-  @is_holding_back()
-    and hold.release == @released.version
-    and every cell: CellId { hold.unconfirmed.has(cell) == @unconfirmed.has(cell) }
+pub spec fn Source.waits_for(self, deferral: Deferral) -> Bool {
+  @is_deferring()
+    and deferral.release == @released.version
+    and every cell: CellId { deferral.unconfirmed.has(cell) == @unconfirmed.has(cell) }
 }
 
 pub spec fn Source.awaits_all(self) -> Bool {

@@ -6,11 +6,11 @@ fn watched_twice() -> Source {
   Source(0, 0, [1, 2], Watching(notebook, Set.of([1, 2])))
 }
 
-test "an edit is held back until the last watcher confirms, however often another does" {
+test "an edit is deferred until the last watcher confirms, however often another does" {
   var source = watched_twice()
   source.set(10)
   source.set(20)
-  expect not source.confirm(2, 0) and not source.confirm(2, 0) and source.is_holding_back()
+  expect not source.confirm(2, 0) and not source.confirm(2, 0) and source.is_deferring()
   expect source.confirm(1, 0) and source.released == Revision { number: 20, version: 2 }
 }
 
@@ -18,7 +18,7 @@ test "a confirmation of an older release doesn't count, and undoes nothing" {
   var source = watched_twice()
   expect not source.confirm(1, 0) and not source.confirm(2, 0)
   source.set(10)
-  expect not source.is_holding_back()
+  expect not source.is_deferring()
   source.set(20)
   expect not source.confirm(1, 1) and not source.confirm(1, 0) and not source.confirm(2, 0)
   expect source.confirm(2, 1)
@@ -29,5 +29,5 @@ test "a crash keeps the last release, and forgets its confirmations" {
   expect not source.confirm(1, 0) and not source.confirm(2, 0)
   source.crash()
   source.set(10)
-  expect source.is_holding_back() and source.released.version == 0
+  expect source.is_deferring() and source.released.version == 0
 }

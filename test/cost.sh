@@ -110,7 +110,7 @@ piled_up() {
   }'
 }
 
-# Watching mustn't cost anything for each watcher at each held edit, or for each pair of cells.
+# Watching mustn't cost anything for each watcher at each deferred edit, or for each pair of cells.
 watched() {
   awk -v shape="$1" 'BEGIN {
     print "source x = 0\npatience 1000000"
@@ -127,7 +127,7 @@ watched() {
       print " takes 20000"
     }
 
-    # A chain confirms one cell at a time, so a held edit would print a long wait at every tick.
+    # A chain confirms one cell at a time, so a deferred edit would print a long wait at every tick.
     if (shape == "chain") print "at 30000 set x = 1"
     else for (i = 1; i <= 40000; i++) print "at " i " set x = " i
   }'

@@ -43,8 +43,7 @@ test "a source's wait names its unconfirmed watchers, in the closing summary too
   expect_transcript("watching/unconfirmed_watchers", "--until 24")
 }
 
-test "a source that's down while holding back waits for all its watchers at the end"
-    with scenarios {
+test "a source that's down while deferring waits for all its watchers at the end" with scenarios {
   input =
     "source x = 0\ncell p = x\ncell q = x takes 20\nwatch p\nwatch q\nat 5 set x = 1\nat 6 crash x"
   with_tool(() => {

@@ -31,8 +31,8 @@ pub spec fn is_only_news(
     }
 }
 
-pub spec fn are_held(picks: Picks, queues: [List<Notice>]) -> Bool {
-  every input, pick in picks { queues.get(input) is some(queue) and holds(queue, pick) }
+pub spec fn are_queued(picks: Picks, queues: [List<Notice>]) -> Bool {
+  every input, pick in picks { queues.get(input) is some(queue) and has_notice(queue, pick) }
 }
 
 // The picks, and the oldest notice of each other input.
@@ -102,7 +102,7 @@ spec fn Group.has_all_disputes(self, queues: [List<Notice>]) -> Bool {
   }
 }
 
-// The picks are held by the group's inputs, and have skipped no match that has the notice.
+// The picks are in the group's queues, and have skipped no match that has the notice.
 spec fn Group.could_pick(
   self,
   picks: Picks,
@@ -110,7 +110,7 @@ spec fn Group.could_pick(
   input: Size,
   notice: Notice,
 ) -> Bool {
-  are_held(picks, queues)
+  are_queued(picks, queues)
     and (every other: Size { picks.has(other) == @picks.has(other) })
     and (picks.get(input) is some(pick) and pick.is_no_newer_than(notice))
     and every choice: List<Notice> {
@@ -119,7 +119,7 @@ spec fn Group.could_pick(
 }
 
 spec fn Group.is_settled_by(self, picks: Picks, queues: [List<Notice>]) -> Bool {
-  are_held(picks, queues)
+  are_queued(picks, queues)
     and (every input: Size { picks.has(input) == @picks.has(input) })
     and every source, readers in @readers { agree_on(picks, source, readers) }
 }
@@ -146,7 +146,7 @@ spec fn agree_on(picks: Picks, source: CellId, readers: [Size]) -> Bool {
 
 spec fn reflect(readers: [Size], source: CellId, queues: [List<Notice>]) -> Bool {
   every input in readers {
-    queues.get(input) is some(queue) and every held in queue { held.versions().has(source) }
+    queues.get(input) is some(queue) and every queued in queue { queued.versions().has(source) }
   }
 }
 
@@ -179,10 +179,10 @@ proof fn match_is_up_to_oldest(
 }
 
 // Each of an input's notices lies between its oldest and its latest.
-proof fn lies_between(queues: [List<Notice>], latest: Latest, input: Size, held: Notice) {
-  require are_all_heard(queues, latest), input < queues.size, holds(queues[input], held)
+proof fn lies_between(queues: [List<Notice>], latest: Latest, input: Size, queued: Notice) {
+  require are_all_heard(queues, latest), input < queues.size, has_notice(queues[input], queued)
   claim every source: CellId {
-    if held.versions().get(source) is some(version) {
+    if queued.versions().get(source) is some(version) {
       oldest_version(queues, input, source) is some(low)
         and reached(latest.notices, input, source) is some(high)
         and low <= version <= high
@@ -193,7 +193,7 @@ proof fn lies_between(queues: [List<Notice>], latest: Latest, input: Size, held:
   }
 
   queue = queues[input]
-  prove queue[0].is_no_newer_than(held) and held.is_no_newer_than(queue[queue.size - 1])
+  prove queue[0].is_no_newer_than(queued) and queued.is_no_newer_than(queue[queue.size - 1])
 }
 
 proof fn finds_all_disputes(group: Group, queues: [List<Notice>], latest: Latest, has_match: Bool) {
@@ -232,20 +232,20 @@ proof fn is_like_oldest(
   queues: [List<Notice>],
   latest: Latest,
   input: Size,
-  held: Notice,
+  queued: Notice,
   source: CellId,
 ) {
   require are_all_heard(queues, latest),
     group.is_closed(queues, latest),
     input < queues.size,
-    holds(queues[input], held)
+    has_notice(queues[input], queued)
   claim if group.picks.has(input) and not group.covers(latest, source) {
-    held.versions().get(source) == oldest_version(queues, input, source)
+    queued.versions().get(source) == oldest_version(queues, input, source)
   }
 
-  claim held.versions().has(source) == (reached(latest.notices, input, source) is not none)
+  claim queued.versions().has(source) == (reached(latest.notices, input, source) is not none)
 
-  lies_between(queues, latest, input, held)
+  lies_between(queues, latest, input, queued)
 }
 
 proof fn settled_picks_match(group: Group, queues: [List<Notice>], latest: Latest, picks: Picks) {

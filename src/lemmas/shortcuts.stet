@@ -4,11 +4,11 @@ part of inbox
 proof fn only_notice_is_new(inbox: Inbox, queues: [List<Notice>], input: Size, notice: Notice) {
   require queues.size == inbox.queues.size, input < queues.size
   require every queue in queues { queue.size > 0 and is_in_order(queue) }
-  require every index, queue in queues, held in queue {
-    holds(inbox.queues[index], held) or (index == input and identical(held, notice))
+  require every index, queue in queues, queued in queue {
+    has_notice(inbox.queues[index], queued) or (index == input and identical(queued, notice))
   }
 
-  require every index, queue in inbox.queues, held in queue { holds(queues[index], held) }
+  require every index, queue in inbox.queues, queued in queue { has_notice(queues[index], queued) }
   require if inbox.matched is some(matched) { not notice.is_within(matched[input]) }
   claim is_only_news(queues, inbox.matched is not none, input, notice)
   claim if inbox.matched is some(matched) { are_first_in(matched, queues) }
@@ -21,7 +21,7 @@ proof fn only_notice_is_new(inbox: Inbox, queues: [List<Notice>], input: Size, n
 
   matched = inbox.matched else return
   prove every index in 0..queues.size { identical(queues[index][0], matched[index]) } by {
-    prove holds(queues[index], inbox.queues[index][0])
+    prove has_notice(queues[index], inbox.queues[index][0])
     prove queues[index][0].is_no_newer_than(matched[index])
   }
 
@@ -125,16 +125,16 @@ proof fn remembers_what_it_kept(
   notice: Notice,
 ) {
   require queues.size == before.queues.size, queues.size == after.queues.size, input < queues.size
-  require holds(queues[input], notice),
-    every index, queue in before.queues, held in queue { holds(queues[index], held) }
-  require every index, queue in queues, held in queue {
-    holds(after.queues[index], held)
-      or (after.matched is some(matched) and held.is_within(matched[index]))
+  require has_notice(queues[input], notice),
+    every index, queue in before.queues, queued in queue { has_notice(queues[index], queued) }
+  require every index, queue in queues, queued in queue {
+    has_notice(after.queues[index], queued)
+      or (after.matched is some(matched) and queued.is_within(matched[index]))
   }
 
   claim after.remembers(input, notice) and after.remembers_all(before)
 
-  prove every index, queue in queues, held in queue { after.remembers(index, held) } by {
-    prove held.is_within(held)
+  prove every index, queue in queues, queued in queue { after.remembers(index, queued) } by {
+    prove queued.is_within(queued)
   }
 }

@@ -177,9 +177,9 @@ fn Reader.see(edit self, time: Int, display: Display) {
   @views[cell].shown = display
   if @model.cells[cell] is :source { @see_source(time, display) }
 
-  is_held = display.remark == "edited" and @is_holding_back(cell)
+  is_deferred = display.remark == "edited" and @is_deferring(cell)
   @next_messages = @model.dependents_of(cell)
-    .filter(to => not (is_held and @model.is_paced(to)))
+    .filter(to => not (is_deferred and @model.is_paced(to)))
     .map(to => @notice_text(cell, to))
   is_restored = display.remark == "restored"
   for source in display.versions.keys().sorted() {
@@ -195,14 +195,14 @@ fn Reader.see(edit self, time: Int, display: Display) {
   }
 }
 
-fn Reader.is_holding_back(self, cell: Int) -> Bool { @gates[cell].released < @gates[cell].newest }
+fn Reader.is_deferring(self, cell: Int) -> Bool { @gates[cell].released < @gates[cell].newest }
 
 fn Reader.see_source(edit self, time: Int, display: Display) {
   source = display.cell
-  was_patient = @is_holding_back(source) and display.remark == "edited"
+  was_patient = @is_deferring(source) and display.remark == "edited"
   @gates[source].newest = display.versions[source]
   if display.remark == "edited" and @gates[source].unconfirmed.is_empty() { @release(source) }
-  if @is_holding_back(source) and not was_patient {
+  if @is_deferring(source) and not was_patient {
     var due = time + @model.patience
     if @gates[source].gave_up and @model.patience > 0 {
       due = time + 1
@@ -239,7 +239,7 @@ fn Reader.next_release(edit self, time: Int) -> Text? {
         @gates[source].unconfirmed.retain(other => other != watcher)
       }
 
-      if not @is_holding_back(source) or not @gates[source].unconfirmed.is_empty() { continue }
+      if not @is_deferring(source) or not @gates[source].unconfirmed.is_empty() { continue }
     }
 
     without = @gates[source].unconfirmed.map(watcher => "c{watcher}").join(", ")
@@ -325,7 +325,7 @@ fn View.expect_caught_up(self) {
 }
 
 fn Reader.wait_of(self, cell: Int) -> Text? {
-  if @is_holding_back(cell) {
+  if @is_deferring(cell) {
     gate = @gates[cell]
     return "waits for {gate.unconfirmed.map(watcher => "c{watcher} [c{cell}@{gate.released}]").join(", ")}"
   }
