@@ -1,6 +1,8 @@
 // The rules that each node follows. A node has one cell, and knows only its own inputs,
 // dependents and watchers. It has no clock and no network: each method takes an event, and returns
 // what to do.
+//
+// The rules for every node come first, then a source's, and then a formula cell's.
 part lemmas/reporting, terms/node
 
 import ./cell { Cell }
@@ -52,9 +54,9 @@ pub type Node {
       now.released == now.newest or now.released == (old self).source()?.released
     }
   }
-  claim every method except [receive, lose_patience] { @counts_only(old self, none) }
+  claim every method except [receive, receive_seen, lose_patience] { @counts_only(old self, none) }
   // Only a message gives a node a notice, and only a crash makes it forget one.
-  claim every method except [receive] { @keeps_no_more_than(old self) }
+  claim every method except [receive, receive_notice] { @keeps_no_more_than(old self) }
   claim every method except [crash] { @has_heard_as_much_as(old self) }
 
 pub fn Node.new(id: CellId, definition: Definition, watching: Watching) -> Node {
@@ -87,6 +89,8 @@ pub fn Node.new(id: CellId, definition: Definition, watching: Watching) -> Node 
   }
 }
 
+// --- The rules for every node ---
+
 // None until a formula has been calculated for the first time.
 pub fn Node.shown(self) -> Notice? {
   match @role {
@@ -98,28 +102,7 @@ pub fn Node.shown(self) -> Notice? {
 // The newest notice that the dependent may have.
 pub fn Node.notice_for(self, dependent: CellId) -> Notice? { @release_for(dependent) else @shown() }
 
-// The last release, if a newer version is being deferred from the dependent.
-fn Node.release_for(self, dependent: CellId) -> Notice? {
-  :source(source) = @role else return none
-  if not source.is_deferring() or not source.paced.has(dependent) { return none }
-  source.released.notice(@id)
-}
-
 pub fn Node.version_shown(self, source: CellId) -> Version? { (try @shown()).label.get(source) }
-
-pub fn Node.last_release(self) -> Version? {
-  if @role is :source(source) { source.released.version } else { none }
-}
-
-pub fn Node.needs(self) -> List<Need> {
-  claim if @cell() is some(cell) { cell.inbox.needs_exactly(result) } else { result.is_empty() }
-
-  if @role is :formula(cell) { cell.needs() } else { [] }
-}
-
-pub fn Node.is_calculating(self) -> Bool {
-  @role is :formula(cell) and cell.calculating is not none
-}
 
 pub fn Node.start(edit self) -> List<Action> {
   claim @times_its_deferral(old self, result)
@@ -171,15 +154,50 @@ pub fn Node.restart(edit self) -> List<Action> {
   }
 
   actions += send_to_each(@inputs, :resend)
-  if @role is :source(source) {
-    actions += send_to_each(source.watchers, :confirm)
-    if source.is_deferring() {
-      actions.push(:start_patience(source.released.version, source.patience))
-    }
+  actions + if @role is :source(source) { resume_pacing(source) } else { @advance() }
+}
+
+pub fn Node.receive(edit self, from: CellId, message: Message) -> List<Action> {
+  claim @reports(old self, result) and @is_all_that_is_told(result)
+  claim @times_its_deferral(old self, result)
+  claim @has_handled(old self, from, message, result)
+
+  match message {
+    :notice(notice) => @receive_notice(from, notice)
+    :resend => @answer_resend(from)
+    :seen(version) => @receive_seen(from, version)
+    :confirm => @answer_confirm(from)
+  }
+}
+
+// With nothing to show yet there's no reply, since the first value will be sent anyway.
+fn Node.answer_resend(self, dependent: CellId) -> List<Action> {
+  if @notice_for(dependent) is some(notice) { [:send(dependent, :notice(notice))] } else { [] }
+}
+
+// Dependents are told even when the value is the same as before, or they would wait forever for it
+// to catch up with their other inputs.
+fn Node.announce(self, notice: Notice, cause: Cause) -> List<Action> {
+  claim identical(
+    result,
+    [Action.show(notice, cause)] + @dependents.map(
+      dependent => Action.send(dependent, :notice(@release_for(dependent) else notice))
+    ),
+  )
+
+  var actions: List<Action> = [:show(notice, cause)]
+  for dependent in @dependents {
+    actions.push(:send(dependent, :notice(@release_for(dependent) else notice)))
   }
 
-  actions + @advance()
+  actions
 }
+
+fn send_to_each(cells: [CellId], message: Message) -> List<Action> {
+  cells.map(cell => Action.send(cell, message))
+}
+
+// --- The rules for a source. source.stet decides when it releases an edit. ---
 
 pub fn Node.set(edit self, number: Int) -> List<Action> {
   claim @moves_on((old self).is_calculating(), result)
@@ -209,67 +227,70 @@ pub fn Node.set(edit self, number: Int) -> List<Action> {
   actions
 }
 
-pub fn Node.receive(edit self, from: CellId, message: Message) -> List<Action> {
+fn Node.receive_seen(edit self, watcher: CellId, version: Version) -> List<Action> {
+  :source(source) = edit @role else panic("only a source gets confirmations")
+  if source.confirm(watcher, version) { announce_release(@id, source, without: []) } else { [] }
+}
+
+pub fn Node.lose_patience(edit self) -> List<Action> {
+  claim @reports(old self, result) and @is_all_that_is_told(result) and not calculates(result)
+  claim @times_its_deferral(old self, result) and releases(result)
+  claim @source() is some(source) and not source.is_deferring() and source.awaits_all()
+
+  :source(source) = edit @role else panic("only a source has patience")
+  without = source.lose_patience()
+  announce_release(@id, source, without)
+}
+
+// A crash has cost the source its confirmations, and any patience that was running.
+fn resume_pacing(source: Source) -> List<Action> {
+  var actions = send_to_each(source.watchers, :confirm)
+  if source.is_deferring() {
+    actions.push(:start_patience(source.released.version, source.patience))
+  }
+
+  actions
+}
+
+// The other dependents have had this version since it was made.
+fn announce_release(id: CellId, source: Source, without: List<CellId>) -> List<Action> {
+  [Action.release(source.released.version, without)]
+    + send_to_each(source.paced.keys(), :notice(source.released.notice(id)))
+}
+
+// The last release, if a newer version is being deferred from the dependent.
+fn Node.release_for(self, dependent: CellId) -> Notice? {
+  :source(source) = @role else return none
+  if not source.is_deferring() or not source.paced.has(dependent) { return none }
+  source.released.notice(@id)
+}
+
+pub fn Node.last_release(self) -> Version? {
+  if @role is :source(source) { source.released.version } else { none }
+}
+
+// --- The rules for a formula cell. cell.stet decides when it calculates. ---
+
+fn Node.receive_notice(edit self, from: CellId, notice: Notice) -> List<Action> {
+  input = @positions.get(from) else panic("only a cell's inputs send it notices")
+  :formula(cell) = edit @role else panic("a source has no inputs")
+  spec earlier = cell.inbox
+  cell.receive(input, notice)
+  proof hears_more(earlier, cell.inbox)
+  @advance()
+}
+
+fn Node.advance(edit self) -> List<Action> {
+  claim @moves_on((old self).is_calculating(), result)
   claim @reports(old self, result) and @is_all_that_is_told(result)
-  claim if message is :resend {
-    identical(self, old self)
-      and not calculates(result)
-      and if @notice_for(from) is some(notice) { sends(result, from, :notice(notice)) }
-  }
+  claim is_untimed(result) and identical(@source(), (old self).source())
 
-  claim if message is :confirm {
-    identical(self, old self)
-      and not calculates(result)
-      and if @version_shown(from) is some(version) { sends(result, from, :seen(version)) }
-  }
-
-  claim if message is :seen(_) { @source() is not none and not calculates(result) }
-  claim @counts_only(
-    old self,
-    if message is :seen(version) and (old self).last_release() == version { from } else { none },
-  )
-  claim @times_its_deferral(old self, result)
-
-  claim if message is :notice(notice) {
-    @has_heard(from, notice) and @moves_on((old self).is_calculating(), result)
-  }
-
-  // A notice goes to the input that sent it, and to no other.
-  claim if message is :notice(notice) {
-    @cell() is some(cell) and (old self).cell() is some(before) and any input in 0..@inputs.size {
-      @inputs[input] == from
-        and cell.inbox.remembers(input, notice)
-        and cell.inbox.remembers_all(before.inbox)
-    }
-  }
-
-  claim every sender: CellId, kept: Notice {
-    if @keeps(sender, kept) {
-      (old self).keeps(sender, kept)
-        or (sender == from and identical(message, Message.notice(kept)))
-    }
-  }
-
-  match message {
-    :notice(notice) => {
-      input = @positions.get(from) else panic("only a cell's inputs send it notices")
-      :formula(cell) = edit @role else panic("a source has no inputs")
-      spec earlier = cell.inbox
-      cell.receive(input, notice)
-      proof hears_more(earlier, cell.inbox)
-      @advance()
-    }
-    // With nothing to show yet there's no reply, since the first value will be sent anyway.
-    :resend => if @notice_for(from) is some(notice) { [:send(from, :notice(notice))] } else { [] }
-    :confirm => if @version_shown(from) is some(version) {
-      [:send(from, :seen(version))]
-    } else {
-      []
-    }
-    :seen(version) => {
-      :source(source) = edit @role else panic("only a source gets confirmations")
-      if source.confirm(from, version) { announce_release(@id, source, without: []) } else { [] }
-    }
+  :formula(cell) = edit @role else return []
+  earlier = cell.shown?.notice
+  match cell.advance() {
+    :idle => []
+    :started_calculation => [:calculate]
+    :unchanged(notice) => @announce_and_confirm(notice, :unchanged, earlier)
   }
 }
 
@@ -292,48 +313,6 @@ pub fn Node.finish_calculation(edit self) -> List<Action> {
   first + rest
 }
 
-pub fn Node.lose_patience(edit self) -> List<Action> {
-  claim @reports(old self, result) and @is_all_that_is_told(result) and not calculates(result)
-  claim @times_its_deferral(old self, result) and releases(result)
-  claim @source() is some(source) and not source.is_deferring() and source.awaits_all()
-
-  :source(source) = edit @role else panic("only a source has patience")
-  without = source.lose_patience()
-  announce_release(@id, source, without)
-}
-
-fn Node.advance(edit self) -> List<Action> {
-  claim @moves_on((old self).is_calculating(), result)
-  claim @reports(old self, result) and @is_all_that_is_told(result)
-  claim is_untimed(result) and identical(@source(), (old self).source())
-
-  :formula(cell) = edit @role else return []
-  earlier = cell.shown?.notice
-  match cell.advance() {
-    :idle => []
-    :started_calculation => [:calculate]
-    :unchanged(notice) => @announce_and_confirm(notice, :unchanged, earlier)
-  }
-}
-
-// Dependents are told even when the value is the same as before, or they would wait forever for it
-// to catch up with their other inputs.
-fn Node.announce(self, notice: Notice, cause: Cause) -> List<Action> {
-  claim identical(
-    result,
-    [Action.show(notice, cause)] + @dependents.map(
-      dependent => Action.send(dependent, :notice(@release_for(dependent) else notice))
-    ),
-  )
-
-  var actions: List<Action> = [:show(notice, cause)]
-  for dependent in @dependents {
-    actions.push(:send(dependent, :notice(@release_for(dependent) else notice)))
-  }
-
-  actions
-}
-
 // A watched cell confirms each version that wasn't on its earlier label.
 fn Node.announce_and_confirm(self, notice: Notice, cause: Cause, earlier: Notice?) -> List<Action> {
   proved require @shows(notice)
@@ -354,12 +333,16 @@ fn Node.announce_and_confirm(self, notice: Notice, cause: Cause, earlier: Notice
   actions + news.map(((source, version)) => Action.send(source, :seen(version)))
 }
 
-// The other dependents have had this version since it was made.
-fn announce_release(id: CellId, source: Source, without: List<CellId>) -> List<Action> {
-  [Action.release(source.released.version, without)]
-    + send_to_each(source.paced.keys(), :notice(source.released.notice(id)))
+fn Node.answer_confirm(self, source: CellId) -> List<Action> {
+  if @version_shown(source) is some(version) { [:send(source, :seen(version))] } else { [] }
 }
 
-fn send_to_each(cells: [CellId], message: Message) -> List<Action> {
-  cells.map(cell => Action.send(cell, message))
+pub fn Node.needs(self) -> List<Need> {
+  claim if @cell() is some(cell) { cell.inbox.needs_exactly(result) } else { result.is_empty() }
+
+  if @role is :formula(cell) { cell.needs() } else { [] }
+}
+
+pub fn Node.is_calculating(self) -> Bool {
+  @role is :formula(cell) and cell.calculating is not none
 }

@@ -28,6 +28,47 @@ pub spec fn Node.is_same_cell_as(self, other: Node) -> Bool {
     and if @source() is some(source) { other.source() is some(its) and source.is_wired_like(its) }
 }
 
+// What each kind of message calls for. Only a notice adds to what the node keeps, and only `seen`
+// counts as a confirmation.
+pub spec fn Node.has_handled(
+  self,
+  before: Node,
+  from: CellId,
+  message: Message,
+  actions: [Action],
+) -> Bool {
+  match message {
+    :notice(notice) => @has_filed(before, from, notice)
+      and @moves_on(before.is_calculating(), actions)
+      and @counts_only(before, none)
+    :resend => identical(self, before)
+      and not calculates(actions)
+      and if @notice_for(from) is some(notice) { sends(actions, from, :notice(notice)) }
+    :seen(version) => @source() is not none
+      and not calculates(actions)
+      and @keeps_no_more_than(before)
+      and @counts_only(before, if before.last_release() == version { from } else { none })
+    :confirm => identical(self, before)
+      and not calculates(actions)
+      and if @version_shown(from) is some(version) { sends(actions, from, :seen(version)) }
+  }
+}
+
+// The notice has gone to the input that sent it, and to no other.
+spec fn Node.has_filed(self, before: Node, from: CellId, notice: Notice) -> Bool {
+  @has_heard(from, notice)
+    and (@cell() is some(cell) and before.cell() is some(was) and any input in 0..@inputs.size {
+      @inputs[input] == from
+        and cell.inbox.remembers(input, notice)
+        and cell.inbox.remembers_all(was.inbox)
+    })
+    and every sender: CellId, kept: Notice {
+      if @keeps(sender, kept) {
+        before.keeps(sender, kept) or (sender == from and identical(kept, notice))
+      }
+    }
+}
+
 pub spec fn Node.counts_only(self, before: Node, confirmed: CellId?) -> Bool {
   if @source() is some(now) and before.source() is some(was) { now.counts_only(was, confirmed) }
 }
