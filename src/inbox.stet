@@ -2,7 +2,7 @@
 part lemmas/shortcuts
 
 import ./label { CellId, Versions }
-import ./latest { Latest, WaitMark, lists, reached }
+import ./latest { Latest, NeedsMark, lists, reached }
 import ./matching {
   are_last_in, are_no_newer, count_within, has_notice, insert_in_order, is_in_order, is_match,
 }
@@ -222,7 +222,7 @@ fn lack_of(input: Size, missing: Map<Size, Versions>) -> Lack {
 }
 
 // This changes just when `needs` does, and takes no time.
-pub fn Inbox.wait_mark(self) -> WaitMark { @latest.mark }
+pub fn Inbox.needs_mark(self) -> NeedsMark { @latest.mark }
 
 // The list has each input that's behind, once and in order, with just what that input lacks.
 pub spec fn Inbox.needs_exactly(self, needs: [Need]) -> Bool {

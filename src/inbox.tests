@@ -100,10 +100,10 @@ test "the mark of a wait changes just when the wait does, over any number of not
   arrivals: List<(Input, Position)>,
 ) {
   var inbox = Inbox(3)
-  var earlier: List<(WaitMark, List<Need>)> = [(inbox.wait_mark(), inbox.needs())]
+  var earlier: List<(NeedsMark, List<Need>)> = [(inbox.needs_mark(), inbox.needs())]
   for (input, position) in arrivals {
     inbox.add(input, history(input, edits_first[input])[position])
-    expect earlier.all(((mark, needs)) => (mark == inbox.wait_mark()) == (needs == inbox.needs()))
-    earlier.push((inbox.wait_mark(), inbox.needs()))
+    expect earlier.all(((mark, needs)) => (mark == inbox.needs_mark()) == (needs == inbox.needs()))
+    earlier.push((inbox.needs_mark(), inbox.needs()))
   }
 }

@@ -8,7 +8,7 @@ pub type Latest {
   pub readonly notices: List<Notice?>,  // For each input.
   pub readonly silent: Set<Size>,       // The inputs that have sent nothing.
   pub readonly sources: Sources = Sources {},
-  pub readonly mark: WaitMark,
+  pub readonly mark: NeedsMark,
 }
   claim every input: Size {
     @silent.has(input) == (input < @notices.size and @notices[input] is none)
@@ -44,7 +44,7 @@ pub data Lag { inputs: Set<Size>, number: Size }
 // Shows whether a wait has changed, without listing it. Inputs only ever leave `silent`, and until
 // one does, none joins a lag after it has begun. So if as many are in lags as before, either
 // they're the same ones, or some are in later lags and the sum of their numbers is higher.
-pub data WaitMark { silent: Size = 0, lagging: Int = 0, sum: i128 = 0 }
+pub data NeedsMark { silent: Size = 0, lagging: Int = 0, sum: i128 = 0 }
 
 pub fn Latest.new(input_count: Size) -> Latest {
   claim result.notices.size == input_count and every notice in result.notices { notice is none }
@@ -52,7 +52,7 @@ pub fn Latest.new(input_count: Size) -> Latest {
   Latest {
     notices: List.filled(input_count, none),
     silent: Set.of(List.filled_by(input_count, input => input)),
-    mark: WaitMark { silent: input_count },
+    mark: NeedsMark { silent: input_count },
   }
 }
 
@@ -104,7 +104,7 @@ pub fn Latest.set(edit self, input: Size, notice: Notice) {
   if earlier is none and news.size > little_news { @sources.find_common(notice) }
 }
 
-fn WaitMark.count(edit self, lag: read Lag?, sign: Int) {
+fn NeedsMark.count(edit self, lag: read Lag?, sign: Int) {
   Lag { inputs, number } = lag else return
   @lagging += sign * inputs.size
   @sum += i128(sign * inputs.size) * number

@@ -6,7 +6,7 @@
 part lemmas/reporting, terms/node
 
 import ./cell { Cell }
-import ./inbox { Need, hears_more }
+import ./inbox { hears_more }
 import ./label { CellId, Version }
 import ./notebook { Definition }
 import ./notice { Notice }
@@ -335,12 +335,6 @@ fn Node.announce_and_confirm(self, notice: Notice, cause: Cause, earlier: Notice
 
 fn Node.answer_confirm(self, source: CellId) -> List<Action> {
   if @version_shown(source) is some(version) { [:send(source, :seen(version))] } else { [] }
-}
-
-pub fn Node.needs(self) -> List<Need> {
-  claim if @cell() is some(cell) { cell.inbox.needs_exactly(result) } else { result.is_empty() }
-
-  if @role is :formula(cell) { cell.needs() } else { [] }
 }
 
 pub fn Node.is_calculating(self) -> Bool {

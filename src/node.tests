@@ -1,5 +1,6 @@
 // Runs small notebooks through every possible order of edits, deliveries, calculations and crashes.
 import ./notebook { notebook_of }
+import ./waits { wait_of }
 
 type Happening = delivery(from: CellId, to: CellId, Message) | calculation(CellId) | restart(CellId)
 
@@ -118,7 +119,7 @@ fn World.expect_settled(self, trial: Trial) {
     expect @nodes[id].shown() is some(shown)
       and shown.value == :number(expected)
       and shown.label.entries().all(((source, version)) => version == @edits_made[source])
-    expect @nodes[id].needs() == [] and not @nodes[id].is_calculating()
+    expect wait_of(@nodes[id]) is none and not @nodes[id].is_calculating()
   }
 }
 

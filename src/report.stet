@@ -5,7 +5,7 @@ import ./label { CellId, Version }
 import ./notebook { Notebook }
 import ./notice { Notice }
 import ./simulation { Entry, Simulation, Time, settles_as_one_machine_would }
-import ./source { Deferral }
+import ./waits { Wait, wait_of }
 
 // Runs the simulation until nothing is left to happen, or up to and including the tick `until`.
 // It prints a line for each thing that happens, and then one for each cell.
@@ -57,9 +57,7 @@ fn describe(notebook: Notebook, entry: Entry) -> Text {
     :shown(cell, notice, cause) =>
       "{notebook.name_of(cell)} = {notice_text(notebook, notice)} {cause.name}"
     :calculating(cell, until) => "{notebook.name_of(cell)} calculates until {until}"
-    :waiting(cell, needs) => "{notebook.name_of(cell)} {needs_text(notebook, cell, needs)}"
-    :deferring(source, deferral) =>
-      "{notebook.name_of(source)} {deferral_text(notebook, source, deferral)}"
+    :waiting(cell, wait) => "{notebook.name_of(cell)} {wait_text(notebook, cell, wait)}"
     :released(source, version, without) => release_text(notebook, source, version, without)
     :sent(envelope, arrival) => "{envelope_text(notebook, envelope)}, due at {arrival}"
     :lost(envelope) => "{envelope_text(notebook, envelope)}, lost"
@@ -89,12 +87,7 @@ fn cell_summary(simulation: Simulation, cell: CellId) -> Text {
   }
 
   if node.is_calculating() { parts.push("calculating") }
-  needs = node.needs()
-  if not needs.is_empty() { parts.push(needs_text(notebook, cell, needs)) }
-  if node.role is :source(source) and source.deferral() is some(deferral) {
-    parts.push(deferral_text(notebook, cell, deferral))
-  }
-
+  if wait_of(node) is some(wait) { parts.push(wait_text(notebook, cell, wait)) }
   parts.join("; ")
 }
 
@@ -112,28 +105,30 @@ fn message_text(notebook: Notebook, envelope: Envelope) -> Text {
   }
 }
 
-fn needs_text(notebook: Notebook, cell: CellId, needs: [Need]) -> Text {
-  wanted = needs.map(need => {
-    input = notebook.name_of(notebook.cells[cell].inputs[need.input])
-    match need.lack {
-      :first_value => "{input} [any value]"
-      :versions(versions) => "{input} {versions_text(notebook, versions.into_list().sorted())}"
+fn wait_text(notebook: Notebook, cell: CellId, wait: Wait) -> Text {
+  wanted = match wait {
+    :inputs(needs) => needs.map(need => need_text(notebook, cell, need))
+    :watchers(deferral) => {
+      release = version_text(notebook, cell, deferral.release)
+      deferral.unconfirmed.map(watcher => "{notebook.name_of(watcher)} {release}")
     }
-  })
+  }
 
   "waits for {wanted.join(", ")}"
+}
+
+fn need_text(notebook: Notebook, cell: CellId, need: Need) -> Text {
+  input = notebook.name_of(notebook.cells[cell].inputs[need.input])
+  match need.lack {
+    :first_value => "{input} [any value]"
+    :versions(versions) => "{input} {versions_text(notebook, versions.into_list().sorted())}"
+  }
 }
 
 fn release_text(notebook: Notebook, source: CellId, version: Version, without: [CellId]) -> Text {
   text = "{notebook.name_of(source)} releases {version_text(notebook, source, version)}"
   if without.is_empty() { return text }
   "{text} without {without.map(watcher => notebook.name_of(watcher)).join(", ")}"
-}
-
-fn deferral_text(notebook: Notebook, source: CellId, deferral: Deferral) -> Text {
-  release = version_text(notebook, source, deferral.release)
-  wanted = deferral.unconfirmed.map(watcher => "{notebook.name_of(watcher)} {release}")
-  "waits for {wanted.join(", ")}"
 }
 
 fn notice_text(notebook: Notebook, notice: Notice) -> Text {

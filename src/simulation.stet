@@ -3,9 +3,7 @@ part lemmas/commands, lemmas/on_track
 
 import ./cluster { Cluster, Envelope, Task, asks_for, catches_up_when_quiet, shown_is_right }
 import ./held { HeldEdits }
-import ./inbox { Need }
 import ./label { CellId, Version }
-import ./latest { WaitMark }
 import ./network { Network }
 import ./node { Action, Cause }
 import ./notebook { Edit, Notebook, WorkerId }
@@ -15,8 +13,9 @@ import ./scenario { Command, Link, Scenario, edits_of }
 import ./single_machine {
   are_followed_by, history, is_final, is_latest, is_right, numbers_set, one_more_edit, stays_right,
 }
-import ./source { Deferral, Patience }
+import ./source { Patience }
 import ./tokens { Ticks }
+import ./waits { ReportedWaits, Wait, is_wait_of }
 import ./watching { Watching }
 
 // Wider than Ticks, so that a long chain of the longest delays can't overflow it.
@@ -26,8 +25,7 @@ pub type Time = i128
 pub type Entry =
   | shown(CellId, Notice, Cause)
   | calculating(CellId, until: Time)
-  | waiting(CellId, List<Need>)
-  | deferring(CellId, Deferral)
+  | waiting(CellId, Wait)
   | released(CellId, Version, without: List<CellId>)
   | sent(Envelope, arrival: Time)
   | lost(Envelope)
@@ -59,13 +57,10 @@ pub type Simulation {
   patience: Ticks,
   queue: Heap<Queued> = Heap(),
   queued_count: Size = 0,
-  crash_counts: List<Size>,        // For each cell.
-  edit_counts: List<Size>,         // For each cell.
-  reported_waits: List<WaitMark>,  // For each cell.
-  // For each source that has had a wait: its release, and how many watchers hadn't confirmed that.
-  reported_deferrals: Map<CellId, (Version, Size)> = Map(),
-  touched: Set<CellId> = Set(),  // The cells that have had an event in this tick.
-  entries: List<Entry> = [],     // What has happened in this step.
+  crash_counts: List<Size>,  // For each cell.
+  edit_counts: List<Size>,   // For each cell.
+  reported_waits: ReportedWaits,
+  entries: List<Entry> = [],  // What has happened in this step.
   // All so far, including those that are held.
   pub readonly edits: ProofOnly<List<Edit>> = proof_only([]),
   // The commands that are still in the queue, in order.
@@ -87,7 +82,7 @@ pub type Simulation {
   claim every method except [move, obey, handle, step] { identical(@placement, old @placement) }
   claim every queued in @queue.items() { is_possible(queued.event, @cluster) }
   claim every entry in @entries {
-    entry is not :waiting(_, _) | :deferring(_, _)
+    entry is not :waiting(_, _)
       and if entry is :shown(cell, notice, _) { @cluster.could_send(cell, notice) }
   }
 
@@ -106,7 +101,7 @@ pub fn Simulation.new(scenario: Scenario, seed: Int) -> Simulation {
     patience: scenario.patience(),
     crash_counts: List.filled(cells.size, 0),
     edit_counts: List.filled(cells.size, 0),
-    reported_waits: List.filled(cells.size, WaitMark {}),
+    reported_waits: ReportedWaits(cells.size),
   }
 
   for change in scenario.first_delays { simulation.network.change(change) }
@@ -154,11 +149,7 @@ pub fn Simulation.step(edit self) -> List<Entry> {
   }
 
   claim every entry in result {
-    if entry is :waiting(cell, needs) { @waits_for(cell, needs) }
-  }
-
-  claim every entry in result {
-    if entry is :deferring(cell, deferral) { @defers(cell, deferral) }
+    if entry is :waiting(cell, wait) { @waits_for(cell, wait) }
   }
 
   queued = @dequeue() else return []
@@ -177,8 +168,13 @@ pub fn Simulation.step(edit self) -> List<Entry> {
     _ = @dequeue()
   }
 
-  waits = if @next_time() == @now { [] } else { @new_waits() }
-  replace(edit @entries, []) + waits
+  var entries = replace(edit @entries, [])
+  if @next_time() == @now { return entries }
+  for (cell, wait) in @reported_waits.end_tick(@cluster.nodes) {
+    entries.push(:waiting(cell, wait))
+  }
+
+  entries
 }
 
 // Whether the cell reflects every edit so far. Only the simulation can know this, and no node does.
@@ -353,8 +349,7 @@ fn Simulation.crash_cells(edit self, cells: [CellId]) {
 
     @cluster.crash(cell)
     @crash_counts[cell] += 1
-    @reported_waits[cell] = WaitMark {}
-    _ = @reported_deferrals.swap_remove(cell)
+    @reported_waits.forget(cell)
   }
 }
 
@@ -415,7 +410,7 @@ fn Simulation.perform(edit self, cell: CellId, actions: [Action]) {
 
   claim @has_queued_all_but(none)
 
-  @touched.add(cell)
+  @reported_waits.touch(cell)
   for done, action in actions {
     invariant identical(@cluster, old @cluster)
       and identical(@crash_counts, old @crash_counts)
@@ -469,52 +464,8 @@ fn Simulation.start_calculation(edit self, cell: CellId) {
   @enqueue(until, :calculation_done(cell, @crash_counts[cell]))
 }
 
-// This comes at the end of a tick, since a wait that began and ended within one isn't worth a line.
-fn Simulation.new_waits(edit self) -> List<Entry> {
-  claim every entry in result {
-    (entry is :waiting(cell, needs) and @waits_for(cell, needs))
-      or (entry is :deferring(cell, deferral) and @defers(cell, deferral))
-  }
-
-  var waits = List<Entry>()
-  for cell in replace(edit @touched, Set()).keys().sorted() {
-    if @is_down(cell) { continue }
-    if @new_deferral(cell) is some(deferral) { waits.push(:deferring(cell, deferral)) }
-    if @new_needs(cell) is some(needs) { waits.push(:waiting(cell, needs)) }
-  }
-
-  waits
-}
-
-fn Simulation.new_needs(edit self, id: CellId) -> List<Need>? {
-  claim if result is some(needs) { @waits_for(id, needs) }
-
-  :formula(cell) = @cluster.nodes[id].role else return none
-  mark = cell.inbox.wait_mark()
-  if replace(edit @reported_waits[id], mark) == mark { return none }
-  needs = cell.needs()
-  if needs.is_empty() { none } else { needs }
-}
-
-// Short of a crash, a release's unconfirmed watchers only get fewer. So counting them shows whether
-// the wait has changed, and they needn't be listed at every edit.
-fn Simulation.new_deferral(edit self, cell: CellId) -> Deferral? {
-  claim if result is some(deferral) { @defers(cell, deferral) }
-
-  :source(source) = @cluster.nodes[cell].role else return none
-  if not source.is_deferring() { return none }
-  progress = (source.released.version, Size(source.unconfirmed.size))
-  if @reported_deferrals.put(cell, progress) == progress { none } else { source.deferral() }
-}
-
-pub spec fn Simulation.waits_for(self, id: CellId, needs: [Need]) -> Bool {
-  needs.size > 0
-    and @cluster.nodes.get(id)?.cell() is some(cell)
-    and cell.inbox.needs_exactly(needs)
-}
-
-pub spec fn Simulation.defers(self, id: CellId, deferral: Deferral) -> Bool {
-  @cluster.nodes.get(id)?.source() is some(source) and source.waits_for(deferral)
+pub spec fn Simulation.waits_for(self, cell: CellId, wait: Wait) -> Bool {
+  @cluster.nodes.get(cell) is some(node) and is_wait_of(wait, node)
 }
 
 // This holds between events. It isn't a claim of the type, since it's broken while one is handled.
