@@ -11,7 +11,8 @@ import ./label { CellId, Version }
 import ./notebook { Definition }
 import ./notice { Notice }
 import ./outcome { Outcome, is_result_of }
-import ./source { Patience, Revision, Source }
+import ./patience { Patience }
+import ./source { Revision, Source }
 import ./watching { Watching }
 
 pub type Message =

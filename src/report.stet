@@ -4,7 +4,8 @@ import ./inbox { Need }
 import ./label { CellId, Version }
 import ./notebook { Notebook }
 import ./notice { Notice }
-import ./simulation { Entry, Simulation, Time, settles_as_one_machine_would }
+import ./simulation { Entry, Simulation, settles_as_one_machine_would }
+import ./tokens { Time }
 import ./waits { Wait, wait_of }
 
 // Runs the simulation until nothing is left to happen, or up to and including the tick `until`.
@@ -41,7 +42,7 @@ pub fn print_run<E>(
   }
 
   proof settles_as_one_machine_would(simulation)
-  print_cells(simulation, "Nothing more happens after tick {simulation.now}:", print)
+  print_cells(simulation, "Nothing more happens after tick {simulation.timing.now}:", print)
 }
 
 fn print_cells<E>(simulation: Simulation, heading: Str, print: fn(Str) fails E) {

@@ -10,7 +10,7 @@ import ./scenario
 fn Model.check_run(self, seed: Int, until: Int?) -> List<Text> {
   var simulation = Simulation(scenario.parse(@script), seed), output = ""
   print_run(edit simulation, until.map(tick => Time(tick)), true, line => output.add("{line}\n"))
-  check_output(self, output, until else Int(simulation.now), is_stopped: until is not none)
+  check_output(self, output, until else Int(simulation.timing.now), is_stopped: until is not none)
 }
 
 test "random notebooks never mix versions, go back or recalculate needlessly, and they end up right" (

@@ -4,7 +4,6 @@ part lemmas/commands, lemmas/on_track
 import ./cluster { Cluster, Envelope, Task, asks_for, catches_up_when_quiet, shown_is_right }
 import ./held { HeldEdits }
 import ./label { CellId, Version }
-import ./network { Network }
 import ./node { Action, Cause }
 import ./notebook { Edit, Notebook, WorkerId }
 import ./notice { Notice }
@@ -13,13 +12,10 @@ import ./scenario { Command, Link, Scenario, edits_of }
 import ./single_machine {
   are_followed_by, history, is_final, is_latest, is_right, numbers_set, one_more_edit, stays_right,
 }
-import ./source { Patience }
-import ./tokens { Ticks }
+import ./timing { Timing }
+import ./tokens { Time }
 import ./waits { ReportedWaits, Wait, is_wait_of }
 import ./watching { Watching }
-
-// Wider than Ticks, so that a long chain of the longest delays can't overflow it.
-pub type Time = i128
 
 // Something that happened.
 pub type Entry =
@@ -52,9 +48,7 @@ pub type Simulation {
   pub readonly placement: Placement,
   is_worker_down: List<Bool>,
   held_edits: HeldEdits = HeldEdits(),
-  pub readonly now: Time = 0,
-  network: Network,
-  patience: Ticks,
+  pub readonly timing: Timing,
   queue: Heap<Queued> = Heap(),
   queued_count: Size = 0,
   crash_counts: List<Size>,  // For each cell.
@@ -97,14 +91,12 @@ pub fn Simulation.new(scenario: Scenario, seed: Int) -> Simulation {
     cluster: Cluster(scenario.notebook, Watching(scenario.notebook, scenario.watched)),
     placement: Placement(scenario.notebook),
     is_worker_down: List.filled(scenario.notebook.worker_names.size, false),
-    network: Network(seed),
-    patience: scenario.patience(),
+    timing: Timing(scenario, seed),
     crash_counts: List.filled(cells.size, 0),
     edit_counts: List.filled(cells.size, 0),
     reported_waits: ReportedWaits(cells.size),
   }
 
-  for change in scenario.first_delays { simulation.network.change(change) }
   for id in 0..cells.size {
     invariant simulation.commands_left.size == 0 and simulation.edits.size == 0
     invariant every started in 0..id { simulation.has_queued(:start(started)) }
@@ -153,7 +145,7 @@ pub fn Simulation.step(edit self) -> List<Entry> {
   }
 
   queued = @dequeue() else return []
-  @now = queued.time
+  @timing.advance_to(queued.time)
   if @is_canceled(queued.event) {
     proof nobody_counts_on(self, queued.event)
   } else {
@@ -169,7 +161,7 @@ pub fn Simulation.step(edit self) -> List<Entry> {
   }
 
   var entries = replace(edit @entries, [])
-  if @next_time() == @now { return entries }
+  if @next_time() == @timing.now { return entries }
   for (cell, wait) in @reported_waits.end_tick(@cluster.nodes) {
     entries.push(:waiting(cell, wait))
   }
@@ -256,7 +248,7 @@ fn Simulation.obey(edit self, command: Command) {
 
   match command {
     :set(change) => @make_edit(change)
-    :delay(change) => @network.change(change)
+    :delay(change) => @timing.change_delay(change)
     :crash(worker) => @crash(worker)
     :restart(worker) => @restart(worker)
     :move(cell, worker) => @move(cell, worker)
@@ -425,7 +417,7 @@ fn Simulation.perform(edit self, cell: CellId, actions: [Action]) {
       :send(to, message) => @send(Envelope { from: cell, to, message })
       :calculate => @start_calculation(cell)
       :start_patience(release, patience) => {
-        end = end_of_patience(patience, @now, @patience)
+        end = @timing.end_of(patience)
         @enqueue(end, :patience_over(cell, @crash_counts[cell], release))
       }
       :release(version, without) => @entries.push(:released(cell, version, without))
@@ -433,33 +425,18 @@ fn Simulation.perform(edit self, cell: CellId, actions: [Action]) {
   }
 }
 
-fn end_of_patience(patience: Patience, start: Time, length: Ticks) -> Time {
-  require start >= 0
-
-  // No edit is deferred for longer than the patience.
-  claim start <= result <= start + length
-  claim if patience is :in_step and length > 0 {
-    result > start and result % length == 0
-  } else {
-    result == start + length
-  }
-
-  if patience is :in_full or length == 0 { start + length } else { (start / length + 1) * length }
-}
-
 fn Simulation.send(edit self, envelope: Envelope) {
   proved require @cluster.could_carry(envelope)
 
   link = Link { from: @placement.worker_of(envelope.from), to: @placement.worker_of(envelope.to) }
-
-  arrival = @now + @network.next_delay(link)
+  arrival = @timing.next_arrival(link)
   @entries.push(:sent(envelope, arrival))
   @enqueue(arrival, :arrival(envelope))
 }
 
 fn Simulation.start_calculation(edit self, cell: CellId) {
   :formula(_, duration) = @notebook.cells[cell].content else panic("a source doesn't calculate")
-  until = @now + duration
+  until = @timing.now + duration
   if duration > 0 { @entries.push(:calculating(cell, until)) }
   @enqueue(until, :calculation_done(cell, @crash_counts[cell]))
 }

@@ -61,7 +61,7 @@ test "a calculation that a crash cut short starts again from the beginning" {
 test "a run doesn't go on until a lost calculation was due" {
   var simulation = Simulation(scenario.parse("cell y = 1 takes 10\nat 5 crash y"), 1)
   _ = run_to_end(edit simulation)
-  expect simulation.now == 5 and simulation.cluster.nodes[0].shown() is none
+  expect simulation.timing.now == 5 and simulation.cluster.nodes[0].shown() is none
 }
 
 test "edits to a source that's down are made in order when it's back" {

@@ -4,6 +4,7 @@
 // held.stet, is one that can't be made yet because its source is down.
 import ./label { CellId, Label, Version }
 import ./notice { Notice }
+import ./patience { Patience }
 import ./watching { Watching }
 
 // A source's number at one of its versions.
@@ -12,13 +13,6 @@ pub data Revision { number: Int, version: Version }
 pub fn Revision.notice(self, source: CellId) -> Notice {
   Notice { value: :number(@number), label: Frozen.of(Label.of(source, @version)) }
 }
-
-// How long a source's next deferral may last.
-pub type Patience =
-  | in_full
-  // Until the next multiple of the patience, so that sources that keep giving up do so together.
-  // Otherwise their releases might never leave a gap in which a watcher's inputs could agree.
-  | in_step
 
 // An edit or a release is saved before anyone is told. A crash loses only the confirmations, and
 // that the source gave up.

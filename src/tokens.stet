@@ -36,6 +36,9 @@ pub fn eat_keyword(edit input: scan.Scanner, keyword: Str) -> Bool {
 // A length of simulated time, or a time since the start.
 pub type Ticks = Size
 
+// Wider than Ticks, so that a long chain of the longest delays can't overflow it.
+pub type Time = i128
+
 pub fn read_ticks(edit input: scan.Scanner) -> Ticks {
   _ = input.skip_to_token()
   start = input.offset()
