@@ -1,7 +1,8 @@
 // Runs a scenario's nodes on a simulated clock and network, and records what they do.
-part lemmas/commands, lemmas/on_track
+part lemmas/on_track
 
 import ./cluster { Cluster, Envelope, Task, asks_for, catches_up_when_quiet, shown_is_right }
+import ./event_queue { Event, EventQueue, edits_at, edits_in }
 import ./held { HeldEdits }
 import ./label { CellId, Version }
 import ./node { Action, Cause }
@@ -30,18 +31,6 @@ pub type Entry =
   | restarted(WorkerId)
   | moved(CellId, to: WorkerId)
 
-type Event =
-  | start(CellId)
-  | command(Command)
-  | arrival(Envelope)
-  | calculation_done(CellId, crash_count: Size)
-  | patience_over(CellId, crash_count: Size, release: Version)
-
-// Events that are due at the same time happen in the order that they were queued.
-type Queued { time: Time, order: Size, event: Event }
-
-fn is_earlier(a: Queued, b: Queued) -> Bool { (a.time, a.order) < (b.time, b.order) }
-
 pub type Simulation {
   pub readonly notebook: Notebook,
   pub readonly cluster: Cluster,
@@ -49,22 +38,16 @@ pub type Simulation {
   is_worker_down: List<Bool>,
   held_edits: HeldEdits = HeldEdits(),
   pub readonly timing: Timing,
-  queue: Heap<Queued> = Heap(),
-  queued_count: Size = 0,
+  queue: EventQueue = EventQueue(),
   crash_counts: List<Size>,  // For each cell.
   edit_counts: List<Size>,   // For each cell.
   reported_waits: ReportedWaits,
   entries: List<Entry> = [],  // What has happened in this step.
   // All so far, including those that are held.
   pub readonly edits: ProofOnly<List<Edit>> = proof_only([]),
-  // The commands that are still in the queue, in order.
-  commands_left: ProofOnly<List<Queued>> = proof_only([]),
 }
-  claim is_heap(@queue.items(), is_earlier)
-  claim are_commands_of(@commands_left, @queue.items())
-  claim every command in @commands_left { command.order < @queued_count }
-  claim every method except [enqueue, dequeue, step] {
-    identical(@commands_left, old @commands_left)
+  claim every method except [drop_canceled, step] {
+    identical(@queue.commands, old @queue.commands)
   }
   claim every method except [make_edit, obey, handle, step] { identical(@edits, old @edits) }
   claim identical(@cluster.notebook, @notebook)
@@ -98,25 +81,25 @@ pub fn Simulation.new(scenario: Scenario, seed: Int) -> Simulation {
   }
 
   for id in 0..cells.size {
-    invariant simulation.commands_left.size == 0 and simulation.edits.size == 0
-    invariant every started in 0..id { simulation.has_queued(:start(started)) }
+    invariant simulation.queue.commands.size == 0 and simulation.edits.size == 0
+    invariant every started in 0..id { simulation.queue.has(:start(started)) }
 
-    simulation.enqueue(0, :start(id))
+    simulation.queue.push(0, :start(id))
   }
 
   for done, scheduled in scenario.schedule {
     // The queue has the edits that have been scheduled so far, in their order.
     invariant simulation.edits.size == 0
-      and edits_in(simulation.commands_left)
+      and edits_in(simulation.queue.commands)
         == scenario.schedule[..done].flat_map(each => edits_of(each.command))
 
-    invariant every started in 0..cells.size { simulation.has_queued(:start(started)) }
+    invariant every started in 0..cells.size { simulation.queue.has(:start(started)) }
 
-    spec earlier = simulation.commands_left
-    simulation.enqueue(scheduled.time, :command(scheduled.command))
+    spec earlier = simulation.queue.commands
+    simulation.queue.push(scheduled.time, :command(scheduled.command))
 
     // This step makes the proof many times quicker.
-    prove edits_in(simulation.commands_left) == edits_in(earlier) + edits_of(scheduled.command)
+    prove edits_in(simulation.queue.commands) == edits_in(earlier) + edits_of(scheduled.command)
   }
 
   // The only tasks so far are the starts, and no edit has been made.
@@ -144,7 +127,8 @@ pub fn Simulation.step(edit self) -> List<Entry> {
     if entry is :waiting(cell, wait) { @waits_for(cell, wait) }
   }
 
-  queued = @dequeue() else return []
+  queued = @queue.pop() else return []
+  prove (old self).all_edits() == @edits + edits_at(queued.event) + edits_in(@queue.commands)
   @timing.advance_to(queued.time)
   if @is_canceled(queued.event) {
     proof nobody_counts_on(self, queued.event)
@@ -152,14 +136,7 @@ pub fn Simulation.step(edit self) -> List<Entry> {
     @handle(queued.event)
   }
 
-  // Otherwise a run would seem to go on until a lost calculation or a canceled patience was due.
-  while @queue.peek() is some(next) and @is_canceled(next.event) {
-    invariant @is_on_track() and @all_edits() == (old self).all_edits()
-
-    proof nobody_counts_on(self, next.event)
-    _ = @dequeue()
-  }
-
+  @drop_canceled()
   var entries = replace(edit @entries, [])
   if @next_time() == @timing.now { return entries }
   for (cell, wait) in @reported_waits.end_tick(@cluster.nodes) {
@@ -167,6 +144,19 @@ pub fn Simulation.step(edit self) -> List<Entry> {
   }
 
   entries
+}
+
+// Otherwise a run would seem to go on until a lost calculation or a canceled patience was due.
+fn Simulation.drop_canceled(edit self) {
+  proved require @is_on_track()
+  claim @is_on_track() and @all_edits() == (old self).all_edits()
+
+  while @queue.peek() is some(next) and @is_canceled(next.event) {
+    invariant @is_on_track() and @all_edits() == (old self).all_edits()
+
+    proof nobody_counts_on(self, next.event)
+    _ = @queue.pop()
+  }
 }
 
 // Whether the cell reflects every edit so far. Only the simulation can know this, and no node does.
@@ -190,42 +180,6 @@ fn Simulation.is_canceled(self, event: Event) -> Bool {
       crash_count != @crash_counts[cell] or @cluster.nodes[cell].last_release() != release
     :start(_) | :command(_) | :arrival(_) => false
   }
-}
-
-fn Simulation.enqueue(edit self, time: Time, take event: Event) {
-  proved require is_possible(event, @cluster)
-  proved require event is not :command(_)
-    or every command in @commands_left { command.time <= time }
-  claim @has_queued(event) and @keeps_queue_of(old self)
-  claim identical(
-    @commands_left,
-    old @commands_left
-      + if event is :command(_) { [Queued { time, order: old @queued_count, event }] } else { [] },
-  )
-
-  queued = Queued { time, order: @queued_count, event }
-  @commands_left =
-    proof_only(if queued.event is :command(_) { @commands_left + [queued] } else { @commands_left })
-  spec added = queued
-  @queue.push(queued, is_earlier)
-  @queued_count += 1
-  proof still_commands_after_push(old @commands_left, old @queue.items(), added, @queue.items())
-}
-
-fn Simulation.dequeue(edit self) -> Queued? {
-  claim identical(result, old @queue.items().first())
-  claim every event: Event {
-    if (old self).has_queued(event) { @has_queued(event) or identical(result?.event, event) }
-  }
-
-  claim edits_in(old @commands_left)
-    == (if result is some(queued) { edits_at(queued.event) } else { [] }) + edits_in(@commands_left)
-
-  queued = try @queue.pop(is_earlier)
-  proof still_commands_after_pop(@commands_left, old @queue.items(), queued, @queue.items())
-  @commands_left =
-    proof_only(if queued.event is :command(_) { @commands_left[1..] } else { @commands_left })
-  queued
 }
 
 fn Simulation.handle(edit self, event: Event) {
@@ -407,7 +361,7 @@ fn Simulation.perform(edit self, cell: CellId, actions: [Action]) {
     invariant identical(@cluster, old @cluster)
       and identical(@crash_counts, old @crash_counts)
       and identical(@notebook, old @notebook)
-    invariant @keeps_queue_of(old self)
+    invariant @queue.has_all_of(old @queue)
     invariant every task: Task {
       if asks_for(cell, actions[..done], task) { @is_queued(task) }
     }
@@ -418,7 +372,7 @@ fn Simulation.perform(edit self, cell: CellId, actions: [Action]) {
       :calculate => @start_calculation(cell)
       :start_patience(release, patience) => {
         end = @timing.end_of(patience)
-        @enqueue(end, :patience_over(cell, @crash_counts[cell], release))
+        @queue.push(end, :patience_over(cell, @crash_counts[cell], release))
       }
       :release(version, without) => @entries.push(:released(cell, version, without))
     }
@@ -431,14 +385,14 @@ fn Simulation.send(edit self, envelope: Envelope) {
   link = Link { from: @placement.worker_of(envelope.from), to: @placement.worker_of(envelope.to) }
   arrival = @timing.next_arrival(link)
   @entries.push(:sent(envelope, arrival))
-  @enqueue(arrival, :arrival(envelope))
+  @queue.push(arrival, :arrival(envelope))
 }
 
 fn Simulation.start_calculation(edit self, cell: CellId) {
   :formula(_, duration) = @notebook.cells[cell].content else panic("a source doesn't calculate")
   until = @timing.now + duration
   if duration > 0 { @entries.push(:calculating(cell, until)) }
-  @enqueue(until, :calculation_done(cell, @crash_counts[cell]))
+  @queue.push(until, :calculation_done(cell, @crash_counts[cell]))
 }
 
 pub spec fn Simulation.waits_for(self, cell: CellId, wait: Wait) -> Bool {
@@ -449,7 +403,7 @@ pub spec fn Simulation.waits_for(self, cell: CellId, wait: Wait) -> Bool {
 pub spec fn Simulation.is_on_track(self) -> Bool { @is_on_track_but_for(none) }
 
 // The edits so far, and then those that are still to come.
-pub spec fn Simulation.all_edits(self) -> [Edit] { @edits + edits_in(@commands_left) }
+pub spec fn Simulation.all_edits(self) -> [Edit] { @edits + edits_in(@queue.commands) }
 
 // The cell is on the same worker and in the same state, and nothing of its own has been canceled.
 spec fn Simulation.leaves_alone(self, before: Simulation, cell: CellId) -> Bool {
@@ -479,8 +433,8 @@ pub proof fn settles_as_one_machine_would(simulation: Simulation) {
   }
 
   if not simulation.has_settled() { return }
-  prove if simulation.commands_left.first() is some(command) {
-    simulation.commands_left.count_of(command) > 0
+  prove if simulation.queue.commands.first() is some(command) {
+    simulation.queue.commands.count_of(command) > 0
   }
 
   prove every task in simulation.cluster.ledger.tasks {

@@ -1,13 +1,5 @@
 // Why a scenario's commands leave the queue in their order, each once.
-part of simulation
-
-spec fn edits_in(commands: [Queued]) -> [Edit] {
-  commands.flat_map(command => edits_at(command.event))
-}
-
-spec fn edits_at(event: Event) -> [Edit] {
-  if event is :command(command) { edits_of(command) } else { [] }
-}
+part of event_queue
 
 // These are the commands in the queue, in the order that they're due.
 spec fn are_commands_of(commands: [Queued], queue: [Queued]) -> Bool {

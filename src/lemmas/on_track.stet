@@ -37,7 +37,7 @@ spec fn Simulation.has_queued_all_but(self, current: Task?) -> Bool {
 }
 
 spec fn Simulation.is_queued(self, task: Task) -> Bool {
-  @has_queued(event_for(task, @crash_counts))
+  @queue.has(event_for(task, @crash_counts))
 }
 
 spec fn event_for(task: Task, crash_counts: [Size]) -> Event {
@@ -56,18 +56,6 @@ spec fn task_of(event: Event) -> Task? {
     :arrival(envelope) => Task.arrival(envelope)
     :calculation_done(cell, _) => Task.calculation(cell)
     :patience_over(cell, _, release) => Task.patience(cell, release)
-  }
-}
-
-spec fn Simulation.has_queued(self, event: Event) -> Bool { has_event(@queue.items(), event) }
-
-spec fn has_event(queue: [Queued], event: Event) -> Bool {
-  any queued in queue { identical(queued.event, event) }
-}
-
-spec fn Simulation.keeps_queue_of(self, before: Simulation) -> Bool {
-  every event: Event {
-    if before.has_queued(event) { @has_queued(event) }
   }
 }
 
