@@ -1,11 +1,13 @@
-// Which worker each cell is on now.
+// Which worker each cell is on now, and which workers are down.
 import ./label { CellId }
 import ./notebook { Notebook, WorkerId }
 
 pub type Placement {
   pub readonly workers: List<WorkerId>,   // For each cell.
   pub readonly cells: List<Set<CellId>>,  // For each worker.
+  pub readonly is_worker_down: List<Bool>,
 }
+  claim @is_worker_down.size == @cells.size
   // Each worker lists just the cells that are on it.
   claim every cell, worker in @workers { worker < @cells.size and @cells[worker].has(cell) }
   claim every worker, cells in @cells {
@@ -20,10 +22,17 @@ pub fn Placement.new(notebook: Notebook) -> Placement {
   workers = notebook.cells.map(cell => cell.worker)
   var cells = List.filled(notebook.worker_names.size, Set<CellId>())
   for cell, worker in workers { cells[worker].add(cell) }
-  Placement { workers, cells }
+  Placement { workers, cells, is_worker_down: List.filled(notebook.worker_names.size, false) }
 }
 
 pub fn Placement.worker_of(self, cell: CellId) -> WorkerId { @workers[cell] }
+
+// A cell is down just when its worker is.
+pub fn Placement.is_down(self, cell: CellId) -> Bool { @is_worker_down[@workers[cell]] }
+
+pub fn Placement.crash(edit self, worker: WorkerId) { @is_worker_down[worker] = true }
+
+pub fn Placement.restart(edit self, worker: WorkerId) { @is_worker_down[worker] = false }
 
 // In the order that they're declared.
 pub fn Placement.cells_on(self, worker: WorkerId) -> List<CellId> {

@@ -1,5 +1,5 @@
 // Runs a scenario's nodes on a simulated clock and network, and records what they do.
-part lemmas/on_track
+part lemmas/on_track, outages, terms/simulation
 
 import ./cluster { Cluster, Envelope, Task, asks_for, catches_up_when_quiet, shown_is_right }
 import ./event_queue { Event, EventQueue, edits_at, edits_in }
@@ -35,28 +35,31 @@ pub type Simulation {
   pub readonly notebook: Notebook,
   pub readonly cluster: Cluster,
   pub readonly placement: Placement,
-  is_worker_down: List<Bool>,
-  held_edits: HeldEdits = HeldEdits(),
   pub readonly timing: Timing,
   queue: EventQueue = EventQueue(),
-  crash_counts: List<Size>,  // For each cell.
-  edit_counts: List<Size>,   // For each cell.
-  reported_waits: ReportedWaits,
-  entries: List<Entry> = [],  // What has happened in this step.
-  // All so far, including those that are held.
+  crash_counts: List<Size>,  // For each cell. A new count cancels its calculation or its patience.
+  // All the edits so far, including those that are held, and how many each cell has had.
   pub readonly edits: ProofOnly<List<Edit>> = proof_only([]),
+  edit_counts: List<Size>,
+  held_edits: HeldEdits = HeldEdits(),
+  entries: List<Entry> = [],  // What has happened in this step.
+  reported_waits: ReportedWaits,
 }
   claim every method except [drop_canceled, step] {
     identical(@queue.commands, old @queue.commands)
   }
   claim every method except [make_edit, obey, handle, step] { identical(@edits, old @edits) }
   claim identical(@cluster.notebook, @notebook)
-    and @is_worker_down.size == @notebook.worker_names.size
   claim @crash_counts.size == @notebook.cells.size
     and @placement.workers.size == @notebook.cells.size
   claim @placement.cells.size == @notebook.worker_names.size
   claim every method { identical(@notebook, old @notebook) }
-  claim every method except [move, obey, handle, step] { identical(@placement, old @placement) }
+  claim every method except [move, obey, handle, step] {
+    identical(@placement.workers, old @placement.workers)
+  }
+  claim every method except [crash, restart, move, obey, handle, step] {
+    identical(@placement, old @placement)
+  }
   claim every queued in @queue.items() { is_possible(queued.event, @cluster) }
   claim every entry in @entries {
     entry is not :waiting(_, _)
@@ -73,7 +76,6 @@ pub fn Simulation.new(scenario: Scenario, seed: Int) -> Simulation {
     notebook: scenario.notebook,
     cluster: Cluster(scenario.notebook, Watching(scenario.notebook, scenario.watched)),
     placement: Placement(scenario.notebook),
-    is_worker_down: List.filled(scenario.notebook.worker_names.size, false),
     timing: Timing(scenario, seed),
     crash_counts: List.filled(cells.size, 0),
     edit_counts: List.filled(cells.size, 0),
@@ -169,9 +171,7 @@ pub fn Simulation.is_up_to_date(self, cell: CellId) -> Bool {
   shown.label.entries().all(((source, version)) => version == @edit_counts[source])
 }
 
-pub fn Simulation.is_down(self, cell: CellId) -> Bool {
-  @is_worker_down[@placement.worker_of(cell)]
-}
+pub fn Simulation.is_down(self, cell: CellId) -> Bool { @placement.is_down(cell) }
 
 fn Simulation.is_canceled(self, event: Event) -> Bool {
   match event {
@@ -229,110 +229,6 @@ fn Simulation.apply_edit(edit self, change: Edit) {
   claim every id in 0..@notebook.cells.size { id == change.source or @leaves_alone(old self, id) }
 
   @perform(change.source, @cluster.set(change))
-}
-
-fn Simulation.crash(edit self, worker: WorkerId) {
-  proved require @is_on_track()
-  claim @is_on_track()
-  claim every cell, home in @placement.workers {
-    if home == worker { @is_down(cell) } else { @leaves_alone(old self, cell) }
-  }
-
-  @entries.push(:crashed(worker))
-  @is_worker_down[worker] = true
-  @crash_cells(@placement.cells_on(worker))
-}
-
-fn Simulation.restart(edit self, worker: WorkerId) {
-  proved require @is_on_track()
-  claim @is_on_track()
-  claim every cell, home in @placement.workers {
-    if home == worker { not @is_down(cell) } else { @leaves_alone(old self, cell) }
-  }
-
-  @entries.push(:restarted(worker))
-  @is_worker_down[worker] = false
-  @restart_cells(@placement.cells_on(worker))
-}
-
-// A cell is down just when its worker is, so a move may crash or restart it.
-fn Simulation.move(edit self, cell: CellId, worker: WorkerId) {
-  proved require @is_on_track()
-  claim @is_on_track()
-  claim @placement.worker_of(cell) == worker and @is_down(cell) == old @is_worker_down[worker]
-  claim every other in 0..@notebook.cells.size { other == cell or @leaves_alone(old self, other) }
-
-  // Unless it goes down or comes back up, nothing else changes: no value, calculation, patience or
-  // message.
-  claim if @is_down(cell) == (old self).is_down(cell) {
-    identical(self, Simulation { ..old self, placement: @placement, entries: @entries })
-  }
-
-  @entries.push(:moved(cell, worker))
-  was_down = @is_down(cell)
-  @placement.move(cell, worker)
-  if @is_down(cell) == was_down { return }
-  if was_down { @restart_cells([cell]) } else { @crash_cells([cell]) }
-}
-
-fn Simulation.crash_cells(edit self, cells: [CellId]) {
-  proved require @has_lost_nothing_but(none)
-  claim @has_lost_nothing_but(none)
-  claim every id: CellId {
-    @cluster.ledger.down.has(id) == ((old @cluster).ledger.down.has(id) or cells.has(id))
-  }
-
-  claim every id in 0..@notebook.cells.size { cells.has(id) or @leaves_alone(old self, id) }
-
-  for done, cell in cells {
-    // A new crash count cancels only the events that the cell no longer counts on.
-    invariant identical(@cluster.edits, old @cluster.edits) and @has_queued_all_but(none)
-    invariant every id: CellId {
-      @cluster.ledger.down.has(id) == ((old @cluster).ledger.down.has(id) or cells[..done].has(id))
-    }
-
-    invariant every id in 0..@notebook.cells.size { cells.has(id) or @leaves_alone(old self, id) }
-
-    @cluster.crash(cell)
-    @crash_counts[cell] += 1
-    @reported_waits.forget(cell)
-  }
-}
-
-fn Simulation.restart_cells(edit self, cells: [CellId]) {
-  proved require @has_lost_nothing_but(none)
-  claim @has_lost_nothing_but(none)
-  claim every id: CellId {
-    @cluster.ledger.down.has(id) == ((old @cluster).ledger.down.has(id) and not cells.has(id))
-  }
-
-  claim every id in 0..@notebook.cells.size { cells.has(id) or @leaves_alone(old self, id) }
-
-  for done, cell in cells {
-    invariant every id: CellId {
-      @cluster.ledger.down.has(id)
-        == ((old @cluster).ledger.down.has(id) and not cells[..done].has(id))
-    }
-
-    invariant every id in 0..@notebook.cells.size { cells.has(id) or @leaves_alone(old self, id) }
-
-    @perform(cell, @cluster.restart(cell))
-  }
-
-  spec down = @cluster.ledger.down
-  held = @held_edits.remove(cells)
-  for done, change in held {
-    invariant @has_queued_all_but(none) and identical(@cluster.ledger.down, down)
-    invariant @cluster.edits == old @cluster.edits + held[..done]
-    invariant every id in 0..@notebook.cells.size { cells.has(id) or @leaves_alone(old self, id) }
-
-    @apply_edit(change)
-  }
-
-  prove every source: CellId {
-    numbers_set(@cluster.edits, source)
-      == numbers_set(old @cluster.edits, source) + numbers_set(held, source)
-  }
 }
 
 fn Simulation.deliver(edit self, envelope: Envelope) {
@@ -393,60 +289,4 @@ fn Simulation.start_calculation(edit self, cell: CellId) {
   until = @timing.now + duration
   if duration > 0 { @entries.push(:calculating(cell, until)) }
   @queue.push(until, :calculation_done(cell, @crash_counts[cell]))
-}
-
-pub spec fn Simulation.waits_for(self, cell: CellId, wait: Wait) -> Bool {
-  @cluster.nodes.get(cell) is some(node) and is_wait_of(wait, node)
-}
-
-// This holds between events. It isn't a claim of the type, since it's broken while one is handled.
-pub spec fn Simulation.is_on_track(self) -> Bool { @is_on_track_but_for(none) }
-
-// The edits so far, and then those that are still to come.
-pub spec fn Simulation.all_edits(self) -> [Edit] { @edits + edits_in(@queue.commands) }
-
-// The cell is on the same worker and in the same state, and nothing of its own has been canceled.
-spec fn Simulation.leaves_alone(self, before: Simulation, cell: CellId) -> Bool {
-  @placement.workers.get(cell) == before.placement.workers.get(cell)
-    and identical(@cluster.nodes.get(cell), before.cluster.nodes.get(cell))
-    and @cluster.ledger.down.has(cell) == before.cluster.ledger.down.has(cell)
-    and @crash_counts.get(cell) == before.crash_counts.get(cell)
-}
-
-// Nothing is left to happen, and every worker that has a cell is up.
-pub spec fn Simulation.has_settled(self) -> Bool {
-  @next_time() is none and every cell in 0..@notebook.cells.size { not @is_down(cell) }
-}
-
-// The cell reflects every edit so far, and has the value that a single machine has after them.
-pub spec fn Simulation.is_final(self, cell: CellId) -> Bool {
-  @cluster.nodes.get(cell) is some(node)
-    and node.shown() is some(shown)
-    and is_final(@notebook, @edits, cell, shown)
-}
-
-pub proof fn settles_as_one_machine_would(simulation: Simulation) {
-  require simulation.is_on_track()
-  claim if simulation.has_settled() {
-    simulation.edits == simulation.all_edits()
-      and every cell in 0..simulation.notebook.cells.size { simulation.is_final(cell) }
-  }
-
-  if not simulation.has_settled() { return }
-  prove if simulation.queue.commands.first() is some(command) {
-    simulation.queue.commands.count_of(command) > 0
-  }
-
-  prove every task in simulation.cluster.ledger.tasks {
-    simulation.cluster.ledger.owes(task) and simulation.is_queued(task)
-  }
-
-  prove every source: CellId {
-    numbers_set(simulation.edits, source) == numbers_set(simulation.cluster.edits, source)
-  }
-
-  prove every cell in 0..simulation.notebook.cells.size { simulation.is_final(cell) } by {
-    catches_up_when_quiet(simulation.cluster, cell)
-    shown_fits_edits(simulation, cell)
-  }
 }

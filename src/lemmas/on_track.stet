@@ -99,3 +99,29 @@ proof fn nobody_counts_on(simulation: Simulation, event: Event) {
     }
   }
 }
+
+pub proof fn settles_as_one_machine_would(simulation: Simulation) {
+  require simulation.is_on_track()
+  claim if simulation.has_settled() {
+    simulation.edits == simulation.all_edits()
+      and every cell in 0..simulation.notebook.cells.size { simulation.is_final(cell) }
+  }
+
+  if not simulation.has_settled() { return }
+  prove if simulation.queue.commands.first() is some(command) {
+    simulation.queue.commands.count_of(command) > 0
+  }
+
+  prove every task in simulation.cluster.ledger.tasks {
+    simulation.cluster.ledger.owes(task) and simulation.is_queued(task)
+  }
+
+  prove every source: CellId {
+    numbers_set(simulation.edits, source) == numbers_set(simulation.cluster.edits, source)
+  }
+
+  prove every cell in 0..simulation.notebook.cells.size { simulation.is_final(cell) } by {
+    catches_up_when_quiet(simulation.cluster, cell)
+    shown_fits_edits(simulation, cell)
+  }
+}
