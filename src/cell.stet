@@ -1,9 +1,10 @@
 // When a formula cell calculates, and what it shows.
 import ./formula { Formula }
 import ./inbox { Inbox, Need }
-import ./matching { are_no_newer, has_notice, is_match }
-import ./notice { Notice, all_agree, all_come_from }
+import ./notice { Notice, all_agree, all_come_from, are_no_newer }
+import ./notice_queue { has_notice }
 import ./outcome { Outcome, is_result_of, label_follows_inputs, outcome_of, values_of }
+import ./search { is_match }
 
 pub type Cell {
   pub readonly formula: Formula,

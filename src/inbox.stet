@@ -1,15 +1,15 @@
 // Keeps the notices that a cell has received, and the newest match among them.
 part lemmas/shortcuts
 
+import ./blockers { Blockers, is_short_of }
 import ./label { CellId, Versions }
 import ./latest { Latest, NeedsMark, lists, reached }
-import ./matching {
-  are_last_in, are_no_newer, count_within, has_notice, insert_in_order, is_in_order, is_match,
+import ./notice { Notice, all_agree, are_no_newer }
+import ./notice_queue {
+  are_first_in, are_last_in, drop_older, has_notice, insert_in_order, is_in_order, starts_at,
 }
-import ./notice { Notice, all_agree }
 import ./search {
-  Holdups, Picks, are_all_heard, are_queued, is_only_news, is_short_of, newest_match_with,
-  with_oldest,
+  Picks, are_all_heard, are_queued, is_match, is_only_news, newest_match_with, with_oldest,
 }
 
 pub type Inbox {
@@ -17,7 +17,7 @@ pub type Inbox {
   pub readonly queues: List<List<Notice>>,
   pub readonly matched: List<Notice>?,
   latest: Latest,
-  holdups: Holdups = Holdups(),
+  blockers: Blockers = Blockers(),
 }
   claim if @matched is some(matched) { all_agree(matched) }
   claim every queue in @queues { is_in_order(queue) }
@@ -73,7 +73,7 @@ pub fn Inbox.add(edit self, input: Size, notice: Notice) -> ignorable Bool {
   }
 
   // Any newer match has to include this notice, or it would have been found before. Most notices
-  // are held up by some other input, and finding one is much quicker than a search for a match.
+  // are blocked by some other input, and finding one is much quicker than a search for a match.
   if not @latest.silent.is_empty() {
     prove queues[@latest.silent.key_at(0)].size == 0
     proof remembers_what_it_kept(old self, queues, self, input, notice)
@@ -81,8 +81,8 @@ pub fn Inbox.add(edit self, input: Size, notice: Notice) -> ignorable Bool {
   }
 
   proof only_notice_is_new(old self, queues, input, notice)
-  if @holdups.is_held_up(@latest, notice, @matched?.get(input)) {
-    proof held_up_notice_has_no_match(queues, @latest, input, notice)
+  if @blockers.is_blocked(@latest, notice, @matched?.get(input)) {
+    proof blocked_notice_has_no_match(queues, @latest, input, notice)
     proof remembers_what_it_kept(old self, queues, self, input, notice)
     return false
   }
@@ -133,22 +133,6 @@ fn drop_all_older(edit queues: List<List<Notice>>, picks: Picks) {
   }
 }
 
-fn drop_older(edit queue: List<Notice>, kept: Notice) {
-  proved require is_in_order(queue) and has_notice(queue, kept)
-  claim starts_at(queue, old queue, kept)
-
-  queue.remove_range(0, count_within(queue, kept) - 1)
-}
-
-// The queue is what's left of the earlier one, without the notices that are older than `kept`.
-spec fn starts_at(queue: [Notice], earlier: [Notice], kept: Notice) -> Bool {
-  is_in_order(queue)
-    and identical(queue.first(), kept)
-    and identical(queue.last(), earlier.last())
-    and (every queued in queue { has_notice(earlier, queued) })
-    and every queued in earlier { has_notice(queue, queued) or queued.is_within(kept) }
-}
-
 // It has only what it had before and this notice, each under the input that sent it.
 pub spec fn Inbox.has_only(self, before: Inbox, input: Size, notice: Notice) -> Bool {
   @queues.size == before.queues.size and every index, queue in @queues {
@@ -162,11 +146,6 @@ pub spec fn Inbox.remembers_all(self, before: Inbox) -> Bool {
   every index, queue in before.queues {
     every queued in queue { @remembers(index, queued) }
   }
-}
-
-spec fn are_first_in(notices: [Notice], queues: [List<Notice>]) -> Bool {
-  notices.size == queues.size
-    and every input, queue in queues { queue.size > 0 and identical(queue[0], notices[input]) }
 }
 
 // An inbox only forgets a notice once it has a match that's at least as new.

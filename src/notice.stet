@@ -36,6 +36,11 @@ pub spec fn Notice.is_no_newer_than(self, other: Notice) -> Bool {
   @is_within(other) and every source, _ in other.versions() { @versions().has(source) }
 }
 
+pub spec fn are_no_newer(earlier: [Notice], later: [Notice]) -> Bool {
+  earlier.size == later.size
+    and every input in 0..earlier.size { earlier[input].is_no_newer_than(later[input]) }
+}
+
 // The versions that it reflects and an earlier notice doesn't, in the order of their sources.
 pub fn Notice.changes_from(self, earlier: Notice?) -> List<(CellId, Version)> {
   claim @label.lists_changes(result, earlier?.label.value)

@@ -1,8 +1,7 @@
 // What a formula cell makes of its inputs: a value, and a label that's built from theirs.
 import ./formula { Formula, Value }
 import ./label { CellId, Label, Versions }
-import ./matching { are_no_newer }
-import ./notice { Notice, all_agree, all_come_from }
+import ./notice { Notice, all_agree, all_come_from, are_no_newer }
 
 // What a cell shows, and the notices that it came from.
 pub data Outcome { notice: Notice, inputs: List<Notice> }

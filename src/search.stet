@@ -4,50 +4,16 @@ part lemmas/groups
 
 import ./label { CellId, Version }
 import ./latest { Latest, are_readers, is_private, reached }
-import ./matching { are_last_in, are_no_newer, has_notice, is_in_order, is_match }
-import ./notice { Notice, all_agree, no_newer_is_transitive }
+import ./notice { Notice, all_agree, are_no_newer, no_newer_is_transitive }
+import ./notice_queue { are_last_in, has_notice, is_in_order }
 
-// Remembers how far each source's inputs have been searched for one that holds a notice up.
-pub type Holdups { by_source: Map<CellId, Holdup> = Map() }
-
-// Every input has reached `passed`. The one at `position` held up the last notice, and is likely to
-// hold up the next. So one edit's n notices take about n steps in all, whatever order they come in.
-type Holdup { passed: Version = 0, position: Size = 0 }
-
-pub fn Holdups.new() -> Holdups { Holdups {} }
-
-// Whether some input has yet to reach one of the notice's versions. They've all reached those that
-// it has in common with the sender's matched notice.
-pub fn Holdups.is_held_up(edit self, latest: Latest, notice: Notice, matched: Notice?) -> Bool {
-  claim if result {
-    any source, version in notice.versions() { is_short_of(latest, source, version) }
-  }
-
-  if latest.sources.behind.is_empty() { return false }
-  for (source, version) in notice.changes_from(matched) {
-    if @is_awaited(latest, source, version) { return true }
-  }
-
-  false
+// One notice from each queue, with no two reflecting different versions of a source.
+pub spec fn is_match(choice: [Notice], queues: [List<Notice>]) -> Bool {
+  is_one_of_each(choice, queues) and all_agree(choice)
 }
 
-fn Holdups.is_awaited(edit self, latest: Latest, source: CellId, version: Version) -> Bool {
-  claim if result { is_short_of(latest, source, version) }
-
-  lag = latest.sources.behind.get(source) else return false
-  edit holdup = @by_source.get_or_insert(source, Holdup {})
-  if version <= holdup.passed { return false }
-  for step in 0..lag.inputs.size {
-    position = (holdup.position + step) % lag.inputs.size
-    input = lag.inputs.key_at(position)
-    if latest.notices[input]?.label.get(source) is some(its) and its < version {
-      holdup.position = position
-      return true
-    }
-  }
-
-  holdup.passed = version
-  false
+spec fn is_one_of_each(choice: [Notice], queues: [List<Notice>]) -> Bool {
+  choice.size == queues.size and every input, queue in queues { has_notice(queue, choice[input]) }
 }
 
 // A notice for each of some inputs.

@@ -1,13 +1,6 @@
 // Why a search within a group finds the newest match of all the inputs.
 part of search
 
-// Some input has yet to reach that version of the source.
-pub spec fn is_short_of(latest: Latest, source: CellId, version: Version) -> Bool {
-  any input: Size {
-    reached(latest.notices, input, source) is some(its) and its < version
-  }
-}
-
 pub spec fn are_all_heard(queues: [List<Notice>], latest: Latest) -> Bool {
   are_last_in(latest.notices, queues)
     and every queue in queues { queue.size > 0 and is_in_order(queue) }

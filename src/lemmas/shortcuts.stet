@@ -28,7 +28,7 @@ proof fn only_notice_is_new(inbox: Inbox, queues: [List<Notice>], input: Size, n
   prove identical(with_oldest(Map(), queues), matched)
 }
 
-proof fn held_up_notice_has_no_match(
+proof fn blocked_notice_has_no_match(
   queues: [List<Notice>],
   latest: Latest,
   input: Size,
