@@ -1,8 +1,8 @@
 // A quick way to tell that a notice can't be in a match yet. It's *blocked* if some other input has
 // yet to reach one of its versions. Most notices are, and then there's no need to search.
 import ./label { CellId, Version }
-import ./latest { Latest, reached }
-import ./notice { Notice }
+import ./latest { Latest }
+import ./notice { Notice, reached }
 
 // Remembers how far the inputs that lag on each source have been searched for a blocker.
 pub type Blockers { cursors: Map<CellId, Cursor> = Map() }
@@ -19,7 +19,7 @@ pub fn Blockers.is_blocked(edit self, latest: Latest, notice: Notice, matched: N
     any source, version in notice.versions() { is_short_of(latest, source, version) }
   }
 
-  if latest.sources.behind.is_empty() { return false }
+  if latest.lags.behind.is_empty() { return false }
   for (source, version) in notice.changes_from(matched) {
     if @is_blocked_on(latest, source, version) { return true }
   }
@@ -30,7 +30,7 @@ pub fn Blockers.is_blocked(edit self, latest: Latest, notice: Notice, matched: N
 fn Blockers.is_blocked_on(edit self, latest: Latest, source: CellId, version: Version) -> Bool {
   claim if result { is_short_of(latest, source, version) }
 
-  lag = latest.sources.behind.get(source) else return false
+  lag = latest.lags.behind.get(source) else return false
   edit cursor = @cursors.get_or_insert(source, Cursor {})
   if version <= cursor.passed { return false }
   for step in 0..lag.inputs.size {

@@ -3,8 +3,9 @@ part lemmas/shortcuts
 
 import ./blockers { Blockers, is_short_of }
 import ./label { CellId, Versions }
-import ./latest { Latest, NeedsMark, lists, reached }
-import ./notice { Notice, all_agree, are_no_newer }
+import ./lags { lists }
+import ./latest { Latest, NeedsMark }
+import ./notice { Notice, all_agree, are_no_newer, reached }
 import ./notice_queue {
   are_first_in, are_last_in, drop_older, has_notice, insert_in_order, is_in_order, starts_at,
 }
@@ -180,7 +181,7 @@ pub data Need { input: Size, lack: Lack }
 pub fn Inbox.needs(self) -> List<Need> {
   claim @needs_exactly(result)
 
-  missing = @latest.missing()
+  missing = @latest.lags.missing()
   proof lists_what_is_lacking(self, missing)
   spec unsorted = @latest.silent.keys() + missing.keys()
   inputs = (@latest.silent.keys() + missing.keys()).sorted()

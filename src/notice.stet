@@ -41,6 +41,11 @@ pub spec fn are_no_newer(earlier: [Notice], later: [Notice]) -> Bool {
     and every input in 0..earlier.size { earlier[input].is_no_newer_than(later[input]) }
 }
 
+// The version of the source that the input's latest notice reflects.
+pub spec fn reached(notices: [Notice?], input: Int, source: CellId) -> Version? {
+  if notices.get(input) is some(some(notice)) { notice.versions().get(source) } else { none }
+}
+
 // The versions that it reflects and an earlier notice doesn't, in the order of their sources.
 pub fn Notice.changes_from(self, earlier: Notice?) -> List<(CellId, Version)> {
   claim @label.lists_changes(result, earlier?.label.value)

@@ -3,9 +3,10 @@
 part lemmas/groups
 
 import ./label { CellId, Version }
-import ./latest { Latest, are_readers, is_private, reached }
-import ./notice { Notice, all_agree, are_no_newer, no_newer_is_transitive }
+import ./latest { Latest }
+import ./notice { Notice, all_agree, are_no_newer, no_newer_is_transitive, reached }
 import ./notice_queue { are_last_in, has_notice, is_in_order }
+import ./readers { are_readers, is_private }
 
 // One notice from each queue, with no two reflecting different versions of a source.
 pub spec fn is_match(choice: [Notice], queues: [List<Notice>]) -> Bool {
@@ -84,14 +85,14 @@ fn Group.new(queues: [List<Notice>], latest: Latest, has_match: Bool, input: Siz
       group.add_input(queues, other)
     }
 
-    for source, _ in latest.sources.behind {
-      invariant every id, _ in latest.sources.behind { _rest.has(id) or group.covers(latest, id) }
+    for source, _ in latest.lags.behind {
+      invariant every id, _ in latest.lags.behind { _rest.has(id) or group.covers(latest, id) }
 
       group.add_source(queues, latest, source)
     }
   }
 
-  if latest.has_shared_sources() { group.grow(queues, latest) }
+  if latest.readers.is_any_shared() { group.grow(queues, latest) }
   proof finds_all_disputes(group, queues, latest, has_match)
   group
 }
@@ -104,8 +105,8 @@ fn Group.add_source(edit self, queues: [List<Notice>], latest: Latest, source: C
   proved require are_all_heard(queues, latest), @is_wired(queues, latest)
   claim @is_wired(queues, latest) and @extends(old self) and @covers(latest, source)
 
-  if @readers.has(source) { return }
-  readers = latest.sharers_of(source) else return
+  if @readers.has(source) or not latest.readers.is_shared(source) { return }
+  readers = latest.readers.of(source, latest.notices)
   for done, input in readers {
     invariant @is_wired(queues, latest) and @extends(old self)
     invariant every added in readers[..done] { @picks.has(added) }

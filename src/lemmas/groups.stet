@@ -195,7 +195,7 @@ proof fn finds_all_disputes(group: Group, queues: [List<Notice>], latest: Latest
     all_agree(with_oldest(Map(), queues))
   } else {
     (every input in 0..queues.size { group.picks.has(input) })
-      and every source, _ in latest.sources.behind { group.covers(latest, source) }
+      and every source, _ in latest.lags.behind { group.covers(latest, source) }
   }
 
   claim group.has_all_disputes(queues)
@@ -212,7 +212,7 @@ proof fn finds_all_disputes(group: Group, queues: [List<Notice>], latest: Latest
       oldest = with_oldest(Map(), queues)
       prove identical(oldest[a], queues[a][0]) and identical(oldest[b], queues[b][0])
     } else {
-      prove latest.sources.is_right_about(source, latest.notices, none)
+      prove latest.lags.is_right_about(source, latest.notices, none)
       prove group.covers_changes(queues, latest, a) and group.covers_changes(queues, latest, b)
     }
   }

@@ -73,9 +73,9 @@ proof fn keeps_newest_match(
 }
 
 proof fn lists_what_is_lacking(inbox: Inbox, missing: Map<Size, Versions>) {
-  require inbox.latest.sources.lists_only_lags(missing)
+  require inbox.latest.lags.lists_only_lags(missing)
   require every input: Size, source: CellId {
-    if inbox.latest.sources.lags(input, source) { lists(missing, input, source) }
+    if inbox.latest.lags.has(input, source) { lists(missing, input, source) }
   }
 
   claim every input, _ in missing {
@@ -95,24 +95,24 @@ proof fn lists_what_is_lacking(inbox: Inbox, missing: Map<Size, Versions>) {
     reached(latest.notices, input, source) == queues[input].last()?.versions().get(source)
   }
 
-  prove every source, version in latest.sources.newest {
+  prove every source, version in latest.lags.newest {
     any other in queues {
       other.last() is some(ahead) and ahead.versions().get(source) == version
     }
   } by {
-    prove latest.sources.is_right_about(source, latest.notices, none)
+    prove latest.lags.is_right_about(source, latest.notices, none)
   }
 
   prove every input in 0..queues.size, source: CellId {
     if queues[input].last() is some(last) and last.versions().get(source) is some(version) {
-      latest.sources.newest.get(source) is some(newest)
+      latest.lags.newest.get(source) is some(newest)
         and version <= newest
         and lists(missing, input, source) == (version < newest)
     } else {
       not lists(missing, input, source)
     }
   } by {
-    prove latest.sources.is_right_about(source, latest.notices, none)
+    prove latest.lags.is_right_about(source, latest.notices, none)
   }
 }
 
