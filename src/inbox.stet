@@ -1,5 +1,22 @@
 // Keeps the notices that a cell has received, and the newest match among them.
-part lemmas/shortcuts
+//
+// A *match* is one notice from each input, with no two reflecting different versions of a source.
+// Each input's notices only move forward, so one match is the newest for every input at once.
+//
+// A notice comes by way of `Node.receive_notice` and `Cell.receive` to `Inbox.add`, which takes it
+// through three steps:
+//
+// 1. It's filed in its input's queue (notice_queue.stet), unless it's a repeat or out of date.
+//    `Latest` (latest.stet) works out which inputs that leaves behind, and on which sources.
+// 2. `find_match` looks for a match that includes it. There's none while an input is silent, or has
+//    yet to reach one of its versions (blockers.stet). Only otherwise does it search (search.stet).
+// 3. `move_match` makes that the inbox's match, and drops the notices that are older.
+//
+// Say that `fast` and `slow` are matched at x@0. `fast` sends x@1 and x@2, which are both filed,
+// and both blocked by `slow`. Then `slow` sends x@1, which nothing blocks. The search starts from
+// the latest notices, steps `fast` back from x@2 to x@1, and has a match. The two notices of x@0
+// are dropped, and x@2 stays in its queue, so the cell now needs x@2 from `slow`.
+part lemmas/shortcuts, terms/inbox
 
 import ./blockers { Blockers, is_short_of }
 import ./label { CellId, Versions }
@@ -10,7 +27,8 @@ import ./notice_queue {
   are_first_in, are_last_in, drop_older, has_notice, insert_in_order, is_in_order, starts_at,
 }
 import ./search {
-  Picks, are_all_heard, are_queued, is_match, is_only_news, newest_match_with, with_oldest,
+  Picks, are_all_heard, are_queued, is_match, is_newest_match_with, is_only_news, newest_match_with,
+  with_oldest,
 }
 
 pub type Inbox {
@@ -73,53 +91,77 @@ pub fn Inbox.add(edit self, input: Size, notice: Notice) -> ignorable Bool {
     every queued in queue { has_notice(queues[index], queued) }
   }
 
-  // Any newer match has to include this notice, or it would have been found before. Most notices
-  // are blocked by some other input, and finding one is much quicker than a search for a match.
-  if not @latest.silent.is_empty() {
-    prove queues[@latest.silent.key_at(0)].size == 0
-    proof remembers_what_it_kept(old self, queues, self, input, notice)
-    return false
+  proof if @latest.silent.is_empty() { only_notice_is_new(old self, queues, input, notice) }
+  found = find_match(@queues, @latest, edit @blockers, @matched?.get(input), input, notice)
+  if found is some(picks) {
+    move_match(edit @queues, edit @matched, picks)
+    proof keeps_newest_match(old self, queues, with_oldest(picks, queues), @queues, @matched)
   }
 
-  proof only_notice_is_new(old self, queues, input, notice)
-  if @blockers.is_blocked(@latest, notice, @matched?.get(input)) {
-    proof blocked_notice_has_no_match(queues, @latest, input, notice)
-    proof remembers_what_it_kept(old self, queues, self, input, notice)
-    return false
+  proof remembers_what_it_kept(old self, queues, self, input, notice)
+  found is not none
+}
+
+// Any newer match has to include the new notice, or it would have been found before. `matched` is
+// the sender's notice in the inbox's match, if there is one.
+fn find_match(
+  queues: [List<Notice>],
+  latest: Latest,
+  edit blockers: Blockers,
+  matched: Notice?,
+  input: Size,
+  notice: Notice,
+) -> Picks? {
+  proved require are_last_in(latest.notices, queues), every queue in queues { is_in_order(queue) }
+  proved require input < queues.size, has_notice(queues[input], notice)
+  proved require if latest.silent.is_empty() {
+    is_only_news(queues, matched is not none, input, notice)
   }
 
-  picks = newest_match_with(@queues, @latest, @matched is not none, input, notice) else {
-    proof remembers_what_it_kept(old self, queues, self, input, notice)
-    return false
+  claim is_newest_match_with(result, queues, input, notice)
+
+  if not latest.silent.is_empty() {
+    prove queues[latest.silent.key_at(0)].size == 0
+    return none
   }
 
-  drop_all_older(edit @queues, picks)
-  if edit @matched is some(matched) {
-    for other, pick in picks {
-      invariant matched.size == queues.size and every index in 0..queues.size {
+  if blockers.is_blocked(latest, notice, matched) {
+    proof blocked_notice_has_no_match(queues, latest, input, notice)
+    return none
+  }
+
+  newest_match_with(queues, latest, matched is not none, input, notice)
+}
+
+// Only the inputs that have a pick are touched, once there has been a first match.
+fn move_match(edit queues: List<List<Notice>>, edit matched: List<Notice>?, picks: Picks) {
+  proved require are_queued(picks, queues),
+    every queue in queues { is_in_order(queue) and queue.size > 0 }
+  proved require if matched is some(notices) { are_first_in(notices, queues) }
+  claim start_at_picks(queues, old queues, picks)
+  claim matched is some(notices) and are_first_in(notices, queues)
+
+  drop_all_older(edit queues, picks)
+  if edit matched is some(notices) {
+    for input, pick in picks {
+      invariant notices.size == queues.size and every index in 0..queues.size {
         identical(
-          matched[index],
-          if _rest.has(index) { queues[index][0] } else { @queues[index][0] },
+          notices[index],
+          if _rest.has(index) { (old queues)[index][0] } else { queues[index][0] },
         )
       }
 
-      matched[other] = pick
+      notices[input] = pick
     }
   } else {
-    @matched = @queues.map(queue => queue[0])
+    matched = queues.map(queue => queue[0])
   }
-
-  proof keeps_newest_match(old self, queues, with_oldest(picks, queues), @queues, @matched)
-  proof remembers_what_it_kept(old self, queues, self, input, notice)
-  true
 }
 
 fn drop_all_older(edit queues: List<List<Notice>>, picks: Picks) {
   proved require are_queued(picks, queues),
     every queue in queues { is_in_order(queue) and queue.size > 0 }
-  claim queues.size == old queues.size and every input, queue in old queues {
-    starts_at(queues[input], queue, picks.get(input) else queue[0])
-  }
+  claim start_at_picks(queues, old queues, picks)
 
   for input, pick in picks {
     invariant queues.size == old queues.size and every other, queue in old queues {
@@ -131,42 +173,6 @@ fn drop_all_older(edit queues: List<List<Notice>>, picks: Picks) {
     }
 
     drop_older(edit queues[input], pick)
-  }
-}
-
-// It has only what it had before and this notice, each under the input that sent it.
-pub spec fn Inbox.has_only(self, before: Inbox, input: Size, notice: Notice) -> Bool {
-  @queues.size == before.queues.size and every index, queue in @queues {
-    every queued in queue {
-      has_notice(before.queues[index], queued) or (index == input and identical(queued, notice))
-    }
-  }
-}
-
-pub spec fn Inbox.remembers_all(self, before: Inbox) -> Bool {
-  every index, queue in before.queues {
-    every queued in queue { @remembers(index, queued) }
-  }
-}
-
-// An inbox only forgets a notice once it has a match that's at least as new.
-pub spec fn Inbox.remembers(self, input: Size, notice: Notice) -> Bool {
-  (@matched is some(matched) and input < matched.size and notice.is_within(matched[input]))
-    or (@queues.get(input) is some(queue)
-      and any queued in queue { queued.is_within(notice) and notice.is_within(queued) })
-}
-
-// The inbox has this notice from that input, or a newer one.
-pub spec fn Inbox.has_heard(self, input: Size, notice: Notice) -> Bool {
-  @queues.get(input) is some(queue) and any queued in queue { notice.is_within(queued) }
-}
-
-pub proof fn hears_more(before: Inbox, after: Inbox) {
-  require after.remembers_all(before)
-  claim every input: Size, notice: Notice {
-    if before.has_heard(input, notice) or after.remembers(input, notice) {
-      after.has_heard(input, notice)
-    }
   }
 }
 
@@ -203,57 +209,3 @@ fn lack_of(input: Size, missing: Map<Size, Versions>) -> Lack {
 
 // This changes just when `needs` does, and takes no time.
 pub fn Inbox.needs_mark(self) -> NeedsMark { @latest.mark }
-
-// The list has each input that's behind, once and in order, with just what that input lacks.
-pub spec fn Inbox.needs_exactly(self, needs: [Need]) -> Bool {
-  (every input in 0..@queues.size {
-    (any need in needs { need.input == input }) == is_behind(@queues[input], @queues)
-  })
-    and (every later in 1..needs.size { needs[later - 1].input < needs[later].input })
-    and every need in needs {
-      need.input < @queues.size and is_lack_of(need.lack, @queues[need.input], @queues)
-    }
-}
-
-// A wait names only versions that the input has yet to reach and that some input has reflected. No
-// input has reflected a later one, and none is ahead on a source that the wait leaves out.
-spec fn is_lack_of(lack: Lack, queue: [Notice], queues: [List<Notice>]) -> Bool {
-  :versions(missing) = lack else return queue.size == 0
-  latest = queue.last() else return false
-  (every source, version in missing {
-    latest.versions().get(source) is some(reached) and reached < version and any other in queues {
-      other.last() is some(ahead) and ahead.versions().get(source) == version
-    }
-  })
-    and every source, reached in latest.versions() {
-      every other in queues {
-        if other.last() is some(ahead) and ahead.versions().get(source) is some(version) {
-          version <= (missing.get(source) else reached)
-        }
-      }
-    }
-}
-
-// A cell is never stuck without saying so. If it needs nothing, it has matched every latest notice.
-pub proof fn matches_latest_unless_behind(inbox: Inbox) {
-  require every queue in inbox.queues { not is_behind(queue, inbox.queues) }
-  claim inbox.matched is some(matched) and every input, queue in inbox.queues {
-    queue.last() is some(latest) and latest.is_no_newer_than(matched[input])
-  }
-
-  // The latest notices are themselves a match, and the inbox's own is no older than any.
-  latest = inbox.queues.map(queue => queue[queue.size - 1])
-  prove all_agree(latest)
-}
-
-// The input has sent nothing, or another input has reflected a later version of one of its sources.
-spec fn is_behind(queue: [Notice], queues: [List<Notice>]) -> Bool {
-  latest = queue.last() else return true
-  any source, version in latest.versions() {
-    any other in queues {
-      other.last() is some(ahead)
-        and ahead.versions().get(source) is some(later)
-        and later > version
-    }
-  }
-}

@@ -1,5 +1,8 @@
 // Looks for the newest match that a notice makes. It goes only to the inputs and the sources that
 // the notice can affect, so a live feed costs nothing for a cell's quiet rows.
+//
+// It gathers those inputs in a `Group`, and picks the latest notice of each, or the new one for the
+// sender. Then it steps back any pick that's ahead of another, until they all agree.
 part lemmas/groups
 
 import ./label { CellId, Version }
@@ -7,15 +10,6 @@ import ./latest { Latest }
 import ./notice { Notice, all_agree, are_no_newer, no_newer_is_transitive, reached }
 import ./notice_queue { are_last_in, has_notice, is_in_order }
 import ./readers { are_readers, is_private }
-
-// One notice from each queue, with no two reflecting different versions of a source.
-pub spec fn is_match(choice: [Notice], queues: [List<Notice>]) -> Bool {
-  is_one_of_each(choice, queues) and all_agree(choice)
-}
-
-spec fn is_one_of_each(choice: [Notice], queues: [List<Notice>]) -> Bool {
-  choice.size == queues.size and every input, queue in queues { has_notice(queue, choice[input]) }
-}
 
 // A notice for each of some inputs.
 pub type Picks = Map<Size, Notice>
@@ -37,19 +31,7 @@ pub fn newest_match_with(
     input < queues.size,
     has_notice(queues[input], notice)
   proved require is_only_news(queues, has_match, input, notice)
-  claim if result is some(picks) {
-    are_queued(picks, queues) and is_match(with_oldest(picks, queues), queues)
-  }
-
-  claim every choice: List<Notice> {
-    if is_match(choice, queues) {
-      if result is some(picks) {
-        are_no_newer(choice, with_oldest(picks, queues))
-      } else {
-        not identical(choice[input], notice)
-      }
-    }
-  }
+  claim is_newest_match_with(result, queues, input, notice)
 
   group = Group(queues, latest, has_match, input)
   spec found = group
@@ -64,7 +46,8 @@ pub fn newest_match_with(
   picks
 }
 
-// It picks each input's latest notice.
+// The sender's group: the inputs that may have to move for the sender to be matched anew.
+// Before the first match, that's all of them. Each pick starts at its input's latest notice.
 fn Group.new(queues: [List<Notice>], latest: Latest, has_match: Bool, input: Size) -> Group {
   proved require are_all_heard(queues, latest), input < queues.size
   proved require if has_match { all_agree(with_oldest(Map(), queues)) }
@@ -117,6 +100,8 @@ fn Group.add_source(edit self, queues: [List<Notice>], latest: Latest, source: C
   @readers[source] = readers
 }
 
+// Adds each shared source that changes within a member's queue. Its readers join the group, and
+// their own queues are gone through in turn.
 fn Group.grow(edit self, queues: [List<Notice>], latest: Latest) {
   proved require are_all_heard(queues, latest), @is_wired(queues, latest)
   claim @is_wired(queues, latest) and @extends(old self) and @is_closed(queues, latest)
@@ -252,4 +237,36 @@ fn version_of(notice: Notice, source: CellId) -> Version {
   claim notice.versions().get(source) == result
 
   notice.label.get(source) else panic("an input's notices all reflect the same sources")
+}
+
+// The rest of this file defines the terms that the claims use.
+
+// One notice from each queue, with no two reflecting different versions of a source.
+pub spec fn is_match(choice: [Notice], queues: [List<Notice>]) -> Bool {
+  is_one_of_each(choice, queues) and all_agree(choice)
+}
+
+spec fn is_one_of_each(choice: [Notice], queues: [List<Notice>]) -> Bool {
+  choice.size == queues.size and every input, queue in queues { has_notice(queue, choice[input]) }
+}
+
+// The picks make the newest of all the matches. If there are none, no match has the notice.
+pub spec fn is_newest_match_with(
+  found: Picks?,
+  queues: [List<Notice>],
+  input: Size,
+  notice: Notice,
+) -> Bool {
+  (if found is some(picks) {
+    are_queued(picks, queues) and is_match(with_oldest(picks, queues), queues)
+  })
+    and every choice: List<Notice> {
+      if is_match(choice, queues) {
+        if found is some(picks) {
+          are_no_newer(choice, with_oldest(picks, queues))
+        } else {
+          not identical(choice.get(input), notice)
+        }
+      }
+    }
 }

@@ -138,3 +138,24 @@ proof fn remembers_what_it_kept(
     prove queued.is_within(queued)
   }
 }
+
+pub proof fn hears_more(before: Inbox, after: Inbox) {
+  require after.remembers_all(before)
+  claim every input: Size, notice: Notice {
+    if before.has_heard(input, notice) or after.remembers(input, notice) {
+      after.has_heard(input, notice)
+    }
+  }
+}
+
+// A cell is never stuck without saying so. If it needs nothing, it has matched every latest notice.
+pub proof fn matches_latest_unless_behind(inbox: Inbox) {
+  require every queue in inbox.queues { not is_behind(queue, inbox.queues) }
+  claim inbox.matched is some(matched) and every input, queue in inbox.queues {
+    queue.last() is some(latest) and latest.is_no_newer_than(matched[input])
+  }
+
+  // The latest notices are themselves a match, and the inbox's own is no older than any.
+  latest = inbox.queues.map(queue => queue[queue.size - 1])
+  prove all_agree(latest)
+}
