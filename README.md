@@ -1,19 +1,37 @@
 # notebook
 
-Simulates a data notebook whose cells run on separate machines, and never shows a result that mixes
-old and new data. You give it edits, delays, crashes and moves. It prints each value that a cell
+This command simulates a data notebook whose cells run on separate machines. It shows how edits can
+spread between them without any cell showing a result that mixes old and new data. You give it a
+scenario, with the cells and any edits, delays, crashes and moves. It prints each value that a cell
 shows, and what each waiting cell still needs.
 
-A cell sends its dependents a notice with its value and the source versions that it reflects, even
-if the value hasn't changed. A cell holds notices until it has one from each input that all agree on
-the sources that they share. There is no coordinator. The rules of a node are in src/node.stet.
+It keeps three promises:
+
+1. No cell combines values that come from different versions of the same source.
+2. A cell whose input values are unchanged passes the news on without recalculating.
+3. Once edits stop and messages arrive, every value matches what a single machine would calculate.
+
+## How it works
+
+Each cell runs on a machine, which is called a *worker*. A *source* is a cell that you edit. It
+starts at version 0, and each edit makes a new version. Any other cell has a formula, and the cells
+that the formula names are its *inputs*.
+
+Every value carries a *label*, which lists the version of each source that the value reflects. The
+label `[price@1]` means that the value reflects the price after its first edit.
+
+Whenever its label changes, a cell sends a *notice* of its value and label to its *dependents*, the
+cells that read it. A cell keeps the notices that it gets until it has one from each input, with
+labels that agree on every source that they share. There is no coordinator.
 
 ## Running it
+
+Build the program, and run it on a scenario:
 
     stet build
     tmp/main examples/diamond.txt
 
-That scenario has a fast and a slow path from one source:
+In that scenario, a chart depends on the price through a fast path and a slow one:
 
     source price = 10                   on laptop
     cell fast    = price + 1            on east
@@ -23,8 +41,7 @@ That scenario has a fast and a slow path from one source:
 
     at 50 set price = 70
 
-From the edit on, it prints the lines below. `price@1` is the price after its first edit. The chart
-never shows 71 - 10, and the caption learns that it's still right without recalculating.
+An event's line begins with its time in ticks. After the cells' first values, the run prints this:
 
        50  price = 70 [price@1] edited
        51  slow calculates until 71
@@ -34,7 +51,18 @@ never shows 71 - 10, and the caption learns that it's still right without recalc
        72  chart = 1 [price@1] calculated
        72  caption = 100 [price@1] unchanged
 
-It ends with the state of each cell. examples/crash.txt adds crashes.
+    Nothing more happens after tick 72:
+      price = 70 [price@1] up to date
+      fast = 71 [price@1] up to date
+      slow = 70 [price@1] up to date
+      chart = 1 [price@1] up to date
+      caption = 100 [price@1] up to date
+
+The chart waits for the slow path, so it never shows 71 - 10. The caption learns that it's still
+right without recalculating.
+
+examples/crash.txt adds crashes. With no file, the command reads standard input. It has three
+options:
 
     tmp/main examples/diamond.txt --until 52    # stop after tick 52, and see who is waiting
     tmp/main examples/crash.txt --messages      # print each message too
@@ -72,8 +100,9 @@ nothing new until the edits stop. `watch chart` has the chart's sources go at it
 A source's *watchers* are the watched cells that depend on it, however indirectly. Its *paced*
 dependents are those that are watched or lead to a watched cell. They only get the versions that it
 has *released*, and its other dependents get every edit at once. A watcher sends `seen` when it
-shows a new version. Until all have confirmed the last release, the source defers edits, and
-then it releases only the newest. These are some of the lines that examples/watch.txt prints:
+shows a new version. Until all have confirmed the last release, the source *defers* edits: it makes
+and shows them, but doesn't release them. Then it releases only the newest. These are some of the
+lines that examples/watch.txt prints:
 
        10  x = 1 [x@1] edited
        11  x = 2 [x@2] edited
@@ -89,8 +118,8 @@ watchers to confirm again.
 
 Sources that keep giving up do so together. If a source's last release was `without` someone, its
 next patience runs out at the first multiple of the patience that's later than the tick when it
-starts. So with `patience 10`, a deferral from 16 ends at 20, and one from 30 at 40. After any other
-release, or a crash, patience lasts in full.
+starts. So with `patience 10`, a deferral from 16 ends at 20, and one from 30 at 40. After any
+other release, or a crash, patience lasts in full.
 
 - **A chart can still stall while its feeds come online,** until they've fallen into step. With 100
   feeds that start 15 ticks apart from tick 1,000, and `delay 20`, one first moves at tick 3,610.
@@ -116,74 +145,70 @@ A cell is down just when the worker that it's on is down:
 
 ## What's proved
 
-These hold for every notebook, with any edits, delays, crashes, moves and watched cells. "A single
-machine" is defined in src/single_machine.stet.
+The three promises are proved for every notebook, with any edits, delays, crashes, moves and watched
+cells. "A single machine" is defined in src/single_machine.stet.
 
-- **Once nothing is left to happen and every cell's worker is up, each cell shows what a single
-  machine would calculate from the scenario's last edits.** None of a source's edits is lost,
-  repeated or put out of order, even one that's held for a worker that's down, or deferred for a
-  watcher. The claim is on `print_run`, in src/report.stet.
-- **Every value that's shown on the way is what a single machine would calculate from the versions
-  on its label.** No cell combines values from different versions of one source, and the versions on
-  its value are exactly those of the inputs that it used.
-- **A cell starts a calculation only if it has no value yet or an input's value has changed.**
-  Otherwise it takes the new versions and keeps its value.
-- **Unless its patience runs out, a source releases a version only when each of its watchers has got
-  as far as showing its previous release.** The claim is on `Cluster`, in src/cluster.stet. Finding
-  the watchers and the paced dependents is only tested.
-- **A worker's crash or restart changes only the cells that are on it at the time,** and a cell
-  counts as down exactly when that worker is. That messages to it are then lost is only tested.
-- A move puts its cell on the new worker, and leaves every other cell as it was. If the two workers
-  are both up or both down, it changes no value, calculation, patience or message. That messages
-  then take the new worker's delays is only tested.
-- A source defers an edit only while it counts some watcher as unconfirmed. Its wait names just
-  those watchers, and its last release. That a confirmation is counted when it arrives is only
-  tested.
-- While a source is up and deferring, its patience is running, and a further edit doesn't start
-  that again. The tick that's worked out for its end is never more than the patience away. That it
-  ends at that tick, and which deferrals end at a multiple, are only tested.
-- A cell shows and sends only its own values. It tells its dependents of each new version, even if
-  the value is the same, except that a paced dependent gets only the source's last release. A cell
-  never mistakes one input's notice for another's.
-- A cell never goes back to an older version of a source.
-- A cell that's up is either calculating, or shows the result of its newest notices that fit
-  together. Short of a crash, it drops a notice only if it's a repeat, or no newer than ones that
-  already fit.
-- A formula cell's wait lists an input exactly when that input has sent nothing or is behind
-  another. It names just the sources that the input is behind on, each at the newest version that
-  another input has reached. If no input is behind, their latest notices fit together.
-- A cell counts as up to date exactly when it reflects every edit so far to its sources, and then it
-  has a single machine's value. That holds after `--until` and with workers down too.
-- A cell's inputs are the cells that its formula names. Each step of its arithmetic is exact, or
-  gives `#DIV/0` or `#OVERFLOW`.
+1. **No cell mixes versions.** A value's label has exactly the versions of the inputs that it came
+   from, and every value that's shown is what a single machine would calculate from those versions.
+2. **No cell recalculates needlessly.** A cell starts a calculation only if it has no value yet or
+   an input's value has changed. Otherwise it keeps its value, and tells its dependents of its new
+   label.
+3. **Every cell ends up right.** Once nothing is left to happen and every cell's worker is up, each
+   cell shows what a single machine would calculate from the scenario's last edits. None of a
+   source's edits is lost, repeated or put out of order, even one that was held while its worker was
+   down, or deferred for a watcher.
 
-The proofs don't cover reading the scenario or wording the output, and say nothing of a run that
-panics or never ends. They show that every `set` line is carried out. For `crash`, `restart` and
-`move`, they show what one does, but it's only tested that the scenario's lines are carried out, on
-the cells and workers that they name.
+These are proved too:
 
-Two things that they rely on are checked as the program runs, and it would panic if either failed:
-that any two notices from one input can be put in order of age, and that the cells of a notebook
-with no cycle can be put in an order with inputs first.
+- **Values.** A cell's inputs are the cells that its formula names, and each step of its arithmetic
+  is exact, or gives `#DIV/0` or `#OVERFLOW`. It never goes back to an older version of a source. It
+  counts as up to date exactly when it reflects every edit so far to its sources, and then it has a
+  single machine's value, even after `--until` or with workers down.
+- **Notices.** A cell shows and sends only its own values, and never mistakes one input's notice for
+  another's. While it's up, it's either calculating, or shows the result of its newest notices that
+  agree. Short of a crash, it drops a notice only if that's a repeat, or no newer than ones that
+  already agree.
+- **Waits.** A formula cell's wait lists just the inputs that have sent nothing or are behind
+  another. It names just the sources that each is behind on, at the newest version that another
+  input has reached. If no input is behind, their latest notices agree. A source's wait names its
+  last release, and just the watchers that it counts as unconfirmed.
+- **Watching.** A source sends its paced dependents only its last release, and the others every
+  edit. Unless its patience runs out, it releases a version only when each of its watchers has got
+  as far as showing the previous release. It defers an edit only while it counts some watcher as
+  unconfirmed.
+- **Patience.** While a source is up and deferring, its patience is running, and a further edit
+  doesn't start that again. The tick that's worked out for its end is never more than the patience
+  away.
+- **Crashes and moves.** A worker's crash or restart changes only the cells that are on it at the
+  time, and a cell counts as down exactly when its worker is. A move puts its cell on the new
+  worker, and leaves every other cell as it was. If the two workers are both up or both down, it
+  changes no value, calculation, patience or message.
+
+The proofs say nothing of a run that panics or never ends. Two things that they rely on are checked
+as the program runs, and it would panic if either failed. One is that any two notices from one input
+can be put in order of age. The other is that the cells of a notebook with no cycle can be put in an
+order with inputs first.
 
 ## What's only tested
 
-- That runs end, and don't panic.
-- Reading scenarios and formulas, including line ends and the operators' precedence.
-- The printed text, that each value gets its line and the right remark, that the lines are in order,
-  and when a wait gets one.
-- Timing: delays, including after a move, how long a calculation takes, where `--until` stops, and
-  that edits, crashes, restarts and moves happen when the scenario says.
-- The order in which a worker's cells restart, and in which different sources' held edits are made.
-- That a source that's up defers no edit for longer than the patience, or gives up any sooner.
-- That a watched cell keeps up: that its confirmations get through and are counted, even after a
-  crash, so that the source needn't wait for its patience to run out.
-- That with nothing down, and patience longer than a round trip, a watched cell doesn't stay frozen
-  while its sources are edited. That's tried on random sets of feeds that start at odd times.
-- Which cells are a source's watchers and paced dependents, the order of messages and of watchers,
-  and the names after `without`.
-- That a worker that stays down leaves out of date only the cells that depend on it.
-- That the same scenario and seed print the same run.
+- **Ending.** Runs end, and don't panic. The same scenario and seed print the same run.
+- **Reading.** Scenarios and formulas are read as they're meant, including their line ends and the
+  operators' precedence. Mistakes get their messages and exit codes.
+- **Printing.** The lines are worded rightly and come in order. Each value gets a line with the
+  right remark, and a wait gets one when it's new or has changed.
+- **Timing.** Messages take their delays, which after a move are the new worker's, and calculations
+  take their time. Edits happen when the scenario says, and `--until` stops where it should.
+- **Crashes and moves.** Each `crash`, `restart` and `move` line is carried out at its tick, on the
+  cell and worker that it names. A message to a cell that's down is lost. A worker's cells restart
+  in their declared order, and different sources' held edits are made in the scenario's order. A
+  worker that stays down leaves out of date only the cells that depend on it.
+- **Watching.** A source's watchers and paced dependents are the right cells. Messages and watchers
+  come in the right order, and the right names follow `without`. Confirmations get through and are
+  counted, even after a crash, so a source needn't wait for its patience to run out.
+- **Patience.** A source that's up gives up at just the tick when its patience should end, whether
+  that lasts in full or ends at a multiple.
+- **Keeping up.** With nothing down, and patience longer than a round trip, a watched cell doesn't
+  stay frozen while its sources are edited. That's tried on random feeds that start at odd times.
 
 Small notebooks are run through every order of edits, deliveries and crashes. Random ones, with up
 to six operands in a formula and with or without watched cells and moves, are run to the end,
@@ -221,3 +246,21 @@ In two cases the output itself is quadratic:
   though the run needs only tens of megabytes of memory.
 - A source's wait is printed in full whenever it changes. So it adds up if thousands of watchers
   each confirm in a different tick.
+
+## Finding your way in the code
+
+Start with src/node.stet, which has the rules that each cell's node follows. NOTES.md lists the
+rules that must always hold, and the finer ones that aren't given here.
+
+| To see | Read |
+|-|-|
+| How a notice gets from its arrival to a match | The top of src/inbox.stet |
+| When a cell calculates, and when a source releases an edit | src/cell.stet and src/source.stet |
+| How a scenario is run, and how that's printed | src/simulation.stet and src/report.stet |
+| The three promises' claims, in order | `Simulation.step`, `Cell.advance` and `print_run` |
+| The claims about all the nodes together | src/cluster.stet |
+| The longer lists of terms and lemmas for the claims | src/terms/ and src/lemmas/ |
+| The tests of the whole command, by subject | src/main.tests and src/end_to_end/ |
+| The random tests, and their model | src/report.tests and src/model/ |
+
+`stet prove` checks the proofs, and `stet test --scripts` runs the tests and the scripts in test/.
