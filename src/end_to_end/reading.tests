@@ -28,6 +28,11 @@ test "a CR alone ends a line and its comment, and counts in line numbers" with s
   })
 }
 
+test "the later of two `delay` lines wins, and its overtaken message still ends the run"
+    with scenarios {
+  expect_transcript("reading/two_delays", "--messages")
+}
+
 test "a move of an unknown cell, or to an unknown worker, is a mistake" with scenarios {
   cells = "source x = 1 on east\ncell y = x on west\n"
   with_tool(() => {
