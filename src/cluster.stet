@@ -9,8 +9,7 @@ import ./notebook { Edit, Notebook }
 import ./notice { Notice, no_newer_is_transitive }
 import ./outcome { Outcome }
 import ./single_machine {
-  are_followed_by, is_latest, history, is_right, one_more_edit, result_is_right, source_is_right,
-  stays_right,
+  are_followed_by, is_latest, history, is_right, result_is_right, source_is_right, stays_right,
 }
 import ./watching { Watching }
 

@@ -11,7 +11,7 @@ import ./notice { Notice }
 import ./placement { Placement }
 import ./scenario { Command, Link, Scenario, edits_of }
 import ./single_machine {
-  are_followed_by, history, is_final, is_latest, is_right, numbers_set, one_more_edit, stays_right,
+  history, is_final, is_latest, is_right, numbers_set, one_more_edit, stays_right,
 }
 import ./timing { Timing }
 import ./tokens { Time }
