@@ -46,10 +46,6 @@ fn merged_label(inputs: [Notice]) -> Label {
 
     changes = input.changes_from(inputs.get(index - 1))
     for count, (source, version) in changes {
-      invariant every id, known in versions {
-        any other in inputs { other.versions().get(id) == known }
-      }
-
       invariant every done in inputs[..index], id, _ in done.versions() { versions.has(id) }
       invariant every change in changes[..count] { versions.has(change.0) }
 

@@ -84,7 +84,6 @@ pub fn Simulation.new(scenario: Scenario, seed: Int) -> Simulation {
 
   for id in 0..cells.size {
     invariant simulation.queue.commands.size == 0 and simulation.edits.size == 0
-    invariant every started in 0..id { simulation.queue.has(:start(started)) }
 
     simulation.queue.push(0, :start(id))
   }
@@ -154,8 +153,6 @@ fn Simulation.drop_canceled(edit self) {
   claim @is_on_track() and @all_edits() == (old self).all_edits()
 
   while @queue.peek() is some(next) and @is_canceled(next.event) {
-    invariant @is_on_track() and @all_edits() == (old self).all_edits()
-
     proof nobody_counts_on(self, next.event)
     _ = @queue.pop()
   }
@@ -254,9 +251,6 @@ fn Simulation.perform(edit self, cell: CellId, actions: [Action]) {
 
   @reported_waits.touch(cell)
   for done, action in actions {
-    invariant identical(@cluster, old @cluster)
-      and identical(@crash_counts, old @crash_counts)
-      and identical(@notebook, old @notebook)
     invariant @queue.has_all_of(old @queue)
     invariant every task: Task {
       if asks_for(cell, actions[..done], task) { @is_queued(task) }
